@@ -1,0 +1,167 @@
+// What the words on a line say that it is.
+
+pub type Wording =
+  | ordinary
+  | carried  // a total that's carried or brought forward
+  | total
+  | page_total
+  | grand_total
+  | page_number
+  | the_end
+
+pub fn Wording.is_total(self) -> Bool { self is :total | :page_total | :grand_total }
+
+type Kind =
+  | name  // any word that's not in the vocabulary
+  | number
+  | filler
+  | total
+  | grand
+  | report
+  | page
+  | end
+  | carried
+  | forward
+  | over
+  | carry_mark
+  | balance
+  | opening
+  | continued
+
+table vocabulary(word: Str) -> Kind {
+  "total" or "totals" or "subtotal" or "subtotals" or "sub-total" or "sub-totals" => :total
+  "grand"                                      => :grand
+  "report" or "final"                          => :report
+  "page"                                       => :page
+  "end"                                        => :end
+  "carried" or "brought" or "carry"            => :carried
+  "forward" or "fwd"                           => :forward
+  "over" or "down"                             => :over
+  "b/f" or "c/f" or "b/fwd" or "c/fwd" or "b/d" or "c/d" => :carry_mark
+  "balance" or "bal"                           => :balance
+  "opening" or "closing"                       => :opening
+  "continued" or "cont" or "cont'd" or "contd" => :continued
+  "" or "for" or "of" or "on" or "to" or "from" or "this" or "next" or "previous" => :filler
+  "no" or "sub" or "amount" or "cr" or "dr"    => :filler
+  else                                         => :name
+}
+
+const longest_in_vocabulary = 10
+const punctuation = ascii_set("*=-_:.,()$+")
+
+fn kind_of(printed: [u8]) -> Kind {
+  word = printed.trim_chars(punctuation)
+  if word is ['0'..='9', ..] { return :number }
+  if word.size > longest_in_vocabulary { return :name }
+
+  var lower = [u8(0); longest_in_vocabulary]
+  for at, byte in word { lower[at] = byte.lower_ascii() }
+  vocabulary(lower[..word.size].utf8() else return :name)
+}
+
+fn is_carry_phrase(first: Kind, second: Kind) -> Bool {
+  (first, second) is (_, :carry_mark)
+    | (:carried, :forward | :over)
+    | (:balance, :forward)
+    | (:opening, :balance)
+}
+
+// Reads a line that has no date or reference to mark it as an entry.
+pub fn of_line(line: [u8]) -> Wording {
+  var seen = [false; Kind.all.size], previous = Kind.filler, is_grand = false
+  for word in line.words() {
+    kind = kind_of(word)
+    if is_carry_phrase(previous, kind) { return :carried }
+    if previous is :grand and kind is :total { is_grand = true }
+    seen[Int(kind)] = true
+    previous = kind
+  }
+
+  is_nameless = not seen[Int(Kind.name)]
+  if is_nameless and (seen[Int(Kind.carried)] or seen[Int(Kind.forward)]) { return :carried }
+  is_continued = is_nameless and seen[Int(Kind.continued)]
+  if seen[Int(Kind.total)] and not is_continued {
+    if is_grand or (is_nameless and seen[Int(Kind.report)]) { return :grand_total }
+    return if is_nameless and seen[Int(Kind.page)] { :page_total } else { :total }
+  }
+
+  if seen[Int(Kind.page)] and ends_with_page_number(line, is_nameless) { return :page_number }
+  if is_continued { return :carried }
+  if is_nameless and seen[Int(Kind.end)] { :the_end } else { :ordinary }
+}
+
+// Whether a line ends in "Page 3" or "Page 3 of 9", as a phrase of its own if there are names too.
+fn ends_with_page_number(line: [u8], is_nameless: Bool) -> Bool {
+  var rest = line.trim_end(), has_number = false
+  loop {
+    word = last_word(rest)
+    rest = rest[..rest.size - word.size]
+    kind = kind_of(word)
+    if kind is :page { return has_number and (is_nameless or rest.ends_with("  ")) }
+
+    is_whole_number = word.parse_digits(10) is not none
+    if rest.is_empty() or not (is_whole_number or kind is :filler) { return false }
+    if is_whole_number { has_number = true }
+    rest = rest.trim_end()
+  }
+}
+
+fn last_word(text: [u8]) -> [u8] { text[(text.find_last(' ') else -1) + 1..] }
+
+// Reads an entry's description, of which only the words before the first name count. So "Leave
+// carried forward" and "Total station hire" are ordinary.
+pub fn of_description(description: [u8]) -> Wording {
+  var previous = Kind.filler
+  for word in description.words() {
+    kind = kind_of(word)
+    if kind is :name { return :ordinary }
+    if is_carry_phrase(previous, kind) { return :carried }
+    previous = kind
+  }
+
+  wording = of_line(description)
+  if wording.is_total() { wording } else { :ordinary }
+}
+
+pub fn starts_with_total(line: [u8]) -> Bool {
+  kind_of(line.words().first() else return false) is :total
+}
+
+// Returns the words by which a section or a total's label names something, in lower case.
+pub fn names(label: Str) -> List<Text> {
+  label.words()
+    .filter(word => kind_of(word) is :name | :number)
+    .map(word => word.trim_chars(punctuation).lower_ascii())
+}
+
+const decoration = ascii_set(" *=-")
+
+// Whether a line ends in "(continued)" or the like, after something else.
+pub fn is_continuation(line: [u8]) -> Bool {
+  bare = line.trim_chars(decoration)
+  bare.has(' ') and kind_of(last_word(bare)) is :continued
+}
+
+// Returns a section's name, without decoration or "(continued)".
+pub fn section_name(line: Str) -> Str {
+  bare = line.trim_chars(decoration)
+  if is_continuation(bare) { bare.cut_last(' ').0.trim_chars(decoration) } else { bare }
+}
+
+const spaces = ascii_set(" ")
+const spaces_and_digits = ascii_set(" 0123456789")
+
+pub fn same_but_for_spacing(a: [u8], b: [u8]) -> Bool { same_except(a, b, spaces) }
+
+// A heading is repeated with another page number, date or time.
+pub fn same_but_for_numbers(a: [u8], b: [u8]) -> Bool { same_except(a, b, spaces_and_digits) }
+
+inline fn same_except(a: [u8], b: [u8], ignored: AsciiSet) -> Bool {
+  var i = a.skip(0, ignored), j = b.skip(0, ignored)
+  while i < a.size and j < b.size and a[i] == b[j] {
+    i = a.skip(i + 1, ignored)
+    j = b.skip(j + 1, ignored)
+  }
+
+  i == a.size and j == b.size
+}

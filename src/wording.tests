@@ -1,0 +1,51 @@
+test of_line {
+  "Guide vane bearings   1,200.00"          => :ordinary
+  "Totalizer repair   5.00"                 => :ordinary
+  "Forward contracts   5.00"                => :ordinary
+  "Printing per page   500"                 => :ordinary
+  "End plates"                              => :ordinary
+  "CARRIED FORWARD   1,200.00"              => :carried
+  "Turbines total brought fwd.   5.00"      => :carried
+  "Balance b/f   5.00 CR"                   => :carried
+  "Opening balance, Upper Dam   5.00"       => :carried
+  "TOTAL FORWARD   5.00"                    => :carried
+  "Continued on page 4   1,200.00"          => :carried
+  "Total carried to next page   500"        => :carried
+  "** Sub-total:   5.00"                    => :total
+  "4100 TURBINES TOTAL   5.00"              => :total
+  "TOTAL FORWARD CONTRACTS   5.00"          => :total
+  "TOTAL GRAND RAPIDS   5.00"               => :total
+  "TOTAL ANNUAL REPORT   5.00"              => :total
+  "TOTAL FOR THIS PAGE   500"               => :page_total
+  "Page 3 total   5.00"                     => :page_total
+  "GRAND TOTAL, ALL STATIONS   5.00"        => :grand_total
+  "Report totals   5.00"                    => :grand_total
+  "Page 3 of 12"                            => :page_number
+  "FJELLVANN KRAFT          PAGE NO.    12" => :page_number
+  "Continued on page 4"                     => :page_number
+  "*** END OF REPORT ***"                   => :the_end
+}
+
+test of_description {
+  "Leave carried forward"         => :ordinary
+  "Total station hire"            => :ordinary
+  "Forward"                       => :ordinary
+  "Brought forward from February" => :carried
+  "Balance c/f"                   => :carried
+  "Subtotal"                      => :total
+}
+
+test section_name {
+  "4100 Turbines"                => "4100 Turbines"
+  "*** UPPER DAM (CONT'D) ***"   => "UPPER DAM"
+  "Account: 4100 - continued..." => "Account: 4100"
+}
+
+expect names("** Total for ACCOUNT: 4100 carried forward") == ["account", "4100"]
+
+test "a repeated heading may differ in its numbers and spacing" {
+  expect same_but_for_numbers("LEDGER    PAGE  9", " LEDGER   PAGE 10 ")
+  expect not same_but_for_numbers("LEDGER 1", "LEDGERS 1")
+  expect same_but_for_spacing("DATE  1994", "DATE     1994")
+  expect not same_but_for_spacing("DATE  1994", "DATE  1995")
+}
