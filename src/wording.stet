@@ -148,19 +148,19 @@ pub fn section_name(line: Str) -> Str {
   if is_continuation(bare) { bare.cut_last(' ').0.trim_chars(decoration) } else { bare }
 }
 
-const spaces = ascii_set(" ")
+pub fn same_words(a: [u8], b: [u8]) -> Bool {
+  var others = b.words()
+  a.words().all(word => others.next() == word) and others.next() is none
+}
+
 const spaces_and_digits = ascii_set(" 0123456789")
 
-pub fn same_but_for_spacing(a: [u8], b: [u8]) -> Bool { same_except(a, b, spaces) }
-
-// A heading is repeated with another page number, date or time.
-pub fn same_but_for_numbers(a: [u8], b: [u8]) -> Bool { same_except(a, b, spaces_and_digits) }
-
-inline fn same_except(a: [u8], b: [u8], ignored: AsciiSet) -> Bool {
-  var i = a.skip(0, ignored), j = b.skip(0, ignored)
+// A heading is repeated with another page number, date or time, which may change its spacing.
+pub fn same_but_for_numbers(a: [u8], b: [u8]) -> Bool {
+  var i = a.skip(0, spaces_and_digits), j = b.skip(0, spaces_and_digits)
   while i < a.size and j < b.size and a[i] == b[j] {
-    i = a.skip(i + 1, ignored)
-    j = b.skip(j + 1, ignored)
+    i = a.skip(i + 1, spaces_and_digits)
+    j = b.skip(j + 1, spaces_and_digits)
   }
 
   i == a.size and j == b.size

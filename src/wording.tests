@@ -46,6 +46,7 @@ expect names("** Total for ACCOUNT: 4100 carried forward") == ["account", "4100"
 test "a repeated heading may differ in its numbers and spacing" {
   expect same_but_for_numbers("LEDGER    PAGE  9", " LEDGER   PAGE 10 ")
   expect not same_but_for_numbers("LEDGER 1", "LEDGERS 1")
-  expect same_but_for_spacing("DATE  1994", "DATE     1994")
-  expect not same_but_for_spacing("DATE  1994", "DATE  1995")
+  expect same_words("DATE  1994", "DATE     1994")
+  expect not same_words("DATE  1994", "DATE  1995")
+  expect not same_words("DATE  1994", "DATE1994") and not same_words("DATE", "DATE  1994")
 }
