@@ -128,6 +128,10 @@ pub fn Page.has_point(self, span: Span) -> Bool {
 pub fn Page.words_of(self, span: Span) -> List<Span> { @ink.runs(span.start, span.end) }
 pub fn Page.phrases_of(self, span: Span) -> List<Span> { @phrases.runs(span.start, span.end) }
 
+pub fn Page.first_word(self, line: Line) -> Span {
+  Span { start: line.start, end: @ink.first_clear(line.start, line.end) }
+}
+
 // Whether a line has three or more ruling characters, and nothing else.
 pub fn Page.is_rule(self, line: Line) -> Bool {
   if line.is_blank() or not @ruling.has(line.start) { return false }

@@ -1,0 +1,141 @@
+// Finds the edges of a page's columns by laying its entries' masks over each other, and cuts lines
+// into cells at those edges.
+
+import ./amount { Amount, Notation }
+import ./bitmap { Bitmap, Span }
+import ./page { Line, Page, is_letter }
+import ./wording
+
+// Where one page has its columns, counted from the left edge. The first edge is 0.
+pub data Grid { titles: List<Span>, edges: List<Int> }
+
+pub fn Grid.discover(page: Page, lines: [Line], take titles: List<Span>) -> Grid {
+  width = titles[titles.size - 1].start
+  var ink = Bitmap.new(width), points = Bitmap.new(width)
+  for line in lines {
+    if not shows_columns(page, line, titles[0]) { continue }
+    span = Span { start: line.origin, end: min(line.end, line.origin + width) }
+    ink.overlay(page.ink, span)
+    points.overlay(page.points, span)
+  }
+
+  edges = List.filled_by(titles.size, column => {
+    if column == 0 {
+      0
+    } else {
+      edge(ink, points, titles[column - 1].end, titles[column].start)
+    }
+  })
+
+  Grid { titles, edges }
+}
+
+// Whether a line looks like an entry. Totals and section names run across the columns.
+pub fn shows_columns(page: Page, line: Line, first_title: Span) -> Bool {
+  page.has_point(Span { start: line.origin + first_title.end, end: line.end })
+    and (page.has_digit(page.first_word(line))
+      or wording.of_line(page.at(line.span())) is :ordinary)
+}
+
+// Returns the end of the widest gutter between two titles, or of the last of the widest. Amounts
+// are set flush right, so one that ends before the next title isn't in that title's column.
+fn edge(ink: Bitmap, points: Bitmap, start: Size, end: Size) -> Int {
+  var widest = Span { start: end, end }, searched = start
+  loop {
+    gutter_start = ink.first_clear(searched, end)
+    if gutter_start == end { return widest.end }
+
+    gutter = Span { start: gutter_start, end: ink.first_set(gutter_start, end) }
+    follows_amount = points.first_set(searched, gutter_start) < gutter_start
+    if follows_amount or gutter.size() >= widest.size() { widest = gutter }
+    searched = gutter.end
+  }
+}
+
+pub type Figure = absent | amount(Amount) | garbled
+
+// A column of amounts may have text too, where a label or a description runs into it.
+pub data Cell { text: Span, figure: Figure = :absent, printed: Span = Span { start: 0, end: 0 } }
+
+// Appends one cell for each column. No word is cut in two.
+pub fn Grid.cut(
+  self,
+  page: Page,
+  line: Line,
+  holds_amounts: [Bool],
+  notation: Notation,
+  edit cells: List<Cell>,
+) {
+  var start = line.start
+  for column, is_amount in holds_amounts {
+    var end = line.end
+    if column + 1 < holds_amounts.size {
+      is_amount_next = holds_amounts[column + 1]
+      end = word_boundary(page, start, line.origin + @edges[column + 1], line.end, is_amount_next)
+      if is_amount_next and not is_amount {
+        end = before_sign(page, max(start, line.origin + @titles[column].end), end)
+      }
+    }
+
+    span = page.trimmed(start, end)
+    cells.push(if is_amount { amount_cell(page, span, notation) } else { Cell { text: span } })
+    start = end
+  }
+}
+
+// Moves an edge out of a word. A column of amounts gets the word, since a total may be wider than
+// the amounts that it adds up.
+fn word_boundary(page: Page, start: Size, edge: Size, end: Size, is_amount_next: Bool) -> Size {
+  if edge <= start { return start }
+  if edge >= end { return end }
+  if not page.ink.has(edge - 1) or not page.ink.has(edge) { return edge }
+
+  if not is_amount_next { return page.ink.first_clear(edge, end) }
+  start + (page.bytes[start..edge].find_last(' ') else -1) + 1
+}
+
+const signs = ascii_set("-($")
+
+// Some systems print a sign at the far left of its field, nearer to the text than to the digits.
+fn before_sign(page: Page, start: Size, end: Size) -> Size {
+  if start >= end { return end }
+  text = page.bytes[start..page.ink.after_last_set(start, end)]
+  unsigned = text.trim_end_chars(signs)
+  if unsigned.size < text.size and unsigned.ends_with("  ") { start + unsigned.size } else { end }
+}
+
+fn amount_cell(page: Page, span: Span, notation: Notation) -> Cell {
+  no_text = Span { start: span.start, end: span.start }
+  whole = figure_at(page, span, notation)
+  if whole is not :garbled { return Cell { text: no_text, figure: whole, printed: span } }
+
+  text = leading_text(page, span)
+  if page.has_point(text) {
+    return Cell { text: no_text, figure: :garbled, printed: span }
+  }
+
+  rest = page.trimmed(text.end, span.end)
+  is_part_of_text = not text.is_empty() and rest.start == text.end + 1 and not page.has_point(rest)
+  if is_part_of_text { return Cell { text: span } }
+  Cell { text, figure: figure_at(page, rest, notation), printed: rest }
+}
+
+// Returns the start of a cell, as far as its last word that can't be part of an amount.
+fn leading_text(page: Page, cell: Span) -> Span {
+  last = page.words_of(cell).last_where(word => {
+    page.at(word).any(is_letter)
+      and not page.has_digit(word)
+      and not ["CR", "DR"].any(sign => page.at(word).equals_no_case_ascii(sign))
+  })
+
+  Span { start: cell.start, end: last?.end else cell.start }
+}
+
+// A dash stands for nothing, and a few asterisks mark a total. More of them mean an overflow.
+fn figure_at(page: Page, span: Span, notation: Notation) -> Figure {
+  if span.is_empty() { return :absent }
+  printed = page.at(span)
+  if amount.read(printed, notation) is some(value) { return :amount(value) }
+  is_mark = printed.size <= 3 and printed.all(byte => byte is '-' | '*' | '$')
+  if is_mark { :absent } else { :garbled }
+}
