@@ -131,11 +131,13 @@ fn leading_text(page: Page, cell: Span) -> Span {
   Span { start: cell.start, end: last?.end else cell.start }
 }
 
-// A dash stands for nothing, and a few asterisks mark a total. More of them mean an overflow.
 fn figure_at(page: Page, span: Span, notation: Notation) -> Figure {
-  if span.is_empty() { return :absent }
   printed = page.at(span)
-  if amount.read(printed, notation) is some(value) { return :amount(value) }
-  is_mark = printed.size <= 3 and printed.all(byte => byte is '-' | '*' | '$')
-  if is_mark { :absent } else { :garbled }
+  if stands_for_nothing(printed) { return :absent }
+  :amount(amount.read(printed, notation) else return :garbled)
+}
+
+// A dash stands for nothing, and a few asterisks mark a total. More of them mean an overflow.
+pub fn stands_for_nothing(printed: [u8]) -> Bool {
+  printed.size <= 3 and printed.all(byte => byte is '-' | '*' | '$')
 }

@@ -1,0 +1,178 @@
+// What all of a report's pages have in common: their columns, heading and footer.
+
+import parallel
+import ./amount { Notation }
+import ./bitmap { Span }
+import ./columns { Cell, Grid }
+import ./page { Line, Page, is_letter }
+import ./titles { Title }
+import ./wording
+
+// How many pages are looked at to see what each column holds.
+const pages_to_survey = 100
+
+pub type Layout {
+  pub readonly notation: Notation,
+  pub readonly titles: List<Title>,
+  pub readonly holds_amounts: List<Bool> = [],
+  pub readonly description: Size = 0,  // the column that has the most text
+  title_line: List<u8>,
+  first_spans: List<Span>,  // for a page without titles
+  headings: List<List<u8>> = [],
+  footer: List<u8>? = none,
+}
+
+// The report has no titles with amounts under them.
+pub data NoTable {}
+
+pub fn Layout.survey(pages: [[u8]], notation: Notation) -> Layout {
+  for first, source in pages {
+    page = Page.scan(source)
+    index = titles.find(page, notation) else continue
+    found = titles.read(page, index)
+    var layout = Layout {
+      notation,
+      titles: found,
+      title_line: page.at(page.lines[index].span()),
+      first_spans: titles.locate(page, index, found),
+    }
+
+    layout.classify_columns(pages[first..].first_items(pages_to_survey))
+    layout.headings = layout.repeated_headings(page, index, pages[first + 1..])
+    layout.footer = layout.repeated_footer(page, pages[first + 1..])
+    return layout
+  }
+
+  fail NoTable {}
+}
+
+pub fn Layout.is_titles(self, page: Page, line: Line) -> Bool {
+  wording.same_words(page.at(line.span()), @title_line)
+}
+
+pub fn Layout.find_titles(self, page: Page) -> Size? {
+  page.lines.find_where(line => @is_titles(page, line))
+}
+
+pub fn Layout.grid(self, page: Page, titles_at: Size?) -> Grid {
+  index = titles_at else return Grid.discover(page, page.lines, @first_spans)
+  Grid.discover(page, page.lines[index + 1..], titles.locate(page, index, @titles))
+}
+
+pub fn Layout.is_heading(self, text: [u8]) -> Bool {
+  @headings.any(heading => wording.same_but_for_numbers(text, heading))
+}
+
+pub fn Layout.is_footer(self, text: [u8]) -> Bool {
+  @footer is some(footer) and wording.same_but_for_numbers(text, footer)
+}
+
+// Whether a line above the titles is short, and set to the left, as a section's name is.
+pub fn Layout.could_name_section(self, page: Page, line: Line, title_spans: [Span]) -> Bool {
+  line.start - line.origin <= title_spans[@description].start
+    and line.end - line.origin <= title_spans[title_spans.size - 1].start
+    and wording.of_line(page.at(line.span())) is not :page_number
+}
+
+// What a column's cells hold.
+data Census { filled: Int = 0, numbers: Int = 0, with_points: Int = 0, letters: Int = 0 }
+
+fn Layout.classify_columns(edit self, pages: [[u8]]) {
+  var census = List.filled(@titles.size, Census {})
+  for source in pages { @count_cells(Page.scan(source), edit census) }
+
+  @description = census.find_max_by(column => column.letters) else panic("there are titles")
+  @holds_amounts = List.filled_by(census.size, index => {
+    column = census[index]
+
+    // Whole numbers to the left of the description are references, and so is the first column.
+    if index > @description { return 2 * column.numbers >= column.filled }
+    0 < index < @description and 2 * column.with_points > column.filled
+  })
+
+  if not @holds_amounts.has(true) { fail NoTable {} }
+}
+
+fn Layout.count_cells(self, page: Page, edit census: [Census]) {
+  index = @find_titles(page) else return
+  grid = @grid(page, index)
+  all_text = List.filled(@titles.size, false)
+  for line in page.lines[index + 1..] {
+    if not columns.shows_columns(page, line, grid.titles[0]) { continue }
+    var cells = List<Cell>()
+    grid.cut(page, line, all_text, @notation, edit cells)
+    for column, cell in cells {
+      edit counts = census[column]
+      text = page.at(cell.text)
+      if amount.read(text, @notation) is not none {
+        counts.filled += 1
+        counts.numbers += 1
+        counts.with_points += Int(page.has_point(cell.text))
+      } else if not columns.stands_for_nothing(text) {
+        counts.filled += 1
+        counts.letters += text.count(is_letter)
+      }
+    }
+  }
+}
+
+// Returns the heading's lines, from those above the first titles. One that could name a section has
+// to be above the titles of every page.
+fn Layout.repeated_headings(self, page: Page, index: Size, later: [[u8]]) -> List<List<u8>> {
+  var above = page.lines[..index].filter(line => {
+    not line.is_blank()
+      and not page.is_rule(line)
+      and wording.of_line(page.at(line.span())) is not :carried
+  })
+
+  // Titles that are printed again for each section come after that section's name.
+  is_titled_again = page.lines[index + 1..].any(line => @is_titles(page, line))
+  if is_titled_again
+      and above.last() is some(line)
+      and @could_name_section(page, line, @first_spans) {
+    _ = above.pop()
+  }
+
+  doubtful = above
+    .filter(line => @could_name_section(page, line, @first_spans))
+    .map(line => page.text(line.span()))
+  missing = if doubtful.is_empty() {
+    []
+  } else {
+    parallel.map(later, source => @missing_above_titles(Page.scan(source), doubtful))
+  }
+
+  above
+    .filter(line => {
+      text = page.text(line.span())
+      not missing.any(texts => texts.has(text))
+    })
+    .map(line => copy page.at(line.span()))
+}
+
+fn Layout.missing_above_titles(self, page: Page, texts: [Text]) -> List<Text> {
+  index = @find_titles(page) else return []
+  above = page.lines[..index].map(line => page.text(line.span()))
+  texts.filter(text => not above.has(text))
+}
+
+// Returns the first page's last line, if the next page ends in the same way.
+fn Layout.repeated_footer(self, page: Page, later: [[u8]]) -> List<u8>? {
+  next = Page.scan(try later.first())
+  footer = page.at(page.lines[try footer_index(page, @notation)].span())
+  next_footer = next.at(next.lines[try footer_index(next, @notation)].span())
+  if wording.same_but_for_numbers(footer, next_footer) { copy footer } else { none }
+}
+
+// Returns the index of a page's last printed line, if it stands apart and has no figures.
+pub fn footer_index(page: Page, notation: Notation) -> Size? {
+  index = try page.lines.find_last_where(line => not line.is_blank())
+  line = page.lines[index]
+  is_apart = (try page.lines.get(index - 1)).is_blank()
+  is_plain = wording.of_line(page.at(line.span())) is :ordinary
+  if is_apart and is_plain and titles.figures(page, line, notation).is_empty() {
+    index
+  } else {
+    none
+  }
+}

@@ -1,0 +1,43 @@
+fn surveyed(pages: [Text]) -> Layout {
+  Layout.survey(pages.map(page => page.bytes), :decimal_point)
+}
+
+test "each column holds text or amounts, even one that the first page leaves empty" {
+  titles = "ACCOUNT  REF   ITEM          KWH     DEBIT   CREDIT  BY\n"
+  layout = surveyed([
+    "A cover page\n",
+    titles + "4100.10  1001  Oil           120     12.00        -\n",
+    titles + "4100.20  1002  Power sold      9               7.00  JS\n",
+  ])
+
+  expect layout.description == 2
+  expect layout.holds_amounts == [false, false, false, true, true, true, false]
+}
+
+test "a report without titles over amounts is refused" {
+  expect surveyed([each("", "Dear Sir,\n", "Oil      12.00\nGas      13.00\n")]) fails NoTable {}
+}
+
+const body = "ITEM                 AMOUNT\nOil                   12.00\n"
+
+test "a line above the titles is part of the heading if every page has it" {
+  layout = surveyed([
+    "LEDGER\nAccount 4100\n          Sheet 1\n" + body,
+    "LEDGER\nAccount 4100\n          Sheet 2\n" + body,
+    "LEDGER\nAccount 4200\n          Sheet 3\n" + body,
+  ])
+
+  expect layout.is_heading("LEDGER") and layout.is_heading("Sheet 10")
+  expect not layout.is_heading("Account 4100")
+}
+
+test "titles that are repeated on a page follow the names of sections" {
+  layout = surveyed(["LEDGER\nTurbines\n" + body + "Gates\n" + body])
+  expect layout.is_heading("LEDGER") and not layout.is_heading("Turbines")
+}
+
+test "a footer ends two pages in a row" {
+  expect surveyed([body + "\nPrinted 9:59\n", body + "\nPrinted 10:00\n"])
+    .is_footer("Printed 10:01")
+  expect not surveyed([body + "\nTurbines\n", body + "\nGates\n"]).is_footer("Turbines")
+}
