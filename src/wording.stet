@@ -119,13 +119,15 @@ pub fn of_description(description: [u8]) -> Wording {
     previous = kind
   }
 
+  // "Total forward" is carried, but "Forward 1995" is a contract.
   wording = of_line(description)
-  if wording.is_total() { wording } else { :ordinary }
+  is_carried = wording is :carried and first_kind(description) is not :forward
+  if wording.is_total() or is_carried { wording } else { :ordinary }
 }
 
-pub fn starts_with_total(line: [u8]) -> Bool {
-  kind_of(line.words().first() else return false) is :total
-}
+pub fn starts_with_total(line: [u8]) -> Bool { first_kind(line) is :total }
+
+fn first_kind(text: [u8]) -> Kind { kind_of(text.words().first() else return :filler) }
 
 // Returns the words by which a section or a total's label names something, in lower case.
 pub fn names(label: Str) -> List<Text> {

@@ -31,6 +31,7 @@ test of_description {
   "Total station hire"            => :ordinary
   "Forward"                       => :ordinary
   "Brought forward from February" => :carried
+  "Total forward"                 => :carried
   "Balance c/f"                   => :carried
   "Subtotal"                      => :total
 }

@@ -1,0 +1,68 @@
+const first_page = """
+  FJELLVANN KRAFT                          PAGE    1
+
+  DATE      REF    DESCRIPTION                AMOUNT
+  --------  -----  --------------------  -----------
+  03/01/94  V-101  Guide vane bearings     12,450.00
+
+  """
+
+fn shapes_of(page: Str) -> List<Shape> {
+  layout = Layout.survey([first_page.bytes], :decimal_point)
+  Sheet.read(page, layout).rows.map(row => row.shape)
+}
+
+// Returns the shape of the last of some lines at the end of the first page.
+fn shape_of(lines: Str) -> Shape? { shapes_of(first_page + lines).last() }
+
+test shape_of {
+  "04/01/94  V-102  Total station hire         100.00" => :entry
+  "04/01/94  V-102  Leave carried forward      100.00" => :entry
+  "04/01/94  V-102  Oil                        1O0.00" => :entry
+  "                 Oil                        100.00" => :unkeyed_entry
+  "04-JAN-94 V-102  Oil"                               => :dated_text
+  "01-4100-00       Turbines"                          => :text
+  "                                            100.00" => :bare_amounts
+  "                 Oil                     *********" => :garbled
+  "31/03/94         Balance c/f                100.00" => :carried
+  "31/03/94  B/F    Turbines                   100.00" => :carried
+  "4100 TURBINE HALL CARRIED FORWARD           100.00" => :carried
+  "4100 TURBINE HALL TOTAL                     100.00" => :total
+  "4100             Total                      100.00" => :total
+  "                 Page total                 100.00" => :page_total
+  "                                         PAGE    2" => :note
+  "4100 Turbines (continued)"                          => :section
+  "          *** END OF REPORT ***"                    => :remark
+  "TOTAL TURBINES"                                     => :total_label
+  "ACCOUNT                 THIS YEAR        LAST YEAR" => :other_titles
+  "Turbines         100.00"                            => :stray_amount
+}
+
+test "a rule under the amounts makes a total of the next line" {
+  rule = "                                       -----------\n"
+  expect shape_of(rule + "                                            100.00") == :total
+  expect shape_of(rule + "                 Net change                 100.00") == :total
+  expect shape_of(rule + "4100             Total turbines             100.00") == :total
+  expect shape_of(rule + "04/01/94  V-102  Oil                        100.00") == :entry
+}
+
+test "a later page's heading may name a section, and bring a total forward" {
+  page = """
+    FJELLVANN KRAFT                          PAGE    2
+    4200 Gates
+                     Brought forward            100.00
+    DATE      REF    DESCRIPTION                AMOUNT
+    """
+
+  expect shapes_of(page) == [:heading, :section, :carried, :titles]
+}
+
+test "entries above a page's first titles aren't taken for its heading" {
+  page = """
+    FJELLVANN KRAFT                          PAGE    2
+    04/01/94  V-102  Oil                        100.00
+    DATE      REF    DESCRIPTION                AMOUNT
+    """
+
+  expect shapes_of(page) == [:heading, :entry, :titles]
+}
