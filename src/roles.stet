@@ -1,0 +1,108 @@
+// Gives each line its role, from its shape and the lines before it, which may be on earlier pages.
+
+import ./sheet { Row, Shape }
+
+pub type Role =
+  | blank
+  | rule
+  | heading
+  | note
+  | section
+  | detail
+  | wrapped  // more of the last detail
+  | carried
+  | total
+  | page_total
+  | unknown  // has figures that can't be placed
+
+// The last entry, while more lines may be added to it.
+data OpenEntry { text_offset: Int, has_amounts: Bool }
+
+pub type Context {
+  is_in_table: Bool = false,  // false on a cover page, and under another table's titles
+  entry: OpenEntry? = none,
+  follows_entry: Bool = false,
+  is_at_page_top: Bool = true,
+}
+
+pub fn Context.new() -> Context { Context {} }
+
+pub fn Context.start_page(edit self, has_titles_on_top: Bool) {
+  if has_titles_on_top { @is_in_table = true }
+  @follows_entry = false
+  @is_at_page_top = true
+}
+
+pub fn Context.next_role(edit self, row: Row) -> Role {
+  // A total, carried or not, is never made an entry or a part of one.
+  claim if row.shape is :carried | :total | :page_total { result is not :detail | :wrapped }
+
+  // In the table, it's passed on to be checked.
+  claim if old @is_in_table and row.shape is :carried { result is :carried }
+  claim if old @is_in_table and row.shape is :total { result is :total }
+
+  // No line with amounts is passed over as if it were only text.
+  claim if has_figures(row.shape) { result is not :blank | :rule | :heading | :note | :section }
+
+  // A wrapped line always has an entry to belong to.
+  claim if result is :wrapped { old @entry is not none }
+
+  role = if @is_in_table and @continues_entry(row) {
+    :wrapped
+  } else {
+    own_role(@is_in_table, row.shape)
+  }
+
+  @advance(row, role)
+  role
+}
+
+spec fn has_figures(shape: Shape) -> Bool {
+  shape is :entry | :unkeyed_entry | :bare_amounts | :carried | :total | :page_total | :garbled
+    | :stray_amount
+}
+
+fn Context.continues_entry(self, row: Row) -> Bool {
+  entry = @entry else return false
+  is_next = (@follows_entry or @is_at_page_top) and row.text_offset >= entry.text_offset
+  match row.shape {
+    :text | :total_label | :other_titles | :stray_amount => is_next
+    :remark => is_next and @follows_entry
+    :unkeyed_entry | :bare_amounts => is_next and not entry.has_amounts
+    else => false
+  }
+}
+
+table own_role(is_in_table: Bool, shape: Shape) -> Role {
+  _     | :blank                                     => :blank
+  _     | :rule                                      => :rule
+  _     | :heading or :titles                        => :heading
+  _     | :note or :remark or :other_titles          => :note
+  _     | :bare_amounts or :garbled or :stray_amount => :unknown
+  true  | :section or :text                          => :section
+  true  | :entry or :unkeyed_entry or :dated_text    => :detail
+  true  | :carried                                   => :carried
+  true  | :total or :total_label                     => :total
+  true  | :page_total                                => :page_total
+  false | :section or :text or :total_label or :dated_text => :note
+  false | :entry or :unkeyed_entry or :carried or :total or :page_total => :unknown
+}
+
+fn Context.advance(edit self, row: Row, role: Role) {
+  @follows_entry = role is :detail | :wrapped
+  if role is :detail | :wrapped | :total | :unknown { @is_at_page_top = false }
+  match role {
+    :detail => {
+      @entry = OpenEntry { text_offset: row.text_offset, has_amounts: row.shape is not :dated_text }
+    }
+    :wrapped => if row.shape is :unkeyed_entry | :bare_amounts and edit @entry is some(entry) {
+      entry.has_amounts = true
+    }
+    :total | :unknown => @entry = none
+    // A section's name may be repeated above the rest of a description that the page break cut.
+    :section => if not @is_at_page_top { @entry = none }
+    :heading => if row.shape is :titles { @is_in_table = true }
+    :note => if row.shape is :other_titles { @is_in_table = false }
+    :blank | :rule | :carried | :page_total => {}
+  }
+}
