@@ -19,8 +19,15 @@ const powers_of_ten: [u32; max_places + 1] = [
   1, 10, 100, 1_000, 10_000, 100_000, 1_000_000, 10_000_000, 100_000_000, 1_000_000_000,
 ]
 
+// What an amount is worth in billionths: each place that it lacks is one more zero.
+pub spec fn value(amount: Amount) -> Int { amount.units * 10.pow(9 - amount.places) }
+
 // Returns the value in the unit that sums are kept in.
-pub fn Amount.billionths(self) -> i128 { i128(@units) * powers_of_ten[max_places - @places] }
+pub fn Amount.billionths(self) -> i128 {
+  claim result == value(self)
+
+  i128(@units) * powers_of_ten[max_places - @places]
+}
 
 // Asterisks fill a protected amount, or mark the level of a total.
 const padding = ascii_set(" *")

@@ -1,0 +1,21 @@
+import ./amount { Units }
+
+fn cents(units: Units) -> Amount { Amount { units, places: 2 } }
+
+test "tenths add up exactly, and a billionth is a difference" {
+  var scope = Scope.new(2)
+  for _ in 0..3 { scope.add(1, cents(10)) }
+  expect scope.disagreements([none, Amount { units: 3, places: 1 }]) == []
+
+  printed = Amount { units: 300_000_001, places: 9 }
+  found = scope.disagreements([cents(0), printed])
+  expect found == [Disagreement { column: 1, printed, recovered: 300_000_000 }]
+  expect found[0].difference() == 1
+}
+
+test "a sum may be larger than any amount" {
+  largest = Amount { units: 999_999_999_999_999_999, places: 0 }
+  var scope = Scope.new(1)
+  for _ in 0..1000 { scope.add(0, largest) }
+  expect scope.disagreements([largest])[0].recovered == 1000 * largest.billionths()
+}
