@@ -127,6 +127,11 @@ pub fn of_description(description: [u8]) -> Wording {
 
 pub fn starts_with_total(line: [u8]) -> Bool { first_kind(line) is :total }
 
+// Whether a label is just "Total", and not "Subtotal" or "Account total".
+pub fn is_bare_total(label: Str) -> Bool {
+  label.trim_chars(punctuation).trim().lower_ascii() is "total" | "totals"
+}
+
 fn first_kind(text: [u8]) -> Kind { kind_of(text.words().first() else return :filler) }
 
 // Returns the words by which a section or a total's label names something, in lower case.

@@ -1,0 +1,143 @@
+// Follows a report's sections and entries, and decides which entries each total covers.
+
+import ./amount { Amount }
+import ./outline { Section }
+import ./scope { Disagreement, Scope }
+import ./wording
+
+// A total's label, and its amount for each column that's to be checked.
+pub data Total { label: Text, amounts: List<Amount?> }
+
+// How a total compared with its entries.
+pub data Check { entry_count: Int, first_line: Int?, disagreements: List<Disagreement> }
+
+// Each scope has the entries since the last line of some kind.
+type Since =
+  | any_total
+  | outer_total  // one that followed another total, outside all sections
+  | grand_total
+  | page_top
+
+type Cover = section(Size) | since(Since)
+
+pub type Books {
+  column_count: Size,
+  scopes: List<Scope>,  // one for each Since
+  sections: List<Section> = [],
+  pub readonly unchecked_lines: List<Int> = [],  // of the entries that no total has covered yet
+}
+
+pub fn Books.new(column_count: Size) -> Books {
+  Books { column_count, scopes: List.filled(Since.all.size, Scope.new(column_count)) }
+}
+
+pub fn Books.section_path(self) -> Text { outline.path(@sections) }
+
+pub fn Books.start_page(edit self) { @restart(:page_top) }
+
+pub fn Books.start_section(edit self, line: Str, indent: Int) {
+  if outline.is_open(@sections, line, indent) { return }
+  name = wording.section_name(line)
+  @sections.truncate(outline.depth_of_new(@sections, name, indent))
+  @sections.push(Section { name, indent, scope: Scope.new(@column_count) })
+}
+
+pub fn Books.start_entry(edit self, line: Int) {
+  @unchecked_lines.push(line)
+  for edit scope in @scopes { scope.count_entry(line) }
+  for edit section in @sections { section.scope.count_entry(line) }
+  if edit @sections.last() is some(innermost) { innermost.is_totaled = false }
+}
+
+pub fn Books.add(edit self, column: Size, amount: Amount) {
+  for edit scope in @scopes { scope.add(column, amount) }
+  for edit section in @sections { section.scope.add(column, amount) }
+}
+
+// Checks a subtotal or a grand total, and closes what it covers.
+pub fn Books.check_total(edit self, total: Total) -> Check {
+  cover = @cover_of(total.label)
+  check = @settle(cover, total)
+  match cover {
+    :section(depth) => @sections.truncate(depth)
+    :since(:any_total) => if edit @sections.last() is some(innermost) {
+      innermost.is_totaled = innermost.scope.entry_count <= check.entry_count
+    }
+    :since(since) => {
+      @sections.clear()
+      @restart(:outer_total)
+      @restart(since)
+    }
+  }
+
+  @restart(:any_total)
+  check
+}
+
+// The choice depends on labels and order alone. If it went by which sum fits, a wrong subtotal
+// could pass as some other one.
+fn Books.cover_of(self, label: Str) -> Cover {
+  if wording.of_line(label) is :grand_total { return :since(:grand_total) }
+  if outline.find_named(@sections, wording.names(label)) is some(depth) { return :section(depth) }
+
+  new_entries = @scope(:since(:any_total)).entry_count
+  if new_entries > 0 {
+    // Only a bare "Total" reaches back past the start of its section.
+    is_cut_short = @sections.last() is some(innermost) and innermost.scope.entry_count < new_entries
+    if is_cut_short and not wording.is_bare_total(label) { return :section(@sections.size - 1) }
+    return :since(:any_total)
+  }
+
+  // It follows another total, so it's one level further out.
+  if @sections.find_last_where(section => not section.is_totaled) is some(depth) {
+    return :section(depth)
+  }
+
+  :since(if @scope(:since(:outer_total)).entry_count > 0 { :outer_total } else { :grand_total })
+}
+
+pub fn Books.check_page_total(edit self, total: Total) -> Check {
+  @settle(:since(:page_top), total)
+}
+
+// A report may carry the running total of any open section, or of itself. Unless the label says
+// which, the nearest is taken. This can't change the books, so nothing carried is added to them.
+pub fn Books.check_carried(self, total: Total) -> Check {
+  if outline.find_named(@sections, wording.names(total.label)) is some(depth) {
+    return @compare(:section(depth), total)
+  }
+
+  covers = List.filled_by(@sections.size, depth => Cover.section(depth)).reversed()
+    + [:since(:any_total), :since(:outer_total), :since(:grand_total)]
+  covers
+      .map(cover => @compare(cover, total))
+      .min_by(check => check.disagreements.sum(each => each.difference().abs()))
+    else panic("there are scopes to compare with")
+}
+
+fn Books.settle(edit self, cover: Cover, total: Total) -> Check {
+  check = @compare(cover, total)
+  if check.first_line is some(first) {
+    @unchecked_lines.truncate(@unchecked_lines.partition_point(line => line < first))
+  }
+
+  check
+}
+
+fn Books.compare(self, cover: Cover, total: Total) -> Check {
+  scope = @scope(cover)
+  Check {
+    entry_count: scope.entry_count,
+    first_line: scope.first_line,
+    disagreements: scope.disagreements(total.amounts),
+  }
+}
+
+fn Books.scope(self, cover: Cover) -> read Scope {
+  match cover {
+    :section(depth) => @sections[depth].scope
+    :since(since) => @scopes[Int(since)]
+  }
+}
+
+fn Books.restart(edit self, since: Since) { @scopes[Int(since)] = Scope.new(@column_count) }

@@ -1,0 +1,86 @@
+// Follows a script in which a number is an entry, "LABEL = N" a total, "LABEL ~ N" a carried total,
+// "/" a page break and anything else a section. Returns each entry's path, and each disagreement.
+data Outcome { paths: List<Text> = [], wrong: List<Text> = [], unchecked: List<Int> = [] }
+
+fn follow(script: [Str]) -> Outcome {
+  var books = Books.new(1), outcome = Outcome {}
+  for line, text in script {
+    if text.to_int() is some(units) {
+      books.start_entry(line)
+      books.add(0, Amount { units, places: 0 })
+      outcome.paths.push(books.section_path())
+    } else if text.cut_in(marks) is (label, some(printed)) {
+      units = printed.trim().to_int() else panic("a total has a number")
+      total = Total { label: label.trim(), amounts: [Amount { units, places: 0 }] }
+      check = if text.has('~') {
+        books.check_carried(total)
+      } else if label.starts_with("Page") {
+        books.check_page_total(total)
+      } else {
+        books.check_total(total)
+      }
+
+      for each in check.disagreements {
+        outcome.wrong.push("{total.label}: {each.recovered / 1_000_000_000}")
+      }
+    } else if text == "/" {
+      books.start_page()
+    } else {
+      books.start_section(text.trim(), text.size - text.trim_start().size)
+    }
+  }
+
+  Outcome { ..outcome, unchecked: books.unchecked_lines }
+}
+
+const marks = ascii_set("=~")
+
+// Takes a script with semicolons between its lines.
+fn wrong_in(script: Str) -> List<Text> { follow(script.split(';').list()).wrong }
+fn paths_in(script: Str) -> List<Text> { follow(script.split(';').list()).paths }
+
+test "sections nest by indentation, or by kind" {
+  expect paths_in("A; B;1; C;1;D;1") == ["A > B", "A > C", "D"]
+  expect paths_in("Dam: A;Job: B;1;Job: C;1;Dam: D;1")
+    == ["Dam: A > Job: B", "Dam: A > Job: C", "Dam: D"]
+  expect paths_in("A; B;1;Total B = 1;1") == ["A > B", "A"]
+}
+
+test "a section goes on over a page break" {
+  script = "A; B;1;/;{each("A", "A; B", "B (continued)")};2;Total B = 3;Total A = 3"
+  expect paths_in(script) == ["A > B", "A > B"] and wrong_in(script) == []
+}
+
+test "right totals agree, however they're labeled" {
+  script = each(
+    "A; B;1;Total B = 1; C;2;Total C = 2;Total A = 3;D;4;Total D = 4;Grand total = 7",
+    "A; B;1;Total = 1; C;2;Total = 2;Total = 3;D; E;4;Total = 4;Total = 4;Total = 7",
+    "A; B;1; C;2;Total A = 3",
+    "A;1;B;2;Total = 3",
+    "A;1;B;2;4;Account total = 6;Grand total = 7",
+    "A;1;Total January = 1;2;Total February = 2;Total A = 3",
+    "A;1;Subtotal = 1;2;Subtotal = 2;Total = 3",
+    "A;Total = 0;B;1;Total = 1",
+    "1;Job total = 1;2;Job total = 2;Dam total = 3;4;Job total = 4;Dam total = 4;Total = 7",
+    "Repairs; Gate repairs;1; Road repairs;2;Total repairs = 3",
+    "Dam: A; Dam safety;1; Dam road;2;Dam total = 3",
+    "1;Page total = 1;/;2;Page total = 2;Total = 3",
+    "1;Grand total = 1;2;Grand total = 2",
+  )
+
+  outcome = follow(script.split(';').list())
+  expect outcome.wrong == [] and outcome.unchecked == []
+}
+
+test "a wrong subtotal is reported once, even if it equals another sum" {
+  expect wrong_in("A; B;1;Total = 1; C;2;Total = 3;Total = 3;Grand total = 3") == ["Total: 2"]
+}
+
+test "a carried total is checked, and never added" {
+  expect wrong_in("A;1;Total = 1;B;2;c/f ~ 2;/;b/f ~ 3;4;Total = 6;Grand total = 7") == []
+  expect wrong_in("A;1;Total = 1;B;2;B c/f ~ 3;/;b/f ~ 5;Total = 2") == ["B c/f: 2", "b/f: 3"]
+}
+
+test "entries that no total covers are remembered" {
+  expect follow(["A", "1", "B", "2", "Total B = 2", "4", "c/f ~ 7"]).unchecked == [1, 5]
+}
