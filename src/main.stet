@@ -2,12 +2,14 @@ import cli
 import io
 import ./amount { Notation }
 import ./layout { NoTable }
+import ./recovery
 import ./report { Report }
 
-// Prints each line of an accounting report with its role.
+// Turns a printed accounting report into CSV records.
 data Options {
   file: cli.FileOrDash?,
   decimal_comma: Bool,  // amounts are printed like 1.234,50
+  roles: Bool,          // print each line with its role instead
 }
 
 Options is cli.Cli { file as "REPORT" }
@@ -29,7 +31,9 @@ fn main() -> u8 {
     )
   }
 
-  io.with_stdout(write => report.write_roles(write)) catch e {
+  io.with_stdout(write => {
+    if options.roles { report.write_roles(write) } else { recovery.recover(report, write) }
+  }) catch e {
     return io.report(cannot_write, "unprint: the output is incomplete: {e}")
   }
 

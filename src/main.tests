@@ -2,6 +2,7 @@
 import server/scenarios { CommandResult, run_command, start_command }
 
 const ledger: [u8] = embed "../samples/ledger.txt"
+const ledger_csv: [u8] = embed "../samples/ledger.csv"
 const ledger_roles: [u8] = embed "../samples/ledger.roles"
 
 fn with_tool(scene: fn()) {
@@ -11,8 +12,14 @@ fn with_tool(scene: fn()) {
 test "each line of the sample gets its role" with scenarios {
   with_tool(() => {
     expected = CommandResult { stdout: ledger_roles.utf8_lossy() }
-    expect run_command("ledger.txt") == expected
-    expect run_command("-", input: ledger.utf8_lossy()) == expected
+    expect run_command("ledger.txt --roles") == expected
+    expect run_command("- --roles", input: ledger.utf8_lossy()) == expected
+  })
+}
+
+test "the sample's records are recovered" with scenarios {
+  with_tool(() => {
+    expect run_command("ledger.txt") == CommandResult { stdout: ledger_csv.utf8_lossy() }
   })
 }
 

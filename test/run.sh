@@ -21,6 +21,9 @@ expect_text() {
 samples=$(dirname "$0")/../samples
 
 expect_exit 0 "$PROGRAM" "$samples/ledger.txt"
+diff "$samples/ledger.csv" out
+
+expect_exit 0 "$PROGRAM" --roles < "$samples/ledger.txt"
 diff "$samples/ledger.roles" out
 
 expect_exit 2 "$PROGRAM" missing
