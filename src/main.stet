@@ -1,41 +1,59 @@
 import cli
 import io
 import ./amount { Notation }
+import ./audit { UnknownTitle }
 import ./layout { NoTable }
-import ./recovery
+import ./recovery { Summary }
 import ./report { Report }
 
-// Turns a printed accounting report into CSV records.
+// Turns a printed accounting report into CSV records, and lists the totals that don't agree with
+// them on standard error.
 data Options {
   file: cli.FileOrDash?,
-  decimal_comma: Bool,  // amounts are printed like 1.234,50
-  roles: Bool,          // print each line with its role instead
+  decimal_comma: Bool,   // amounts are printed like 1.234,50
+  unsummed: List<Text>,  // don't check totals in this column, such as a running balance
+  roles: Bool,           // only print each line with its role
 }
 
-Options is cli.Cli { file as "REPORT" }
+Options is cli.Cli { file as "REPORT", unsummed as "--unsummed TITLE" }
 
-const cannot_read: u8 = 2
-const cannot_write: u8 = 3
+const found_problems: u8 = 1
+const cannot_start: u8 = 2
+const lost_output: u8 = 3
 
 fn main() -> u8 {
   options = cli.read<Options>("unprint") catch e { return cli.report(e) }
   text = io.reader_or_stdin(options.file?.path()).read_all() catch e {
-    return io.report(cannot_read, "unprint: {e}")
+    return io.report(cannot_start, "unprint: {e}")
   }
 
+  run(text, options) catch e {
+    match e {
+      NoTable(_) => io.report(
+        cannot_start,
+        "unprint: found no column titles with amounts under them; does --decimal-comma apply?",
+      )
+      UnknownTitle(unknown) =>
+        io.report(cannot_start, "unprint: no column is titled {unknown.title}")
+      io.Error(reason) => io.report(lost_output, "unprint: the output is incomplete: {reason}")
+    }
+  }
+}
+
+fn run(text: [u8], options: Options) -> u8 {
   notation: Notation = if options.decimal_comma { :decimal_comma } else { :decimal_point }
-  report = Report.open(text, notation) catch NoTable(_) {
-    return io.report(
-      cannot_read,
-      "unprint: found no column titles with amounts under them; does --decimal-comma apply?",
-    )
+  report = Report.open(text, notation)
+  if options.roles {
+    io.with_stdout(write => report.write_roles(write))
+    return 0
   }
 
-  io.with_stdout(write => {
-    if options.roles { report.write_roles(write) } else { recovery.recover(report, write) }
-  }) catch e {
-    return io.report(cannot_write, "unprint: the output is incomplete: {e}")
-  }
-
-  0
+  var summary = Summary {}
+  io.with_stdout(write => { summary = recovery.recover(report, options.unsummed, write) })
+  for problem in summary.problems { io.print_error(problem) }
+  records = summary.record_count.with_noun("record", "records")
+  totals = summary.total_count.with_noun("total", "totals")
+  problems = summary.problems.size.with_noun("problem", "problems")
+  io.print_error("{records}, {totals} checked, {problems}")
+  if summary.problems.is_empty() { 0 } else { found_problems }
 }

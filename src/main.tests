@@ -17,9 +17,24 @@ test "each line of the sample gets its role" with scenarios {
   })
 }
 
-test "the sample's records are recovered" with scenarios {
+test "the sample's records are recovered, and its wrong subtotal is reported" with scenarios {
   with_tool(() => {
-    expect run_command("ledger.txt") == CommandResult { stdout: ledger_csv.utf8_lossy() }
+    expect run_command("ledger.txt") == CommandResult {
+      exit_code: 1,
+      stdout: ledger_csv.utf8_lossy(),
+      stderr: "page 2, line 38: Total 3000: CREDIT is printed as 977645.10, but the sum of 2 entries from line 35 on is 977654.10 (difference -9.00)\n"
+        + "8 records, 8 totals checked, 1 problem\n",
+    }
+  })
+}
+
+test "a report that adds up exits with 0" with scenarios {
+  with_tool(() => {
+    expect run_command("", input: ledger.utf8_lossy().replace("977,645.10", "977,654.10"))
+      == CommandResult {
+        stdout: ledger_csv.utf8_lossy(),
+        stderr: "8 records, 8 totals checked, 0 problems\n",
+      }
   })
 }
 
@@ -27,6 +42,8 @@ test "input that can't be used is refused" with scenarios {
   with_tool(() => {
     expect run_command("x")
       == CommandResult { exit_code: 2, stderr: "unprint: \"x\": no such file or folder\n" }
+    expect run_command("ledger.txt --unsummed RATE")
+      == CommandResult { exit_code: 2, stderr: "unprint: no column is titled RATE\n" }
 
     refused = run_command(each("", "ledger.txt --decimal-comma"), input: "")
     expect refused.exit_code == 2 and refused.stdout == ""

@@ -1,49 +1,44 @@
-// Turns a report's lines into records.
+// Turns a report's lines into records, and checks them against its totals.
 
-import ./books { Books, Total }
-import ./columns { Cell }
-import ./page { Page }
+import ./audit { Audit, Printed }
 import ./records { Records }
-import ./report { Place, Report }
+import ./report { Report }
 
 const write_size = 1 << 16
 
-pub fn recover<E>(report: Report, write: fn([u8]) fails E) {
+pub data Summary { record_count: Int = 0, total_count: Int = 0, problems: List<Text> = [] }
+
+// Passes the CSV to write, a piece at a time.
+pub fn recover<E>(report: Report, unsummed: [Text], write: fn([u8]) fails E) -> Summary {
   layout = report.layout
-  var books = Books.new(layout.titles.size), records = Records.new(layout)
+  var audit = Audit.new(layout, unsummed), records = Records.new(layout)
   report.each_line((sheet, index, role, place) => {
+    if index == 0 { audit.start_page() }
+    if role is :blank | :rule | :heading | :note { return }
+
     row = sheet.rows[index]
+    line = sheet.page.lines[index]
+    printed = Printed { page: sheet.page, line, cells: sheet.cells_of(row), place }
     match role {
       :detail | :wrapped => {
-        if role is :detail {
-          records.start(place)
-          books.start_entry(place.line)
-        }
-
-        records.add_line(sheet.page, sheet.cells_of(row), layout)
+        if role is :detail { records.start(place) }
+        records.add_line(sheet.page, printed.cells, layout)
         records.drain(write_size, write)
+        audit.add_line(printed, is_first: role is :detail)
       }
-      :section => {
-        books.start_section(sheet.page.text(sheet.page.lines[index].span()), row.indent)
-        records.set_section(books.section_path())
-      }
-      :total => {
-        cells = sheet.cells_of(row)
-        _ = books.check_total(Total {
-          label: label(sheet.page, cells),
-          amounts: cells.map(_ => none),
-        })
-
-        records.set_section(books.section_path())
-      }
-      :carried | :page_total | :unknown | :blank | :rule | :heading | :note => {}
+      :section => audit.start_section(sheet.page.text(line.span()), row.indent)
+      :total => audit.check_total(printed)
+      :page_total => audit.check_page_total(printed)
+      :carried => audit.check_carried(printed)
+      :unknown => audit.report_unknown(sheet.page, line, place)
+      :blank | :rule | :heading | :note => {}
     }
+
+    if role is :section | :total { records.set_section(audit.books.section_path()) }
   })
 
   records.finish()
   records.drain(0, write)
-}
-
-fn label(page: Page, cells: [Cell]) -> Text {
-  cells.filter(cell => not cell.text.is_empty()).map(cell => page.text(cell.text)).join(" ")
+  audit.finish()
+  Summary { record_count: records.count, total_count: audit.total_count, problems: audit.problems }
 }

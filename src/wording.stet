@@ -125,8 +125,6 @@ pub fn of_description(description: [u8]) -> Wording {
   if wording.is_total() or is_carried { wording } else { :ordinary }
 }
 
-pub fn starts_with_total(line: [u8]) -> Bool { first_kind(line) is :total }
-
 // Whether a label is just "Total", and not "Subtotal" or "Account total".
 pub fn is_bare_total(label: Str) -> Bool {
   label.trim_chars(punctuation).trim().lower_ascii() is "total" | "totals"

@@ -20,8 +20,9 @@ expect_text() {
 
 samples=$(dirname "$0")/../samples
 
-expect_exit 0 "$PROGRAM" "$samples/ledger.txt"
+expect_exit 1 "$PROGRAM" "$samples/ledger.txt"
 diff "$samples/ledger.csv" out
+expect_text err 'line 38: Total 3000: CREDIT is printed as 977645.10'
 
 expect_exit 0 "$PROGRAM" --roles < "$samples/ledger.txt"
 diff "$samples/ledger.roles" out

@@ -1,0 +1,106 @@
+import ./amount { Notation }
+
+data Recovered { records: List<Text>, problems: List<Text> }
+
+fn recovered(text: Str, unsummed: [Text] = [], notation: Notation = :decimal_point) -> Recovered {
+  var out = List<u8>()
+  summary = recover(Report.open(text, notation), unsummed, bytes => out.extend(bytes))
+  Recovered {
+    records: out.utf8_lossy().lines()[1..].map(line => copy line),
+    problems: summary.problems,
+  }
+}
+
+const start = """
+  DATE      ITEM             RATE      DEBIT     CREDIT
+  03/01/94  Oil             1.125   1,000.00
+  04/01/94  Power sold      0.031                 70.00
+
+  """
+
+fn problems_with(lines: Str) -> List<Text> { recovered(start + lines).problems }
+
+test "a total is checked in each column that it prints" {
+  expect problems_with("          Total                   1,000.00      70.00") == []
+  expect problems_with("          Total                   1,000.00      70.01") == [
+    "page 1, line 4: Total: CREDIT is printed as 70.01, but the sum of 2 entries from line 2 on is 70.00 (difference 0.01)",
+  ]
+}
+
+test "a blank total is zero in a column that has had one" {
+  lines = """
+    Subtotal                          1,000.00      70.00
+    05/01/94  Gas                         5.00       2.00
+    Subtotal                              5.00
+    """
+
+  expect problems_with(lines) == [
+    "page 1, line 6: Subtotal: CREDIT is printed as 0, but the sum of the entry on line 5 is 2 (difference -2)",
+  ]
+}
+
+test "a total that can't be read is reported" {
+  expect problems_with("          Total                 **********      70.00")
+    == ["page 1, line 4: DEBIT can't be read as an amount: **********"]
+  expect problems_with("Total      1,000.00                             70.00")
+    == ["page 1, line 4: 1,000.00 isn't under a column of amounts"]
+  expect problems_with("Ledger total                      OVERFLOW").size == 3
+}
+
+test "an entry whose amount can't be read is kept without it, and reported" {
+  found = recovered(
+    start + "05/01/94  Gas                         5.O0\nTotal                             1,005.00"
+  )
+  expect found.records.last() == "1,4,,05/01/94,Gas,,,"
+  expect found.problems[0] == "page 1, line 4: DEBIT can't be read as an amount: 5.O0"
+  expect found.problems.size == 2
+}
+
+test "a report that's cut short is reported" {
+  expect problems_with("Carried forward                   1,000.00      70.00")
+    == ["no total covers 2 entries from line 2 on"]
+}
+
+test "a total brought from a missing page is reported, and isn't an entry" {
+  found = recovered("""
+    DATE      ITEM                   AMOUNT
+    01/01/94  Balance b/f            500.00
+    03/01/94  Oil                     10.00
+              Total                  510.00
+    """)
+
+  expect found.records == ["1,3,,03/01/94,Oil,10.00"]
+  expect found.problems == [
+    "page 1, line 2: 01/01/94 Balance b/f: AMOUNT is printed as 500.00, but has no entries",
+    "page 1, line 4: Total: AMOUNT is printed as 510.00, but the sum of the entry on line 3 is 10.00 (difference 500.00)",
+  ]
+}
+
+test "a summary under other titles isn't counted a second time" {
+  found = recovered(
+    start + """
+      Total                             1,000.00      70.00
+
+      SUMMARY BY KIND                      COSTS     INCOME
+      Supplies                          1,000.00
+      """
+  )
+
+  expect found.records.size == 2
+  expect found.problems == ["page 1, line 7: can't tell what this line is: Supplies 1,000.00"]
+}
+
+test "a running balance can be left unsummed, and codes keep their zeros" {
+  text = """
+    ITEM        JOB      AMOUNT     BALANCE
+    Oil         007    1.000,50    1.000,50
+    Gas         012        0,50-   1.000,00
+    Total              1.000,00    1.000,00
+    """
+
+  expect recovered(text, [], :decimal_comma).problems.size == 1
+  expect recovered(text, ["Balance"], :decimal_comma) == Recovered {
+    records: ["1,2,,Oil,007,1000.50,1000.50", "1,3,,Gas,012,-0.50,1000.00"],
+    problems: [],
+  }
+}
