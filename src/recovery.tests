@@ -1,4 +1,6 @@
+import csv
 import ./amount { Notation }
+import ./printer
 
 data Recovered { records: List<Text>, problems: List<Text> }
 
@@ -102,5 +104,20 @@ test "a running balance can be left unsummed, and codes keep their zeros" {
   expect recovered(text, ["Balance"], :decimal_comma) == Recovered {
     records: ["1,2,,Oil,007,1000.50,1000.50", "1,3,,Gas,012,-0.50,1000.00"],
     problems: [],
+  }
+}
+
+test "a random report gives back its entries, and just its misprinted totals" (seed: u32) {
+  printout = printer.print(seed)
+  trace(printout.text)
+  var roles = List<Text>()
+  Report.open(printout.text, :decimal_point).each_line((_, _, role, _) => roles.push(role.name))
+  expect roles == printout.roles
+
+  found = recovered(printout.text)
+  expect csv.rows(found.records.join("\n"), ',') == printout.records
+  expect found.problems.size == printout.wrong_lines.size
+  for index, line in printout.wrong_lines {
+    expect found.problems[index].contains(", line {line}: ")
   }
 }

@@ -2,6 +2,8 @@
 
 import ./sheet { Row, Shape }
 
+const max_hanging_indent = 4
+
 pub type Role =
   | blank
   | rule
@@ -67,7 +69,9 @@ fn Context.continues_entry(self, row: Row) -> Bool {
   is_next = (@follows_entry or @is_at_page_top) and row.text_offset >= entry.text_offset
   match row.shape {
     :text | :total_label | :other_titles | :stray_amount => is_next
-    :remark => is_next and @follows_entry
+    // A centered "(Continued)" at the top of a page isn't part of a description.
+    :remark =>
+      is_next and (@follows_entry or row.text_offset - entry.text_offset <= max_hanging_indent)
     :unkeyed_entry | :bare_amounts => is_next and not entry.has_amounts
     else => false
   }

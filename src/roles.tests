@@ -1,4 +1,4 @@
-type Step = page | line(Shape) | outdented(Shape)
+type Step = page | line(Shape) | outdented(Shape) | centered(Shape)
 
 fn roles_of(steps: [Step]) -> List<Role> {
   var context = Context.new(), roles = List<Role>()
@@ -7,6 +7,7 @@ fn roles_of(steps: [Step]) -> List<Role> {
       :page => context.start_page(true)
       :line(shape) => roles.push(context.next_role(Row { shape }))
       :outdented(shape) => roles.push(context.next_role(Row { shape, text_offset: -2 }))
+      :centered(shape) => roles.push(context.next_role(Row { shape, text_offset: 20 }))
     }
   }
 
@@ -50,4 +51,9 @@ test "figures outside the table aren't entries" {
     :page,
     :line(:entry),
   ]) == [:unknown, :heading, :note, :unknown, :detail]
+}
+
+test "a description's last line may be worded like a remark" {
+  expect roles_of([:page, :line(:entry), :page, :centered(:remark), :line(:remark)])
+    == [:detail, :note, :wrapped]
 }

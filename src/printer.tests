@@ -1,0 +1,278 @@
+// Prints random reports as an old system might, and remembers what each line really is.
+
+import random { Rng }
+
+pub data Printout {
+  text: Text = "",
+  roles: List<Text> = [],
+  records: List<List<Text>> = [],
+  wrong_lines: List<Int> = [],  // of the totals that were misprinted on purpose
+}
+
+type Underline = none_at_all | solid | strokes
+type Negative = leading | trailing | credit | brackets
+type Carry = nothing | section | report | dated
+type Label = named | name_first | bare
+
+data Style {
+  gutter: Int,
+  description_width: Int,
+  page_length: Int,
+  underline: Underline,
+  negative: Negative,
+  carry: Carry,
+  label: Label,
+  has_form_feeds: Bool,
+  has_page_totals: Bool,
+  has_footer: Bool,
+  repeats_section: Bool,
+  has_amounts_last: Bool,
+  line_ending: Text,
+}
+
+// Debits and credits, in cents.
+type Sums = [Int; 2]
+
+type Printer {
+  rng: Rng,
+  style: Style,
+  out: Printout = Printout {},
+  page: Int = 0,
+  body_lines: Int = 0,
+  margin: Int = 0,
+  account: Text? = none,
+  account_sums: Sums = [0, 0],
+  page_sums: Sums = [0, 0],
+  report_sums: Sums = [0, 0],
+}
+
+const amount_width = 17
+
+const first_words: List<Text> = ["Oil", "Seals", "Ærlig AS"]
+
+// Many of these look like something else.
+const words: List<Text> = [
+  "Oil",
+  "vane",
+  "bearings,",
+  "unit 2",
+  "Total station",
+  "leave carried forward",
+  "page 3",
+  "12.5 mm",
+  "Blåsjø",
+  "3\" pipe",
+  "overhaul",
+  "at 1,200.00",
+  "balance",
+  "-",
+]
+
+pub fn print(seed: u32) -> Printout {
+  var rng = random.new(seed)
+  underline = pick(edit rng, Underline.all)
+  style = Style {
+    gutter: if underline is :strokes { rng.between(1, 3) } else { rng.between(2, 4) },
+    description_width: pick(edit rng, [30, 45, 110]),
+    page_length: pick(edit rng, [2, 3, 7, 20]),
+    underline,
+    negative: pick(edit rng, Negative.all),
+    carry: pick(edit rng, Carry.all),
+    label: pick(edit rng, Label.all),
+    has_form_feeds: rng.chance(0.7),
+    has_page_totals: rng.chance(0.3),
+    has_footer: rng.chance(0.3),
+    repeats_section: rng.chance(0.5),
+    has_amounts_last: rng.chance(0.2),
+    line_ending: if rng.chance(0.3) { "\r\n" } else { "\n" },
+  }
+
+  var printer = Printer { rng, style }
+  printer.print_report()
+  printer.out
+}
+
+fn pick<T: Copy>(edit rng: Rng, items: [T]) -> T { items[rng.below(items.size)] }
+
+fn plus(a: Sums, b: Sums) -> Sums { [a[0] + b[0], a[1] + b[1]] }
+
+fn Printer.print_report(edit self) {
+  @start_page()
+  for station in ["Upper Dam", "Tømmerås"][..@rng.between(1, 2)] {
+    var sums: Sums = [0, 0]
+    @body_line("section", "Station: {station}")
+    for number in 1..=@rng.between(1, 3) {
+      sums = plus(sums, @print_account("Station: {station}", "4{number}00 Upkeep"))
+    }
+
+    @print_total(station, sums)
+  }
+
+  @body_line("total", @row("", "", "GRAND TOTAL", @amounts(@report_sums)))
+  if @page > 1 { @end_page() }  // A footer is known by being repeated.
+}
+
+fn Printer.print_account(edit self, station: Str, name: Str) -> Sums {
+  @body_line("section", "  {name}")
+  (@account, @account_sums) = (name, [0, 0])
+  for _ in 0..@rng.between(1, 5) { @print_entry("{station} > {name}") }
+  if @rng.chance(0.5) {
+    @body_line("rule", @row("", "", "", ["-".repeat(12), "-".repeat(12)]))
+  }
+
+  @print_total(name, @account_sums)
+  @account = none
+  if @rng.chance(0.5) { @body_line("blank", "") }
+  @account_sums
+}
+
+fn Printer.print_entry(edit self, section: Str) {
+  date = "{@rng.between(1, 28).zero_pad(2)}/03/94"
+  voucher = "V{@rng.below(100_000)}"
+  var lines = List<Text>()
+  for _ in 0..pick(edit @rng, [1, 1, 2, 3]) { lines.push(@description_line()) }
+
+  column = @rng.below(2)
+  var sums: Sums = [0, 0], printed: List<Text> = ["", ""], plain: List<Text> = ["", ""]
+  sums[column] = @rng.between(-100, 900) * 10.pow(@rng.below(7)) + @rng.below(100)
+  printed[column] = @amount(sums[column])
+  plain[column] =
+    decimal(sums[column], "{sums[column].abs() / 100}", if sums[column] < 0 { "-" } else { "" })
+
+  for index, line in lines {
+    has_amounts = index == if @style.has_amounts_last { lines.size - 1 } else { 0 }
+    amounts = if has_amounts { printed } else { ["", ""] }
+    if index == 0 {
+      @body_line("detail", @row(date, voucher, line, amounts))
+      place = ["{@page}", "{@out.roles.size}", copy section]
+      @out.records.push(place + [date, voucher, lines.join(" ")] + plain)
+    } else {
+      @body_line("wrapped", @row("", "", line, amounts))
+    }
+
+    if has_amounts {
+      @account_sums = plus(@account_sums, sums)
+      @page_sums = plus(@page_sums, sums)
+      @report_sums = plus(@report_sums, sums)
+    }
+  }
+}
+
+// A line with amounts and no date can't be told from a total if it's worded like one.
+fn Printer.description_line(edit self) -> Text {
+  choices = words.filter(word => {
+    not @style.has_amounts_last or not (word.contains("Total") or word.contains("forward"))
+  })
+
+  var line = pick(edit @rng, first_words)
+  loop {
+    longer = "{line} {pick(edit @rng, choices)}"
+    if longer.char_count() > @style.description_width or @rng.chance(0.15) { return line }
+    line = longer
+  }
+}
+
+fn Printer.print_total(edit self, name: Str, sums: Sums) {
+  is_wrong = @rng.chance(0.15)
+  var printed = sums
+  if is_wrong {
+    printed[@rng.below(2)] += pick(edit @rng, [-1, 1, 900, 100_000])
+  }
+
+  label = match @style.label {
+    :named => "Total {name}"
+    :name_first => "** {name} totals:"
+    :bare => "TOTAL"
+  }
+
+  @body_line("total", @row("", "", label, @amounts(printed)))
+  if is_wrong { @out.wrong_lines.push(@out.roles.size) }
+}
+
+fn decimal(cents: Int, whole: Str, sign: Str = "") -> Text {
+  "{sign}{whole}.{(cents.abs() % 100).zero_pad(2)}"
+}
+
+fn Printer.amount(self, cents: Int) -> Text {
+  digits = decimal(cents, (cents.abs() / 100).with_commas())
+  match (@style.negative, cents < 0) {
+    (:leading, true) => "-{digits}"
+    (:leading, false) => digits
+    (:trailing, true) => "{digits}-"
+    (:brackets, true) => "({digits})"
+    (:trailing | :brackets, false) => "{digits} "
+    (:credit, true) => "{digits} CR"
+    (:credit, false) => "{digits}   "
+  }
+}
+
+fn Printer.amounts(self, sums: Sums) -> List<Text> { sums.map(cents => @amount(cents)) }
+
+fn Printer.row(self, date: Str, voucher: Str, description: Str, amounts: [Text]) -> Text {
+  cells = [date.pad_end(8), voucher.pad_end(7), description.pad_end(@style.description_width)]
+  (cells + amounts.map(text => text.pad_start(amount_width))).join(" ".repeat(@style.gutter))
+}
+
+// A page may break before any line, even inside an entry.
+fn Printer.body_line(edit self, role: Str, text: Str) {
+  has_printed_amounts = @report_sums != [0, 0]
+  if @body_lines >= @style.page_length and has_printed_amounts { @break_page() }
+  @line(role, text)
+  @body_lines += 1
+}
+
+fn Printer.break_page(edit self) {
+  if @style.has_page_totals {
+    @line("page_total", @row("", "", "Page total", @amounts(@page_sums)))
+  }
+
+  @print_carry("Carried forward")
+  @end_page()
+  if @style.has_form_feeds { @out.text.add("\u{c}") }
+  @start_page()
+  if @style.repeats_section and @account is some(name) { @line("section", "  {name} (cont'd)") }
+  @print_carry("Brought forward")
+}
+
+fn Printer.print_carry(edit self, label: Str) {
+  match @style.carry {
+    :nothing => {}
+    :section => if @account is not none {
+      @line("carried", @row("", "", label, @amounts(@account_sums)))
+    }
+    :report => @line(
+      "carried",
+      @row("", "", "", @amounts(@report_sums)).replace_first(" ".repeat(label.size), label),
+    )
+    :dated => @line("carried", @row("31/03/94", "", "Balance b/f", @amounts(@report_sums)))
+  }
+}
+
+fn Printer.start_page(edit self) {
+  (@page, @body_lines, @page_sums, @margin) = (@page + 1, 0, [0, 0], @rng.below(4))
+  @line("heading", @row("31.03.94", "", "FJELLVANN KRAFT", ["", "PAGE {"{@page}".pad_start(4)}"]))
+  @line("heading", "OPERATING LEDGER")
+  @line("blank", "")
+  titles = @row("DATE", "OUR REF", "DESCRIPTION", ["DEBIT", "CREDIT"])
+  @line("heading", titles)
+  stroke = "-".repeat(amount_width)
+  match @style.underline {
+    :none_at_all => {}
+    :solid => @line("rule", "=".repeat(titles.size))
+    :strokes => @line("rule", @row("--------", "-------", "-".repeat(@style.description_width), [
+      stroke,
+      stroke,
+    ]))
+  }
+}
+
+fn Printer.end_page(edit self) {
+  if not @style.has_footer { return }
+  @line("blank", "")
+  @line("note", "Printed by operator {@rng.below(100)}")
+}
+
+fn Printer.line(edit self, role: Str, text: Str) {
+  @out.text.add("{" ".repeat(@margin)}{text.trim_end()}{@style.line_ending}")
+  @out.roles.push(role)
+}
