@@ -1,3 +1,5 @@
+import ./plain_text
+
 fn written(amount: Amount) -> Text {
   var out = List<u8>()
   amount.write(edit out)
@@ -80,4 +82,34 @@ test "grouped whole numbers keep their value" (units: Units) {
 test "a sum is never rounded to fit the places asked for" {
   expect sum_text(-1_005_000_000, 2) == "-1.005"
   expect sum_text(i128(10_000_000_000) * 1_000_000_000_000_000_000, 0) == "10000000000000000000"
+}
+
+table Piece | text: Str {
+  zero      | "0"
+  one       | "1"
+  group     | "234"
+  point     | "."
+  comma     | ","
+  space     | " "
+  star      | "*"
+  dollar    | "$"
+  minus     | "-"
+  plus      | "+"
+  open      | "("
+  close     | ")"
+  credit    | "CR"
+}
+
+test "the plain version reads the same texts as amounts" {
+  for first in Piece.all {
+    for second in Piece.all {
+      for third in Piece.all {
+        for middle in ["", "1", "1,234.5"] {
+          text = "{first.text}{second.text}{middle}{third.text}"
+          expect (text, read(text, :decimal_point) is not none)
+            == (text, plain_text.is_amount(text))
+        }
+      }
+    }
+  }
 }

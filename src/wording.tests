@@ -1,3 +1,5 @@
+import ./plain_text { Says }
+
 test of_line {
   "Guide vane bearings   1,200.00"          => :ordinary
   "Totalizer repair   5.00"                 => :ordinary
@@ -50,4 +52,33 @@ test "a repeated heading may differ in its numbers and spacing" {
   expect same_words("DATE  1994", "DATE     1994")
   expect not same_words("DATE  1994", "DATE  1995")
   expect not same_words("DATE  1994", "DATE1994") and not same_words("DATE", "DATE  1994")
+}
+
+const telling_words: List<Text> = [
+  "Total", "sub-total:", "GRAND", "report", "Page", " Page", "end", "carried", "fwd.", "over",
+  "b/f", "Balance", "opening", "(cont'd)", "of", "**", "3", "5.00", "Oil",
+]
+
+fn as_plain(wording: Wording) -> Says {
+  match wording {
+    :ordinary => :nothing
+    :carried => :carried
+    :total | :grand_total => :total
+    :page_total => :page_total
+    :page_number => :page_number
+    :the_end => :the_end
+  }
+}
+
+test "the plain version reads any three words in the same way" {
+  for first in telling_words {
+    for second in telling_words {
+      for third in telling_words {
+        line = "{first} {second} {third}".trim()
+        expect (line, as_plain(of_line(line))) == (line, plain_text.says(line))
+        expect (line, as_plain(of_description(line))) == (line, plain_text.description_says(line))
+        expect is_continuation(line) == plain_text.is_continuation(line)
+      }
+    }
+  }
 }

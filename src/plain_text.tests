@@ -1,0 +1,211 @@
+// The plain version's lines, words and amounts. It uses no masks, and none of the program's code.
+
+// Stands for a character that isn't ASCII, so that an index of a line is a print position.
+const foreign = '\u{1}'
+
+// real has the line's own characters, in place of the stand-ins in text.
+pub data Line { text: Text, real: Text }
+pub data Run { start: Int, end: Int, text: Text }
+
+pub fn pages(report: [u8]) -> List<List<Line>> {
+  text = report.strip_prefix("\u{feff}") else report
+  fed = text.split(12).map(page => page.split_inclusive('\n'))
+  if fed.count(page => page.any(line => line.any(byte => byte > ' '))) > 1 {
+    return fed.map(page => page.map(line_of))
+  }
+
+  var pages = List<List<Line>>()
+  for lines in fed {
+    first = lines.find_where(line => line.any(byte => byte.is_letter()))
+    var page = List<Line>()
+    for index, line in lines {
+      if first is some(at) and index > at and without_numbers(line) == without_numbers(lines[at]) {
+        pages.push(replace(edit page, []))
+      }
+
+      page.push(line_of(line))
+    }
+
+    pages.push(page)
+  }
+
+  pages
+}
+
+pub fn without_numbers(line: [u8]) -> List<u8> {
+  line.filter(byte => not byte.is_digit() and byte != ' ' and byte != '\n')
+}
+
+fn line_of(bytes: [u8]) -> Line {
+  var text = "", real = "", at = 0
+  while at < bytes.size {
+    (c, size) = bytes.decode_char(at) else (Char(bytes[at]), 1)
+    at += size
+    if c == '\u{feff}' { continue }
+    is_space = c < ' ' or c == '\u{a0}'
+    real.push_char(if is_space { ' ' } else { c })
+    text.push_char(if is_space { ' ' } else if Int(c) > 127 { foreign } else { c })
+    while c == '\t' and text.size % 8 != 0 { text.add(" ") }
+  }
+
+  Line { text: text.trim_end(), real: real.words().list().join(" ") }
+}
+
+// Splits text wherever it has at least gap spaces.
+fn runs(text: Str, gap: Int) -> List<Run> {
+  var found = List<Run>()
+  for at, byte in text.bytes {
+    if byte == ' ' { continue }
+    if edit found.last() is some(last) and at - last.end < gap {
+      last.text.add(text[last.end..at + 1])
+      last.end = at + 1
+    } else {
+      found.push(Run { start: at, end: at + 1, text: text[at..at + 1] })
+    }
+  }
+
+  found
+}
+
+pub fn words(text: Str) -> List<Run> { runs(text, 1) }
+pub fn phrases(text: Str) -> List<Run> { runs(text, 2) }
+pub fn indent(text: Str) -> Int { text.size - text.trim_start().size }
+pub fn has_digit(text: Str) -> Bool { text.bytes.any(byte => byte.is_digit()) }
+pub fn letters(text: Str) -> Int { text.bytes.count(byte => byte.is_letter() or byte == 1) }
+pub fn is_ink(text: Str, at: Int) -> Bool { (text.get(at) else ' ') != ' ' }
+
+pub fn is_point(text: Str, at: Int) -> Bool {
+  0 < at < text.size - 1
+    and ".,".has(text[at])
+    and text[at - 1].is_digit()
+    and text[at + 1].is_digit()
+}
+
+pub fn has_point(text: Str) -> Bool {
+  any at in 0..text.size { is_point(text, at) }
+}
+
+pub fn is_rule(text: Str) -> Bool {
+  ink = text.replace(" ", "")
+  ink.size >= 3 and ink.trim_chars(ruling) == ""
+}
+
+const ruling = ascii_set("-=_*")
+const before_number = ascii_set(" *$")
+const after_number = ascii_set(" *")
+const punctuation = ascii_set("*=-_:.,()$+")
+
+pub fn is_amount(cell: Str) -> Bool {
+  text = cell.trim_start_chars(before_number).trim_end_chars(after_number).upper_ascii()
+  signs = [("", ""), ("-", ""), ("+", ""), ("(", ")"), ("", "-"), ("", "+"), ("", "CR"), ("", "DR")]
+  signs.any(((before, after)) => {
+    inner = text.strip_prefix(before)?.strip_suffix(after) else return false
+    is_number((if before == "" { inner.trim_end() } else { inner }).trim_start_chars(before_number))
+  })
+}
+
+fn is_number(text: Str) -> Bool {
+  (whole, fraction) = text.cut('.')
+  groups = whole.split(',').list()
+  digits = groups.join("") + (fraction else "")
+  is_grouped_well = groups.size == 1
+    or (groups[0].size <= 3
+      and groups[0].trim_chars("0") != ""
+      and groups[1..].all(g => g.size == 3))
+  digits != ""
+    and digits.bytes.all(byte => byte.is_digit())
+    and is_grouped_well
+    and digits.trim_start_chars("0").size <= 18
+    and (fraction is not some(places) or 1 <= places.size <= 9)
+}
+
+pub fn figures(text: Str) -> List<Run> {
+  phrases(text).filter(phrase => {
+    phrase.start > indent(text) and has_point(phrase.text) and is_amount(phrase.text)
+  })
+}
+
+pub fn is_date(word: Str) -> Bool {
+  digits = word.bytes.map(byte => if byte.is_digit() { "9" } else { " " }).join("")
+  groups = digits.words().map(group => "{group.size}").join("")
+  has_month = word.has('/') or letters(word) > 0
+  digits.starts_with("9")
+    and (is_in(groups, "112 114 122 124 212 214 222 224 422") and digits.words().count() == 3
+      or is_in(groups, "12 14 22 24") and digits.words().count() == 2 and has_month)
+}
+
+fn is_in(word: Str, list: Str) -> Bool { list.words().has(word) }
+
+fn bare_words(text: Str) -> List<Text> {
+  text.words().map(w => w.trim_chars(punctuation).lower_ascii())
+}
+
+const totals = "total totals subtotal subtotals sub-total sub-totals"
+const carry_marks = "b/f c/f b/fwd c/fwd b/d c/d"
+const carrying = "carried brought carry"
+const forward = "forward fwd"
+const continued = "continued cont cont'd contd"
+const fillers = "for of on to from this next previous no sub amount cr dr"
+const others = "grand report final page end over down balance bal opening closing"
+
+fn is_name(word: Str) -> Bool {
+  word != ""
+    and not word[0].is_digit()
+    and not [totals, carry_marks, carrying, forward, continued, fillers, others].any(
+      l => is_in(word, l)
+    )
+}
+
+fn has_carry_phrase(words: [Text]) -> Bool {
+  words.any(word => is_in(word, carry_marks)) or any at in 1..words.size {
+    is_in(words[at - 1], carrying) and is_in(words[at], "forward fwd over down")
+      or is_in(words[at - 1], "balance bal") and is_in(words[at], forward)
+      or is_in(words[at - 1], "opening closing") and is_in(words[at], "balance bal")
+  }
+}
+
+pub type Says = nothing | carried | total | page_total | page_number | the_end
+
+pub fn says(text: Str) -> Says {
+  all = bare_words(text)
+  is_nameless = not all.any(is_name)
+  is_continued = is_nameless and all.any(word => is_in(word, continued))
+  if has_carry_phrase(all) { return :carried }
+  if is_nameless and all.any(word => is_in(word, carrying) or is_in(word, forward)) {
+    return :carried
+  }
+
+  if all.any(word => is_in(word, totals)) and not is_continued {
+    is_grand = all.has("report")
+      or all.has("final")
+      or any at in 1..all.size { all[at - 1] == "grand" and is_in(all[at], totals) }
+    return if is_nameless and all.has("page") and not is_grand { :page_total } else { :total }
+  }
+
+  if all.find_last_where(word => word == "page") is some(at) {
+    printed = words(text)
+    numbers = printed[at + 1..].count(word => word.text.parse_digits(10) is not none)
+    fill = all[at + 1..].count(word => word == "" or is_in(word, fillers))
+    stands_alone = is_nameless or (at > 0 and printed[at].start - printed[at - 1].end >= 2)
+    if numbers > 0 and numbers + fill == all.size - at - 1 and stands_alone { return :page_number }
+  }
+
+  if is_continued { :carried } else if is_nameless and all.has("end") { :the_end } else { :nothing }
+}
+
+pub fn description_says(text: Str) -> Says {
+  all = bare_words(text)
+  if all.find_where(is_name) is some(at) {
+    return if has_carry_phrase(all[..at]) { :carried } else { :nothing }
+  }
+
+  is_contract = not has_carry_phrase(all) and all.first() is some(first) and is_in(first, forward)
+  if says(text) is :page_number | :the_end or is_contract { :nothing } else { says(text) }
+}
+
+const decoration = ascii_set(" *=-")
+
+pub fn is_continuation(text: Str) -> Bool {
+  all = bare_words(text.trim_chars(decoration))
+  all.size > 1 and is_in(all[all.size - 1], continued)
+}
