@@ -38,7 +38,7 @@ pub fn Layout.survey(pages: [[u8]], notation: Notation) -> Layout {
     }
 
     layout.classify_columns(pages[first..].first_items(pages_to_survey))
-    layout.headings = layout.repeated_headings(page, index, pages[first + 1..])
+    layout.headings = layout.repeated_headings(page, pages[first + 1..])
     layout.footer = layout.repeated_footer(page, pages[first + 1..])
     return layout
   }
@@ -118,7 +118,8 @@ fn Layout.count_cells(self, page: Page, edit census: [Census]) {
 
 // Returns the heading's lines, from those above the first titles. One that could name a section has
 // to be above the titles of every page.
-fn Layout.repeated_headings(self, page: Page, index: Size, later: [[u8]]) -> List<List<u8>> {
+fn Layout.repeated_headings(self, page: Page, later: [[u8]]) -> List<List<u8>> {
+  index = @find_titles(page) else panic("the titles were found on this page")
   var above = page.lines[..index].filter(line => {
     not line.is_blank()
       and not page.is_rule(line)

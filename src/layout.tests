@@ -36,6 +36,12 @@ test "titles that are repeated on a page follow the names of sections" {
   expect layout.is_heading("LEDGER") and not layout.is_heading("Turbines")
 }
 
+test "the heading ends at the first titles, even if no entries follow those" {
+  layout = surveyed(["LEDGER\nTurbines\nITEM                 AMOUNT\nGates\nRoads\n" + body])
+  expect layout.is_heading("LEDGER")
+  expect not layout.is_heading(each("Turbines", "Gates", "Roads"))
+}
+
 test "a footer ends two pages in a row" {
   expect surveyed([body + "\nPrinted 9:59\n", body + "\nPrinted 10:00\n"])
     .is_footer("Printed 10:01")

@@ -1,0 +1,179 @@
+// The plain version's titles and columns, found a character at a time.
+
+import ./plain_text {
+  Line, Run, figures, has_digit, has_point, indent, is_amount, is_ink, is_point,
+}
+import ./plain_text as plain
+
+pub data Table {
+  title_words: List<Text>,
+  word_counts: List<Int>,
+  first_titles: List<Run>,
+  description: Int = 0,
+  holds_amounts: List<Bool> = [],
+}
+
+// The table, and the page that it starts on.
+pub data Found { page: Int, table: Table }
+
+pub fn find_table(pages: [List<Line>]) -> Found? {
+  for number, page in pages {
+    line = find_titles(page) else continue
+    counts = word_counts(page, line)
+    var table = Table {
+      title_words: plain.words(page[line].text).map(word => word.text),
+      word_counts: counts,
+      first_titles: titles_on(page, line, counts),
+    }
+
+    table.classify(pages[number..].first_items(100))
+    return if table.holds_amounts.has(true) { Found { page: number, table } } else { none }
+  }
+
+  none
+}
+
+fn find_titles(page: [Line]) -> Int? {
+  var after_figures = 0
+  for index, line in page {
+    figure = figures(line.text).last() else continue
+    fields = plain.phrases(line.text).size
+    best = List
+      .filled_by(index - after_figures, at => after_figures + at)
+      .filter(at => {
+        text = page[at].text
+        plain.letters(text) > 0
+          and not text.has(':')
+          and plain.says(text) is not :page_number
+          and word_counts(page, at).size >= 2
+          and text.size + 8 >= figure.start
+      })
+      .max_by(at => {
+        matched = min(word_counts(page, at).size, fields)
+        (matched, stroke_counts(page, at) is not none, not has_digit(page[at].text), at)
+      })
+
+    if best is not none { return best }
+    after_figures = index + 1
+  }
+
+  none
+}
+
+fn stroke_counts(page: [Line], at: Int) -> List<Int>? {
+  below = (try page.get(at + 1)).text
+  strokes = plain.words(below)
+  if not plain.is_rule(below) or strokes.size < 2 { return none }
+
+  var counts = List.filled(strokes.size, 0)
+  for word in plain.words(page[at].text) {
+    counts[
+      try strokes.find_where(stroke => stroke.start < word.end and word.start < stroke.end)
+    ] += 1
+  }
+
+  if counts.has(0) { none } else { counts }
+}
+
+fn word_counts(page: [Line], at: Int) -> List<Int> {
+  stroke_counts(page, at)
+    else plain.phrases(page[at].text).map(phrase => phrase.text.words().count())
+}
+
+fn titles_on(page: [Line], at: Int, counts: [Int]) -> List<Run> {
+  words = plain.words(page[at].text)
+  List.filled_by(counts.size, column => {
+    start = words[counts[..column].sum()].start
+    end = words[counts[..column + 1].sum() - 1].end
+    if stroke_counts(page, at) != counts { return Run { start, end, text: "" } }
+    stroke = plain.words(page[at + 1].text)[column]
+    Run { start: min(start, stroke.start), end: max(end, stroke.end), text: "" }
+  })
+}
+
+pub fn Table.is_titles(self, line: Line) -> Bool {
+  plain.words(line.text).map(word => word.text) == @title_words
+}
+
+pub data Columns { titles: List<Run>, edges: List<Int>, entries: List<Text> }
+
+pub fn Table.columns(self, page: [Line]) -> Columns {
+  at = page.find_where(line => @is_titles(line))
+  titles = if at is some(index) { titles_on(page, index, @word_counts) } else { @first_titles }
+  entries = page[(at else -1) + 1..].map(line => line.text).filter(text => {
+    (any position in titles[0].end..text.size { is_point(text, position) })
+      and (has_digit(plain.words(text)[0].text) or plain.says(text) is :nothing)
+  })
+
+  var edges: List<Int> = [0]
+  for column in 1..titles.size {
+    var gap = ""
+    start = titles[column - 1].end
+    for position in start..titles[column].start {
+      is_clear = not entries.any(text => is_ink(text, position))
+      gap.add(if is_clear { "_" } else { " " })
+    }
+
+    gutters = plain.words(gap)
+    allowed = gutters.filter(gutter => {
+      every position in gutter.end..gutters[gutters.size - 1].start {
+        not entries.any(text => is_point(text, start + position))
+      }
+    })
+
+    widest = allowed.max_by(gutter => (gutter.end - gutter.start, gutter.end))
+    edges.push(if widest is some(gutter) { start + gutter.end } else { titles[column].start })
+  }
+
+  Columns { titles, edges, entries }
+}
+
+// Gives each word to a column. Each cell keeps its place on the line.
+pub fn Columns.cells(self, text: Str, holds_amounts: [Bool]) -> List<Run> {
+  var cells = List<Run>(), start = indent(text)
+  for column in 0..@edges.size {
+    var end = (@edges.get(column + 1) else text.size).clamp(start, text.size)
+    is_amount_next = holds_amounts.get(column + 1) == true
+    while end > start and is_ink(text, end - 1) and is_ink(text, end) {
+      end += if is_amount_next { -1 } else { 1 }
+    }
+
+    if is_amount_next
+        and not holds_amounts[column]
+        and plain.phrases(text[..end]).last() is some(last) {
+      is_sign = last.text.bytes.all(byte => "-($".has(byte))
+      if is_sign and last.start - 2 >= max(start, @titles[column].end) { end = last.start }
+    }
+
+    cells.push(Run { start: start + indent(text[start..end]), end, text: text[start..end].trim() })
+    start = end
+  }
+
+  cells
+}
+
+pub fn is_nothing(cell: Str) -> Bool { cell.size <= 3 and cell.bytes.all(byte => "-*$".has(byte)) }
+
+fn Table.classify(edit self, pages: [List<Line>]) {
+  count = @word_counts.size
+  var seen = List.filled(count, List<Text>())
+  for page in pages {
+    if not page.any(line => @is_titles(line)) { continue }
+    columns = @columns(page)
+    for text in columns.entries {
+      for column, cell in columns.cells(text, List.filled(count, false)) {
+        if not is_nothing(cell.text) { seen[column].push(cell.text) }
+      }
+    }
+  }
+
+  letters =
+    seen.map(cells => cells.filter(cell => not is_amount(cell)).sum(cell => plain.letters(cell)))
+  @description = letters.find(letters.max() else 0) else 0
+  @holds_amounts = List.filled_by(count, column => {
+    numbers = seen[column].filter(cell => is_amount(cell))
+    column > @description and 2 * numbers.size >= seen[column].size
+      or 0 < column < @description
+        and 2 * numbers.count(cell => has_point(cell)) > seen[column].size
+  })
+}

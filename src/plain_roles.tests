@@ -1,0 +1,256 @@
+// The plain version of the roles. It looks back over the earlier lines, and keeps no other state.
+
+import ./plain_layout { Columns, Table, find_table, is_nothing }
+import ./plain_text { Line, Run, figures, has_digit, has_point, indent, is_amount, is_rule, says }
+import ./plain_text as plain
+
+// A line's role if it's in the table and isn't wrapped, and what the lines after it need to know.
+data Seen {
+  role: Text,
+  page: Int = 0,
+  offset: Int = 0,  // of its description, from that column's title
+  has_figures: Bool = false,
+  can_wrap: Bool = false,
+  can_complete: Bool = false,  // it could hold the amounts of an entry above it
+  is_remark: Bool = false,
+  is_in_table_after: Bool? = none,
+}
+
+data Reader { table: Table, headings: List<List<u8>> = [], footer: List<u8>? = none }
+
+pub fn roles(report: [u8]) -> List<Text>? {
+  pages = plain.pages(report)
+  found = try find_table(pages)
+  var reader = Reader { table: found.table }
+  reader.learn_heading(pages[found.page..])
+
+  var done = List<Seen>()
+  for number, page in pages {
+    for line in reader.read_page(page) {
+      seen = Seen { ..line, page: number }
+      is_in_table = seen.is_in_table_after == true
+        or done.last_where(each => each.is_in_table_after is not none)?.is_in_table_after == true
+      if is_in_table and is_wrapped(seen, done) {
+        done.push(Seen { ..seen, role: "wrapped", is_in_table_after: none })
+      } else if is_in_table or ["blank", "rule", "heading", "note", "unknown"].has(seen.role) {
+        done.push(seen)
+      } else {
+        done.push(Seen { ..seen, role: if seen.has_figures { "unknown" } else { "note" } })
+      }
+    }
+  }
+
+  done.map(seen => seen.role)
+}
+
+fn is_wrapped(line: Seen, done: [Seen]) -> Bool {
+  at = done.find_last_where(each => each.role == "detail") else return false
+  ends_entry = any index in at + 1..done.size {
+    ["total", "unknown"].has(done[index].role)
+      or done[index].role == "section" and not is_at_top(done[index].page, done[..index])
+  }
+
+  last = done[done.size - 1]
+  is_adjacent = last.page == line.page and ["detail", "wrapped"].has(last.role)
+  hang = line.offset - done[at].offset
+  if ends_entry or hang < 0 or not (is_adjacent or is_at_top(line.page, done)) { return false }
+  if line.is_remark { return is_adjacent or hang <= 4 }
+  has_amounts = done[at..].any(each => ["detail", "wrapped"].has(each.role) and each.has_figures)
+  line.can_wrap or (line.can_complete and not has_amounts)
+}
+
+fn is_at_top(page: Int, done: [Seen]) -> Bool {
+  not done.any(
+    each => each.page == page and ["detail", "wrapped", "total", "unknown"].has(each.role)
+  )
+}
+
+fn Reader.learn_heading(edit self, pages: [List<Line>]) {
+  table = copy @table
+  titles_at = pages[0].find_where(line => table.is_titles(line)) else panic("it has the titles")
+  var above = pages[0][..titles_at].filter(line => {
+    line.text != "" and not is_rule(line.text) and says(line.text) is not :carried
+  })
+
+  if pages[0].count(line => table.is_titles(line)) > 1
+      and above.last() is some(last)
+      and @is_short(last.text, table.first_titles) {
+    _ = above.pop()
+  }
+
+  for line in above {
+    is_everywhere = pages.all(page => {
+      at = page.find_where(each => table.is_titles(each)) else return true
+      page[..at].any(each => each.real == line.real)
+    })
+
+    is_doubtful =
+      above.any(each => each.real == line.real and @is_short(each.text, table.first_titles))
+    if is_everywhere or not is_doubtful { @headings.push(plain.without_numbers(line.text)) }
+  }
+
+  ends =
+    pages.first_items(2).filter_map(page => plain.without_numbers(page[try last_apart(page)].text))
+  if ends.size == 2 and ends[0] == ends[1] { @footer = ends[0] }
+}
+
+fn last_apart(page: [Line]) -> Int? {
+  at = try page.find_last_where(line => line.text != "")
+  text = page[at].text
+  is_footer = at > 0 and page[at - 1].text == "" and says(text) is :nothing and figures(text) == []
+  if is_footer { at } else { none }
+}
+
+fn Reader.is_short(self, text: Str, titles: [Run]) -> Bool {
+  indent(text) <= titles[@table.description].start
+    and text.size <= titles[titles.size - 1].start
+    and says(text) is not :page_number
+}
+
+fn Reader.is_heading(self, line: Line) -> Bool { @headings.has(plain.without_numbers(line.text)) }
+
+fn Reader.read_page(self, page: [Line]) -> List<Seen> {
+  columns = @table.columns(page)
+  var seen = List.filled_by(page.size, at => @read_line(page, at, columns))
+  top = page.find_where(line => @table.is_titles(line)) else 0
+  is_all_heading = every at in 0..top {
+    not seen[at].has_figures
+      or seen[at].role == "carried"
+      or @is_heading(page[at])
+      or (seen[at].role == "unknown" and not seen[at].can_complete)
+      or says(page[at].text) is :page_number
+  }
+
+  if is_all_heading and top > 0 {
+    for at in 0..top {
+      if ["blank", "rule", "carried"].has(seen[at].role) { continue }
+      is_name = ["section", "total"].has(seen[at].role)
+        and not seen[at].has_figures
+        and not @is_heading(page[at])
+        and @is_short(page[at].text, columns.titles)
+      seen[at] = Seen { role: if is_name { "section" } else { "heading" } }
+    }
+
+    seen[0].is_in_table_after = true
+  }
+
+  for at, line in page {
+    if ["blank", "rule", "heading"].has(seen[at].role) { continue }
+    is_first = seen[..at].all(each => ["blank", "rule", "heading"].has(each.role))
+    is_before_titles = page.get(at + 1) is some(next) and @table.is_titles(next)
+    if (is_first or is_before_titles) and @is_heading(line) {
+      seen[at] = Seen {
+        role: "heading",
+        is_in_table_after: if is_all_heading and at < top { true } else { none },
+      }
+    } else if last_apart(page) == at and @footer == plain.without_numbers(line.text) {
+      seen[at] = Seen { role: "note" }
+    }
+  }
+
+  seen
+}
+
+// What's in a column of amounts.
+data Content { has_text: Bool, has_amount: Bool = false, is_garbled: Bool = false }
+
+fn content(cell: Str) -> Content {
+  if is_nothing(cell) or is_amount(cell) {
+    return Content { has_text: false, has_amount: is_amount(cell) }
+  }
+
+  last_word = plain.words(cell).last_where(word => {
+    plain.letters(word.text) > 0
+      and not has_digit(word.text)
+      and not ["CR", "DR"].has(word.text.upper_ascii())
+  })
+
+  (text, rest) = (cell[..last_word?.end else 0], cell[last_word?.end else 0..])
+  if text == "" or has_point(text) { return Content { has_text: false, is_garbled: true } }
+  if is_nothing(rest.trim()) or (indent(rest) == 1 and not has_point(rest)) {
+    return Content { has_text: true }
+  }
+
+  Content { has_text: true, has_amount: is_amount(rest), is_garbled: not is_amount(rest) }
+}
+
+fn Reader.read_line(self, page: [Line], at: Int, columns: Columns) -> Seen {
+  text = page[at].text
+  if text == "" { return Seen { role: "blank" } }
+  if is_rule(text) { return Seen { role: "rule" } }
+  if @table.is_titles(page[at]) { return Seen { role: "heading", is_in_table_after: true } }
+
+  cells = columns.cells(text, @table.holds_amounts)
+  under_amounts = List
+    .filled_by(cells.size, column => column)
+    .filter(column => @table.holds_amounts[column])
+    .map(column => content(cells[column].text))
+  has_figures = under_amounts.any(each => each.has_amount or each.is_garbled)
+  has_words_there = under_amounts.any(each => each.has_text)
+  has_text = has_words_there or any column in 0..cells.size {
+    not @table.holds_amounts[column] and cells[column].text != ""
+  }
+
+  title = columns.titles[@table.description]
+  description = cells[@table.description]
+  key = plain.words(text)[0].text
+  starts_in_keys = indent(text) < columns.edges[@table.description]
+  is_keyed = starts_in_keys
+    and description.text != ""
+    and has_digit(key)
+    and (plain.is_date(key)
+      or not plain.phrases(text).any(each => each.start < description.start < each.end))
+  keyed_says = if plain.description_says(text) is :carried {
+    plain.Says.carried
+  } else {
+    plain.description_says(description.text)
+  }
+
+  line = Seen { role: "", offset: indent(text) - title.start, has_figures }
+  entry = Seen {
+    ..line,
+    role: "detail",
+    offset: if description.text == "" { 0 } else { description.start - title.start },
+  }
+
+  if not has_figures {
+    if is_keyed and plain.is_date(key) {
+      return if keyed_says is :carried { Seen { role: "note" } } else { entry }
+    }
+
+    loose = Seen { ..line, can_wrap: true }
+    if figures(text).last()?.end == text.size { return Seen { ..loose, role: "unknown" } }
+    if says(text) is :carried | :page_number | :the_end
+        or not has_digit(text) and plain.letters(text) == 0 {
+      return Seen { ..line, role: "note", is_remark: true }
+    }
+
+    if plain.is_continuation(text) { return Seen { role: "section" } }
+    if says(plain.phrases(text)[0].text) is :total | :page_total {
+      return Seen { ..loose, role: "total" }
+    }
+
+    if has_words_there and not has_digit(text) and plain.phrases(text).size > 1 {
+      return Seen { ..loose, role: "note", is_in_table_after: false }
+    }
+
+    return Seen { ..loose, role: "section" }
+  }
+
+  label = if is_keyed { keyed_says } else { says(text) }
+  if label is :carried | :total | :page_total { return Seen { ..line, role: label.name } }
+  if label is :page_number and figures(text) == [] { return Seen { role: "note" } }
+
+  is_under_rule =
+    at > 0 and is_rule(page[at - 1].text) and not (at > 1 and @table.is_titles(page[at - 2]))
+  is_under_sum_rule = is_under_rule and indent(page[at - 1].text) >= title.end
+  total = Seen { ..line, role: "total" }
+  if is_keyed {
+    return if is_under_sum_rule and says(text) is :total | :page_total { total } else { entry }
+  }
+
+  if is_under_sum_rule or (is_under_rule and not has_text) { return total }
+  if not under_amounts.any(each => each.has_amount) { return Seen { ..line, role: "unknown" } }
+  if has_text and starts_in_keys { return entry }
+  Seen { ..line, role: if has_text { "detail" } else { "unknown" }, can_complete: true }
+}
