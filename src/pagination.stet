@@ -4,31 +4,31 @@ import ./wording
 
 const form_feed: u8 = 12
 
-// Splits a report at its form feeds. If they don't divide it, a page begins wherever the first line
-// of the heading is repeated.
+// A page begins at a form feed, and wherever the first line of the report's heading is repeated.
 pub fn split(report: [u8]) -> List<[u8]> {
   text = report.strip_prefix("\u{feff}") else report
-  pages = text.split(form_feed).list()
-  if pages.count(has_ink) > 1 { pages } else { pages.flat_map(split_at_headings) }
+  parts = text.split(form_feed).list()
+  first_part = parts.first_where(has_letter) else return parts
+  heading = first_part.split('\n').first_where(has_letter) else panic("the part has a letter")
+  parts.flat_map(part => split_at_headings(part, heading))
 }
 
-fn has_ink(page: [u8]) -> Bool { page.any(byte => byte > ' ') }
+fn has_letter(text: [u8]) -> Bool { text.any(byte => byte.is_letter()) }
 
-fn split_at_headings(text: [u8]) -> List<[u8]> {
-  var pages = List<[u8]>(), heading: [u8]? = none, page_start = 0, at = 0
-  for line in text.split('\n') {
-    if heading is some(first) {
-      if wording.same_but_for_numbers(line, first) {
-        pages.push(text[page_start..at])
-        page_start = at
-      }
-    } else if line.any(byte => byte.is_letter()) {
-      heading = line
+// What's above the first heading stays with it, unless it has words.
+fn split_at_headings(part: [u8], heading: [u8]) -> List<[u8]> {
+  from part
+
+  var pages = List<[u8]>(), page_start = 0, at = 0
+  for line in part.split('\n') {
+    if wording.same_but_for_numbers(line, heading) and has_letter(part[page_start..at]) {
+      pages.push(part[page_start..at])
+      page_start = at
     }
 
     at += line.size + 1
   }
 
-  pages.push(text[page_start..])
+  pages.push(part[page_start..])
   pages
 }

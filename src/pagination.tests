@@ -1,7 +1,7 @@
 fn pages_of(report: Str) -> List<Text> { split(report).map(page => page.utf8_lossy()) }
 
-test "form feeds divide pages, whatever is repeated" {
-  expect pages_of("A\nA\n\u{c}B\n") == ["A\nA\n", "B\n"]
+test "form feeds divide pages, and needn't divide them all" {
+  expect pages_of("A\nx\n\u{c}\nA\ny\nA\n\u{c}B\n") == ["A\nx\n", "\nA\ny\n", "A\n", "B\n"]
 }
 
 test "without form feeds, a repeated heading begins a page" {

@@ -10,19 +10,18 @@ pub data Run { start: Int, end: Int, text: Text }
 pub fn pages(report: [u8]) -> List<List<Line>> {
   text = report.strip_prefix("\u{feff}") else report
   fed = text.split(12).map(page => page.split_inclusive('\n'))
-  if fed.count(page => page.any(line => line.any(byte => byte > ' '))) > 1 {
-    return fed.map(page => page.map(line_of))
-  }
-
+  first = fed.join([]).first_where(line => line.any(byte => byte.is_letter()))
   var pages = List<List<Line>>()
   for lines in fed {
-    first = lines.find_where(line => line.any(byte => byte.is_letter()))
-    var page = List<Line>()
-    for index, line in lines {
-      if first is some(at) and index > at and without_numbers(line) == without_numbers(lines[at]) {
+    var page = List<Line>(), has_words = false
+    for line in lines {
+      if has_words
+          and first is some(heading)
+          and without_numbers(line) == without_numbers(heading) {
         pages.push(replace(edit page, []))
       }
 
+      if line.any(byte => byte.is_letter()) { has_words = true }
       page.push(line_of(line))
     }
 
