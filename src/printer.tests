@@ -6,6 +6,7 @@ pub data Printout {
   text: Text = "",
   roles: List<Text> = [],
   records: List<List<Text>> = [],
+  lines_with_amounts: List<Int> = [],
   wrong_lines: List<Int> = [],  // of the totals that were misprinted on purpose
 }
 
@@ -36,6 +37,7 @@ type Sums = [Int; 2]
 type Printer {
   rng: Rng,
   style: Style,
+  chance_of_misprint: F64,
   out: Printout = Printout {},
   page: Int = 0,
   body_lines: Int = 0,
@@ -68,7 +70,7 @@ const words: List<Text> = [
   "-",
 ]
 
-pub fn print(seed: u32) -> Printout {
+pub fn print(seed: u32, chance_of_misprint: F64 = 0.15) -> Printout {
   var rng = random.new(seed)
   underline = pick(edit rng, Underline.all)
   style = Style {
@@ -87,7 +89,7 @@ pub fn print(seed: u32) -> Printout {
     line_ending: if rng.chance(0.3) { "\r\n" } else { "\n" },
   }
 
-  var printer = Printer { rng, style }
+  var printer = Printer { rng, style, chance_of_misprint }
   printer.print_report()
   printer.out
 }
@@ -135,6 +137,7 @@ fn Printer.print_entry(edit self, section: Str) {
   column = @rng.below(2)
   var sums: Sums = [0, 0], printed: List<Text> = ["", ""], plain: List<Text> = ["", ""]
   sums[column] = @rng.between(-100, 900) * 10.pow(@rng.below(7)) + @rng.below(100)
+  if sums[column] == 0 { sums[column] = 1 }  // Nobody could miss an entry of nothing.
   printed[column] = @amount(sums[column])
   plain[column] =
     decimal(sums[column], "{sums[column].abs() / 100}", if sums[column] < 0 { "-" } else { "" })
@@ -151,6 +154,7 @@ fn Printer.print_entry(edit self, section: Str) {
     }
 
     if has_amounts {
+      @out.lines_with_amounts.push(@out.roles.size)
       @account_sums = plus(@account_sums, sums)
       @page_sums = plus(@page_sums, sums)
       @report_sums = plus(@report_sums, sums)
@@ -173,7 +177,7 @@ fn Printer.description_line(edit self) -> Text {
 }
 
 fn Printer.print_total(edit self, name: Str, sums: Sums) {
-  is_wrong = @rng.chance(0.15)
+  is_wrong = @rng.chance(@chance_of_misprint)
   var printed = sums
   if is_wrong {
     printed[@rng.below(2)] += pick(edit @rng, [-1, 1, 900, 100_000])
@@ -275,4 +279,60 @@ fn Printer.end_page(edit self) {
 fn Printer.line(edit self, role: Str, text: Str) {
   @out.text.add("{" ".repeat(@margin)}{text.trim_end()}{@style.line_ending}")
   @out.roles.push(role)
+  if role is "total" | "page_total" { @out.lines_with_amounts.push(@out.roles.size) }
+}
+
+const scraps: List<Text> = [
+  " ",
+  "   ",
+  "                ",
+  "\n",
+  "\n\n",
+  "\u{c}",
+  "\t",
+  "\r",
+  "é",
+  "-",
+  "  -  ",
+  "*",
+  ":",
+  "7",
+  "1.50",
+  "  2,000.00",
+  "x",
+  "Total ",
+  "c/f ",
+  "Page 2",
+  " (continued)",
+  "\n-----\n",
+  "End",
+  "01/02/94  ",
+]
+
+// Overwrites, inserts and deletes text, and moves lines around.
+pub fn damaged(text: [u8], seed: u32) -> List<u8> {
+  var rng = random.stream(seed, 1), bytes = copy text
+  for _ in 0..rng.between(1, 25) {
+    at = rng.below(bytes.size)
+    scrap = scraps[rng.below(scraps.size)].bytes
+    var lines = bytes.split_inclusive('\n').map(line => copy line)
+    line = rng.below(lines.size)
+    other = rng.below(lines.size)
+    match rng.below(7) {
+      0 => bytes = concat([bytes[..at], scrap, bytes[at..]])
+      1 => bytes = concat([bytes[..at], scrap, bytes[min(at + scrap.size, bytes.size)..]])
+      2 => bytes = concat([bytes[..at], bytes[min(at + rng.below(20), bytes.size - 1)..]])
+      3 => for blanked in at..min(at + rng.below(40), bytes.size) {
+        if bytes[blanked] > ' ' { bytes[blanked] = ' ' }
+      }
+      4 => bytes[at] = u8(rng.below(256))
+      5 => bytes = concat([lines[..line].join([]), lines[other], lines[line..].join([])])
+      else => {
+        lines.swap(line, other)
+        bytes = lines.join([])
+      }
+    }
+  }
+
+  bytes
 }

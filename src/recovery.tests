@@ -1,5 +1,7 @@
 import csv
+import random
 import ./amount { Notation }
+import ./layout { NoTable }
 import ./printer
 
 data Recovered { records: List<Text>, problems: List<Text> }
@@ -119,5 +121,46 @@ test "a random report gives back its entries, and just its misprinted totals" (s
   expect found.problems.size == printout.wrong_lines.size
   for index, line in printout.wrong_lines {
     expect found.problems[index].contains(", line {line}: ")
+  }
+}
+
+// Changes one line with amounts in a random report that adds up, and says if that's noticed.
+fn is_change_noticed(seed: u32, roles: [Str], change: fn(Str) -> Text) -> Bool {
+  printout = printer.print(seed, chance_of_misprint: 0.0)
+  var lines = printout.text.split('\n').map(line => copy line), rng = random.new(seed)
+  indexes = printout.lines_with_amounts.map(line => line - 1)
+  index = rng.choice(indexes.filter(at => roles.has(printout.roles[at])))
+    else panic("a report has entries")
+  lines[index] = change(lines[index])
+  found = recovered(lines.join("\n")) catch NoTable(_) { return true }
+  not found.problems.is_empty()
+}
+
+test "a wrong digit in any entry or total is noticed" (seed: u32) {
+  expect is_change_noticed(seed, ["detail", "wrapped", "total", "page_total"], line => {
+    at = (line.find_last('.') else panic("it has an amount")) + 1
+    "{line[..at]}{if line[at] == '7' { 2 } else { 7 }}{line[at + 1..]}"
+  })
+}
+
+test "a lost or repeated entry is noticed" (seed: u32, is_lost: Bool) {
+  expect is_change_noticed(seed, ["detail", "wrapped"], line => {
+    if is_lost { "" } else { "{line}\n{line}" }
+  })
+}
+
+test "a damaged report is recovered as well-formed CSV" (seed: u32) {
+  text = printer.damaged(printer.print(seed).text, seed)
+  report = Report.open(text, :decimal_point) catch NoTable(_) { return }
+  var out = List<u8>()
+  summary = recover(report, [], bytes => out.extend(bytes))
+  rows = csv.rows(try out.utf8(), ',')
+  expect rows.size == summary.record_count + 1
+  for row in rows[1..] {
+    expect row.size == rows[0].size
+    for column, holds_amounts in report.layout.holds_amounts {
+      field = row[3 + column]
+      expect not holds_amounts or field == "" or field.to_float() is not none
+    }
   }
 }
