@@ -1,5 +1,6 @@
 // Where a report's pages begin.
 
+import parallel
 import ./wording
 
 const form_feed: u8 = 12
@@ -10,7 +11,7 @@ pub fn split(report: [u8]) -> List<[u8]> {
   parts = text.split(form_feed).list()
   first_part = parts.first_where(has_letter) else return parts
   heading = first_part.split('\n').first_where(has_letter) else panic("the part has a letter")
-  parts.flat_map(part => split_at_headings(part, heading))
+  parallel.map(parts, part => split_at_headings(part, heading)).join([])
 }
 
 fn has_letter(text: [u8]) -> Bool { text.any(byte => byte.is_letter()) }

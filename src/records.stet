@@ -6,7 +6,6 @@ import ./page { Page }
 import ./report { Place }
 
 pub type Records {
-  out: List<u8> = [],
   section: List<u8> = [],  // as a CSV field
   fields: List<List<u8>>,  // of the last record, which later lines may add to
   is_open: Bool = false,
@@ -14,6 +13,10 @@ pub type Records {
 }
 
 pub fn Records.new(layout: Layout) -> Records {
+  Records { fields: List.filled(layout.titles.size, List<u8>()) }
+}
+
+pub fn header(layout: Layout) -> List<u8> {
   var out = concat(["page,line,section"])
   for title in layout.titles {
     out.push(',')
@@ -21,7 +24,7 @@ pub fn Records.new(layout: Layout) -> Records {
   }
 
   out.push('\n')
-  Records { out, fields: List.filled(layout.titles.size, List<u8>()) }
+  out
 }
 
 // Sets the section of the records that are started from now on.
@@ -30,13 +33,13 @@ pub fn Records.set_section(edit self, path: Str) {
   write_field(path, edit @section)
 }
 
-pub fn Records.start(edit self, place: Place) {
-  @finish()
-  @out.extend_number(place.page, 10)
-  @out.push(',')
-  @out.extend_number(place.line, 10)
-  @out.push(',')
-  @out.extend(@section)
+pub fn Records.start(edit self, place: Place, edit out: List<u8>) {
+  @finish(edit out)
+  out.extend_number(place.page, 10)
+  out.push(',')
+  out.extend_number(place.line, 10)
+  out.push(',')
+  out.extend(@section)
   @is_open = true
   @count += 1
 }
@@ -62,23 +65,16 @@ pub fn Records.add_line(edit self, page: Page, cells: [Cell], layout: Layout) {
 }
 
 // Ends the last record.
-pub fn Records.finish(edit self) {
+pub fn Records.finish(edit self, edit out: List<u8>) {
   if not @is_open { return }
   for edit field in @fields {
-    @out.push(',')
-    write_field(field, edit @out)
+    out.push(',')
+    write_field(field, edit out)
     field.clear()
   }
 
-  @out.push('\n')
+  out.push('\n')
   @is_open = false
-}
-
-// Passes on what has been written, once there's at least min_size of it.
-pub fn Records.drain<E>(edit self, min_size: Size, write: fn([u8]) fails E) {
-  if @out.size < min_size { return }
-  write(@out)
-  @out.clear()
 }
 
 // A page has no control characters, so a field can't have a line break.

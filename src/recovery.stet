@@ -1,10 +1,8 @@
 // Turns a report's lines into records, and checks them against its totals.
 
 import ./audit { Audit, Printed }
-import ./records { Records }
+import ./records { Records, header }
 import ./report { Report }
-
-const write_size = 1 << 16
 
 pub data Summary { record_count: Int = 0, total_count: Int = 0, problems: List<Text> = [] }
 
@@ -12,7 +10,8 @@ pub data Summary { record_count: Int = 0, total_count: Int = 0, problems: List<T
 pub fn recover<E>(report: Report, unsummed: [Text], write: fn([u8]) fails E) -> Summary {
   layout = report.layout
   var audit = Audit.new(layout, unsummed), records = Records.new(layout)
-  report.each_line((sheet, index, role, place) => {
+  write(header(layout))
+  report.each_line((edit out, sheet, index, role, place) => {
     if index == 0 { audit.start_page() }
     if role is :blank | :rule | :heading | :note { return }
 
@@ -21,9 +20,8 @@ pub fn recover<E>(report: Report, unsummed: [Text], write: fn([u8]) fails E) -> 
     printed = Printed { page: sheet.page, line, cells: sheet.cells_of(row), place }
     match role {
       :detail | :wrapped => {
-        if role is :detail { records.start(place) }
+        if role is :detail { records.start(place, edit out) }
         records.add_line(sheet.page, printed.cells, layout)
-        records.drain(write_size, write)
         audit.add_line(printed, is_first: role is :detail)
       }
       :section => audit.start_section(sheet.page.text(line.span()), row.indent)
@@ -35,10 +33,11 @@ pub fn recover<E>(report: Report, unsummed: [Text], write: fn([u8]) fails E) -> 
     }
 
     if role is :section | :total { records.set_section(audit.books.section_path()) }
-  })
+  }, write)
 
-  records.finish()
-  records.drain(0, write)
+  var last = List<u8>()
+  records.finish(edit last)
+  write(last)
   audit.finish()
   Summary { record_count: records.count, total_count: audit.total_count, problems: audit.problems }
 }

@@ -113,7 +113,8 @@ test "a random report gives back its entries, and just its misprinted totals" (s
   printout = printer.print(seed)
   trace(printout.text)
   var roles = List<Text>()
-  Report.open(printout.text, :decimal_point).each_line((_, _, role, _) => roles.push(role.name))
+  Report.open(printout.text, :decimal_point)
+    .each_line((edit _out, _, _, role, _) => roles.push(role.name), _ => {})
   expect roles == printout.roles
 
   found = recovered(printout.text)
@@ -163,4 +164,11 @@ test "a damaged report is recovered as well-formed CSV" (seed: u32) {
       expect not holds_amounts or field == "" or field.to_float() is not none
     }
   }
+}
+
+test "a description is joined across batches of pages" {
+  page = "ITEM          AMOUNT\n  bearings\n  Oil and       1.00\n\u{c}"
+  found = recovered("ITEM          AMOUNT\n  Oil and       1.00\n\u{c}" + page.repeat(300))
+  expect found.records.size == 301 and found.records.last() == "301,902,,Oil and,1.00"
+  expect found.records.count(record => record.ends_with(",,Oil and bearings,1.00")) == 300
 }

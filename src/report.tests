@@ -7,7 +7,7 @@ const ledger: [u8] = embed "../samples/ledger.txt"
 fn roles_in(text: [u8]) -> List<Text>? {
   report = Report.open(text, :decimal_point) catch NoTable(_) { return none }
   var roles = List<Text>()
-  report.each_line((_, _, role, _) => roles.push(role.name))
+  report.each_line((edit _out, _, _, role, _) => roles.push(role.name), _ => {})
   roles
 }
 
