@@ -226,9 +226,7 @@ fn Reader.read_line(self, page: [Line], at: Int, columns: Columns) -> Seen {
     }
 
     if plain.is_continuation(text) { return Seen { role: "section" } }
-    if says(plain.phrases(text)[0].text) is :total | :page_total {
-      return Seen { ..loose, role: "total" }
-    }
+    if plain.is_total_label(plain.phrases(text)[0].text) { return Seen { ..loose, role: "total" } }
 
     if has_words_there and not has_digit(text) and plain.phrases(text).size > 1 {
       return Seen { ..loose, role: "note", is_in_table_after: false }

@@ -208,3 +208,9 @@ pub fn is_continuation(text: Str) -> Bool {
   all = bare_words(text.trim_chars(decoration))
   all.size > 1 and is_in(all[all.size - 1], continued)
 }
+
+pub fn is_total_label(phrase: Str) -> Bool {
+  all = bare_words(phrase.trim_chars(decoration))
+  says(phrase.trim_chars(decoration)) is :total | :page_total
+    and (is_in(all[0], totals) or is_in(all[all.size - 1], totals))
+}

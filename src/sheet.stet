@@ -151,7 +151,7 @@ fn Sheet.shape_without_figures(self, line: Line, cells: [Cell], layout: Layout) 
   }
 
   if wording.is_continuation(text) { return :section }
-  if wording.of_line(text.cut_bytes("  ").0).is_total() { return :total_label }
+  if wording.is_total_label(text.cut_bytes("  ").0) { return :total_label }
 
   has_text_under_amounts = any column in 0..cells.size {
     layout.holds_amounts[column] and not cells[column].text.is_empty()

@@ -130,6 +130,12 @@ pub fn is_bare_total(label: Str) -> Bool {
   label.trim_chars(punctuation).trim().lower_ascii() is "total" | "totals"
 }
 
+// Whether a phrase with no amounts is a total's label. "Vendor: Total Oil Ltd" names a section.
+pub fn is_total_label(phrase: [u8]) -> Bool {
+  bare = phrase.trim_chars(decoration)
+  of_line(bare).is_total() and (first_kind(bare) is :total or kind_of(last_word(bare)) is :total)
+}
+
 fn first_kind(text: [u8]) -> Kind { kind_of(text.words().first() else return :filler) }
 
 // Returns the words by which a section or a total's label names something, in lower case.
