@@ -9,6 +9,10 @@ test "without form feeds, a repeated heading begins a page" {
     == ["\n---\nLEDGER  PAGE 9\nx\n", "LEDGER PAGE 10\ny\n", ""]
 }
 
+test "a byte-order mark doesn't hide the heading" {
+  expect pages_of("\u{feff}A\nA\n") == ["A\n", "A\n"]
+}
+
 table Piece | text: Str {
   heading   | "PAGE 1"
   other     | "x"
