@@ -2,6 +2,9 @@
 
 ## Open questions
 - SPEC.md comes with no sample report. The program is built for the usual ledger listing: a heading and column titles, sections, entries, and totals that are labeled in English. It should be tried on the office's real reports.
+- Are any reports labeled in another language? Their totals and carried totals would mostly be read as entries, and show up as problems. The words are one table, in src/wording.stet.
+- Does an opening balance belong in its section's total? Here it's a carried total, so it isn't a record. If the report doesn't have the entries behind it, it's reported, and so is a total that includes it.
+- A dated line such as "31/03/94  Leave carried forward" could be an entry or a carried total. It's taken as an entry, unless the description begins with the words for carrying. Either mistake shows up in the totals.
 
 ## Rules that must always hold
 1. Every amount comes out exactly as it was printed, and is never rounded or guessed.
@@ -10,3 +13,33 @@
 4. Each entry comes out once, with its whole description and its section, wherever the page breaks fall.
 5. A figure that can't be read or placed is reported, and not dropped in silence.
 6. Every line gets the same role that a plain version gives it.
+
+## Other rules
+
+### Text and pages
+- Text is UTF-8, and a byte that isn't is Latin-1. Each character takes one position, tabs stop at every eighth, and other control characters are spaces. Overprinting and carriage-control columns aren't interpreted.
+- A page begins at a form feed, and wherever the report's first worded line is repeated with other numbers. Blank pages aren't counted, and lines are counted through the whole file.
+- What's above a page's titles is its heading, even if it has figures. But a short line on the left that isn't on every page names a section. If the first page repeats its titles, so does the line above its first ones.
+- A page number, "End of report", and a last line that the first two pages share are notes.
+- One run reads one table. Figures on a cover page or under other titles are reported, and aren't records.
+
+### Columns and amounts
+- Titles are two or more spaces apart, or are underlined one by one, and may take two lines. Each page may have its columns in other places. A page without titles uses the first page's.
+- The description is the column with the most letters. A column to its right holds amounts if half of its cells are numbers, and one to its left if most have decimals and it isn't the first. That's decided from the first 100 pages.
+- An amount may have a `$`, asterisks, and groups of three digits. A leading or trailing `-`, brackets or `CR` make it negative. It may have 18 digits, of which 9 are places, and a longer one is reported. A lone dash is a blank.
+- Amounts are written as plain decimals, with the places that were printed. One that can't be read is left empty in its record, and reported. Words under the amounts are added to the description.
+- Text is written as it was printed, so a spreadsheet may take a description that begins with `=` for a formula.
+
+### Entries and sections
+- A line with amounts is an entry unless it's a total. A line with a date and a description is one even without amounts, which may follow on its last wrapped line.
+- Text is wrapped if it comes straight after an entry, or first on the next page, and starts no further left than that entry's description. Other text names a section.
+- A section is inside those that are indented less, and inside one of another kind, as "Account: 4100" is in "Station: Upper Dam". Repeating an open section's name, with or without "(continued)", doesn't start a new one.
+
+### Totals
+- A line is a total if it says "total" or "subtotal", or is under a rule that's only under the amounts. A line that begins with a date or a reference has to say nothing else, or to have both the word and the rule. With no amounts, the word has to come first or last.
+- A line is a carried total if it says carried, brought or balance forward, b/f, c/f, opening or closing balance, or the like.
+- A grand, final or report total covers all the entries since the last one, and a page total those on its page.
+- A total that names an open section covers and closes it. Another covers the entries since the last total, within its section unless it says only "Total". If there are none, it covers the next section out, or else the entries outside all sections.
+- A carried total has to equal the running total of the section that it names. If it names none, that of any open section will do, or that since the last total or grand total.
+- A blank in a subtotal is zero if an earlier one had an amount in that column, or if the whole line is blank. Otherwise that column isn't checked.
+- Entries that no total covers are a problem, since the report may have been cut short.
