@@ -231,7 +231,7 @@ fn Sheet.mark_repeated_lines(edit self, layout: Layout) {
 
   if footer_index(@page, layout.notation) is some(index)
       and layout.is_footer(@text_at(index))
-      and @rows[index].shape is not :titles | :heading {
+      and @rows[index].shape is not :rule | :titles | :heading {
     @rows[index].shape = :note
   }
 }

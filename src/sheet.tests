@@ -66,3 +66,9 @@ test "entries above a page's first titles aren't taken for its heading" {
 
   expect shapes_of(page) == [:heading, :entry, :titles]
 }
+
+test "a rule that ends every page is a rule, and not a footer" {
+  page = first_page + "\n==========\n"
+  layout = Layout.survey([page.bytes, page.bytes], :decimal_point)
+  expect Sheet.read(page, layout).rows.last()?.shape == :rule
+}
