@@ -102,7 +102,8 @@ pub fn Table.columns(self, page: [Line]) -> Columns {
   titles = if at is some(index) { titles_on(page, index, @word_counts) } else { @first_titles }
   entries = page[(at else -1) + 1..].map(line => line.text).filter(text => {
     (any position in titles[0].end..text.size { is_point(text, position) })
-      and (has_digit(plain.words(text)[0].text) or plain.says(text) is :nothing)
+      and (has_digit(plain.words(text)[0].text)
+        or plain.says(text) is :nothing and not plain.says_only_carried(text, plain.says))
   })
 
   var edges: List<Int> = [0]

@@ -13,6 +13,8 @@ data Seen {
   can_wrap: Bool = false,
   can_complete: Bool = false,  // it could hold the amounts of an entry above it
   is_remark: Bool = false,
+  says_carried: Bool = false,
+  is_dated_and_numbered: Bool = false,
   is_in_table_after: Bool? = none,
 }
 
@@ -69,7 +71,10 @@ fn Reader.learn_heading(edit self, pages: [List<Line>]) {
   table = copy @table
   titles_at = pages[0].find_where(line => table.is_titles(line)) else panic("it has the titles")
   var above = pages[0][..titles_at].filter(line => {
-    line.text != "" and not is_rule(line.text) and says(line.text) is not :carried
+    line.text != ""
+      and not is_rule(line.text)
+      and says(line.text) is not :carried
+      and not plain.is_carried_total(line.text)
   })
 
   if pages[0].count(line => table.is_titles(line)) > 1
@@ -98,7 +103,7 @@ fn last_apart(page: [Line]) -> Int? {
   at = try page.find_last_where(line => line.text != "")
   text = page[at].text
   is_footer = at > 0 and page[at - 1].text == "" and says(text) is :nothing and figures(text) == []
-  if is_footer { at } else { none }
+  if is_footer and not plain.is_carried_total(text) { at } else { none }
 }
 
 fn Reader.is_short(self, text: Str, titles: [Run]) -> Bool {
@@ -112,6 +117,18 @@ fn Reader.is_heading(self, line: Line) -> Bool { @headings.has(plain.without_num
 fn Reader.read_page(self, page: [Line]) -> List<Seen> {
   columns = @table.columns(page)
   var seen = List.filled_by(page.size, at => @read_line(page, at, columns))
+  for at in 0..page.size {
+    goes_on = seen[at].role == "detail"
+      and seen[at].is_dated_and_numbered
+      and seen.get(at + 1) is some(next)
+      and next.role == "section"
+      and next.can_wrap
+      and next.offset >= seen[at].offset
+    if seen[at].says_carried and not goes_on {
+      seen[at] = Seen { role: "carried", has_figures: true }
+    }
+  }
+
   top = page.find_where(line => @table.is_titles(line)) else 0
   is_all_heading = every at in 0..top {
     not seen[at].has_figures
@@ -152,7 +169,12 @@ fn Reader.read_page(self, page: [Line]) -> List<Seen> {
 }
 
 // What's in a column of amounts.
-data Content { has_text: Bool, has_amount: Bool = false, is_garbled: Bool = false }
+data Content {
+  has_text: Bool,
+  text_size: Int = 0,
+  has_amount: Bool = false,
+  is_garbled: Bool = false,
+}
 
 fn content(cell: Str) -> Content {
   if is_nothing(cell) or is_amount(cell) {
@@ -168,10 +190,15 @@ fn content(cell: Str) -> Content {
   (text, rest) = (cell[..last_word?.end else 0], cell[last_word?.end else 0..])
   if text == "" or has_point(text) { return Content { has_text: false, is_garbled: true } }
   if is_nothing(rest.trim()) or (indent(rest) == 1 and not has_point(rest)) {
-    return Content { has_text: true }
+    return Content { has_text: true, text_size: cell.size }
   }
 
-  Content { has_text: true, has_amount: is_amount(rest), is_garbled: not is_amount(rest) }
+  Content {
+    has_text: true,
+    text_size: text.size,
+    has_amount: is_amount(rest),
+    is_garbled: not is_amount(rest),
+  }
 }
 
 fn Reader.read_line(self, page: [Line], at: Int, columns: Columns) -> Seen {
@@ -206,7 +233,34 @@ fn Reader.read_line(self, page: [Line], at: Int, columns: Columns) -> Seen {
     plain.description_says(description.text)
   }
 
-  line = Seen { role: "", offset: indent(text) - title.start, has_figures }
+  var text_end = description.start + description.text.size
+  for column in @table.description + 1..cells.size {
+    size = content(cells[column].text).text_size
+    if @table.holds_amounts[column] and size > 0 { text_end = cells[column].start + size }
+  }
+
+  own_words = plain.words(text).filter(word => description.start <= word.start < text_end)
+  keys = plain.words(text).filter(word => word.start < description.start)
+  is_run_on = not is_keyed
+    and own_words.first() is some(first)
+    and keys.last() is some(last)
+    and last.end + 1 == first.start
+    and not has_digit(last.text)
+  says_carried = plain.says_only_carried(text, says)
+    or not is_run_on
+      and plain.says_only_carried(
+        own_words.map(word => word.text).join(" "),
+        plain.description_says,
+      )
+
+  line = Seen {
+    role: "",
+    offset: indent(text) - title.start,
+    has_figures,
+    says_carried: has_figures and says_carried,
+    is_dated_and_numbered: keys.count(word => has_digit(word.text)) >= 2,
+  }
+
   entry = Seen {
     ..line,
     role: "detail",
@@ -237,7 +291,7 @@ fn Reader.read_line(self, page: [Line], at: Int, columns: Columns) -> Seen {
 
   label = if is_keyed { keyed_says } else { says(text) }
   if label is :carried | :total | :page_total { return Seen { ..line, role: label.name } }
-  if label is :page_number and figures(text) == [] { return Seen { role: "note" } }
+  if label is :page_number and figures(text) == [] { return Seen { role: "note", says_carried } }
 
   is_under_rule =
     at > 0 and is_rule(page[at - 1].text) and not (at > 1 and @table.is_titles(page[at - 2]))

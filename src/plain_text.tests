@@ -202,6 +202,46 @@ pub fn description_says(text: Str) -> Says {
   if says(text) is :page_number | :the_end or is_contract { :nothing } else { says(text) }
 }
 
+const balance_times = "beginning beg starting ending end previous prior"
+
+// Whether text is a carried total's wording and no more, apart from dates and numbers. reading is
+// how it would be read if it were spelled in the usual way.
+pub fn says_only_carried(text: Str, reading: fn(Str) -> Says) -> Bool {
+  printed = bare_words(text)
+  var parts = List<Text>(), is_respelled = false
+  for at, word in printed {
+    is_sign = is_in(word, "cr dr") and at > 0 and is_digits(printed[at - 1])
+    if is_digits(word) or is_sign { continue }
+    pieces =
+      bare_words(word.replace("-", " ").replace(".", " ").replace(":", " ").replace("*", " "))
+    if pieces.size > 1 or pieces.has("forwarded") { is_respelled = true }
+    parts.append(pieces.filter(piece => piece != "" and not is_digits(piece)))
+  }
+
+  said = parts.map(part => if part == "forwarded" { "forward" } else { part }).join(" ")
+  is_balance = parts.size == 2 and is_in(parts[0], balance_times) and is_in(parts[1], "balance bal")
+  is_page_carry = ["from previous page", "to next page"].any(ending => {
+    before = said.strip_suffix(ending) else return false
+    ["", "total ", "totals ", "subtotal ", "subtotals ", "sub total ", "sub totals "].has(before)
+  })
+
+  says_more = said.words().any(word => {
+    word[0].is_digit() or is_name(word) and not is_in(word, balance_times)
+  })
+
+  is_balance or is_page_carry or (is_respelled and not says_more and reading(said) is :carried)
+}
+
+// Takes a bare word. A date may have a month's name inside it, and an amount a sign after it.
+fn is_digits(word: Str) -> Bool {
+  number = word.strip_suffix("cr") else word.strip_suffix("dr") else word
+  number != "" and number[0].is_digit() and number[number.size - 1].is_digit()
+}
+
+pub fn is_carried_total(line: Str) -> Bool {
+  says_only_carried(line, says) and is_amount(phrases(line).last()?.text else "")
+}
+
 const decoration = ascii_set(" *=-")
 
 pub fn is_continuation(text: Str) -> Bool {

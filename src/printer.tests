@@ -7,7 +7,7 @@ pub data Printout {
   roles: List<Text> = [],
   records: List<List<Text>> = [],
   lines_with_amounts: List<Int> = [],
-  wrong_lines: List<Int> = [],  // of the totals that were misprinted on purpose
+  wrong_lines: List<Int> = [],  // one for each figure of a total that was misprinted on purpose
 }
 
 type Underline = none_at_all | solid | strokes
@@ -25,6 +25,7 @@ data Style {
   label: Label,
   has_form_feeds: Bool,
   has_page_totals: Bool,
+  has_balances: Bool,
   has_footer: Bool,
   repeats_section: Bool,
   has_amounts_last: Bool,
@@ -50,7 +51,25 @@ type Printer {
 
 const amount_width = 17
 
-const first_words: List<Text> = ["Oil", "Seals", "Ærlig AS"]
+const first_words: List<Text> = [
+  "Oil",
+  "Seals",
+  "Ærlig AS",
+  "Prior balance written off",
+  "Carry-over leave",
+  "Bal.forwarded to agency",
+]
+
+// Each has a list of choices for each of its words.
+const carry_wordings: List<List<Text>> = [
+  ["|Total|Balance", "carried|brought", "forward|forwarded|fwd|over"],
+  ["Balance|Bal", "forward|forwarded|fwd|b/f|c/d"],
+  ["Opening|Closing|Beginning|Beg|Starting|Ending|End|Previous|Prior", "balance|bal"],
+  ["|Total|Subtotal", "from previous page|to next page"],
+]
+
+// No random report has a sum as low as this, so it can't be another running total.
+const impossible_sum = -4_000_000_000
 
 // Many of these look like something else.
 const words: List<Text> = [
@@ -83,6 +102,7 @@ pub fn print(seed: u32, chance_of_misprint: F64 = 0.15) -> Printout {
     label: pick(edit rng, Label.all),
     has_form_feeds: rng.chance(0.7),
     has_page_totals: rng.chance(0.3),
+    has_balances: rng.chance(0.4),
     has_footer: rng.chance(0.3),
     repeats_section: rng.chance(0.5),
     has_amounts_last: rng.chance(0.2),
@@ -117,7 +137,9 @@ fn Printer.print_report(edit self) {
 fn Printer.print_account(edit self, station: Str, name: Str) -> Sums {
   @body_line("section", "  {name}")
   (@account, @account_sums) = (name, [0, 0])
+  @print_balance()
   for _ in 0..@rng.between(1, 5) { @print_entry("{station} > {name}") }
+  @print_balance()
   if @rng.chance(0.5) {
     @body_line("rule", @row("", "", "", ["-".repeat(12), "-".repeat(12)]))
   }
@@ -219,9 +241,13 @@ fn Printer.row(self, date: Str, voucher: Str, description: Str, amounts: [Text])
 
 // A page may break before any line, even inside an entry.
 fn Printer.body_line(edit self, role: Str, text: Str) {
+  @make_room()
+  @line(role, text)
+}
+
+fn Printer.make_room(edit self) {
   has_printed_amounts = @report_sums != [0, 0]
   if @body_lines >= @style.page_length and has_printed_amounts { @break_page() }
-  @line(role, text)
   @body_lines += 1
 }
 
@@ -230,26 +256,48 @@ fn Printer.break_page(edit self) {
     @line("page_total", @row("", "", "Page total", @amounts(@page_sums)))
   }
 
-  @print_carry("Carried forward")
+  @print_carry(@style.carry)
   @end_page()
   if @style.has_form_feeds { @out.text.add("\u{c}") }
   @start_page()
   if @style.repeats_section and @account is some(name) { @line("section", "  {name} (cont'd)") }
-  @print_carry("Brought forward")
+  @print_carry(@style.carry)
 }
 
-fn Printer.print_carry(edit self, label: Str) {
-  match @style.carry {
-    :nothing => {}
-    :section => if @account is not none {
-      @line("carried", @row("", "", label, @amounts(@account_sums)))
+fn Printer.print_balance(edit self) {
+  if not @style.has_balances { return }
+  @make_room()
+  @print_carry(:section)
+}
+
+fn Printer.print_carry(edit self, carry: Carry) {
+  if carry is :nothing or (carry is :section and @account is none) { return }
+  label = @carry_label()
+  is_wrong = @rng.chance(@chance_of_misprint)
+  sums = if carry is :section { @account_sums } else { @report_sums }
+  amounts = @amounts(if is_wrong { [impossible_sum; 2] } else { sums })
+  @line("carried", match carry {
+    :report => @row("", "", "", amounts).replace_first(" ".repeat(label.size), label)
+    :dated => @row("31/03/94", "", label, amounts)
+    else => @row("", "", label, amounts)
+  })
+
+  if is_wrong { @out.wrong_lines.grow_by(amounts.size, @out.roles.size) }
+}
+
+fn Printer.carry_label(edit self) -> Text {
+  var label = ""
+  for choices in pick(edit @rng, carry_wordings) {
+    for word in pick(edit @rng, choices.split('|').list()).words() {
+      if label != "" { label.add(pick(edit @rng, [" ", " ", "-", ".", ". "])) }
+      label.add(word)
     }
-    :report => @line(
-      "carried",
-      @row("", "", "", @amounts(@report_sums)).replace_first(" ".repeat(label.size), label),
-    )
-    :dated => @line("carried", @row("31/03/94", "", "Balance b/f", @amounts(@report_sums)))
   }
+
+  if @rng.chance(0.5) { label = label.upper_ascii() }
+  around = pick(edit @rng, ["@", "@:", "** @ **", "*@*", "@ 31/03/94", "@ 31-MAR-94", "@ 1994"])
+  decorated = around.replace("@", label)
+  if decorated.size <= @style.description_width { decorated } else { label }
 }
 
 fn Printer.start_page(edit self) {
@@ -302,6 +350,9 @@ const scraps: List<Text> = [
   "x",
   "Total ",
   "c/f ",
+  "Prior bal ",
+  "BAL.FWD",
+  "to next page",
   "Page 2",
   " (continued)",
   "\n-----\n",
