@@ -1,10 +1,8 @@
 # Notes
 
 ## Open questions
-- SPEC.md comes with no sample report. The program is built for the usual ledger listing: a heading and column titles, sections, entries, and totals that are labeled in English. It should be tried on the office's real reports.
-- Are any reports labeled in another language? Their totals and carried totals would mostly be read as entries, and show up as problems. The words are one table, in src/wording.stet.
-- Does an opening balance belong in its section's total? Here it's a carried total, so it isn't a record. If the report doesn't have the entries behind it, it's reported, and so is a total that includes it.
-- A dated line such as "31/03/94  Leave carried forward" could be an entry or a carried total. It's taken as an entry, unless the description begins with the words for carrying. Either mistake shows up in the totals.
+- Should a date with its month spelled out, as in "Ending balance 31 March 1994", be left out of a carried total's wording? Only dates in digits are, and ones like 31-MAR-94, so that line is an entry.
+- Is a line that says only "prior balance" a carried total, even if it could be part of a wrapped description? It's taken for one, and so is checked, unless it has both a date and a reference and the next line on its page goes on with its description.
 
 ## Rules that must always hold
 1. Every amount comes out exactly as it was printed, and is never rounded or guessed.
@@ -37,7 +35,12 @@
 
 ### Totals
 - A line is a total if it says "total" or "subtotal", or is under a rule that's only under the amounts. A line that begins with a date or a reference has to say nothing else, or to have both the word and the rule. With no amounts, the word has to come first or last.
-- A line is a carried total if it says carried, brought or balance forward, b/f, c/f, opening or closing balance, or the like.
+- A line is a carried total if it says carried, brought or balance forward, b/f, c/f, opening or closing balance, or the like. On a dated line the description has to begin with those words, so "Leave carried forward" is an entry.
+- A line with amounts is also a carried total if its description says one of these and no more, apart from dates and numbers in digits, capitals, and asterisks or a colon around the words:
+  - "balance" or "bal", after beginning, beg, starting, ending, end, previous or prior;
+  - "from previous page" or "to next page", alone or after total or subtotal;
+  - any wording of a carried total with a hyphen or a full stop for a space, or with "forwarded" for "forward".
+- An opening balance is a carried total like any other. If the report doesn't have the entries behind it, it's reported, and so is a total that includes it.
 - A grand, final or report total covers all the entries since the last one, and a page total those on its page.
 - A total that names an open section covers and closes it. Another covers the entries since the last total, within its section unless it says only "Total". If there are none, it covers the next section out, or else the entries outside all sections.
 - A carried total has to equal the running total of the section that it names. If it names none, that of any open section will do, or that since the last total or grand total.

@@ -1,6 +1,7 @@
 // Follows a report's sections and entries, and decides which entries each total covers.
 
 import ./amount { Amount }
+import ./carry
 import ./outline { Section }
 import ./scope { Disagreement, Scope }
 import ./wording
@@ -103,7 +104,7 @@ pub fn Books.check_page_total(edit self, total: Total) -> Check {
 // A report may carry the running total of any open section, or of itself. Unless the label says
 // which, the nearest is taken. This can't change the books, so nothing carried is added to them.
 pub fn Books.check_carried(self, total: Total) -> Check {
-  if outline.find_named(@sections, wording.names(total.label)) is some(depth) {
+  if outline.find_named(@sections, carry.names(total.label)) is some(depth) {
     return @compare(:section(depth), total)
   }
 

@@ -81,6 +81,12 @@ test "a carried total is checked, and never added" {
   expect wrong_in("A;1;Total = 1;B;2;B c/f ~ 3;/;b/f ~ 5;Total = 2") == ["B c/f: 2", "b/f: 3"]
 }
 
+test "a carried total's own words don't name a section" {
+  expect wrong_in("A;1;Prior year;2;Prior balance ~ 3") == []
+  expect wrong_in("A;1;Prior year;2;Prior year c/f ~ 3") == ["Prior year c/f: 2"]
+  expect wrong_in("A;1;4100 Gates;2;{each("Ending balance", "BAL.FWD")} 4100 ~ 3").size == 1
+}
+
 test "entries that no total covers are remembered" {
   expect follow(["A", "1", "B", "2", "Total B = 2", "4", "c/f ~ 7"]).unchecked == [1, 5]
 }

@@ -3,6 +3,7 @@
 
 import ./amount { Amount, Notation }
 import ./bitmap { Bitmap, Span }
+import ./carry
 import ./page { Line, Page, is_letter }
 import ./wording
 
@@ -32,9 +33,10 @@ pub fn Grid.discover(page: Page, lines: [Line], take titles: List<Span>) -> Grid
 
 // Whether a line looks like an entry. Totals and section names run across the columns.
 pub fn shows_columns(page: Page, line: Line, first_title: Span) -> Bool {
+  text = page.at(line.span())
   page.has_point(Span { start: line.origin + first_title.end, end: line.end })
     and (page.has_digit(page.first_word(line))
-      or wording.of_line(page.at(line.span())) is :ordinary)
+      or (wording.of_line(text) is :ordinary and not carry.is_whole_line(text)))
 }
 
 // Returns the end of the widest gutter between two titles, or of the last of the widest. Amounts

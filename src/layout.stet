@@ -3,6 +3,7 @@
 import parallel
 import ./amount { Notation }
 import ./bitmap { Span }
+import ./carry
 import ./columns { Cell, Grid }
 import ./page { Line, Page, is_letter }
 import ./titles { Title }
@@ -121,9 +122,7 @@ fn Layout.count_cells(self, page: Page, edit census: [Census]) {
 fn Layout.repeated_headings(self, page: Page, later: [[u8]]) -> List<List<u8>> {
   index = @find_titles(page) else panic("the titles were found on this page")
   var above = page.lines[..index].filter(line => {
-    not line.is_blank()
-      and not page.is_rule(line)
-      and wording.of_line(page.at(line.span())) is not :carried
+    not line.is_blank() and not page.is_rule(line) and not is_carried(page, line, @notation)
   })
 
   // Titles that are printed again for each section come after that section's name.
@@ -165,12 +164,21 @@ fn Layout.repeated_footer(self, page: Page, later: [[u8]]) -> List<u8>? {
   if wording.same_but_for_numbers(footer, next_footer) { copy footer } else { none }
 }
 
+// Whether a line is a carried total, as far as can be told without its columns.
+fn is_carried(page: Page, line: Line, notation: Notation) -> Bool {
+  text = page.at(line.span())
+  if wording.of_line(text) is :carried { return true }
+  last = page.phrases_of(line.span()).last() else return false
+  carry.is_whole_line(text) and amount.read(page.at(last), notation) is not none
+}
+
 // Returns the index of a page's last printed line, if it stands apart and has no figures.
 pub fn footer_index(page: Page, notation: Notation) -> Size? {
   index = try page.lines.find_last_where(line => not line.is_blank())
   line = page.lines[index]
   is_apart = (try page.lines.get(index - 1)).is_blank()
-  is_plain = wording.of_line(page.at(line.span())) is :ordinary
+  is_plain =
+    wording.of_line(page.at(line.span())) is :ordinary and not is_carried(page, line, notation)
   if is_apart and is_plain and titles.figures(page, line, notation).is_empty() {
     index
   } else {

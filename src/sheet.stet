@@ -1,6 +1,7 @@
 // Gives each line of a page a shape, which is all that can be told about it from that page alone.
 
 import ./bitmap { Span }
+import ./carry
 import ./columns { Cell, Grid }
 import ./layout { Layout, footer_index }
 import ./page { Line, Page, is_letter }
@@ -53,6 +54,7 @@ pub fn Sheet.read(source: [u8], layout: Layout) -> Sheet {
   sheet.rows.reserve(sheet.page.lines.size)
   sheet.cells.reserve(sheet.page.lines.size * layout.titles.size)
   for index in 0..sheet.page.lines.size { sheet.add_row(index, layout) }
+  sheet.mark_carried_totals(layout)
 
   if titles_at is some(index) and sheet.has_only_heading_above(index, layout) {
     sheet.mark_lines_above_titles(index, layout)
@@ -194,6 +196,62 @@ fn is_date(page: Page, word: Span) -> Bool {
     [1 | 2, 2 | 4] => page.at(word).any(byte => byte == '/' or is_letter(byte))
     else => false
   }
+}
+
+// Marks the lines with figures whose whole description says that they're carried totals.
+fn Sheet.mark_carried_totals(edit self, layout: Layout) {
+  for index in 0..@rows.size {
+    if @says_only_carried(index, layout) and not @is_wrapped_entry(index, layout) {
+      @rows[index].shape = :carried
+    }
+  }
+}
+
+fn Sheet.says_only_carried(self, index: Size, layout: Layout) -> Bool {
+  if @rows[index].shape is :blank | :rule | :titles { return false }
+  cells = @cells_of(@rows[index])
+  if cells.all(cell => cell.figure is :absent) { return false }
+
+  // This is only for speed. It rules out most entries by one word.
+  own_cell = cells[layout.description].text
+  if carry.has_other_words(@page.at(own_cell)) { return false }
+
+  // A label may lie anywhere on its line.
+  if carry.is_whole_line(@text_at(index)) { return true }
+
+  // Words under the amounts are part of the description.
+  var end = own_cell.end
+  for column in layout.description + 1..cells.size {
+    text = cells[column].text
+    if layout.holds_amounts[column] and not text.is_empty() { end = text.end }
+  }
+
+  description = @page.trimmed(own_cell.start, end)
+  carry.is_whole_description(@page.at(description))
+    and (@is_keyed(@page.lines[index], own_cell, layout)
+      or not @ends_longer_label(@page.lines[index], description))
+}
+
+// Whether a description is just the part of a label that reaches its column.
+fn Sheet.ends_longer_label(self, line: Line, description: Span) -> Bool {
+  before = @words_before(line, description).last() else return false
+  before.end + 1 == description.start and not @page.has_digit(before)
+}
+
+// Whether a line has both a date and a reference, and more of its description is under it. Text
+// under any other carried total could be a section's name, or belong to the page before.
+fn Sheet.is_wrapped_entry(self, index: Size, layout: Layout) -> Bool {
+  row = @rows[index]
+  next = @rows.get(index + 1) else return false
+  keys = @words_before(@page.lines[index], @cells_of(row)[layout.description].text)
+  row.shape is :entry
+    and keys.count(key => @page.has_digit(key)) >= 2
+    and next.shape is :text
+    and next.text_offset >= row.text_offset
+}
+
+fn Sheet.words_before(self, line: Line, description: Span) -> List<Span> {
+  @page.words_of(Span { start: line.start, end: description.start })
 }
 
 // False if the page's first titles come after some entries, as when each section has its own.

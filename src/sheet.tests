@@ -27,6 +27,16 @@ test shape_of {
   "31/03/94         Balance c/f                100.00" => :carried
   "31/03/94  B/F    Turbines                   100.00" => :carried
   "4100 TURBINE HALL CARRIED FORWARD           100.00" => :carried
+  "31/03/94  V-102  Ending balance             100.00" => :carried
+  "          GJ     Ending balance             100.00" => :carried
+  "31/03/94  Ending balance                 100.00 CR" => :carried
+  "                 Ending balance          *********" => :carried
+  "                 To next page                  100" => :carried
+  "31/03/94  V-102  Total from previous page   100.00" => :carried
+  "31/03/94  V-102  Ending balance"                    => :dated_text
+  "31/03/94  V-102  Forwarded                  100.00" => :entry
+  "31/03/94  V-102  Prior balance            fee 1.00" => :entry
+  "Write-off of the prior balance              100.00" => :entry
   "4100 TURBINE HALL TOTAL                     100.00" => :total
   "4100             Total                      100.00" => :total
   "                 Page total                 100.00" => :page_total
@@ -44,6 +54,31 @@ test "a rule under the amounts makes a total of the next line" {
   expect shape_of(rule + "                 Net change                 100.00") == :total
   expect shape_of(rule + "4100             Total turbines             100.00") == :total
   expect shape_of(rule + "04/01/94  V-102  Oil                        100.00") == :entry
+}
+
+test "an entry's description may say more on its next line" {
+  more = "                 written off"
+  entry = "04/01/94  V-102  Prior balance              100.00\n"
+  expect shapes_of(first_page + entry + more).last_items(2) == [:entry, :text]
+  expect shapes_of(first_page + entry + "4200 Gates").last_items(2) == [:carried, :text]
+
+  balance = "04/01/94         Prior balance              100.00\n"
+  expect shapes_of(first_page + balance + more).last_items(2) == [:carried, :text]
+}
+
+test "a balance isn't taken for a heading or a footer, though each page has one" {
+  page = """
+    FJELLVANN KRAFT                          PAGE    1
+                     Previous balance              100
+    DATE      REF    DESCRIPTION                AMOUNT
+    03/01/94  V-101  Guide vane bearings        12,450
+
+                     Ending balance                100
+    """
+
+  layout = Layout.survey([page.bytes, page.bytes], :decimal_point)
+  expect Sheet.read(page, layout).rows.map(row => row.shape)
+    == [:heading, :carried, :titles, :entry, :blank, :carried]
 }
 
 test "a later page's heading may name a section, and bring a total forward" {

@@ -47,7 +47,7 @@ table vocabulary(word: Str) -> Kind {
 }
 
 const longest_in_vocabulary = 10
-const punctuation = ascii_set("*=-_:.,()$+")
+pub const punctuation = ascii_set("*=-_:.,()$+")
 
 fn kind_of(printed: [u8]) -> Kind {
   word = printed.trim_chars(punctuation)
@@ -58,6 +58,8 @@ fn kind_of(printed: [u8]) -> Kind {
   for at, byte in word { lower[at] = byte.lower_ascii() }
   vocabulary(lower[..word.size].utf8() else return :name)
 }
+
+pub fn is_name(word: [u8]) -> Bool { kind_of(word) is :name }
 
 fn is_carry_phrase(first: Kind, second: Kind) -> Bool {
   (first, second) is (_, :carry_mark)

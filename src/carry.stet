@@ -1,0 +1,92 @@
+// The wordings of a carried total that only count on their own, since an entry's description may
+// have them too, as "Prior balance written off" and "Carry-over leave" do.
+
+import ./wording { Wording, punctuation }
+
+// Whether a whole line says that it's a carried total and no more, apart from dates and numbers.
+pub fn is_whole_line(line: [u8]) -> Bool { says_only_carried(line, wording.of_line) }
+
+// The same, for a description that has a reference or the like beside it.
+pub fn is_whole_description(description: [u8]) -> Bool {
+  says_only_carried(description, wording.of_description)
+}
+
+// Whether text has a word that no carried total has.
+pub fn has_other_words(text: [u8]) -> Bool { respell(text) is none }
+
+fn says_only_carried(text: [u8], usual_reading: fn([u8]) -> Wording) -> Bool {
+  spelling = respell(text) else return false
+  is_balance(spelling.words)
+    or is_page_carry(spelling.words)
+    or (spelling.is_unusual and usual_reading(spelling.words.join(" ")) is :carried)
+}
+
+fn is_balance(words: [Text]) -> Bool {
+  words is [time, "balance" | "bal"] and is_balance_time(time)
+}
+
+const balance_times: List<Text> = [
+  "beginning", "beg", "starting", "ending", "end", "previous", "prior",
+]
+
+fn is_balance_time(word: [u8]) -> Bool {
+  balance_times.any(time => word.equals_no_case_ascii(time))
+}
+
+fn is_page_carry(words: [Text]) -> Bool {
+  words is [.., "from", "previous", "page"] | [.., "to", "next", "page"]
+    and words[..words.size - 3].join("") is "" | "total" | "totals" | "subtotal" | "subtotals"
+}
+
+// The words in lower case. Their spelling was unusual if any were joined, or were "forwarded".
+data Spelling { words: List<Text> = [], is_unusual: Bool = false }
+
+const joints = ascii_set("-.:*")
+
+// Leaves out dates and numbers. Returns none if there's a word that no carried total has.
+fn respell(text: [u8]) -> Spelling? {
+  var spelling = Spelling {}, follows_number = false
+  for printed in text.words() {
+    word = printed.trim_chars(punctuation)
+    is_sign = follows_number and is_sign_word(word)
+    follows_number = is_number(word)
+    if follows_number or is_sign { continue }
+
+    var rest = word
+    while not rest.is_empty() {
+      end = rest.find_in(joints) else rest.size
+      part = rest[..end].trim_chars(punctuation)
+      if not is_number(part) { spelling.words.push(try usual_word(part)) }
+      if end < rest.size or part.equals_no_case_ascii("forwarded") { spelling.is_unusual = true }
+      rest = rest[end..].trim_start_chars(punctuation)
+    }
+  }
+
+  spelling
+}
+
+// Every entry is tried, so nothing is allocated until a word is known.
+fn usual_word(part: [u8]) -> Text? {
+  if part.equals_no_case_ascii("forwarded") { return "forward" }
+  if part is ['0'..='9', ..] or (wording.is_name(part) and not is_balance_time(part)) {
+    return none
+  }
+
+  (try part.utf8()).lower_ascii()
+}
+
+fn is_sign_word(word: [u8]) -> Bool { word is ['C' | 'c' | 'D' | 'd', 'R' | 'r'] }
+
+// Whether a word is a number or a date, such as 1994, 31-MAR-94 or 5.00CR.
+fn is_number(word: [u8]) -> Bool {
+  digits = if is_sign_word(word.last_items(2)) { word[..word.size - 2] } else { word }
+  digits is ['0'..='9', ..] and digits is [.., '0'..='9']
+}
+
+// Returns the words by which a carried total's label names a section. The "Prior" of "Prior
+// balance" isn't one of them, though that of "Prior year carried forward" is.
+pub fn names(label: Str) -> List<Text> {
+  all = wording.names(label)
+  if wording.of_line(label) is :carried { return all }
+  all.filter(name => is_number(name) or has_other_words(name))
+}
