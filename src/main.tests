@@ -219,3 +219,115 @@ test "a balance is carried unless its description says more" with scenarios {
     expect run_command("--roles", input: input) == CommandResult { stdout }
   })
 }
+
+test "an account is inside the station above it, at the same indent" with scenarios {
+  input = """
+    FJELLVANN KRAFT         OPERATING LEDGER                  PAGE   1
+
+    DATE      VOUCHER  DESCRIPTION                         AMOUNT
+    --------  -------  ---------------------------  -------------
+    STATION UPPER DAM
+    ACCOUNT 4100 TURBINES
+    01/03/94  V-1      Seals                               100.00
+                       ACCOUNT TOTAL                       100.00
+    ACCOUNT 4200 DAM
+    02/03/94  V-2      Divers                               10.00
+                       ACCOUNT TOTAL                        10.00
+                       STATION TOTAL                       110.00
+    STATION LOWER FALLS
+    ACCOUNT 4100 TURBINES
+    03/03/94  V-3      Oil                                   1.00
+                       ACCOUNT TOTAL                         1.00
+                       STATION TOTAL                         1.00
+                       GRAND TOTAL                         111.00
+
+    """
+
+  stdout = """
+    page,line,section,DATE,VOUCHER,DESCRIPTION,AMOUNT
+    1,7,STATION UPPER DAM > ACCOUNT 4100 TURBINES,01/03/94,V-1,Seals,100.00
+    1,10,STATION UPPER DAM > ACCOUNT 4200 DAM,02/03/94,V-2,Divers,10.00
+    1,15,STATION LOWER FALLS > ACCOUNT 4100 TURBINES,03/03/94,V-3,Oil,1.00
+
+    """
+
+  with_tool(() => {
+    expect run_command("", input: input)
+      == CommandResult { stdout, stderr: "3 records, 6 totals checked, 0 problems\n" }
+  })
+}
+
+test "three kinds of section nest over a page break" with scenarios {
+  input = """
+    FJELLVANN KRAFT         OPERATING LEDGER                  PAGE   1
+
+    DATE      VOUCHER  DESCRIPTION                         AMOUNT
+    --------  -------  ---------------------------  -------------
+    DIVISION 01 GENERATION
+    DEPT 100 UPPER DAM
+    ACCOUNT 4100
+    01/03/94  V-1      Seals                               100.00
+    \u{c}FJELLVANN KRAFT         OPERATING LEDGER                  PAGE   2
+
+    DATE      VOUCHER  DESCRIPTION                         AMOUNT
+    --------  -------  ---------------------------  -------------
+    DIVISION 01 GENERATION (continued)
+    DEPT 100 UPPER DAM (continued)
+    ACCOUNT 4200
+    02/03/94  V-2      Divers                               10.00
+                       DEPT TOTAL                          110.00
+    DEPT 200 LOWER FALLS
+    ACCOUNT 4100
+    03/03/94  V-3      Oil                                   1.00
+                       DEPT TOTAL                            1.00
+                       DIVISION TOTAL                      112.00
+
+    """
+
+  stdout = """
+    page,line,section,DATE,VOUCHER,DESCRIPTION,AMOUNT
+    1,8,DIVISION 01 GENERATION > DEPT 100 UPPER DAM > ACCOUNT 4100,01/03/94,V-1,Seals,100.00
+    2,16,DIVISION 01 GENERATION > DEPT 100 UPPER DAM > ACCOUNT 4200,02/03/94,V-2,Divers,10.00
+    2,20,DIVISION 01 GENERATION > DEPT 200 LOWER FALLS > ACCOUNT 4100,03/03/94,V-3,Oil,1.00
+
+    """
+
+  with_tool(() => {
+    expect run_command("", input: input) == CommandResult {
+      exit_code: 1,
+      stdout,
+      stderr: "page 2, line 22: DIVISION TOTAL: AMOUNT is printed as 112.00, but the sum of 3 entries from line 8 on is 111.00 (difference 1.00)\n"
+        + "3 records, 3 totals checked, 1 problem\n",
+    }
+  })
+}
+
+test "a section with entries of its own is replaced by one of another kind" with scenarios {
+  input = """
+    FJELLVANN KRAFT         OPERATING LEDGER                  PAGE   1
+
+    DATE      VOUCHER  DESCRIPTION                         AMOUNT
+    --------  -------  ---------------------------  -------------
+    Unit 1
+    01/03/94  V-1      Seals                               100.00
+    Common plant
+    02/03/94  V-2      Prior balance written off            10.00
+    Unit 2
+    03/03/94  V-3      Oil                                   1.00
+                       Grand total                         111.00
+
+    """
+
+  stdout = """
+    page,line,section,DATE,VOUCHER,DESCRIPTION,AMOUNT
+    1,6,Unit 1,01/03/94,V-1,Seals,100.00
+    1,8,Common plant,02/03/94,V-2,Prior balance written off,10.00
+    1,10,Unit 2,03/03/94,V-3,Oil,1.00
+
+    """
+
+  with_tool(() => {
+    expect run_command("", input: input)
+      == CommandResult { stdout, stderr: "3 records, 1 total checked, 0 problems\n" }
+  })
+}
