@@ -13,7 +13,7 @@ pub data Printout {
 type Underline = none_at_all | solid | strokes
 type Negative = leading | trailing | credit | brackets
 type Carry = nothing | section | report | dated
-type Label = named | name_first | bare
+type Label = named | name_first | kind | bare
 
 data Style {
   gutter: Int,
@@ -23,11 +23,13 @@ data Style {
   negative: Negative,
   carry: Carry,
   label: Label,
+  outline: List<Text>,
+  has_inner_totals: Bool,
   has_form_feeds: Bool,
   has_page_totals: Bool,
   has_balances: Bool,
   has_footer: Bool,
-  repeats_section: Bool,
+  repeated_sections: Int,  // how many of the innermost are named again on each page
   has_amounts_last: Bool,
   line_ending: Text,
 }
@@ -43,13 +45,27 @@ type Printer {
   page: Int = 0,
   body_lines: Int = 0,
   margin: Int = 0,
-  account: Text? = none,
+  sections: List<Text> = [],  // the lines that named the open ones
   account_sums: Sums = [0, 0],
   page_sums: Sums = [0, 0],
   report_sums: Sums = [0, 0],
 }
 
 const amount_width = 17
+
+// The line that names a section at each level, with # for its number and @ for a place.
+const outlines: List<List<Text>> = [
+  ["Station: @", "  4#00 Upkeep"],
+  ["Station: @", "Account: 4#00"],
+  ["STATION @", "ACCOUNT 4#00 Upkeep"],
+  ["DEPT #00", "Works no. #"],
+  ["OMRÅDE # @", "DEPT #00", "ACCOUNT 4#00 Dept"],
+  ["Station: @", "DEPT #00", "Works no. #"],
+  ["STATION @", "DEPT #00", "  4#00 Upkeep"],
+]
+
+const endings: List<Text> = ["", " (cont'd)"]
+const places: List<Text> = ["Upper Dam", "Tømmerås", "Weir"]
 
 const first_words: List<Text> = [
   "Oil",
@@ -69,7 +85,7 @@ const carry_wordings: List<List<Text>> = [
 ]
 
 // No random report has a sum as low as this, so it can't be another running total.
-const impossible_sum = -4_000_000_000
+const impossible_sum = -7_000_000_000
 
 // Many of these look like something else.
 const words: List<Text> = [
@@ -100,11 +116,13 @@ pub fn print(seed: u32, chance_of_misprint: F64 = 0.15) -> Printout {
     negative: pick(edit rng, Negative.all),
     carry: pick(edit rng, Carry.all),
     label: pick(edit rng, Label.all),
+    outline: pick(edit rng, outlines),
+    has_inner_totals: rng.chance(0.7),
     has_form_feeds: rng.chance(0.7),
     has_page_totals: rng.chance(0.3),
     has_balances: rng.chance(0.4),
     has_footer: rng.chance(0.3),
-    repeats_section: rng.chance(0.5),
+    repeated_sections: pick(edit rng, [0, 0, 1, 3]),
     has_amounts_last: rng.chance(0.2),
     line_ending: if rng.chance(0.3) { "\r\n" } else { "\n" },
   }
@@ -120,33 +138,45 @@ fn plus(a: Sums, b: Sums) -> Sums { [a[0] + b[0], a[1] + b[1]] }
 
 fn Printer.print_report(edit self) {
   @start_page()
-  for station in ["Upper Dam", "Tømmerås"][..@rng.between(1, 2)] {
-    var sums: Sums = [0, 0]
-    @body_line("section", "Station: {station}")
-    for number in 1..=@rng.between(1, 3) {
-      sums = plus(sums, @print_account("Station: {station}", "4{number}00 Upkeep"))
-    }
-
-    @print_total(station, sums)
-  }
-
+  _ = @print_sections()
   @body_line("total", @row("", "", "GRAND TOTAL", @amounts(@report_sums)))
   if @page > 1 { @end_page() }  // A footer is known by being repeated.
 }
 
-fn Printer.print_account(edit self, station: Str, name: Str) -> Sums {
-  @body_line("section", "  {name}")
-  (@account, @account_sums) = (name, [0, 0])
+// Prints the sections that are inside the open ones.
+fn Printer.print_sections(edit self) -> Sums {
+  depth = @sections.size
+  is_account = depth == @style.outline.size - 1
+  var all: Sums = [0, 0]
+  for number in 1..=@rng.between(1, if is_account { 3 } else { 2 }) {
+    line = @style.outline[depth].replace("#", "{number}").replace("@", places[number - 1])
+    @body_line("section", line)
+    @sections.push(line)
+    sums = if is_account { @print_account() } else { @print_sections() }
+
+    // A bare "TOTAL" is only known by its place among the others.
+    if depth == 0 or @style.has_inner_totals or @style.label is :bare {
+      @print_total(line.trim(), sums)
+    }
+
+    _ = @sections.pop()
+    if is_account and @rng.chance(0.5) { @body_line("blank", "") }
+    all = plus(all, sums)
+  }
+
+  all
+}
+
+fn Printer.print_account(edit self) -> Sums {
+  @account_sums = [0, 0]
+  path = @sections.map(line => line.trim()).join(" > ")
   @print_balance()
-  for _ in 0..@rng.between(1, 5) { @print_entry("{station} > {name}") }
+  for _ in 0..@rng.between(1, 5) { @print_entry(path) }
   @print_balance()
-  if @rng.chance(0.5) {
+  if @style.has_inner_totals and @rng.chance(0.5) {
     @body_line("rule", @row("", "", "", ["-".repeat(12), "-".repeat(12)]))
   }
 
-  @print_total(name, @account_sums)
-  @account = none
-  if @rng.chance(0.5) { @body_line("blank", "") }
   @account_sums
 }
 
@@ -198,7 +228,8 @@ fn Printer.description_line(edit self) -> Text {
   }
 }
 
-fn Printer.print_total(edit self, name: Str, sums: Sums) {
+fn Printer.print_total(edit self, section: Str, sums: Sums) {
+  name = section.trim_prefix("Station: ")
   is_wrong = @rng.chance(@chance_of_misprint)
   var printed = sums
   if is_wrong {
@@ -208,6 +239,7 @@ fn Printer.print_total(edit self, name: Str, sums: Sums) {
   label = match @style.label {
     :named => "Total {name}"
     :name_first => "** {name} totals:"
+    :kind => "{section.cut(' ').0.trim_suffix(":")} TOTAL"
     :bare => "TOTAL"
   }
 
@@ -260,7 +292,11 @@ fn Printer.break_page(edit self) {
   @end_page()
   if @style.has_form_feeds { @out.text.add("\u{c}") }
   @start_page()
-  if @style.repeats_section and @account is some(name) { @line("section", "  {name} (cont'd)") }
+  ending = pick(edit @rng, endings)
+  for line in copy @sections.last_items(@style.repeated_sections) {
+    @line("section", "{line}{ending}")
+  }
+
   @print_carry(@style.carry)
 }
 
@@ -271,7 +307,8 @@ fn Printer.print_balance(edit self) {
 }
 
 fn Printer.print_carry(edit self, carry: Carry) {
-  if carry is :nothing or (carry is :section and @account is none) { return }
+  is_in_account = @sections.size == @style.outline.size
+  if carry is :nothing or (carry is :section and not is_in_account) { return }
   label = @carry_label()
   is_wrong = @rng.chance(@chance_of_misprint)
   sums = if carry is :section { @account_sums } else { @report_sums }
