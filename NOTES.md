@@ -8,7 +8,7 @@
 1. Every amount comes out exactly as it was printed, and is never rounded or guessed.
 2. Each subtotal either equals the details that were recovered for it, or is reported.
 3. A total carried forward is never counted as a new entry.
-4. Each entry comes out once, with its whole description and its section, wherever the page breaks fall.
+4. Each entry comes out once, with its whole description and every section that it's in, wherever the page breaks fall.
 5. A figure that can't be read or placed is reported, and not dropped in silence.
 6. Every line gets the same role that a plain version gives it.
 
@@ -32,6 +32,7 @@
 - A line with amounts is an entry unless it's a total. A line with a date and a description is one even without amounts, which may follow on its last wrapped line.
 - Text is wrapped if it comes straight after an entry, or first on the next page, and starts no further left than that entry's description. Other text names a section.
 - A section is inside those that are indented less, and inside one of another kind, as "Account: 4100" is in "Station: Upper Dam". Repeating an open section's name, with or without "(continued)", doesn't start a new one.
+- Between two names at the same indent with no colon, the later is inside the earlier, open one if their kinds differ and the earlier has no entries directly under it. Otherwise it takes the earlier one's place. Such a name's kind is its first word, in capitals or not, if that's all letters and the next word begins with a digit, as in "DEPT 100". All other such names are of one kind.
 
 ### Totals
 - A line is a total if it says "total" or "subtotal", or is under a rule that's only under the amounts. A line that begins with a date or a reference has to say nothing else, or to have both the word and the rule. With no amounts, the word has to come first or last.

@@ -47,7 +47,10 @@ pub fn Books.start_entry(edit self, line: Int) {
   @unchecked_lines.push(line)
   for edit scope in @scopes { scope.count_entry(line) }
   for edit section in @sections { section.scope.count_entry(line) }
-  if edit @sections.last() is some(innermost) { innermost.is_totaled = false }
+  if edit @sections.last() is some(innermost) {
+    innermost.has_own_entries = true
+    innermost.is_totaled = false
+  }
 }
 
 pub fn Books.add(edit self, column: Size, amount: Amount) {

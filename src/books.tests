@@ -46,6 +46,20 @@ test "sections nest by indentation, or by kind" {
   expect paths_in("A; B;1;Total B = 1;1") == ["A > B", "A"]
 }
 
+test paths_in {
+  "Dam;Job 1;1;Job 2;1;Weir;Job 1;1"    => ["Dam > Job 1", "Dam > Job 2", "Weir > Job 1"]
+  "Dam 1;Oil;1;Gas;1;Dam 2;1"           => ["Dam 1 > Oil", "Dam 1 > Gas", "Dam 2"]
+  "Område 1;Oil;1"                      => ["Område 1 > Oil"]
+  "Job 1;JOB 2;1"                       => ["JOB 2"]
+  "Dam;Job no 1;Job. 2;§ 3;Job A4;1"    => ["Job A4"]
+  "Dam;1;Job 1;1"                       => ["Dam", "Job 1"]
+  "Dam;Job 1;1;Total Job = 1;1;Job 2;1" => ["Dam > Job 1", "Dam", "Job 2"]
+  "Dam;b/f ~ 0;Job 1;1"                 => ["Dam > Job 1"]
+  "Dam;Total = 0;Job 1;1"               => ["Job 1"]
+  "Dam;1;Job: 1;1"                      => ["Dam", "Dam > Job: 1"]
+  "Job 1;Job: 2;1"                      => ["Job 1 > Job: 2"]
+}
+
 test "a section goes on over a page break" {
   script = "A; B;1;/;{each("A", "A; B", "B (continued)")};2;Total B = 3;Total A = 3"
   expect paths_in(script) == ["A > B", "A > B"] and wrong_in(script) == []
@@ -64,6 +78,8 @@ test "right totals agree, however they're labeled" {
     "1;Job total = 1;2;Job total = 2;Dam total = 3;4;Job total = 4;Dam total = 4;Total = 7",
     "Repairs; Gate repairs;1; Road repairs;2;Total repairs = 3",
     "Dam: A; Dam safety;1; Dam road;2;Dam total = 3",
+    "Dam 1;Dam safety;1;Dam road;2;Dam total = 3",
+    "Dam 1; Dam safety;1;Dam total = 1; Road;2;Total Dam 1 = 3",
     "1;Page total = 1;/;2;Page total = 2;Total = 3",
     "1;Grand total = 1;2;Grand total = 2",
   )

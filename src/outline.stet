@@ -1,5 +1,6 @@
 // The sections that are open at some point in a report, from the outermost to the innermost.
 
+import unicode
 import ./scope { Scope }
 import ./wording
 
@@ -9,13 +10,27 @@ pub data Section {
   name: Text,
   indent: Int,
   scope: Scope,
-  is_totaled: Bool = false,  // a total that didn't name it has covered all of its entries
+  has_own_entries: Bool = false,  // directly under it, and not in a section inside it
+  is_totaled: Bool = false,       // a total that didn't name it has covered all of its entries
 }
 
 // Returns the "Station" of "Station: Lower Falls", or nothing.
-fn kind_of(name: Str) -> Str {
+fn kind_by_colon(name: Str) -> Str {
   (kind, rest) = name.cut(':')
   if rest is none { "" } else { kind }
+}
+
+// Returns the "DEPT" of "DEPT 100", or nothing.
+fn kind_by_number(name: Str) -> Str {
+  (first, some(rest)) = name.cut(' ') else return ""
+  if rest.bytes is ['0'..='9', ..] and first.chars.all(unicode.is_letter) { first } else { "" }
+}
+
+// Whether a new name at the same indent takes an open section's place, rather than going inside it.
+fn is_replaced_by(open: Section, name: Str) -> Bool {
+  if open.name.has(':') or name.has(':') { return kind_by_colon(open.name) == kind_by_colon(name) }
+  open.has_own_entries
+    or unicode.lower(kind_by_number(open.name)) == unicode.lower(kind_by_number(name))
 }
 
 // Whether a line only repeats the name of an open section, as it may at the top of a page.
@@ -27,12 +42,12 @@ pub fn is_open(sections: [Section], line: Str, indent: Int) -> Bool {
 }
 
 // Returns how many sections stay open around a new one. It's inside those that are indented less,
-// and those of another kind that are indented the same.
+// and those that are indented the same, unless it takes their place.
 pub fn depth_of_new(sections: [Section], name: Str, indent: Int) -> Size {
   first_closed = sections.find_where(open => {
     open.is_totaled
       or open.indent > indent
-      or (open.indent == indent and kind_of(open.name) == kind_of(name))
+      or (open.indent == indent and is_replaced_by(open, name))
   })
 
   first_closed else sections.size
@@ -50,8 +65,18 @@ pub fn find_named(sections: [Section], names: [Text]) -> Size? {
     })
     .max_by(depth => {
       name = sections[depth].name
-      (wording.names(name) == names, wording.names(kind_of(name)) == names, depth)
+      (wording.names(name) == names, wording.names(kind_at(sections, depth)) == names, depth)
     })
+}
+
+// A name without a colon only has a kind beside another such name at its indent.
+fn kind_at(sections: [Section], depth: Size) -> Str {
+  own = sections[depth]
+  if own.name.has(':') { return kind_by_colon(own.name) }
+  is_nested_by_kind = sections.get(depth + 1) is some(inner)
+    and inner.indent == own.indent
+    and not inner.name.has(':')
+  if is_nested_by_kind { kind_by_number(own.name) } else { "" }
 }
 
 pub fn path(sections: [Section]) -> Text {
