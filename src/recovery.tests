@@ -208,6 +208,16 @@ test "a list of invoices, with titles for each vendor, one of whom is called Tot
   ]
 }
 
+test "a section's name may be the last line of each page" {
+  page = "ITEM          AMOUNT\n  Oil           1.00\n  Total         1.00\n\n"
+  found = recovered(
+    page.replace("  Oil", "DEPT 100\n  Oil") + "DEPT 200\n\u{c}" + page + "DEPT 300\n\u{c}" + page
+  )
+
+  expect found.records
+    == ["1,3,DEPT 100,Oil,1.00", "2,8,DEPT 200,Oil,1.00", "3,13,DEPT 300,Oil,1.00"]
+}
+
 test "a random report gives back its entries, and just its misprinted totals" (seed: u32) {
   printout = printer.print(seed)
   trace(printout.text)
