@@ -29,7 +29,8 @@ data Style {
   has_page_totals: Bool,
   has_balances: Bool,
   has_footer: Bool,
-  repeated_sections: Int,  // how many of the innermost are named again on each page
+  strands_names: Bool = false,  // a page's last line is a section's name, whenever it stands apart
+  repeated_sections: Int,       // how many of the innermost are named again on each page
   has_amounts_last: Bool,
   line_ending: Text,
 }
@@ -108,7 +109,7 @@ const words: List<Text> = [
 pub fn print(seed: u32, chance_of_misprint: F64 = 0.15) -> Printout {
   var rng = random.new(seed)
   underline = pick(edit rng, Underline.all)
-  style = Style {
+  var style = Style {
     gutter: if underline is :strokes { rng.between(1, 3) } else { rng.between(2, 4) },
     description_width: pick(edit rng, [30, 45, 110]),
     page_length: pick(edit rng, [2, 3, 7, 20]),
@@ -125,6 +126,17 @@ pub fn print(seed: u32, chance_of_misprint: F64 = 0.15) -> Printout {
     repeated_sections: pick(edit rng, [0, 0, 1, 3]),
     has_amounts_last: rng.chance(0.2),
     line_ending: if rng.chance(0.3) { "\r\n" } else { "\n" },
+  }
+
+  if rng.chance(0.15) {
+    style = Style {
+      ..style,
+      strands_names: true,
+      page_length: 60,
+      carry: :nothing,
+      has_page_totals: false,
+      has_footer: false,
+    }
   }
 
   var printer = Printer { rng, style, chance_of_misprint }
@@ -279,7 +291,8 @@ fn Printer.body_line(edit self, role: Str, text: Str) {
 
 fn Printer.make_room(edit self) {
   has_printed_amounts = @report_sums != [0, 0]
-  if @body_lines >= @style.page_length and has_printed_amounts { @break_page() }
+  is_stranded = @style.strands_names and @out.roles.last_items(2) == ["blank", "section"]
+  if (@body_lines >= @style.page_length or is_stranded) and has_printed_amounts { @break_page() }
   @body_lines += 1
 }
 
