@@ -159,9 +159,25 @@ fn Layout.missing_above_titles(self, page: Page, texts: [Text]) -> List<Text> {
 // Returns the first page's last line, if the next page ends in the same way.
 fn Layout.repeated_footer(self, page: Page, later: [[u8]]) -> List<u8>? {
   next = Page.scan(try later.first())
-  footer = page.at(page.lines[try footer_index(page, @notation)].span())
+  index = try footer_index(page, @notation)
+  if @is_like_line_in_table(page, index) { return none }
+
+  footer = page.at(page.lines[index].span())
   next_footer = next.at(next.lines[try footer_index(next, @notation)].span())
   if wording.same_but_for_numbers(footer, next_footer) { copy footer } else { none }
+}
+
+// A page may end in "DEPT 200", as the next does in "DEPT 300". That's a section's name if the
+// table has had a "DEPT 100" at the same indent.
+fn Layout.is_like_line_in_table(self, page: Page, index: Size) -> Bool {
+  last = page.lines[index]
+  titles_at = @find_titles(page) else panic("the titles were found on this page")
+  any earlier in titles_at + 1..index {
+    line = page.lines[earlier]
+    not line.is_blank()
+      and line.start - line.origin == last.start - last.origin
+      and wording.same_but_for_numbers(page.at(line.span()), page.at(last.span()))
+  }
 }
 
 // Whether a line is a carried total, as far as can be told without its columns.

@@ -96,7 +96,15 @@ fn Reader.learn_heading(edit self, pages: [List<Line>]) {
 
   ends =
     pages.first_items(2).filter_map(page => plain.without_numbers(page[try last_apart(page)].text))
-  if ends.size == 2 and ends[0] == ends[1] { @footer = ends[0] }
+  if ends.size < 2 or ends[0] != ends[1] { return }
+
+  printed = pages[0][titles_at..].filter(line => line.text != "")
+  alike = printed.count(line => {
+    plain.without_numbers(line.text) == ends[0]
+      and indent(line.text) == indent(printed[printed.size - 1].text)
+  })
+
+  if alike == 1 { @footer = ends[0] }
 }
 
 fn last_apart(page: [Line]) -> Int? {
