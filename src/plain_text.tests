@@ -3,15 +3,15 @@
 // Stands for a character that isn't ASCII, so that an index of a line is a print position.
 const foreign = '\u{1}'
 
-// real has the line's own characters, in place of the stand-ins in text.
-pub data Line { text: Text, real: Text }
+// real has the line's own words, and characters has what's at each of its positions.
+pub data Line { number: Int, text: Text, real: Text, characters: List<Char> }
 pub data Run { start: Int, end: Int, text: Text }
 
 pub fn pages(report: [u8]) -> List<List<Line>> {
   text = report.strip_prefix("\u{feff}") else report
   fed = text.split(12).map(page => page.split_inclusive('\n'))
   first = fed.join([]).first_where(line => line.any(byte => byte.is_letter()))
-  var pages = List<List<Line>>()
+  var pages = List<List<Line>>(), number = 1
   for lines in fed {
     var page = List<Line>(), has_words = false
     for line in lines {
@@ -22,7 +22,8 @@ pub fn pages(report: [u8]) -> List<List<Line>> {
       }
 
       if line.any(byte => byte.is_letter()) { has_words = true }
-      page.push(line_of(line))
+      page.push(line_of(line, number))
+      if line.ends_with("\n") { number += 1 }
     }
 
     pages.push(page)
@@ -35,7 +36,7 @@ pub fn without_numbers(line: [u8]) -> List<u8> {
   line.filter(byte => not byte.is_digit() and byte != ' ' and byte != '\n')
 }
 
-fn line_of(bytes: [u8]) -> Line {
+fn line_of(bytes: [u8], number: Int) -> Line {
   var text = "", real = "", at = 0
   while at < bytes.size {
     (c, size) = bytes.decode_char(at) else (Char(bytes[at]), 1)
@@ -44,10 +45,20 @@ fn line_of(bytes: [u8]) -> Line {
     is_space = c < ' ' or c == '\u{a0}'
     real.push_char(if is_space { ' ' } else { c })
     text.push_char(if is_space { ' ' } else if Int(c) > 127 { foreign } else { c })
-    while c == '\t' and text.size % 8 != 0 { text.add(" ") }
+    while c == '\t' and text.size % 8 != 0 {
+      text.add(" ")
+      real.add(" ")
+    }
   }
 
-  Line { text: text.trim_end(), real: real.words().list().join(" ") }
+  Line { number, text: text.trim_end(), real: single_spaced(real), characters: real.char_list() }
+}
+
+pub fn single_spaced(text: Str) -> Text { text.words().list().join(" ") }
+
+// Returns a run's own characters, in place of the stand-ins.
+pub fn Line.real_text(self, run: Run) -> Text {
+  @characters[run.start..run.start + run.text.size].map(c => "{c}").join("")
 }
 
 // Splits text wherever it has at least gap spaces.
@@ -135,7 +146,7 @@ pub fn is_date(word: Str) -> Bool {
 
 fn is_in(word: Str, list: Str) -> Bool { list.words().has(word) }
 
-fn bare_words(text: Str) -> List<Text> {
+pub fn bare_words(text: Str) -> List<Text> {
   text.words().map(w => w.trim_chars(punctuation).lower_ascii())
 }
 
@@ -147,7 +158,7 @@ const continued = "continued cont cont'd contd"
 const fillers = "for of on to from this next previous no sub amount cr dr"
 const others = "grand report final page end over down balance bal opening closing"
 
-fn is_name(word: Str) -> Bool {
+pub fn is_name(word: Str) -> Bool {
   word != ""
     and not word[0].is_digit()
     and not [totals, carry_marks, carrying, forward, continued, fillers, others].any(
@@ -192,6 +203,20 @@ pub fn says(text: Str) -> Says {
   if is_continued { :carried } else if is_nameless and all.has("end") { :the_end } else { :nothing }
 }
 
+// A label has its own characters, and not stand-ins.
+pub fn label_says(label: Str) -> Says { says(line_of(label, 0).text) }
+
+pub fn is_grand_total(label: Str) -> Bool {
+  all = bare_words(label)
+  label_says(label) is :total
+    and (not all.any(is_name) and (all.has("report") or all.has("final"))
+      or any at in 1..all.size { all[at - 1] == "grand" and is_in(all[at], totals) })
+}
+
+pub fn is_bare_total(label: Str) -> Bool {
+  is_in(label.trim_chars(punctuation).trim().lower_ascii(), "total totals")
+}
+
 pub fn description_says(text: Str) -> Says {
   all = bare_words(text)
   if all.find_where(is_name) is some(at) {
@@ -212,8 +237,7 @@ pub fn says_only_carried(text: Str, reading: fn(Str) -> Says) -> Bool {
   for at, word in printed {
     is_sign = is_in(word, "cr dr") and at > 0 and is_digits(printed[at - 1])
     if is_digits(word) or is_sign { continue }
-    pieces =
-      bare_words(word.replace("-", " ").replace(".", " ").replace(":", " ").replace("*", " "))
+    pieces = pieces_of(word)
     if pieces.size > 1 or pieces.has("forwarded") { is_respelled = true }
     parts.append(pieces.filter(piece => piece != "" and not is_digits(piece)))
   }
@@ -232,8 +256,20 @@ pub fn says_only_carried(text: Str, reading: fn(Str) -> Says) -> Bool {
   is_balance or is_page_carry or (is_respelled and not says_more and reading(said) is :carried)
 }
 
+fn pieces_of(word: Str) -> List<Text> {
+  bare_words(word.replace("-", " ").replace(".", " ").replace(":", " ").replace("*", " "))
+}
+
+// Whether a bare word has a piece that no carried total has.
+pub fn has_other_words(word: Str) -> Bool {
+  pieces_of(word).any(piece => {
+    is_known = piece == "" or piece == "forwarded" or is_in(piece, balance_times)
+    not is_known and not is_digits(piece) and (piece[0].is_digit() or is_name(piece))
+  })
+}
+
 // Takes a bare word. A date may have a month's name inside it, and an amount a sign after it.
-fn is_digits(word: Str) -> Bool {
+pub fn is_digits(word: Str) -> Bool {
   number = word.strip_suffix("cr") else word.strip_suffix("dr") else word
   number != "" and number[0].is_digit() and number[number.size - 1].is_digit()
 }

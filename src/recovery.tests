@@ -2,6 +2,7 @@ import csv
 import random
 import ./amount { Notation }
 import ./layout { NoTable }
+import ./plain_records
 import ./printer
 
 data Recovered { records: List<Text>, problems: List<Text> }
@@ -273,6 +274,28 @@ test "a damaged report is recovered as well-formed CSV" (seed: u32) {
       expect not holds_amounts or field == "" or field.to_float() is not none
     }
   }
+}
+
+fn expect_same_as_plain(text: [u8]) {
+  report = Report.open(text, :decimal_point) catch NoTable(_) { return }
+  var out = List<u8>()
+  summary = recover(report, [], bytes => out.extend(bytes))
+  csv = out.utf8_lossy().cut('\n').1 else panic("it has a header")
+  expect plain_records.recover(text, report.layout.titles.map(title => title.name))
+    == plain_records.Recovered { csv, total_count: summary.total_count, problems: summary.problems }
+}
+
+const ledger: [u8] = embed "../samples/ledger.txt"
+
+test "the sample has the plain version's records and problems" { expect_same_as_plain(ledger) }
+
+test "a random report has the plain version's records and problems" (seed: u32) {
+  expect_same_as_plain(printer.print(seed).text)
+}
+
+test "a damaged report has the plain version's records and problems" (seed: u32, is_sample: Bool) {
+  text = if is_sample { copy ledger } else { printer.print(seed).text.into_bytes() }
+  expect_same_as_plain(printer.damaged(text, seed))
 }
 
 test "a description is joined across batches of pages" {

@@ -1,0 +1,137 @@
+// The plain version of the books. It keeps every amount, and adds them up again for each total.
+
+import unicode
+import ./plain_text { bare_words, is_name }
+import ./plain_text as plain
+
+// The amounts on one line of an entry, in billionths.
+pub data Posting { line: Int, is_first: Bool, amounts: List<i128>, is_checked: Bool = false }
+
+// start is how many postings came before it.
+data Section {
+  name: Text,
+  indent: Int,
+  start: Int,
+  has_own_entries: Bool = false,
+  is_totaled: Bool = false,
+}
+
+// Each Int is how many postings came before the last line of that kind.
+pub data Books {
+  postings: List<Posting> = [],
+  sections: List<Section> = [],
+  any_total: Int = 0,
+  outer_total: Int = 0,
+  grand_total: Int = 0,
+  page_top: Int = 0,
+}
+
+pub fn Books.path(self) -> Text { @sections.map(section => section.name).join(" > ") }
+
+pub fn Books.post(edit self, take posting: Posting) {
+  if posting.is_first and edit @sections.last() is some(innermost) {
+    (innermost.has_own_entries, innermost.is_totaled) = (true, false)
+  }
+
+  @postings.push(posting)
+}
+
+pub fn Books.entry_lines(self, start: Int) -> List<Int> {
+  @postings[start..].filter(each => each.is_first).map(each => each.line)
+}
+
+pub fn Books.sum(self, start: Int, column: Int) -> i128 {
+  @postings[start..].sum(each => each.amounts[column])
+}
+
+const decoration = ascii_set(" *=-")
+
+pub fn Books.open(edit self, line: Str, indent: Int) {
+  is_continued = plain.is_continuation(line)
+  bare = line.trim_chars(decoration)
+  name = if is_continued { bare.cut_last(' ').0.trim_chars(decoration) } else { bare }
+  if @sections.any(open => open.name == name and (open.indent == indent or is_continued)) { return }
+
+  closed = @sections.find_where(open => {
+    is_same_kind = if open.name.has(':') or name.has(':') {
+      before_colon(open.name) == before_colon(name)
+    } else {
+      open.has_own_entries
+        or unicode.lower(before_number(open.name)) == unicode.lower(before_number(name))
+    }
+
+    open.is_totaled or open.indent > indent or (open.indent == indent and is_same_kind)
+  })
+
+  @sections.truncate(closed else @sections.size)
+  @sections.push(Section { name, indent, start: @postings.size })
+}
+
+fn before_colon(name: Str) -> Str { name[..name.find(':') else 0] }
+
+fn before_number(name: Str) -> Str {
+  [first, second, ..] = name.split(' ').list() else return ""
+  if second[0].is_digit() and first.chars.all(unicode.is_letter) { first } else { "" }
+}
+
+fn names(text: Str) -> List<Text> {
+  bare_words(text).filter(word => is_name(word) or word.bytes is ['0'..='9', ..])
+}
+
+fn Books.named(self, wanted: [Text]) -> Int? {
+  List
+    .filled_by(@sections.size, depth => depth)
+    .filter(depth => wanted.size > 0 and wanted.all(name => names(@sections[depth].name).has(name)))
+    .max_by(depth => {
+      own = @sections[depth]
+      has_inner = @sections.get(depth + 1) is some(inner)
+        and inner.indent == own.indent
+        and not inner.name.has(':')
+      is_numbered = has_inner and not own.name.has(':')
+      kind = if is_numbered { before_number(own.name) } else { before_colon(own.name) }
+      (names(own.name) == wanted, names(kind) == wanted, depth)
+    })
+}
+
+// Closes what a total covers, and returns where that starts.
+pub fn Books.close(edit self, label: Str) -> Int {
+  end = @postings.size
+  new_entries = @entry_lines(@any_total).size
+  covers_innermost = @sections.last() is some(innermost)
+    and @entry_lines(innermost.start).size < new_entries
+    and not plain.is_bare_total(label)
+  depth = @named(names(label))
+    else if new_entries == 0 {
+      @sections.find_last_where(section => not section.is_totaled)
+    } else if covers_innermost {
+      @sections.size - 1
+    } else {
+      none
+    }
+
+  var start = replace(edit @any_total, end)
+  is_grand = plain.is_grand_total(label)
+  if is_grand or (depth is none and new_entries == 0) {
+    is_outer = not is_grand and @entry_lines(@outer_total).size > 0
+    start = if is_outer { @outer_total } else { replace(edit @grand_total, end) }
+    (@sections, @outer_total) = ([], end)
+  } else if depth is some(closed) {
+    start = @sections[closed].start
+    @sections.truncate(closed)
+  } else if @sections.size > 0 {
+    last = @sections.size - 1
+    @sections[last].is_totaled = @entry_lines(@sections[last].start).size <= new_entries
+  }
+
+  start
+}
+
+// Returns where each running total starts that a carried total may be.
+pub fn Books.running_totals(self, label: Str) -> List<Int> {
+  wanted = names(label).filter(name => {
+    plain.label_says(label) is :carried or plain.is_digits(name) or plain.has_other_words(name)
+  })
+
+  if @named(wanted) is some(depth) { return [@sections[depth].start] }
+  @sections.reversed().map(section => section.start) + [@any_total, @outer_total, @grand_total]
+}

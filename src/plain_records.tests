@@ -1,0 +1,208 @@
+// The plain version of the records and the problems, which goes through the lines one at a time.
+
+import ./plain_books { Books, Posting }
+import ./plain_layout { Columns, Table, is_nothing }
+import ./plain_roles
+import ./plain_text { Line, Run, figures, has_digit, has_point, indent, is_amount, single_spaced }
+import ./plain_text as plain
+
+// The records have no header.
+pub data Recovered { csv: Text, total_count: Int, problems: List<Text> }
+
+// Either part may be empty, and the figure may not be an amount.
+data Cell { text: Run, figure: Run }
+
+data Clerk {
+  table: Table,
+  titles: List<Text>,
+  has_had_total: List<Bool>,
+  books: Books = Books {},
+  page: Int = 0,
+  records: List<List<Text>> = [],
+  total_count: Int = 0,
+  problems: List<Text> = [],
+}
+
+// Takes the columns' names, to word the problems with.
+pub fn recover(report: [u8], titles: [Text]) -> Recovered? {
+  pages = plain.pages(report)
+  table = (try plain_layout.find_table(pages)).table
+  var roles = (try plain_roles.roles(report)).reversed()
+  var clerk = Clerk { table, titles, has_had_total: titles.map(_ => false) }
+  for page in pages {
+    if page.any(line => line.text != "") { clerk.page += 1 }
+    clerk.books.page_top = clerk.books.postings.size
+    columns = table.columns(page)
+    for line in page { clerk.read(line, try roles.pop(), columns) }
+  }
+
+  unchecked = clerk.books.postings.filter(each => each.is_first and not each.is_checked)
+  if unchecked.size > 0 {
+    clerk.problems.push("no total covers {entries(unchecked.map(each => each.line))}")
+  }
+
+  csv = clerk.records.map(record => record.map(field => quoted(field)).join(",") + "\n").join("")
+  Recovered { csv, total_count: clerk.total_count, problems: clerk.problems }
+}
+
+fn quoted(field: Str) -> Text {
+  if field.has(',') or field.has('"') { "\"{field.replace("\"", "\"\"")}\"" } else { field }
+}
+
+fn Clerk.read(edit self, line: Line, role: Str, columns: Columns) {
+  runs = columns.cells(line.text, @table.holds_amounts)
+  cells = List.filled_by(runs.size, column => split(runs[column], @table.holds_amounts[column]))
+  match role {
+    "detail" | "wrapped" => @add_to_record(line, cells, role == "detail")
+    "section" => @books.open(line.real, indent(line.text) - columns.titles[0].start)
+    "total" | "page_total" | "carried" => @check(line, cells, role)
+    "unknown" => @report(line, "can't tell what this line is: {line.real}")
+    else => {}
+  }
+}
+
+fn part(run: Run, start: Int, end: Int) -> Run {
+  text = run.text[start..end]
+  Run { start: run.start + start + indent(text), end: run.start + end, text: text.trim() }
+}
+
+fn split(run: Run, holds_amounts: Bool) -> Cell {
+  last_word = plain.words(run.text).last_where(word => {
+    plain.letters(word.text) > 0
+      and not has_digit(word.text)
+      and not ["CR", "DR"].has(word.text.upper_ascii())
+  })
+
+  var end = last_word?.end else 0
+  if has_point(run.text[..end]) { end = 0 }
+  rest = run.text[end..]
+  if not holds_amounts or (indent(rest) == 1 and not has_point(rest)) { end = run.text.size }
+  figure = part(run, end, run.text.size)
+  Cell {
+    text: part(run, 0, end),
+    figure: if is_nothing(figure.text) { part(run, 0, 0) } else { figure },
+  }
+}
+
+fn Clerk.add_to_record(edit self, line: Line, cells: [Cell], is_first: Bool) {
+  if is_first {
+    @records.push(["{@page}", "{line.number}", @books.path()] + cells.map(_ => ""))
+  }
+
+  edit fields = @records[@records.size - 1][3..]
+  for column, cell in cells {
+    if cell.text.text != "" {
+      edit field = fields[if @table.holds_amounts[column] { @table.description } else { column }]
+      field = "{field} {line.real_text(cell.text)}".trim_start()
+    }
+
+    figure = cell.figure.text
+    if is_amount(figure) {
+      is_code = figure.bytes.all(byte => byte.is_digit())
+      fields[column].add(if is_code { figure } else { decimal(value(figure), places(figure)) })
+    }
+  }
+
+  @report_garbled(line, cells)
+  amounts = cells.map(cell => if is_amount(cell.figure.text) { value(cell.figure.text) } else { 0 })
+  @books.post(Posting { line: line.number, is_first, amounts })
+}
+
+fn Clerk.check(edit self, line: Line, cells: [Cell], role: Str) {
+  for figure in figures(line.text) {
+    is_misplaced = any column in 0..cells.size {
+      text = cells[column].text
+      not @table.holds_amounts[column] and text.start <= figure.start < text.start + text.text.size
+    }
+
+    if is_misplaced {
+      @report(line, "{figure.text} isn't under a column of amounts")
+    }
+  }
+
+  @report_garbled(line, cells)
+  label = single_spaced(cells.map(cell => line.real_text(cell.text)).join(" "))
+  var printed = cells.map(cell => cell.figure.text)
+  if role == "total" {
+    is_all_blank = printed.all(figure => figure == "")
+    for column, edit figure in printed {
+      if figure != "" {
+        @has_had_total[column] = true
+      } else if @table.holds_amounts[column] and (is_all_blank or @has_had_total[column]) {
+        figure = "0"
+      }
+    }
+  }
+
+  checked =
+    List.filled_by(cells.size, column => column).filter(column => is_amount(printed[column]))
+  start = match role {
+    "total" => @books.close(label)
+    "page_total" => @books.page_top
+    else => @books.running_totals(label).min_by(start => {
+      checked.sum(column => (value(printed[column]) - @books.sum(start, column)).abs())
+    }) else panic("there are running totals")
+  }
+
+  if role != "carried" {
+    for edit posting in @books.postings[start..] { posting.is_checked = true }
+  }
+
+  @total_count += 1
+  for column in checked {
+    if @difference(printed[column], start, column) is some(problem) {
+      @report(line, "{if label == "" { "total" } else { label }}: {@titles[column]} {problem}")
+    }
+  }
+}
+
+fn Clerk.difference(self, figure: Str, start: Int, column: Int) -> Text? {
+  (total, sum, lines) = (value(figure), @books.sum(start, column), @books.entry_lines(start))
+  if total == sum { return none }
+  printed = "is printed as {decimal(total, places(figure))}"
+  if lines.is_empty() { return "{printed}, but has no entries" }
+  "{printed}, but the sum of {entries(lines)} is {decimal(sum, places(figure))}"
+    + " (difference {decimal(total - sum, places(figure))})"
+}
+
+fn entries(lines: [Int]) -> Text {
+  if lines.size == 1 { return "the entry on line {lines[0]}" }
+  "{lines.size} entries from line {lines[0]} on"
+}
+
+fn Clerk.report_garbled(edit self, line: Line, cells: [Cell]) {
+  for column, cell in cells {
+    if cell.figure.text == "" or is_amount(cell.figure.text) { continue }
+    figure = single_spaced(line.real_text(cell.figure))
+    @report(line, "{@titles[column]} can't be read as an amount: {figure}")
+  }
+}
+
+fn Clerk.report(edit self, line: Line, problem: Str) {
+  @problems.push("page {@page}, line {line.number}: {problem}")
+}
+
+fn places(amount: Str) -> Int {
+  (amount.cut('.').1 else "").bytes.count(byte => byte.is_digit())
+}
+
+// In billionths.
+fn value(amount: Str) -> i128 {
+  var units: i128 = 0
+  for byte in amount.bytes {
+    if byte.is_digit() { units = 10 * units + Int(byte - '0') }
+  }
+
+  is_negative = amount.bytes.any(byte => "-(Cc".has(byte))
+  units * 10.pow(9 - places(amount)) * if is_negative { -1 } else { 1 }
+}
+
+fn decimal(billionths: i128, min_places: Int) -> Text {
+  digits = "{billionths.abs()}".pad_start(10, '0')
+  var fraction = digits.last_bytes(9)
+  while fraction.size > min_places and fraction.ends_with("0") {
+    fraction = fraction[..fraction.size - 1]
+  }
+
+  "{if billionths < 0 { "-" } else { "" }}{digits[..digits.size - 9]}.{fraction}".trim_suffix(".")
+}
