@@ -1,21 +1,18 @@
-// Checks a report's totals as its lines go by, and words each problem for the reader.
+// Checks a report's totals as its batches go by, and words each problem for the reader.
 
 import ./amount { Amount }
 import ./books { Books, Check, Total }
-import ./columns { Cell }
+import ./journal { Journal, Printed }
 import ./layout { Layout }
-import ./page { Line, Page }
-import ./report { Place }
+import ./records { Group }
 import ./scope { Disagreement }
-import ./titles
-
-// A line of the report's table.
-pub data Printed { page: read Page, line: Line, cells: [Cell], place: Place }
 
 pub type Audit {
-  layout: read Layout,
+  titles: List<Text>,
   is_summed: List<Bool>,
-  has_had_total: List<Bool>,  // whether a subtotal has printed an amount in each column
+  has_had_total: List<Bool>,         // whether a subtotal has printed an amount in each column
+  page: Int = 0,                     // counted from 1, without the blank ones
+  pub readonly first_line: Int = 1,  // of the next batch, as an editor counts them
   pub readonly books: Books,
   pub readonly total_count: Int = 0,
   pub readonly problems: List<Text> = [],
@@ -37,95 +34,74 @@ pub fn Audit.new(layout: Layout, unsummed: [Text]) -> Audit {
     }
   }
 
-  count = layout.titles.size
-  Audit { layout, is_summed, has_had_total: List.filled(count, false), books: Books.new(count) }
+  titles = layout.titles.map(title => title.name)
+  Audit { titles, is_summed, has_had_total: titles.map(_ => false), books: Books.new(titles.size) }
 }
 
-pub fn Audit.start_page(edit self) { @books.start_page() }
-
-pub fn Audit.start_section(edit self, line: Str, indent: Int) { @books.start_section(line, indent) }
-
-// Takes in one line of an entry.
-pub fn Audit.add_line(edit self, printed: Printed, is_first: Bool) {
-  if is_first { @books.start_entry(printed.place.line) }
-  for column, cell in printed.cells {
-    match cell.figure {
-      :amount(amount) => @books.add(column, amount)
-      :garbled => @report_garbled(printed, column)
-      :absent => {}
-    }
-  }
-}
-
-pub fn Audit.check_total(edit self, printed: Printed) {
-  var total = @read_total(printed)
-
-  // Zeros are often left blank. But a column that never has a total, such as a rate, has no sum.
-  is_all_blank = printed.cells.all(cell => cell.figure is :absent)
-  for column, cell in printed.cells {
-    if cell.figure is not :absent { @has_had_total[column] = true }
-    if cell.figure is :absent and @is_summed[column] and (is_all_blank or @has_had_total[column]) {
-      total.amounts[column] = Amount { units: 0, places: 0 }
+// Takes in the next batch, and returns the pages and sections of its records.
+pub fn Audit.follow(edit self, journal: Journal) -> List<Group> {
+  var groups = List<Group>()
+  for event in journal.events {
+    match event {
+      :page => {
+        @page += 1
+        @books.start_page()
+      }
+      :entries(entries) => {
+        @books.add_entries(entries, @first_line)
+        var section = List<u8>()
+        records.write_field(@books.section_path(), edit section)
+        groups.push(Group { count: entries.entry_count, page: @page, section })
+      }
+      :section(line, indent) => @books.start_section(line, indent)
+      :total(printed) => @check(printed)
+      :problem(line, problem) => @report(line, problem)
     }
   }
 
-  check = @books.check_total(total)
-  @report_check(printed.place, total.label, check)
-}
-
-pub fn Audit.check_page_total(edit self, printed: Printed) {
-  total = @read_total(printed)
-  check = @books.check_page_total(total)
-  @report_check(printed.place, total.label, check)
-}
-
-pub fn Audit.check_carried(edit self, printed: Printed) {
-  total = @read_total(printed)
-  @report_check(printed.place, total.label, @books.check_carried(total))
-}
-
-pub fn Audit.report_unknown(edit self, page: Page, line: Line, place: Place) {
-  @report(place, "can't tell what this line is: {page.text(line.span())}")
+  @first_line += journal.line_count
+  groups
 }
 
 // A report that was cut short ends with entries that have no total.
 pub fn Audit.finish(edit self) {
-  first = @books.unchecked_lines.first() else return
-  count = @books.unchecked_lines.size
-  @problems.push("no total covers {entries(count, first)}")
+  first = @books.unchecked.first() else return
+  count = @books.unchecked.sum(run => run.count)
+  @problems.push("no total covers {entries(count, first.first_line)}")
 }
 
-// Reports the figures that can't be checked.
-fn Audit.read_total(edit self, printed: Printed) -> Total {
-  page = printed.page
-  for figure in titles.figures(page, printed.line, @layout.notation) {
-    is_misplaced = any column in 0..printed.cells.size {
-      text = printed.cells[column].text
-      @is_text(column) and text.start <= figure.start < text.end
-    }
-
-    if is_misplaced {
-      @report(printed.place, "{page.text(figure)} isn't under a column of amounts")
+fn Audit.check(edit self, printed: Printed) {
+  var total = Total { label: printed.label, amounts: @summed_amounts(printed) }
+  check = match printed.role {
+    :carried => @books.check_carried(total)
+    :page_total => @books.check_page_total(total)
+    else => {
+      @fill_in_zeros(printed, edit total.amounts)
+      @books.check_total(total)
     }
   }
 
-  var amounts = List<Amount?>(), words = List<Text>()
-  for column, cell in printed.cells {
-    if not cell.text.is_empty() { words.push(page.text(cell.text)) }
-    if cell.figure is :garbled { @report_garbled(printed, column) }
-    amounts.push(if @is_summed[column] and cell.figure is :amount(amount) { amount } else { none })
-  }
-
-  Total { label: words.join(" "), amounts }
-}
-
-fn Audit.is_text(self, column: Size) -> Bool { not @layout.holds_amounts[column] }
-
-fn Audit.report_check(edit self, place: Place, label: Str, check: Check) {
   @total_count += 1
   for each in check.disagreements {
-    name = if label.is_empty() { "total" } else { label }
-    @report(place, "{name}: {@layout.titles[each.column].name} {explain(each, check)}")
+    name = if printed.label.is_empty() { "total" } else { printed.label }
+    @report(printed.line, "{name}: {@titles[each.column]} {explain(each, check)}")
+  }
+}
+
+fn Audit.summed_amounts(self, printed: Printed) -> List<Amount?> {
+  List.filled_by(printed.figures.size, column => {
+    if @is_summed[column] and printed.figures[column] is :amount(amount) { amount } else { none }
+  })
+}
+
+// Zeros are often left blank. But a column that never has a total, such as a rate, has no sum.
+fn Audit.fill_in_zeros(edit self, subtotal: Printed, edit amounts: [Amount?]) {
+  is_all_blank = subtotal.figures.all(figure => figure is :absent)
+  for column, figure in subtotal.figures {
+    if figure is not :absent { @has_had_total[column] = true }
+    if figure is :absent and @is_summed[column] and (is_all_blank or @has_had_total[column]) {
+      amounts[column] = Amount { units: 0, places: 0 }
+    }
   }
 }
 
@@ -147,11 +123,6 @@ fn entries(count: Int, first_line: Int) -> Text {
   }
 }
 
-fn Audit.report_garbled(edit self, printed: Printed, column: Size) {
-  text = printed.page.text(printed.cells[column].printed)
-  @report(printed.place, "{@layout.titles[column].name} can't be read as an amount: {text}")
-}
-
-fn Audit.report(edit self, place: Place, problem: Str) {
-  @problems.push("page {place.page}, line {place.line}: {problem}")
+fn Audit.report(edit self, line: Int, problem: Str) {
+  @problems.push("page {@page}, line {@first_line + line}: {problem}")
 }

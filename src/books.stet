@@ -21,11 +21,15 @@ type Since =
 
 type Cover = section(Size) | since(Since)
 
+// Entries that were added together, and how many came before them.
+pub data Run { earlier: Int, count: Int, first_line: Int }
+
 pub type Books {
   column_count: Size,
   scopes: List<Scope>,  // one for each Since
   sections: List<Section> = [],
-  pub readonly unchecked_lines: List<Int> = [],  // of the entries that no total has covered yet
+  pub readonly entry_count: Int = 0,
+  pub readonly unchecked: List<Run> = [],  // the entries that no total has covered yet
 }
 
 pub fn Books.new(column_count: Size) -> Books {
@@ -43,19 +47,20 @@ pub fn Books.start_section(edit self, line: Str, indent: Int) {
   @sections.push(Section { name, indent, scope: Scope.new(@column_count) })
 }
 
-pub fn Books.start_entry(edit self, line: Int) {
-  @unchecked_lines.push(line)
-  for edit scope in @scopes { scope.count_entry(line) }
-  for edit section in @sections { section.scope.count_entry(line) }
+// Takes entries whose lines are counted from first_line. There may be only the amounts of the last
+// entry's later lines.
+pub fn Books.add_entries(edit self, entries: Scope, first_line: Int) {
+  for edit scope in @scopes { scope.add_entries(entries, first_line) }
+  for edit section in @sections { section.scope.add_entries(entries, first_line) }
+
+  line = entries.first_line else return
+  count = entries.entry_count
+  @unchecked.push(Run { earlier: @entry_count, count, first_line: first_line + line })
+  @entry_count += count
   if edit @sections.last() is some(innermost) {
     innermost.has_own_entries = true
     innermost.is_totaled = false
   }
-}
-
-pub fn Books.add(edit self, column: Size, amount: Amount) {
-  for edit scope in @scopes { scope.add(column, amount) }
-  for edit section in @sections { section.scope.add(column, amount) }
 }
 
 // Checks a subtotal or a grand total, and closes what it covers.
@@ -121,10 +126,10 @@ pub fn Books.check_carried(self, total: Total) -> Check {
 
 fn Books.settle(edit self, cover: Cover, total: Total) -> Check {
   check = @compare(cover, total)
-  if check.first_line is some(first) {
-    @unchecked_lines.truncate(@unchecked_lines.partition_point(line => line < first))
-  }
 
+  // Every scope has the latest entries, and all or none of each run.
+  earlier = @entry_count - check.entry_count
+  @unchecked.truncate(@unchecked.partition_point(run => run.earlier < earlier))
   check
 }
 

@@ -6,8 +6,10 @@ fn follow(script: [Str]) -> Outcome {
   var books = Books.new(1), outcome = Outcome {}
   for line, text in script {
     if text.to_int() is some(units) {
-      books.start_entry(line)
-      books.add(0, Amount { units, places: 0 })
+      var entry = Scope.new(1)
+      entry.count_entries(line, 1)
+      entry.add(0, Amount { units, places: 0 })
+      books.add_entries(entry, 0)
       outcome.paths.push(books.section_path())
     } else if text.cut_in(marks) is (label, some(printed)) {
       units = printed.trim().to_int() else panic("a total has a number")
@@ -30,7 +32,7 @@ fn follow(script: [Str]) -> Outcome {
     }
   }
 
-  Outcome { ..outcome, unchecked: books.unchecked_lines }
+  Outcome { ..outcome, unchecked: books.unchecked.map(run => run.first_line) }
 }
 
 const marks = ascii_set("=~")

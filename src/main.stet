@@ -3,7 +3,7 @@ import io
 import ./amount { Notation }
 import ./audit { UnknownTitle }
 import ./layout { NoTable }
-import ./recovery { Summary }
+import ./recovery
 import ./report { Report }
 
 // Turns a printed accounting report into CSV records, and lists the totals that don't agree with
@@ -20,6 +20,7 @@ Options is cli.Cli { file as "REPORT", unsummed as "--unsummed TITLE" }
 const found_problems: u8 = 1
 const cannot_start: u8 = 2
 const lost_output: u8 = 3
+const closed_pipe: u8 = 141
 
 fn main() -> u8 {
   options = cli.read<Options>("unprint") catch e { return cli.report(e) }
@@ -35,6 +36,7 @@ fn main() -> u8 {
       )
       UnknownTitle(unknown) =>
         io.report(cannot_start, "unprint: no column is titled {unknown.title}")
+      io.Error { reason: :closed, .. } => closed_pipe
       io.Error(reason) => io.report(lost_output, "unprint: the output is incomplete: {reason}")
     }
   }
@@ -48,8 +50,7 @@ fn run(text: [u8], options: Options) -> u8 {
     return 0
   }
 
-  var summary = Summary {}
-  io.with_stdout(write => { summary = recovery.recover(report, options.unsummed, write) })
+  summary = recovery.recover(report, options.unsummed, csv => io.write_stdout(csv))
   for problem in summary.problems { io.print_error(problem) }
   records = summary.record_count.with_noun("record", "records")
   totals = summary.total_count.with_noun("total", "totals")

@@ -1,43 +1,101 @@
 // Turns a report's lines into records, and checks them against its totals.
+//
+// Each core reads a batch of pages into a journal, waits for its turn with the books, and then
+// finishes the batch's CSV. Whichever core is free writes that out in order.
 
-import ./audit { Audit, Printed }
-import ./records { Records, header }
-import ./report { Report }
+import cores
+import tasks
+import ./audit { Audit }
+import ./journal { Handover, Journal }
+import ./layout { Layout }
+import ./records
+import ./report { Batch, Report }
+import ./roles { Context }
 
-pub data Summary { record_count: Int = 0, total_count: Int = 0, problems: List<Text> = [] }
+pub data Summary { record_count: Int, total_count: Int, problems: List<Text> }
 
-// Passes the CSV to write, a piece at a time.
-pub fn recover<E>(report: Report, unsummed: [Text], write: fn([u8]) fails E) -> Summary {
+// What the batches have to use one at a time, and in order.
+data Baton { audit: Audit, handover: Handover }
+
+locked type Turns { next: Size = 0, baton: Baton? }
+locked port Relay = Turns { take_baton, pass_baton }
+
+const baton_passed = tasks.Notify.new()
+
+// Returns none unless it's this batch's turn.
+fn Turns.take_baton(edit self, batch: Size) -> Baton? {
+  if batch == @next { @baton.take() } else { none }
+}
+
+fn Turns.pass_baton(edit self, take baton: Baton) {
+  (@next, @baton) = (@next + 1, baton)
+  baton_passed.wake_all()
+}
+
+// Passes the CSV to write, a piece at a time, and on any core.
+pub fn recover<E: Copy>(
+  report: Report,
+  unsummed: [Text],
+  write: concurrent fn([u8]) fails E,
+) -> Summary {
   layout = report.layout
-  var audit = Audit.new(layout, unsummed), records = Records.new(layout)
-  write(header(layout))
-  report.each_line((edit out, sheet, index, role, place) => {
-    if index == 0 { audit.start_page() }
-    if role is :blank | :rule | :heading | :note { return }
+  first = Baton {
+    audit: Audit.new(layout, unsummed),
+    handover: Handover { context: Context.new() },
+  }
 
-    row = sheet.rows[index]
-    line = sheet.page.lines[index]
-    printed = Printed { page: sheet.page, line, cells: sheet.cells_of(row), place }
-    match role {
-      :detail | :wrapped => {
-        if role is :detail { records.start(place, edit out) }
-        records.add_line(sheet.page, printed.cells, layout)
-        audit.add_line(printed, is_first: role is :detail)
-      }
-      :section => audit.start_section(sheet.page.text(line.span()), row.indent)
-      :total => audit.check_total(printed)
-      :page_total => audit.check_page_total(printed)
-      :carried => audit.check_carried(printed)
-      :unknown => audit.report_unknown(sheet.page, line, place)
-      :blank | :rule | :heading | :note => {}
-    }
+  write(records.header(layout))
+  var last = with Relay = Turns { baton: first } {
+    count = cores.fold(
+      report.batches(),
+      :in_order,
+      0,
+      batch => recover_batch(batch, layout),
+      (edit count, take csv) => {
+        write(csv)
+        count += 1
+      },
+    )
 
-    if role is :section | :total { records.set_section(audit.books.section_path()) }
-  }, write)
+    Relay.take_baton(count) else panic("every batch has had its turn")
+  }
 
-  var last = List<u8>()
-  records.finish(edit last)
-  write(last)
-  audit.finish()
-  Summary { record_count: records.count, total_count: audit.total_count, problems: audit.problems }
+  if last.handover.record is some(record) {
+    var csv = List<u8>()
+    records.write_record(record, edit csv)
+    write(csv)
+  }
+
+  last.audit.finish()
+  Summary {
+    record_count: last.audit.books.entry_count,
+    total_count: last.audit.total_count,
+    problems: last.audit.problems,
+  }
+}
+
+// Returns the batch's CSV.
+fn recover_batch(batch: Batch, layout: Layout) -> List<u8> {
+  // What the earlier batches will hand over can nearly always be told from their last page.
+  var handover = Handover {
+    context: if batch.number == 0 { Context.new() } else { Context.in_table() },
+  }
+
+  _ = Journal.read(batch.lead_in, layout, edit handover)
+  guess = copy handover
+  var journal = Journal.read(batch.pages, layout, edit handover)
+
+  // The wait is only canceled once the run has failed, and then nothing more is written.
+  :ok(taken) = baton_passed.wait_for_item(() => Relay.take_baton(batch.number)) else return []
+  var baton = taken
+  if baton.handover == guess {
+    baton.handover = handover
+  } else {
+    journal = Journal.read(batch.pages, layout, edit baton.handover)
+  }
+
+  first_line = baton.audit.first_line
+  groups = baton.audit.follow(journal)
+  Relay.pass_baton(baton)
+  journal.records.csv(groups, first_line)
 }

@@ -2,18 +2,15 @@ import csv
 import random
 import ./amount { Notation }
 import ./layout { NoTable }
+import ./outputs
 import ./plain_records
 import ./printer
 
 data Recovered { records: List<Text>, problems: List<Text> }
 
 fn recovered(text: Str, unsummed: [Text] = [], notation: Notation = :decimal_point) -> Recovered {
-  var out = List<u8>()
-  summary = recover(Report.open(text, notation), unsummed, bytes => out.extend(bytes))
-  Recovered {
-    records: out.utf8_lossy().lines()[1..].map(line => copy line),
-    problems: summary.problems,
-  }
+  (out, summary) = outputs.csv(Report.open(text, notation), unsummed)
+  Recovered { records: out.lines()[1..].map(line => copy line), problems: summary.problems }
 }
 
 const start = """
@@ -222,10 +219,7 @@ test "a section's name may be the last line of each page" {
 test "a random report gives back its entries, and just its misprinted totals" (seed: u32) {
   printout = printer.print(seed)
   trace(printout.text)
-  var roles = List<Text>()
-  Report.open(printout.text, :decimal_point)
-    .each_line((edit _out, _, _, role, _) => roles.push(role.name), _ => {})
-  expect roles == printout.roles
+  expect outputs.roles(Report.open(printout.text, :decimal_point)) == printout.roles
 
   found = recovered(printout.text)
   expect csv.rows(found.records.join("\n"), ',') == printout.records
@@ -263,9 +257,8 @@ test "a lost or repeated entry is noticed" (seed: u32, is_lost: Bool) {
 test "a damaged report is recovered as well-formed CSV" (seed: u32) {
   text = printer.damaged(printer.print(seed).text, seed)
   report = Report.open(text, :decimal_point) catch NoTable(_) { return }
-  var out = List<u8>()
-  summary = recover(report, [], bytes => out.extend(bytes))
-  rows = csv.rows(try out.utf8(), ',')
+  (out, summary) = outputs.csv(report)
+  rows = csv.rows(out, ',')
   expect rows.size == summary.record_count + 1
   for row in rows[1..] {
     expect row.size == rows[0].size
@@ -276,26 +269,28 @@ test "a damaged report is recovered as well-formed CSV" (seed: u32) {
   }
 }
 
-fn expect_same_as_plain(text: [u8]) {
-  report = Report.open(text, :decimal_point) catch NoTable(_) { return }
-  var out = List<u8>()
-  summary = recover(report, [], bytes => out.extend(bytes))
-  csv = out.utf8_lossy().cut('\n').1 else panic("it has a header")
+fn expect_same_as_plain(text: [u8], batch_size: Size) {
+  report = Report.open(text, :decimal_point, batch_size) catch NoTable(_) { return }
+  (out, summary) = outputs.csv(report)
+  csv = out.cut('\n').1 else panic("it has a header")
   expect plain_records.recover(text, report.layout.titles.map(title => title.name))
     == plain_records.Recovered { csv, total_count: summary.total_count, problems: summary.problems }
 }
 
+const batch_sizes = [1, 2, 5, 1000]
 const ledger: [u8] = embed "../samples/ledger.txt"
 
-test "the sample has the plain version's records and problems" { expect_same_as_plain(ledger) }
+test "the sample has the plain version's records and problems" {
+  expect_same_as_plain(ledger, each(batch_sizes))
+}
 
 test "a random report has the plain version's records and problems" (seed: u32) {
-  expect_same_as_plain(printer.print(seed).text)
+  expect_same_as_plain(printer.print(seed).text, batch_sizes[seed % 4])
 }
 
 test "a damaged report has the plain version's records and problems" (seed: u32, is_sample: Bool) {
   text = if is_sample { copy ledger } else { printer.print(seed).text.into_bytes() }
-  expect_same_as_plain(printer.damaged(text, seed))
+  expect_same_as_plain(printer.damaged(text, seed), batch_sizes[seed % 4])
 }
 
 test "a description is joined across batches of pages" {
@@ -303,4 +298,17 @@ test "a description is joined across batches of pages" {
   found = recovered("ITEM          AMOUNT\n  Oil and       1.00\n\u{c}" + page.repeat(300))
   expect found.records.size == 301 and found.records.last() == "301,902,,Oil and,1.00"
   expect found.records.count(record => record.ends_with(",,Oil and bearings,1.00")) == 300
+}
+
+test "an entry that no total covers is reported, though a form feed puts another on its line" {
+  found = recovered(
+    "ITEM          AMOUNT\n  Oil           1.00\u{c}  Gas           2.00\n  Page total    2.00"
+  )
+  expect found.problems == ["no total covers the entry on line 2"]
+}
+
+test "the cores may finish their batches in any order" {
+  report = Report.open(printer.print(3).text, :decimal_point, batch_size: 1)
+  expected = outputs.csv(report)
+  simulate(() => { expect outputs.csv(report) == expected })
 }

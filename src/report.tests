@@ -1,14 +1,12 @@
 import ./layout { NoTable }
+import ./outputs
 import ./plain_roles
 import ./printer
 
 const ledger: [u8] = embed "../samples/ledger.txt"
 
 fn roles_in(text: [u8]) -> List<Text>? {
-  report = Report.open(text, :decimal_point) catch NoTable(_) { return none }
-  var roles = List<Text>()
-  report.each_line((edit _out, _, _, role, _) => roles.push(role.name), _ => {})
-  roles
+  outputs.roles(Report.open(text, :decimal_point) catch NoTable(_) { return none })
 }
 
 test "the sample's lines get the plain version's roles" {

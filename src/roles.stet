@@ -29,6 +29,11 @@ pub type Context {
 
 pub fn Context.new() -> Context { Context {} }
 
+// A guess at the context in the middle of a report.
+pub fn Context.in_table() -> Context { Context { is_in_table: true } }
+
+pub fn Context.has_open_entry(self) -> Bool { @entry is not none }
+
 pub fn Context.start_page(edit self, has_titles_on_top: Bool) {
   if has_titles_on_top { @is_in_table = true }
   @follows_entry = false

@@ -15,6 +15,11 @@ fn Sum.add(edit self, amount: Amount) {
   @amounts = proof_only(@amounts + [amount])
 }
 
+fn Sum.add_sum(edit self, later: Sum) {
+  @billionths += later.billionths
+  @amounts = proof_only(@amounts + later.amounts)
+}
+
 pub type Scope {
   sums: List<Sum>,  // one for each column
   pub readonly entry_count: Int = 0,
@@ -28,11 +33,12 @@ pub fn Scope.new(column_count: Size) -> Scope {
   Scope { sums: List.filled(column_count, Sum {}) }
 }
 
-pub fn Scope.count_entry(edit self, line: Int) {
+// Takes the line of the first of them.
+pub fn Scope.count_entries(edit self, line: Int, count: Size) {
   claim identical(@sums, old @sums)
 
   if @first_line is none { @first_line = line }
-  @entry_count += 1
+  @entry_count += count
 }
 
 pub fn Scope.add(edit self, column: Size, amount: Amount) {
@@ -44,6 +50,14 @@ pub fn Scope.add(edit self, column: Size, amount: Amount) {
   }
 
   @sums[column].add(amount)
+}
+
+// Takes in some later entries, whose lines are counted from first_line.
+pub fn Scope.add_entries(edit self, later: Scope, first_line: Int) {
+  require later.sums.size == @sums.size
+
+  if later.first_line is some(line) { @count_entries(first_line + line, later.entry_count) }
+  for column, edit sum in @sums { sum.add_sum(later.sums[column]) }
 }
 
 // recovered is in billionths.

@@ -1,0 +1,132 @@
+// What a batch of pages has in it, in the order that it was printed. It's all that can be told
+// without the books, so each batch can be read on a core of its own.
+
+import ./columns { Cell, Figure }
+import ./layout { Layout }
+import ./page { Line, Page }
+import ./records { Record, Records }
+import ./roles { Context, Role }
+import ./scope { Scope }
+import ./sheet { Sheet }
+import ./titles
+
+// Each line is counted from 0 at the start of the batch.
+pub type Event =
+  | page            // one that isn't blank
+  | entries(Scope)  // with no other event between them
+  | section(line: Text, indent: Int)
+  | total(Printed)
+  | problem(line: Int, Text)
+
+// A total of any kind, with a figure for each column.
+pub data Printed { line: Int, role: Role, label: Text, figures: List<Figure> }
+
+// All that a page passes on to the next. Its last record may go on there.
+pub data Handover { context: Context, record: Record? = none }
+
+pub type Journal {
+  pub readonly events: List<Event> = [],
+  pub readonly records: Records,
+  pub readonly line_count: Int = 0,
+  context: Context,
+  entries: Scope? = none,  // since the last event
+}
+
+pub fn Journal.read(pages: [[u8]], layout: Layout, edit handover: Handover) -> Journal {
+  var journal = Journal { records: Records.new(handover.record.take()), context: handover.context }
+  for page in pages { journal.add_page(Sheet.read(page, layout), layout) }
+  journal.end_entries()
+  if not journal.context.has_open_entry() { journal.records.finish() }
+  handover = Handover { context: journal.context, record: journal.records.take_last() }
+  journal
+}
+
+fn Journal.add_page(edit self, sheet: Sheet, layout: Layout) {
+  if sheet.page.lines.any(line => not line.is_blank()) { @push(:page) }
+  @context.start_page(sheet.has_titles_on_top)
+  for index in 0..sheet.rows.size { @add_line(sheet, index, layout) }
+  @line_count += sheet.page.line_feeds
+}
+
+fn Journal.add_line(edit self, sheet: Sheet, index: Size, layout: Layout) {
+  (page, row, number) = (sheet.page, sheet.rows[index], @line_count + index)
+  line = page.lines[index]
+  role = @context.next_role(row)
+  match role {
+    :detail | :wrapped => {
+      if role is :detail { @start_entry(number, layout) }
+      @add_to_entry(page, sheet.cells_of(row), number, layout)
+    }
+    :section => @push(:section(page.text(line.span()), row.indent))
+    :total | :page_total | :carried => {
+      cells = sheet.cells_of(row)
+      @report_misplaced(page, line, cells, number, layout)
+      @report_garbled(page, cells, number, layout)
+      figures = cells.map(cell => cell.figure)
+      @push(:total(Printed { line: number, role, label: label(page, cells), figures }))
+    }
+    :unknown => @push(:problem(number, "can't tell what this line is: {page.text(line.span())}"))
+    :blank | :rule | :heading | :note => {}
+  }
+}
+
+fn label(page: Page, cells: [Cell]) -> Text {
+  cells.filter(cell => not cell.text.is_empty()).map(cell => page.text(cell.text)).join(" ")
+}
+
+fn Journal.start_entry(edit self, number: Int, layout: Layout) {
+  @records.start(number, layout)
+  @latest_entries(layout).count_entries(number, 1)
+}
+
+fn Journal.add_to_entry(edit self, page: Page, cells: [Cell], number: Int, layout: Layout) {
+  @records.add_line(page, cells, layout)
+  for column, cell in cells {
+    if cell.figure is :amount(amount) { @latest_entries(layout).add(column, amount) }
+  }
+
+  @report_garbled(page, cells, number, layout)
+}
+
+fn Journal.latest_entries(edit self, layout: Layout) -> edit Scope {
+  if @entries is none { @entries = Scope.new(layout.titles.size) }
+  @entries else panic("it was just set")
+}
+
+fn Journal.end_entries(edit self) {
+  if @entries.take() is some(entries) { @events.push(:entries(entries)) }
+}
+
+fn Journal.push(edit self, take event: Event) {
+  @end_entries()
+  @events.push(event)
+}
+
+// Reports a total's figures that are in a column of text, where they can't be checked.
+fn Journal.report_misplaced(
+  edit self,
+  page: Page,
+  line: Line,
+  cells: [Cell],
+  number: Int,
+  layout: Layout,
+) {
+  for figure in titles.figures(page, line, layout.notation) {
+    is_misplaced = any column in 0..cells.size {
+      text = cells[column].text
+      not layout.holds_amounts[column] and text.start <= figure.start < text.end
+    }
+
+    if is_misplaced {
+      @push(:problem(number, "{page.text(figure)} isn't under a column of amounts"))
+    }
+  }
+}
+
+fn Journal.report_garbled(edit self, page: Page, cells: [Cell], number: Int, layout: Layout) {
+  for column, cell in cells {
+    if cell.figure is not :garbled { continue }
+    title = layout.titles[column].name
+    @push(:problem(number, "{title} can't be read as an amount: {page.text(cell.printed)}"))
+  }
+}
