@@ -1,6 +1,5 @@
 // What all of a report's pages have in common: their columns, heading and footer.
 
-import parallel
 import ./amount { Notation }
 import ./bitmap { Span }
 import ./carry
@@ -10,7 +9,7 @@ import ./titles { Title }
 import ./wording
 
 // How many pages are looked at to see what each column holds.
-const pages_to_survey = 100
+pub const pages_to_survey = 100
 
 pub type Layout {
   pub readonly notation: Notation,
@@ -19,9 +18,13 @@ pub type Layout {
   pub readonly description: Size = 0,  // the column that has the most text
   title_line: List<u8>,
   first_spans: List<Span>,  // for a page without titles
-  headings: List<List<u8>> = [],
+  headings: List<Heading> = [],
+  pub readonly doubtful: List<Text> = [],  // the headings that name sections if any page lacks them
   footer: List<u8>? = none,
 }
+
+// A line of the heading, as it's laid out on its page and with one space between its words.
+data Heading { printed: List<u8>, text: Text }
 
 // The report has no titles with amounts under them.
 pub data NoTable {}
@@ -39,7 +42,8 @@ pub fn Layout.survey(pages: [[u8]], notation: Notation) -> Layout {
     }
 
     layout.classify_columns(pages[first..].first_items(pages_to_survey))
-    layout.headings = layout.repeated_headings(page, pages[first + 1..])
+    layout.find_headings(page)
+    layout.keep_doubtful(layout.doubtful_on_all(pages[first + 1..]))
     layout.footer = layout.repeated_footer(page, pages[first + 1..])
     return layout
   }
@@ -61,7 +65,7 @@ pub fn Layout.grid(self, page: Page, titles_at: Size?) -> Grid {
 }
 
 pub fn Layout.is_heading(self, text: [u8]) -> Bool {
-  @headings.any(heading => wording.same_but_for_numbers(text, heading))
+  @headings.any(heading => wording.same_but_for_numbers(text, heading.printed))
 }
 
 pub fn Layout.is_footer(self, text: [u8]) -> Bool {
@@ -117,9 +121,8 @@ fn Layout.count_cells(self, page: Page, edit census: [Census]) {
   }
 }
 
-// Returns the heading's lines, from those above the first titles. One that could name a section has
-// to be above the titles of every page.
-fn Layout.repeated_headings(self, page: Page, later: [[u8]]) -> List<List<u8>> {
+// Finds the heading's lines, among those above the first titles.
+fn Layout.find_headings(edit self, page: Page) {
   index = @find_titles(page) else panic("the titles were found on this page")
   var above = page.lines[..index].filter(line => {
     not line.is_blank() and not page.is_rule(line) and not is_carried(page, line, @notation)
@@ -133,27 +136,30 @@ fn Layout.repeated_headings(self, page: Page, later: [[u8]]) -> List<List<u8>> {
     _ = above.pop()
   }
 
-  doubtful = above
+  @headings =
+    above.map(line => Heading { printed: page.at(line.span()), text: page.text(line.span()) })
+  @doubtful = above
     .filter(line => @could_name_section(page, line, @first_spans))
     .map(line => page.text(line.span()))
-  missing = if doubtful.is_empty() {
-    []
-  } else {
-    parallel.map(later, source => @missing_above_titles(Page.scan(source), doubtful))
-  }
-
-  above
-    .filter(line => {
-      text = page.text(line.span())
-      not missing.any(texts => texts.has(text))
-    })
-    .map(line => copy page.at(line.span()))
 }
 
-fn Layout.missing_above_titles(self, page: Page, texts: [Text]) -> List<Text> {
-  index = @find_titles(page) else return []
-  above = page.lines[..index].map(line => page.text(line.span()))
-  texts.filter(text => not above.has(text))
+// Returns the doubtful headings that are above the titles of each of these pages that has titles.
+pub fn Layout.doubtful_on_all(self, pages: [[u8]]) -> List<Text> {
+  var kept = copy @doubtful
+  for source in pages {
+    if kept.is_empty() { break }
+    page = Page.scan(source)
+    index = @find_titles(page) else continue
+    kept.retain(text => page.lines[..index].any(line => page.text(line.span()) == text))
+  }
+
+  kept
+}
+
+// Takes the other doubtful lines out of the heading.
+pub fn Layout.keep_doubtful(edit self, take kept: List<Text>) {
+  @headings.retain(heading => kept.has(heading.text) or not @doubtful.has(heading.text))
+  @doubtful = kept
 }
 
 // Returns the first page's last line, if the next page ends in the same way.

@@ -5,6 +5,7 @@ import ./audit { UnknownTitle }
 import ./layout { NoTable }
 import ./recovery
 import ./report { Report }
+import ./source { Unreadable }
 
 // Turns a printed accounting report into CSV records, and lists the totals that don't agree with
 // them on standard error.
@@ -24,12 +25,9 @@ const closed_pipe: u8 = 141
 
 fn main() -> u8 {
   options = cli.read<Options>("unprint") catch e { return cli.report(e) }
-  text = io.reader_or_stdin(options.file?.path()).read_all() catch e {
-    return io.report(cannot_start, "unprint: {e}")
-  }
-
-  run(text, options) catch e {
+  run(options) catch e {
     match e {
+      Unreadable(input) => io.report(cannot_start, "unprint: {input.reason}")
       NoTable(_) => io.report(
         cannot_start,
         "unprint: found no column titles with amounts under them; does --decimal-comma apply?",
@@ -42,9 +40,9 @@ fn main() -> u8 {
   }
 }
 
-fn run(text: [u8], options: Options) -> u8 {
+fn run(options: Options) -> u8 {
   notation: Notation = if options.decimal_comma { :decimal_comma } else { :decimal_point }
-  report = Report.open(text, notation)
+  report = Report.open(source.open(options.file?.path()), notation)
   if options.roles {
     io.with_stdout(write => report.write_roles(write))
     return 0

@@ -1,5 +1,6 @@
 // Collects what the program writes for a report.
 
+import ./amount { Notation }
 import ./recovery { Summary }
 import ./report { Report }
 
@@ -8,6 +9,11 @@ locked port Output = Pieces { add, all }
 
 fn Pieces.add(edit self, piece: [u8]) { @bytes.extend(piece) }
 fn Pieces.all(self) -> Text { copy @bytes.utf8() else panic("the output is UTF-8") }
+
+// The batches are small, so that a small report has several.
+pub fn open(text: [u8], notation: Notation = :decimal_point, batch_size: Size = 2000) -> Report {
+  Report.open(:memory(copy text), notation, batch_size)
+}
 
 pub fn csv(report: Report, unsummed: [Text] = []) -> (Text, Summary) {
   with Output = Pieces {} {

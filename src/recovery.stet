@@ -9,7 +9,7 @@ import ./audit { Audit }
 import ./journal { Handover, Journal }
 import ./layout { Layout }
 import ./records
-import ./report { Batch, Report }
+import ./report { Report }
 import ./roles { Context }
 
 pub data Summary { record_count: Int, total_count: Int, problems: List<Text> }
@@ -46,18 +46,19 @@ pub fn recover<E: Copy>(
 
   write(records.header(layout))
   var last = with Relay = Turns { baton: first } {
-    count = cores.fold(
-      report.batches(),
+    (_, rest) = cores.fold_stream(
+      report.pages.batches(),
+      (edit batches) => report.pages.next_batch(edit batches),
       :in_order,
-      0,
-      batch => recover_batch(batch, layout),
-      (edit count, take csv) => {
-        write(csv)
-        count += 1
-      },
+      (),
+      batch => report.pages.read(
+        batch,
+        (lead_in, pages) => recover_batch(batch.number, lead_in, pages, layout),
+      ),
+      (edit _, take csv) => write(csv),
     )
 
-    Relay.take_baton(count) else panic("every batch has had its turn")
+    Relay.take_baton(rest.number) else panic("every batch has had its turn")
   }
 
   if last.handover.record is some(record) {
@@ -75,23 +76,21 @@ pub fn recover<E: Copy>(
 }
 
 // Returns the batch's CSV.
-fn recover_batch(batch: Batch, layout: Layout) -> List<u8> {
+fn recover_batch(number: Size, lead_in: [[u8]], pages: [[u8]], layout: Layout) -> List<u8> {
   // What the earlier batches will hand over can nearly always be told from their last page.
-  var handover = Handover {
-    context: if batch.number == 0 { Context.new() } else { Context.in_table() },
-  }
+  var handover = Handover { context: if number == 0 { Context.new() } else { Context.in_table() } }
 
-  _ = Journal.read(batch.lead_in, layout, edit handover)
+  _ = Journal.read(lead_in, layout, edit handover)
   guess = copy handover
-  var journal = Journal.read(batch.pages, layout, edit handover)
+  var journal = Journal.read(pages, layout, edit handover)
 
   // The wait is only canceled once the run has failed, and then nothing more is written.
-  :ok(taken) = baton_passed.wait_for_item(() => Relay.take_baton(batch.number)) else return []
+  :ok(taken) = baton_passed.wait_for_item(() => Relay.take_baton(number)) else return []
   var baton = taken
   if baton.handover == guess {
     baton.handover = handover
   } else {
-    journal = Journal.read(batch.pages, layout, edit baton.handover)
+    journal = Journal.read(pages, layout, edit baton.handover)
   }
 
   first_line = baton.audit.first_line

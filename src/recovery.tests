@@ -9,7 +9,7 @@ import ./printer
 data Recovered { records: List<Text>, problems: List<Text> }
 
 fn recovered(text: Str, unsummed: [Text] = [], notation: Notation = :decimal_point) -> Recovered {
-  (out, summary) = outputs.csv(Report.open(text, notation), unsummed)
+  (out, summary) = outputs.csv(outputs.open(text, notation), unsummed)
   Recovered { records: out.lines()[1..].map(line => copy line), problems: summary.problems }
 }
 
@@ -219,7 +219,7 @@ test "a section's name may be the last line of each page" {
 test "a random report gives back its entries, and just its misprinted totals" (seed: u32) {
   printout = printer.print(seed)
   trace(printout.text)
-  expect outputs.roles(Report.open(printout.text, :decimal_point)) == printout.roles
+  expect outputs.roles(outputs.open(printout.text)) == printout.roles
 
   found = recovered(printout.text)
   expect csv.rows(found.records.join("\n"), ',') == printout.records
@@ -256,7 +256,7 @@ test "a lost or repeated entry is noticed" (seed: u32, is_lost: Bool) {
 
 test "a damaged report is recovered as well-formed CSV" (seed: u32) {
   text = printer.damaged(printer.print(seed).text, seed)
-  report = Report.open(text, :decimal_point) catch NoTable(_) { return }
+  report = outputs.open(text) catch NoTable(_) { return }
   (out, summary) = outputs.csv(report)
   rows = csv.rows(out, ',')
   expect rows.size == summary.record_count + 1
@@ -270,14 +270,14 @@ test "a damaged report is recovered as well-formed CSV" (seed: u32) {
 }
 
 fn expect_same_as_plain(text: [u8], batch_size: Size) {
-  report = Report.open(text, :decimal_point, batch_size) catch NoTable(_) { return }
+  report = outputs.open(text, batch_size: batch_size) catch NoTable(_) { return }
   (out, summary) = outputs.csv(report)
   csv = out.cut('\n').1 else panic("it has a header")
   expect plain_records.recover(text, report.layout.titles.map(title => title.name))
     == plain_records.Recovered { csv, total_count: summary.total_count, problems: summary.problems }
 }
 
-const batch_sizes = [1, 2, 5, 1000]
+const batch_sizes = [1, 700, 3000, 100_000]
 const ledger: [u8] = embed "../samples/ledger.txt"
 
 test "the sample has the plain version's records and problems" {
@@ -308,7 +308,7 @@ test "an entry that no total covers is reported, though a form feed puts another
 }
 
 test "the cores may finish their batches in any order" {
-  report = Report.open(printer.print(3).text, :decimal_point, batch_size: 1)
+  report = outputs.open(printer.print(3).text, batch_size: 1)
   expected = outputs.csv(report)
   simulate(() => { expect outputs.csv(report) == expected })
 }

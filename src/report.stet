@@ -1,51 +1,166 @@
-// A whole report, in batches of pages.
+// A whole report, which is read in batches of pages.
 
+import cores
 import ./amount { Notation }
 import ./bitmap { Span }
-import ./layout { Layout }
-import ./pagination
-import ./roles { Context, Role }
+import ./layout { Layout, pages_to_survey }
+import ./page { Page }
+import ./pagination { Pagination }
+import ./roles { Context }
 import ./sheet { Sheet }
+import ./source { Source }
+import ./titles
 
-// Few enough pages to stay in a core's cache.
-const usual_batch_size = 40
+// A batch and its CSV stay in a core's cache.
+const usual_batch_size = 256 * 1024
 
-pub type Report { pages: List<[u8]>, batch_size: Size, pub readonly layout: Layout }
+const byte_order_mark = "\u{feff}"
 
-pub fn Report.open(text: [u8], notation: Notation, batch_size: Size = usual_batch_size) -> Report {
-  pages = pagination.split(text)
-  layout = Layout.survey(pages, notation)
-  Report { pages, batch_size, layout }
+pub type Report { pub readonly pages: Pages, pub readonly layout: Layout }
+
+pub type Pages { source: Source, start: Size, pagination: Pagination, batch_size: Size }
+
+// The pages in start..end of the source. The lead-in is the last page or so before them.
+pub data Batch { number: Size, lead_in: Size, start: Size, end: Size }
+
+// The batches that haven't been read yet.
+pub type Batches { pub readonly number: Size = 0, lead_in: Size, start: Size }
+
+pub fn Report.open(
+  take source: Source,
+  notation: Notation,
+  batch_size: Size = usual_batch_size,
+) -> Report {
+  pages = Pages.new(source, batch_size)
+  layout = pages.survey(notation)
+  Report { pages, layout }
 }
 
-// The lead-in is the page before.
-pub data Batch { number: Size, lead_in: [[u8]], pages: [[u8]] }
+fn Pages.new(take source: Source, batch_size: Size) -> Pages {
+  start = if source.read(0, byte_order_mark.size) == byte_order_mark.bytes {
+    byte_order_mark.size
+  } else {
+    0
+  }
 
-pub fn Report.batches(self) -> List<Batch> {
-  List.filled_by(@pages.size.ceil_div(@batch_size), number => {
-    start = number * @batch_size
-    Batch {
-      number,
-      lead_in: @pages[..start].last_items(1),
-      pages: @pages[start..].first_items(@batch_size),
-    }
-  })
+  var heading: List<u8>? = none, at = start
+  while heading is none and at < source.size() {
+    lines = read_lines(source, at, batch_size)
+    heading = pagination.find_heading(lines).map(line => copy line)
+    at += lines.size
+  }
+
+  Pages { source, start, pagination: Pagination { heading }, batch_size }
+}
+
+// Reads as far as the end of a line, which is usually a little short of size.
+fn read_lines(source: Source, at: Size, size: Size) -> List<u8> {
+  var asked = size
+  loop {
+    var text = source.read(at, asked)
+    if at + text.size == source.size() { return text }
+    text.truncate(pagination.whole_lines(text).size)
+    if not text.is_empty() { return text }
+    asked *= 2
+  }
+}
+
+pub fn Pages.batches(self) -> Batches { Batches { lead_in: @start, start: @start } }
+
+// Reads only enough to find where the batch ends.
+pub fn Pages.next_batch(self, edit rest: Batches) -> Batch? {
+  if rest.start == @source.size() { return none }
+
+  // The lead-in is made long enough to be more than a blank page.
+  next_lead_in = @page_after(rest.start + @batch_size)
+  end = @page_after(next_lead_in + @batch_size / 256)
+  batch = Batch { number: rest.number, lead_in: rest.lead_in, start: rest.start, end }
+  rest = Batches { number: rest.number + 1, lead_in: next_lead_in, start: end }
+  batch
+}
+
+// Returns a place after at where a page begins, or else the end.
+fn Pages.page_after(self, at: Size) -> Size {
+  var size = @batch_size.ceil_div(32)
+  while at < @source.size() {
+    lines = read_lines(@source, at, size)
+    if @pagination.some_page(lines) is some(start) { return at + start }
+    if at + lines.size == @source.size() { break }
+    size = 2 * max(size, lines.size)
+  }
+
+  @source.size()
+}
+
+// Calls use with the pages of a batch's lead-in, and then its own.
+pub fn Pages.read<T: Owned, E>(self, batch: Batch, use: fn([[u8]], [[u8]]) -> T fails E) -> T {
+  text = @source.read(batch.lead_in, batch.end - batch.lead_in)
+  start = batch.start - batch.lead_in
+  use(@pagination.split(text[..start]), @pagination.split(text[start..]))
+}
+
+// No line of the heading is in doubt any longer.
+data Settled {}
+
+// Finds the layout from the first pages of the table. A line above their titles may name a section,
+// so the rest are read too until each such line has been missed.
+fn Pages.survey(self, notation: Notation) -> Layout {
+  var rest = @batches(), first = List<List<u8>>()
+  while first.size < pages_to_survey and @next_batch(edit rest) is some(batch) {
+    @read(
+      batch,
+      (_, pages) => for page in pages {
+        if first.size > 0 or titles.find(Page.scan(page), notation) is not none {
+          first.push(copy page)
+        }
+      },
+    )
+  }
+
+  var layout = Layout.survey(first.map(page => page[..]), notation)
+  first = []
+  if not layout.doubtful.is_empty() { layout.keep_doubtful(@never_missing(rest, layout)) }
+  layout
+}
+
+fn Pages.never_missing(self, rest: Batches, layout: Layout) -> List<Text> {
+  cores.fold_stream(
+    rest,
+    (edit batches) => @next_batch(edit batches),
+    :any_order,
+    copy layout.doubtful,
+    batch => @read(batch, (_, pages) => layout.doubtful_on_all(pages)),
+    (edit kept, take found) => {
+      kept.retain(text => found.has(text))
+      if kept.is_empty() { fail Settled {} }
+    },
+  ).0 catch Settled(_) {
+    []
+  }
 }
 
 // Writes the report with each line's role in front of it.
 pub fn Report.write_roles<E>(self, write: fn([u8]) fails E) {
-  var context = Context.new(), out = List<u8>()
-  for source in @pages {
-    sheet = Sheet.read(source, @layout)
-    context.start_page(sheet.has_titles_on_top)
-    for index, line in sheet.page.lines {
-      out.extend(context.next_role(sheet.rows[index]).name.pad_end(10))
-      out.extend(" |")
-      sheet.page.write(Span { start: line.origin, end: line.end }, edit out)
-      out.push('\n')
-    }
+  var context = Context.new(), rest = @pages.batches(), out = List<u8>()
+  while @pages.next_batch(edit rest) is some(batch) {
+    @pages.read(
+      batch,
+      (_, pages) => for page in pages {
+        list_roles(Sheet.read(page, @layout), edit context, edit out)
+      },
+    )
 
     write(out)
     out.clear()
+  }
+}
+
+fn list_roles(sheet: Sheet, edit context: Context, edit out: List<u8>) {
+  context.start_page(sheet.has_titles_on_top)
+  for index, line in sheet.page.lines {
+    out.extend(context.next_role(sheet.rows[index]).name.pad_end(10))
+    out.extend(" |")
+    sheet.page.write(Span { start: line.origin, end: line.end }, edit out)
+    out.push('\n')
   }
 }

@@ -166,7 +166,7 @@ pub fn same_words(a: [u8], b: [u8]) -> Bool {
   a.words().all(word => others.next() == word) and others.next() is none
 }
 
-const spaces_and_digits = ascii_set(" 0123456789")
+pub const spaces_and_digits = ascii_set(" 0123456789")
 
 // A heading is repeated with another page number, date or time, which may change its spacing.
 pub fn same_but_for_numbers(a: [u8], b: [u8]) -> Bool {

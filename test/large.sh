@@ -56,3 +56,7 @@ grep -q ' 1 problem$' problems
 
 awk -F, 'NR > 1 { sub(/\./, "", $NF); sum += $NF } END { printf "%d %.0f\n", NR - 1, sum }' records.csv |
   diff expected -
+
+# A large file is read in batches, even as standard input, while a pipe is read whole.
+"$PROGRAM" < report.txt 2> /dev/null | cmp - records.csv
+cat report.txt | "$PROGRAM" 2> /dev/null | cmp - records.csv
