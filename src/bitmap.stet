@@ -1,10 +1,61 @@
 // One bit for each position of a page or a line, searched 64 positions at a time.
 
+import arrays
+import masks
+
 // The positions from start up to end, which is left out.
 pub data Span { start: Int, end: Int }
 
 pub fn Span.size(self) -> Int { @end - @start }
 pub fn Span.is_empty(self) -> Bool { @end <= @start }
+
+// Returns a mask of that many positions, or of as many as a block has.
+pub inline fn low_bits(count: Int) -> u64 { low_bit_masks[count.clamp(0, 64)] }
+
+const low_bit_masks: [u64; 65] = arrays.filled_by(count => {
+  if count == 64 { u64.max_value() } else { (u64(1) << count) - 1 }
+})
+
+// Every line of a page has room for this many positions, which is more than a printer had.
+pub const line_room = 192
+
+// A mask of a line's first positions, which is searched without a branch.
+pub data LineMask { left: u64 = 0, middle: u64 = 0, right: u64 = 0 }
+
+pub inline fn LineMask.of(text: [u8], is_set: fn(u8) -> Bool) -> LineMask {
+  require text.size == line_room
+
+  LineMask {
+    left: masks.bitmask_x64(k => is_set(text[k])),
+    middle: masks.bitmask_x64(k => is_set(text[64 + k])),
+    right: masks.bitmask_x64(k => is_set(text[128 + k])),
+  }
+}
+
+const line_starts: [LineMask; line_room + 1] = arrays.filled_by(size => {
+  LineMask { left: low_bits(size), middle: low_bits(size - 64), right: low_bits(size - 128) }
+})
+
+// Clears the positions from end on.
+pub inline fn LineMask.before(self, end: Size) -> LineMask {
+  kept = line_starts[end]
+  LineMask { left: @left & kept.left, middle: @middle & kept.middle, right: @right & kept.right }
+}
+
+// Returns line_room if none is set.
+pub inline fn LineMask.first_set(self) -> Size {
+  (left, middle, right) =
+    (@left.trailing_zeros(), 64 + @middle.trailing_zeros(), 128 + @right.trailing_zeros())
+  later = if @middle != 0 { middle } else { right }
+  if @left != 0 { left } else { later }
+}
+
+// Returns 0 if none is set.
+pub inline fn LineMask.after_last_set(self) -> Size {
+  (left, middle, right) = (@left.bit_width(), 64 + @middle.bit_width(), 128 + @right.bit_width())
+  earlier = if @middle != 0 { middle } else { left }
+  if @right != 0 { right } else { earlier }
+}
 
 // The last word is a spare, so that a window can start at any position.
 pub type Bitmap { words: List<u64> }
@@ -12,8 +63,21 @@ pub type Bitmap { words: List<u64> }
 // Makes a clear bitmap with room for the positions from 0 to size.
 pub fn Bitmap.new(size: Size) -> Bitmap { Bitmap { words: List.filled(size / 64 + 2, u64(0)) } }
 
-// Sets the positions from 64 * block on that are set in bits.
-pub inline fn Bitmap.add_block(edit self, block: Size, bits: u64) { @words[block] |= bits }
+pub fn Bitmap.grow_to(edit self, size: Size) { @words.grow_to(size / 64 + 2, 0) }
+
+// Replaces the positions from 64 * block on.
+pub inline fn Bitmap.set_block(edit self, block: Size, bits: u64) { @words[block] = bits }
+
+// Each line's origin begins a block.
+pub inline fn Bitmap.set_line(edit self, origin: Size, mask: LineMask) {
+  edit words = @words[origin / 64..origin / 64 + 3]
+  (words[0], words[1], words[2]) = (mask.left, mask.middle, mask.right)
+}
+
+pub inline fn Bitmap.line(self, origin: Size) -> LineMask {
+  words = @words[origin / 64..origin / 64 + 3]
+  LineMask { left: words[0], middle: words[1], right: words[2] }
+}
 
 // Sets each position that's set in a span of another bitmap, counting from the span's start.
 pub fn Bitmap.overlay(edit self, other: Bitmap, span: Span) {
@@ -22,32 +86,17 @@ pub fn Bitmap.overlay(edit self, other: Bitmap, span: Span) {
   }
 }
 
-// Returns the positions of self that lie between two set positions of neighbors.
-pub fn Bitmap.between(self, neighbors: Bitmap) -> Bitmap {
-  Bitmap { words: List.filled_by(@words.size, block => @words[block] & neighbors.flanked(block)) }
-}
-
-// Returns a copy with each gap of one position filled in.
-pub fn Bitmap.bridged(self) -> Bitmap {
-  Bitmap { words: List.filled_by(@words.size, block => @words[block] | @flanked(block)) }
-}
-
-inline fn Bitmap.flanked(self, block: Size) -> u64 {
-  before = if block > 0 { @words[block - 1] } else { 0 }
-  after = if block + 1 < @words.size { @words[block + 1] } else { 0 }
-  ((@words[block] <<% 1) | (before >> 63)) & ((@words[block] >> 1) | (after <<% 63))
-}
-
 // Returns the 64 bits from a position on, without those from end on.
-inline fn Bitmap.window(self, at: Size, end: Int) -> u64 {
-  require at < end
-
+pub inline fn Bitmap.window(self, at: Size, end: Int) -> u64 {
+  words = @words[at / 64..at / 64 + 2]
   shift = at % 64
-  bits = (@words[at / 64] >> shift) | ((@words[at / 64 + 1] <<% 1) <<% (63 - shift))
-  if end - at < 64 { bits & ((u64(1) << (end - at)) - 1) } else { bits }
+  ((words[0] >> shift) | ((words[1] <<% 1) <<% (63 - shift))) & low_bits(end - at)
 }
 
 pub fn Bitmap.has(self, at: Size) -> Bool { (@words[at / 64] >> (at % 64)) & 1 == 1 }
+
+// Whether the two positions before this one are clear.
+pub fn Bitmap.is_after_gap(self, at: Size) -> Bool { @window(at - 2, at) == 0 }
 
 // Returns the first set position in start..end, or else end.
 pub fn Bitmap.first_set(self, start: Size, end: Size) -> Size {
@@ -86,20 +135,30 @@ pub fn Bitmap.after_last_set(self, start: Size, end: Size) -> Size {
   start
 }
 
-pub fn Bitmap.count(self, start: Size, end: Size) -> Int {
-  var count = 0
-  for at in start..end by 64 { count += @window(at, end).count_ones() }
-  count
-}
-
-// Returns the runs of set positions in start..end.
-pub fn Bitmap.runs(self, start: Size, end: Size) -> List<Span> {
-  var runs = List<Span>(), at = @first_set(start, end)
+// Calls visit with each run of set positions in start..end. A gap that's narrower than min_gap,
+// which is 1 or 2, doesn't end a run.
+pub inline fn Bitmap.each_run(self, start: Size, end: Size, min_gap: Int, visit: fn(Span)) {
+  var at = @first_set(start, end)
   while at < end {
-    run_end = @first_clear(at, end)
-    runs.push(Span { start: at, end: run_end })
+    var searched = at, run_end = end
+    while searched < end {
+      clear = ~@window(searched, end)
+      gaps = clear & (clear >> (min_gap - 1))
+      if gaps != 0 {
+        run_end = searched + gaps.trailing_zeros()
+        break
+      }
+
+      searched += 62
+    }
+
+    visit(Span { start: at, end: run_end })
     at = @first_set(run_end, end)
   }
+}
 
+pub fn Bitmap.runs(self, start: Size, end: Size, min_gap: Int) -> List<Span> {
+  var runs = List<Span>()
+  @each_run(start, end, min_gap, run => runs.push(run))
   runs
 }

@@ -2,7 +2,7 @@
 // into cells at those edges.
 
 import ./amount { Amount, Notation }
-import ./bitmap { Bitmap, Span }
+import ./bitmap { Bitmap, LineMask, Span, line_room }
 import ./carry
 import ./page { Line, Page, is_letter }
 import ./wording
@@ -11,45 +11,74 @@ import ./wording
 pub data Grid { titles: List<Span>, edges: List<Int> }
 
 pub fn Grid.discover(page: Page, lines: [Line], take titles: List<Span>) -> Grid {
-  width = titles[titles.size - 1].start
-  var ink = Bitmap.new(width), points = Bitmap.new(width)
-  for line in lines {
-    if not shows_columns(page, line, titles[0]) { continue }
-    span = Span { start: line.origin, end: min(line.end, line.origin + width) }
-    ink.overlay(page.ink, span)
-    points.overlay(page.points, span)
-  }
-
+  ink = combined_ink(page, lines, titles[0], titles[titles.size - 1].start)
   edges = List.filled_by(titles.size, column => {
-    if column == 0 {
-      0
-    } else {
-      edge(ink, points, titles[column - 1].end, titles[column].start)
-    }
+    if column == 0 { return 0 }
+    edge(ink, titles[column - 1].end, titles[column].start, span => lines.any(line => {
+      has_point_in(page, line, span) and shows_columns(page, line, titles[0])
+    }))
   })
 
   Grid { titles, edges }
 }
 
+// Lays the masks of the lines that show the columns over each other, at least as far as width.
+simd fn combined_ink(page: Page, lines: [Line], first_title: Span, width: Size) -> Bitmap {
+  var all = LineMask {}
+  for line in lines {
+    // Most lines can be told by their two ends, with no branch on which kind they are.
+    start = min(max(line.start, line.origin + first_title.end - 1), line.end)
+    tail = max(start, line.end - 64)
+    has_point = page.has_point_in_block(tail, line.end)
+    is_clear = (has_point & page.bytes[line.start].is_digit()) | ((not has_point) & (tail == start))
+    is_shown = if is_clear { has_point } else { shows_columns(page, line, first_title) }
+
+    ink = page.ink.line(line.origin)
+    kept = u64(0) -% u64(Int(is_shown))
+    all.left |= ink.left & kept
+    all.middle |= ink.middle & kept
+    all.right |= ink.right & kept
+  }
+
+  var ink = Bitmap.new(max(width, line_room))
+  ink.set_line(0, all)
+  if width <= line_room { return ink }
+
+  for line in lines {
+    if not shows_columns(page, line, first_title) { continue }
+    ink.overlay(page.ink, Span { start: line.origin, end: min(line.end, line.origin + width) })
+  }
+
+  ink
+}
+
 // Whether a line looks like an entry. Totals and section names run across the columns.
 pub fn shows_columns(page: Page, line: Line, first_title: Span) -> Bool {
   text = page.at(line.span())
-  page.has_point(Span { start: line.origin + first_title.end, end: line.end })
+  has_point_in(page, line, Span { start: first_title.end, end: line.end - line.origin })
     and (page.has_digit(page.first_word(line))
       or (wording.of_line(text) is :ordinary and not carry.is_whole_line(text)))
 }
 
+// Whether a line has a point between digits, in a span that's counted from its left edge.
+fn has_point_in(page: Page, line: Line, span: Span) -> Bool {
+  start = max(line.start, line.origin + span.start - 1)
+  page.has_point(Span { start, end: min(line.end, line.origin + span.end + 1) })
+}
+
 // Returns the end of the widest gutter between two titles, or of the last of the widest. Amounts
 // are set flush right, so one that ends before the next title isn't in that title's column.
-fn edge(ink: Bitmap, points: Bitmap, start: Size, end: Size) -> Int {
+fn edge(ink: Bitmap, start: Size, end: Size, has_amount: fn(Span) -> Bool) -> Int {
   var widest = Span { start: end, end }, searched = start
   loop {
     gutter_start = ink.first_clear(searched, end)
     if gutter_start == end { return widest.end }
 
     gutter = Span { start: gutter_start, end: ink.first_set(gutter_start, end) }
-    follows_amount = points.first_set(searched, gutter_start) < gutter_start
-    if follows_amount or gutter.size() >= widest.size() { widest = gutter }
+    if gutter.size() >= widest.size() or has_amount(Span { start: searched, end: gutter_start }) {
+      widest = gutter
+    }
+
     searched = gutter.end
   }
 }

@@ -26,25 +26,45 @@ test "a rule has nothing but ruling characters" {
   expect page.lines.map(line => page.is_rule(line)) == [true, true, false, false, false, false]
 }
 
+test "a character comes out as it went in" (character: Char) {
+  if Int(character) <= 0x20 or character is '\u{a0}' | '\u{feff}' { return }
+  expect texts(Page.scan("a{character}b")) == ["a{character}b"]
+}
+
+test "a point is seen across the edge of a block" {
+  for at in 0..200 {
+    page = Page.scan("{"x".repeat(at)}1.2{"x".repeat(200 - at)}")
+    expect page.has_point(Span { start: 0, end: 203 })
+    expect not page.has_point(Span { start: at + 1, end: 203 })
+    expect not page.has_point(Span { start: 0, end: at + 2 })
+  }
+}
+
 test "the masks agree with a test of each byte" (pattern: List<Ascii>, repeats: u8) {
   var source = List<u8>()
   for _ in 0..=repeats % 16 {
     source.extend(pattern.filter(byte => byte != '\t').map(byte => u8(byte)))
   }
 
-  source.extend("1,2.3 a b  -=_*/0:9")
+  source.extend("1,2.3 a b  -=_*/0:9{each("", "\n", "\r\n").repeat(200)}.")
 
-  page = Page.scan(source)
-  for at, byte in source {
-    before = source.get(at - 1) else ' '
-    after = source.get(at + 1) else ' '
-    expect page.bytes[at] == if byte < ' ' { ' ' } else { byte }
-    expect page.ink.has(at) == (byte > ' ')
-    expect page.phrases.has(at) == (byte > ' ' or (before > ' ' and after > ' '))
-    expect page.digits.has(at) == byte.is_digit()
-    expect page.points.has(at) == (".,".has(byte) and before.is_digit() and after.is_digit())
-    expect page.ruling.has(at) == "-=_*".bytes.has(byte)
-  }
-
+  // Nothing is left over from the page before.
+  var page = Page.scan("1.1-".repeat(500))
+  page.load(source)
   expect page.lines.size == source.split('\n').count()
+  for index, text in source.split('\n').list() {
+    line = page.lines[index]
+    expect page.at(line.span()) == text.map(byte => max(byte, ' ')).trim()
+    for column, byte in text {
+      at = line.origin + column
+      expect page.ink.has(at) == (byte > ' ')
+      if not line.start <= at < line.end { continue }
+
+      (before, after) = (text.get(column - 1) else ' ', text.get(column + 1) else ' ')
+      around = Span { start: max(at - 1, line.start), end: min(at + 2, line.end) }
+      expect page.has_digit(Span { start: at, end: at + 1 }) == byte.is_digit()
+      expect page.has_point(around) == (".,".has(byte) and before.is_digit() and after.is_digit())
+      expect page.mask_at(at, is_ruling) & 1 == u64(Int("-=_*".bytes.has(byte)))
+    }
+  }
 }

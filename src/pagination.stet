@@ -2,6 +2,7 @@
 // heading is repeated.
 
 import masks
+import ./page { block_at }
 import ./wording
 
 const form_feed: u8 = 12
@@ -49,9 +50,9 @@ pub fn Pagination.some_page(self, text: [u8]) -> Size? {
 simd fn Pagination.next_page(self, text: [u8]) -> Size? {
   heading = @heading else return try text.find(form_feed) + 1
   first = heading[heading.skip(0, wording.spaces_and_digits)]
-  var carry: u64 = 0, row = [u8(' '); 64]
+  var carry: u64 = 0
   for at in 0..text.size by 64 {
-    if at + 64 <= text.size { row.copy_from(text[at..at + 64]) } else { row = padded(text[at..]) }
+    row = block_at(text, at)
 
     // Adding a bit at the start of a line carries it past that line's spaces and digits.
     feeds = masks.bitmask_x64(k => row[k] == '\n')
@@ -70,15 +71,9 @@ simd fn Pagination.next_page(self, text: [u8]) -> Size? {
   none
 }
 
-fn padded(end: [u8]) -> [u8; 64] {
-  var row = [u8(' '); 64]
-  row[..end.size].copy_from(end)
-  row
-}
-
 // Takes the place of a form feed, or of a line's first byte that isn't a space or a digit.
 fn page_at(text: [u8], at: Size, heading: [u8]) -> Size? {
-  if text[at] == form_feed { return at + 1 }
+  if (try text.get(at)) == form_feed { return at + 1 }
   if not wording.same_but_for_numbers(line_at(text, at), heading) { return none }
   start = whole_lines(text[..at]).size
   if text[..start].any(byte => byte.is_letter()) { start } else { none }

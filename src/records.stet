@@ -53,7 +53,7 @@ pub fn Records.add_line(edit self, page: Page, cells: [Cell], layout: Layout) {
 
     if cell.figure is :amount(amount) {
       // Plain digits may be a code, which has to keep its leading zeros.
-      if page.digits.first_clear(cell.printed.start, cell.printed.end) == cell.printed.end {
+      if page.at(cell.printed).all(byte => byte.is_digit()) {
         page.write(cell.printed, edit fields[column])
       } else {
         amount.write(edit fields[column])

@@ -137,7 +137,7 @@ fn Sheet.shape_with_figures(self, index: Size, cells: [Cell], layout: Layout) ->
 
 fn Sheet.shape_without_figures(self, line: Line, cells: [Cell], layout: Layout) -> Shape {
   description = cells[layout.description].text
-  if @is_keyed(line, description, layout) and is_date(@page, @page.first_word(line)) {
+  if @is_keyed(line, description, layout) and is_date(@page.at(@page.first_word(line))) {
     return if @keyed_wording(line, description) is :carried { :note } else { :dated_text }
   }
 
@@ -180,7 +180,7 @@ fn Sheet.starts_in_keys(self, line: Line, layout: Layout) -> Bool {
 fn Sheet.is_keyed(self, line: Line, description: Span, layout: Layout) -> Bool {
   if description.is_empty() or not @starts_in_keys(line, layout) { return false }
   key = @page.first_word(line)
-  @page.has_digit(key) and (not @page.phrases.has(description.start - 1) or is_date(@page, key))
+  @page.has_digit(key) and (@page.ink.is_after_gap(description.start) or is_date(@page.at(key)))
 }
 
 fn Sheet.keyed_wording(self, line: Line, description: Span) -> Wording {
@@ -189,11 +189,22 @@ fn Sheet.keyed_wording(self, line: Line, description: Span) -> Wording {
 }
 
 // Whether a word's digits are grouped as in 3.1.94, 1994-01-03, 03JAN94 or 03/01.
-fn is_date(page: Page, word: Span) -> Bool {
-  if not page.digits.has(word.start) { return false }
-  match page.digits.runs(word.start, word.end).map(run => run.size()) {
+pub fn is_date(word: [u8]) -> Bool {
+  var groups = [0; 3], count = 0, follows_digit = false
+  for byte in word {
+    if byte.is_digit() {
+      if not follows_digit { count += 1 }
+      if count > groups.size { return false }
+      groups[count - 1] += 1
+    }
+
+    if count == 0 { return false }
+    follows_digit = byte.is_digit()
+  }
+
+  match groups {
     [1 | 2, 1 | 2, 2 | 4] | [4, 2, 2] => true
-    [1 | 2, 2 | 4] => page.at(word).any(byte => byte == '/' or is_letter(byte))
+    [1 | 2, 2 | 4, 0] => word.any(byte => byte == '/' or is_letter(byte))
     else => false
   }
 }
