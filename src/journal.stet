@@ -7,7 +7,7 @@ import ./page { Line, Page }
 import ./records { Record, Records }
 import ./roles { Context, Role }
 import ./scope { Scope }
-import ./sheet { Sheet }
+import ./sheet { Row, Sheet }
 import ./titles
 
 // Each line is counted from 0 at the start of the batch.
@@ -34,22 +34,33 @@ pub type Journal {
 
 pub fn Journal.read(pages: [[u8]], layout: Layout, edit handover: Handover) -> Journal {
   var journal = Journal { records: Records.new(handover.record.take()), context: handover.context }
-  for page in pages { journal.add_page(Sheet.read(page, layout), layout) }
+  var sheet = Sheet.new()
+  for page in pages {
+    sheet.load(page, layout)
+    journal.add_page(edit sheet, layout)
+  }
+
   journal.end_entries()
   if not journal.context.has_open_entry() { journal.records.finish() }
   handover = Handover { context: journal.context, record: journal.records.take_last() }
   journal
 }
 
-fn Journal.add_page(edit self, sheet: Sheet, layout: Layout) {
+fn Journal.add_page(edit self, edit sheet: Sheet, layout: Layout) {
   if sheet.page.lines.any(line => not line.is_blank()) { @push(:page) }
   @context.start_page(sheet.has_titles_on_top)
-  for index in 0..sheet.rows.size { @add_line(sheet, index, layout) }
+  while sheet.has_rows() {
+    index = sheet.next
+    row = sheet.next_row(layout)
+    @add_line(sheet, index, row, layout)
+  }
+
   @line_count += sheet.page.line_feeds
 }
 
-fn Journal.add_line(edit self, sheet: Sheet, index: Size, layout: Layout) {
-  (page, row, number) = (sheet.page, sheet.rows[index], @line_count + index)
+fn Journal.add_line(edit self, sheet: Sheet, index: Size, row: Row, layout: Layout) {
+  page = sheet.page
+  number = @line_count + index
   line = page.lines[index]
   role = @context.next_role(row)
   match role {

@@ -51,8 +51,9 @@ pub fn Layout.survey(pages: [[u8]], notation: Notation) -> Layout {
   fail NoTable {}
 }
 
-pub fn Layout.is_titles(self, page: Page, line: Line) -> Bool {
-  wording.same_words(page.at(line.span()), @title_line)
+pub inline fn Layout.is_titles(self, page: Page, line: Line) -> Bool {
+  text = page.at(line.span())
+  text.first() == @title_line[0] and (text == @title_line or wording.same_words(text, @title_line))
 }
 
 pub fn Layout.find_titles(self, page: Page) -> Size? {
@@ -70,6 +71,11 @@ pub fn Layout.is_heading(self, text: [u8]) -> Bool {
 
 pub fn Layout.is_footer(self, text: [u8]) -> Bool {
   @footer is some(footer) and wording.same_but_for_numbers(text, footer)
+}
+
+pub fn Layout.find_footer(self, page: Page) -> Size? {
+  last = try page.lines.last_where(line => not line.is_blank())
+  if @is_footer(page.at(last.span())) { footer_index(page, @notation) } else { none }
 }
 
 // Whether a line above the titles is short, and set to the left, as a section's name is.
@@ -195,7 +201,7 @@ fn is_carried(page: Page, line: Line, notation: Notation) -> Bool {
 }
 
 // Returns the index of a page's last printed line, if it stands apart and has no figures.
-pub fn footer_index(page: Page, notation: Notation) -> Size? {
+fn footer_index(page: Page, notation: Notation) -> Size? {
   index = try page.lines.find_last_where(line => not line.is_blank())
   line = page.lines[index]
   is_apart = (try page.lines.get(index - 1)).is_blank()

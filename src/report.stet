@@ -141,12 +141,13 @@ fn Pages.never_missing(self, rest: Batches, layout: Layout) -> List<Text> {
 
 // Writes the report with each line's role in front of it.
 pub fn Report.write_roles<E>(self, write: fn([u8]) fails E) {
-  var context = Context.new(), rest = @pages.batches(), out = List<u8>()
+  var context = Context.new(), sheet = Sheet.new(), rest = @pages.batches(), out = List<u8>()
   while @pages.next_batch(edit rest) is some(batch) {
     @pages.read(
       batch,
       (_, pages) => for page in pages {
-        list_roles(Sheet.read(page, @layout), edit context, edit out)
+        sheet.load(page, @layout)
+        list_roles(edit sheet, @layout, edit context, edit out)
       },
     )
 
@@ -155,10 +156,11 @@ pub fn Report.write_roles<E>(self, write: fn([u8]) fails E) {
   }
 }
 
-fn list_roles(sheet: Sheet, edit context: Context, edit out: List<u8>) {
+fn list_roles(edit sheet: Sheet, layout: Layout, edit context: Context, edit out: List<u8>) {
   context.start_page(sheet.has_titles_on_top)
-  for index, line in sheet.page.lines {
-    out.extend(context.next_role(sheet.rows[index]).name.pad_end(10))
+  while sheet.has_rows() {
+    line = sheet.page.lines[sheet.next]
+    out.extend(context.next_role(sheet.next_row(layout)).name.pad_end(10))
     out.extend(" |")
     sheet.page.write(Span { start: line.origin, end: line.end }, edit out)
     out.push('\n')

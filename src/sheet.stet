@@ -3,7 +3,7 @@
 import ./bitmap { Span }
 import ./carry
 import ./columns { Cell, Grid }
-import ./layout { Layout, footer_index }
+import ./layout { Layout }
 import ./page { Line, Page, is_letter }
 import ./titles
 import ./wording { Wording }
@@ -37,44 +37,89 @@ pub data Row {
   first_cell: Size = 0,
 }
 
-// A page with a row for each line. Lines in the body of the table have cells too.
+// A page whose rows are read one at a time. Lines in the body of the table have cells too.
 pub type Sheet {
-  pub readonly page: Page,
-  pub readonly rows: List<Row> = [],
+  pub readonly page: Page = Page.scan(""),
+  pub readonly grid: Grid = Grid { titles: [], edges: [] },
   pub readonly has_titles_on_top: Bool = false,
-  grid: Grid,
-  cells: List<Cell> = [],
+  pub readonly next: Size = 0,  // the line whose row comes next
+  top: List<Row> = [],          // of the lines above the titles, which depend on each other
+  top_cell_count: Size = 0,
+  cells: List<Cell> = [],  // of those rows, and then of the latest
+  is_at_top: Bool = true,  // there has been nothing but the heading so far
+  footer: Size? = none,
 }
 
-pub fn Sheet.read(source: [u8], layout: Layout) -> Sheet {
-  page = Page.scan(source)
-  titles_at = layout.find_titles(page)
-  grid = layout.grid(page, titles_at)
-  var sheet = Sheet { page, grid }
-  sheet.rows.reserve(sheet.page.lines.size)
-  sheet.cells.reserve(sheet.page.lines.size * layout.titles.size)
-  for index in 0..sheet.page.lines.size { sheet.add_row(index, layout) }
-  sheet.mark_carried_totals(layout)
+pub fn Sheet.new() -> Sheet { Sheet {} }
 
-  if titles_at is some(index) and sheet.has_only_heading_above(index, layout) {
-    sheet.mark_lines_above_titles(index, layout)
+// Starts on another page, and uses the last one's memory again.
+pub fn Sheet.load(edit self, source: [u8], layout: Layout) {
+  @page.load(source)
+  titles_at = layout.find_titles(@page)
+  @grid = layout.grid(@page, titles_at)
+  @footer = layout.find_footer(@page)
+  (@next, @is_at_top) = (0, true)
+
+  @top.clear()
+  @cells.clear()
+  for index in 0..(titles_at else 0) {
+    row = @read_row(index, layout)
+    @top.push(row)
   }
 
-  sheet.mark_repeated_lines(layout)
-  sheet
+  @top_cell_count = @cells.size
+  @has_titles_on_top = titles_at is not none and @has_only_heading_above(layout)
+  if @has_titles_on_top { @mark_lines_above_titles(layout) }
 }
 
+pub fn Sheet.has_rows(self) -> Bool { @next < @page.lines.size }
+
+pub fn Sheet.next_row(edit self, layout: Layout) -> Row {
+  require @has_rows()
+
+  index = @next
+  @next += 1
+  @cells.truncate(@top_cell_count)
+  var row = if index < @top.size { @top[index] } else { @read_row(index, layout) }
+  if row.shape is :blank | :rule | :titles | :heading { return row }
+
+  // The heading's lines may also start the page, or come just before titles.
+  if (@is_at_top or @is_titles(index + 1, layout)) and layout.is_heading(@text_at(index)) {
+    row.shape = :heading
+  } else {
+    @is_at_top = false
+    if @footer == index { row.shape = :note }
+  }
+
+  row
+}
+
+// Takes the latest row.
 pub fn Sheet.cells_of(self, row: Row) -> [Cell] {
   @cells[row.first_cell..row.first_cell + @grid.edges.size]
 }
 
 fn Sheet.text_at(self, index: Size) -> [u8] { @page.at(@page.lines[index].span()) }
 
-fn Sheet.add_row(edit self, index: Size, layout: Layout) {
+fn Sheet.is_titles(self, index: Int, layout: Layout) -> Bool {
+  @page.lines.get(index) is some(line) and layout.is_titles(@page, line)
+}
+
+fn Sheet.read_row(edit self, index: Size, layout: Layout) -> Row {
+  var row = @cut_row(index, layout)
+  if @says_only_carried(index, row, layout) and not @is_wrapped_entry(index, row, layout) {
+    row.shape = :carried
+  }
+
+  row
+}
+
+// Adds a line's cells, and returns its row. That doesn't yet allow for the wordings in carry.stet.
+fn Sheet.cut_row(edit self, index: Size, layout: Layout) -> Row {
   line = @page.lines[index]
-  if line.is_blank() { return @rows.push(Row { shape: :blank }) }
-  if @page.is_rule(line) { return @rows.push(Row { shape: :rule }) }
-  if layout.is_titles(@page, line) { return @rows.push(Row { shape: :titles }) }
+  if line.is_blank() { return Row { shape: :blank } }
+  if @page.is_rule(line) { return Row { shape: :rule } }
+  if layout.is_titles(@page, line) { return Row { shape: :titles } }
 
   first_cell = @cells.size
   @grid.cut(@page, line, layout.holds_amounts, layout.notation, edit @cells)
@@ -96,12 +141,12 @@ fn Sheet.add_row(edit self, index: Size, layout: Layout) {
   }
 
   indent = line.start - line.origin - @grid.titles[0].start
-  @rows.push(Row { shape, indent, text_offset: text_start - title_start, first_cell })
+  Row { shape, indent, text_offset: text_start - title_start, first_cell }
 }
 
 fn Sheet.shape_with_figures(self, index: Size, cells: [Cell], layout: Layout) -> Shape {
   line = @page.lines[index]
-  rule = @rule_above(index)
+  rule = @rule_above(index, layout)
   is_under_sum_rule =
     rule is some(above) and above.start - above.origin >= @grid.titles[layout.description].end
   description = cells[layout.description].text
@@ -167,9 +212,9 @@ fn Sheet.shape_without_figures(self, line: Line, cells: [Cell], layout: Layout) 
 }
 
 // Returns the line above, if it's a rule that doesn't underline the titles.
-fn Sheet.rule_above(self, index: Size) -> Line? {
-  if index == 0 or @rows[index - 1].shape is not :rule { return none }
-  if index >= 2 and @rows[index - 2].shape is :titles { none } else { @page.lines[index - 1] }
+fn Sheet.rule_above(self, index: Size, layout: Layout) -> Line? {
+  above = try @page.lines.get(index - 1)
+  if @page.is_rule(above) and not @is_titles(index - 2, layout) { above } else { none }
 }
 
 fn Sheet.starts_in_keys(self, line: Line, layout: Layout) -> Bool {
@@ -209,18 +254,10 @@ pub fn is_date(word: [u8]) -> Bool {
   }
 }
 
-// Marks the lines with figures whose whole description says that they're carried totals.
-fn Sheet.mark_carried_totals(edit self, layout: Layout) {
-  for index in 0..@rows.size {
-    if @says_only_carried(index, layout) and not @is_wrapped_entry(index, layout) {
-      @rows[index].shape = :carried
-    }
-  }
-}
-
-fn Sheet.says_only_carried(self, index: Size, layout: Layout) -> Bool {
-  if @rows[index].shape is :blank | :rule | :titles { return false }
-  cells = @cells_of(@rows[index])
+// Whether a line has figures, and its whole description says that it's a carried total.
+fn Sheet.says_only_carried(self, index: Size, row: Row, layout: Layout) -> Bool {
+  if row.shape is :blank | :rule | :titles | :carried { return false }
+  cells = @cells_of(row)
   if cells.all(cell => cell.figure is :absent) { return false }
 
   // This is only for speed. It rules out most entries by one word.
@@ -251,12 +288,11 @@ fn Sheet.ends_longer_label(self, line: Line, description: Span) -> Bool {
 
 // Whether a line has both a date and a reference, and more of its description is under it. Text
 // under any other carried total could be a section's name, or belong to the page before.
-fn Sheet.is_wrapped_entry(self, index: Size, layout: Layout) -> Bool {
-  row = @rows[index]
-  next = @rows.get(index + 1) else return false
+fn Sheet.is_wrapped_entry(edit self, index: Size, row: Row, layout: Layout) -> Bool {
+  if row.shape is not :entry or index + 1 == @page.lines.size { return false }
   keys = @words_before(@page.lines[index], @cells_of(row)[layout.description].text)
-  row.shape is :entry
-    and keys.count(key => @page.has_digit(key)) >= 2
+  next = @cut_row(index + 1, layout)
+  keys.count(key => @page.has_digit(key)) >= 2
     and next.shape is :text
     and next.text_offset >= row.text_offset
 }
@@ -266,41 +302,20 @@ fn Sheet.words_before(self, line: Line, description: Span) -> List<Span> {
 }
 
 // False if the page's first titles come after some entries, as when each section has its own.
-fn Sheet.has_only_heading_above(self, titles_at: Size, layout: Layout) -> Bool {
-  every index in 0..titles_at {
-    @rows[index].shape is not :entry | :unkeyed_entry | :bare_amounts | :total | :page_total
+fn Sheet.has_only_heading_above(self, layout: Layout) -> Bool {
+  every index in 0..@top.size {
+    @top[index].shape is not :entry | :unkeyed_entry | :bare_amounts | :total | :page_total
       or layout.is_heading(@text_at(index))
       or wording.of_line(@text_at(index)) is :page_number
   }
 }
 
-fn Sheet.mark_lines_above_titles(edit self, titles_at: Size, layout: Layout) {
-  @has_titles_on_top = true
-  for index in 0..titles_at {
-    if @rows[index].shape is :blank | :rule | :carried { continue }
-    names_section = @rows[index].shape is :text | :section | :total_label
+fn Sheet.mark_lines_above_titles(edit self, layout: Layout) {
+  for index in 0..@top.size {
+    if @top[index].shape is :blank | :rule | :carried { continue }
+    names_section = @top[index].shape is :text | :section | :total_label
       and not layout.is_heading(@text_at(index))
       and layout.could_name_section(@page, @page.lines[index], @grid.titles)
-    @rows[index].shape = if names_section { :section } else { :heading }
-  }
-}
-
-// Marks the heading's lines that start the page or come just before titles, and the footer.
-fn Sheet.mark_repeated_lines(edit self, layout: Layout) {
-  var is_at_top = true
-  for index in 0..@rows.size {
-    if @rows[index].shape is :blank | :rule | :titles | :heading { continue }
-    is_before_titles = @rows.get(index + 1)?.shape == :titles
-    if (is_at_top or is_before_titles) and layout.is_heading(@text_at(index)) {
-      @rows[index].shape = :heading
-    } else {
-      is_at_top = false
-    }
-  }
-
-  if footer_index(@page, layout.notation) is some(index)
-      and layout.is_footer(@text_at(index))
-      and @rows[index].shape is not :rule | :titles | :heading {
-    @rows[index].shape = :note
+    @top[index].shape = if names_section { :section } else { :heading }
   }
 }

@@ -7,9 +7,14 @@ const first_page = """
 
   """
 
+fn shapes_with(layout: Layout, page: Str) -> List<Shape> {
+  var sheet = Sheet.new()
+  sheet.load(page, layout)
+  List.filled_by(sheet.page.lines.size, _ => sheet.next_row(layout).shape)
+}
+
 fn shapes_of(page: Str) -> List<Shape> {
-  layout = Layout.survey([first_page.bytes], :decimal_point)
-  Sheet.read(page, layout).rows.map(row => row.shape)
+  shapes_with(Layout.survey([first_page.bytes], :decimal_point), page)
 }
 
 // Returns the shape of the last of some lines at the end of the first page.
@@ -77,8 +82,7 @@ test "a balance isn't taken for a heading or a footer, though each page has one"
     """
 
   layout = Layout.survey([page.bytes, page.bytes], :decimal_point)
-  expect Sheet.read(page, layout).rows.map(row => row.shape)
-    == [:heading, :carried, :titles, :entry, :blank, :carried]
+  expect shapes_with(layout, page) == [:heading, :carried, :titles, :entry, :blank, :carried]
 }
 
 test "a later page's heading may name a section, and bring a total forward" {
@@ -105,5 +109,5 @@ test "entries above a page's first titles aren't taken for its heading" {
 test "a rule that ends every page is a rule, and not a footer" {
   page = first_page + "\n==========\n"
   layout = Layout.survey([page.bytes, page.bytes], :decimal_point)
-  expect Sheet.read(page, layout).rows.last()?.shape == :rule
+  expect shapes_with(layout, page).last() == :rule
 }
