@@ -1,7 +1,8 @@
 // The wordings of a carried total that only count on their own, since an entry's description may
 // have them too, as "Prior balance written off" and "Carry-over leave" do.
 
-import ./wording { Wording, punctuation }
+import ./vocabulary { balance_times, forwarded, punctuation }
+import ./wording { Wording }
 
 // Whether a whole line says that it's a carried total and no more, apart from dates and numbers.
 pub fn is_whole_line(line: [u8]) -> Bool { says_only_carried(line, wording.of_line) }
@@ -25,10 +26,6 @@ fn is_balance(words: [Text]) -> Bool {
   words is [time, "balance" | "bal"] and is_balance_time(time)
 }
 
-const balance_times: List<Text> = [
-  "beginning", "beg", "starting", "ending", "end", "previous", "prior",
-]
-
 fn is_balance_time(word: [u8]) -> Bool {
   balance_times.any(time => word.equals_no_case_ascii(time))
 }
@@ -45,6 +42,8 @@ const joints = ascii_set("-.:*")
 
 // Leaves out dates and numbers. Returns none if there's a word that no carried total has.
 fn respell(text: [u8]) -> Spelling? {
+  if vocabulary.is_surely_name(text.load_le64_padded()) { return none }
+
   var spelling = Spelling {}, follows_number = false
   for printed in text.words() {
     word = printed.trim_chars(punctuation)
@@ -57,7 +56,7 @@ fn respell(text: [u8]) -> Spelling? {
       end = rest.find_in(joints) else rest.size
       part = rest[..end].trim_chars(punctuation)
       if not is_number(part) { spelling.words.push(try usual_word(part)) }
-      if end < rest.size or part.equals_no_case_ascii("forwarded") { spelling.is_unusual = true }
+      if end < rest.size or part.equals_no_case_ascii(forwarded) { spelling.is_unusual = true }
       rest = rest[end..].trim_start_chars(punctuation)
     }
   }
@@ -67,7 +66,7 @@ fn respell(text: [u8]) -> Spelling? {
 
 // Every entry is tried, so nothing is allocated until a word is known.
 fn usual_word(part: [u8]) -> Text? {
-  if part.equals_no_case_ascii("forwarded") { return "forward" }
+  if part.equals_no_case_ascii(forwarded) { return "forward" }
   if part is ['0'..='9', ..] or (wording.is_name(part) and not is_balance_time(part)) {
     return none
   }

@@ -1,5 +1,7 @@
 // What the words on a line say that it is.
 
+import ./vocabulary { Kind, kind_of, punctuation }
+
 pub type Wording =
   | ordinary
   | carried  // a total that's carried or brought forward
@@ -10,54 +12,6 @@ pub type Wording =
   | the_end
 
 pub fn Wording.is_total(self) -> Bool { self is :total | :page_total | :grand_total }
-
-type Kind =
-  | name  // any word that's not in the vocabulary
-  | number
-  | filler
-  | total
-  | grand
-  | report
-  | page
-  | end
-  | carried
-  | forward
-  | over
-  | carry_mark
-  | balance
-  | opening
-  | continued
-
-table vocabulary(word: Str) -> Kind {
-  "total" or "totals" or "subtotal" or "subtotals" or "sub-total" or "sub-totals" => :total
-  "grand"                                      => :grand
-  "report" or "final"                          => :report
-  "page"                                       => :page
-  "end"                                        => :end
-  "carried" or "brought" or "carry"            => :carried
-  "forward" or "fwd"                           => :forward
-  "over" or "down"                             => :over
-  "b/f" or "c/f" or "b/fwd" or "c/fwd" or "b/d" or "c/d" => :carry_mark
-  "balance" or "bal"                           => :balance
-  "opening" or "closing"                       => :opening
-  "continued" or "cont" or "cont'd" or "contd" => :continued
-  "" or "for" or "of" or "on" or "to" or "from" or "this" or "next" or "previous" => :filler
-  "no" or "sub" or "amount" or "cr" or "dr"    => :filler
-  else                                         => :name
-}
-
-const longest_in_vocabulary = 10
-pub const punctuation = ascii_set("*=-_:.,()$+")
-
-fn kind_of(printed: [u8]) -> Kind {
-  word = printed.trim_chars(punctuation)
-  if word is ['0'..='9', ..] { return :number }
-  if word.size > longest_in_vocabulary { return :name }
-
-  var lower = [u8(0); longest_in_vocabulary]
-  for at, byte in word { lower[at] = byte.lower_ascii() }
-  vocabulary(lower[..word.size].utf8() else return :name)
-}
 
 pub fn is_name(word: [u8]) -> Bool { kind_of(word) is :name }
 

@@ -1,0 +1,128 @@
+// The words that tell what a line is, and quick ways to look one up.
+
+pub type Kind =
+  | name  // any word that's not in the vocabulary
+  | number
+  | filler
+  | total
+  | grand
+  | report
+  | page
+  | end
+  | carried
+  | forward
+  | over
+  | carry_mark
+  | balance
+  | opening
+  | continued
+
+table words_of(kind: Kind) -> Str {
+  :name or :number => ""
+  :filler          => "for of on to from this next previous no sub amount cr dr"
+  :total           => "total totals subtotal subtotals sub-total sub-totals"
+  :grand           => "grand"
+  :report          => "report final"
+  :page            => "page"
+  :end             => "end"
+  :carried         => "carried brought carry"
+  :forward         => "forward fwd"
+  :over            => "over down"
+  :carry_mark      => "b/f c/f b/fwd c/fwd b/d c/d"
+  :balance         => "balance bal"
+  :opening         => "opening closing"
+  :continued       => "continued cont cont'd contd"
+}
+
+// These only count in the wordings of carry.stet, and are names anywhere else.
+pub const balance_times: List<Text> = [
+  "beginning", "beg", "starting", "ending", "end", "previous", "prior",
+]
+
+pub const forwarded = "forwarded"
+
+pub const punctuation = ascii_set("*=-_:.,()$+")
+
+pub fn kind_of(printed: [u8]) -> Kind {
+  if printed is ['0'..='9', ..] { return :number }
+  word = printed.trim_chars(punctuation)
+  if word.is_empty() { return :filler }
+  if word[0].is_digit() { return :number }
+  if word.size > longest_word { return :name }
+  slots[find_slot(slots, Key.of(word))].kind
+}
+
+const longest_word = 15
+
+// A word's bytes in lower case, and its size in the last byte.
+data Key { low: u64 = 0, high: u64 = 0 }
+
+inline fn Key.of(word: [u8]) -> Key {
+  high = if word.size > 8 { lower_case(word[8..].load_le64_padded()) } else { 0 }
+  Key { low: lower_case(word.load_le64_padded()), high: high | (u64(word.size) << 56) }
+}
+
+const each_byte: u64 = 0x0101_0101_0101_0101
+
+// Sets the top bit of each byte that's in first..=last, which are ASCII.
+inline fn bytes_in(bytes: u64, first: u8, last: u8) -> u64 {
+  ascii = bytes & (0x7f * each_byte)
+  from_first = ascii + u64(0x80 - first) * each_byte
+  past_last = ascii + u64(0x7f - last) * each_byte
+  from_first & ~past_last & ~bytes & (0x80 * each_byte)
+}
+
+inline fn lower_case(bytes: u64) -> u64 { bytes | (bytes_in(bytes, 'A', 'Z') >> 2) }
+
+inline fn hash(bytes: u64) -> u64 { bytes *% 0x9e37_79b9_7f4a_7c15 }
+
+// A hash table, which is mostly empty.
+data Slot { key: Key = Key {}, kind: Kind = :name }
+
+const slots: [Slot; 256] = filled_slots()
+
+fn filled_slots() -> [Slot; 256] {
+  var filled = [Slot {}; 256]
+  for kind in Kind.all {
+    for word in words_of(kind).words() {
+      at = find_slot(filled, Key.of(word))
+      filled[at] = Slot { key: Key.of(word), kind }
+    }
+  }
+
+  filled
+}
+
+// Returns the slot that has the key, or the empty one where it would be.
+inline fn find_slot(table: [Slot; 256], key: Key) -> u8 {
+  var at = u8(hash(key.low) >> 56)
+  while table[at].kind is not :name and table[at].key != key { at +%= 1 }
+  at
+}
+
+// Takes the first eight bytes of a word, and of whatever follows it. True means that no word here
+// begins with the same letters, so it's a name however it's split or respelled. False says nothing.
+pub inline fn is_surely_name(first_bytes: u64) -> Bool {
+  at = stem_of(first_bytes)
+  (stems[at / 64] >> (at % 64)) & 1 == 0
+}
+
+// Hashes the letters that come before anything else.
+inline fn stem_of(bytes: u64) -> Int {
+  lower = bytes | (0x20 * each_byte)
+  others = (bytes_in(lower, 'a', 'z') >> 7) ^ each_byte
+  Int(hash(lower & (others -% 1) & ~others) >> 51)
+}
+
+const stems: [u64; 128] = known_stems()
+
+fn known_stems() -> [u64; 128] {
+  var bits = [u64(0); 128]
+  all = Kind.all.map(kind => copy words_of(kind)) + balance_times + [forwarded]
+  for word in all.join(" ").split(' ') {  // Some are empty, which is the stem of a number.
+    at = stem_of(word.bytes.load_le64_padded())
+    bits[at / 64] |= u64(1) << (at % 64)
+  }
+
+  bits
+}
