@@ -4,6 +4,7 @@
 import ./amount { Amount, Notation }
 import ./bitmap { Bitmap, LineMask, Span, line_room }
 import ./carry
+import ./money
 import ./page { Line, Page, is_letter }
 import ./wording
 
@@ -162,7 +163,12 @@ fn leading_text(page: Page, cell: Span) -> Span {
   Span { start: cell.start, end: last?.end else cell.start }
 }
 
-fn figure_at(page: Page, span: Span, notation: Notation) -> Figure {
+pub fn figure_at(page: Page, span: Span, notation: Notation) -> Figure {
+  if span.is_empty() { return :absent }
+  if money.read(page.bytes, span.start, span.end, notation) is some(usual) {
+    return :amount(usual.amount())
+  }
+
   printed = page.at(span)
   if stands_for_nothing(printed) { return :absent }
   :amount(amount.read(printed, notation) else return :garbled)

@@ -1,0 +1,117 @@
+// Reads and writes the usual kind of amount eight bytes at a time: one with two places and no sign,
+// such as 1,234.50 or 1234.50. amount.stet gives the same answers, and takes any other.
+
+import arrays
+import ./amount { Amount, Notation }
+
+const max_size = 16
+
+// high and low hold the plain decimal, each with its last byte at the top.
+pub data Money { cents: u64, high: u64, low: u64, high_size: Part, low_size: Part }
+
+type Part = Int where 0 <= it <= 8
+
+pub inline fn Money.amount(self) -> Amount { Amount { units: Int(@cents), places: 2 } }
+
+pub inline fn Money.write(self, edit out: List<u8>) {
+  write_top(@high, @high_size, edit out)
+  write_top(@low, @low_size, edit out)
+}
+
+inline fn write_top(bytes: u64, size: Part, edit out: List<u8>) {
+  end = out.size + size
+  out.extend(bytes.rotate_left(8 * size).le_bytes())
+  out.truncate(end)
+}
+
+// For an amount of some size: which bytes of each half it has, and how many are left without its
+// group marks.
+data Form { high: u64, low: u64, high_size: Part, low_size: Part }
+
+const forms: [Form; max_size + 1] = arrays.filled_by(size => {
+  (high, low) = (max(size - 8, 0), min(size, 8))
+  Form {
+    high: top_bytes(high),
+    low: top_bytes(low),
+    high_size: high - Int(high >= 3) - Int(high >= 7),
+    low_size: low - Int(low >= 7),
+  }
+})
+
+fn top_bytes(count: Part) -> u64 {
+  if count == 0 { 0 } else { u64.max_value() <<% (64 - 8 * count) }
+}
+
+const zeros: u64 = 0x3030_3030_3030_3030
+
+// Reads text[start..end]. The 16 bytes before end are loaded, so it returns none if there are
+// fewer.
+pub inline fn read(text: [u8], start: Size, end: Size, notation: Notation) -> Money? {
+  size = end - start
+  if size < 4 or size > max_size or end < max_size { return none }
+  if text[start] -% '1' >= 9 and size > 4 { return none }
+
+  last = text[end - max_size..end]
+  (high, low, form) = (last.load_le64(0), last.load_le64(8), forms[size])
+  (point, mark) = (u64(notation.point ^ '0'), u64(notation.group_mark ^ '0'))
+
+  // Taking away 0,000,000,000.00 leaves a digit's value in each of its places, and 0 in the others.
+  high_digits = (high ^ zeros ^ (mark << 8) ^ (mark << 40)) & form.high
+  low_digits = (low ^ zeros ^ (mark << 8) ^ (point << 40)) & form.low
+  if (faults(high_digits, grouped) | faults(low_digits, grouped)) != 0 {
+    return read_ungrouped(
+      (high ^ zeros) & form.high,
+      (low ^ zeros ^ (point << 40)) & form.low,
+      size,
+    )
+  }
+
+  high_first = close_gap(high_digits, 1)
+  Money {
+    cents: grouped_value(high_digits) * 1_000_000 + grouped_value(low_digits),
+    high: close_gap(high_first, 5) | zeros,
+    low: close_gap(low_digits, 1) ^ with_point,
+    high_size: form.high_size,
+    low_size: form.low_size,
+  }
+}
+
+inline fn read_ungrouped(high: u64, low: u64, size: Int) -> Money? {
+  if (faults(high, all_digits) | faults(low, ungrouped)) != 0 { return none }
+  Money {
+    cents: value(high) * 10_000_000 + value(close_gap(low, 5)),
+    high: high | zeros,
+    low: low ^ with_point,
+    high_size: max(size - 8, 0),
+    low_size: min(size, 8),
+  }
+}
+
+const with_point: u64 = 0x3030_2e30_3030_3030  // 00000.00
+
+// Each byte is 0x7f less the most that it may hold.
+const all_digits: u64 = 0x7676_7676_7676_7676
+const ungrouped: u64 = 0x7676_7f76_7676_7676
+const grouped: u64 = 0x7676_7f76_7676_7f76
+
+inline fn faults(digits: u64, limits: u64) -> u64 {
+  ((digits +% limits) | digits) & 0x8080_8080_8080_8080
+}
+
+// Moves the bytes that are below an empty one up into it.
+inline fn close_gap(bytes: u64, gap: Part) -> u64 {
+  below = (u64(1) << (8 * gap)) - 1
+  (bytes & ~below) | ((bytes & below) << 8)
+}
+
+// These join digits into pairs, and those into fours. The first digit is in the lowest byte.
+inline fn value(digits: u64) -> u64 { join(digits, 100, 10_000) }
+
+// The second and sixth bytes are empty, and don't count.
+inline fn grouped_value(digits: u64) -> u64 { join(digits, 10, 1000) }
+
+inline fn join(digits: u64, pair_weight: u64, four_weight: u64) -> u64 {
+  pairs = ((digits *% (10 * 0x100 + 1)) >> 8) & 0x00ff_00ff_00ff_00ff
+  fours = ((pairs *% (pair_weight * 0x1_0000 + 1)) >> 16) & 0x0000_ffff_0000_ffff
+  (fours *% (four_weight * 0x1_0000_0000 + 1)) >> 32
+}
