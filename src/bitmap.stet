@@ -42,6 +42,20 @@ pub inline fn LineMask.before(self, end: Size) -> LineMask {
   LineMask { left: @left & kept.left, middle: @middle & kept.middle, right: @right & kept.right }
 }
 
+// Sets the positions in start..end.
+pub inline fn LineMask.with_span(self, start: Size, end: Size) -> LineMask {
+  (before, upto) = (line_starts[start], line_starts[end])
+  LineMask {
+    left: @left | (upto.left & ~before.left),
+    middle: @middle | (upto.middle & ~before.middle),
+    right: @right | (upto.right & ~before.right),
+  }
+}
+
+pub inline fn LineMask.overlaps(self, other: LineMask) -> Bool {
+  (@left & other.left) | (@middle & other.middle) | (@right & other.right) != 0
+}
+
 // Returns line_room if none is set.
 pub inline fn LineMask.first_set(self) -> Size {
   (left, middle, right) =

@@ -126,7 +126,7 @@ fn word_boundary(page: Page, start: Size, edge: Size, end: Size, is_amount_next:
   start + (page.bytes[start..edge].find_last(' ') else -1) + 1
 }
 
-const signs = ascii_set("-($")
+pub const signs = ascii_set("-($")
 
 // Some systems print a sign at the far left of its field, nearer to the text than to the digits.
 fn before_sign(page: Page, start: Size, end: Size) -> Size {

@@ -3,6 +3,7 @@
 
 import ./columns { Cell, Figure }
 import ./layout { Layout }
+import ./ordinary { Copier }
 import ./page { Line, Page }
 import ./records { Record, Records }
 import ./roles { Context, Role }
@@ -29,6 +30,7 @@ pub type Journal {
   pub readonly records: Records,
   pub readonly line_count: Int = 0,
   context: Context,
+  copier: Copier = Copier.new(),
   entries: Scope? = none,  // since the last event
 }
 
@@ -41,21 +43,40 @@ pub fn Journal.read(pages: [[u8]], layout: Layout, edit handover: Handover) -> J
   }
 
   journal.end_entries()
-  if not journal.context.has_open_entry() { journal.records.finish() }
-  handover = Handover { context: journal.context, record: journal.records.take_last() }
+  journal.end_records(edit handover)
   journal
+}
+
+fn Journal.end_records(edit self, edit handover: Handover) {
+  handover.context = @context
+  if @context.has_open_entry() { handover.record = @records.take_last() } else { @records.finish() }
 }
 
 fn Journal.add_page(edit self, edit sheet: Sheet, layout: Layout) {
   if sheet.page.lines.any(line => not line.is_blank()) { @push(:page) }
   @context.start_page(sheet.has_titles_on_top)
+  @copier.start_page(sheet.grid, layout)
   while sheet.has_rows() {
+    if @context.is_in_table { @add_ordinary_entries(edit sheet, layout) }
+    if not sheet.has_rows() { break }
+
     index = sheet.next
     row = sheet.next_row(layout)
     @add_line(sheet, index, row, layout)
   }
 
   @line_count += sheet.page.line_feeds
+}
+
+fn Journal.add_ordinary_entries(edit self, edit sheet: Sheet, layout: Layout) {
+  first = @line_count + sheet.next
+  copied = @copier.copy_entries(edit sheet, layout, @line_count, edit @records) else return
+
+  // Each entry leaves the same context whatever came before, and its wrapped lines don't change it.
+  _ = @context.next_role(copied.last)
+  edit entries = latest(edit @entries, layout)
+  entries.count_entries(first, copied.count)
+  for posting in @copier.postings { entries.add(posting.column, posting.amount) }
 }
 
 fn Journal.add_line(edit self, sheet: Sheet, index: Size, row: Row, layout: Layout) {
@@ -87,21 +108,21 @@ fn label(page: Page, cells: [Cell]) -> Text {
 
 fn Journal.start_entry(edit self, number: Int, layout: Layout) {
   @records.start(number, layout)
-  @latest_entries(layout).count_entries(number, 1)
+  latest(edit @entries, layout).count_entries(number, 1)
 }
 
 fn Journal.add_to_entry(edit self, page: Page, cells: [Cell], number: Int, layout: Layout) {
   @records.add_line(page, cells, layout)
   for column, cell in cells {
-    if cell.figure is :amount(amount) { @latest_entries(layout).add(column, amount) }
+    if cell.figure is :amount(amount) { latest(edit @entries, layout).add(column, amount) }
   }
 
   @report_garbled(page, cells, number, layout)
 }
 
-fn Journal.latest_entries(edit self, layout: Layout) -> edit Scope {
-  if @entries is none { @entries = Scope.new(layout.titles.size) }
-  @entries else panic("it was just set")
+fn latest(edit entries: Scope?, layout: Layout) -> edit Scope {
+  if entries is none { entries = Scope.new(layout.titles.size) }
+  entries else panic("it was just set")
 }
 
 fn Journal.end_entries(edit self) {

@@ -1,6 +1,8 @@
 // Collects what the program writes for a report.
 
 import ./amount { Notation }
+import ./layout { NoTable }
+import ./plain_records
 import ./recovery { Summary }
 import ./report { Report }
 
@@ -26,4 +28,16 @@ pub fn roles(report: Report) -> List<Text> {
   var out = List<u8>()
   report.write_roles(piece => out.extend(piece))
   out.utf8_lossy().lines().map(line => copy line.cut(' ').0)
+}
+
+pub fn expect_same_as_plain(text: [u8], batch_size: Size) {
+  report = open(text, batch_size: batch_size) catch NoTable(_) { return }
+  (out, summary) = csv(report)
+  rows = out.cut('\n').1 else panic("it has a header")
+  expect plain_records.recover(text, report.layout.titles.map(title => title.name))
+    == plain_records.Recovered {
+      csv: rows,
+      total_count: summary.total_count,
+      problems: summary.problems,
+    }
 }

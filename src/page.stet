@@ -13,7 +13,7 @@ pub const stand_in: u8 = 0x80
 data Replaced { at: Size, utf8: u32, size: Int where 2 <= it <= 4 }
 
 // Every position here and in a Span of a page is an index of bytes. Each line begins a block, so
-// that its mask can be laid over another's. The bytes between the lines mean nothing.
+// that its mask can be laid over another's, and is filled out to line_room with spaces.
 pub type Page {
   pub readonly bytes: List<u8> = [],  // with a space for each control character
   pub readonly lines: List<Line> = [],
@@ -60,6 +60,11 @@ inline fn Page.make_room(edit self, at: Size) {
   }
 }
 
+// Any spaces that the line has no room for are overwritten by the next.
+inline fn Page.fill_out(edit self, end: Size) {
+  @bytes[end..end + line_room].copy_from([u8(' '); line_room])
+}
+
 // A control character, or a byte that isn't ASCII.
 inline fn is_special(byte: u8) -> Bool { i8.wrap(byte) < 32 }
 
@@ -78,6 +83,7 @@ inline fn Page.add_simple_line(edit self, source: [u8], at: Size, origin: Size) 
   }
 
   @bytes[origin..origin + line_room].copy_from(text)
+  @fill_out(origin + size)
   ink = LineMask.of(text, byte => byte != ' ').before(size)
   @ink.set_line(origin, ink)
   end = ink.after_last_set()
@@ -99,10 +105,11 @@ simd fn Page.add_line(edit self, source: [u8], start: Size, origin: Size) -> (Si
     (at, end) = @add_special(source, at, origin, end)
   }
 
+  @make_room(end)
+  @fill_out(end)
   limit = max(end.round_up(64), origin + line_room)
   for block in origin..limit by 64 {
-    bits = @mask_at(block, byte => byte != ' ')
-    @ink.set_block(block / 64, bits & low_bits(end - block))
+    @ink.set_block(block / 64, @mask_at(block, byte => byte != ' '))
   }
 
   last = @ink.after_last_set(origin, end)

@@ -3,7 +3,6 @@ import random
 import ./amount { Notation }
 import ./layout { NoTable }
 import ./outputs
-import ./plain_records
 import ./printer
 
 data Recovered { records: List<Text>, problems: List<Text> }
@@ -269,28 +268,20 @@ test "a damaged report is recovered as well-formed CSV" (seed: u32) {
   }
 }
 
-fn expect_same_as_plain(text: [u8], batch_size: Size) {
-  report = outputs.open(text, batch_size: batch_size) catch NoTable(_) { return }
-  (out, summary) = outputs.csv(report)
-  csv = out.cut('\n').1 else panic("it has a header")
-  expect plain_records.recover(text, report.layout.titles.map(title => title.name))
-    == plain_records.Recovered { csv, total_count: summary.total_count, problems: summary.problems }
-}
-
 const batch_sizes = [1, 700, 3000, 100_000]
 const ledger: [u8] = embed "../samples/ledger.txt"
 
 test "the sample has the plain version's records and problems" {
-  expect_same_as_plain(ledger, each(batch_sizes))
+  outputs.expect_same_as_plain(ledger, each(batch_sizes))
 }
 
 test "a random report has the plain version's records and problems" (seed: u32) {
-  expect_same_as_plain(printer.print(seed).text, batch_sizes[seed % 4])
+  outputs.expect_same_as_plain(printer.print(seed).text, batch_sizes[seed % 4])
 }
 
 test "a damaged report has the plain version's records and problems" (seed: u32, is_sample: Bool) {
   text = if is_sample { copy ledger } else { printer.print(seed).text.into_bytes() }
-  expect_same_as_plain(printer.damaged(text, seed), batch_sizes[seed % 4])
+  outputs.expect_same_as_plain(printer.damaged(text, seed), batch_sizes[seed % 4])
 }
 
 test "a description is joined across batches of pages" {

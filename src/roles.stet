@@ -21,7 +21,8 @@ pub type Role =
 data OpenEntry { text_offset: Int, has_amounts: Bool }
 
 pub type Context {
-  is_in_table: Bool = false,  // false on a cover page, and under another table's titles
+  // false on a cover page, and under another table's titles
+  pub readonly is_in_table: Bool = false,
   entry: OpenEntry? = none,
   follows_entry: Bool = false,
   is_at_page_top: Bool = true,

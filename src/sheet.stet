@@ -48,6 +48,7 @@ pub type Sheet {
   cells: List<Cell> = [],  // of those rows, and then of the latest
   is_at_top: Bool = true,  // there has been nothing but the heading so far
   footer: Size? = none,
+  later_titles: Size = 0,  // the next line that repeats the titles, if that's after next
 }
 
 pub fn Sheet.new() -> Sheet { Sheet {} }
@@ -58,7 +59,7 @@ pub fn Sheet.load(edit self, source: [u8], layout: Layout) {
   titles_at = layout.find_titles(@page)
   @grid = layout.grid(@page, titles_at)
   @footer = layout.find_footer(@page)
-  (@next, @is_at_top) = (0, true)
+  (@next, @is_at_top, @later_titles) = (0, true, 0)
 
   @top.clear()
   @cells.clear()
@@ -93,6 +94,25 @@ pub fn Sheet.next_row(edit self, layout: Layout) -> Row {
 
   row
 }
+
+// Returns where the lines from the next on stop being ones whose rows don't depend on their place
+// on the page, provided that none is a rule.
+pub fn Sheet.end_of_plain_lines(edit self, layout: Layout) -> Size {
+  if @next < @top.size or (@is_at_top and layout.is_heading(@text_at(@next))) { return @next }
+  if @rule_above(@next, layout) is not none { return @next }
+
+  lines = @page.lines[@next..]
+  if @later_titles <= @next {
+    @later_titles =
+      @next + (lines.find_where(line => layout.is_titles(@page, line)) else lines.size)
+  }
+
+  before_titles = @later_titles - Int(@later_titles < @page.lines.size)
+  max(@next, min(before_titles, @footer else before_titles))
+}
+
+// Passes over some entries.
+pub fn Sheet.skip_to(edit self, index: Size) { (@next, @is_at_top) = (index, false) }
 
 // Takes the latest row.
 pub fn Sheet.cells_of(self, row: Row) -> [Cell] {
@@ -217,7 +237,7 @@ fn Sheet.rule_above(self, index: Size, layout: Layout) -> Line? {
   if @page.is_rule(above) and not @is_titles(index - 2, layout) { above } else { none }
 }
 
-fn Sheet.starts_in_keys(self, line: Line, layout: Layout) -> Bool {
+pub fn Sheet.starts_in_keys(self, line: Line, layout: Layout) -> Bool {
   line.start - line.origin < @grid.edges[layout.description]
 }
 
@@ -226,6 +246,13 @@ fn Sheet.is_keyed(self, line: Line, description: Span, layout: Layout) -> Bool {
   if description.is_empty() or not @starts_in_keys(line, layout) { return false }
   key = @page.first_word(line)
   @page.has_digit(key) and (@page.ink.is_after_gap(description.start) or is_date(@page.at(key)))
+}
+
+// Whether a line is an entry if it has figures, and there's no rule above it.
+pub fn Sheet.is_worded_as_entry(self, line: Line, description: Span, layout: Layout) -> Bool {
+  @is_keyed(line, description, layout)
+    and @keyed_wording(line, description) is :ordinary
+    and carry.has_other_words(@page.at(description))
 }
 
 fn Sheet.keyed_wording(self, line: Line, description: Span) -> Wording {

@@ -1,0 +1,126 @@
+import random { Rng }
+import ./outputs
+import ./printer
+
+// The first of a column's cells is the usual one.
+data Column { title: Text, width: Int, is_flush_right: Bool = false, cells: List<Text> }
+
+const keys: List<Column> = [
+  Column { title: "DATE", width: 9, cells: ["01/03/94", "31-MAR-94", "4100", "Total", "1.50", ""] },
+  Column { title: "REF", width: 7, cells: ["V-1041", "12A", "A,1", "Ø7", "B/F", "Bal", "9 -", ""] },
+  Column { title: "JRNL", width: 7, cells: ["GJ", "CR", "c/f", "Opening", "A B", "Prior", ""] },
+  Column { title: "NO", width: 70, is_flush_right: true, cells: ["7", "007", "x", ""] },
+]
+
+const figures: List<Text> = [
+  "1,204.50", "0.05", "12345.67", "987,654,321,000.00", "5.00-", "(5.00)", "5.00 CR", "007",
+  "1.125", "-", "1,2O4.00", "VOID", "fee 1.00", "***", "-      5.00",
+]
+
+const amounts = Column { title: "SUM", width: 19, is_flush_right: true, cells: figures }
+const remarks = Column { title: "BY", width: 4, cells: ["JS", "a,b", "\"", "Å", "X -", ""] }
+
+const first_words: List<Text> = [
+  "Oil", "Ærlig", "2", "To", "Total", "Balance", "forward", "Prior bal", "Carried forward",
+  "BAL.FWD", "---", "(cont'd)", "Page 2", "DATE", "",
+]
+
+const later_words: List<Text> = [
+  " bearings", " and", "  seals", ", vanes", " 3\"", " Blåsjø", " €5", " 12.5", " -", "  (", " $",
+  " continued", "\t",
+]
+
+fn pick<T: Copy>(edit rng: Rng, items: [T]) -> T { items[rng.below(items.size)] }
+
+fn usually_first(edit rng: Rng, items: [Text]) -> Text {
+  if rng.chance(0.8) { items[0] } else { pick(edit rng, items) }
+}
+
+fn description(edit rng: Rng, width: Int) -> Text {
+  var text = usually_first(edit rng, first_words)
+  while text.char_count() < width - 9 and rng.chance(1.0 - 10.0 / F64(width)) {
+    text.add(usually_first(edit rng, later_words))
+  }
+
+  text
+}
+
+fn line(columns: [Column], gutter: Int, cell: fn(Column) -> Text) -> Text {
+  cells = columns.map(column => {
+    text = cell(column)
+    if column.is_flush_right { text.pad_start(column.width) } else { text.pad_end(column.width) }
+  })
+
+  cells.join(" ".repeat(gutter)).trim_end() + "\n"
+}
+
+// Prints a table with any columns, whose lines are mostly ordinary, and otherwise nearly so.
+fn random_table(seed: u32) -> Text {
+  var rng = random.new(seed), columns = List<Column>(), text = ""
+  for _ in 0..rng.between(1, 4) {
+    columns.push(keys[rng.below(if rng.chance(0.2) { 4 } else { 3 })])
+  }
+
+  if rng.chance(0.2) { columns.push(amounts) }
+  columns.push(Column { title: "ITEM", width: pick(edit rng, [20, 40, 63, 70, 135]), cells: [] })
+  for _ in 0..rng.between(1, 4) {
+    columns.push(if rng.chance(0.2) { remarks } else { amounts })
+  }
+
+  gutter = rng.between(1, 3)
+  titles = line(columns, gutter, column => column.title)
+    + line(columns, gutter, column => "-".repeat(column.width))
+  is_titled_once = rng.chance(0.2)
+  for page in 0..rng.between(1, 4) {
+    if page == 0 or not is_titled_once { text.add("LEDGER{" ".repeat(250)}PAGE {page}\n{titles}") }
+    for _ in 0..rng.between(1, 20) {
+      if rng.chance(0.02) { text.add(titles) }
+      is_wrapped = rng.chance(0.3)
+      text.add(line(columns, gutter, column => match column.title {
+        "ITEM" => " ".repeat(Int(rng.chance(0.1))) + description(edit rng, column.width)
+        "SUM" if rng.chance(0.3) => ""
+        else => if is_wrapped and rng.chance(0.95) {
+          ""
+        } else {
+          usually_first(edit rng, column.cells)
+        }
+      }))
+    }
+
+    text.add(if rng.chance(0.3) { "\n01/01/94  Printed     2\n\u{c}" } else { "\u{c}" })
+  }
+
+  text
+}
+
+test "a table with any columns has the plain version's records and problems" (seed: u32) {
+  text = random_table(seed)
+  trace(text)
+  outputs.expect_same_as_plain(text, batch_size: 1 + 1000 * (seed % 5))
+}
+
+test "so has one that's damaged" (seed: u32) {
+  text = printer.damaged(random_table(seed), seed)
+  trace(text.utf8_lossy())
+  outputs.expect_same_as_plain(text, batch_size: 1 + 1000 * (seed % 5))
+}
+
+test "ordinary entries are copied as far as the first line that isn't" {
+  page = """
+    DATE      REF  ITEM            DEBIT    CREDIT
+    01/03/94  V-1  Seals        1,200.00
+                   and oil, ø
+    02/03/94  GJ   To site                   5.00-
+                   Total        1,200.00     5.00-
+    """
+
+  layout = Layout.survey([page.bytes], :decimal_point)
+  var sheet = Sheet.new(), copier = Copier.new(), copies = Records.new(none)
+  sheet.load(page, layout)
+  copier.start_page(sheet.grid, layout)
+  expect sheet.next_row(layout).shape is :titles
+  expect copier.copy_entries(edit sheet, layout, 0, edit copies)?.count == 2
+  expect sheet.next == 4
+  expect copies.csv([], 0).utf8_lossy()
+    == ",01/03/94,V-1,\"Seals and oil, ø\",1200.00,\n,02/03/94,GJ,To site,,-5.00\n"
+}
