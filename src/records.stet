@@ -1,5 +1,6 @@
 // Gathers each entry's lines into one record, and writes the records as CSV.
 
+import arrays
 import ./amount { Amount }
 import ./columns { Cell }
 import ./layout { Layout }
@@ -109,14 +110,25 @@ pub fn Records.take_last(edit self) -> Record? {
 
 // Returns the CSV, given the groups that the records are in and the number of the batch's first
 // line.
-pub fn Records.csv(self, groups: [Group], first_line: Int) -> List<u8> {
-  var out = List<u8>(), copied = 0, index = 0
+pub simd fn Records.csv(self, groups: [Group], first_line: Int) -> List<u8> {
+  var out = List<u8>(), prefix = List<u8>(), copied: Size = 0, index: Size = 0
+  out.reserve(@text.size + groups.sum(group => group.count * (group.section.size + 24)) + 256)
   for group in groups {
+    // Records with the same hundreds in their lines have the same prefix, but for two digits.
+    var hundred = 0, units_at: Size = 0, size: Size = 0
     for start in @starts[index..index + group.count] {
-      out.extend(@text[copied..start.at])
-      out.extend("{group.page},{first_line + start.line},")
-      out.extend(group.section)
+      copy_blocks(@text[copied..], start.at - copied, edit out)
       copied = start.at
+
+      line = first_line + start.line
+      if line >= hundred + 100 or hundred == 0 {
+        (units_at, size) = set_prefix(group, line, edit prefix)
+        hundred = line - line % 100
+      }
+
+      at = out.size
+      copy_blocks(prefix, size, edit out)
+      if hundred > 0 { out.store_le16(at + units_at, digit_pairs[line - hundred]) }
     }
 
     index += group.count
@@ -124,6 +136,32 @@ pub fn Records.csv(self, groups: [Group], first_line: Int) -> List<u8> {
 
   out.extend(@text[copied..])
   out
+}
+
+const digit_pairs: [u16; 100] = arrays.filled_by(n => u16(0x3030 + n / 10 + 0x100 * (n % 10)))
+
+// Returns where the line's last two digits are, and the size without the padding.
+fn set_prefix(group: Group, line: Int, edit prefix: List<u8>) -> (Size, Size) {
+  prefix.clear()
+  prefix.extend_number(group.page, 10)
+  prefix.push(',')
+  prefix.extend_number(line, 10)
+  units_at = prefix.size - 2
+  prefix.push(',')
+  prefix.extend(group.section)
+  size = prefix.size
+  prefix.extend([u8(0); copy_size])
+  (units_at, size)
+}
+
+const copy_size = 128
+
+// Appends the start of some text. Copying more and dropping the rest needs no branch on its size.
+inline fn copy_blocks(text: [u8], size: Size, edit out: List<u8>) {
+  if size > copy_size or text.size < copy_size { return out.extend(text[..size]) }
+  end = out.size + size
+  out.extend(text[..copy_size])
+  out.truncate(end)
 }
 
 // Appends what follows a record's section.
