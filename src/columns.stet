@@ -4,7 +4,7 @@
 import ./amount { Amount, Notation }
 import ./bitmap { Bitmap, LineMask, Span, line_room }
 import ./carry
-import ./money
+import ./money { Marks }
 import ./page { Line, Page, is_letter }
 import ./wording
 
@@ -126,7 +126,9 @@ fn word_boundary(page: Page, start: Size, edge: Size, end: Size, is_amount_next:
   start + (page.bytes[start..edge].find_last(' ') else -1) + 1
 }
 
-pub const signs = ascii_set("-($")
+const signs = ascii_set_where(is_sign)
+
+pub inline fn is_sign(byte: u8) -> Bool { byte is '-' | '(' | '$' }
 
 // Some systems print a sign at the far left of its field, nearer to the text than to the digits.
 fn before_sign(page: Page, start: Size, end: Size) -> Size {
@@ -165,7 +167,7 @@ fn leading_text(page: Page, cell: Span) -> Span {
 
 pub fn figure_at(page: Page, span: Span, notation: Notation) -> Figure {
   if span.is_empty() { return :absent }
-  if money.read(page.bytes, span.start, span.end, notation) is some(usual) {
+  if money.read(page.bytes, span.start, span.end, Marks.of(notation)) is some(usual) {
     return :amount(usual.amount())
   }
 

@@ -30,16 +30,21 @@ pub type Journal {
   pub readonly records: Records,
   pub readonly line_count: Int = 0,
   context: Context,
-  copier: Copier = Copier.new(),
   entries: Scope? = none,  // since the last event
 }
 
-pub fn Journal.read(pages: [[u8]], layout: Layout, edit handover: Handover) -> Journal {
+// The memory that pages are read in, which is used again for each.
+pub type Desk { sheet: Sheet, copier: Copier }
+
+pub fn Desk.new(layout: Layout) -> Desk {
+  Desk { sheet: Sheet.new(), copier: Copier.new(layout.notation) }
+}
+
+pub fn Desk.read(edit self, pages: [[u8]], layout: Layout, edit handover: Handover) -> Journal {
   var journal = Journal { records: Records.new(handover.record.take()), context: handover.context }
-  var sheet = Sheet.new()
   for page in pages {
-    sheet.load(page, layout)
-    journal.add_page(edit sheet, layout)
+    @sheet.load(page, layout)
+    journal.add_page(edit @sheet, edit @copier, layout)
   }
 
   journal.end_entries()
@@ -52,12 +57,12 @@ fn Journal.end_records(edit self, edit handover: Handover) {
   if @context.has_open_entry() { handover.record = @records.take_last() } else { @records.finish() }
 }
 
-fn Journal.add_page(edit self, edit sheet: Sheet, layout: Layout) {
+fn Journal.add_page(edit self, edit sheet: Sheet, edit copier: Copier, layout: Layout) {
   if sheet.page.lines.any(line => not line.is_blank()) { @push(:page) }
   @context.start_page(sheet.has_titles_on_top)
-  @copier.start_page(sheet.grid, layout)
+  copier.start_page(sheet.grid, layout)
   while sheet.has_rows() {
-    if @context.is_in_table { @add_ordinary_entries(edit sheet, layout) }
+    if @context.is_in_table { @add_ordinary_entries(edit sheet, edit copier, layout) }
     if not sheet.has_rows() { break }
 
     index = sheet.next
@@ -68,15 +73,15 @@ fn Journal.add_page(edit self, edit sheet: Sheet, layout: Layout) {
   @line_count += sheet.page.line_feeds
 }
 
-fn Journal.add_ordinary_entries(edit self, edit sheet: Sheet, layout: Layout) {
+fn Journal.add_ordinary_entries(edit self, edit sheet: Sheet, edit copier: Copier, layout: Layout) {
   first = @line_count + sheet.next
-  copied = @copier.copy_entries(edit sheet, layout, @line_count, edit @records) else return
+  copied = copier.copy_entries(edit sheet, layout, @line_count, edit @records) else return
 
   // Each entry leaves the same context whatever came before, and its wrapped lines don't change it.
   _ = @context.next_role(copied.last)
   edit entries = latest(edit @entries, layout)
   entries.count_entries(first, copied.count)
-  for posting in @copier.postings { entries.add(posting.column, posting.amount) }
+  for posting in copier.postings { entries.add(posting.column, posting.amount) }
 }
 
 fn Journal.add_line(edit self, sheet: Sheet, index: Size, row: Row, layout: Layout) {

@@ -13,15 +13,12 @@ type Part = Int where 0 <= it <= 8
 
 pub inline fn Money.amount(self) -> Amount { Amount { units: Int(@cents), places: 2 } }
 
-pub inline fn Money.write(self, edit out: List<u8>) {
-  write_top(@high, @high_size, edit out)
-  write_top(@low, @low_size, edit out)
-}
-
-inline fn write_top(bytes: u64, size: Part, edit out: List<u8>) {
-  end = out.size + size
-  out.extend(bytes.rotate_left(8 * size).le_bytes())
-  out.truncate(end)
+// Writes it from at on, and returns where it ends. Up to eight bytes after that are overwritten.
+pub inline fn Money.write(self, edit out: [u8], at: Size) -> Size {
+  edit room = out[at..at + 16]
+  room.store_le64(0, @high.rotate_left(8 * @high_size))
+  room.store_le64(@high_size, @low.rotate_left(8 * @low_size))
+  at + @high_size + @low_size
 }
 
 // For an amount of some size: which bytes of each half it has, and how many are left without its
@@ -44,26 +41,30 @@ fn top_bytes(count: Part) -> u64 {
 
 const zeros: u64 = 0x3030_3030_3030_3030
 
+// The two halves of 0,000,000,000.00 in some notation, and the low half of 0000000000000.00.
+pub data Marks { high: u64, low: u64, ungrouped: u64 }
+
+pub inline fn Marks.of(notation: Notation) -> Marks {
+  (point, mark) = (u64(notation.point ^ '0'), u64(notation.group_mark ^ '0'))
+  ungrouped = zeros ^ (point << 40)
+  Marks { high: zeros ^ (mark << 8) ^ (mark << 40), low: ungrouped ^ (mark << 8), ungrouped }
+}
+
 // Reads text[start..end]. The 16 bytes before end are loaded, so it returns none if there are
 // fewer.
-pub inline fn read(text: [u8], start: Size, end: Size, notation: Notation) -> Money? {
+pub inline fn read(text: [u8], start: Size, end: Size, marks: Marks) -> Money? {
   size = end - start
   if size < 4 or size > max_size or end < max_size { return none }
-  if text[start] -% '1' >= 9 and size > 4 { return none }
 
+  // Only an amount that's less than 1 may begin with 0.
+  if (text[start] -% '1' >= 9) & (size > 4) { return none }
+
+  // Taking away the marks leaves a digit's value in each of its places, and 0 in the others.
   last = text[end - max_size..end]
   (high, low, form) = (last.load_le64(0), last.load_le64(8), forms[size])
-  (point, mark) = (u64(notation.point ^ '0'), u64(notation.group_mark ^ '0'))
-
-  // Taking away 0,000,000,000.00 leaves a digit's value in each of its places, and 0 in the others.
-  high_digits = (high ^ zeros ^ (mark << 8) ^ (mark << 40)) & form.high
-  low_digits = (low ^ zeros ^ (mark << 8) ^ (point << 40)) & form.low
-  if (faults(high_digits, grouped) | faults(low_digits, grouped)) != 0 {
-    return read_ungrouped(
-      (high ^ zeros) & form.high,
-      (low ^ zeros ^ (point << 40)) & form.low,
-      size,
-    )
+  (high_digits, low_digits) = ((high ^ marks.high) & form.high, (low ^ marks.low) & form.low)
+  if (faults(high_digits, two_marks) | faults(low_digits, two_marks)) != 0 {
+    return read_ungrouped((high ^ zeros) & form.high, (low ^ marks.ungrouped) & form.low, size)
   }
 
   high_first = close_gap(high_digits, 1)
@@ -77,7 +78,7 @@ pub inline fn read(text: [u8], start: Size, end: Size, notation: Notation) -> Mo
 }
 
 inline fn read_ungrouped(high: u64, low: u64, size: Int) -> Money? {
-  if (faults(high, all_digits) | faults(low, ungrouped)) != 0 { return none }
+  if (faults(high, all_digits) | faults(low, one_mark)) != 0 { return none }
   Money {
     cents: value(high) * 10_000_000 + value(close_gap(low, 5)),
     high: high | zeros,
@@ -91,8 +92,8 @@ const with_point: u64 = 0x3030_2e30_3030_3030  // 00000.00
 
 // Each byte is 0x7f less the most that it may hold.
 const all_digits: u64 = 0x7676_7676_7676_7676
-const ungrouped: u64 = 0x7676_7f76_7676_7676
-const grouped: u64 = 0x7676_7f76_7676_7f76
+const one_mark: u64 = 0x7676_7f76_7676_7676
+const two_marks: u64 = 0x7676_7f76_7676_7f76
 
 inline fn faults(digits: u64, limits: u64) -> u64 {
   ((digits +% limits) | digits) & 0x8080_8080_8080_8080

@@ -1,6 +1,6 @@
 // Reads an amount that comes after some digits, which mustn't be taken for part of it.
 fn read_alone(printed: [u8], notation: Notation) -> Money? {
-  read(concat(["1,234,567,890.12", printed]), 16, 16 + printed.size, notation)
+  read(concat(["1,234,567,890.12", printed]), 16, 16 + printed.size, Marks.of(notation))
 }
 
 fn expect_same_as_general(printed: [u8], notation: Notation) {
@@ -8,10 +8,10 @@ fn expect_same_as_general(printed: [u8], notation: Notation) {
   general = amount.read(printed, notation)
   expect (printed, general) == (printed, money.amount())
 
-  var quick = List<u8>(), slow = List<u8>()
-  money.write(edit quick)
+  var quick = [u8(0); 32], slow = List<u8>()
+  end = money.write(edit quick, 3)
   money.amount().write(edit slow)
-  expect quick == slow
+  expect quick[3..end] == slow
 }
 
 fn printed(cents: Int, is_grouped: Bool, notation: Notation) -> List<u8> {

@@ -3,68 +3,105 @@
 // An ordinary entry has a date or a reference, a description and an amount, and keeps out of the
 // gutters. That's most of any ledger. This takes only lines to which sheet.stet and roles.stet
 // would give the same cells and roles, and stops at the first that it isn't sure of.
+//
+// The loop in copy_lines is the program's busiest. Whatever is rare is kept in calls out of it.
 
 import hint
 import masks
-import ./amount { Amount }
+import ./amount { Amount, Notation }
 import ./bitmap { LineMask, Span, line_room, low_bits }
-import ./columns { Grid, signs }
+import ./columns { Grid, is_sign }
 import ./layout { Layout }
-import ./money
+import ./money { Marks }
 import ./page { Line, Page, stand_in }
-import ./records { Records }
+import ./records { Records, Start }
 import ./sheet { Row, Sheet, is_date }
-import ./vocabulary
+import ./vocabulary { is_surely_name }
 import ./wording
 
-type Position = Int where 0 <= it <= line_room
+const max_columns = 64
 
-// Where a column's cell is looked for. The mask has the first 64 of its positions.
+// An entry's later lines are left to the general code after this many.
+const max_lines = 6
+
+// A position may take four bytes of UTF-8, and each field a few more.
+const max_record_size = max_lines * 4 * line_room + 8 * max_columns
+const text_size = 4 * max_record_size
+
+type Position = Int where 0 <= it < line_room
+type Column = Int where 0 <= it < max_columns
+
+// Where a column's cell may lie. The keys' masks are of the line's first block.
 data Slot {
-  start: Position,
-  end: Position,
-  mask: u64,
-  holds_amounts: Bool,
-  is_before_amounts: Bool,
+  start: Position = 0,
+  end: Position = 0,
+  key_mask: u64 = 0,
+  holds_amounts: Bool = false,
+  is_before_amounts: Bool = false,
 }
 
 // An amount that has been copied, and is still to be added up.
 pub data Posting { column: Size, amount: Amount }
 
 pub type Copier {
-  slots: List<Slot> = [],         // none if the page's columns don't suit
+  notation: Notation,
+  marks: Marks,
+  description: Column = 0,
+  last_column: Column = 0,
+
+  // These are for the page's columns, whose edges may not suit it.
+  edges: List<Int> = [],
+  is_usable: Bool = false,
+  slots: [Slot; max_columns] = [Slot {}; max_columns],
+  column_at: [u8; line_room] = [0; line_room],
   blank: LineMask = LineMask {},  // where an ordinary entry has no ink
+
+  // These are of the entries that were copied last.
+  text: [u8; text_size] = [0; text_size],
+  starts: List<Start> = [],
   pub readonly postings: List<Posting> = [],
 }
 
-// The entries that were copied, and the row of the last of them.
+// How many entries were copied, and the row of the last.
 pub data Copied { count: Size, last: Row }
 
-pub fn Copier.new() -> Copier { Copier {} }
+pub fn Copier.new(notation: Notation) -> Copier { Copier { notation, marks: Marks.of(notation) } }
 
 // Sets it up for a page's columns.
 pub fn Copier.start_page(edit self, grid: Grid, layout: Layout) {
-  @slots.clear()
-  edges = grid.edges
-  is_in_order = every column in 1..edges.size { edges[column - 1] < edges[column] < line_room }
-  if layout.description == 0 or edges.size > 64 or not is_in_order { return }
+  if grid.edges == @edges { return }
+  @edges.clear()
+  @edges.extend(grid.edges)
+  @is_usable = suits(@edges, layout)
+  if not @is_usable { return }
 
+  (@description, @last_column) = (layout.description, @edges.size - 1)
   var used = LineMask {}
-  for column, start in edges {
+  for column, start in @edges {
     // The last position before an edge has to be blank, or a word could run across it.
-    room = if column == layout.description { 128 } else { 64 }
-    end = min((edges.get(column + 1) else line_room) - 1, start + room)
+    room = if column == @description { 128 } else { 64 }
+    end = min((@edges.get(column + 1) else line_room) - 1, start + room)
     used = used.with_span(start, end)
-    @slots.push(Slot {
+    @column_at[start..end].fill(u8(column))
+    @slots[column] = Slot {
       start,
       end,
-      mask: low_bits(end - start),
+      key_mask: low_bits(end) & ~low_bits(start),
       holds_amounts: layout.holds_amounts[column],
       is_before_amounts: layout.holds_amounts.get(column + 1) == true,
-    })
+    }
   }
 
   @blank = LineMask { left: ~used.left, middle: ~used.middle, right: ~used.right }
+}
+
+// There have to be keys, which are text and lie in a line's first block.
+fn suits(edges: [Int], layout: Layout) -> Bool {
+  layout.description > 0
+    and edges[layout.description] <= 64
+    and not layout.holds_amounts[..layout.description].has(true)
+    and edges.size <= max_columns
+    and every column in 1..edges.size { edges[column - 1] < edges[column] < line_room }
 }
 
 // Copies the entries that come next on the sheet, if any are ordinary, and sets postings to their
@@ -76,230 +113,299 @@ pub inline fn Copier.copy_entries(
   first_line: Int,
   edit records: Records,
 ) -> Copied? {
-  if @slots.is_empty() or not sheet.starts_in_keys(sheet.page.lines[sheet.next], layout) {
-    return none
-  }
+  line = sheet.page.lines[sheet.next]
+  if not @is_usable or not sheet.starts_in_keys(line, layout) { return none }
+  if line.end - line.origin <= @slots[@description].end { return none }
 
   end = sheet.end_of_plain_lines(layout)
-  (count, last, next) = @copy_lines(sheet, end, layout, first_line, edit records)
-  if count == 0 { return none }
-
+  (size, next) = @copy_lines(sheet, sheet.page.lines[..end], layout)
+  last = sheet.page.lines[(try @starts.last()).line]
+  records.add_whole(@text[..size], @starts, first_line)
   sheet.skip_to(next)
-  origin = sheet.page.lines[last].origin
-  description = @slots[layout.description].text(sheet.page, origin)
-  text_offset = description.start - origin - sheet.grid.titles[layout.description].start
-  Copied { count, last: Row { shape: :entry, text_offset } }
+
+  start = sheet.page.ink.first_set(last.origin + @slots[@description].start, last.end)
+  text_offset = start - last.origin - sheet.grid.titles[@description].start
+  Copied { count: @starts.size, last: Row { shape: :entry, text_offset } }
 }
 
-// Returns how many entries there were, and the indexes of the last and of the line after it ends.
-simd fn Copier.copy_lines(
-  edit self,
-  sheet: Sheet,
-  end: Size,
-  layout: Layout,
-  first_line: Int,
-  edit records: Records,
-) -> (Size, Size, Size) {
+// Returns the size of the text, and the index of the first line that wasn't copied.
+simd fn Copier.copy_lines(edit self, sheet: Sheet, lines: [Line], layout: Layout) -> (Size, Size) {
+  hint.no_inline()
+  @starts.clear()
   @postings.clear()
-  lines = sheet.page.lines[..end]
-  var count: Size = 0, last: Size = 0, index = sheet.next
-  while index < end {
+  var size: Size = 0, index = sheet.next
+  while index < lines.size and size < text_size - max_record_size {
     posted = @postings.size
-    next = records.add_whole(first_line + index, (edit out) => {
-      @copy_entry(sheet, lines, index, layout, edit out)
-    }) else {
+    (end, next) = @copy_entry(sheet, lines, index, layout, size) else {
       @postings.truncate(posted)
       break
     }
 
-    (count, last, index) = (count + 1, index, next)
+    @starts.push(Start { at: size, line: index })
+    (size, index) = (end, next)
   }
 
-  (count, last, index)
+  (size, index)
 }
 
-// Writes an entry's fields, and returns the index of the line after its last.
+// Writes an entry's fields from start on. Returns their end, and the index of the line after it.
 inline fn Copier.copy_entry(
   edit self,
   sheet: Sheet,
   lines: [Line],
   index: Size,
   layout: Layout,
-  edit out: List<u8>,
-) -> Size? {
+  start: Size,
+) -> (Size, Size)? {
   page = sheet.page
   line = lines[index]
-  if line.end - line.origin >= line_room or page.ink.line(line.origin).overlaps(@blank) {
-    return none
+  width = try Position.of(line.end - line.origin)
+  ink = page.ink.line(line.origin)
+  slot = @slots[@description]
+  if ink.overlaps(@blank) or width <= slot.end { return none }
+
+  row = page.row(line)
+  (first, last) = try find_text(row, slot)
+  if slot.is_before_amounts and is_sign(row[last - 1]) { return none }
+
+  keys = ink.left & low_bits(slot.start)
+  is_plain = has_digit_in_each(row, keys) & (row[first - 2] == ' ')
+  if not (is_plain & is_surely_name(row.load_le64(first))) {
+    hint.cold_path()
+    description = Span { start: line.origin + first, end: line.origin + last }
+    if not is_worded_as_entry(sheet, line, description, layout) { return none }
   }
+
+  var at = start
+  for column in 0..@description {
+    key = keys & @slots[column].key_mask
+    @text[at] = ','
+    from = key.trailing_zeros()
+    at = @copy_block(row, from, max(key.bit_width() - from, 0), at + 1)
+  }
+
+  if awkward_in(row, 0) & keys != 0 {
+    hint.cold_path()
+    at = @rewrite_keys(page, line.origin, keys, start)
+  }
+
+  @text[at] = ','
+  (description_end, next) = @copy_description(page, lines, index, first, last, at + 1)
+  at = description_end
 
   // Whether an entry is a debit or a credit can't be foreseen, so there's no branch on it.
-  var filled: u64 = 0
-  for column in layout.description + 1..@slots.size {
-    filled |= u64(Int(@slots[column].ink(page, line.origin) != 0)) << column
-  }
-
-  slot = @slots[layout.description]
-  description = slot.text(page, line.origin)
-  if filled == 0 or description.is_empty() or slot.may_end_in_sign(page, description) {
-    return none
-  }
-
-  if not is_surely_entry(page, line, slot, description)
-      and not sheet.is_worded_as_entry(line, description, layout) {
-    return none
-  }
-
   posted = @postings.size
-  for column in 0..layout.description {
-    out.push(',')
-    if not @copy_cell(page, line.origin, column, layout, edit out) { return none }
+  var done: Column = @description, searched: Position = slot.end
+  while searched < width {
+    ahead = ink_in(row, searched)
+    if ahead == 0 {
+      hint.cold_path()
+      searched += 64
+      continue
+    }
+
+    from: Position = searched + ahead.trailing_zeros()
+    column: Column = @column_at[from]
+    searched = @slots[column].end
+    end = if width <= searched { width } else { end_of_text(row, from, searched) }
+    at = @add_commas(column - done, at)
+    done = column
+    if @slots[column].holds_amounts
+        and money.read(page.bytes, line.origin + from, line.origin + end, @marks) is some(usual) {
+      at = usual.write(edit @text, at)
+      @postings.push(Posting { column, amount: usual.amount() })
+    } else {
+      hint.cold_path()
+      cell = Span { start: line.origin + from, end: line.origin + end }
+      at = try @copy_other_cell(page, cell, column, at)
+    }
   }
 
-  out.push(',')
-  next = copy_description(page, lines, index, slot, description, edit out)
-
-  var done = layout.description
-  while filled != 0 {
-    column = masks.first_set_bit(filled)
-    add_commas(column - done, edit out)
-    if not @copy_cell(page, line.origin, column, layout, edit out) { return none }
-    (done, filled) = (column, masks.clear_first_set_bit(filled))
-  }
-
-  add_commas(@slots.size - 1 - done, edit out)
-  out.push('\n')
-  if @postings.size > posted { next } else { none }
+  at = @add_commas(@last_column - done, at)
+  @text[at] = '\n'
+  if @postings.size > posted { (at + 1, next) } else { none }
 }
 
-inline fn add_commas(count: Size, edit out: List<u8>) {
-  end = out.size + count
-  out.extend([u8(','); 64])
-  out.truncate(end)
+inline fn ink_in(row: [u8], start: Size) -> u64 {
+  block = block_of(row, start)
+  masks.bitmask_x64(k => block[k] != ' ')
 }
 
-inline fn Slot.ink(self, page: Page, origin: Size) -> u64 {
-  page.mask_at(origin + @start, byte => byte != ' ') & @mask
+// Marks what can't just be copied to a field.
+inline fn awkward_in(row: [u8], start: Size) -> u64 {
+  block = block_of(row, start)
+  masks.bitmask_x64(k => (block[k] == ',') | (block[k] == '"') | (block[k] == stand_in))
 }
 
-inline fn Slot.text(self, page: Page, origin: Size) -> Span {
-  at = origin + @start
-  ink = @ink(page, origin)
-  var size = ink.bit_width()
-  if @end - @start > 64 {
-    more = page.mask_at(at + 64, byte => byte != ' ') & low_bits(@end - @start - 64)
-    size = if more != 0 { 64 + more.bit_width() } else { size }
-  }
-
-  // A description that begins further on than that is passed off as empty.
-  Span { start: at + ink.trailing_zeros(), end: at + if ink != 0 { size } else { 0 } }
+inline fn block_of(row: [u8], start: Size) -> [u8; 64] {
+  var block = [u8(0); 64]
+  block.copy_from(row[start..start + 64])
+  block
 }
 
-// A sign at the end of some text may belong to the amount after it.
-inline fn Slot.may_end_in_sign(self, page: Page, text: Span) -> Bool {
-  @is_before_amounts and signs.has(page.bytes[text.end - 1])
+// Returns where the text in a slot begins and ends, if that's within 64 positions of its start.
+inline fn find_text(row: [u8], slot: Slot) -> (Position, Position)? {
+  room = slot.end - slot.start
+  ink = ink_in(row, slot.start) & low_bits(room)
+  if ink == 0 { return none }
+
+  more = if room > 64 { ink_in(row, slot.start + 64) & low_bits(room - 64) } else { 0 }
+  size = if more != 0 { 64 + more.bit_width() } else { ink.bit_width() }
+  (slot.start + ink.trailing_zeros(), slot.start + size)
 }
 
-// Whether a line plainly has a date or a reference, and no word before its description's first, or
-// that one, is in the vocabulary.
-inline fn is_surely_entry(page: Page, line: Line, slot: Slot, description: Span) -> Bool {
-  if slot.start > 64 or not vocabulary.is_surely_name(page.bytes.load_le64(description.start)) {
-    return false
-  }
+inline fn end_of_text(row: [u8], start: Position, limit: Position) -> Position {
+  start + (ink_in(row, start) & low_bits(limit - start)).bit_width()
+}
+
+// Whether there are words in the line's first block, and each has a digit.
+inline fn has_digit_in_each(row: [u8], words: u64) -> Bool {
+  block = block_of(row, 0)
+  others = words & ~masks.bitmask_x64(k => block[k] -% '0' < 10)
 
   // Adding a bit at the start of a word carries it past the end, unless the word has a digit.
-  keys = page.ink.line(line.origin).left & low_bits(slot.start)
-  var ends = ((keys & ~page.digits_at(line.origin)) +% (keys & ~(keys <<% 1))) & ~keys
-  while ends != 0 {
-    start = line.origin + (~keys & low_bits(masks.first_set_bit(ends))).bit_width()
-    if start == line.start or not vocabulary.is_surely_name(page.bytes.load_le64(start)) {
-      return false
-    }
-
-    ends = masks.clear_first_set_bit(ends)
-  }
-
-  keys != 0
-    and (page.bytes[description.start - 2] == ' ' or is_date(page.at(page.first_word(line))))
+  (words != 0) & ((others +% (words & ~(words <<% 1))) & ~words == 0)
 }
 
-// Writes any field but the description. Returns false if it isn't ordinary.
-inline fn Copier.copy_cell(
+// Whether a line has a date or a reference, and doesn't say that it's a total of any kind.
+fn is_worded_as_entry(sheet: Sheet, line: Line, description: Span, layout: Layout) -> Bool {
+  hint.no_inline()
+  sheet.is_worded_as_entry(line, description, layout)
+}
+
+// Copies up to 64 bytes to the text, and returns where they end there.
+inline fn Copier.copy_block(edit self, row: [u8], start: Size, size: Size, at: Size) -> Size {
+  @text[at..at + 64].copy_from(block_of(row, start))
+  at + size
+}
+
+inline fn Copier.add_commas(edit self, count: Int, at: Size) -> Size {
+  for k in 0..max_columns { @text[at..at + max_columns][k] = ',' }
+  at + count
+}
+
+// Writes a description, with the lines that plainly go on with it. Returns its end, and the index
+// of the line after those.
+inline fn Copier.copy_description(
   edit self,
-  page: Page,
-  origin: Size,
-  column: Size,
-  layout: Layout,
-  edit out: List<u8>,
-) -> Bool {
-  slot = @slots[column]
-  ink = slot.ink(page, origin)
-  if ink == 0 { return true }
-
-  at = origin + slot.start
-  cell = Span { start: at + ink.trailing_zeros(), end: at + ink.bit_width() }
-  if not slot.holds_amounts {
-    start = out.size
-    if copy_text(page, cell, edit out) { records.quote_from(start, edit out) }
-    return not slot.may_end_in_sign(page, cell)
-  }
-
-  if money.read(page.bytes, cell.start, cell.end, layout.notation) is some(usual) {
-    usual.write(edit out)
-    @postings.push(Posting { column, amount: usual.amount() })
-    return true
-  }
-
-  match columns.figure_at(page, cell, layout.notation) {
-    :amount(amount) => {
-      records.write_amount(amount, page.at(cell), edit out)
-      @postings.push(Posting { column, amount })
-      true
-    }
-    :absent => true
-    :garbled => false
-  }
-}
-
-// Writes a description with the lines that plainly go on with it, and returns the index of the line
-// after those.
-inline fn copy_description(
   page: Page,
   lines: [Line],
   index: Size,
-  slot: Slot,
-  description: Span,
-  edit out: List<u8>,
-) -> Size {
-  start = out.size
-  indent = description.start - lines[index].origin
-  var may_need_quotes = copy_text(page, description, edit out), next = index + 1
-  while lines.get(next) is some(line)
-      and line.start - line.origin >= indent
-      and line.end - line.origin <= slot.end
-      and not slot.may_end_in_sign(page, line.span())
-      and not page.is_rule(line)
-      and not wording.is_continuation(page.at(line.span())) {
-    out.push(' ')
-    if copy_text(page, line.span(), edit out) { may_need_quotes = true }
+  first: Position,
+  last: Position,
+  start: Size,
+) -> (Size, Size) {
+  row = page.row(lines[index])
+  var at = @copy_block(row, first, last - first, start), next = index + 1
+  var is_awkward = (last - first > 64) | (awkward_in(row, first) & low_bits(last - first) != 0)
+  while next < lines.size and lines[next].start - lines[next].origin >= first {
+    line = lines[next]
+    if next - index == max_lines or not @is_wrapped(page, line) { break }
+
+    // Only spaces follow its text.
+    size = line.end - line.start
+    @text[at] = ' '
+    at = @copy_block(page.bytes, line.start, size, at + 1)
+    is_awkward =
+      is_awkward | (size > 64) | (awkward_in(page.bytes, line.start) & low_bits(size) != 0)
     next += 1
   }
 
-  if may_need_quotes { records.quote_from(start, edit out) }
-  next
-}
-
-// Returns false if the text surely needs no quotes.
-inline fn copy_text(page: Page, text: Span, edit out: List<u8>) -> Bool {
-  awkward = page.mask_at(text.start, byte => (byte == ',') | (byte == '"') | (byte == stand_in))
-  if text.size() > 64 or awkward & low_bits(text.size()) != 0 {
+  if is_awkward {
     hint.cold_path()
-    page.write(text, edit out)
-    return true
+    origin = lines[index].origin
+    text = Span { start: origin + first, end: origin + last }
+    at = @write_field(page, text, lines[index + 1..next], start)
   }
 
-  end = out.size + text.size()
-  out.extend(page.bytes[text.start..text.start + 64])
-  out.truncate(end)
-  false
+  (at, next)
+}
+
+// Takes a line that's under an entry, and starts no further left than its description.
+inline fn Copier.is_wrapped(self, page: Page, line: Line) -> Bool {
+  slot = @slots[@description]
+  if line.end - line.origin > slot.end { return false }
+  if wording.ends_plainly(page.bytes.load_le32(line.end - 4)) { return true }
+
+  hint.cold_path()
+  can_wrap(page, line, slot)
+}
+
+fn can_wrap(page: Page, line: Line, slot: Slot) -> Bool {
+  hint.no_inline()
+  not (slot.is_before_amounts and is_sign(page.bytes[line.end - 1]))
+    and not page.is_rule(line)
+    and not wording.is_continuation(page.at(line.span()))
+}
+
+fn Copier.rewrite_keys(edit self, page: Page, origin: Size, keys: u64, start: Size) -> Size {
+  hint.no_inline()
+  var at = start
+  for column in 0..@description {
+    key = keys & @slots[column].key_mask
+    text = Span { start: origin + key.trailing_zeros(), end: origin + key.bit_width() }
+    @text[at] = ','
+    at = if key == 0 { at + 1 } else { @write_field(page, text, [], at + 1) }
+  }
+
+  at
+}
+
+// Writes a field after the description that isn't money, or returns none if it isn't ordinary.
+fn Copier.copy_other_cell(edit self, page: Page, cell: Span, column: Column, at: Size) -> Size? {
+  hint.no_inline()
+  slot = @slots[column]
+  if not slot.holds_amounts {
+    if slot.is_before_amounts and is_sign(page.bytes[cell.end - 1]) { return none }
+    return @write_field(page, cell, [], at)
+  }
+
+  match columns.figure_at(page, cell, @notation) {
+    :amount(amount) => {
+      var field = List<u8>()
+      records.write_amount(amount, page.at(cell), edit field)
+      @text[at..at + field.size].copy_from(field)
+      @postings.push(Posting { column, amount })
+      at + field.size
+    }
+    :absent => at
+    :garbled => none
+  }
+}
+
+// Writes any text as a field, with some later lines of it, as records.write_field would.
+simd fn Copier.write_field(edit self, page: Page, text: Span, more: [Line], start: Size) -> Size {
+  hint.no_inline()
+  is_quoted = needs_quotes(page, text) or more.any(line => needs_quotes(page, line.span()))
+  @text[start] = '"'
+  var at = @write_text(page, text, start + Int(is_quoted))
+  for line in more {
+    @text[at] = ' '
+    at = @write_text(page, line.span(), at + 1)
+  }
+
+  @text[at] = '"'
+  at + Int(is_quoted)
+}
+
+inline fn needs_quotes(page: Page, text: Span) -> Bool {
+  page.has_any(text, byte => (byte == ',') | (byte == '"'))
+}
+
+inline fn Copier.write_text(edit self, page: Page, text: Span, start: Size) -> Size {
+  var from = text.start, at = start
+  while from < text.end {
+    limit = min(text.end - from, 64)
+    others = page.mask_at(from, byte => (byte == '"') | (byte == stand_in))
+    size = min(others.trailing_zeros(), limit)
+    at = @copy_block(page.bytes, from, size, at)
+    from += size
+    if size == limit { continue }
+
+    (bytes, count) = if page.bytes[from] == '"' { (u32(0x2222), 2) } else { page.utf8_at(from) }
+    @text.store_le32(at, bytes)
+    (from, at) = (from + 1, at + count)
+  }
+
+  at
 }

@@ -3,13 +3,13 @@ import ./outputs
 import ./printer
 
 // The first of a column's cells is the usual one.
-data Column { title: Text, width: Int, is_flush_right: Bool = false, cells: List<Text> }
+data Kind { title: Text, width: Int, is_flush_right: Bool = false, cells: List<Text> }
 
-const keys: List<Column> = [
-  Column { title: "DATE", width: 9, cells: ["01/03/94", "31-MAR-94", "4100", "Total", "1.50", ""] },
-  Column { title: "REF", width: 7, cells: ["V-1041", "12A", "A,1", "Ø7", "B/F", "Bal", "9 -", ""] },
-  Column { title: "JRNL", width: 7, cells: ["GJ", "CR", "c/f", "Opening", "A B", "Prior", ""] },
-  Column { title: "NO", width: 70, is_flush_right: true, cells: ["7", "007", "x", ""] },
+const keys: List<Kind> = [
+  Kind { title: "DATE", width: 9, cells: ["01/03/94", "31-MAR-94", "4100", "Total", "1.50", ""] },
+  Kind { title: "REF", width: 7, cells: ["V-1041", "12A", "A,1", "Ø7", "B/F", "Bal", "9 -", ""] },
+  Kind { title: "JRNL", width: 7, cells: ["GJ", "CR", "c/f", "Opening", "A B", "Prior", ""] },
+  Kind { title: "NO", width: 70, is_flush_right: true, cells: ["7", "007", "x", ""] },
 ]
 
 const figures: List<Text> = [
@@ -17,8 +17,8 @@ const figures: List<Text> = [
   "1.125", "-", "1,2O4.00", "VOID", "fee 1.00", "***", "-      5.00",
 ]
 
-const amounts = Column { title: "SUM", width: 19, is_flush_right: true, cells: figures }
-const remarks = Column { title: "BY", width: 4, cells: ["JS", "a,b", "\"", "Å", "X -", ""] }
+const amounts = Kind { title: "SUM", width: 19, is_flush_right: true, cells: figures }
+const remarks = Kind { title: "BY", width: 4, cells: ["JS", "a,b", "\"", "Å", "X -", ""] }
 
 const first_words: List<Text> = [
   "Oil", "Ærlig", "2", "To", "Total", "Balance", "forward", "Prior bal", "Carried forward",
@@ -45,7 +45,7 @@ fn description(edit rng: Rng, width: Int) -> Text {
   text
 }
 
-fn line(columns: [Column], gutter: Int, cell: fn(Column) -> Text) -> Text {
+fn line(columns: [Kind], gutter: Int, cell: fn(Kind) -> Text) -> Text {
   cells = columns.map(column => {
     text = cell(column)
     if column.is_flush_right { text.pad_start(column.width) } else { text.pad_end(column.width) }
@@ -56,13 +56,13 @@ fn line(columns: [Column], gutter: Int, cell: fn(Column) -> Text) -> Text {
 
 // Prints a table with any columns, whose lines are mostly ordinary, and otherwise nearly so.
 fn random_table(seed: u32) -> Text {
-  var rng = random.new(seed), columns = List<Column>(), text = ""
+  var rng = random.new(seed), columns = List<Kind>(), text = ""
   for _ in 0..rng.between(1, 4) {
     columns.push(keys[rng.below(if rng.chance(0.2) { 4 } else { 3 })])
   }
 
   if rng.chance(0.2) { columns.push(amounts) }
-  columns.push(Column { title: "ITEM", width: pick(edit rng, [20, 40, 63, 70, 135]), cells: [] })
+  columns.push(Kind { title: "ITEM", width: pick(edit rng, [20, 40, 63, 70, 135]), cells: [] })
   for _ in 0..rng.between(1, 4) {
     columns.push(if rng.chance(0.2) { remarks } else { amounts })
   }
@@ -115,7 +115,7 @@ test "ordinary entries are copied as far as the first line that isn't" {
     """
 
   layout = Layout.survey([page.bytes], :decimal_point)
-  var sheet = Sheet.new(), copier = Copier.new(), copies = Records.new(none)
+  var sheet = Sheet.new(), copier = Copier.new(:decimal_point), copies = Records.new(none)
   sheet.load(page, layout)
   copier.start_page(sheet.grid, layout)
   expect sheet.next_row(layout).shape is :titles

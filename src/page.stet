@@ -176,6 +176,11 @@ inline fn is_ruling(byte: u8) -> Bool {
 
 pub fn is_letter(byte: u8) -> Bool { byte.is_letter() or byte == stand_in }
 
+// Returns a line's first positions, and enough after them to read a block or two from any.
+pub inline fn Page.row(self, line: Line) -> [u8] {
+  @bytes[line.origin..line.origin + 2 * line_room]
+}
+
 pub fn Page.at(self, span: Span) -> [u8] { @bytes[span.start..span.end] }
 
 // Narrows start..end to its ink.
@@ -184,15 +189,19 @@ pub fn Page.trimmed(self, start: Int, end: Int) -> Span {
   Span { start: first, end: @ink.after_last_set(first, end) }
 }
 
-pub inline fn Page.digits_at(self, at: Size) -> u64 { @mask_at(at, is_digit) }
+inline fn Page.digits_at(self, at: Size) -> u64 { @mask_at(at, is_digit) }
 
-pub fn Page.has_digit(self, span: Span) -> Bool {
-  for at in span.start..span.end by 64 {
-    if @digits_at(at) & low_bits(span.end - at) != 0 { return true }
+pub inline fn Page.has_any(self, span: Span, is_wanted: fn(u8) -> Bool) -> Bool {
+  var at = span.start
+  while at < span.end {
+    if @mask_at(at, is_wanted) & low_bits(span.end - at) != 0 { return true }
+    at += 64
   }
 
   false
 }
+
+pub fn Page.has_digit(self, span: Span) -> Bool { @has_any(span, is_digit) }
 
 // Whether a span has a point or a comma between two of its digits.
 pub fn Page.has_point(self, span: Span) -> Bool {
@@ -233,6 +242,13 @@ pub fn Page.is_rule(self, line: Line) -> Bool {
   }
 
   ruled >= 3
+}
+
+// Returns the character that a stand-in holds the place of, as UTF-8 in the low bytes, and its
+// size.
+pub inline fn Page.utf8_at(self, at: Size) -> (u32, Int) {
+  replaced = @replaced[@replaced.partition_point(each => each.at < at)]
+  (replaced.utf8, replaced.size)
 }
 
 // Appends a span's characters as UTF-8.

@@ -10,7 +10,7 @@ import ./page { Page }
 pub type Record = List<List<u8>>
 
 // Where a record's page, line and section belong in the text.
-data Start { at: Size, line: Int }
+pub data Start { at: Size, line: Int }
 
 // A batch's records. Their pages, lines and sections aren't known until the earlier batches have
 // been followed, so those are left out for now.
@@ -66,28 +66,17 @@ pub fn write_amount(amount: Amount, printed: [u8], edit out: List<u8>) {
   if printed.all(byte => byte.is_digit()) { out.extend(printed) } else { amount.write(edit out) }
 }
 
-// Adds a record that's written all at once, as write_record would write it. If write returns none,
-// nothing is added.
-pub inline fn Records.add_whole(edit self, line: Int, write: fn(edit List<u8>) -> Size?) -> Size? {
-  var at = @text.size
-  result = write(edit @text)
-  if result is none {
-    @text.truncate(at)
-    return none
+// Adds records that have been written as write_record would. Their starts are counted from the
+// beginning of that text, and from first_line.
+pub fn Records.add_whole(edit self, text: [u8], starts: [Start], first_line: Int) {
+  @finish()
+  offset = @text.size
+  @text.extend(text)
+  for start in starts {
+    @starts.push(Start { at: offset + start.at, line: first_line + start.line })
   }
 
-  if @last is not none { at = @finish_before(at) }
-  @starts.push(Start { at, line })
-  @last_at = at
-  result
-}
-
-// Ends the last record, and puts it before the text from at on. Returns where that text now begins.
-fn Records.finish_before(edit self, at: Size) -> Size {
-  later = @text.split_off(at)
-  @finish()
-  @text.extend(later)
-  @text.size - later.size
+  @last_at = offset + starts[starts.size - 1].at
 }
 
 // Ends the last record.
@@ -203,11 +192,4 @@ pub fn write_field(field: [u8], edit out: List<u8>) {
   }
 
   out.push('"')
-}
-
-// Makes a field of the text from start on.
-pub fn quote_from(start: Size, edit out: List<u8>) {
-  if out[start..].find_in(needs_quotes) is none { return }
-  field = out.split_off(start)
-  write_field(field, edit out)
 }

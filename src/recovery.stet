@@ -6,7 +6,7 @@
 import cores
 import tasks
 import ./audit { Audit }
-import ./journal { Handover, Journal }
+import ./journal { Desk, Handover }
 import ./layout { Layout }
 import ./records
 import ./report { Report }
@@ -77,12 +77,14 @@ pub fn recover<E: Copy>(
 
 // Returns the batch's CSV.
 fn recover_batch(number: Size, lead_in: [[u8]], pages: [[u8]], layout: Layout) -> List<u8> {
+  var desk = Desk.new(layout)
+
   // What the earlier batches will hand over can nearly always be told from their last page.
   var handover = Handover { context: if number == 0 { Context.new() } else { Context.in_table() } }
 
-  _ = Journal.read(lead_in, layout, edit handover)
+  _ = desk.read(lead_in, layout, edit handover)
   guess = copy handover
-  var journal = Journal.read(pages, layout, edit handover)
+  var journal = desk.read(pages, layout, edit handover)
 
   // The wait is only canceled once the run has failed, and then nothing more is written.
   :ok(taken) = baton_passed.wait_for_item(() => Relay.take_baton(number)) else return []
@@ -90,7 +92,7 @@ fn recover_batch(number: Size, lead_in: [[u8]], pages: [[u8]], layout: Layout) -
   if baton.handover == guess {
     baton.handover = handover
   } else {
-    journal = Journal.read(pages, layout, edit baton.handover)
+    journal = desk.read(pages, layout, edit baton.handover)
   }
 
   first_line = baton.audit.first_line

@@ -1,5 +1,7 @@
 // The words that tell what a line is, and quick ways to look one up.
 
+import arrays
+
 pub type Kind =
   | name  // any word that's not in the vocabulary
   | number
@@ -126,3 +128,14 @@ fn known_stems() -> [u64; 128] {
 
   bits
 }
+
+// Takes the last four bytes of a word, or of a text that ends with it.
+pub inline fn may_end_continued(last_bytes: u32) -> Bool {
+  var is_found = false
+  for ending in continued_endings { is_found = is_found | (last_bytes | 0x2020_2020 == ending) }
+  is_found
+}
+
+const continued_endings: [u32; 4] = arrays.filled_by(index => {
+  words_of(:continued).words().list()[index].last_bytes(4).bytes.load_le32(0)
+})

@@ -5,6 +5,8 @@ test "each word is found, in any case and with any punctuation" {
     for word in words_of(kind).words() {
       expect kind_of(word) == kind and kind_of("({word.upper_ascii()}):") == kind
       expect not plain_text.is_name(word)
+      expect kind is not :continued
+        or may_end_continued(word.last_bytes(4).upper_ascii().bytes.load_le32(0))
     }
   }
 }

@@ -109,6 +109,14 @@ pub fn is_continuation(line: [u8]) -> Bool {
   bare.has(' ') and kind_of(last_word(bare)) is :continued
 }
 
+// Takes the last four bytes of a line. True means that it ends in a letter or a digit, and isn't a
+// continuation. False says nothing.
+pub inline fn ends_plainly(last_bytes: u32) -> Bool {
+  last = u8(last_bytes >> 24)
+  ((last -% '0' < 10) | ((last | 0x20) -% 'a' < 26))
+    & (not vocabulary.may_end_continued(last_bytes))
+}
+
 // Returns a section's name, without decoration or "(continued)".
 pub fn section_name(line: Str) -> Str {
   bare = line.trim_chars(decoration)
