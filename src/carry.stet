@@ -1,7 +1,7 @@
 // The wordings of a carried total that only count on their own, since an entry's description may
 // have them too, as "Prior balance written off" and "Carry-over leave" do.
 
-import ./vocabulary { balance_times, forwarded, punctuation }
+import ./vocabulary { balance_times, forwarded, is_surely_name, punctuation }
 import ./wording { Wording }
 
 // Whether a whole line says that it's a carried total and no more, apart from dates and numbers.
@@ -42,7 +42,7 @@ const joints = ascii_set("-.:*")
 
 // Leaves out dates and numbers. Returns none if there's a word that no carried total has.
 fn respell(text: [u8]) -> Spelling? {
-  if vocabulary.is_surely_name(text.load_le64_padded()) { return none }
+  if vocabulary.words(text).any(word => is_surely_name(word.first_bytes)) { return none }
 
   var spelling = Spelling {}, follows_number = false
   for printed in text.words() {
@@ -64,7 +64,6 @@ fn respell(text: [u8]) -> Spelling? {
   spelling
 }
 
-// Every entry is tried, so nothing is allocated until a word is known.
 fn usual_word(part: [u8]) -> Text? {
   if part.equals_no_case_ascii(forwarded) { return "forward" }
   if part is ['0'..='9', ..] or (wording.is_name(part) and not is_balance_time(part)) {

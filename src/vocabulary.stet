@@ -46,12 +46,56 @@ pub const forwarded = "forwarded"
 pub const punctuation = ascii_set("*=-_:.,()$+")
 
 pub fn kind_of(printed: [u8]) -> Kind {
-  if printed is ['0'..='9', ..] { return :number }
   word = printed.trim_chars(punctuation)
   if word.is_empty() { return :filler }
   if word[0].is_digit() { return :number }
   if word.size > longest_word { return :name }
   slots[find_slot(slots, Key.of(word))].kind
+}
+
+// Goes through a text's words, eight bytes at a time.
+pub type Words { text: [u8], at: Size = 0 }
+
+// first_bytes has the eight bytes from its start on.
+pub data Word { text: [u8], first_bytes: u64 }
+
+pub inline fn words(text: [u8]) -> Words { Words { text } }
+
+pub Words is Iterator {
+  inline fn next(edit self) -> Word? {
+    start = skip(@text, @at, bytes => bytes ^ spaces)
+    if start == @text.size { return none }
+    @at = skip(@text, start, first_space)
+    Word { text: @text[start..@at], first_bytes: @text[start..].load_le64_padded() }
+  }
+}
+
+const spaces: u64 = 0x2020_2020_2020_2020
+
+// Returns the first place from start on at which stops sets a bit, or else the end.
+inline fn skip(text: [u8], start: Size, stops: fn(u64) -> u64) -> Size {
+  var at = start
+  while at + 8 <= text.size {
+    found = stops(text.load_le64(at))
+    if found != 0 { return at + found.trailing_zeros() / 8 }
+    at += 8
+  }
+
+  min(at + stops(text[at..].load_le64_padded()).trailing_zeros() / 8, text.size)
+}
+
+// The lowest bit that this sets is in the first space.
+inline fn first_space(bytes: u64) -> u64 {
+  ((bytes ^ spaces) -% each_byte) & ~(bytes ^ spaces) & (0x80 * each_byte)
+}
+
+// The same as kind_of, but most words take only their first bytes.
+pub inline fn Word.kind(self) -> Kind {
+  if u8.wrap(@first_bytes).is_digit() { return :number }
+  stem = stem_of(@first_bytes)
+  if not is_known(stem) { return :name }
+  if stem.bit_width().ceil_div(8) < @text.size { return kind_of(@text) }
+  slots[find_slot(slots, Key { low: stem, high: u64(@text.size) << 56 })].kind
 }
 
 const longest_word = 15
@@ -104,17 +148,22 @@ inline fn find_slot(table: [Slot; 256], key: Key) -> u8 {
 
 // Takes the first eight bytes of a word, and of whatever follows it. True means that no word here
 // begins with the same letters, so it's a name however it's split or respelled. False says nothing.
-pub inline fn is_surely_name(first_bytes: u64) -> Bool {
-  at = stem_of(first_bytes)
-  (stems[at / 64] >> (at % 64)) & 1 == 0
-}
+pub inline fn is_surely_name(first_bytes: u64) -> Bool { not is_known(stem_of(first_bytes)) }
 
-// Hashes the letters that come before anything else.
-inline fn stem_of(bytes: u64) -> Int {
+// Returns the letters that come before anything else, in lower case.
+inline fn stem_of(bytes: u64) -> u64 {
   lower = bytes | (0x20 * each_byte)
   others = (bytes_in(lower, 'a', 'z') >> 7) ^ each_byte
-  Int(hash(lower & (others -% 1) & ~others) >> 51)
+  lower & (others -% 1) & ~others
 }
+
+// A few other stems have the same bit as a known one.
+inline fn is_known(stem: u64) -> Bool {
+  at = bit_of(stem)
+  (stems[at / 64] >> (at % 64)) & 1 == 1
+}
+
+inline fn bit_of(stem: u64) -> Int { Int(hash(stem) >> 51) }
 
 const stems: [u64; 128] = known_stems()
 
@@ -122,7 +171,7 @@ fn known_stems() -> [u64; 128] {
   var bits = [u64(0); 128]
   all = Kind.all.map(kind => copy words_of(kind)) + balance_times + [forwarded]
   for word in all.join(" ").split(' ') {  // Some are empty, which is the stem of a number.
-    at = stem_of(word.bytes.load_le64_padded())
+    at = bit_of(stem_of(word.bytes.load_le64_padded()))
     bits[at / 64] |= u64(1) << (at % 64)
   }
 

@@ -27,6 +27,7 @@ test "a word that's nearly known is what the plain version takes it for" {
   each_near_word(word => {
     bare = plain_text.bare_words(word.utf8_lossy())[0]
     expect (word, kind_of(word) is :name) == (word, plain_text.is_name(bare))
+    expect words(concat([word, " x"])).map(each => each.kind()) == [kind_of(word), :name]
     if is_surely_name(concat([word, " total"]).load_le64_padded()) {
       expect plain_text.is_name(bare) and plain_text.has_other_words(bare)
     }
@@ -37,4 +38,9 @@ test "most names are told at once" {
   expect is_surely_name(
     each("Oil", "Repair", "Overhaul", "Station", "x-ray").bytes.load_le64_padded()
   )
+}
+
+test "words are split at spaces" (bytes: List<u8>, gap: u8) {
+  text = bytes.flat_map(byte => if byte % 4 == 0 { List.filled(gap % 20, u8(' ')) } else { [byte] })
+  expect words(text).map(word => word.text) == text.split(' ').filter(word => not word.is_empty())
 }

@@ -1,6 +1,6 @@
 // What the words on a line say that it is.
 
-import ./vocabulary { Kind, kind_of, punctuation }
+import ./vocabulary { Kind, kind_of, punctuation, words }
 
 pub type Wording =
   | ordinary
@@ -15,35 +15,40 @@ pub fn Wording.is_total(self) -> Bool { self is :total | :page_total | :grand_to
 
 pub fn is_name(word: [u8]) -> Bool { kind_of(word) is :name }
 
-fn is_carry_phrase(first: Kind, second: Kind) -> Bool {
+inline fn is_carry_phrase(first: Kind, second: Kind) -> Bool {
   (first, second) is (_, :carry_mark)
     | (:carried, :forward | :over)
     | (:balance, :forward)
     | (:opening, :balance)
 }
 
+data Kinds { bits: u16 = 0 }
+
+inline fn Kinds.add(edit self, kind: Kind) { @bits |= u16(1) << Int(kind) }
+inline fn Kinds.has(self, kind: Kind) -> Bool { (@bits >> Int(kind)) & 1 == 1 }
+
 // Reads a line that has no date or reference to mark it as an entry.
 pub fn of_line(line: [u8]) -> Wording {
-  var seen = [false; Kind.all.size], previous = Kind.filler, is_grand = false
-  for word in line.words() {
-    kind = kind_of(word)
+  var seen = Kinds {}, previous = Kind.filler, is_grand = false
+  for word in words(line) {
+    kind = word.kind()
     if is_carry_phrase(previous, kind) { return :carried }
     if previous is :grand and kind is :total { is_grand = true }
-    seen[Int(kind)] = true
+    seen.add(kind)
     previous = kind
   }
 
-  is_nameless = not seen[Int(Kind.name)]
-  if is_nameless and (seen[Int(Kind.carried)] or seen[Int(Kind.forward)]) { return :carried }
-  is_continued = is_nameless and seen[Int(Kind.continued)]
-  if seen[Int(Kind.total)] and not is_continued {
-    if is_grand or (is_nameless and seen[Int(Kind.report)]) { return :grand_total }
-    return if is_nameless and seen[Int(Kind.page)] { :page_total } else { :total }
+  is_nameless = not seen.has(:name)
+  if is_nameless and (seen.has(:carried) or seen.has(:forward)) { return :carried }
+  is_continued = is_nameless and seen.has(:continued)
+  if seen.has(:total) and not is_continued {
+    if is_grand or (is_nameless and seen.has(:report)) { return :grand_total }
+    return if is_nameless and seen.has(:page) { :page_total } else { :total }
   }
 
-  if seen[Int(Kind.page)] and ends_with_page_number(line, is_nameless) { return :page_number }
+  if seen.has(:page) and ends_with_page_number(line, is_nameless) { return :page_number }
   if is_continued { return :carried }
-  if is_nameless and seen[Int(Kind.end)] { :the_end } else { :ordinary }
+  if is_nameless and seen.has(:end) { :the_end } else { :ordinary }
 }
 
 // Whether a line ends in "Page 3" or "Page 3 of 9", as a phrase of its own if there are names too.
@@ -68,8 +73,8 @@ fn last_word(text: [u8]) -> [u8] { text[(text.find_last(' ') else -1) + 1..] }
 // carried forward" and "Total station hire" are ordinary.
 pub fn of_description(description: [u8]) -> Wording {
   var previous = Kind.filler
-  for word in description.words() {
-    kind = kind_of(word)
+  for word in words(description) {
+    kind = word.kind()
     if kind is :name { return :ordinary }
     if is_carry_phrase(previous, kind) { return :carried }
     previous = kind
@@ -89,10 +94,10 @@ pub fn is_bare_total(label: Str) -> Bool {
 // Whether a phrase with no amounts is a total's label. "Vendor: Total Oil Ltd" names a section.
 pub fn is_total_label(phrase: [u8]) -> Bool {
   bare = phrase.trim_chars(decoration)
-  of_line(bare).is_total() and (first_kind(bare) is :total or kind_of(last_word(bare)) is :total)
+  (first_kind(bare) is :total or kind_of(last_word(bare)) is :total) and of_line(bare).is_total()
 }
 
-fn first_kind(text: [u8]) -> Kind { kind_of(text.words().first() else return :filler) }
+fn first_kind(text: [u8]) -> Kind { (words(text).first() else return :filler).kind() }
 
 // Returns the words by which a section or a total's label names something, in lower case.
 pub fn names(label: Str) -> List<Text> {
@@ -105,6 +110,7 @@ const decoration = ascii_set(" *=-")
 
 // Whether a line ends in "(continued)" or the like, after something else.
 pub fn is_continuation(line: [u8]) -> Bool {
+  if line.size >= 4 and ends_plainly(line.load_le32(line.size - 4)) { return false }
   bare = line.trim_chars(decoration)
   bare.has(' ') and kind_of(last_word(bare)) is :continued
 }
@@ -132,7 +138,8 @@ pub const spaces_and_digits = ascii_set(" 0123456789")
 
 // A heading is repeated with another page number, date or time, which may change its spacing.
 pub fn same_but_for_numbers(a: [u8], b: [u8]) -> Bool {
-  var i = a.skip(0, spaces_and_digits), j = b.skip(0, spaces_and_digits)
+  same = a.common_prefix(b).size
+  var i = a.skip(same, spaces_and_digits), j = b.skip(same, spaces_and_digits)
   while i < a.size and j < b.size and a[i] == b[j] {
     i = a.skip(i + 1, spaces_and_digits)
     j = b.skip(j + 1, spaces_and_digits)
