@@ -107,7 +107,7 @@ pub inline fn Bitmap.window(self, at: Size, end: Int) -> u64 {
   ((words[0] >> shift) | ((words[1] <<% 1) <<% (63 - shift))) & low_bits(end - at)
 }
 
-pub fn Bitmap.has(self, at: Size) -> Bool { (@words[at / 64] >> (at % 64)) & 1 == 1 }
+pub inline fn Bitmap.has(self, at: Size) -> Bool { (@words[at / 64] >> (at % 64)) & 1 == 1 }
 
 // Whether the two positions before this one are clear.
 pub fn Bitmap.is_after_gap(self, at: Size) -> Bool { @window(at - 2, at) == 0 }
@@ -149,25 +149,39 @@ pub fn Bitmap.after_last_set(self, start: Size, end: Size) -> Size {
   start
 }
 
-// Calls visit with each run of set positions in start..end. A gap that's narrower than min_gap,
-// which is 1 or 2, doesn't end a run.
+// Narrows start..end to its set positions, or to nothing at its end.
+pub inline fn Bitmap.trimmed(self, start: Size, end: Size) -> Span {
+  if end - start > 64 {
+    first = @first_set(start, end)
+    return Span { start: first, end: @after_last_set(first, end) }
+  }
+
+  bits = @window(start, end)
+  if bits == 0 { return Span { start: end, end } }
+  Span { start: start + bits.trailing_zeros(), end: start + bits.bit_width() }
+}
+
+// Returns the end of the run of set positions at start. A gap that's narrower than min_gap, which
+// is 1 or 2, doesn't end a run.
+pub inline fn Bitmap.run_end(self, start: Size, end: Size, min_gap: Int) -> Size {
+  var at = start
+  while at < end {
+    clear = ~@window(at, end)
+    gaps = clear & (clear >> (min_gap - 1))
+    if gaps != 0 { return at + gaps.trailing_zeros() }
+    at += 62
+  }
+
+  end
+}
+
+// Calls visit with each run of set positions in start..end.
 pub inline fn Bitmap.each_run(self, start: Size, end: Size, min_gap: Int, visit: fn(Span)) {
   var at = @first_set(start, end)
   while at < end {
-    var searched = at, run_end = end
-    while searched < end {
-      clear = ~@window(searched, end)
-      gaps = clear & (clear >> (min_gap - 1))
-      if gaps != 0 {
-        run_end = searched + gaps.trailing_zeros()
-        break
-      }
-
-      searched += 62
-    }
-
-    visit(Span { start: at, end: run_end })
-    at = @first_set(run_end, end)
+    run = Span { start: at, end: @run_end(at, end, min_gap) }
+    visit(run)
+    at = @first_set(run.end, end)
   }
 }
 

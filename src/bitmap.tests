@@ -23,6 +23,8 @@ test "searches agree with a list of bits" (lengths: Lengths, a: u16, b: u16) {
   expect bitmap.first_set(start, end) == start + (part.find(true) else part.size)
   expect bitmap.first_clear(start, end) == start + (part.find(false) else part.size)
   expect bitmap.after_last_set(start, end) == start + (part.find_last_where(bit => bit) else -1) + 1
+  first = bitmap.first_set(start, end)
+  expect bitmap.trimmed(start, end) == Span { start: first, end: bitmap.after_last_set(first, end) }
 
   var from_runs = List.filled(part.size, false), last_end = -1
   for run in bitmap.runs(start, end, 1) {

@@ -100,16 +100,24 @@ pub fn Grid.cut(
 ) {
   var start = line.start
   for column, is_amount in holds_amounts {
-    var end = line.end
-    if column + 1 < holds_amounts.size {
-      is_amount_next = holds_amounts[column + 1]
-      end = word_boundary(page, start, line.origin + @edges[column + 1], line.end, is_amount_next)
-      if is_amount_next and not is_amount {
-        end = before_sign(page, max(start, line.origin + @titles[column].end), end)
-      }
+    is_last = column + 1 == holds_amounts.size
+    edge = if is_last { line.end } else { line.origin + @edges[column + 1] }
+    if edge <= start or start == line.end {
+      cells.push(Cell { text: Span { start, end: start } })
+      continue
     }
 
-    span = page.trimmed(start, end)
+    is_amount_next = not is_last and holds_amounts[column + 1]
+    var end = word_boundary(page, start, edge, line.end, is_amount_next)
+    var span = page.trimmed(start, end)
+    if is_amount_next
+        and not is_amount
+        and not span.is_empty()
+        and is_sign(page.bytes[span.end - 1]) {
+      end = before_sign(page, max(start, line.origin + @titles[column].end), end)
+      span = page.trimmed(start, end)
+    }
+
     cells.push(if is_amount { amount_cell(page, span, notation) } else { Cell { text: span } })
     start = end
   }
@@ -117,8 +125,13 @@ pub fn Grid.cut(
 
 // Moves an edge out of a word. A column of amounts gets the word, since a total may be wider than
 // the amounts that it adds up.
-fn word_boundary(page: Page, start: Size, edge: Size, end: Size, is_amount_next: Bool) -> Size {
-  if edge <= start { return start }
+inline fn word_boundary(
+  page: Page,
+  start: Size,
+  edge: Size,
+  end: Size,
+  is_amount_next: Bool,
+) -> Size {
   if edge >= end { return end }
   if not page.ink.has(edge - 1) or not page.ink.has(edge) { return edge }
 
@@ -138,14 +151,21 @@ fn before_sign(page: Page, start: Size, end: Size) -> Size {
   if unsigned.size < text.size and unsigned.ends_with("  ") { start + unsigned.size } else { end }
 }
 
-fn amount_cell(page: Page, span: Span, notation: Notation) -> Cell {
-  no_text = Span { start: span.start, end: span.start }
+inline fn amount_cell(page: Page, span: Span, notation: Notation) -> Cell {
   whole = figure_at(page, span, notation)
-  if whole is not :garbled { return Cell { text: no_text, figure: whole, printed: span } }
+  if whole is :garbled { return mixed_cell(page, span, notation) }
+  Cell { text: Span { start: span.start, end: span.start }, figure: whole, printed: span }
+}
 
+// Takes a cell that's more than an amount.
+fn mixed_cell(page: Page, span: Span, notation: Notation) -> Cell {
   text = leading_text(page, span)
   if page.has_point(text) {
-    return Cell { text: no_text, figure: :garbled, printed: span }
+    return Cell {
+      text: Span { start: span.start, end: span.start },
+      figure: :garbled,
+      printed: span,
+    }
   }
 
   rest = page.trimmed(text.end, span.end)
@@ -156,13 +176,15 @@ fn amount_cell(page: Page, span: Span, notation: Notation) -> Cell {
 
 // Returns the start of a cell, as far as its last word that can't be part of an amount.
 fn leading_text(page: Page, cell: Span) -> Span {
-  last = page.words_of(cell).last_where(word => {
-    page.at(word).any(is_letter)
+  var end = cell.start
+  page.ink.each_run(cell.start, cell.end, 1, word => {
+    is_text = page.at(word).any(is_letter)
       and not page.has_digit(word)
       and not ["CR", "DR"].any(sign => page.at(word).equals_no_case_ascii(sign))
+    if is_text { end = word.end }
   })
 
-  Span { start: cell.start, end: last?.end else cell.start }
+  Span { start: cell.start, end }
 }
 
 pub fn figure_at(page: Page, span: Span, notation: Notation) -> Figure {

@@ -41,7 +41,9 @@ pub fn Desk.new(layout: Layout) -> Desk {
 }
 
 pub fn Desk.read(edit self, pages: [[u8]], layout: Layout, edit handover: Handover) -> Journal {
-  var journal = Journal { records: Records.new(handover.record.take()), context: handover.context }
+  records = Records.new(handover.record.take(), pages.sum(page => page.size))
+  var journal = Journal { records, context: handover.context }
+  journal.events.reserve(8 * pages.size)
   for page in pages {
     @sheet.load(page, layout)
     journal.add_page(edit @sheet, edit @copier, layout)
@@ -108,7 +110,9 @@ fn Journal.add_line(edit self, sheet: Sheet, index: Size, row: Row, layout: Layo
 }
 
 fn label(page: Page, cells: [Cell]) -> Text {
-  cells.filter(cell => not cell.text.is_empty()).map(cell => page.text(cell.text)).join(" ")
+  first = cells.find_where(cell => not cell.text.is_empty()) else return ""
+  if cells[first + 1..].all(cell => cell.text.is_empty()) { return page.text(cells[first].text) }
+  page.joined_text(cells.map(cell => cell.text))
 }
 
 fn Journal.start_entry(edit self, number: Int, layout: Layout) {
@@ -148,6 +152,10 @@ fn Journal.report_misplaced(
   number: Int,
   layout: Layout,
 ) {
+  // A line's first phrase isn't a figure, and its label is usually no more than that.
+  label_end = page.first_phrase(line).end
+  if cells.all(cell => cell.text.is_empty() or cell.text.end <= label_end) { return }
+
   for figure in titles.figures(page, line, layout.notation) {
     is_misplaced = any column in 0..cells.size {
       text = cells[column].text

@@ -60,9 +60,26 @@ pub fn Layout.find_titles(self, page: Page) -> Size? {
   page.lines.find_where(line => @is_titles(page, line))
 }
 
-pub fn Layout.grid(self, page: Page, titles_at: Size?) -> Grid {
+// Where the titles were on some page, and the lines that that was worked out from.
+pub type TitlePlaces { line: List<u8> = [], rule: List<u8> = [], spans: List<Span> = [] }
+
+pub fn TitlePlaces.new() -> TitlePlaces { TitlePlaces {} }
+
+// Most pages have their titles where the last one did.
+pub fn Layout.grid(self, page: Page, titles_at: Size?, edit last: TitlePlaces) -> Grid {
   index = titles_at else return Grid.discover(page, page.lines, @first_spans)
-  Grid.discover(page, page.lines[index + 1..], titles.locate(page, index, @titles))
+  line = page.from_left_edge(page.lines[index])
+  rule = if page.lines.get(index + 1) is some(below) and page.is_rule(below) {
+    page.from_left_edge(below)
+  } else {
+    line[..0]
+  }
+
+  if line != last.line or rule != last.rule {
+    last = TitlePlaces { line, rule, spans: titles.locate(page, index, @titles) }
+  }
+
+  Grid.discover(page, page.lines[index + 1..], last.spans)
 }
 
 pub fn Layout.is_heading(self, text: [u8]) -> Bool {
@@ -74,6 +91,7 @@ pub fn Layout.is_footer(self, text: [u8]) -> Bool {
 }
 
 pub fn Layout.find_footer(self, page: Page) -> Size? {
+  if @footer is none { return none }
   last = try page.lines.last_where(line => not line.is_blank())
   if @is_footer(page.at(last.span())) { footer_index(page, @notation) } else { none }
 }
@@ -90,7 +108,11 @@ data Census { filled: Int = 0, numbers: Int = 0, with_points: Int = 0, letters: 
 
 fn Layout.classify_columns(edit self, pages: [[u8]]) {
   var census = List.filled(@titles.size, Census {})
-  for source in pages { @count_cells(Page.scan(source), edit census) }
+  var page = Page.scan(""), places = TitlePlaces.new()
+  for source in pages {
+    page.load(source)
+    @count_cells(page, edit places, edit census)
+  }
 
   @description = census.find_max_by(column => column.letters) else panic("there are titles")
   @holds_amounts = List.filled_by(census.size, index => {
@@ -104,13 +126,14 @@ fn Layout.classify_columns(edit self, pages: [[u8]]) {
   if not @holds_amounts.has(true) { fail NoTable {} }
 }
 
-fn Layout.count_cells(self, page: Page, edit census: [Census]) {
+fn Layout.count_cells(self, page: Page, edit places: TitlePlaces, edit census: [Census]) {
   index = @find_titles(page) else return
-  grid = @grid(page, index)
+  grid = @grid(page, index, edit places)
   all_text = List.filled(@titles.size, false)
+  var cells = List<Cell>()
   for line in page.lines[index + 1..] {
     if not columns.shows_columns(page, line, grid.titles[0]) { continue }
-    var cells = List<Cell>()
+    cells.clear()
     grid.cut(page, line, all_text, @notation, edit cells)
     for column, cell in cells {
       edit counts = census[column]

@@ -115,7 +115,7 @@ test "ordinary entries are copied as far as the first line that isn't" {
     """
 
   layout = Layout.survey([page.bytes], :decimal_point)
-  var sheet = Sheet.new(), copier = Copier.new(:decimal_point), copies = Records.new(none)
+  var sheet = Sheet.new(), copier = Copier.new(:decimal_point), copies = Records.new(none, 0)
   sheet.load(page, layout)
   copier.start_page(sheet.grid, layout)
   expect sheet.next_row(layout).shape is :titles

@@ -181,13 +181,12 @@ pub inline fn Page.row(self, line: Line) -> [u8] {
   @bytes[line.origin..line.origin + 2 * line_room]
 }
 
+pub fn Page.from_left_edge(self, line: Line) -> [u8] { @bytes[line.origin..line.end] }
+
 pub fn Page.at(self, span: Span) -> [u8] { @bytes[span.start..span.end] }
 
 // Narrows start..end to its ink.
-pub fn Page.trimmed(self, start: Int, end: Int) -> Span {
-  first = @ink.first_set(start, end)
-  Span { start: first, end: @ink.after_last_set(first, end) }
-}
+pub inline fn Page.trimmed(self, start: Int, end: Int) -> Span { @ink.trimmed(start, end) }
 
 inline fn Page.digits_at(self, at: Size) -> u64 { @mask_at(at, is_digit) }
 
@@ -231,9 +230,16 @@ pub fn Page.first_word(self, line: Line) -> Span {
   Span { start: line.start, end: @ink.first_clear(line.start, line.end) }
 }
 
+pub fn Page.first_phrase(self, line: Line) -> Span {
+  Span { start: line.start, end: @ink.run_end(line.start, line.end, 2) }
+}
+
 // Whether a line has three or more ruling characters, and nothing else.
-pub fn Page.is_rule(self, line: Line) -> Bool {
-  if line.is_blank() or not is_ruling(@bytes[line.start]) { return false }
+pub inline fn Page.is_rule(self, line: Line) -> Bool {
+  is_ruling(@bytes[line.start]) and @is_all_ruling(line)
+}
+
+simd fn Page.is_all_ruling(self, line: Line) -> Bool {
   var ruled = 0
   for at in line.start..line.end by 64 {
     ink = @ink.window(at, line.end)
@@ -253,6 +259,8 @@ pub inline fn Page.utf8_at(self, at: Size) -> (u32, Int) {
 
 // Appends a span's characters as UTF-8.
 pub fn Page.write(self, span: Span, edit out: List<u8>) {
+  if not @has_any(span, byte => byte == stand_in) { return out.extend(@at(span)) }
+
   var at = span.start
   for replaced in @replaced[@replaced.partition_point(each => each.at < span.start)..] {
     if replaced.at >= span.end { break }
@@ -265,12 +273,17 @@ pub fn Page.write(self, span: Span, edit out: List<u8>) {
 }
 
 // Returns a span's words, with one space between them.
-pub fn Page.text(self, span: Span) -> Text {
+pub fn Page.text(self, span: Span) -> Text { @joined_text([span]) }
+
+pub fn Page.joined_text(self, spans: [Span]) -> Text {
   var out = List<u8>()
-  @ink.each_run(span.start, span.end, 2, phrase => {
-    if not out.is_empty() { out.push(' ') }
-    @write(phrase, edit out)
-  })
+  out.reserve(spans.sum(span => span.size() + 1))
+  for span in spans {
+    @ink.each_run(span.start, span.end, 2, phrase => {
+      if not out.is_empty() { out.push(' ') }
+      @write(phrase, edit out)
+    })
+  }
 
   out.into_text() else panic("a page's bytes are ASCII, apart from its stand-ins")
 }

@@ -24,8 +24,13 @@ pub type Records {
 // Some records in a row that have the same page and section. The section is a CSV field.
 pub data Group { count: Size, page: Int, section: List<u8> }
 
-// Takes the record that the batch before left unfinished.
-pub fn Records.new(take last: Record?) -> Records { Records { last } }
+// Takes the record that the batch before left unfinished, and the size of this batch's pages.
+pub fn Records.new(take last: Record?, printed_size: Size) -> Records {
+  var records = Records { last }
+  records.text.reserve(printed_size * 3 / 4)
+  records.starts.reserve(printed_size / 100)
+  records
+}
 
 pub fn header(layout: Layout) -> List<u8> {
   var out = concat(["page,line,section"])

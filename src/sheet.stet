@@ -3,7 +3,7 @@
 import ./bitmap { Span }
 import ./carry
 import ./columns { Cell, Grid }
-import ./layout { Layout }
+import ./layout { Layout, TitlePlaces }
 import ./page { Line, Page, is_letter }
 import ./titles
 import ./wording { Wording }
@@ -44,6 +44,7 @@ pub type Sheet {
   pub readonly has_titles_on_top: Bool = false,
   pub readonly next: Size = 0,  // the line whose row comes next
   top: List<Row> = [],          // of the lines above the titles, which depend on each other
+  title_places: TitlePlaces = TitlePlaces.new(),
   top_cell_count: Size = 0,
   cells: List<Cell> = [],  // of those rows, and then of the latest
   is_at_top: Bool = true,  // there has been nothing but the heading so far
@@ -57,7 +58,7 @@ pub fn Sheet.new() -> Sheet { Sheet {} }
 pub fn Sheet.load(edit self, source: [u8], layout: Layout) {
   @page.load(source)
   titles_at = layout.find_titles(@page)
-  @grid = layout.grid(@page, titles_at)
+  @grid = layout.grid(@page, titles_at, edit @title_places)
   @footer = layout.find_footer(@page)
   (@next, @is_at_top, @later_titles) = (0, true, 0)
 
