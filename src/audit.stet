@@ -40,7 +40,8 @@ pub fn Audit.new(layout: Layout, unsummed: [Text]) -> Audit {
 
 // Takes in the next batch, and returns the pages and sections of its records.
 pub fn Audit.follow(edit self, journal: Journal) -> List<Group> {
-  var groups = List<Group>()
+  var groups = List<Group>(), amounts = List<Amount?>()
+  groups.reserve(journal.events.size / 2)
   for event in journal.events {
     match event {
       :page => {
@@ -49,12 +50,14 @@ pub fn Audit.follow(edit self, journal: Journal) -> List<Group> {
       }
       :entries(entries) => {
         @books.add_entries(entries, @first_line)
-        var section = List<u8>()
-        records.write_field(@books.section_path(), edit section)
-        groups.push(Group { count: entries.entry_count, page: @page, section })
+        groups.push(Group {
+          count: entries.entry_count,
+          page: @page,
+          section: @books.section_path(),
+        })
       }
       :section(line, indent) => @books.start_section(line, indent)
-      :total(printed) => @check(printed)
+      :total(printed) => @check(printed, edit amounts)
       :problem(line, problem) => @report(line, problem)
     }
   }
@@ -70,15 +73,19 @@ pub fn Audit.finish(edit self) {
   @problems.push("no total covers {entries(count, first.first_line)}")
 }
 
-fn Audit.check(edit self, printed: Printed) {
-  var total = Total { label: printed.label, amounts: @summed_amounts(printed) }
+// amounts is only there to be used again.
+fn Audit.check(edit self, printed: Printed, edit amounts: List<Amount?>) {
+  amounts.clear()
+  for column, figure in printed.figures {
+    amounts.push(if @is_summed[column] and figure is :amount(amount) { amount } else { none })
+  }
+
+  if printed.role is :total { @fill_in_zeros(printed, edit amounts) }
+  total = Total { label: printed.label, amounts }
   check = match printed.role {
     :carried => @books.check_carried(total)
     :page_total => @books.check_page_total(total)
-    else => {
-      @fill_in_zeros(printed, edit total.amounts)
-      @books.check_total(total)
-    }
+    else => @books.check_total(total)
   }
 
   @total_count += 1
@@ -86,12 +93,6 @@ fn Audit.check(edit self, printed: Printed) {
     name = if printed.label.is_empty() { "total" } else { printed.label }
     @report(printed.line, "{name}: {@titles[each.column]} {explain(each, check)}")
   }
-}
-
-fn Audit.summed_amounts(self, printed: Printed) -> List<Amount?> {
-  List.filled_by(printed.figures.size, column => {
-    if @is_summed[column] and printed.figures[column] is :amount(amount) { amount } else { none }
-  })
 }
 
 // Zeros are often left blank. But a column that never has a total, such as a rate, has no sum.

@@ -7,7 +7,7 @@ import ./scope { Disagreement, Scope }
 import ./wording
 
 // A total's label, and its amount for each column that's to be checked.
-pub data Total { label: Text, amounts: List<Amount?> }
+pub data Total { label: Str, amounts: [Amount?] }
 
 // How a total compared with its entries.
 pub data Check { entry_count: Int, first_line: Int?, disagreements: List<Disagreement> }
@@ -18,6 +18,8 @@ type Since =
   | outer_total  // one that followed another total, outside all sections
   | grand_total
   | page_top
+
+const carried_since: [Since; 3] = [:any_total, :outer_total, :grand_total]
 
 type Cover = section(Size) | since(Since)
 
@@ -41,8 +43,8 @@ pub fn Books.section_path(self) -> Text { outline.path(@sections) }
 pub fn Books.start_page(edit self) { @restart(:page_top) }
 
 pub fn Books.start_section(edit self, line: Str, indent: Int) {
-  if outline.is_open(@sections, line, indent) { return }
   name = wording.section_name(line)
+  if outline.is_open(@sections, line, name, indent) { return }
   @sections.truncate(outline.depth_of_new(@sections, name, indent))
   @sections.push(Section { name, indent, scope: Scope.new(@column_count) })
 }
@@ -116,8 +118,17 @@ pub fn Books.check_carried(self, total: Total) -> Check {
     return @compare(:section(depth), total)
   }
 
+  // Most agree with one of them, and nothing can be nearer than that.
+  for since in carried_since {
+    if @scopes[Int(since)].agrees(total.amounts) { return @compare(:since(since), total) }
+  }
+
+  if @sections.find_where(section => section.scope.agrees(total.amounts)) is some(depth) {
+    return @compare(:section(depth), total)
+  }
+
   covers = List.filled_by(@sections.size, depth => Cover.section(depth)).reversed()
-    + [:since(:any_total), :since(:outer_total), :since(:grand_total)]
+    + carried_since.map(since => Cover.since(since))
   covers
       .map(cover => @compare(cover, total))
       .min_by(check => check.disagreements.sum(each => each.difference().abs()))
@@ -149,4 +160,4 @@ fn Books.scope(self, cover: Cover) -> read Scope {
   }
 }
 
-fn Books.restart(edit self, since: Since) { @scopes[Int(since)] = Scope.new(@column_count) }
+fn Books.restart(edit self, since: Since) { @scopes[Int(since)].clear() }

@@ -13,7 +13,8 @@ fn follow(script: [Str]) -> Outcome {
       outcome.paths.push(books.section_path())
     } else if text.cut_in(marks) is (label, some(printed)) {
       units = printed.trim().to_int() else panic("a total has a number")
-      total = Total { label: label.trim(), amounts: [Amount { units, places: 0 }] }
+      amounts: List<Amount?> = [Amount { units, places: 0 }]
+      total = Total { label: label.trim(), amounts }
       check = if text.has('~') {
         books.check_carried(total)
       } else if label.starts_with("Page") {

@@ -85,6 +85,6 @@ fn is_number(word: [u8]) -> Bool {
 // balance" isn't one of them, though that of "Prior year carried forward" is.
 pub fn names(label: Str) -> List<Text> {
   all = wording.names(label)
-  if wording.of_line(label) is :carried { return all }
+  if all.is_empty() or wording.of_line(label) is :carried { return all }
   all.filter(name => is_number(name) or has_other_words(name))
 }

@@ -34,8 +34,7 @@ fn is_replaced_by(open: Section, name: Str) -> Bool {
 }
 
 // Whether a line only repeats the name of an open section, as it may at the top of a page.
-pub fn is_open(sections: [Section], line: Str, indent: Int) -> Bool {
-  name = wording.section_name(line)
+pub fn is_open(sections: [Section], line: Str, name: Str, indent: Int) -> Bool {
   sections.any(open => {
     open.name == name and (open.indent == indent or wording.is_continuation(line))
   })
@@ -57,16 +56,20 @@ pub fn depth_of_new(sections: [Section], name: Str, indent: Int) -> Size {
 // whose kind they are, and then the innermost.
 pub fn find_named(sections: [Section], names: [Text]) -> Size? {
   if names.is_empty() { return none }
+  first = try sections.find_where(section => has_names(section, names))
+  if not sections[first + 1..].any(section => has_names(section, names)) { return first }
+
   List
     .filled_by(sections.size, depth => depth)
-    .filter(depth => {
-      own = wording.names(sections[depth].name)
-      names.all(name => own.has(name))
-    })
+    .filter(depth => has_names(sections[depth], names))
     .max_by(depth => {
       name = sections[depth].name
       (wording.names(name) == names, wording.names(kind_at(sections, depth)) == names, depth)
     })
+}
+
+fn has_names(section: Section, names: [Text]) -> Bool {
+  names.all(name => wording.has_name(section.name, name))
 }
 
 // A name without a colon only has a kind beside another such name at its indent.
@@ -80,5 +83,12 @@ fn kind_at(sections: [Section], depth: Size) -> Str {
 }
 
 pub fn path(sections: [Section]) -> Text {
-  sections.map(section => section.name[..]).join(path_separator)
+  var text = ""
+  text.reserve(sections.sum(section => section.name.size + path_separator.size))
+  for depth, section in sections {
+    if depth > 0 { text.add(path_separator) }
+    text.add(section.name)
+  }
+
+  text
 }

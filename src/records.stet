@@ -21,8 +21,8 @@ pub type Records {
   last_at: Size = 0,  // where it begins if it is
 }
 
-// Some records in a row that have the same page and section. The section is a CSV field.
-pub data Group { count: Size, page: Int, section: List<u8> }
+// Some records in a row that have the same page and section.
+pub data Group { count: Size, page: Int, section: Text }
 
 // Takes the record that the batch before left unfinished, and the size of this batch's pages.
 pub fn Records.new(take last: Record?, printed_size: Size) -> Records {
@@ -142,7 +142,7 @@ fn set_prefix(group: Group, line: Int, edit prefix: List<u8>) -> (Size, Size) {
   prefix.extend_number(line, 10)
   units_at = prefix.size - 2
   prefix.push(',')
-  prefix.extend(group.section)
+  write_field(group.section, edit prefix)
   size = prefix.size
   prefix.extend([u8(0); copy_size])
   (units_at, size)
@@ -188,7 +188,7 @@ fn read_record(text: [u8]) -> Record {
 // A page has no control characters, so a field can't have a line break.
 const needs_quotes = ascii_set(",\"")
 
-pub fn write_field(field: [u8], edit out: List<u8>) {
+fn write_field(field: [u8], edit out: List<u8>) {
   if field.find_in(needs_quotes) is none { return out.extend(field) }
   out.push('"')
   for byte in field {

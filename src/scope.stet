@@ -33,6 +33,11 @@ pub fn Scope.new(column_count: Size) -> Scope {
   Scope { sums: List.filled(column_count, Sum {}) }
 }
 
+pub fn Scope.clear(edit self) {
+  @sums.fill(Sum {})
+  (@entry_count, @first_line) = (0, none)
+}
+
 // Takes the line of the first of them.
 pub fn Scope.count_entries(edit self, line: Int, count: Size) {
   claim identical(@sums, old @sums)
@@ -64,6 +69,15 @@ pub fn Scope.add_entries(edit self, later: Scope, first_line: Int) {
 pub data Disagreement { column: Size, printed: Amount, recovered: i128 }
 
 pub fn Disagreement.difference(self) -> i128 { @printed.billionths() - @recovered }
+
+// Whether there would be no disagreements.
+pub inline fn Scope.agrees(self, total: [Amount?]) -> Bool {
+  require total.size == @sums.size
+
+  every column in 0..total.size {
+    total[column] is not some(printed) or printed.billionths() == @sums[column].billionths
+  }
+}
 
 // Compares a total with the entries, in each column for which it has an amount.
 pub fn Scope.disagreements(self, total: [Amount?]) -> List<Disagreement> {

@@ -101,9 +101,21 @@ fn first_kind(text: [u8]) -> Kind { (words(text).first() else return :filler).ki
 
 // Returns the words by which a section or a total's label names something, in lower case.
 pub fn names(label: Str) -> List<Text> {
-  label.words()
-    .filter(word => kind_of(word) is :name | :number)
-    .map(word => word.trim_chars(punctuation).lower_ascii())
+  var found = List<Text>()
+  for word in words(label) {
+    if word.kind() is not :name | :number { continue }
+    bare = word.text.trim_chars(punctuation).utf8() else panic("it was cut at ASCII")
+    found.push(bare.lower_ascii())
+  }
+
+  found
+}
+
+// Takes one of the words that names returns.
+pub fn has_name(text: Str, name: Str) -> Bool {
+  words(text).any(word => {
+    word.text.size >= name.size and word.text.trim_chars(punctuation).equals_no_case_ascii(name)
+  })
 }
 
 const decoration = ascii_set(" *=-")
