@@ -52,6 +52,18 @@ pub inline fn LineMask.with_span(self, start: Size, end: Size) -> LineMask {
   }
 }
 
+pub inline fn LineMask.inverted(self) -> LineMask {
+  LineMask { left: ~@left, middle: ~@middle, right: ~@right }
+}
+
+pub inline fn LineMask.without(self, other: LineMask) -> LineMask {
+  LineMask {
+    left: @left & ~other.left,
+    middle: @middle & ~other.middle,
+    right: @right & ~other.right,
+  }
+}
+
 pub inline fn LineMask.overlaps(self, other: LineMask) -> Bool {
   (@left & other.left) | (@middle & other.middle) | (@right & other.right) != 0
 }

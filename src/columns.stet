@@ -1,6 +1,7 @@
 // Finds the edges of a page's columns by laying its entries' masks over each other, and cuts lines
 // into cells at those edges.
 
+import hint
 import ./amount { Amount, Notation }
 import ./bitmap { Bitmap, LineMask, Span, line_room }
 import ./carry
@@ -12,7 +13,7 @@ import ./wording
 pub data Grid { titles: List<Span>, edges: List<Int> }
 
 pub fn Grid.discover(page: Page, lines: [Line], take titles: List<Span>) -> Grid {
-  ink = combined_ink(page, lines, titles[0], titles[titles.size - 1].start)
+  ink = combined_ink(page, lines, titles)
   edges = List.filled_by(titles.size, column => {
     if column == 0 { return 0 }
     edge(ink, titles[column - 1].end, titles[column].start, span => lines.any(line => {
@@ -23,38 +24,38 @@ pub fn Grid.discover(page: Page, lines: [Line], take titles: List<Span>) -> Grid
   Grid { titles, edges }
 }
 
-// Lays the masks of the lines that show the columns over each other, at least as far as width.
-simd fn combined_ink(page: Page, lines: [Line], first_title: Span, width: Size) -> Bitmap {
-  var all = LineMask {}
-  for line in lines {
-    // Most lines can be told by their two ends, with no branch on which kind they are.
-    start = min(max(line.start, line.origin + first_title.end - 1), line.end)
-    tail = max(start, line.end - 64)
-    has_point = page.has_point_in_block(tail, line.end)
-    is_clear = (has_point & page.bytes[line.start].is_digit()) | ((not has_point) & (tail == start))
-    is_shown = if is_clear { has_point } else { shows_columns(page, line, first_title) }
-
-    ink = page.ink.line(line.origin)
-    kept = u64(0) -% u64(Int(is_shown))
-    all.left |= ink.left & kept
-    all.middle |= ink.middle & kept
-    all.right |= ink.right & kept
-  }
-
+// Lays the masks of the lines that show the columns over each other, at least between the titles.
+simd fn combined_ink(page: Page, lines: [Line], titles: [Span]) -> Bitmap {
+  width = titles[titles.size - 1].start
   var ink = Bitmap.new(max(width, line_room))
-  ink.set_line(0, all)
-  if width <= line_room { return ink }
+  if width > line_room {
+    for line in lines {
+      if not shows_columns(page, line, titles[0]) { continue }
+      ink.overlay(page.ink, Span { start: line.origin, end: min(line.end, line.origin + width) })
+    }
 
-  for line in lines {
-    if not shows_columns(page, line, first_title) { continue }
-    ink.overlay(page.ink, Span { start: line.origin, end: min(line.end, line.origin + width) })
+    return ink
   }
 
+  var clear = LineMask {}
+  for column in 1..titles.size {
+    (start, end) = (titles[column - 1].end, titles[column].start)
+    if start < end <= width { clear = clear.with_span(start, end) }
+  }
+
+  // Most lines have no ink where all the others are clear, so it doesn't matter what they are.
+  for line in lines {
+    own = page.ink.line(line.origin)
+    if own.overlaps(clear) and shows_columns(page, line, titles[0]) { clear = clear.without(own) }
+  }
+
+  ink.set_line(0, clear.inverted())
   ink
 }
 
 // Whether a line looks like an entry. Totals and section names run across the columns.
 pub fn shows_columns(page: Page, line: Line, first_title: Span) -> Bool {
+  hint.no_inline()
   text = page.at(line.span())
   has_point_in(page, line, Span { start: first_title.end, end: line.end - line.origin })
     and (page.has_digit(page.first_word(line))

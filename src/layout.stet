@@ -52,8 +52,11 @@ pub fn Layout.survey(pages: [[u8]], notation: Notation) -> Layout {
 }
 
 pub inline fn Layout.is_titles(self, page: Page, line: Line) -> Bool {
-  text = page.at(line.span())
-  text.first() == @title_line[0] and (text == @title_line or wording.same_words(text, @title_line))
+  page.bytes[line.start] == @title_line[0] and @has_title_words(page.at(line.span()))
+}
+
+fn Layout.has_title_words(self, text: [u8]) -> Bool {
+  text == @title_line or wording.same_words(text, @title_line)
 }
 
 pub fn Layout.find_titles(self, page: Page) -> Size? {

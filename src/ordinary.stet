@@ -92,7 +92,7 @@ pub fn Copier.start_page(edit self, grid: Grid, layout: Layout) {
     }
   }
 
-  @blank = LineMask { left: ~used.left, middle: ~used.middle, right: ~used.right }
+  @blank = used.inverted()
 }
 
 // There have to be keys, which are text and lie in a line's first block.
@@ -302,7 +302,6 @@ inline fn Copier.copy_description(
     line = lines[next]
     if next - index == max_lines or not @is_wrapped(page, line) { break }
 
-    // Only spaces follow its text.
     size = line.end - line.start
     @text[at] = ' '
     at = @copy_block(page.bytes, line.start, size, at + 1)

@@ -13,7 +13,7 @@ pub const stand_in: u8 = 0x80
 data Replaced { at: Size, utf8: u32, size: Int where 2 <= it <= 4 }
 
 // Every position here and in a Span of a page is an index of bytes. Each line begins a block, so
-// that its mask can be laid over another's, and is filled out to line_room with spaces.
+// that its mask can be laid over another's. The bytes between the lines mean nothing.
 pub type Page {
   pub readonly bytes: List<u8> = [],  // with a space for each control character
   pub readonly lines: List<Line> = [],
@@ -44,6 +44,7 @@ pub simd fn Page.load(edit self, source: [u8]) {
     if @add_simple_line(source, at, origin) is some(next) {
       (at, origin) = (next, origin + line_room)
     } else {
+      hint.cold_path()
       (at, origin) = @add_line(source, at, origin)
     }
   }
@@ -58,11 +59,6 @@ inline fn Page.make_room(edit self, at: Size) {
     @bytes.grow_to(at + 16 * line_room, ' ')
     @ink.grow_to(@bytes.size)
   }
-}
-
-// Any spaces that the line has no room for are overwritten by the next.
-inline fn Page.fill_out(edit self, end: Size) {
-  @bytes[end..end + line_room].copy_from([u8(' '); line_room])
 }
 
 // A control character, or a byte that isn't ASCII.
@@ -83,16 +79,20 @@ inline fn Page.add_simple_line(edit self, source: [u8], at: Size, origin: Size) 
   }
 
   @bytes[origin..origin + line_room].copy_from(text)
-  @fill_out(origin + size)
   ink = LineMask.of(text, byte => byte != ' ').before(size)
   @ink.set_line(origin, ink)
+  @push_line(origin, ink)
+  next
+}
+
+inline fn Page.push_line(edit self, origin: Size, ink: LineMask) {
   end = ink.after_last_set()
   @lines.push(Line { origin, start: origin + min(ink.first_set(), end), end: origin + end })
-  next
 }
 
 // Adds any line, with its tabs expanded. Returns where the next begins, in the source and here.
 simd fn Page.add_line(edit self, source: [u8], start: Size, origin: Size) -> (Size, Size) {
+  hint.no_inline()
   var at = start, end = origin
   while at < source.size {
     @make_room(end)
@@ -106,14 +106,18 @@ simd fn Page.add_line(edit self, source: [u8], start: Size, origin: Size) -> (Si
   }
 
   @make_room(end)
-  @fill_out(end)
   limit = max(end.round_up(64), origin + line_room)
   for block in origin..limit by 64 {
-    @ink.set_block(block / 64, @mask_at(block, byte => byte != ' '))
+    @ink.set_block(block / 64, @mask_at(block, byte => byte != ' ') & low_bits(end - block))
   }
 
-  last = @ink.after_last_set(origin, end)
-  @lines.push(Line { origin, start: @ink.first_set(origin, last), end: last })
+  if end - origin <= line_room {
+    @push_line(origin, @ink.line(origin))
+  } else {
+    last = @ink.after_last_set(origin, end)
+    @lines.push(Line { origin, start: @ink.first_set(origin, last), end: last })
+  }
+
   (at + 1, limit)
 }
 
@@ -215,7 +219,7 @@ pub fn Page.has_point(self, span: Span) -> Bool {
 }
 
 // The same, for at most 64 positions.
-pub inline fn Page.has_point_in_block(self, start: Size, end: Size) -> Bool {
+inline fn Page.has_point_in_block(self, start: Size, end: Size) -> Bool {
   digits = @digits_at(start) & low_bits(end - start)
   marks = @mask_at(start, byte => byte | 2 == '.')  // or a comma
   marks & (digits <<% 1) & (digits >> 1) != 0
