@@ -57,7 +57,7 @@ pub inline fn read(text: [u8], start: Size, end: Size, marks: Marks) -> Money? {
   if size < 4 or size > max_size or end < max_size { return none }
 
   // Only an amount that's less than 1 may begin with 0.
-  if (text[start] -% '1' >= 9) & (size > 4) { return none }
+  if text[start] -% '1' >= 9 and size > 4 { return none }
 
   // Taking away the marks leaves a digit's value in each of its places, and 0 in the others.
   last = text[end - max_size..end]

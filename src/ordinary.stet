@@ -31,11 +31,10 @@ const text_size = 4 * max_record_size
 type Position = Int where 0 <= it < line_room
 type Column = Int where 0 <= it < max_columns
 
-// Where a column's cell may lie. The keys' masks are of the line's first block.
+// Where a column's cell may lie.
 data Slot {
   start: Position = 0,
   end: Position = 0,
-  key_mask: u64 = 0,
   holds_amounts: Bool = false,
   is_before_amounts: Bool = false,
 }
@@ -54,7 +53,11 @@ pub type Copier {
   is_usable: Bool = false,
   slots: [Slot; max_columns] = [Slot {}; max_columns],
   column_at: [u8; line_room] = [0; line_room],
-  blank: LineMask = LineMask {},  // where an ordinary entry has no ink
+  blank: LineMask = LineMask {},                     // where an ordinary entry has no ink
+  key_masks: [u64; max_columns] = [0; max_columns],  // of the line's first block
+  all_keys: u64 = 0,
+  middle: Slot = Slot {},             // the description's
+  middle_masks: (u64, u64) = (0, 0),  // of the two blocks from its start
 
   // These are of the entries that were copied last.
   text: [u8; text_size] = [0; text_size],
@@ -83,16 +86,19 @@ pub fn Copier.start_page(edit self, grid: Grid, layout: Layout) {
     end = min((@edges.get(column + 1) else line_room) - 1, start + room)
     used = used.with_span(start, end)
     @column_at[start..end].fill(u8(column))
+    @key_masks[column] = low_bits(end) & ~low_bits(start)
     @slots[column] = Slot {
       start,
       end,
-      key_mask: low_bits(end) & ~low_bits(start),
       holds_amounts: layout.holds_amounts[column],
       is_before_amounts: layout.holds_amounts.get(column + 1) == true,
     }
   }
 
-  @blank = used.inverted()
+  (@blank, @middle) = (used.inverted(), @slots[@description])
+  @all_keys = low_bits(@middle.start)
+  @middle_masks =
+    (low_bits(@middle.end - @middle.start), low_bits(@middle.end - @middle.start - 64))
 }
 
 // There have to be keys, which are text and lie in a line's first block.
@@ -114,8 +120,12 @@ pub inline fn Copier.copy_entries(
   edit records: Records,
 ) -> Copied? {
   line = sheet.page.lines[sheet.next]
-  if not @is_usable or not sheet.starts_in_keys(line, layout) { return none }
-  if line.end - line.origin <= @slots[@description].end { return none }
+  has_key = @is_usable and sheet.page.has_digit(Span {
+    start: line.start,
+    end: min(line.end, line.origin + @middle.start),
+  })
+
+  if not has_key or line.end - line.origin <= @middle.end { return none }
 
   end = sheet.end_of_plain_lines(layout)
   (size, next) = @copy_lines(sheet, sheet.page.lines[..end], layout)
@@ -123,7 +133,7 @@ pub inline fn Copier.copy_entries(
   records.add_whole(@text[..size], @starts, first_line)
   sheet.skip_to(next)
 
-  start = sheet.page.ink.first_set(last.origin + @slots[@description].start, last.end)
+  start = sheet.page.ink.first_set(last.origin + @middle.start, last.end)
   text_offset = start - last.origin - sheet.grid.titles[@description].start
   Copied { count: @starts.size, last: Row { shape: :entry, text_offset } }
 }
@@ -161,24 +171,25 @@ inline fn Copier.copy_entry(
   line = lines[index]
   width = try Position.of(line.end - line.origin)
   ink = page.ink.line(line.origin)
-  slot = @slots[@description]
-  if ink.overlaps(@blank) or width <= slot.end { return none }
+  if ink.overlaps(@blank) or width <= @middle.end { return none }
 
   row = page.row(line)
-  (first, last) = try find_text(row, slot)
-  if slot.is_before_amounts and is_sign(row[last - 1]) { return none }
+  (first, last) = try @find_description(row)
+  if is_sign(row[last - 1]) and @middle.is_before_amounts { return none }
 
-  keys = ink.left & low_bits(slot.start)
-  is_plain = has_digit_in_each(row, keys) & (row[first - 2] == ' ')
-  if not (is_plain & is_surely_name(row.load_le64(first))) {
+  keys = ink.left & @all_keys
+  description = Span { start: line.origin + first, end: line.origin + last }
+  if not (has_digit_in_each(row, keys) and row[first - 2] == ' ') {
     hint.cold_path()
-    description = Span { start: line.origin + first, end: line.origin + last }
+    if not sheet.is_worded_as_entry(line, description, layout) { return none }
+  } else if not is_surely_name(row.load_le64(first)) {
+    hint.cold_path()
     if not is_worded_as_entry(sheet, line, description, layout) { return none }
   }
 
   var at = start
   for column in 0..@description {
-    key = keys & @slots[column].key_mask
+    key = keys & @key_masks[column]
     @text[at] = ','
     from = key.trailing_zeros()
     at = @copy_block(row, from, max(key.bit_width() - from, 0), at + 1)
@@ -195,7 +206,7 @@ inline fn Copier.copy_entry(
 
   // Whether an entry is a debit or a credit can't be foreseen, so there's no branch on it.
   posted = @postings.size
-  var done: Column = @description, searched: Position = slot.end
+  var done: Column = @description, searched: Position = @middle.end
   while searched < width {
     ahead = ink_in(row, searched)
     if ahead == 0 {
@@ -237,21 +248,30 @@ inline fn awkward_in(row: [u8], start: Size) -> u64 {
   masks.bitmask_x64(k => (block[k] == ',') | (block[k] == '"') | (block[k] == stand_in))
 }
 
+// The same for some text, which also can't just be copied if it's longer than a block.
+inline fn awkward_part(row: [u8], start: Size, size: Size) -> u64 {
+  if size >= 64 { 1 } else { awkward_in(row, start) & ((u64(1) << size) - 1) }
+}
+
 inline fn block_of(row: [u8], start: Size) -> [u8; 64] {
   var block = [u8(0); 64]
   block.copy_from(row[start..start + 64])
   block
 }
 
-// Returns where the text in a slot begins and ends, if that's within 64 positions of its start.
-inline fn find_text(row: [u8], slot: Slot) -> (Position, Position)? {
-  room = slot.end - slot.start
-  ink = ink_in(row, slot.start) & low_bits(room)
+// Returns where it begins and ends, if it begins within 64 positions of its column's edge.
+inline fn Copier.find_description(self, row: [u8]) -> (Position, Position)? {
+  start = @middle.start
+  ink = ink_in(row, start) & @middle_masks.0
   if ink == 0 { return none }
 
-  more = if room > 64 { ink_in(row, slot.start + 64) & low_bits(room - 64) } else { 0 }
-  size = if more != 0 { 64 + more.bit_width() } else { ink.bit_width() }
-  (slot.start + ink.trailing_zeros(), slot.start + size)
+  var size = ink.bit_width()
+  if @middle_masks.1 != 0 {
+    more = ink_in(row, start + 64) & @middle_masks.1
+    size = if more != 0 { 64 + more.bit_width() } else { size }
+  }
+
+  (start + ink.trailing_zeros(), start + size)
 }
 
 inline fn end_of_text(row: [u8], start: Position, limit: Position) -> Position {
@@ -260,17 +280,20 @@ inline fn end_of_text(row: [u8], start: Position, limit: Position) -> Position {
 
 // Whether there are words in the line's first block, and each has a digit.
 inline fn has_digit_in_each(row: [u8], words: u64) -> Bool {
-  block = block_of(row, 0)
-  others = words & ~masks.bitmask_x64(k => block[k] -% '0' < 10)
+  // Working on a whole block as a row is what gets copy_lines its version for AVX-512.
+  var values = block_of(row, 0)
+  for k in 0..64 { values[k] -%= '0' }
+  others = words & ~masks.bitmask_x64(k => values[k] < 10)
 
   // Adding a bit at the start of a word carries it past the end, unless the word has a digit.
-  (words != 0) & ((others +% (words & ~(words <<% 1))) & ~words == 0)
+  words != 0 and (others +% (words & ~(words <<% 1))) & ~words == 0
 }
 
-// Whether a line has a date or a reference, and doesn't say that it's a total of any kind.
+// Takes a line whose keys all have digits, and stand apart from its description.
 fn is_worded_as_entry(sheet: Sheet, line: Line, description: Span, layout: Layout) -> Bool {
   hint.no_inline()
-  sheet.is_worded_as_entry(line, description, layout)
+  wording.is_surely_ordinary(sheet.page.at(description))
+    or sheet.is_worded_as_entry(line, description, layout)
 }
 
 // Copies up to 64 bytes to the text, and returns where they end there.
@@ -297,7 +320,7 @@ inline fn Copier.copy_description(
 ) -> (Size, Size) {
   row = page.row(lines[index])
   var at = @copy_block(row, first, last - first, start), next = index + 1
-  var is_awkward = (last - first > 64) | (awkward_in(row, first) & low_bits(last - first) != 0)
+  var awkward = awkward_part(row, first, last - first)
   while next < lines.size and lines[next].start - lines[next].origin >= first {
     line = lines[next]
     if next - index == max_lines or not @is_wrapped(page, line) { break }
@@ -305,12 +328,11 @@ inline fn Copier.copy_description(
     size = line.end - line.start
     @text[at] = ' '
     at = @copy_block(page.bytes, line.start, size, at + 1)
-    is_awkward =
-      is_awkward | (size > 64) | (awkward_in(page.bytes, line.start) & low_bits(size) != 0)
+    awkward |= awkward_part(page.bytes, line.start, size)
     next += 1
   }
 
-  if is_awkward {
+  if awkward != 0 {
     hint.cold_path()
     origin = lines[index].origin
     text = Span { start: origin + first, end: origin + last }
@@ -322,12 +344,11 @@ inline fn Copier.copy_description(
 
 // Takes a line that's under an entry, and starts no further left than its description.
 inline fn Copier.is_wrapped(self, page: Page, line: Line) -> Bool {
-  slot = @slots[@description]
-  if line.end - line.origin > slot.end { return false }
+  if line.end - line.origin > @middle.end { return false }
   if wording.ends_plainly(page.bytes.load_le32(line.end - 4)) { return true }
 
   hint.cold_path()
-  can_wrap(page, line, slot)
+  can_wrap(page, line, @middle)
 }
 
 fn can_wrap(page: Page, line: Line, slot: Slot) -> Bool {
@@ -341,7 +362,7 @@ fn Copier.rewrite_keys(edit self, page: Page, origin: Size, keys: u64, start: Si
   hint.no_inline()
   var at = start
   for column in 0..@description {
-    key = keys & @slots[column].key_mask
+    key = keys & @key_masks[column]
     text = Span { start: origin + key.trailing_zeros(), end: origin + key.bit_width() }
     @text[at] = ','
     at = if key == 0 { at + 1 } else { @write_field(page, text, [], at + 1) }

@@ -1,5 +1,6 @@
 // Gives each line of a page a shape, which is all that can be told about it from that page alone.
 
+import hint
 import ./bitmap { Span }
 import ./carry
 import ./columns { Cell, Grid }
@@ -238,7 +239,7 @@ fn Sheet.rule_above(self, index: Size, layout: Layout) -> Line? {
   if @page.is_rule(above) and not @is_titles(index - 2, layout) { above } else { none }
 }
 
-pub fn Sheet.starts_in_keys(self, line: Line, layout: Layout) -> Bool {
+fn Sheet.starts_in_keys(self, line: Line, layout: Layout) -> Bool {
   line.start - line.origin < @grid.edges[layout.description]
 }
 
@@ -251,6 +252,7 @@ fn Sheet.is_keyed(self, line: Line, description: Span, layout: Layout) -> Bool {
 
 // Whether a line is an entry if it has figures, and there's no rule above it.
 pub fn Sheet.is_worded_as_entry(self, line: Line, description: Span, layout: Layout) -> Bool {
+  hint.no_inline()
   @is_keyed(line, description, layout)
     and @keyed_wording(line, description) is :ordinary
     and carry.has_other_words(@page.at(description))

@@ -180,9 +180,8 @@ fn known_stems() -> [u64; 128] {
 
 // Takes the last four bytes of a word, or of a text that ends with it.
 pub inline fn may_end_continued(last_bytes: u32) -> Bool {
-  var is_found = false
-  for ending in continued_endings { is_found = is_found | (last_bytes | 0x2020_2020 == ending) }
-  is_found
+  (lower, known) = (last_bytes | 0x2020_2020, continued_endings)
+  lower == known[0] or lower == known[1] or lower == known[2] or lower == known[3]
 }
 
 const continued_endings: [u32; 4] = arrays.filled_by(index => {

@@ -28,7 +28,7 @@ inline fn Kinds.add(edit self, kind: Kind) { @bits |= u16(1) << Int(kind) }
 inline fn Kinds.has(self, kind: Kind) -> Bool { (@bits >> Int(kind)) & 1 == 1 }
 
 // Reads a line that has no date or reference to mark it as an entry.
-pub fn of_line(line: [u8]) -> Wording {
+pub simd fn of_line(line: [u8]) -> Wording {
   var seen = Kinds {}, previous = Kind.filler, is_grand = false
   for word in words(line) {
     kind = word.kind()
@@ -71,7 +71,7 @@ fn last_word(text: [u8]) -> [u8] { text[(text.find_last(' ') else -1) + 1..] }
 
 // Reads an entry's description, of which only the words before the first name count. So "Leave
 // carried forward" and "Total station hire" are ordinary.
-pub fn of_description(description: [u8]) -> Wording {
+pub simd fn of_description(description: [u8]) -> Wording {
   var previous = Kind.filler
   for word in words(description) {
     kind = word.kind()
@@ -84,6 +84,17 @@ pub fn of_description(description: [u8]) -> Wording {
   wording = of_line(description)
   is_carried = wording is :carried and first_kind(description) is not :forward
   if wording.is_total() or is_carried { wording } else { :ordinary }
+}
+
+// True means that a description has a name, with nothing before it but numbers and words like
+// "for". So it's ordinary, and isn't one of carry.stet's wordings either. False says nothing.
+pub simd fn is_surely_ordinary(description: [u8]) -> Bool {
+  for word in words(description) {
+    if vocabulary.is_surely_name(word.first_bytes) { return true }
+    if word.kind() is not :name | :number | :filler { return false }
+  }
+
+  false
 }
 
 // Whether a label is just "Total", and not "Subtotal" or "Account total".
@@ -131,8 +142,8 @@ pub fn is_continuation(line: [u8]) -> Bool {
 // continuation. False says nothing.
 pub inline fn ends_plainly(last_bytes: u32) -> Bool {
   last = u8(last_bytes >> 24)
-  ((last -% '0' < 10) | ((last | 0x20) -% 'a' < 26))
-    & (not vocabulary.may_end_continued(last_bytes))
+  is_plain = (last -% '0' < 10) | ((last | 0x20) -% 'a' < 26)
+  is_plain and not vocabulary.may_end_continued(last_bytes)
 }
 
 // Returns a section's name, without decoration or "(continued)".
