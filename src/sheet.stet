@@ -46,6 +46,7 @@ pub type Sheet {
   pub readonly next: Size = 0,  // the line whose row comes next
   top: List<Row> = [],          // of the lines above the titles, which depend on each other
   title_places: TitlePlaces = TitlePlaces.new(),
+  top_lines: List<List<u8>>? = none,  // those lines, unless their cells are needed
   top_cell_count: Size = 0,
   cells: List<Cell> = [],  // of those rows, and then of the latest
   is_at_top: Bool = true,  // there has been nothing but the heading so far
@@ -59,10 +60,15 @@ pub fn Sheet.new() -> Sheet { Sheet {} }
 pub fn Sheet.load(edit self, source: [u8], layout: Layout) {
   @page.load(source)
   titles_at = layout.find_titles(@page)
-  @grid = layout.grid(@page, titles_at, edit @title_places)
+  last_grid = replace(edit @grid, layout.grid(@page, titles_at, edit @title_places))
   @footer = layout.find_footer(@page)
   (@next, @is_at_top, @later_titles) = (0, true, 0)
+  if titles_at != @top.size or @grid != last_grid or not @repeats_top() {
+    @read_top(titles_at, layout)
+  }
+}
 
+fn Sheet.read_top(edit self, titles_at: Size?, layout: Layout) {
   @top.clear()
   @cells.clear()
   for index in 0..(titles_at else 0) {
@@ -73,6 +79,20 @@ pub fn Sheet.load(edit self, source: [u8], layout: Layout) {
   @top_cell_count = @cells.size
   @has_titles_on_top = titles_at is not none and @has_only_heading_above(layout)
   if @has_titles_on_top { @mark_lines_above_titles(layout) }
+
+  @top_lines = if @has_titles_on_top and @top.all(row => row.shape is not :carried) {
+    @page.lines[..@top.size].map(line => copy @page.from_left_edge(line))
+  } else {
+    none
+  }
+}
+
+// Whether the lines above the titles are the last page's, so that they have the same rows.
+fn Sheet.repeats_top(self) -> Bool {
+  lines = @top_lines else return false
+  every index in 0..lines.size {
+    wording.same_but_for_a_number(@page.from_left_edge(@page.lines[index]), lines[index])
+  }
 }
 
 pub fn Sheet.has_rows(self) -> Bool { @next < @page.lines.size }
@@ -220,7 +240,7 @@ fn Sheet.shape_without_figures(self, line: Line, cells: [Cell], layout: Layout) 
   }
 
   if wording.is_continuation(text) { return :section }
-  if wording.is_total_label(text.cut_bytes("  ").0) { return :total_label }
+  if wording.is_total_label(@page.at(@page.first_phrase(line))) { return :total_label }
 
   has_text_under_amounts = any column in 0..cells.size {
     layout.holds_amounts[column] and not cells[column].text.is_empty()

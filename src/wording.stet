@@ -170,3 +170,17 @@ pub fn same_but_for_numbers(a: [u8], b: [u8]) -> Bool {
 
   i == a.size and j == b.size
 }
+
+// Whether two lines differ at most in the digits of one short whole number, such as a page's. No
+// rule can then tell them apart, except that for the titles.
+pub fn same_but_for_a_number(a: [u8], b: [u8]) -> Bool {
+  if a.size != b.size { return false }
+  at = a.common_prefix(b).size
+  if at == a.size { return true }
+
+  start = at - last_word(a[..at]).size
+  end = at + a[at..].find_or_end(' ')
+  is_short_number(a[start..end]) and is_short_number(b[start..end]) and a[end..] == b[end..]
+}
+
+fn is_short_number(word: [u8]) -> Bool { 1 <= word.size <= 9 and word.all(byte => byte.is_digit()) }

@@ -82,3 +82,12 @@ test "the plain version reads any three words in the same way" {
     }
   }
 }
+
+test same_but_for_a_number {
+  "PAGE 19 OF 30", "PAGE 19 OF 30" => true
+  "PAGE 19 OF 30", "PAGE 20 OF 30" => true
+  "PAGE 19 OF 30", "PAGE 20 OF 31" => false
+  "PAGE  9", "PAGE 10"             => false
+  "PAGE 1 ", "PAGE 10"             => false
+  "SUM 1,000", "SUM 0,000"         => false
+}
