@@ -5,11 +5,15 @@ import ./bitmap { Span }
 import ./carry
 import ./columns { Cell, Grid }
 import ./page { Line, Page, is_letter }
+import ./pagination
 import ./titles { Title }
 import ./wording
 
 // How many pages are looked at to see what each column holds.
 pub const pages_to_survey = 100
+
+// Most pages have had their titles by this many bytes.
+const usual_top_size = 1024
 
 pub type Layout {
   pub readonly notation: Notation,
@@ -177,15 +181,22 @@ fn Layout.find_headings(edit self, page: Page) {
 
 // Returns the doubtful headings that are above the titles of each of these pages that has titles.
 pub fn Layout.doubtful_on_all(self, pages: [[u8]]) -> List<Text> {
-  var kept = copy @doubtful
+  var kept = copy @doubtful, page = Page.scan("")
   for source in pages {
     if kept.is_empty() { break }
-    page = Page.scan(source)
-    index = @find_titles(page) else continue
-    kept.retain(text => page.lines[..index].any(line => page.text(line.span()) == text))
+    index = @load_to_titles(source, edit page) else continue
+    kept.retain(text => page.lines[..index].any(line => page.says(line, text)))
   }
 
   kept
+}
+
+// Returns the index of a page's titles, and may leave out the lines below them.
+fn Layout.load_to_titles(self, source: [u8], edit page: Page) -> Size? {
+  page.load(pagination.whole_lines(source.first_items(usual_top_size)))
+  if @find_titles(page) is some(index) { return index }
+  page.load(source)
+  @find_titles(page)
 }
 
 // Takes the other doubtful lines out of the heading.

@@ -31,6 +31,14 @@ test "a line above the titles is part of the heading if every page has it" {
   expect not layout.is_heading("Account 4100")
 }
 
+test "a line that's missed is noticed however far down the titles are" {
+  for blank_lines in [0, 1000, 1010, 1020, 3000] {
+    gap = "\n".repeat(blank_lines)
+    layout = surveyed(["ÅS\nLEDGER\nGates\n" + body, "  ÅS\n" + gap + "LEDGER\nGales\n" + body])
+    expect layout.doubtful == ["ÅS", "LEDGER"]
+  }
+}
+
 test "titles that are repeated on a page follow the names of sections" {
   layout = surveyed(["LEDGER\nTurbines\n" + body + "Gates\n" + body])
   expect layout.is_heading("LEDGER") and not layout.is_heading("Turbines")

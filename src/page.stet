@@ -279,6 +279,13 @@ pub fn Page.write(self, span: Span, edit out: List<u8>) {
 // Returns a span's words, with one space between them.
 pub fn Page.text(self, span: Span) -> Text { @joined_text([span]) }
 
+// Whether that is a line's text. Most others can be told by their first letter.
+pub fn Page.says(self, line: Line, text: Str) -> Bool {
+  if line.is_blank() { return text.is_empty() }
+  first = @bytes[line.start]
+  (first == stand_in or text.bytes.first() == first) and @text(line.span()) == text
+}
+
 pub fn Page.joined_text(self, spans: [Span]) -> Text {
   var out = List<u8>()
   out.reserve(spans.sum(span => span.size() + 1))
