@@ -16,6 +16,8 @@ fn Sum.add(edit self, amount: Amount) {
 }
 
 fn Sum.add_sum(edit self, later: Sum) {
+  claim @amounts == old @amounts + later.amounts
+
   @billionths += later.billionths
   @amounts = proof_only(@amounts + later.amounts)
 }
@@ -34,6 +36,9 @@ pub fn Scope.new(column_count: Size) -> Scope {
 }
 
 pub fn Scope.clear(edit self) {
+  claim @sums.size == old @sums.size
+  claim every sum in @sums { sum.amounts.size == 0 }
+
   @sums.fill(Sum {})
   (@entry_count, @first_line) = (0, none)
 }
@@ -60,6 +65,10 @@ pub fn Scope.add(edit self, column: Size, amount: Amount) {
 // Takes in some later entries, whose lines are counted from first_line.
 pub fn Scope.add_entries(edit self, later: Scope, first_line: Int) {
   require later.sums.size == @sums.size
+  claim @sums.size == old @sums.size
+  claim every column in 0..@sums.size {
+    @sums[column].amounts == (old @sums)[column].amounts + later.sums[column].amounts
+  }
 
   if later.first_line is some(line) { @count_entries(first_line + line, later.entry_count) }
   for column, edit sum in @sums { sum.add_sum(later.sums[column]) }
@@ -73,6 +82,11 @@ pub fn Disagreement.difference(self) -> i128 { @printed.billionths() - @recovere
 // Whether there would be no disagreements.
 pub inline fn Scope.agrees(self, total: [Amount?]) -> Bool {
   require total.size == @sums.size
+  claim result == every column in 0..total.size {
+    if total[column] is some(printed) {
+      amount.value(printed) == value_of_all(@sums[column].amounts)
+    }
+  }
 
   every column in 0..total.size {
     total[column] is not some(printed) or printed.billionths() == @sums[column].billionths

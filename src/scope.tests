@@ -19,3 +19,15 @@ test "a sum may be larger than any amount" {
   for _ in 0..1000 { scope.add(0, largest) }
   expect scope.disagreements([largest])[0].recovered == 1000 * largest.billionths()
 }
+
+test "a batch's entries are added to those before, until the scope is cleared" {
+  var scope = Scope.new(1), later = Scope.new(1)
+  later.count_entries(7, 2)
+  later.add(0, cents(25))
+  for first_line in [100, 200] { scope.add_entries(later, first_line) }
+  expect scope.entry_count == 4 and scope.first_line == 107
+  expect scope.agrees([cents(50)]) and not scope.agrees([cents(25)])
+
+  scope.clear()
+  expect scope.entry_count == 0 and scope.first_line is none and scope.agrees([cents(0)])
+}
