@@ -35,7 +35,8 @@ pub fn Page.scan(source: [u8]) -> Page {
 }
 
 // Makes this another page, and uses its memory again.
-pub simd fn Page.load(edit self, source: [u8]) {
+pub simd fn Page.load(edit self, printed: [u8]) {
+  source = without_last_marks(printed)
   @lines.clear()
   @replaced.clear()
   var at: Size = 0, origin: Size = 0
@@ -50,6 +51,13 @@ pub simd fn Page.load(edit self, source: [u8]) {
   }
 
   @line_feeds = @lines.size - Int(source.size > 0 and source[source.size - 1] != '\n')
+}
+
+// Byte-order marks take no room, so they don't make a last line by themselves.
+fn without_last_marks(text: [u8]) -> [u8] {
+  var rest = text
+  while rest.strip_suffix("\u{feff}") is some(shorter) { rest = shorter }
+  rest
 }
 
 // Makes room for a line from a position on, and for blocks to be read from anywhere in that line.

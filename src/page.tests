@@ -7,6 +7,12 @@ test "lines end at LF or CR LF, and the last needs neither" {
   expect Page.scan("a\nb").line_feeds == 1
 }
 
+test "byte-order marks after the last line aren't another" {
+  page = Page.scan("a\n\u{feff}\u{feff}")
+  expect texts(page) == ["a"] and page.line_feeds == 1
+  expect texts(Page.scan("a\n\u{feff}\n \u{feff}")) == ["a", "", ""]
+}
+
 test "a character takes one position in UTF-8 and in Latin-1" {
   source = each(concat(["\u{feff}Blåsjø\u{a0} 5"]), concat(["Bl", [0xe5], "sj", [0xf8], "  5"]))
   page = Page.scan(source)

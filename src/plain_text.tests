@@ -15,6 +15,7 @@ pub fn pages(report: [u8]) -> List<List<Line>> {
   for lines in fed {
     var page = List<Line>(), has_words = false
     for line in lines {
+      if line.utf8_lossy().chars.all(c => c == '\u{feff}') { continue }
       if has_words
           and first is some(heading)
           and without_numbers(line) == without_numbers(heading) {
