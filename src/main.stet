@@ -3,6 +3,7 @@ import io
 import ./amount { Notation }
 import ./audit { UnknownTitle }
 import ./layout { NoTable }
+import ./listing
 import ./recovery
 import ./report { Report }
 import ./source { Unreadable }
@@ -44,7 +45,7 @@ fn run(options: Options) -> u8 {
   notation: Notation = if options.decimal_comma { :decimal_comma } else { :decimal_point }
   report = Report.open(source.open(options.file?.path()), notation)
   if options.roles {
-    io.with_stdout(write => report.write_roles(write))
+    listing.write_roles(report, text => io.write_stdout(text))
     return 0
   }
 

@@ -2,6 +2,7 @@
 
 import ./amount { Notation }
 import ./layout { NoTable }
+import ./listing
 import ./plain_records
 import ./recovery { Summary }
 import ./report { Report }
@@ -25,9 +26,10 @@ pub fn csv(report: Report, unsummed: [Text] = []) -> (Text, Summary) {
 }
 
 pub fn roles(report: Report) -> List<Text> {
-  var out = List<u8>()
-  report.write_roles(piece => out.extend(piece))
-  out.utf8_lossy().lines().map(line => copy line.cut(' ').0)
+  with Output = Pieces {} {
+    listing.write_roles(report, piece => Output.add(piece))
+    Output.all().lines().map(line => copy line.cut(' ').0)
+  }
 }
 
 pub fn expect_same_as_plain(text: [u8], batch_size: Size) {

@@ -2,12 +2,9 @@
 
 import cores
 import ./amount { Notation }
-import ./bitmap { Span }
 import ./layout { Layout, pages_to_survey }
 import ./page { Page }
 import ./pagination { Pagination }
-import ./roles { Context }
-import ./sheet { Sheet }
 import ./source { Source }
 import ./titles
 
@@ -136,33 +133,5 @@ fn Pages.never_missing(self, rest: Batches, layout: Layout) -> List<Text> {
     },
   ).0 catch Settled(_) {
     []
-  }
-}
-
-// Writes the report with each line's role in front of it.
-pub fn Report.write_roles<E>(self, write: fn([u8]) fails E) {
-  var context = Context.new(), sheet = Sheet.new(), rest = @pages.batches(), out = List<u8>()
-  while @pages.next_batch(edit rest) is some(batch) {
-    @pages.read(
-      batch,
-      (_, pages) => for page in pages {
-        sheet.load(page, @layout)
-        list_roles(edit sheet, @layout, edit context, edit out)
-      },
-    )
-
-    write(out)
-    out.clear()
-  }
-}
-
-fn list_roles(edit sheet: Sheet, layout: Layout, edit context: Context, edit out: List<u8>) {
-  context.start_page(sheet.has_titles_on_top)
-  while sheet.has_rows() {
-    line = sheet.page.lines[sheet.next]
-    out.extend(context.next_role(sheet.next_row(layout)).name.pad_end(10))
-    out.extend(" |")
-    sheet.page.write(Span { start: line.origin, end: line.end }, edit out)
-    out.push('\n')
   }
 }
