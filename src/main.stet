@@ -1,11 +1,12 @@
 import cli
+import cores
 import io
 import ./amount { Notation }
 import ./audit { UnknownTitle }
 import ./layout { NoTable }
 import ./listing
 import ./recovery
-import ./report { Report }
+import ./report { Report, usual_batch_size }
 import ./source { Unreadable }
 
 // Turns a printed accounting report into CSV records, and lists the totals that don't agree with
@@ -43,7 +44,11 @@ fn main() -> u8 {
 
 fn run(options: Options) -> u8 {
   notation: Notation = if options.decimal_comma { :decimal_comma } else { :decimal_point }
-  report = Report.open(source.open(options.file?.path()), notation)
+  input = source.open(options.file?.path())
+
+  // One batch can't be shared, and starting the other cores would take longer than reading it.
+  if input.size() <= usual_batch_size { cores.at_most(1) }
+  report = Report.open(input, notation)
   if options.roles {
     listing.write_roles(report, text => io.write_stdout(text))
     return 0

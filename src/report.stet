@@ -9,7 +9,7 @@ import ./source { Source }
 import ./titles
 
 // A batch and its CSV stay in a core's cache.
-const usual_batch_size = 256 * 1024
+pub const usual_batch_size = 256 * 1024
 
 const byte_order_mark = "\u{feff}"
 
