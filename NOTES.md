@@ -10,7 +10,7 @@
 3. A total carried forward is never counted as a new entry.
 4. Each entry comes out once, with its whole description and every section that it's in, wherever the page breaks fall.
 5. A figure that can't be read or placed is reported, and not dropped in silence.
-6. Every line gets the same role that a plain version gives it.
+6. Every line gets the same role that a plain version gives it, and the records and problems are that version's too.
 
 ## Other rules
 
@@ -19,6 +19,7 @@
 - A page begins at a form feed, and wherever the report's first worded line is repeated with other numbers. Blank pages aren't counted, and lines are counted through the whole file.
 - What's above a page's titles is its heading, even if it has figures. But a short line on the left that isn't on every page names a section. If the first page repeats its titles, so does the line above its first ones.
 - A page number, "End of report", and a last line that the first two pages share are notes. But that last line isn't one if the first page's table has another like it at the same indent, as "DEPT 100" is like "DEPT 200".
+- A file of 1 MB or more is read a piece at a time, as far as the size that it had when it was opened, and maybe twice. If it shrinks or can't be read partway through, the exit code is 2, though some records may have been written.
 - One run reads one table. Figures on a cover page or under other titles are reported, and aren't records.
 
 ### Columns and amounts
