@@ -1,6 +1,5 @@
 // One bit for each position of a page or a line, searched 64 positions at a time.
 
-import arrays
 import masks
 
 // The positions from start up to end, which is left out.
@@ -12,9 +11,13 @@ pub fn Span.is_empty(self) -> Bool { @end <= @start }
 // Returns a mask of that many positions, or of as many as a block has.
 pub inline fn low_bits(count: Int) -> u64 { low_bit_masks[count.clamp(0, 64)] }
 
-const low_bit_masks: [u64; 65] = arrays.filled_by(count => {
-  if count == 64 { u64.max_value() } else { (u64(1) << count) - 1 }
-})
+const low_bit_masks = make_low_bit_masks()
+
+fn make_low_bit_masks() -> [u64; 65] {
+  var made = [u64.max_value(); 65]
+  for count in 0..64 { made[count] = (u64(1) << count) - 1 }
+  made
+}
 
 // Every line of a page has room for this many positions, which is more than a printer had.
 pub const line_room = 192
@@ -32,9 +35,20 @@ pub inline fn LineMask.of(text: [u8], is_set: fn(u8) -> Bool) -> LineMask {
   }
 }
 
-const line_starts: [LineMask; line_room + 1] = arrays.filled_by(size => {
-  LineMask { left: low_bits(size), middle: low_bits(size - 64), right: low_bits(size - 128) }
-})
+const line_starts = make_line_starts()
+
+fn make_line_starts() -> [LineMask; line_room + 1] {
+  var made = [LineMask {}; line_room + 1]
+  for size, edit mask in made {
+    mask = LineMask {
+      left: low_bits(size),
+      middle: low_bits(size - 64),
+      right: low_bits(size - 128),
+    }
+  }
+
+  made
+}
 
 // Clears the positions from end on.
 pub inline fn LineMask.before(self, end: Size) -> LineMask {

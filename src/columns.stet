@@ -1,7 +1,6 @@
 // Finds the edges of a page's columns by laying its entries' masks over each other, and cuts lines
 // into cells at those edges.
 
-import hint
 import ./amount { Amount, Notation }
 import ./bitmap { Bitmap, LineMask, Span, line_room }
 import ./carry
@@ -55,7 +54,6 @@ simd fn combined_ink(page: Page, lines: [Line], titles: [Span]) -> Bitmap {
 
 // Whether a line looks like an entry. Totals and section names run across the columns.
 pub fn shows_columns(page: Page, line: Line, first_title: Span) -> Bool {
-  hint.no_inline()
   text = page.at(line.span())
   has_point_in(page, line, Span { start: first_title.end, end: line.end - line.origin })
     and (page.has_digit(page.first_word(line))

@@ -1,7 +1,6 @@
 // Reads and writes the usual kind of amount eight bytes at a time: one with two places and no sign,
 // such as 1,234.50 or 1234.50. amount.stet gives the same answers, and takes any other.
 
-import arrays
 import ./amount { Amount, Notation }
 
 const max_size = 16
@@ -25,7 +24,15 @@ pub inline fn Money.write(self, edit out: [u8], at: Size) -> Size {
 // group marks.
 data Form { high: u64, low: u64, high_size: Part, low_size: Part }
 
-const forms: [Form; max_size + 1] = arrays.filled_by(size => {
+const forms = make_forms()
+
+fn make_forms() -> [Form; max_size + 1] {
+  var made = [form_of(0); max_size + 1]
+  for size, edit form in made { form = form_of(size) }
+  made
+}
+
+fn form_of(size: Size) -> Form {
   (high, low) = (max(size - 8, 0), min(size, 8))
   Form {
     high: top_bytes(high),
@@ -33,7 +40,7 @@ const forms: [Form; max_size + 1] = arrays.filled_by(size => {
     high_size: high - Int(high >= 3) - Int(high >= 7),
     low_size: low - Int(low >= 7),
   }
-})
+}
 
 fn top_bytes(count: Part) -> u64 {
   if count == 0 { 0 } else { u64.max_value() <<% (64 - 8 * count) }

@@ -6,7 +6,6 @@
 //
 // The loop in copy_lines is the program's busiest. Whatever is rare is kept in calls out of it.
 
-import hint
 import masks
 import ./amount { Amount, Notation }
 import ./bitmap { LineMask, Span, line_room, low_bits }
@@ -140,7 +139,6 @@ pub inline fn Copier.copy_entries(
 
 // Returns the size of the text, and the index of the first line that wasn't copied.
 simd fn Copier.copy_lines(edit self, sheet: Sheet, lines: [Line], layout: Layout) -> (Size, Size) {
-  hint.no_inline()
   @starts.clear()
   @postings.clear()
   var size: Size = 0, index = sheet.next
@@ -180,10 +178,8 @@ inline fn Copier.copy_entry(
   keys = ink.left & @all_keys
   description = Span { start: line.origin + first, end: line.origin + last }
   if not (has_digit_in_each(row, keys) and row[first - 2] == ' ') {
-    hint.cold_path()
     if not sheet.is_worded_as_entry(line, description, layout) { return none }
   } else if not is_surely_name(row.load_le64(first)) {
-    hint.cold_path()
     if not is_worded_as_entry(sheet, line, description, layout) { return none }
   }
 
@@ -195,10 +191,7 @@ inline fn Copier.copy_entry(
     at = @copy_block(row, from, max(key.bit_width() - from, 0), at + 1)
   }
 
-  if awkward_in(row, 0) & keys != 0 {
-    hint.cold_path()
-    at = @rewrite_keys(page, line.origin, keys, start)
-  }
+  if awkward_in(row, 0) & keys != 0 { at = @rewrite_keys(page, line.origin, keys, start) }
 
   @text[at] = ','
   (description_end, next) = @copy_description(page, lines, index, first, last, at + 1)
@@ -210,7 +203,6 @@ inline fn Copier.copy_entry(
   while searched < width {
     ahead = ink_in(row, searched)
     if ahead == 0 {
-      hint.cold_path()
       searched += 64
       continue
     }
@@ -226,7 +218,6 @@ inline fn Copier.copy_entry(
       at = usual.write(edit @text, at)
       @postings.push(Posting { column, amount: usual.amount() })
     } else {
-      hint.cold_path()
       cell = Span { start: line.origin + from, end: line.origin + end }
       at = try @copy_other_cell(page, cell, column, at)
     }
@@ -291,7 +282,6 @@ inline fn has_digit_in_each(row: [u8], words: u64) -> Bool {
 
 // Takes a line whose keys all have digits, and stand apart from its description.
 fn is_worded_as_entry(sheet: Sheet, line: Line, description: Span, layout: Layout) -> Bool {
-  hint.no_inline()
   wording.is_surely_ordinary(sheet.page.at(description))
     or sheet.is_worded_as_entry(line, description, layout)
 }
@@ -333,7 +323,6 @@ inline fn Copier.copy_description(
   }
 
   if awkward != 0 {
-    hint.cold_path()
     origin = lines[index].origin
     text = Span { start: origin + first, end: origin + last }
     at = @write_field(page, text, lines[index + 1..next], start)
@@ -347,19 +336,16 @@ inline fn Copier.is_wrapped(self, page: Page, line: Line) -> Bool {
   if line.end - line.origin > @middle.end { return false }
   if wording.ends_plainly(page.bytes.load_le32(line.end - 4)) { return true }
 
-  hint.cold_path()
   can_wrap(page, line, @middle)
 }
 
 fn can_wrap(page: Page, line: Line, slot: Slot) -> Bool {
-  hint.no_inline()
   not (slot.is_before_amounts and is_sign(page.bytes[line.end - 1]))
     and not page.is_rule(line)
     and not wording.is_continuation(page.at(line.span()))
 }
 
 fn Copier.rewrite_keys(edit self, page: Page, origin: Size, keys: u64, start: Size) -> Size {
-  hint.no_inline()
   var at = start
   for column in 0..@description {
     key = keys & @key_masks[column]
@@ -373,7 +359,6 @@ fn Copier.rewrite_keys(edit self, page: Page, origin: Size, keys: u64, start: Si
 
 // Writes a field after the description that isn't money, or returns none if it isn't ordinary.
 fn Copier.copy_other_cell(edit self, page: Page, cell: Span, column: Column, at: Size) -> Size? {
-  hint.no_inline()
   slot = @slots[column]
   if not slot.holds_amounts {
     if slot.is_before_amounts and is_sign(page.bytes[cell.end - 1]) { return none }
@@ -395,7 +380,6 @@ fn Copier.copy_other_cell(edit self, page: Page, cell: Span, column: Column, at:
 
 // Writes any text as a field, with some later lines of it, as records.write_field would.
 simd fn Copier.write_field(edit self, page: Page, text: Span, more: [Line], start: Size) -> Size {
-  hint.no_inline()
   is_quoted = needs_quotes(page, text) or more.any(line => needs_quotes(page, line.span()))
   @text[start] = '"'
   var at = @write_text(page, text, start + Int(is_quoted))

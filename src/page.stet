@@ -1,6 +1,5 @@
 // A page as the printer set it, with one byte for each print position, and masks of what's there.
 
-import hint
 import masks
 import ./bitmap { Bitmap, LineMask, Span, line_room, low_bits }
 
@@ -45,7 +44,6 @@ pub simd fn Page.load(edit self, printed: [u8]) {
     if @add_simple_line(source, at, origin) is some(next) {
       (at, origin) = (next, origin + line_room)
     } else {
-      hint.cold_path()
       (at, origin) = @add_line(source, at, origin)
     }
   }
@@ -63,7 +61,6 @@ fn without_last_marks(text: [u8]) -> [u8] {
 // Makes room for a line from a position on, and for blocks to be read from anywhere in that line.
 inline fn Page.make_room(edit self, at: Size) {
   if @bytes.size < at + 2 * line_room {
-    hint.cold_path()
     @bytes.grow_to(at + 16 * line_room, ' ')
     @ink.grow_to(@bytes.size)
   }
@@ -100,7 +97,6 @@ inline fn Page.push_line(edit self, origin: Size, ink: LineMask) {
 
 // Adds any line, with its tabs expanded. Returns where the next begins, in the source and here.
 simd fn Page.add_line(edit self, source: [u8], start: Size, origin: Size) -> (Size, Size) {
-  hint.no_inline()
   var at = start, end = origin
   while at < source.size {
     @make_room(end)

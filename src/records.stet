@@ -1,6 +1,5 @@
 // Gathers each entry's lines into one record, and writes the records as CSV.
 
-import arrays
 import ./amount { Amount }
 import ./columns { Cell }
 import ./layout { Layout }
@@ -132,7 +131,13 @@ pub simd fn Records.csv(self, groups: [Group], first_line: Int) -> List<u8> {
   out
 }
 
-const digit_pairs: [u16; 100] = arrays.filled_by(n => u16(0x3030 + n / 10 + 0x100 * (n % 10)))
+const digit_pairs = make_digit_pairs()
+
+fn make_digit_pairs() -> [u16; 100] {
+  var made = [u16(0); 100]
+  for n in 0..100 { made[n] = u16(0x3030 + n / 10 + 0x100 * (n % 10)) }
+  made
+}
 
 // Returns where the line's last two digits are, and the size without the padding.
 fn set_prefix(group: Group, line: Int, edit prefix: List<u8>) -> (Size, Size) {

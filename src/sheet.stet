@@ -1,6 +1,5 @@
 // Gives each line of a page a shape, which is all that can be told about it from that page alone.
 
-import hint
 import ./bitmap { Span }
 import ./carry
 import ./columns { Cell, Grid }
@@ -272,7 +271,6 @@ fn Sheet.is_keyed(self, line: Line, description: Span, layout: Layout) -> Bool {
 
 // Whether a line is an entry if it has figures, and there's no rule above it.
 pub fn Sheet.is_worded_as_entry(self, line: Line, description: Span, layout: Layout) -> Bool {
-  hint.no_inline()
   @is_keyed(line, description, layout)
     and @keyed_wording(line, description) is :ordinary
     and carry.has_other_words(@page.at(description))

@@ -1,7 +1,5 @@
 // The words that tell what a line is, and quick ways to look one up.
 
-import arrays
-
 pub type Kind =
   | name  // any word that's not in the vocabulary
   | number
@@ -184,6 +182,10 @@ pub inline fn may_end_continued(last_bytes: u32) -> Bool {
   lower == known[0] or lower == known[1] or lower == known[2] or lower == known[3]
 }
 
-const continued_endings: [u32; 4] = arrays.filled_by(index => {
-  words_of(:continued).words().list()[index].last_bytes(4).bytes.load_le32(0)
-})
+const continued_endings = make_continued_endings()
+
+fn make_continued_endings() -> [u32; 4] {
+  var made = [u32(0); 4]
+  made.copy_from(words_of(:continued).words().map(word => word.last_bytes(4).bytes.load_le32(0)))
+  made
+}
