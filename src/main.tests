@@ -1,5 +1,6 @@
 // These tests run the real main on a simulated machine.
-import server/scenarios { CommandResult, run_command, start_command }
+import sim
+import server/scenarios { CommandResult, main_host, run_command, start_command, write_file }
 
 const ledger: [u8] = embed "../samples/ledger.txt"
 const ledger_csv: [u8] = embed "../samples/ledger.csv"
@@ -56,6 +57,96 @@ test "a reader that goes away ends the tool with 141" with scenarios {
     process = start_command("ledger.txt")
     process.close_output()
     expect process.wait_for_exit(1m) == 141
+  })
+}
+
+// It's just over 1 MB. The line under its heading could name a section, so it's read twice.
+fn large_report() -> List<u8> {
+  top = "LEDGER{"PAGE 1".pad_start(112)}\nMARCH\nDATE      {"ITEM".pad_end(100)}  AMOUNT\n"
+  entries = "01/03/94  {"Oil".pad_end(100)}    1.00\n".repeat(30)
+  concat(["{top}{entries}\u{c}".repeat(280), "Total{"8400.00".pad_start(113)}\n"])
+}
+
+// A file's size is known after this many of a run's file operations.
+const operations_to_open = 4
+
+// Changes the large report before each later operation of a run in turn, and checks each result.
+fn change_while_reading(
+  options: Str,
+  change: concurrent fn(edit List<u8>),
+  check: fn(CommandResult),
+) {
+  var operation = operations_to_open + 1
+  loop {
+    write_file("large.txt", large_report())
+    (ended, changed) = sim.pause_at_file_operation(
+      operation,
+      1m,
+      () => run_command("large.txt {options}"),
+      _ => main_host().edit_disk(disk => change(edit disk.files["large.txt"])),
+    )
+
+    if changed is none { break }
+    check(ended)
+    operation += 1
+  }
+
+  expect operation > 20
+}
+
+fn run_on_large_report(options: Str) -> CommandResult {
+  write_file("large.txt", large_report())
+  whole = run_command("large.txt {options}")
+  expect whole.exit_code == 0
+  whole
+}
+
+// What was written is the start of the whole output, and no summary makes it look finished.
+fn expect_given_up(ended: CommandResult, whole: CommandResult, reason: Str) {
+  expect ended.exit_code == 2 and ended.stderr == "unprint: \"large.txt\": {reason}\n"
+  expect whole.stdout.starts_with(ended.stdout) and ended.stdout != whole.stdout
+}
+
+test "a large file that shrinks while it's read gives exit code 2" with scenarios {
+  set_time_limit(120s)
+  options = each("", "--roles")
+  with_tool(() => {
+    whole = run_on_large_report(options)
+    change_while_reading(
+      options,
+      (edit bytes) => bytes.truncate(bytes.size - 1),
+      ended => expect_given_up(ended, whole, "it has changed since it was read"),
+    )
+  })
+}
+
+test "a large file that grows while it's read is read as far as it went" with scenarios {
+  set_time_limit(120s)
+  with_tool(() => {
+    whole = run_on_large_report("")
+    change_while_reading(
+      "",
+      (edit bytes) => bytes.extend("02/03/94  Gas                    2.00\n"),
+      ended => { expect ended == whole },
+    )
+  })
+}
+
+test "a large file that fails at any call gives exit code 2" with scenarios {
+  set_time_limit(120s)
+  options = each("", "--roles")
+  with_tool(() => {
+    whole = run_on_large_report(options)
+    var call = 0
+    loop {
+      main_host().edit_disk(disk => { disk.failing_calls = [call] })
+      ended = run_command("large.txt {options}")
+      if main_host().edit_disk(disk => disk.failing_calls.size) > 0 { break }
+      expect_given_up(ended, whole, "the system reported an error")
+      call += 1
+    }
+
+    expect call > 20
   })
 }
 

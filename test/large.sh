@@ -60,3 +60,12 @@ awk -F, 'NR > 1 { sub(/\./, "", $NF); sum += $NF } END { printf "%d %.0f\n", NR 
 # A large file is read in batches, even as standard input, while a pipe is read whole.
 "$PROGRAM" < report.txt 2> /dev/null | cmp - records.csv
 cat report.txt | "$PROGRAM" 2> /dev/null | cmp - records.csv
+
+# The file is emptied while the program waits for its output to be read, which it does within about
+# 1 MB for each core. The cores that are waiting for their turn have to give up too.
+if [ "$(getconf _NPROCESSORS_ONLN)" -le 32 ]; then
+  { "$PROGRAM" report.txt 2> problems && echo 0 > code || echo $? > code; } |
+    { read -r _; : > report.txt; cat > /dev/null; }
+  test "$(cat code)" = 2
+  grep -qx 'unprint: "report.txt": it has changed since it was read' problems
+fi
