@@ -101,13 +101,14 @@ table Piece | text: Str {
 }
 
 test "the plain version reads the same texts as amounts" {
+  notation = each(Notation.all)
   for first in Piece.all {
     for second in Piece.all {
       for third in Piece.all {
-        for middle in ["", "1", "1,234.5"] {
+        for middle in ["", "1", "1,234.5", "1.234,5"] {
           text = "{first.text}{second.text}{middle}{third.text}"
-          expect (text, read(text, :decimal_point) is not none)
-            == (text, plain_text.is_amount(text))
+          expect (text, read(text, notation) is not none)
+            == (text, plain_text.is_amount(text, notation.point))
         }
       }
     }

@@ -55,7 +55,7 @@ fn line(columns: [Kind], gutter: Int, cell: fn(Kind) -> Text) -> Text {
 }
 
 // Prints a table with any columns, whose lines are mostly ordinary, and otherwise nearly so.
-fn random_table(seed: u32) -> Text {
+fn random_table(seed: u32, notation: Notation) -> Text {
   var rng = random.new(seed), columns = List<Kind>(), text = ""
   for _ in 0..rng.between(1, 4) {
     columns.push(keys[rng.below(if rng.chance(0.2) { 4 } else { 3 })])
@@ -90,19 +90,23 @@ fn random_table(seed: u32) -> Text {
     text.add(if rng.chance(0.3) { "\n01/01/94  Printed     2\n\u{c}" } else { "\u{c}" })
   }
 
-  text
+  printer.in_notation(text, notation)
 }
 
-test "a table with any columns has the plain version's records and problems" (seed: u32) {
-  text = random_table(seed)
+test "a table with any columns has the plain version's records and problems" (
+  seed: u32,
+  notation: Notation,
+  unsummed: u8,
+) {
+  text = random_table(seed, notation)
   trace(text)
-  outputs.expect_same_as_plain(text, batch_size: 1 + 1000 * (seed % 5))
+  outputs.expect_same_as_plain(text, notation, 1 + 1000 * (seed % 5), unsummed)
 }
 
-test "so has one that's damaged" (seed: u32) {
-  text = printer.damaged(random_table(seed), seed)
+test "so has one that's damaged" (seed: u32, notation: Notation, unsummed: u8) {
+  text = printer.damaged(random_table(seed, notation), seed)
   trace(text.utf8_lossy())
-  outputs.expect_same_as_plain(text, batch_size: 1 + 1000 * (seed % 5))
+  outputs.expect_same_as_plain(text, notation, 1 + 1000 * (seed % 5), unsummed)
 }
 
 test "ordinary entries are copied as far as the first line that isn't" {

@@ -4,6 +4,7 @@ import ./amount { Notation }
 import ./layout { NoTable }
 import ./listing
 import ./plain_records
+import ./plain_roles
 import ./recovery { Summary }
 import ./report { Report }
 
@@ -32,14 +33,26 @@ pub fn roles(report: Report) -> List<Text> {
   }
 }
 
-pub fn expect_same_as_plain(text: [u8], batch_size: Size) {
-  report = open(text, batch_size: batch_size) catch NoTable(_) { return }
-  (out, summary) = csv(report)
-  rows = out.cut('\n').1 else panic("it has a header")
-  expect plain_records.recover(text, report.layout.titles.map(title => title.name))
-    == plain_records.Recovered {
+// Compares them with every column summed, and then without those that the bits of unsummed choose.
+pub fn expect_same_as_plain(text: [u8], notation: Notation, batch_size: Size, unsummed: u8 = 0) {
+  report = open(text, notation, batch_size) catch NoTable(_) {
+    expect plain_roles.roles(text, notation.point) is none
+    return
+  }
+
+  titles = report.layout.titles.map(title => title.name)
+  var names = List<Text>()
+  for column, title in titles {
+    if (unsummed >> (column % 8)) & 1 == 1 { names.push(title.lower_ascii()) }
+  }
+
+  for chosen in [List<Text>(), names] {
+    (out, summary) = csv(report, chosen)
+    rows = out.cut('\n').1 else panic("it has a header")
+    expect plain_records.recover(text, notation.point, titles, chosen) == plain_records.Recovered {
       csv: rows,
       total_count: summary.total_count,
       problems: summary.problems,
     }
+  }
 }

@@ -6,6 +6,7 @@ import ./plain_text {
 import ./plain_text as plain
 
 pub data Table {
+  point: u8,
   title_words: List<Text>,
   word_counts: List<Int>,
   first_titles: List<Run>,
@@ -16,11 +17,12 @@ pub data Table {
 // The table, and the page that it starts on.
 pub data Found { page: Int, table: Table }
 
-pub fn find_table(pages: [List<Line>]) -> Found? {
+pub fn find_table(pages: [List<Line>], point: u8) -> Found? {
   for number, page in pages {
-    line = find_titles(page) else continue
+    line = find_titles(page, point) else continue
     counts = word_counts(page, line)
     var table = Table {
+      point,
       title_words: plain.words(page[line].text).map(word => word.text),
       word_counts: counts,
       first_titles: titles_on(page, line, counts),
@@ -33,10 +35,10 @@ pub fn find_table(pages: [List<Line>]) -> Found? {
   none
 }
 
-fn find_titles(page: [Line]) -> Int? {
+fn find_titles(page: [Line], point: u8) -> Int? {
   var after_figures = 0
   for index, line in page {
-    figure = figures(line.text).last() else continue
+    figure = figures(line.text, point).last() else continue
     fields = plain.phrases(line.text).size
     best = List
       .filled_by(index - after_figures, at => after_figures + at)
@@ -168,11 +170,12 @@ fn Table.classify(edit self, pages: [List<Line>]) {
     }
   }
 
-  letters =
-    seen.map(cells => cells.filter(cell => not is_amount(cell)).sum(cell => plain.letters(cell)))
+  letters = seen.map(
+    cells => cells.filter(cell => not is_amount(cell, @point)).sum(cell => plain.letters(cell))
+  )
   @description = letters.find(letters.max() else 0) else 0
   @holds_amounts = List.filled_by(count, column => {
-    numbers = seen[column].filter(cell => is_amount(cell))
+    numbers = seen[column].filter(cell => is_amount(cell, @point))
     column > @description and 2 * numbers.size >= seen[column].size
       or 0 < column < @description
         and 2 * numbers.count(cell => has_point(cell)) > seen[column].size

@@ -15,6 +15,7 @@ data Cell { text: Run, figure: Run }
 data Clerk {
   table: Table,
   titles: List<Text>,
+  unsummed: List<Text>,  // in lower case
   has_had_total: List<Bool>,
   books: Books = Books {},
   page: Int = 0,
@@ -24,11 +25,17 @@ data Clerk {
 }
 
 // Takes the columns' names, to word the problems with.
-pub fn recover(report: [u8], titles: [Text]) -> Recovered? {
+pub fn recover(report: [u8], point: u8, titles: [Text], unsummed: [Text]) -> Recovered? {
   pages = plain.pages(report)
-  table = (try plain_layout.find_table(pages)).table
-  var roles = (try plain_roles.roles(report)).reversed()
-  var clerk = Clerk { table, titles, has_had_total: titles.map(_ => false) }
+  table = (try plain_layout.find_table(pages, point)).table
+  var roles = (try plain_roles.roles(report, point)).reversed()
+  var clerk = Clerk {
+    table,
+    titles,
+    unsummed: unsummed.map(name => name.lower_ascii()),
+    has_had_total: titles.map(_ => false),
+  }
+
   for page in pages {
     if page.any(line => line.text != "") { clerk.page += 1 }
     clerk.books.page_top = clerk.books.postings.size
@@ -89,7 +96,8 @@ fn Clerk.add_to_record(edit self, line: Line, cells: [Cell], is_first: Bool) {
     @records.push(["{@page}", "{line.number}", @books.path()] + cells.map(_ => ""))
   }
 
-  edit fields = @records[@records.size - 1][3..]
+  var record = @records.pop() else panic("a wrapped line has an entry")
+  edit fields = record[3..]
   for column, cell in cells {
     if cell.text.text != "" {
       edit field = fields[if @table.holds_amounts[column] { @table.description } else { column }]
@@ -97,19 +105,21 @@ fn Clerk.add_to_record(edit self, line: Line, cells: [Cell], is_first: Bool) {
     }
 
     figure = cell.figure.text
-    if is_amount(figure) {
+    if @is_amount(figure) {
       is_code = figure.bytes.all(byte => byte.is_digit())
-      fields[column].add(if is_code { figure } else { decimal(value(figure), places(figure)) })
+      fields[column].add(if is_code { figure } else { decimal(@value(figure), @places(figure)) })
     }
   }
 
+  @records.push(record)
   @report_garbled(line, cells)
-  amounts = cells.map(cell => if is_amount(cell.figure.text) { value(cell.figure.text) } else { 0 })
+  amounts =
+    cells.map(cell => if @is_amount(cell.figure.text) { @value(cell.figure.text) } else { 0 })
   @books.post(Posting { line: line.number, is_first, amounts })
 }
 
 fn Clerk.check(edit self, line: Line, cells: [Cell], role: Str) {
-  for figure in figures(line.text) {
+  for figure in figures(line.text, @table.point) {
     is_misplaced = any column in 0..cells.size {
       text = cells[column].text
       not @table.holds_amounts[column] and text.start <= figure.start < text.start + text.text.size
@@ -134,13 +144,15 @@ fn Clerk.check(edit self, line: Line, cells: [Cell], role: Str) {
     }
   }
 
-  checked =
-    List.filled_by(cells.size, column => column).filter(column => is_amount(printed[column]))
+  checked = List.filled_by(cells.size, column => column).filter(column => {
+    @is_amount(printed[column]) and not @unsummed.has(@titles[column].lower_ascii())
+  })
+
   start = match role {
     "total" => @books.close(label)
     "page_total" => @books.page_top
     else => @books.running_totals(label).min_by(start => {
-      checked.sum(column => (value(printed[column]) - @books.sum(start, column)).abs())
+      checked.sum(column => (@value(printed[column]) - @books.sum(start, column)).abs())
     }) else panic("there are running totals")
   }
 
@@ -157,12 +169,12 @@ fn Clerk.check(edit self, line: Line, cells: [Cell], role: Str) {
 }
 
 fn Clerk.difference(self, figure: Str, start: Int, column: Int) -> Text? {
-  (total, sum, lines) = (value(figure), @books.sum(start, column), @books.entry_lines(start))
+  (total, sum, lines) = (@value(figure), @books.sum(start, column), @books.entry_lines(start))
   if total == sum { return none }
-  printed = "is printed as {decimal(total, places(figure))}"
+  printed = "is printed as {decimal(total, @places(figure))}"
   if lines.is_empty() { return "{printed}, but has no entries" }
-  "{printed}, but the sum of {entries(lines)} is {decimal(sum, places(figure))}"
-    + " (difference {decimal(total - sum, places(figure))})"
+  "{printed}, but the sum of {entries(lines)} is {decimal(sum, @places(figure))}"
+    + " (difference {decimal(total - sum, @places(figure))})"
 }
 
 fn entries(lines: [Int]) -> Text {
@@ -172,7 +184,7 @@ fn entries(lines: [Int]) -> Text {
 
 fn Clerk.report_garbled(edit self, line: Line, cells: [Cell]) {
   for column, cell in cells {
-    if cell.figure.text == "" or is_amount(cell.figure.text) { continue }
+    if cell.figure.text == "" or @is_amount(cell.figure.text) { continue }
     figure = single_spaced(line.real_text(cell.figure))
     @report(line, "{@titles[column]} can't be read as an amount: {figure}")
   }
@@ -182,19 +194,21 @@ fn Clerk.report(edit self, line: Line, problem: Str) {
   @problems.push("page {@page}, line {line.number}: {problem}")
 }
 
-fn places(amount: Str) -> Int {
-  (amount.cut('.').1 else "").bytes.count(byte => byte.is_digit())
+fn Clerk.is_amount(self, cell: Str) -> Bool { is_amount(cell, @table.point) }
+
+fn Clerk.places(self, amount: Str) -> Int {
+  (amount.bytes.cut(@table.point).1 else []).count(byte => byte.is_digit())
 }
 
 // In billionths.
-fn value(amount: Str) -> i128 {
+fn Clerk.value(self, amount: Str) -> i128 {
   var units: i128 = 0
   for byte in amount.bytes {
     if byte.is_digit() { units = 10 * units + Int(byte - '0') }
   }
 
   is_negative = amount.bytes.any(byte => "-(Cc".has(byte))
-  units * 10.pow(9 - places(amount)) * if is_negative { -1 } else { 1 }
+  units * 10.pow(9 - @places(amount)) * if is_negative { -1 } else { 1 }
 }
 
 fn decimal(billionths: i128, min_places: Int) -> Text {

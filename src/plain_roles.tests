@@ -20,9 +20,9 @@ data Seen {
 
 data Reader { table: Table, headings: List<List<u8>> = [], footer: List<u8>? = none }
 
-pub fn roles(report: [u8]) -> List<Text>? {
+pub fn roles(report: [u8], point: u8) -> List<Text>? {
   pages = plain.pages(report)
-  found = try find_table(pages)
+  found = try find_table(pages, point)
   var reader = Reader { table: found.table }
   reader.learn_heading(pages[found.page..])
 
@@ -74,7 +74,7 @@ fn Reader.learn_heading(edit self, pages: [List<Line>]) {
     line.text != ""
       and not is_rule(line.text)
       and says(line.text) is not :carried
-      and not plain.is_carried_total(line.text)
+      and not plain.is_carried_total(line.text, table.point)
   })
 
   if pages[0].count(line => table.is_titles(line)) > 1
@@ -94,8 +94,8 @@ fn Reader.learn_heading(edit self, pages: [List<Line>]) {
     if is_everywhere or not is_doubtful { @headings.push(plain.without_numbers(line.text)) }
   }
 
-  ends =
-    pages.first_items(2).filter_map(page => plain.without_numbers(page[try last_apart(page)].text))
+  ends = pages.first_items(2)
+    .filter_map(page => plain.without_numbers(page[try last_apart(page, table.point)].text))
   if ends.size < 2 or ends[0] != ends[1] { return }
 
   printed = pages[0][titles_at..].filter(line => line.text != "")
@@ -107,11 +107,12 @@ fn Reader.learn_heading(edit self, pages: [List<Line>]) {
   if alike == 1 { @footer = ends[0] }
 }
 
-fn last_apart(page: [Line]) -> Int? {
+fn last_apart(page: [Line], point: u8) -> Int? {
   at = try page.find_last_where(line => line.text != "")
   text = page[at].text
-  is_footer = at > 0 and page[at - 1].text == "" and says(text) is :nothing and figures(text) == []
-  if is_footer and not plain.is_carried_total(text) { at } else { none }
+  is_footer =
+    at > 0 and page[at - 1].text == "" and says(text) is :nothing and figures(text, point) == []
+  if is_footer and not plain.is_carried_total(text, point) { at } else { none }
 }
 
 fn Reader.is_short(self, text: Str, titles: [Run]) -> Bool {
@@ -168,7 +169,7 @@ fn Reader.read_page(self, page: [Line]) -> List<Seen> {
         role: "heading",
         is_in_table_after: if is_all_heading and at < top { true } else { none },
       }
-    } else if last_apart(page) == at and @footer == plain.without_numbers(line.text) {
+    } else if last_apart(page, @table.point) == at and @footer == plain.without_numbers(line.text) {
       seen[at] = Seen { role: "note" }
     }
   }
@@ -184,9 +185,9 @@ data Content {
   is_garbled: Bool = false,
 }
 
-fn content(cell: Str) -> Content {
-  if is_nothing(cell) or is_amount(cell) {
-    return Content { has_text: false, has_amount: is_amount(cell) }
+fn content(cell: Str, point: u8) -> Content {
+  if is_nothing(cell) or is_amount(cell, point) {
+    return Content { has_text: false, has_amount: is_amount(cell, point) }
   }
 
   last_word = plain.words(cell).last_where(word => {
@@ -204,8 +205,8 @@ fn content(cell: Str) -> Content {
   Content {
     has_text: true,
     text_size: text.size,
-    has_amount: is_amount(rest),
-    is_garbled: not is_amount(rest),
+    has_amount: is_amount(rest, point),
+    is_garbled: not is_amount(rest, point),
   }
 }
 
@@ -219,7 +220,7 @@ fn Reader.read_line(self, page: [Line], at: Int, columns: Columns) -> Seen {
   under_amounts = List
     .filled_by(cells.size, column => column)
     .filter(column => @table.holds_amounts[column])
-    .map(column => content(cells[column].text))
+    .map(column => content(cells[column].text, @table.point))
   has_figures = under_amounts.any(each => each.has_amount or each.is_garbled)
   has_words_there = under_amounts.any(each => each.has_text)
   has_text = has_words_there or any column in 0..cells.size {
@@ -243,7 +244,7 @@ fn Reader.read_line(self, page: [Line], at: Int, columns: Columns) -> Seen {
 
   var text_end = description.start + description.text.size
   for column in @table.description + 1..cells.size {
-    size = content(cells[column].text).text_size
+    size = content(cells[column].text, @table.point).text_size
     if @table.holds_amounts[column] and size > 0 { text_end = cells[column].start + size }
   }
 
@@ -281,7 +282,10 @@ fn Reader.read_line(self, page: [Line], at: Int, columns: Columns) -> Seen {
     }
 
     loose = Seen { ..line, can_wrap: true }
-    if figures(text).last()?.end == text.size { return Seen { ..loose, role: "unknown" } }
+    if figures(text, @table.point).last()?.end == text.size {
+      return Seen { ..loose, role: "unknown" }
+    }
+
     if says(text) is :carried | :page_number | :the_end
         or not has_digit(text) and plain.letters(text) == 0 {
       return Seen { ..line, role: "note", is_remark: true }
@@ -299,7 +303,9 @@ fn Reader.read_line(self, page: [Line], at: Int, columns: Columns) -> Seen {
 
   label = if is_keyed { keyed_says } else { says(text) }
   if label is :carried | :total | :page_total { return Seen { ..line, role: label.name } }
-  if label is :page_number and figures(text) == [] { return Seen { role: "note", says_carried } }
+  if label is :page_number and figures(text, @table.point) == [] {
+    return Seen { role: "note", says_carried }
+  }
 
   is_under_rule =
     at > 0 and is_rule(page[at - 1].text) and not (at > 1 and @table.is_titles(page[at - 2]))

@@ -106,8 +106,15 @@ const before_number = ascii_set(" *$")
 const after_number = ascii_set(" *")
 const punctuation = ascii_set("*=-_:.,()$+")
 
-pub fn is_amount(cell: Str) -> Bool {
-  text = cell.trim_start_chars(before_number).trim_end_chars(after_number).upper_ascii()
+// point is what the report has before an amount's places: a full stop or a comma.
+pub fn is_amount(cell: Str, point: u8) -> Bool {
+  usual = if point == '.' {
+    copy cell
+  } else {
+    cell.split(',').map(part => part.replace(".", ",")).join(".")
+  }
+
+  text = usual.trim_start_chars(before_number).trim_end_chars(after_number).upper_ascii()
   signs = [("", ""), ("-", ""), ("+", ""), ("(", ")"), ("", "-"), ("", "+"), ("", "CR"), ("", "DR")]
   signs.any(((before, after)) => {
     inner = text.strip_prefix(before)?.strip_suffix(after) else return false
@@ -130,9 +137,9 @@ fn is_number(text: Str) -> Bool {
     and (fraction is not some(places) or 1 <= places.size <= 9)
 }
 
-pub fn figures(text: Str) -> List<Run> {
+pub fn figures(text: Str, point: u8) -> List<Run> {
   phrases(text).filter(phrase => {
-    phrase.start > indent(text) and has_point(phrase.text) and is_amount(phrase.text)
+    phrase.start > indent(text) and has_point(phrase.text) and is_amount(phrase.text, point)
   })
 }
 
@@ -275,8 +282,8 @@ pub fn is_digits(word: Str) -> Bool {
   number != "" and number[0].is_digit() and number[number.size - 1].is_digit()
 }
 
-pub fn is_carried_total(line: Str) -> Bool {
-  says_only_carried(line, says) and is_amount(phrases(line).last()?.text else "")
+pub fn is_carried_total(line: Str, point: u8) -> Bool {
+  says_only_carried(line, says) and is_amount(phrases(line).last()?.text else "", point)
 }
 
 const decoration = ascii_set(" *=-")

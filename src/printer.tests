@@ -1,6 +1,7 @@
 // Prints random reports as an old system might, and remembers what each line really is.
 
 import random { Rng }
+import ./amount { Notation }
 
 pub data Printout {
   text: Text = "",
@@ -41,6 +42,7 @@ type Sums = [Int; 2]
 type Printer {
   rng: Rng,
   style: Style,
+  notation: Notation,
   chance_of_misprint: F64,
   out: Printout = Printout {},
   page: Int = 0,
@@ -106,7 +108,7 @@ const words: List<Text> = [
   "-",
 ]
 
-pub fn print(seed: u32, chance_of_misprint: F64 = 0.15) -> Printout {
+pub fn print(seed: u32, notation: Notation, chance_of_misprint: F64 = 0.15) -> Printout {
   var rng = random.new(seed)
   underline = pick(edit rng, Underline.all)
   var style = Style {
@@ -139,7 +141,7 @@ pub fn print(seed: u32, chance_of_misprint: F64 = 0.15) -> Printout {
     }
   }
 
-  var printer = Printer { rng, style, chance_of_misprint }
+  var printer = Printer { rng, style, notation, chance_of_misprint }
   printer.print_report()
   printer.out
 }
@@ -263,8 +265,23 @@ fn decimal(cents: Int, whole: Str, sign: Str = "") -> Text {
   "{sign}{whole}.{(cents.abs() % 100).zero_pad(2)}"
 }
 
+// Takes text whose amounts have decimal points.
+pub fn in_notation(text: Str, notation: Notation) -> Text {
+  if notation is :decimal_point { return text }
+  swapped = List.filled_by(text.size, at => {
+    is_before_digit = text.get(at + 1) is some(next) and next.is_digit()
+    match text[at] {
+      '.' if is_before_digit => ','
+      ',' if is_before_digit => '.'
+      else => text[at]
+    }
+  })
+
+  swapped.utf8_lossy()
+}
+
 fn Printer.amount(self, cents: Int) -> Text {
-  digits = decimal(cents, (cents.abs() / 100).with_commas())
+  digits = in_notation(decimal(cents, (cents.abs() / 100).with_commas()), @notation)
   match (@style.negative, cents < 0) {
     (:leading, true) => "-{digits}"
     (:leading, false) => digits
@@ -396,7 +413,9 @@ const scraps: List<Text> = [
   ":",
   "7",
   "1.50",
+  "1,50",
   "  2,000.00",
+  "  2.000,00",
   "x",
   "Total ",
   "c/f ",
@@ -409,6 +428,16 @@ const scraps: List<Text> = [
   "End",
   "01/02/94  ",
 ]
+
+const ledger: [u8] = embed "../samples/ledger.txt"
+
+// Damages the sample, or else a random report.
+pub fn damaged_report(seed: u32, notation: Notation, is_sample: Bool) -> List<u8> {
+  damaged(
+    if is_sample { in_notation(ledger.utf8_lossy(), notation) } else { print(seed, notation).text },
+    seed,
+  )
+}
 
 // Overwrites, inserts and deletes text, and moves lines around.
 pub fn damaged(text: [u8], seed: u32) -> List<u8> {

@@ -215,12 +215,15 @@ test "a section's name may be the last line of each page" {
     == ["1,3,DEPT 100,Oil,1.00", "2,8,DEPT 200,Oil,1.00", "3,13,DEPT 300,Oil,1.00"]
 }
 
-test "a random report gives back its entries, and just its misprinted totals" (seed: u32) {
-  printout = printer.print(seed)
+test "a random report gives back its entries, and just its misprinted totals" (
+  seed: u32,
+  notation: Notation,
+) {
+  printout = printer.print(seed, notation)
   trace(printout.text)
-  expect outputs.roles(outputs.open(printout.text)) == printout.roles
+  expect outputs.roles(outputs.open(printout.text, notation)) == printout.roles
 
-  found = recovered(printout.text)
+  found = recovered(printout.text, [], notation)
   expect csv.rows(found.records.join("\n"), ',') == printout.records
   expect found.problems.size == printout.wrong_lines.size
   for index, line in printout.wrong_lines {
@@ -229,33 +232,33 @@ test "a random report gives back its entries, and just its misprinted totals" (s
 }
 
 // Changes one line with amounts in a random report that adds up, and says if that's noticed.
-fn is_change_noticed(seed: u32, roles: [Str], change: fn(Str) -> Text) -> Bool {
-  printout = printer.print(seed, chance_of_misprint: 0.0)
+fn is_change_noticed(seed: u32, notation: Notation, roles: [Str], change: fn(Str) -> Text) -> Bool {
+  printout = printer.print(seed, notation, chance_of_misprint: 0.0)
   var lines = printout.text.split('\n').map(line => copy line), rng = random.new(seed)
   indexes = printout.lines_with_amounts.map(line => line - 1)
   index = rng.choice(indexes.filter(at => roles.has(printout.roles[at])))
     else panic("a report has entries")
   lines[index] = change(lines[index])
-  found = recovered(lines.join("\n")) catch NoTable(_) { return true }
+  found = recovered(lines.join("\n"), [], notation) catch NoTable(_) { return true }
   not found.problems.is_empty()
 }
 
-test "a wrong digit in any entry or total is noticed" (seed: u32) {
-  expect is_change_noticed(seed, ["detail", "wrapped", "total", "page_total"], line => {
-    at = (line.find_last('.') else panic("it has an amount")) + 1
+test "a wrong digit in any entry or total is noticed" (seed: u32, notation: Notation) {
+  expect is_change_noticed(seed, notation, ["detail", "wrapped", "total", "page_total"], line => {
+    at = (line.bytes.find_last(notation.point) else panic("it has an amount")) + 1
     "{line[..at]}{if line[at] == '7' { 2 } else { 7 }}{line[at + 1..]}"
   })
 }
 
-test "a lost or repeated entry is noticed" (seed: u32, is_lost: Bool) {
-  expect is_change_noticed(seed, ["detail", "wrapped"], line => {
+test "a lost or repeated entry is noticed" (seed: u32, notation: Notation, is_lost: Bool) {
+  expect is_change_noticed(seed, notation, ["detail", "wrapped"], line => {
     if is_lost { "" } else { "{line}\n{line}" }
   })
 }
 
-test "a damaged report is recovered as well-formed CSV" (seed: u32) {
-  text = printer.damaged(printer.print(seed).text, seed)
-  report = outputs.open(text) catch NoTable(_) { return }
+test "a damaged report is recovered as well-formed CSV" (seed: u32, notation: Notation) {
+  text = printer.damaged(printer.print(seed, notation).text, seed)
+  report = outputs.open(text, notation) catch NoTable(_) { return }
   (out, summary) = outputs.csv(report)
   rows = csv.rows(out, ',')
   expect rows.size == summary.record_count + 1
@@ -272,16 +275,37 @@ const batch_sizes = [1, 700, 3000, 100_000]
 const ledger: [u8] = embed "../samples/ledger.txt"
 
 test "the sample has the plain version's records and problems" {
-  outputs.expect_same_as_plain(ledger, each(batch_sizes))
+  notation = each(Notation.all)
+  text = printer.in_notation(ledger.utf8_lossy(), notation)
+  outputs.expect_same_as_plain(
+    text,
+    notation,
+    each(batch_sizes),
+    unsummed: each(0, 0b1000, 0b10000),
+  )
 }
 
-test "a random report has the plain version's records and problems" (seed: u32) {
-  outputs.expect_same_as_plain(printer.print(seed).text, batch_sizes[seed % 4])
+test "a random report has the plain version's records and problems" (
+  seed: u32,
+  notation: Notation,
+  unsummed: u8,
+) {
+  outputs.expect_same_as_plain(
+    printer.print(seed, notation).text,
+    notation,
+    batch_sizes[seed % 4],
+    unsummed,
+  )
 }
 
-test "a damaged report has the plain version's records and problems" (seed: u32, is_sample: Bool) {
-  text = if is_sample { copy ledger } else { printer.print(seed).text.into_bytes() }
-  outputs.expect_same_as_plain(printer.damaged(text, seed), batch_sizes[seed % 4])
+test "a damaged report has the plain version's records and problems" (
+  seed: u32,
+  notation: Notation,
+  is_sample: Bool,
+  unsummed: u8,
+) {
+  text = printer.damaged_report(seed, notation, is_sample)
+  outputs.expect_same_as_plain(text, notation, batch_sizes[seed % 4], unsummed)
 }
 
 test "a description is joined across batches of pages" {
@@ -299,7 +323,7 @@ test "an entry that no total covers is reported, though a form feed puts another
 }
 
 test "the cores may finish their batches in any order" {
-  report = outputs.open(printer.print(3).text, batch_size: 1)
+  report = outputs.open(printer.print(3, :decimal_point).text, batch_size: 1)
   expected = outputs.csv(report)
   simulate(() => { expect outputs.csv(report) == expected })
 }

@@ -5,25 +5,29 @@ import ./printer
 
 const ledger: [u8] = embed "../samples/ledger.txt"
 
-fn roles_in(text: [u8]) -> List<Text>? {
-  outputs.roles(outputs.open(text) catch NoTable(_) { return none })
+fn roles_in(text: [u8], notation: Notation = :decimal_point) -> List<Text>? {
+  outputs.roles(outputs.open(text, notation) catch NoTable(_) { return none })
 }
 
 test "the sample's lines get the plain version's roles" {
-  expect roles_in(ledger) is not none and roles_in(ledger) == plain_roles.roles(ledger)
+  expect roles_in(ledger) is not none and roles_in(ledger) == plain_roles.roles(ledger, '.')
 }
 
-test "the plain version gives a random report the roles that it was printed with" (seed: u32) {
-  printout = printer.print(seed)
-  expect plain_roles.roles(printout.text) == printout.roles
+test "the plain version gives a random report the roles that it was printed with" (
+  seed: u32,
+  notation: Notation,
+) {
+  printout = printer.print(seed, notation)
+  expect plain_roles.roles(printout.text, notation.point) == printout.roles
 }
 
-test "a damaged report's lines get the plain version's roles" (seed: u32, is_sample: Bool) {
-  text = printer.damaged(
-    if is_sample { copy ledger } else { printer.print(seed).text.into_bytes() },
-    seed,
-  )
-  expect roles_in(text) == plain_roles.roles(text)
+test "a damaged report's lines get the plain version's roles" (
+  seed: u32,
+  notation: Notation,
+  is_sample: Bool,
+) {
+  text = printer.damaged_report(seed, notation, is_sample)
+  expect roles_in(text, notation) == plain_roles.roles(text, notation.point)
 }
 
 fn pages_of(report: Str, batch_size: Size) -> List<Text> {
@@ -41,7 +45,7 @@ test "a byte-order mark doesn't hide the heading" {
 }
 
 test "the pages are the same in batches of any size" (seed: u32, size: u8) {
-  text = printer.damaged(printer.print(seed).text, seed).utf8_lossy()
+  text = printer.damaged(printer.print(seed, :decimal_point).text, seed).utf8_lossy()
   expect pages_of(text, 1 + 10 * Int(size)) == pages_of(text, text.size)
 }
 
