@@ -25,9 +25,12 @@ pub data Printed { line: Int, role: Role, label: Text, figures: List<Figure> }
 // All that a page passes on to the next. Its last record may go on there.
 pub data Handover { context: Context, record: Record? = none }
 
+pub fn Handover.first() -> Handover { Handover { context: Context.new() } }
+
 pub type Journal {
   pub readonly events: List<Event> = [],
   pub readonly records: Records,
+  pub readonly roles: List<Role> = [],  // one for each line
   pub readonly line_count: Int = 0,
   context: Context,
   entries: Scope? = none,  // since the last event
@@ -40,10 +43,23 @@ pub fn Desk.new(layout: Layout) -> Desk {
   Desk { sheet: Sheet.new(), copier: Copier.new(layout.notation) }
 }
 
+// What the earlier batches will hand over can nearly always be told from their last page.
+pub fn Desk.guess_handover(edit self, batch: Size, lead_in: [[u8]], layout: Layout) -> Handover {
+  var handover = if batch == 0 {
+    Handover.first()
+  } else {
+    Handover { context: Context.in_table() }
+  }
+
+  _ = @read(lead_in, layout, edit handover)
+  handover
+}
+
 pub fn Desk.read(edit self, pages: [[u8]], layout: Layout, edit handover: Handover) -> Journal {
   records = Records.new(handover.record.take(), pages.sum(page => page.size))
   var journal = Journal { records, context: handover.context }
   journal.events.reserve(8 * pages.size)
+  journal.roles.reserve(64 * pages.size)
   for page in pages {
     @sheet.load(page, layout)
     journal.add_page(edit @sheet, edit @copier, layout)
@@ -76,13 +92,17 @@ fn Journal.add_page(edit self, edit sheet: Sheet, edit copier: Copier, layout: L
 }
 
 fn Journal.add_ordinary_entries(edit self, edit sheet: Sheet, edit copier: Copier, layout: Layout) {
-  first = @line_count + sheet.next
+  first = sheet.next
   copied = copier.copy_entries(edit sheet, layout, @line_count, edit @records) else return
+
+  page_top = @roles.size - first
+  @roles.grow_to(page_top + sheet.next, :wrapped)
+  for start in copier.starts { @roles[page_top + start.line] = :detail }
 
   // Each entry leaves the same context whatever came before, and its wrapped lines don't change it.
   _ = @context.next_role(copied.last)
   edit entries = latest(edit @entries, layout)
-  entries.count_entries(first, copied.count)
+  entries.count_entries(@line_count + first, copied.count)
   for posting in copier.postings { entries.add(posting.column, posting.amount) }
 }
 
@@ -91,6 +111,7 @@ fn Journal.add_line(edit self, sheet: Sheet, index: Size, row: Row, layout: Layo
   number = @line_count + index
   line = page.lines[index]
   role = @context.next_role(row)
+  @roles.push(role)
   match role {
     :detail | :wrapped => {
       if role is :detail { @start_entry(number, layout) }

@@ -1,20 +1,19 @@
 // Lists a report with each line's role in front of it.
 //
-// Each core reads a batch's rows and lists its lines. Their roles are filled in afterward, in
-// order.
+// The roles come from the same journals that the records do. The books aren't needed, so the cores
+// don't wait for turns. A batch that was read from a wrong guess is read again as it's written.
 
 import cores
 import ./bitmap { Span }
-import ./layout { Layout }
-import ./report { Report }
-import ./roles { Context }
-import ./sheet { Row, Sheet }
+import ./journal { Desk, Handover }
+import ./page { Page }
+import ./report { Batch, Report }
+import ./roles { Role }
 
 const margin = "           |"
 
-data Draft { text: List<u8> = [], steps: List<Step> = [] }
-
-type Step = page(has_titles_on_top: Bool) | line(Row, margin_at: Size)
+// A batch's listing, if it's handed what was guessed.
+data Draft { batch: Batch, guess: Handover, handover: Handover, text: List<u8> }
 
 // Passes the listing to write, a piece at a time, and on any core.
 pub fn write_roles<E: Copy>(report: Report, write: concurrent fn([u8]) fails E) {
@@ -22,38 +21,44 @@ pub fn write_roles<E: Copy>(report: Report, write: concurrent fn([u8]) fails E) 
     report.pages.batches(),
     (edit batches) => report.pages.next_batch(edit batches),
     :in_order,
-    Context.new(),
-    batch => report.pages.read(batch, (_, pages) => Draft.of(pages, report.layout)),
-    (edit context, take draft) => write(draft.with_roles(edit context)),
+    Handover.first(),
+    batch => Draft.read(report, batch, none),
+    (edit handover, take draft) => {
+      right = if draft.guess == handover {
+        draft
+      } else {
+        Draft.read(report, draft.batch, handover)
+      }
+
+      write(right.text)
+      handover = right.handover
+    },
   )
 }
 
-fn Draft.of(pages: [[u8]], layout: Layout) -> Draft {
-  var draft = Draft {}, sheet = Sheet.new()
-  for page in pages {
-    sheet.load(page, layout)
-    draft.steps.push(:page(sheet.has_titles_on_top))
-    while sheet.has_rows() {
-      line = sheet.page.lines[sheet.next]
-      draft.steps.push(:line(sheet.next_row(layout), draft.text.size))
-      draft.text.extend(margin)
-      sheet.page.write(Span { start: line.origin, end: line.end }, edit draft.text)
-      draft.text.push('\n')
-    }
-  }
-
-  draft
+fn Draft.read(report: Report, batch: Batch, known: Handover?) -> Draft {
+  report.pages.read(batch, (lead_in, pages) => {
+    var desk = Desk.new(report.layout)
+    guess = known else desk.guess_handover(batch.number, lead_in, report.layout)
+    var handover = copy guess
+    journal = desk.read(pages, report.layout, edit handover)
+    Draft { batch, guess, handover, text: listed(pages, journal.roles) }
+  })
 }
 
-fn Draft.with_roles(take self, edit context: Context) -> List<u8> {
-  var text = @text
-  for step in @steps {
-    match step {
-      :page(has_titles_on_top) => context.start_page(has_titles_on_top)
-      :line(row, at) => {
-        name = context.next_role(row).name
-        text[at..at + name.size].copy_from(name)
-      }
+// Takes a role for each line of the pages.
+fn listed(pages: [[u8]], roles: [Role]) -> List<u8> {
+  var text = List<u8>(), page = Page.scan(""), done: Size = 0
+  text.reserve(pages.sum(source => source.size) + roles.size * margin.size)
+  for source in pages {
+    page.load(source)
+    for line in page.lines {
+      (at, name) = (text.size, roles[done].name)
+      text.extend(margin)
+      text[at..at + name.size].copy_from(name)
+      page.write(Span { start: line.origin, end: line.end }, edit text)
+      text.push('\n')
+      done += 1
     }
   }
 

@@ -60,7 +60,7 @@ pub type Copier {
 
   // These are of the entries that were copied last.
   text: [u8; text_size] = [0; text_size],
-  starts: List<Start> = [],
+  pub readonly starts: List<Start> = [],  // with the index of each one's first line
   pub readonly postings: List<Posting> = [],
 }
 

@@ -1,6 +1,9 @@
 import random { Rng }
+import ./journal { Desk, Handover }
+import ./layout { NoTable }
 import ./outputs
 import ./printer
+import ./roles { Context, Role }
 
 // The first of a column's cells is the usual one.
 data Kind { title: Text, width: Int, is_flush_right: Bool = false, cells: List<Text> }
@@ -107,6 +110,69 @@ test "so has one that's damaged" (seed: u32, notation: Notation, unsummed: u8) {
   text = printer.damaged(random_table(seed, notation), seed)
   trace(text.utf8_lossy())
   outputs.expect_same_as_plain(text, notation, 1 + 1000 * (seed % 5), unsummed)
+}
+
+// The claims about roles are on Context.next_role, which doesn't see the lines that are copied.
+// So this gives it every line, and expects the roles and the context that the journal has.
+fn expect_same_without_shortcut(text: [u8], notation: Notation) {
+  pages = text.split(12).list()
+  layout = Layout.survey(pages, notation) catch NoTable(_) { return }
+  var desk = Desk.new(layout), handover = Handover.first()
+  var sheet = Sheet.new(), context = Context.new()
+  for page in pages {
+    sheet.load(page, layout)
+    context.start_page(sheet.has_titles_on_top)
+    var roles = List<Role>()
+    while sheet.has_rows() { roles.push(context.next_role(sheet.next_row(layout))) }
+    expect desk.read([page], layout, edit handover).roles == roles
+    expect handover.context == context
+  }
+}
+
+test "the shortcut gives each line the role that the proved code would" (
+  seed: u32,
+  notation: Notation,
+) {
+  for text in [random_table(seed, notation), printer.print(seed, notation).text] {
+    expect_same_without_shortcut(text, notation)
+    expect_same_without_shortcut(printer.damaged(text, seed), notation)
+  }
+}
+
+const carried_wordings: List<Text> = [
+  "Carried forward",
+  "BROUGHT FORWARD",
+  "Balance forward",
+  "b/f",
+  "C/FWD",
+  "Opening balance",
+  "** Closing bal **",
+  "Beg. bal.",
+  "Ending balance 31/03/94",
+  "Prior balance:",
+  "BAL.FWD",
+  "Carried-forward",
+  "Balance forwarded",
+  "From previous page",
+  "Subtotal to next page",
+  "1994 brought forward",
+  "Total forward",
+]
+
+test "a carried total that's laid out like the entries around it isn't a record" {
+  (date, reference) = each(("31/03/94", "V-9"), ("31/03/94", ""), ("", "4100"), ("31/03/94", "GJ"))
+  amount = each("1,000.00", "1000.00-")
+  entry = "01/03/94  V-1    Oil                         {amount}\n"
+  for wording in carried_wordings {
+    text = "DATE      REF    ITEM                          AMOUNT\n{entry}"
+      + "{date.pad_end(10)}{reference.pad_end(7)}{wording.pad_end(28)}{amount}\n{entry}"
+    report = outputs.open(text)
+    expect (wording, outputs.roles(report)) == (wording, ["heading", "detail", "carried", "detail"])
+
+    (_, summary) = outputs.csv(report)
+    expect summary.record_count == 2 and summary.total_count == 1
+    expect summary.problems == ["no total covers 2 entries from line 2 on"]
+  }
 }
 
 test "ordinary entries are copied as far as the first line that isn't" {

@@ -10,7 +10,6 @@ import ./journal { Desk, Handover }
 import ./layout { Layout }
 import ./records
 import ./report { Report }
-import ./roles { Context }
 
 pub data Summary { record_count: Int, total_count: Int, problems: List<Text> }
 
@@ -39,11 +38,7 @@ pub fn recover<E: Copy>(
   write: concurrent fn([u8]) fails E,
 ) -> Summary {
   layout = report.layout
-  first = Baton {
-    audit: Audit.new(layout, unsummed),
-    handover: Handover { context: Context.new() },
-  }
-
+  first = Baton { audit: Audit.new(layout, unsummed), handover: Handover.first() }
   write(records.header(layout))
   var last = with Relay = Turns { baton: first } {
     (_, rest) = cores.fold_stream(
@@ -78,12 +73,8 @@ pub fn recover<E: Copy>(
 // Returns the batch's CSV.
 fn recover_batch(number: Size, lead_in: [[u8]], pages: [[u8]], layout: Layout) -> List<u8> {
   var desk = Desk.new(layout)
-
-  // What the earlier batches will hand over can nearly always be told from their last page.
-  var handover = Handover { context: if number == 0 { Context.new() } else { Context.in_table() } }
-
-  _ = desk.read(lead_in, layout, edit handover)
-  guess = copy handover
+  guess = desk.guess_handover(number, lead_in, layout)
+  var handover = copy guess
   var journal = desk.read(pages, layout, edit handover)
 
   // The wait is only canceled once the run has failed, and then nothing more is written.

@@ -40,6 +40,20 @@ fn pages_of(report: Str, batch_size: Size) -> List<Text> {
   found
 }
 
+test "the roles are the same in batches of any size" (seed: u32, size: u8) {
+  text = printer.damaged_report(seed, :decimal_point, is_sample: false)
+  report = outputs.open(text, batch_size: 1 + 10 * Int(size)) catch NoTable(_) { return }
+  expect outputs.roles(report) == outputs.roles(outputs.open(text, batch_size: text.size))
+}
+
+test "a description goes on after pages that are too empty to guess from" {
+  titles = "ITEM          AMOUNT\n"
+  text = "{titles}  Oil and       1.00\n" + "\u{c}{titles}".repeat(4) + "  bearings\n"
+  report = outputs.open(text, batch_size: 1)
+  expect outputs.roles(report).last() == "wrapped"
+  expect outputs.csv(report).0.ends_with("\n1,2,,Oil and bearings,1.00\n")
+}
+
 test "a byte-order mark doesn't hide the heading" {
   expect pages_of("\u{feff}A\nA\n", each(1, 100)) == ["A\n", "A\n"]
 }
