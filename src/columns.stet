@@ -1,7 +1,7 @@
 // Finds the edges of a page's columns by laying its entries' masks over each other, and cuts lines
 // into cells at those edges.
 
-import ./amount { Amount, Notation }
+import ./amount { Amount, Notation, spells }
 import ./bitmap { Bitmap, LineMask, Span, line_room }
 import ./carry
 import ./money { Marks }
@@ -187,6 +187,13 @@ fn leading_text(page: Page, cell: Span) -> Span {
 }
 
 pub fn figure_at(page: Page, span: Span, notation: Notation) -> Figure {
+  claim if result is :amount(found) { spells(page.at(span), notation.point, found) }
+
+  // Only a blank, or a few dashes or the like, is passed over.
+  claim if result is :absent {
+    span.is_empty() or page.at(span).all(byte => byte is '-' | '*' | '$')
+  }
+
   if span.is_empty() { return :absent }
   if money.read(page.bytes, span.start, span.end, Marks.of(notation)) is some(usual) {
     return :amount(usual.amount())
