@@ -3,14 +3,29 @@
 import ./amount { Amount }
 import ./carry
 import ./outline { Section }
-import ./scope { Disagreement, Scope }
+import ./scope { Disagreement, Posting, Scope, lists_all_wrong }
 import ./wording
 
 // A total's label, and its amount for each column that's to be checked.
 pub data Total { label: Str, amounts: [Amount?] }
 
 // How a total compared with its entries.
-pub data Check { entry_count: Int, first_line: Int?, disagreements: List<Disagreement> }
+pub data Check {
+  entry_count: Int,
+  first_line: Int?,
+  disagreements: List<Disagreement>,
+  postings: ProofOnly<List<Posting>>,
+}
+
+// Whether a check says just how a total differs from the latest of these postings.
+pub spec fn Check.is_true(self, total: Total, postings: [Posting]) -> Bool {
+  lists_all_wrong(@disagreements, total.amounts, @postings) and are_latest(@postings, postings)
+}
+
+// Whether some postings are all of those since some point, each once.
+pub spec fn are_latest(part: [Posting], all: [Posting]) -> Bool {
+  part.size <= all.size and part == all[all.size - part.size..]
+}
 
 // Each scope has the entries since the last line of some kind.
 type Since =
@@ -32,17 +47,54 @@ pub type Books {
   sections: List<Section> = [],
   pub readonly entry_count: Int = 0,
   pub readonly unchecked: List<Run> = [],  // the entries that no total has covered yet
+  pub readonly postings: ProofOnly<List<Posting>> = proof_only([]),
+}
+  claim @scopes.size == Since.all.size
+  // No scope skips an amount or has one twice, so each is a running total.
+  claim every scope in @scopes { are_latest(scope.postings, @postings) }
+  claim every section in @sections { are_latest(section.scope.postings, @postings) }
+  // Nothing but entries is ever added, so a total isn't, carried or not.
+  claim every method except [add_entries] {
+    @postings == old @postings and @entry_count == old @entry_count
+  }
+
+spec fn Books.since(self, since: Since) -> [Posting] { @scopes[Int(since)].postings }
+
+// Whether the outermost sections are ones that were open before, with the same postings.
+spec fn Books.keeps_sections(self, before: Books, count: Int) -> Bool {
+  count <= min(@sections.size, before.sections.size) and every depth in 0..count {
+    @sections[depth].name == before.sections[depth].name
+      and @sections[depth].scope.postings == before.sections[depth].scope.postings
+  }
 }
 
 pub fn Books.new(column_count: Size) -> Books {
+  claim result.postings.size == 0 and result.entry_count == 0
+
   Books { column_count, scopes: List.filled(Since.all.size, Scope.new(column_count)) }
 }
 
 pub fn Books.section_path(self) -> Text { outline.path(@sections) }
 
-pub fn Books.start_page(edit self) { @restart(:page_top) }
+pub fn Books.start_page(edit self) {
+  // A page break starts the page's total, and changes no other.
+  claim every since: Since {
+    @since(since) == if since is :page_top { [] } else { (old self).since(since) }
+  }
+
+  claim identical(@sections, old @sections)
+
+  @restart(:page_top)
+}
 
 pub fn Books.start_section(edit self, line: Str, indent: Int) {
+  // A new section starts with nothing, and changes no total that stays open.
+  claim identical(@scopes, old @scopes)
+  claim identical(@sections, old @sections)
+    or (@sections.last() is some(new)
+      and new.scope.postings.size == 0
+      and @keeps_sections(old self, @sections.size - 1))
+
   name = wording.section_name(line)
   if outline.is_open(@sections, line, name, indent) { return }
   @sections.truncate(outline.depth_of_new(@sections, name, indent))
@@ -52,6 +104,14 @@ pub fn Books.start_section(edit self, line: Str, indent: Int) {
 // Takes entries whose lines are counted from first_line. There may be only the amounts of the last
 // entry's later lines.
 pub fn Books.add_entries(edit self, entries: Scope, first_line: Int) {
+  // Each amount is added once to every running total and every open section.
+  claim @postings == old @postings + entries.postings
+  claim every since: Since { @since(since) == (old self).since(since) + entries.postings }
+  claim @sections.size == old @sections.size and every depth in 0..@sections.size {
+    @sections[depth].scope.postings == (old @sections)[depth].scope.postings + entries.postings
+  }
+
+  @postings = proof_only(@postings + entries.postings)
   for edit scope in @scopes { scope.add_entries(entries, first_line) }
   for edit section in @sections { section.scope.add_entries(entries, first_line) }
 
@@ -67,6 +127,17 @@ pub fn Books.add_entries(edit self, entries: Scope, first_line: Int) {
 
 // Checks a subtotal or a grand total, and closes what it covers.
 pub fn Books.check_total(edit self, total: Total) -> Check {
+  claim result.is_true(total, @postings)
+
+  // Its amounts have no say in what it's compared with.
+  claim result.postings == (old self).scope((old self).cover_of(total.label)).postings
+
+  // The totals that stay open aren't changed, and only what it covered starts again.
+  claim @keeps_sections(old self, @sections.size)
+  claim @since(:any_total).size == 0 and @since(:page_top) == (old self).since(:page_top)
+  claim @since(:grand_total) == (old self).since(:grand_total)
+    or (@since(:grand_total).size == 0 and result.postings == (old self).since(:grand_total))
+
   cover = @cover_of(total.label)
   check = @settle(cover, total)
   match cover {
@@ -88,6 +159,8 @@ pub fn Books.check_total(edit self, total: Total) -> Check {
 // The choice depends on labels and order alone. If it went by which sum fits, a wrong subtotal
 // could pass as some other one.
 fn Books.cover_of(self, label: Str) -> Cover {
+  claim result is not :since(:page_top)
+
   if wording.of_line(label) is :grand_total { return :since(:grand_total) }
   if outline.find_named(@sections, wording.names(label)) is some(depth) { return :section(depth) }
 
@@ -108,12 +181,17 @@ fn Books.cover_of(self, label: Str) -> Cover {
 }
 
 pub fn Books.check_page_total(edit self, total: Total) -> Check {
+  claim result.is_true(total, @postings) and result.postings == (old self).since(:page_top)
+  claim identical(@scopes, old @scopes) and identical(@sections, old @sections)
+
   @settle(:since(:page_top), total)
 }
 
 // A report may carry the running total of any open section, or of itself. Unless the label says
 // which, the nearest is taken. This can't change the books, so nothing carried is added to them.
 pub fn Books.check_carried(self, total: Total) -> Check {
+  claim result.is_true(total, @postings)
+
   if outline.find_named(@sections, carry.names(total.label)) is some(depth) {
     return @compare(:section(depth), total)
   }
@@ -145,11 +223,14 @@ fn Books.settle(edit self, cover: Cover, total: Total) -> Check {
 }
 
 fn Books.compare(self, cover: Cover, total: Total) -> Check {
+  claim result.is_true(total, @postings) and result.postings == @scope(cover).postings
+
   scope = @scope(cover)
   Check {
     entry_count: scope.entry_count,
     first_line: scope.first_line,
     disagreements: scope.disagreements(total.amounts),
+    postings: scope.postings,
   }
 }
 

@@ -1,3 +1,5 @@
+import ./scope { Posting }
+
 // Follows a script in which a number is an entry, "LABEL = N" a total, "LABEL ~ N" a carried total,
 // "/" a page break and anything else a section. Returns each entry's path, and each disagreement.
 data Outcome { paths: List<Text> = [], wrong: List<Text> = [], unchecked: List<Int> = [] }
@@ -8,7 +10,7 @@ fn follow(script: [Str]) -> Outcome {
     if text.to_int() is some(units) {
       var entry = Scope.new(1)
       entry.count_entries(line, 1)
-      entry.add(0, Amount { units, places: 0 })
+      entry.add(Posting { column: 0, amount: Amount { units, places: 0 } })
       books.add_entries(entry, 0)
       outcome.paths.push(books.section_path())
     } else if text.cut_in(marks) is (label, some(printed)) {

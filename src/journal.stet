@@ -7,7 +7,7 @@ import ./ordinary { Copier }
 import ./page { Line, Page }
 import ./records { Record, Records }
 import ./roles { Context, Role }
-import ./scope { Scope }
+import ./scope { Posting, Scope }
 import ./sheet { Row, Sheet }
 import ./titles
 
@@ -103,7 +103,7 @@ fn Journal.add_ordinary_entries(edit self, edit sheet: Sheet, edit copier: Copie
   _ = @context.next_role(copied.last)
   edit entries = latest(edit @entries, layout)
   entries.count_entries(@line_count + first, copied.count)
-  for posting in copier.postings { entries.add(posting.column, posting.amount) }
+  for posting in copier.postings { entries.add(posting) }
 }
 
 fn Journal.add_line(edit self, sheet: Sheet, index: Size, row: Row, layout: Layout) {
@@ -144,7 +144,9 @@ fn Journal.start_entry(edit self, number: Int, layout: Layout) {
 fn Journal.add_to_entry(edit self, page: Page, cells: [Cell], number: Int, layout: Layout) {
   @records.add_line(page, cells, layout)
   for column, cell in cells {
-    if cell.figure is :amount(amount) { latest(edit @entries, layout).add(column, amount) }
+    if cell.figure is :amount(amount) {
+      latest(edit @entries, layout).add(Posting { column, amount })
+    }
   }
 
   @report_garbled(page, cells, number, layout)

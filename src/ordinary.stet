@@ -7,13 +7,14 @@
 // The loop in copy_lines is the program's busiest. Whatever is rare is kept in calls out of it.
 
 import masks
-import ./amount { Amount, Notation }
+import ./amount { Notation }
 import ./bitmap { LineMask, Span, line_room, low_bits }
 import ./columns { Grid, is_sign }
 import ./layout { Layout }
 import ./money { Marks }
 import ./page { Line, Page, stand_in }
 import ./records { Records, Start }
+import ./scope { Posting }
 import ./sheet { Row, Sheet, is_date }
 import ./vocabulary { is_surely_name }
 import ./wording
@@ -37,9 +38,6 @@ data Slot {
   holds_amounts: Bool = false,
   is_before_amounts: Bool = false,
 }
-
-// An amount that has been copied, and is still to be added up.
-pub data Posting { column: Size, amount: Amount }
 
 pub type Copier {
   notation: Notation,

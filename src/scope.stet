@@ -2,76 +2,66 @@
 
 import ./amount { Amount }
 
-pub type Sum { billionths: i128 = 0, amounts: ProofOnly<List<Amount>> = proof_only([]) }
-  // Nothing is rounded or left out, however many amounts there are and whatever their places.
-  claim @billionths == value_of_all(@amounts)
+// One amount of an entry.
+pub data Posting { column: Size, amount: Amount }
 
-spec fn value_of_all(amounts: [Amount]) -> Int { amounts.sum(each => amount.value(each)) }
-
-fn Sum.add(edit self, amount: Amount) {
-  claim @amounts == old @amounts + [amount]
-
-  @billionths += amount.billionths()
-  @amounts = proof_only(@amounts + [amount])
-}
-
-fn Sum.add_sum(edit self, later: Sum) {
-  claim @amounts == old @amounts + later.amounts
-
-  @billionths += later.billionths
-  @amounts = proof_only(@amounts + later.amounts)
+// In billionths.
+pub spec fn sum_of(postings: [Posting], column: Int) -> Int {
+  postings.sum(each => if each.column == column { amount.value(each.amount) } else { 0 })
 }
 
 pub type Scope {
-  sums: List<Sum>,  // one for each column
+  sums: List<i128>,  // in billionths, one for each column
   pub readonly entry_count: Int = 0,
   pub readonly first_line: Int? = none,
+  pub readonly postings: ProofOnly<List<Posting>> = proof_only([]),
 }
+  // Nothing is rounded or left out, however many amounts there are and whatever their places.
+  claim every column in 0..@sums.size { @sums[column] == sum_of(@postings, column) }
 
 pub fn Scope.new(column_count: Size) -> Scope {
   claim result.sums.size == column_count
-  claim every sum in result.sums { sum.amounts.size == 0 }
+  claim result.postings.size == 0 and result.entry_count == 0
 
-  Scope { sums: List.filled(column_count, Sum {}) }
+  Scope { sums: List.filled(column_count, i128(0)) }
 }
 
 pub fn Scope.clear(edit self) {
   claim @sums.size == old @sums.size
-  claim every sum in @sums { sum.amounts.size == 0 }
+  claim @postings.size == 0 and @entry_count == 0
 
-  @sums.fill(Sum {})
+  @sums.fill(0)
   (@entry_count, @first_line) = (0, none)
+  @postings = proof_only([])
 }
 
 // Takes the line of the first of them.
 pub fn Scope.count_entries(edit self, line: Int, count: Size) {
-  claim identical(@sums, old @sums)
+  claim @sums == old @sums and @postings == old @postings
+  claim @entry_count == old @entry_count + count
 
   if @first_line is none { @first_line = line }
   @entry_count += count
 }
 
-pub fn Scope.add(edit self, column: Size, amount: Amount) {
-  require column < @sums.size
-  claim @sums.size == old @sums.size
-  claim @sums[column].amounts == (old @sums)[column].amounts + [amount]
-  claim every other in 0..@sums.size {
-    other == column or identical(@sums[other], (old @sums)[other])
-  }
+pub fn Scope.add(edit self, posting: Posting) {
+  require posting.column < @sums.size
+  claim @sums.size == old @sums.size and @entry_count == old @entry_count
+  claim @postings == old @postings + [posting]
 
-  @sums[column].add(amount)
+  @sums[posting.column] += posting.amount.billionths()
+  @postings = proof_only(@postings + [posting])
 }
 
 // Takes in some later entries, whose lines are counted from first_line.
 pub fn Scope.add_entries(edit self, later: Scope, first_line: Int) {
   require later.sums.size == @sums.size
   claim @sums.size == old @sums.size
-  claim every column in 0..@sums.size {
-    @sums[column].amounts == (old @sums)[column].amounts + later.sums[column].amounts
-  }
+  claim @postings == old @postings + later.postings
 
   if later.first_line is some(line) { @count_entries(first_line + line, later.entry_count) }
-  for column, edit sum in @sums { sum.add_sum(later.sums[column]) }
+  for column, edit sum in @sums { sum += later.sums[column] }
+  @postings = proof_only(@postings + later.postings)
 }
 
 // recovered is in billionths.
@@ -79,44 +69,44 @@ pub data Disagreement { column: Size, printed: Amount, recovered: i128 }
 
 pub fn Disagreement.difference(self) -> i128 { @printed.billionths() - @recovered }
 
+// Whether a total has an amount in a column, which isn't the sum of the postings there.
+pub spec fn is_wrong(total: [Amount?], postings: [Posting], column: Int) -> Bool {
+  total.get(column) is some(some(printed)) and amount.value(printed) != sum_of(postings, column)
+}
+
+pub spec fn wrong_columns(total: [Amount?], postings: [Posting]) -> [Int] {
+  range_list(0, total.size).filter(column => is_wrong(total, postings, column))
+}
+
+// Each amount either equals its details, or is listed once. Nobody is sent looking for a difference
+// that isn't there, or with the wrong figures.
+pub spec fn lists_all_wrong(found: [Disagreement], total: [Amount?], postings: [Posting]) -> Bool {
+  found.map(each => Int(each.column)) == wrong_columns(total, postings) and every each in found {
+    each.column < total.size
+      and total[each.column] == each.printed
+      and each.recovered == sum_of(postings, each.column)
+  }
+}
+
 // Whether there would be no disagreements.
 pub inline fn Scope.agrees(self, total: [Amount?]) -> Bool {
   require total.size == @sums.size
-  claim result == every column in 0..total.size {
-    if total[column] is some(printed) {
-      amount.value(printed) == value_of_all(@sums[column].amounts)
-    }
-  }
+  claim result == every column in 0..total.size { not is_wrong(total, @postings, column) }
 
   every column in 0..total.size {
-    total[column] is not some(printed) or printed.billionths() == @sums[column].billionths
+    total[column] is not some(printed) or printed.billionths() == @sums[column]
   }
 }
 
 // Compares a total with the entries, in each column for which it has an amount.
 pub fn Scope.disagreements(self, total: [Amount?]) -> List<Disagreement> {
   require total.size == @sums.size
-
-  // Each amount either equals its details, or is reported.
-  claim every column in 0..total.size {
-    if total[column] is some(printed) {
-      amount.value(printed) == value_of_all(@sums[column].amounts)
-        or result.any(found => found.column == column)
-    }
-  }
-
-  // Nobody is sent looking for a difference that isn't there, or with the wrong figures.
-  claim every found in result {
-    found.column < total.size
-      and total[found.column] == found.printed
-      and found.recovered == value_of_all(@sums[found.column].amounts)
-      and found.recovered != amount.value(found.printed)
-  }
+  claim lists_all_wrong(result, total, @postings)
 
   var found = List<Disagreement>()
   for column, sum in @sums {
-    if total[column] is some(printed) and printed.billionths() != sum.billionths {
-      found.push(Disagreement { column, printed, recovered: sum.billionths })
+    if total[column] is some(printed) and printed.billionths() != sum {
+      found.push(Disagreement { column, printed, recovered: sum })
     }
   }
 
