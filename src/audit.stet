@@ -1,11 +1,11 @@
 // Checks a report's totals as its batches go by, and words each problem for the reader.
 
 import ./amount { Amount }
-import ./books { Books, Check, Total }
-import ./journal { Journal, Printed }
+import ./books { Books, Check, Total, are_latest }
+import ./journal { Event, Journal, Printed, postings_in, problem_count, totals_in }
 import ./layout { Layout }
 import ./records { Group }
-import ./scope { Disagreement }
+import ./scope { Disagreement, Posting, wrong_columns }
 
 pub type Audit {
   titles: List<Text>,
@@ -16,13 +16,53 @@ pub type Audit {
   pub readonly books: Books,
   pub readonly total_count: Int = 0,
   pub readonly problems: List<Text> = [],
+  pub readonly compared: ProofOnly<List<Comparison>> = proof_only([]),
 }
+  claim @total_count == @compared.size and @problems.size >= wrong_count(@compared)
+  claim every each in @compared { has_printed_amounts(each.amounts, each.printed, @is_summed) }
+  claim every method except [finish] { @is_summed == old @is_summed }
+
+// A total, the amounts that it was taken to have, and the postings that it was compared with.
+pub spec data Comparison { printed: Printed, amounts: List<Amount?>, postings: List<Posting> }
+
+pub spec fn wrong_count(compared: [Comparison]) -> Int {
+  compared.sum(each => wrong_columns(each.amounts, each.postings).size)
+}
+
+// Whether each amount that a total prints in a summed column was compared.
+spec fn has_printed_amounts(amounts: [Amount?], printed: Printed, is_summed: [Bool]) -> Bool {
+  amounts.size == printed.figures.size and every column, figure in printed.figures {
+    if is_summed.get(column) == true and figure is :amount(amount) { amounts[column] == amount }
+  }
+}
+
+// What an audit found in the whole report. Nothing else can make one.
+pub type Summary {
+  pub readonly record_count: Int,
+  pub readonly total_count: Int,
+  pub readonly problems: List<Text>,
+  pub readonly compared: ProofOnly<List<Comparison>>,
+}
+  // There's a problem for each amount of a total that isn't the sum of its details.
+  claim @total_count == @compared.size and @problems.size >= wrong_count(@compared)
 
 // No column has this title.
 pub data UnknownTitle { title: Text }
 
 // Totals aren't checked in the unsummed columns.
 pub fn Audit.new(layout: Layout, unsummed: [Text]) -> Audit {
+  // Every other column of amounts is checked.
+  claim if succeeds {
+    every column, title in layout.titles {
+      if layout.holds_amounts.get(column) == true
+          and not unsummed.any(name => title.name.equals_no_case_ascii(name)) {
+        result.is_summed.get(column) == true
+      }
+    }
+  }
+
+  claim if succeeds { result.problems.is_empty() and result.compared.size == 0 }
+
   var is_summed = copy layout.holds_amounts
   for name in unsummed {
     if not layout.titles.any(title => title.name.equals_no_case_ascii(name)) {
@@ -40,9 +80,28 @@ pub fn Audit.new(layout: Layout, unsummed: [Text]) -> Audit {
 
 // Takes in the next batch, and returns the pages and sections of its records.
 pub fn Audit.follow(edit self, journal: Journal) -> List<Group> {
+  // The books get each amount of the batch's entries once, and nothing else.
+  claim @books.postings == old @books.postings + postings_in(journal.events)
+
+  // Each of its totals is compared once.
+  claim (old @compared).is_prefix_of(@compared)
+  claim @compared[old @compared.size..].map(each => each.printed) == totals_in(journal.events)
+
+  // Each wrong amount in those is listed, as is each of its own problems, and nothing else is.
+  claim (old @problems).is_prefix_of(@problems)
+  claim @problems.size - wrong_count(@compared)
+    == old @problems.size - wrong_count(old @compared) + problem_count(journal.events)
+
   var groups = List<Group>(), amounts = List<Amount?>()
   groups.reserve(journal.events.size / 2)
-  for event in journal.events {
+  for at, event in journal.events {
+    invariant @books.postings == old @books.postings + postings_in(journal.events[..at])
+    invariant (old @compared).is_prefix_of(@compared) and (old @problems).is_prefix_of(@problems)
+    invariant @compared[old @compared.size..].map(each => each.printed)
+      == totals_in(journal.events[..at])
+    invariant @problems.size - wrong_count(@compared)
+      == old @problems.size - wrong_count(old @compared) + problem_count(journal.events[..at])
+
     match event {
       :page => {
         @page += 1
@@ -67,16 +126,43 @@ pub fn Audit.follow(edit self, journal: Journal) -> List<Group> {
 }
 
 // A report that was cut short ends with entries that have no total.
-pub fn Audit.finish(edit self) {
-  first = @books.unchecked.first() else return
-  count = @books.unchecked.sum(run => run.count)
-  @problems.push("no total covers {entries(count, first.first_line)}")
+pub fn Audit.finish(take self) -> Summary {
+  claim result.compared == old @compared and result.record_count == old @books.entry_count
+  claim (old @problems).is_prefix_of(result.problems)
+  claim result.problems.size == old @problems.size + Int(old @books.unchecked.size > 0)
+
+  var problems = take @problems
+  if @books.unchecked.first() is some(first) {
+    count = @books.unchecked.sum(run => run.count)
+    problems.push("no total covers {entries(count, first.first_line)}")
+  }
+
+  Summary {
+    record_count: @books.entry_count,
+    total_count: @total_count,
+    problems,
+    compared: @compared,
+  }
 }
 
 // amounts is only there to be used again.
 fn Audit.check(edit self, printed: Printed, edit amounts: List<Amount?>) {
+  claim @books.postings == old @books.postings
+  claim @compared.size == old @compared.size + 1 and (old @compared).is_prefix_of(@compared)
+  claim @compared.last() is some(new)
+    and new.printed == printed
+    and are_latest(new.postings, @books.postings)
+  claim (old @problems).is_prefix_of(@problems)
+  claim @problems.size - wrong_count(@compared) == old @problems.size - wrong_count(old @compared)
+
   amounts.clear()
   for column, figure in printed.figures {
+    invariant amounts.size == column and every done in 0..column {
+      if @is_summed.get(done) == true and printed.figures[done] is :amount(amount) {
+        amounts[done] == amount
+      }
+    }
+
     amounts.push(if @is_summed[column] and figure is :amount(amount) { amount } else { none })
   }
 
@@ -88,15 +174,25 @@ fn Audit.check(edit self, printed: Printed, edit amounts: List<Amount?>) {
     else => @books.check_total(total)
   }
 
-  @total_count += 1
-  for each in check.disagreements {
+  spec before = self
+  for at, each in check.disagreements {
+    invariant before.problems.is_prefix_of(@problems)
+      and @problems.size == before.problems.size + at
+
     name = if printed.label.is_empty() { "total" } else { printed.label }
     @report(printed.line, "{name}: {@titles[each.column]} {explain(each, check)}")
   }
+
+  @total_count += 1
+  @compared = proof_only(@compared + [Comparison { printed, amounts, postings: check.postings }])
 }
 
 // Zeros are often left blank. But a column that never has a total, such as a rate, has no sum.
 fn Audit.fill_in_zeros(edit self, subtotal: Printed, edit amounts: [Amount?]) {
+  claim every column, figure in subtotal.figures {
+    figure is :absent or amounts.get(column) == (old amounts).get(column)
+  }
+
   is_all_blank = subtotal.figures.all(figure => figure is :absent)
   for column, figure in subtotal.figures {
     if figure is not :absent { @has_had_total[column] = true }
@@ -125,5 +221,7 @@ fn entries(count: Int, first_line: Int) -> Text {
 }
 
 fn Audit.report(edit self, line: Int, problem: Str) {
+  claim @problems.size == old @problems.size + 1 and (old @problems).is_prefix_of(@problems)
+
   @problems.push("page {@page}, line {@first_line + line}: {problem}")
 }

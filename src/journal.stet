@@ -22,6 +22,17 @@ pub type Event =
 // A total of any kind, with a figure for each column.
 pub data Printed { line: Int, role: Role, label: Text, figures: List<Figure> }
 
+// The amounts of the entries among some events, and the totals among them.
+pub spec fn postings_in(events: [Event]) -> [Posting] {
+  events.flat_map(event => if event is :entries(scope) { scope.postings } else { [] })
+}
+
+pub spec fn totals_in(events: [Event]) -> [Printed] {
+  events.flat_map(event => if event is :total(printed) { [printed] } else { [] })
+}
+
+pub spec fn problem_count(events: [Event]) -> Int { events.count(event => event is :problem(_, _)) }
+
 // All that a page passes on to the next. Its last record may go on there.
 pub data Handover { context: Context, record: Record? = none }
 

@@ -1,11 +1,12 @@
 // Collects what the program writes for a report.
 
 import ./amount { Notation }
+import ./audit { Summary }
 import ./layout { NoTable }
 import ./listing
 import ./plain_records
 import ./plain_roles
-import ./recovery { Summary }
+import ./recovery
 import ./report { Report }
 
 locked type Pieces { bytes: List<u8> = [] }

@@ -5,13 +5,11 @@
 
 import cores
 import tasks
-import ./audit { Audit }
+import ./audit { Audit, Summary }
 import ./journal { Desk, Handover }
 import ./layout { Layout }
 import ./records
 import ./report { Report }
-
-pub data Summary { record_count: Int, total_count: Int, problems: List<Text> }
 
 // What the batches have to use one at a time, and in order.
 data Baton { audit: Audit, handover: Handover }
@@ -40,7 +38,7 @@ pub fn recover<E: Copy>(
   layout = report.layout
   first = Baton { audit: Audit.new(layout, unsummed), handover: Handover.first() }
   write(records.header(layout))
-  var last = with Relay = Turns { baton: first } {
+  last = with Relay = Turns { baton: first } {
     (_, rest) = cores.fold_stream(
       report.pages.batches(),
       (edit batches) => report.pages.next_batch(edit batches),
@@ -62,12 +60,7 @@ pub fn recover<E: Copy>(
     write(csv)
   }
 
-  last.audit.finish()
-  Summary {
-    record_count: last.audit.books.entry_count,
-    total_count: last.audit.total_count,
-    problems: last.audit.problems,
-  }
+  (take last.audit).finish()
 }
 
 // Returns the batch's CSV.

@@ -324,6 +324,11 @@ test "an entry that no total covers is reported, though a form feed puts another
 
 test "the cores may finish their batches in any order" {
   report = outputs.open(printer.print(3, :decimal_point).text, batch_size: 1)
-  expected = outputs.csv(report)
-  simulate(() => { expect outputs.csv(report) == expected })
+  (expected_csv, expected) = outputs.csv(report)
+  simulate(() => {
+    (out, summary) = outputs.csv(report)
+    expect out == expected_csv and summary.problems == expected.problems
+    expect summary.record_count == expected.record_count
+    expect summary.total_count == expected.total_count
+  })
 }
