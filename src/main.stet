@@ -2,7 +2,7 @@ import cli
 import cores
 import io
 import ./amount { Notation }
-import ./audit { UnknownTitle }
+import ./audit { Summary, UnknownTitle, wrong_count }
 import ./layout { NoTable }
 import ./listing
 import ./recovery
@@ -26,6 +26,10 @@ const lost_output: u8 = 3
 const closed_pipe: u8 = 141
 
 fn main() -> u8 {
+  claim every run(_) returned code { result == code }
+  claim not (run failed Unreadable) or result == cannot_start
+  claim if run failed _ { result >= cannot_start }
+
   options = cli.read<Options>("unprint") catch e { return cli.report(e) }
   run(options) catch e {
     match e {
@@ -43,6 +47,15 @@ fn main() -> u8 {
 }
 
 fn run(options: Options) -> u8 {
+  // It exits with 0 only if each total that was compared is the sum of its details.
+  claim if succeeds and not options.roles {
+    any recovery.recover(_, _, _) returned summary {
+      print_summary(summary) called
+        and (result == 0) == summary.problems.is_empty()
+        and (result == found_problems or wrong_count(summary.compared) == 0)
+    }
+  }
+
   notation: Notation = if options.decimal_comma { :decimal_comma } else { :decimal_point }
   input = source.open(options.file?.path())
 
@@ -54,7 +67,14 @@ fn run(options: Options) -> u8 {
     return 0
   }
 
-  summary = recovery.recover(report, options.unsummed, csv => io.write_stdout(csv))
+  print_summary(recovery.recover(report, options.unsummed, csv => io.write_stdout(csv)))
+}
+
+// Returns the exit code.
+fn print_summary(summary: Summary) -> u8 {
+  claim every problem in summary.problems { io.print_error(problem) called }
+  claim result == if summary.problems.is_empty() { 0 } else { found_problems }
+
   for problem in summary.problems { io.print_error(problem) }
   records = summary.record_count.with_noun("record", "records")
   totals = summary.total_count.with_noun("total", "totals")

@@ -35,6 +35,11 @@ pub fn recover<E: Copy>(
   unsummed: [Text],
   write: concurrent fn([u8]) fails E,
 ) -> Summary {
+  // The summary is the audit's.
+  claim if succeeds {
+    any Audit.finish(_) returned summary { identical(summary, result) }
+  }
+
   layout = report.layout
   first = Baton { audit: Audit.new(layout, unsummed), handover: Handover.first() }
   write(records.header(layout))
@@ -65,6 +70,14 @@ pub fn recover<E: Copy>(
 
 // Returns the batch's CSV.
 fn recover_batch(number: Size, lead_in: [[u8]], pages: [[u8]], layout: Layout) -> List<u8> {
+  // In its turn the audit takes in the batch's own pages once, even if they were read twice.
+  claim before Relay.pass_baton(_) { Audit.follow.calls.size == 1 }
+  claim before Audit.follow(_, followed) {
+    last Desk.read(_, read, _, _) returned journal
+      and read == pages
+      and identical(journal, followed)
+  }
+
   var desk = Desk.new(layout)
   guess = desk.guess_handover(number, lead_in, layout)
   var handover = copy guess
