@@ -110,7 +110,7 @@ fn Journal.add_ordinary_entries(edit self, edit sheet: Sheet, edit copier: Copie
   @roles.grow_to(page_top + sheet.next, :wrapped)
   for start in copier.starts { @roles[page_top + start.line] = :detail }
 
-  // Each entry leaves the same context whatever came before, and its wrapped lines don't change it.
+  // The claims of next_role say why the run's other rows aren't needed.
   _ = @context.next_role(copied.last)
   edit entries = latest(edit @entries, layout)
   entries.count_entries(@line_count + first, copied.count)

@@ -48,12 +48,27 @@ pub fn Context.next_role(edit self, row: Row) -> Role {
   // In the table, it's passed on to be checked.
   claim if old @is_in_table and row.shape is :carried { result is :carried }
   claim if old @is_in_table and row.shape is :total { result is :total }
+  claim if old @is_in_table and row.shape is :page_total { result is :page_total }
 
   // No line with amounts is passed over as if it were only text.
   claim if has_figures(row.shape) { result is not :blank | :rule | :heading | :note | :section }
 
   // A wrapped line always has an entry to belong to.
   claim if result is :wrapped { old @entry is not none }
+
+  // An entry leaves the same context whatever came before, and the text that's straight under it
+  // doesn't change that. So the shortcut in ordinary.stet need only pass the last entry of a run.
+  claim if old @is_in_table and row.shape is :entry {
+    result is :detail and @is_under_entry(row.text_offset)
+  }
+
+  claim every offset: Int {
+    if (old self).is_under_entry(offset)
+        and is_loose_text(row.shape)
+        and row.text_offset >= offset {
+      result is :wrapped and self == old self
+    }
+  }
 
   role = if @is_in_table and @continues_entry(row) {
     :wrapped
@@ -65,7 +80,21 @@ pub fn Context.next_role(edit self, row: Row) -> Role {
   role
 }
 
-spec fn has_figures(shape: Shape) -> Bool {
+// This settles every field.
+spec fn Context.is_under_entry(self, text_offset: Int) -> Bool {
+  @is_in_table
+    and @follows_entry
+    and not @is_at_page_top
+    and @entry is some(entry)
+    and entry.text_offset == text_offset
+    and entry.has_amounts
+}
+
+spec fn is_loose_text(shape: Shape) -> Bool {
+  shape is :text | :remark | :total_label | :other_titles | :stray_amount
+}
+
+pub spec fn has_figures(shape: Shape) -> Bool {
   shape is :entry | :unkeyed_entry | :bare_amounts | :carried | :total | :page_total | :garbled
     | :stray_amount
 }
