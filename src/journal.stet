@@ -5,8 +5,8 @@ import ./columns { Cell, Figure }
 import ./layout { Layout }
 import ./ordinary { Copier }
 import ./page { Line, Page }
-import ./records { Record, Records }
-import ./roles { Context, Role }
+import ./records { Record, Records, Start }
+import ./roles { Context, Role, has_figures }
 import ./scope { Posting, Scope }
 import ./sheet { Row, Sheet }
 import ./titles
@@ -46,6 +46,52 @@ pub type Journal {
   context: Context,
   entries: Scope? = none,  // since the last event
 }
+  // An event is never taken back.
+  claim every method { (old @events).is_prefix_of(@events) }
+
+spec fn Journal.postings(self) -> [Posting] {
+  postings_in(@events) + if @entries is some(latest) { latest.postings } else { [] }
+}
+
+spec fn Journal.entry_count(self) -> Int {
+  @events.sum(event => if event is :entries(scope) { scope.entry_count } else { 0 })
+    + if @entries is some(latest) { latest.entry_count } else { 0 }
+}
+
+// Whether it has one record and one entry for each detail line, a total for each line with that
+// role, and a problem for each line that couldn't be placed.
+spec fn Journal.follows_roles(self) -> Bool {
+  @records.count() == @roles.count_of(:detail)
+    and @entry_count() == @roles.count_of(:detail)
+    and totals_in(@events).map(total => total.role) == totals_among(@roles)
+    and problem_count(@events) >= @roles.count_of(:unknown)
+}
+
+spec fn totals_among(roles: [Role]) -> [Role] {
+  roles.filter(role => role is :total | :page_total | :carried)
+}
+
+// Whether it has the same entries and totals as before, and so many more problems at least.
+spec fn Journal.has_only_reported(self, before: Journal, count: Int) -> Bool {
+  @postings() == before.postings()
+    and @entry_count() == before.entry_count()
+    and totals_in(@events) == totals_in(before.events)
+    and problem_count(@events) >= problem_count(before.events) + count
+}
+
+// The amounts in a line's cells, from left to right.
+spec fn postings_of(cells: [Cell]) -> [Posting] {
+  last = cells.last() else return []
+  column = cells.size - 1
+  postings_of(cells[..column])
+    + if last.figure is :amount(amount) and Size.of(column) is some(at) {
+      [Posting { column: at, amount }]
+    } else {
+      []
+    }
+}
+
+spec fn garbled_count(cells: [Cell]) -> Int { cells.count(cell => cell.figure is :garbled) }
 
 // The memory that pages are read in, which is used again for each.
 pub type Desk { sheet: Sheet, copier: Copier }
@@ -67,11 +113,16 @@ pub fn Desk.guess_handover(edit self, batch: Size, lead_in: [[u8]], layout: Layo
 }
 
 pub fn Desk.read(edit self, pages: [[u8]], layout: Layout, edit handover: Handover) -> Journal {
+  // All that was read is in the events, which is where the audit looks.
+  claim result.follows_roles() and result.entries is none
+
   records = Records.new(handover.record.take(), pages.sum(page => page.size))
   var journal = Journal { records, context: handover.context }
   journal.events.reserve(8 * pages.size)
   journal.roles.reserve(64 * pages.size)
   for page in pages {
+    invariant journal.follows_roles()
+
     @sheet.load(page, layout)
     journal.add_page(edit @sheet, edit @copier, layout)
   }
@@ -87,10 +138,20 @@ fn Journal.end_records(edit self, edit handover: Handover) {
 }
 
 fn Journal.add_page(edit self, edit sheet: Sheet, edit copier: Copier, layout: Layout) {
+  proved require @follows_roles()
+  claim @follows_roles()
+
+  // No amount is lost again, and no row is passed over.
+  claim (old self).postings().is_prefix_of(@postings())
+  claim not sheet.has_rows()
+  claim Journal.add_line.calls.size == Sheet.next_row.calls.size
+
   if sheet.page.lines.any(line => not line.is_blank()) { @push(:page) }
   @context.start_page(sheet.has_titles_on_top)
   copier.start_page(sheet.grid, layout)
   while sheet.has_rows() {
+    invariant @follows_roles() and (old self).postings().is_prefix_of(@postings())
+
     if @context.is_in_table { @add_ordinary_entries(edit sheet, edit copier, layout) }
     if not sheet.has_rows() { break }
 
@@ -103,26 +164,94 @@ fn Journal.add_page(edit self, edit sheet: Sheet, edit copier: Copier, layout: L
 }
 
 fn Journal.add_ordinary_entries(edit self, edit sheet: Sheet, edit copier: Copier, layout: Layout) {
+  proved require @follows_roles()
+  claim @follows_roles()
+
+  // Each amount that was copied is posted once.
+  claim @postings()
+    == (old self).postings()
+      + if @records.count() > (old self).records.count() { copier.postings } else { [] }
+
   first = sheet.next
   copied = copier.copy_entries(edit sheet, layout, @line_count, edit @records) else return
 
-  page_top = @roles.size - first
-  @roles.grow_to(page_top + sheet.next, :wrapped)
-  for start in copier.starts { @roles[page_top + start.line] = :detail }
+  add_roles_of_run(edit @roles, copier.starts, first, sheet.next)
 
   // The claims of next_role say why the run's other rows aren't needed.
   _ = @context.next_role(copied.last)
   edit entries = latest(edit @entries, layout)
   entries.count_entries(@line_count + first, copied.count)
-  for posting in copier.postings { entries.add(posting) }
+  spec before = entries
+  for at, posting in copier.postings {
+    invariant entries.postings == before.postings + copier.postings[..at]
+      and entries.entry_count == before.entry_count
+
+    entries.add(posting)
+  }
+}
+
+// Takes the entries that were copied from the lines in first..end of a page.
+fn add_roles_of_run(edit roles: List<Role>, starts: [Start], first: Size, end: Size) {
+  claim roles.count_of(:detail) == (old roles).count_of(:detail) + starts.size
+  claim roles.count_of(:unknown) == (old roles).count_of(:unknown)
+  claim totals_among(roles) == totals_among(old roles)
+
+  page_top = roles.size - first
+  for at, start in starts {
+    invariant roles.count_of(:detail) == (old roles).count_of(:detail) + at
+    invariant roles.count_of(:unknown) == (old roles).count_of(:unknown)
+    invariant totals_among(roles) == totals_among(old roles)
+
+    roles.grow_to(page_top + start.line, :wrapped)
+    roles.push(:detail)
+  }
+
+  roles.grow_to(page_top + end, :wrapped)
 }
 
 fn Journal.add_line(edit self, sheet: Sheet, index: Size, row: Row, layout: Layout) {
+  proved require @follows_roles()
+  claim @follows_roles() and @roles.size == old @roles.size + 1
+
+  // A total, carried or not, adds nothing to the records or the sums.
+  claim if row.shape is :carried | :total | :page_total {
+    identical(@records, old @records) and @postings() == (old self).postings()
+  }
+
+  // An entry's amounts are each posted once, and a total keeps the figures that it was printed
+  // with.
+  claim @postings()
+    == (old self).postings()
+      + if @roles.last() is some(:detail | :wrapped) {
+        postings_of(sheet.cells_of(row))
+      } else {
+        []
+      }
+
+  claim if @roles.last() is some(:total | :page_total | :carried) {
+    totals_in(@events).last() is some(total)
+      and total.figures == sheet.cells_of(row).map(cell => cell.figure)
+  }
+
+  // A line with figures is one of those or is reported, as is each figure that can't be read.
+  claim if has_figures(row.shape) {
+    problem_count(@events) - problem_count(old @events)
+      >= if @roles.last() is some(:detail | :wrapped | :total | :page_total | :carried) {
+        garbled_count(sheet.cells_of(row))
+      } else {
+        1
+      }
+  }
+
   page = sheet.page
   number = @line_count + index
   line = page.lines[index]
   role = @context.next_role(row)
   @roles.push(role)
+  prove @roles.count_of(:detail) == (old @roles).count_of(:detail) + Int(role is :detail)
+  prove @roles.count_of(:unknown) == (old @roles).count_of(:unknown) + Int(role is :unknown)
+  prove totals_among(@roles)
+    == totals_among(old @roles) + if role is :total | :page_total | :carried { [role] } else { [] }
   match role {
     :detail | :wrapped => {
       if role is :detail { @start_entry(number, layout) }
@@ -148,13 +277,25 @@ fn label(page: Page, cells: [Cell]) -> Text {
 }
 
 fn Journal.start_entry(edit self, number: Int, layout: Layout) {
+  claim @records.count() == (old self).records.count() + 1
+  claim @entry_count() == (old self).entry_count() + 1 and @postings() == (old self).postings()
+
   @records.start(number, layout)
   latest(edit @entries, layout).count_entries(number, 1)
 }
 
 fn Journal.add_to_entry(edit self, page: Page, cells: [Cell], number: Int, layout: Layout) {
+  claim @postings() == (old self).postings() + postings_of(cells)
+  claim @entry_count() == (old self).entry_count()
+    and @records.count() == (old self).records.count()
+  claim totals_in(@events) == totals_in(old @events)
+  claim problem_count(@events) >= problem_count(old @events) + garbled_count(cells)
+
   @records.add_line(page, cells, layout)
   for column, cell in cells {
+    invariant @postings() == (old self).postings() + postings_of(cells[..column])
+    invariant @entry_count() == (old self).entry_count()
+
     if cell.figure is :amount(amount) {
       latest(edit @entries, layout).add(Posting { column, amount })
     }
@@ -169,10 +310,19 @@ fn latest(edit entries: Scope?, layout: Layout) -> edit Scope {
 }
 
 fn Journal.end_entries(edit self) {
+  claim @has_only_reported(old self, 0) and @entries is none
+  claim problem_count(@events) == problem_count(old @events)
+
   if @entries.take() is some(entries) { @events.push(:entries(entries)) }
 }
 
 fn Journal.push(edit self, take event: Event) {
+  proved require event is not :entries(_)
+  claim @postings() == (old self).postings() and @entry_count() == (old self).entry_count()
+  claim totals_in(@events)
+    == totals_in(old @events) + if old event is :total(total) { [total] } else { [] }
+  claim problem_count(@events) == problem_count(old @events) + Int(old event is :problem(_, _))
+
   @end_entries()
   @events.push(event)
 }
@@ -186,6 +336,8 @@ fn Journal.report_misplaced(
   number: Int,
   layout: Layout,
 ) {
+  claim @has_only_reported(old self, 0)
+
   // A line's first phrase isn't a figure, and its label is usually no more than that.
   label_end = page.first_phrase(line).end
   if cells.all(cell => cell.text.is_empty() or cell.text.end <= label_end) { return }
@@ -203,7 +355,11 @@ fn Journal.report_misplaced(
 }
 
 fn Journal.report_garbled(edit self, page: Page, cells: [Cell], number: Int, layout: Layout) {
+  claim @has_only_reported(old self, garbled_count(cells))
+
   for column, cell in cells {
+    invariant @has_only_reported(old self, garbled_count(cells[..column]))
+
     if cell.figure is not :garbled { continue }
     title = layout.titles[column].name
     @push(:problem(number, "{title} can't be read as an amount: {page.text(cell.printed)}"))

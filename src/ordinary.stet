@@ -116,6 +116,10 @@ pub inline fn Copier.copy_entries(
   first_line: Int,
   edit records: Records,
 ) -> Copied? {
+  claim records.count()
+    == (old records).count() + if result is some(copied) { copied.count } else { 0 }
+  claim if result is some(copied) { copied.count == @starts.size }
+
   line = sheet.page.lines[sheet.next]
   has_key = @is_usable and sheet.page.has_digit(Span {
     start: line.start,

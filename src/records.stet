@@ -20,6 +20,8 @@ pub type Records {
   last_at: Size = 0,  // where it begins if it is
 }
 
+pub spec fn Records.count(self) -> Int { @starts.size }
+
 // Some records in a row that have the same page and section.
 pub data Group { count: Size, page: Int, section: Text }
 
@@ -85,6 +87,8 @@ pub fn write_amount(amount: Amount, printed: [u8], edit out: List<u8>) {
 // Adds records that have been written as write_record would. Their starts are counted from the
 // beginning of that text, and from first_line.
 pub fn Records.add_whole(edit self, text: [u8], starts: [Start], first_line: Int) {
+  claim @count() == (old self).count() + starts.size
+
   @finish()
   offset = @text.size
   @text.extend(text)
