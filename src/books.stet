@@ -53,12 +53,27 @@ pub type Books {
   // No scope skips an amount or has one twice, so each is a running total.
   claim every scope in @scopes { are_latest(scope.postings, @postings) }
   claim every section in @sections { are_latest(section.scope.postings, @postings) }
+  claim every later in 0..@unchecked.size {
+    @unchecked[later].earlier <= @entry_count
+      and every at in 0..later { @unchecked[at].earlier <= @unchecked[later].earlier }
+  }
+  // Only a subtotal or a page total can account for entries.
+  claim every method except [check_total, check_page_total, settle] {
+    (old @unchecked).is_prefix_of(@unchecked)
+  }
   // Nothing but entries is ever added, so a total isn't, carried or not.
   claim every method except [add_entries] {
     @postings == old @postings and @entry_count == old @entry_count
   }
 
 spec fn Books.since(self, since: Since) -> [Posting] { @scopes[Int(since)].postings }
+
+// Whether the runs that are left unchecked are just those before the entries of a check.
+spec fn Books.has_settled(self, before: Books, check: Check) -> Bool {
+  @unchecked.is_prefix_of(before.unchecked) and every at, run in before.unchecked {
+    (at < @unchecked.size) == (run.earlier < @entry_count - check.entry_count)
+  }
+}
 
 // Whether the outermost sections are ones that were open before, with the same postings.
 spec fn Books.keeps_sections(self, before: Books, count: Int) -> Bool {
@@ -111,6 +126,15 @@ pub fn Books.add_entries(edit self, entries: Scope, first_line: Int) {
     @sections[depth].scope.postings == (old @sections)[depth].scope.postings + entries.postings
   }
 
+  // The entries are remembered until a total covers them.
+  claim @entry_count == old @entry_count + entries.entry_count
+  claim if entries.entry_count > 0 {
+    @unchecked.size == old @unchecked.size + 1
+      and @unchecked.last() is some(run)
+      and run.earlier == old @entry_count
+      and run.count == entries.entry_count
+  }
+
   @postings = proof_only(@postings + entries.postings)
   for edit scope in @scopes { scope.add_entries(entries, first_line) }
   for edit section in @sections { section.scope.add_entries(entries, first_line) }
@@ -127,7 +151,7 @@ pub fn Books.add_entries(edit self, entries: Scope, first_line: Int) {
 
 // Checks a subtotal or a grand total, and closes what it covers.
 pub fn Books.check_total(edit self, total: Total) -> Check {
-  claim result.is_true(total, @postings)
+  claim result.is_true(total, @postings) and @has_settled(old self, result)
 
   // Its amounts have no say in what it's compared with.
   claim result.postings == (old self).scope((old self).cover_of(total.label)).postings
@@ -183,6 +207,7 @@ fn Books.cover_of(self, label: Str) -> Cover {
 pub fn Books.check_page_total(edit self, total: Total) -> Check {
   claim result.is_true(total, @postings) and result.postings == (old self).since(:page_top)
   claim identical(@scopes, old @scopes) and identical(@sections, old @sections)
+  claim @has_settled(old self, result)
 
   @settle(:since(:page_top), total)
 }
@@ -214,6 +239,8 @@ pub fn Books.check_carried(self, total: Total) -> Check {
 }
 
 fn Books.settle(edit self, cover: Cover, total: Total) -> Check {
+  claim @has_settled(old self, result)
+
   check = @compare(cover, total)
 
   // Every scope has the latest entries, and all or none of each run.
@@ -224,6 +251,7 @@ fn Books.settle(edit self, cover: Cover, total: Total) -> Check {
 
 fn Books.compare(self, cover: Cover, total: Total) -> Check {
   claim result.is_true(total, @postings) and result.postings == @scope(cover).postings
+  claim result.entry_count == @scope(cover).entry_count
 
   scope = @scope(cover)
   Check {

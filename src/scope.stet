@@ -12,12 +12,13 @@ pub spec fn sum_of(postings: [Posting], column: Int) -> Int {
 
 pub type Scope {
   sums: List<i128>,  // in billionths, one for each column
-  pub readonly entry_count: Int = 0,
+  pub readonly entry_count: Size = 0,
   pub readonly first_line: Int? = none,
   pub readonly postings: ProofOnly<List<Posting>> = proof_only([]),
 }
   // Nothing is rounded or left out, however many amounts there are and whatever their places.
   claim every column in 0..@sums.size { @sums[column] == sum_of(@postings, column) }
+  claim @entry_count == 0 or @first_line is not none
 
 pub fn Scope.new(column_count: Size) -> Scope {
   claim result.sums.size == column_count
@@ -58,6 +59,7 @@ pub fn Scope.add_entries(edit self, later: Scope, first_line: Int) {
   require later.sums.size == @sums.size
   claim @sums.size == old @sums.size
   claim @postings == old @postings + later.postings
+  claim @entry_count == old @entry_count + later.entry_count
 
   if later.first_line is some(line) { @count_entries(first_line + line, later.entry_count) }
   for column, edit sum in @sums { sum += later.sums[column] }
