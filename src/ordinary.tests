@@ -30,7 +30,7 @@ const first_words: List<Text> = [
 
 const later_words: List<Text> = [
   " bearings", " and", "  seals", ", vanes", " 3\"", " Blåsjø", " €5", " 12.5", " -", "  (", " $",
-  " continued", "\t",
+  " continued", "\t", "  9.00",
 ]
 
 fn pick<T: Copy>(edit rng: Rng, items: [T]) -> T { items[rng.below(items.size)] }

@@ -283,7 +283,11 @@ fn Reader.read_line(self, page: [Line], at: Int, columns: Columns) -> Seen {
 
     loose = Seen { ..line, can_wrap: true }
     if figures(text, @table.point).last()?.end == text.size {
-      return Seen { ..loose, role: "unknown" }
+      label = plain.phrases(text)[0].text
+      is_total = plain.is_total_label(label)
+        or plain.description_says(label) is :carried
+        or plain.says_only_carried(label, plain.description_says)
+      return Seen { ..line, role: "unknown", can_wrap: not is_total }
     }
 
     if says(text) is :carried | :page_number | :the_end

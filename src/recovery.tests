@@ -48,6 +48,20 @@ test "a total that can't be read is reported" {
   expect problems_with("Ledger total                      OVERFLOW").size == 3
 }
 
+test "a total whose figure is among the descriptions isn't taken for part of one" {
+  entry = "{each("01/03/94  V-1", "").pad_end(15)}Oil and bearings for the intake      1.00\n"
+  top = "DATE      REF  ITEM                               AMOUNT\n{entry}{" ".repeat(15)}"
+  end = "\n{entry}Grand total{"2.00".pad_start(45)}"
+  for label in ["Subtotal", "Account total:", "Carried forward", "Ending balance", "BAL.FWD"] {
+    found = recovered("{top}{label}  9.00{end}")
+    expect found.problems == ["page 1, line 3: can't tell what this line is: {label} 9.00"]
+    expect found.records[0].ends_with(",Oil and bearings for the intake,1.00")
+  }
+
+  found = recovered("{top}gate, at  9.00{end}")
+  expect found.problems == [] and found.records[0].contains("intake gate, at  9.00")
+}
+
 test "an entry whose amount can't be read is kept without it, and reported" {
   found = recovered(
     start + "05/01/94  Gas                         5.O0\nTotal                             1,005.00"

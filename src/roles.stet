@@ -49,6 +49,7 @@ pub fn Context.next_role(edit self, row: Row) -> Role {
   claim if old @is_in_table and row.shape is :carried { result is :carried }
   claim if old @is_in_table and row.shape is :total { result is :total }
   claim if old @is_in_table and row.shape is :page_total { result is :page_total }
+  claim if row.shape is :stray_total { result is :unknown }
 
   // No line with amounts is passed over as if it were only text.
   claim if has_figures(row.shape) { result is not :blank | :rule | :heading | :note | :section }
@@ -96,7 +97,7 @@ spec fn is_loose_text(shape: Shape) -> Bool {
 
 pub spec fn has_figures(shape: Shape) -> Bool {
   shape is :entry | :unkeyed_entry | :bare_amounts | :carried | :total | :page_total | :garbled
-    | :stray_amount
+    | :stray_amount | :stray_total
 }
 
 fn Context.continues_entry(self, row: Row) -> Bool {
@@ -118,6 +119,7 @@ table own_role(is_in_table: Bool, shape: Shape) -> Role {
   _     | :heading or :titles                        => :heading
   _     | :note or :remark or :other_titles          => :note
   _     | :bare_amounts or :garbled or :stray_amount => :unknown
+  _     | :stray_total                               => :unknown
   true  | :section or :text                          => :section
   true  | :entry or :unkeyed_entry or :dated_text    => :detail
   true  | :carried                                   => :carried

@@ -22,7 +22,8 @@ pub type Shape =
   | carried
   | total
   | page_total
-  | garbled  // something under the amounts that can't be read, and nothing that can
+  | garbled      // something under the amounts that can't be read, and nothing that can
+  | stray_total  // a total whose figure isn't under the amounts
   // The rest have nothing under the amounts, so each could be part of a wrapped description.
   | text
   | remark  // such as "End of report"
@@ -229,7 +230,7 @@ fn Sheet.shape_without_figures(self, line: Line, cells: [Cell], layout: Layout) 
 
   text = @page.at(line.span())
   if titles.figures(@page, line, layout.notation).any(figure => figure.end == line.end) {
-    return :stray_amount
+    return if is_labeled_as_total(@page, line) { :stray_total } else { :stray_amount }
   }
 
   words = wording.of_line(text)
@@ -250,6 +251,14 @@ fn Sheet.shape_without_figures(self, line: Line, cells: [Cell], layout: Layout) 
   } else {
     :text
   }
+}
+
+// Whether a line's first phrase is the label of a total, carried or not.
+pub fn is_labeled_as_total(page: Page, line: Line) -> Bool {
+  label = page.at(page.first_phrase(line))
+  wording.is_total_label(label)
+    or wording.of_description(label) is :carried
+    or carry.is_whole_description(label)
 }
 
 // Returns the line above, if it's a rule that doesn't underline the titles.

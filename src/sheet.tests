@@ -51,6 +51,7 @@ test shape_of {
   "TOTAL TURBINES"                                     => :total_label
   "ACCOUNT                 THIS YEAR        LAST YEAR" => :other_titles
   "Turbines         100.00"                            => :stray_amount
+  "                 Subtotal  100.00"                  => :stray_total
 }
 
 test "a rule under the amounts makes a total of the next line" {
