@@ -2,7 +2,7 @@
 
 import ./amount { Amount }
 import ./books { Books, Check, Total, are_latest }
-import ./journal { Event, Journal, Printed, postings_in, problem_count, totals_in }
+import ./journal { Event, Journal, Printed, late_count, postings_in, problem_count, totals_in }
 import ./layout { Layout }
 import ./records { Group }
 import ./scope { Disagreement, Posting, wrong_columns }
@@ -28,6 +28,9 @@ pub spec data Comparison { printed: Printed, amounts: List<Amount?>, postings: L
 pub spec fn wrong_count(compared: [Comparison]) -> Int {
   compared.sum(each => wrong_columns(each.amounts, each.postings).size)
 }
+
+// How many problems there are besides one for each wrong amount.
+spec fn Audit.other_problems(self) -> Int { @problems.size - wrong_count(@compared) }
 
 // Whether each amount that a total prints in a summed column was compared.
 spec fn has_printed_amounts(amounts: [Amount?], printed: Printed, is_summed: [Bool]) -> Bool {
@@ -87,10 +90,12 @@ pub fn Audit.follow(edit self, journal: Journal) -> List<Group> {
   claim (old @compared).is_prefix_of(@compared)
   claim @compared[old @compared.size..].map(each => each.printed) == totals_in(journal.events)
 
-  // Each wrong amount in those is listed, as is each of its own problems, and nothing else is.
+  // Each wrong amount in those is listed, as is each of its own problems. Only late amounts may be
+  // listed besides.
   claim (old @problems).is_prefix_of(@problems)
-  claim @problems.size - wrong_count(@compared)
-    == old @problems.size - wrong_count(old @compared) + problem_count(journal.events)
+  claim 0
+    <= @other_problems() - (old self).other_problems() - problem_count(journal.events)
+    <= late_count(journal.events)
 
   var groups = List<Group>(), amounts = List<Amount?>()
   groups.reserve(journal.events.size / 2)
@@ -99,8 +104,9 @@ pub fn Audit.follow(edit self, journal: Journal) -> List<Group> {
     invariant (old @compared).is_prefix_of(@compared) and (old @problems).is_prefix_of(@problems)
     invariant @compared[old @compared.size..].map(each => each.printed)
       == totals_in(journal.events[..at])
-    invariant @problems.size - wrong_count(@compared)
-      == old @problems.size - wrong_count(old @compared) + problem_count(journal.events[..at])
+    invariant 0
+      <= @other_problems() - (old self).other_problems() - problem_count(journal.events[..at])
+      <= late_count(journal.events[..at])
 
     match event {
       :page => {
@@ -114,6 +120,10 @@ pub fn Audit.follow(edit self, journal: Journal) -> List<Group> {
           page: @page,
           section: @books.section_path(),
         })
+      }
+      // They're summed in the new section, so its total could agree with records that aren't in it.
+      :late_amounts(line) => if @books.has_new_section {
+        @report(line, "these amounts were added to the last entry, which is in another section")
       }
       :section(line, indent) => @books.start_section(line, indent)
       :total(printed) => @check(printed, edit amounts)
@@ -153,7 +163,7 @@ fn Audit.check(edit self, printed: Printed, edit amounts: List<Amount?>) {
     and new.printed == printed
     and are_latest(new.postings, @books.postings)
   claim (old @problems).is_prefix_of(@problems)
-  claim @problems.size - wrong_count(@compared) == old @problems.size - wrong_count(old @compared)
+  claim @other_problems() == (old self).other_problems()
 
   amounts.clear()
   for column, figure in printed.figures {

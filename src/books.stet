@@ -46,7 +46,8 @@ pub type Books {
   scopes: List<Scope>,  // one for each Since
   sections: List<Section> = [],
   pub readonly entry_count: Int = 0,
-  pub readonly unchecked: List<Run> = [],  // the entries that no total has covered yet
+  pub readonly unchecked: List<Run> = [],      // the entries that no total has covered yet
+  pub readonly has_new_section: Bool = false,  // since the last entry began
   pub readonly postings: ProofOnly<List<Posting>> = proof_only([]),
 }
   claim @scopes.size == Since.all.size
@@ -114,6 +115,7 @@ pub fn Books.start_section(edit self, line: Str, indent: Int) {
   if outline.is_open(@sections, line, name, indent) { return }
   @sections.truncate(outline.depth_of_new(@sections, name, indent))
   @sections.push(Section { name, indent, scope: Scope.new(@column_count) })
+  @has_new_section = true
 }
 
 // Takes entries whose lines are counted from first_line. There may be only the amounts of the last
@@ -143,6 +145,7 @@ pub fn Books.add_entries(edit self, entries: Scope, first_line: Int) {
   count = entries.entry_count
   @unchecked.push(Run { earlier: @entry_count, count, first_line: first_line + line })
   @entry_count += count
+  @has_new_section = false
   if edit @sections.last() is some(innermost) {
     innermost.has_own_entries = true
     innermost.is_totaled = false

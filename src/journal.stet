@@ -15,6 +15,8 @@ import ./titles
 pub type Event =
   | page            // one that isn't blank
   | entries(Scope)  // with no other event between them
+  // the next entries begin with amounts of one that was on an earlier page
+  | late_amounts(line: Int)
   | section(line: Text, indent: Int)
   | total(Printed)
   | problem(line: Int, Text)
@@ -32,6 +34,8 @@ pub spec fn totals_in(events: [Event]) -> [Printed] {
 }
 
 pub spec fn problem_count(events: [Event]) -> Int { events.count(event => event is :problem(_, _)) }
+
+pub spec fn late_count(events: [Event]) -> Int { events.count(event => event is :late_amounts(_)) }
 
 // All that a page passes on to the next. Its last record may go on there.
 pub data Handover { context: Context, record: Record? = none }
@@ -254,7 +258,12 @@ fn Journal.add_line(edit self, sheet: Sheet, index: Size, row: Row, layout: Layo
     == totals_among(old @roles) + if role is :total | :page_total | :carried { [role] } else { [] }
   match role {
     :detail | :wrapped => {
-      if role is :detail { @start_entry(number, layout) }
+      if role is :detail {
+        @start_entry(number, layout)
+      } else if @entries is none and row.shape is :unkeyed_entry | :bare_amounts {
+        @push(:late_amounts(number))
+      }
+
       @add_to_entry(page, sheet.cells_of(row), number, layout)
     }
     :section => @push(:section(page.text(line.span()), row.indent))

@@ -36,6 +36,11 @@ pub fn Books.post(edit self, take posting: Posting) {
   @postings.push(posting)
 }
 
+// Whether an open section began after the last entry did.
+pub fn Books.has_new_section(self) -> Bool {
+  @sections.any(section => @entry_lines(section.start).is_empty())
+}
+
 pub fn Books.entry_lines(self, start: Int) -> List<Int> {
   @postings[start..].filter(each => each.is_first).map(each => each.line)
 }

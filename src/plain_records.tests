@@ -112,6 +112,10 @@ fn Clerk.add_to_record(edit self, line: Line, cells: [Cell], is_first: Bool) {
   }
 
   @records.push(record)
+  if not is_first and cells.any(cell => cell.figure.text != "") and @books.has_new_section() {
+    @report(line, "these amounts were added to the last entry, which is in another section")
+  }
+
   @report_garbled(line, cells)
   amounts =
     cells.map(cell => if @is_amount(cell.figure.text) { @value(cell.figure.text) } else { 0 })

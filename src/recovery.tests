@@ -329,6 +329,33 @@ test "a description is joined across batches of pages" {
   expect found.records.count(record => record.ends_with(",,Oil and bearings,1.00")) == 300
 }
 
+// Its first page ends before the amount of its last entry.
+const cut_entry = """
+  DATE      ITEM                AMOUNT
+  Dam
+  01/03/94  Oil                   1.00
+  02/03/94  Seals and
+
+  """
+
+const next_page = "\u{c}DATE      ITEM                AMOUNT\n"
+const late_amount = "          bearings              5.00\n"
+
+test "a section's total can't agree by taking in an amount of the section before" {
+  total = "          Total                 {each("5.00", "6.00")}"
+  found = recovered("{cut_entry}{next_page}Weir\n{late_amount}{total}")
+  expect found.records[1] == "1,4,Dam,02/03/94,Seals and bearings,5.00"
+  expect found.problems[0]
+    == "page 2, line 7: these amounts were added to the last entry, which is in another section"
+}
+
+test "an entry's amount may come after its section's name is repeated" {
+  name = each("Dam", "Dam (continued)")
+  found =
+    recovered("{cut_entry}{next_page}{name}\n{late_amount}          Total Dam             6.00")
+  expect found.problems == []
+}
+
 test "an entry that no total covers is reported, though a form feed puts another on its line" {
   found = recovered(
     "ITEM          AMOUNT\n  Oil           1.00\u{c}  Gas           2.00\n  Page total    2.00"
