@@ -49,4 +49,4 @@
 - A total that names an open section covers and closes it. Another covers the entries since the last total, within its section unless it says only "Total". If there are none, it covers the next section out, or else the entries outside all sections.
 - A carried total has to equal the running total of the section that it names. If it names none, that of any open section will do, or that since the last total or grand total.
 - A blank in a subtotal is zero if an earlier one had an amount in that column, or if the whole line is blank. Otherwise that column isn't checked.
-- Entries that no total covers are a problem, since the report may have been cut short.
+- Entries that no total covers are a problem, since the report may have been cut short. So are an entry's amounts that come after the last total.

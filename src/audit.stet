@@ -12,6 +12,7 @@ pub type Audit {
   is_summed: List<Bool>,
   has_had_total: List<Bool>,         // whether a subtotal has printed an amount in each column
   page: Int = 0,                     // counted from 1, without the blank ones
+  late_line: Int? = none,            // has late amounts, which no total has followed yet
   pub readonly first_line: Int = 1,  // of the next batch, as an editor counts them
   pub readonly books: Books,
   pub readonly total_count: Int = 0,
@@ -121,10 +122,7 @@ pub fn Audit.follow(edit self, journal: Journal) -> List<Group> {
           section: @books.section_path(),
         })
       }
-      // They're summed in the new section, so its total could agree with records that aren't in it.
-      :late_amounts(line) => if @books.has_new_section {
-        @report(line, "these amounts were added to the last entry, which is in another section")
-      }
+      :late_amounts(line) => @note_late_amounts(line)
       :section(line, indent) => @books.start_section(line, indent)
       :total(printed) => @check(printed, edit amounts)
       :problem(line, problem) => @report(line, problem)
@@ -135,16 +133,28 @@ pub fn Audit.follow(edit self, journal: Journal) -> List<Group> {
   groups
 }
 
+fn Audit.note_late_amounts(edit self, line: Int) {
+  @late_line = @first_line + line
+
+  // They're summed in the new section, so its total could agree with records that aren't in it.
+  if @books.has_new_section {
+    @report(line, "these amounts were added to the last entry, which is in another section")
+  }
+}
+
 // A report that was cut short ends with entries that have no total.
 pub fn Audit.finish(take self) -> Summary {
   claim result.compared == old @compared and result.record_count == old @books.entry_count
   claim (old @problems).is_prefix_of(result.problems)
-  claim result.problems.size == old @problems.size + Int(old @books.unchecked.size > 0)
+  claim result.problems.size
+    == old @problems.size + Int(old @books.unchecked.size > 0 or old @late_line is not none)
 
   var problems = take @problems
   if @books.unchecked.first() is some(first) {
     count = @books.unchecked.sum(run => run.count)
     problems.push("no total covers {entries(count, first.first_line)}")
+  } else if @late_line is some(line) {
+    problems.push("no total covers the amounts on line {line}")
   }
 
   Summary {
@@ -177,6 +187,7 @@ fn Audit.check(edit self, printed: Printed, edit amounts: List<Amount?>) {
   }
 
   if printed.role is :total { @fill_in_zeros(printed, edit amounts) }
+  if printed.role is not :carried { @late_line = none }
   total = Total { label: printed.label, amounts }
   check = match printed.role {
     :carried => @books.check_carried(total)

@@ -19,6 +19,8 @@ data Clerk {
   has_had_total: List<Bool>,
   books: Books = Books {},
   page: Int = 0,
+  // the last line of an entry with figures, unless a total came after it
+  last_amounts: Int? = none,
   records: List<List<Text>> = [],
   total_count: Int = 0,
   problems: List<Text> = [],
@@ -46,6 +48,8 @@ pub fn recover(report: [u8], point: u8, titles: [Text], unsummed: [Text]) -> Rec
   unchecked = clerk.books.postings.filter(each => each.is_first and not each.is_checked)
   if unchecked.size > 0 {
     clerk.problems.push("no total covers {entries(unchecked.map(each => each.line))}")
+  } else if clerk.last_amounts is some(line) {
+    clerk.problems.push("no total covers the amounts on line {line}")
   }
 
   csv = clerk.records.map(record => record.map(field => quoted(field)).join(",") + "\n").join("")
@@ -112,7 +116,9 @@ fn Clerk.add_to_record(edit self, line: Line, cells: [Cell], is_first: Bool) {
   }
 
   @records.push(record)
-  if not is_first and cells.any(cell => cell.figure.text != "") and @books.has_new_section() {
+  has_figures = cells.any(cell => cell.figure.text != "")
+  if has_figures { @last_amounts = line.number }
+  if not is_first and has_figures and @books.has_new_section() {
     @report(line, "these amounts were added to the last entry, which is in another section")
   }
 
@@ -161,6 +167,7 @@ fn Clerk.check(edit self, line: Line, cells: [Cell], role: Str) {
   }
 
   if role != "carried" {
+    @last_amounts = none
     for edit posting in @books.postings[start..] { posting.is_checked = true }
   }
 

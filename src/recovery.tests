@@ -356,11 +356,41 @@ test "an entry's amount may come after its section's name is repeated" {
   expect found.problems == []
 }
 
+test "an amount after the last total is reported, though its entry began before that" {
+  text = "{cut_entry}          Page total            1.00\n{next_page}{late_amount}"
+  expect recovered(text).problems == ["no total covers the amounts on line 7"]
+  expect recovered("{text}          Carried forward       6.00").problems.size == 1
+  expect recovered("{text}          Page total            5.00").problems == []
+}
+
 test "an entry that no total covers is reported, though a form feed puts another on its line" {
   found = recovered(
     "ITEM          AMOUNT\n  Oil           1.00\u{c}  Gas           2.00\n  Page total    2.00"
   )
   expect found.problems == ["no total covers the entry on line 2"]
+}
+
+const break_lines: List<Text> = [
+  "01/03/94  Oil                   1.00\n",
+  "02/03/94  Seals and\n",
+  late_amount,
+  "          gate\n",
+  next_page,
+  "Dam\n",
+  "Weir\n",
+  "          Page total            1.00\n",
+  "          Total                 5.00\n",
+  "          Carried forward       6.00\n",
+]
+
+test "any few lines after an unfinished entry have the plain version's records and problems" {
+  set_time_limit(120s)
+  (first, second) = (each(break_lines), each(break_lines))
+  for third in break_lines {
+    for rest in ["", "{late_amount}          Total                 5.00\n", late_amount] {
+      outputs.expect_same_as_plain(cut_entry + first + second + third + rest, :decimal_point, 1)
+    }
+  }
 }
 
 test "the cores may finish their batches in any order" {
