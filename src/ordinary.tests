@@ -194,3 +194,57 @@ test "ordinary entries are copied as far as the first line that isn't" {
   expect copies.csv([], 0).utf8_lossy()
     == ",01/03/94,V-1,\"Seals and oil, ø\",1200.00,\n,02/03/94,GJ,To site,,-5.00\n"
 }
+
+// The first entry fills its columns, so the later lines can't move their edges.
+const full_top = """
+  LEDGER                                   PAGE 1
+  REF   ITEM                      SUM BY             NET
+  ----- ----                     ---- --            ----
+  12345 Guide vane bearings      1.00 JS/KL         1.00
+
+  """
+
+// Each is nearly an ordinary entry or a wrapped line, but for one thing.
+const near_misses: List<Text> = [
+  "12    Refund            -      5.00",
+  "12    Refund                        JS  -         5.00",
+  "12345 Turbine total            1.00",
+  "                               ----\n12    Turbine total            1.00",
+  "12    Oil                      1.00               1.O0",
+  "      =======",
+  "      and seals         -",
+  "      Pumps (continued)",
+  "      Subtotal  1.00",
+  "LEDGER                                   PAGE 1\nREF   ITEM                      SUM BY             NET",
+]
+
+test "the shortcut leaves a line that's only nearly ordinary to the general code" {
+  entry = "12    Oil                      1.00\n"
+  text = "{full_top}{entry}{each(near_misses)}\n{entry}      Total                    9.00"
+  expect outputs.open(text).layout.holds_amounts == [false, false, true, false, true]
+  outputs.expect_same_as_plain(text, :decimal_point, 2000)
+  expect_same_without_shortcut(text, :decimal_point)
+}
+
+test "a footer that's laid out like an entry isn't a record" {
+  page = "{full_top}\n94    Printed by op               7\n\u{c}"
+  report = outputs.open(page.repeat(2))
+  expect outputs.roles(report).last() == "note" and outputs.csv(report).1.record_count == 2
+}
+
+test "a page may have more entries, or an entry more lines, than the shortcut has room for" {
+  (entries, lines) = each((3000, 0), (1, 5000))
+  entry = "12    Guide vane bearings      1.00\n" + "      and seals for unit\n".repeat(lines)
+  (out, summary) = outputs.csv(outputs.open(full_top + entry.repeat(entries)))
+  expect summary.record_count == entries + 1
+  expect out.count(",12,Guide vane bearings{" and seals for unit".repeat(lines)},1.00,,\n")
+    == entries
+}
+
+test "a table may have more columns than the shortcut has room for" {
+  count = each(61, 62, 70)
+  text = "NO ITEM{" A".repeat(count)}  SUM\n-- ----{" -".repeat(count)} ----\n"
+    + "12 Oil {" 7".repeat(count - 1)}    1.0\n".repeat(2)
+  expect outputs.csv(outputs.open(text)).1.record_count == 2
+  outputs.expect_same_as_plain(text, :decimal_point, 2000)
+}
