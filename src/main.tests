@@ -39,6 +39,25 @@ test "a report that adds up exits with 0" with scenarios {
   })
 }
 
+test "a report may have decimal commas, and several columns that aren't summed" with scenarios {
+  input = """
+    ITEM         RATE      AMOUNT     BALANCE
+    Oil          1,50    1.000,50    1.000,50
+    Gas          1,50        0,50-   1.000,00
+    Total        1,50    1.000,01    1.000,00
+    """
+
+  with_tool(() => {
+    expect run_command("--decimal-comma --unsummed rate --unsummed BALANCE", input: input)
+      == CommandResult {
+        exit_code: 1,
+        stdout: "page,line,section,ITEM,RATE,AMOUNT,BALANCE\n1,2,,Oil,1.50,1000.50,1000.50\n1,3,,Gas,1.50,-0.50,1000.00\n",
+        stderr: "page 1, line 4: Total: AMOUNT is printed as 1000.01, but the sum of 2 entries from line 2 on is 1000.00 (difference 0.01)\n"
+          + "2 records, 1 total checked, 1 problem\n",
+      }
+  })
+}
+
 test "input that can't be used is refused" with scenarios {
   with_tool(() => {
     expect run_command("x")

@@ -40,6 +40,12 @@ test "a blank total is zero in a column that has had one" {
   ]
 }
 
+test "a blank in a page total or a carried total isn't checked" {
+  label = each("Page total", "Carried forward").pad_end(34)
+  lines = "Subtotal                          1,000.00      70.00\n{label}1,000.00"
+  expect problems_with(lines) == []
+}
+
 test "a total that can't be read is reported" {
   expect problems_with("          Total                 **********      70.00")
     == ["page 1, line 4: DEBIT can't be read as an amount: **********"]
@@ -227,6 +233,38 @@ test "a section's name may be the last line of each page" {
 
   expect found.records
     == ["1,3,DEPT 100,Oil,1.00", "2,8,DEPT 200,Oil,1.00", "3,13,DEPT 300,Oil,1.00"]
+}
+
+test "a total that's brought forward above the titles is read again on each page" {
+  page = """
+    LEDGER                 PAGE 1
+    Brought forward             #
+    ITEM                   AMOUNT
+    Oil                      1.00
+
+    """
+
+  found = recovered([0, 1, 9].map(sum => page.replace("#", "{sum}")).join(""))
+  expect found.problems[0].starts_with("page 3, line 10: Brought forward: AMOUNT is printed as 9,")
+  expect found.problems.size == 2
+}
+
+test "a section above the titles is indented from its own page's titles" {
+  table = ["NO  ITEM        AMOUNT\n", "12  Oil           1.00\n"]
+  pages = [("Dam", ""), ("  Gates", ""), ("  Gates", "  ")].map(((name, margin)) => {
+    "LEDGER                 PAGE 1\n{name}\n{margin}{table.join(margin)}"
+  })
+
+  expect recovered(pages.join("")).records.map(record => record.split(',').get(2) else "")
+    == ["Dam", "Dam > Gates", "Gates"]
+}
+
+test "what a column holds is decided from the first 100 pages" {
+  page = "ITEM          JOB     AMOUNT\nGuide vanes             1.00\n\u{c}"
+  worded = page.replace("vanes      ", "vanes   ABC")
+  expect outputs.open(page.repeat(99) + worded).layout.holds_amounts == [false, false, true]
+  expect outputs.open(page.repeat(100) + worded, batch_size: 100_000).layout.holds_amounts
+    == [false, true, true]
 }
 
 test "a random report gives back its entries, and just its misprinted totals" (
