@@ -91,10 +91,6 @@ pub fn read(printed: [u8], notation: Notation) -> Amount? {
   proof is_cut_from(printed, printed.size - trimmed.size, printed.size)
   proof is_cut_from(trimmed, 0, signed.size)
   proof is_cut_from(number, number.size - digits.size, number.size)
-  prove not has_minus(digits)
-  prove not has_minus(number)
-  prove has_minus(trimmed) == has_minus(signed)
-  prove has_minus(printed) == has_minus(trimmed)
   Amount { units: if is_negative { -size.units } else { size.units }, places: size.places }
 }
 
@@ -116,7 +112,6 @@ fn split_sign(text: [u8]) -> ([u8], Bool) {
   }
 
   spec start = Int(text is ['-' | '+', ..] | ['(', .., ')'])
-  prove number == text[start..start + number.size]
   proof is_cut_from(text, start, start + number.size)
   (number, is_negative)
 }

@@ -102,7 +102,6 @@ pub fn Audit.follow(edit self, journal: Journal) -> List<Group> {
   groups.reserve(journal.events.size / 2)
   for at, event in journal.events {
     invariant @books.postings == old @books.postings + postings_in(journal.events[..at])
-    invariant (old @compared).is_prefix_of(@compared) and (old @problems).is_prefix_of(@problems)
     invariant @compared[old @compared.size..].map(each => each.printed)
       == totals_in(journal.events[..at])
     invariant 0

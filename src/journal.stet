@@ -125,8 +125,6 @@ pub fn Desk.read(edit self, pages: [[u8]], layout: Layout, edit handover: Handov
   journal.events.reserve(8 * pages.size)
   journal.roles.reserve(64 * pages.size)
   for page in pages {
-    invariant journal.follows_roles()
-
     @sheet.load(page, layout)
     journal.add_page(edit @sheet, edit @copier, layout)
   }
@@ -254,8 +252,6 @@ fn Journal.add_line(edit self, sheet: Sheet, index: Size, row: Row, layout: Layo
   @roles.push(role)
   prove @roles.count_of(:detail) == (old @roles).count_of(:detail) + Int(role is :detail)
   prove @roles.count_of(:unknown) == (old @roles).count_of(:unknown) + Int(role is :unknown)
-  prove totals_among(@roles)
-    == totals_among(old @roles) + if role is :total | :page_total | :carried { [role] } else { [] }
   match role {
     :detail | :wrapped => {
       if role is :detail {
@@ -303,7 +299,6 @@ fn Journal.add_to_entry(edit self, page: Page, cells: [Cell], number: Int, layou
   @records.add_line(page, cells, layout)
   for column, cell in cells {
     invariant @postings() == (old self).postings() + postings_of(cells[..column])
-    invariant @entry_count() == (old self).entry_count()
 
     if cell.figure is :amount(amount) {
       latest(edit @entries, layout).add(Posting { column, amount })

@@ -104,7 +104,6 @@ pub inline fn read(text: [u8], start: Size, end: Size, marks: Marks) -> Money? {
   (high, low, form) = (last.load_le64(0), last.load_le64(8), forms[size])
   (high_digits, low_digits) = ((high ^ marks.high) & form.high, (low ^ marks.low) & form.low)
   proof are_halves_of(last, size)
-  prove last[max_size - size..] == text[start..end]
   if (faults(high_digits, two_marks) | faults(low_digits, two_marks)) != 0 {
     (high_alone, low_alone) = ((high ^ zeros) & form.high, (low ^ marks.ungrouped) & form.low)
     proof is_read_ungrouped(last, size, marks, high_alone, low_alone)

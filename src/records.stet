@@ -1,6 +1,6 @@
 // Gathers each entry's lines into one record, and writes the records as CSV.
 
-import ./amount { Amount, has_no_places, is_plain, spells }
+import ./amount { Amount, is_plain, spells }
 import ./columns { Cell }
 import ./layout { Layout }
 import ./page { Page }
@@ -72,13 +72,6 @@ pub fn write_amount(amount: Amount, printed: [u8], edit out: List<u8>) {
   claim (old out).is_prefix_of(out) and is_plain(out[old out.size..])
   claim if spells(printed, '.', amount) or spells(printed, ',', amount) {
     spells(out[old out.size..], '.', amount)
-  }
-
-  prove if not printed.has('.') and not printed.has(',') {
-    spells(printed, '.', amount) == spells(printed, ',', amount)
-  } by {
-    has_no_places(printed, '.')
-    has_no_places(printed, ',')
   }
 
   if printed.all(byte => byte.is_digit()) { out.extend(printed) } else { amount.write(edit out) }

@@ -15,19 +15,8 @@ proof fn is_cut_from(text: [u8], start: Int, end: Int) {
   require every at in 0..text.size { start <= at < end or is_around_number(text[at]) }
   claim has_same_number(text, text[start..end])
 
-  skips_start(text, start, '.')
-  skips_start(text, start, ',')
   skips_end(0, text[start..], end - start, '.')
   skips_end(0, text[start..], end - start, ',')
-}
-
-proof fn skips_start(text: [u8], start: Int, point: u8) {
-  require 0 <= start <= text.size
-  require every at in 0..start { not is_digit(text[at]) and text[at] != point }
-  claim with_digits(0, text) == with_digits(0, text[start..])
-  claim places_in(text, point) == places_in(text[start..], point)
-
-  if start > 0 { skips_start(text[1..], start - 1, point) }
 }
 
 proof fn skips_end(number: Int, text: [u8], end: Int, point: u8) {
@@ -40,9 +29,4 @@ proof fn skips_end(number: Int, text: [u8], end: Int, point: u8) {
     next = if is_digit(text[0]) { 10 * number + text[0] - '0' } else { number }
     skips_end(next, text[1..], max(end - 1, 0), point)
   }
-}
-
-pub proof fn has_no_places(text: [u8], point: u8) {
-  require not text.has(point)
-  claim places_in(text, point) == 0
 }

@@ -133,7 +133,7 @@ proof fn grouped_has_value(high: Half, low: Half) {
 
   half_has_bytes(high)
   half_has_bytes(low)
-  prove with_half(0, high) == grouped_value(digits_of(high)) by { cases high.count }
+  prove with_half(0, high) == grouped_value(digits_of(high))
 }
 
 proof fn gap_is_closed(bytes: u64, gap: Int) {
@@ -156,7 +156,7 @@ proof fn ungrouped_has_value(high: Half, low: Half) {
   half_has_bytes(low)
   gap_is_closed(digits_of(low), 5)
   prove faults(close_gap(digits_of(low), 5), all_digits) == 0 by bits
-  prove with_half(0, high) == value(digits_of(high)) by { cases high.count }
+  prove with_half(0, high) == value(digits_of(high))
 }
 
 // Takes the digits of a plain decimal's halves, with nothing before the counts.
@@ -187,21 +187,12 @@ proof fn groups_are_closed(high: u64, low: u64, size: Int) {
   )
 
   (first, second, form) = (close_gap(close_gap(high, 1), 5), close_gap(low, 1), forms[size])
-  prove faults(first, all_digits) == 0 and faults(second, one_mark) == 0 by bits
-  prove first & top_mask(form.high_size) == first
-      and second & top_mask(form.low_size) == second by {
-    cases size
-  }
+  prove first & top_mask(form.high_size) == first and second & top_mask(form.low_size) == second
 
-  prove form.low_size >= 3 and (form.low_size == 7 or (form.high_size == 0 and high == 0)) by {
-    cases size
-  }
+  prove form.low_size >= 3 and (form.low_size == 7 or (form.high_size == 0 and high == 0))
 
   is_written(first, second, form.high_size, form.low_size)
 
-  prove byte_of(high, 1) == 0
-    and byte_of(close_gap(high, 1), 5) == 0
-    and byte_of(high, 5) == 0 by bits
   prove byte_of(low, 1) == 0
     and byte_of(second, 5) == 0
     and faults(close_gap(second, 5), all_digits) == 0 by bits
@@ -286,12 +277,5 @@ proof fn are_halves_of(last: [u8], size: Int) {
   require last.size == max_size, 4 <= size <= max_size
   claim last[max_size - size..]
     == top(last.load_le64(0), max(size - 8, 0)) + top(last.load_le64(8), min(size, 8))
-  claim forms[size].high == top_mask(max(size - 8, 0))
-      and forms[size].low == top_mask(min(size, 8)) by {
-    cases size
-  }
-
-  loaded_word_has_bytes(last, 0)
-  loaded_word_has_bytes(last, 8)
-  prove last[..8] == top(last.load_le64(0), 8) and last[8..] == top(last.load_le64(8), 8)
+  claim forms[size].high == top_mask(max(size - 8, 0)) and forms[size].low == top_mask(min(size, 8))
 }
