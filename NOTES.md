@@ -3,6 +3,8 @@
 ## Open questions
 - Should a date with its month spelled out, as in "Ending balance 31 March 1994", be left out of a carried total's wording? Only dates in digits are, and ones like 31-MAR-94, so that line is an entry.
 - Is a line that says only "prior balance" a carried total, even if it could be part of a wrapped description? It's taken for one, and so is checked, unless it has both a date and a reference and the next line on its page goes on with its description.
+- Should text at the top of a page be joined to the last description, even after the name of a new section? It is, with no problem listed, if it starts no further left than that description. It may really name a section inside the new one, which would break rule 4.
+- Is "Subtotal 9.00", with one space and all in the description's column, a total? Straight under an entry it's taken for more of the description, as "Total 12.5 mm" would be, and so isn't checked. With two spaces it's reported.
 
 ## Rules that must always hold
 1. Every amount comes out exactly as it was printed, and is never rounded or guessed.
