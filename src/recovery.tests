@@ -68,6 +68,26 @@ test "a total whose figure is among the descriptions isn't taken for part of one
   expect found.problems == [] and found.records[0].contains("intake gate, at  9.00")
 }
 
+const wide_titles = "DATE      REF  ITEM                               AMOUNT\n"
+const wide_entry = "01/03/94  V-1  Oil and bearings for the intake      1.00\n"
+
+fn grand_total(amount: Str) -> Text { "Grand total{amount.pad_start(45)}\n" }
+
+test "a total whose figure isn't under the amounts is reported, whatever is around it" {
+  (line, after) = each(
+    ("31/03/94       Carried forward  9.00", ""),
+    ("31/03/94       Total  9.00", ""),
+    ("               Subtotal  9.00  (1 item)", ""),
+    ("Carried forward 9.00", ""),
+    ("ACCOUNT TOTAL: 9.00", ""),
+    ("\u{c}Brought forward  9.00", wide_titles),
+  )
+
+  found = recovered("{wide_titles}{wide_entry}{line}\n{after}{wide_entry}{grand_total("2.00")}")
+  expect found.records.size == 2 and found.problems.size == 1
+  expect found.problems[0].contains(", line 3: can't tell what this line is: ")
+}
+
 test "an entry whose amount can't be read is kept without it, and reported" {
   found = recovered(
     start + "05/01/94  Gas                         5.O0\nTotal                             1,005.00"
