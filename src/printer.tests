@@ -146,7 +146,7 @@ pub fn print(seed: u32, notation: Notation, chance_of_misprint: F64 = 0.15) -> P
   printer.out
 }
 
-fn pick<T: Copy>(edit rng: Rng, items: [T]) -> T { items[rng.below(items.size)] }
+pub fn pick<T: Copy>(edit rng: Rng, items: [T]) -> T { items[rng.below(items.size)] }
 
 fn plus(a: Sums, b: Sums) -> Sums { [a[0] + b[0], a[1] + b[1]] }
 

@@ -328,6 +328,31 @@ test "a lost or repeated entry is noticed" (seed: u32, notation: Notation, is_lo
   })
 }
 
+// Its figure is wrong for any random report, and may or may not reach the amounts.
+fn misplaced_total(seed: u32) -> Text {
+  var rng = random.stream(seed, 2)
+  label = printer.pick(edit rng, ["Subtotal", "TOTAL:", "Carried forward", "b/f", "Ending bal."])
+  (indent, gap) = (" ".repeat(rng.below(16)), " ".repeat(rng.between(1, 4)))
+  figure = "9.001{printer.pick(edit rng, ["", " CR", " *", "  (3 items)"])}"
+  if rng.chance(0.5) { return "31/03/94 {indent}{label}{gap}{figure}" }
+
+  // With one space, a subtotal could be wrapped text that ends in an amount, as NOTES.md says.
+  "{indent}{label}{gap}{if label is "Subtotal" | "TOTAL:" { " " } else { "" }}{figure}"
+}
+
+test "a wrong total is reported, wherever it's put and however it's laid out" (
+  seed: u32,
+  notation: Notation,
+) {
+  printout = printer.print(seed, notation, chance_of_misprint: 0.0)
+  var lines = printout.text.split('\n').map(line => copy line), rng = random.new(seed)
+  at = rng.between((try printout.roles.find("detail")) + 1, printout.roles.size)
+  lines.insert(at, printer.in_notation(misplaced_total(seed), notation))
+  trace(lines.join("\n"))
+  found = recovered(lines.join("\n"), [], notation)
+  expect found.problems.any(problem => problem.contains(", line {at + 1}: "))
+}
+
 test "a damaged report is recovered as well-formed CSV" (seed: u32, notation: Notation) {
   text = printer.damaged(printer.print(seed, notation).text, seed)
   report = outputs.open(text, notation) catch NoTable(_) { return }
