@@ -15,7 +15,8 @@ import ./money { Marks }
 import ./page { Line, Page, stand_in }
 import ./records { Records, Start }
 import ./scope { Posting }
-import ./sheet { Row, Sheet, is_labeled_as_total }
+import ./sheet { Row, Sheet }
+import ./stray
 import ./vocabulary { is_surely_name }
 import ./wording
 
@@ -336,7 +337,7 @@ inline fn Copier.copy_description(
 // Takes a line that's under an entry, and starts no further left than its description.
 inline fn Copier.is_wrapped(self, page: Page, line: Line) -> Bool {
   if line.end - line.origin > @middle.end { return false }
-  if page.first_phrase(line).end < line.end and is_labeled_as_total(page, line) { return false }
+  if page.has_point(line.span()) and stray.is_total(page, line, @notation) { return false }
   if wording.ends_plainly(page.bytes.load_le32(line.end - 4)) { return true }
 
   can_wrap(page, line, @middle)

@@ -215,6 +215,8 @@ const near_misses: List<Text> = [
   "      and seals         -",
   "      Pumps (continued)",
   "      Subtotal  1.00",
+  "      Subtotal  1.00  (2)",
+  "      c/f 1.00",
   "LEDGER                                   PAGE 1\nREF   ITEM                      SUM BY             NET",
 ]
 

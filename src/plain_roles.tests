@@ -13,6 +13,7 @@ data Seen {
   can_wrap: Bool = false,
   can_complete: Bool = false,  // it could hold the amounts of an entry above it
   is_remark: Bool = false,
+  is_stray_total: Bool = false,
   says_carried: Bool = false,
   is_dated_and_numbered: Bool = false,
   is_in_table_after: Bool? = none,
@@ -150,6 +151,7 @@ fn Reader.read_page(self, page: [Line]) -> List<Seen> {
   if is_all_heading and top > 0 {
     for at in 0..top {
       if ["blank", "rule", "carried"].has(seen[at].role) { continue }
+      if seen[at].is_stray_total and not @is_heading(page[at]) { continue }
       is_name = ["section", "total"].has(seen[at].role)
         and not seen[at].has_figures
         and not @is_heading(page[at])
@@ -208,6 +210,21 @@ fn content(cell: Str, point: u8) -> Content {
     has_amount: is_amount(rest, point),
     is_garbled: not is_amount(rest, point),
   }
+}
+
+// before is what the line has before its figure.
+fn is_stray_total(text: Str, before: Str, is_dated: Bool, description_at: Int, point: u8) -> Bool {
+  label = plain.phrases(before)[0].text
+  (plain.is_total_label(label) and figures(text, point) != [])
+    or plain.description_says(label) is :carried
+    or plain.says_only_carried(label, plain.description_says)
+    or (plain.is_date(plain.words(text)[0].text) and says_only_total(before))
+    or (is_dated and says_only_total(before[min(description_at, before.size)..]))
+}
+
+fn says_only_total(label: Str) -> Bool {
+  plain.description_says(label) is not :nothing
+    or plain.says_only_carried(label, plain.description_says)
 }
 
 fn Reader.read_line(self, page: [Line], at: Int, columns: Columns) -> Seen {
@@ -277,17 +294,25 @@ fn Reader.read_line(self, page: [Line], at: Int, columns: Columns) -> Seen {
   }
 
   if not has_figures {
-    if is_keyed and plain.is_date(key) {
+    before = plain.before_figure(text, @table.point)
+    is_dated = is_keyed and plain.is_date(key)
+    if before is some(words)
+        and is_stray_total(text, words, is_dated, description.start, @table.point) {
+      return Seen { ..line, role: "unknown", is_stray_total: true }
+    }
+
+    if is_dated {
       return if keyed_says is :carried { Seen { role: "note" } } else { entry }
     }
 
     loose = Seen { ..line, can_wrap: true }
-    if figures(text, @table.point).last()?.end == text.size {
-      label = plain.phrases(text)[0].text
-      is_total = plain.is_total_label(label)
-        or plain.description_says(label) is :carried
-        or plain.says_only_carried(label, plain.description_says)
-      return Seen { ..line, role: "unknown", can_wrap: not is_total }
+    if before is some(words) {
+      says_total =
+        says(words) is :carried | :total | :page_total or plain.says_only_carried(words, says)
+      if figures(text, @table.point).last()?.end == text.size
+          or (says_total and not plain.is_total_label(plain.phrases(text)[0].text)) {
+        return Seen { ..loose, role: "unknown" }
+      }
     }
 
     if says(text) is :carried | :page_number | :the_end

@@ -143,6 +143,15 @@ pub fn figures(text: Str, point: u8) -> List<Run> {
   })
 }
 
+// Returns what comes before the first word that begins a figure, however it's spaced.
+pub fn before_figure(text: Str, point: u8) -> Str? {
+  figure = try words(text)[1..].first_where(word => {
+    has_point(word.text) and is_amount(phrases(text[word.start..])[0].text, point)
+  })
+
+  text[..figure.start]
+}
+
 pub fn is_date(word: Str) -> Bool {
   digits = word.bytes.map(byte => if byte.is_digit() { "9" } else { " " }).join("")
   groups = digits.words().map(group => "{group.size}").join("")

@@ -5,6 +5,7 @@ import ./carry
 import ./columns { Cell, Grid }
 import ./layout { Layout, TitlePlaces }
 import ./page { Line, Page, is_letter }
+import ./stray
 import ./titles
 import ./wording { Wording }
 
@@ -223,16 +224,20 @@ fn Sheet.shape_with_figures(self, index: Size, cells: [Cell], layout: Layout) ->
 }
 
 fn Sheet.shape_without_figures(self, line: Line, cells: [Cell], layout: Layout) -> Shape {
+  if stray.is_total(@page, line, layout.notation) { return :stray_total }
   description = cells[layout.description].text
-  if @is_keyed(line, description, layout) and is_date(@page.at(@page.first_word(line))) {
+  if @is_keyed(line, description, layout) and wording.is_date(@page.at(@page.first_word(line))) {
+    if stray.is_total_description(@page, line, description, layout.notation) { return :stray_total }
     return if @keyed_wording(line, description) is :carried { :note } else { :dated_text }
   }
 
-  text = @page.at(line.span())
-  if titles.figures(@page, line, layout.notation).any(figure => figure.end == line.end) {
-    return if is_labeled_as_total(@page, line) { :stray_total } else { :stray_amount }
+  is_total_label = wording.is_total_label(@page.at(@page.first_phrase(line)))
+  if titles.figures(@page, line, layout.notation).any(figure => figure.end == line.end)
+      or (not is_total_label and stray.could_be_total(@page, line, layout.notation)) {
+    return :stray_amount
   }
 
+  text = @page.at(line.span())
   words = wording.of_line(text)
   has_digit = @page.has_digit(line.span())
   if words is :carried | :page_number | :the_end or not (has_digit or text.any(is_letter)) {
@@ -240,7 +245,7 @@ fn Sheet.shape_without_figures(self, line: Line, cells: [Cell], layout: Layout) 
   }
 
   if wording.is_continuation(text) { return :section }
-  if wording.is_total_label(@page.at(@page.first_phrase(line))) { return :total_label }
+  if is_total_label { return :total_label }
 
   has_text_under_amounts = any column in 0..cells.size {
     layout.holds_amounts[column] and not cells[column].text.is_empty()
@@ -251,14 +256,6 @@ fn Sheet.shape_without_figures(self, line: Line, cells: [Cell], layout: Layout) 
   } else {
     :text
   }
-}
-
-// Whether a line's first phrase is the label of a total, carried or not.
-pub fn is_labeled_as_total(page: Page, line: Line) -> Bool {
-  label = page.at(page.first_phrase(line))
-  wording.is_total_label(label)
-    or wording.of_description(label) is :carried
-    or carry.is_whole_description(label)
 }
 
 // Returns the line above, if it's a rule that doesn't underline the titles.
@@ -275,7 +272,8 @@ fn Sheet.starts_in_keys(self, line: Line, layout: Layout) -> Bool {
 fn Sheet.is_keyed(self, line: Line, description: Span, layout: Layout) -> Bool {
   if description.is_empty() or not @starts_in_keys(line, layout) { return false }
   key = @page.first_word(line)
-  @page.has_digit(key) and (@page.ink.is_after_gap(description.start) or is_date(@page.at(key)))
+  @page.has_digit(key)
+    and (@page.ink.is_after_gap(description.start) or wording.is_date(@page.at(key)))
 }
 
 // Whether a line is an entry if it has figures, and there's no rule above it.
@@ -288,27 +286,6 @@ pub fn Sheet.is_worded_as_entry(self, line: Line, description: Span, layout: Lay
 fn Sheet.keyed_wording(self, line: Line, description: Span) -> Wording {
   if wording.of_description(@page.at(line.span())) is :carried { return :carried }
   wording.of_description(@page.at(description))
-}
-
-// Whether a word's digits are grouped as in 3.1.94, 1994-01-03, 03JAN94 or 03/01.
-pub fn is_date(word: [u8]) -> Bool {
-  var groups = [0; 3], count = 0, follows_digit = false
-  for byte in word {
-    if byte.is_digit() {
-      if not follows_digit { count += 1 }
-      if count > groups.size { return false }
-      groups[count - 1] += 1
-    }
-
-    if count == 0 { return false }
-    follows_digit = byte.is_digit()
-  }
-
-  match groups {
-    [1 | 2, 1 | 2, 2 | 4] | [4, 2, 2] => true
-    [1 | 2, 2 | 4, 0] => word.any(byte => byte == '/' or is_letter(byte))
-    else => false
-  }
 }
 
 // Whether a line has figures, and its whole description says that it's a carried total.
@@ -370,8 +347,10 @@ fn Sheet.has_only_heading_above(self, layout: Layout) -> Bool {
 fn Sheet.mark_lines_above_titles(edit self, layout: Layout) {
   for index in 0..@top.size {
     if @top[index].shape is :blank | :rule | :carried { continue }
+    is_heading = layout.is_heading(@text_at(index))
+    if @top[index].shape is :stray_total and not is_heading { continue }
     names_section = @top[index].shape is :text | :section | :total_label
-      and not layout.is_heading(@text_at(index))
+      and not is_heading
       and layout.could_name_section(@page, @page.lines[index], @grid.titles)
     @top[index].shape = if names_section { :section } else { :heading }
   }

@@ -1,5 +1,6 @@
 // What the words on a line say that it is.
 
+import ./page { is_letter }
 import ./vocabulary { Kind, kind_of, punctuation, words }
 
 pub type Wording =
@@ -150,6 +151,27 @@ pub inline fn ends_plainly(last_bytes: u32) -> Bool {
 pub fn section_name(line: Str) -> Str {
   bare = line.trim_chars(decoration)
   if is_continuation(bare) { bare.cut_last(' ').0.trim_chars(decoration) } else { bare }
+}
+
+// Whether a word's digits are grouped as in 3.1.94, 1994-01-03, 03JAN94 or 03/01.
+pub fn is_date(word: [u8]) -> Bool {
+  var groups = [0; 3], count = 0, follows_digit = false
+  for byte in word {
+    if byte.is_digit() {
+      if not follows_digit { count += 1 }
+      if count > groups.size { return false }
+      groups[count - 1] += 1
+    }
+
+    if count == 0 { return false }
+    follows_digit = byte.is_digit()
+  }
+
+  match groups {
+    [1 | 2, 1 | 2, 2 | 4] | [4, 2, 2] => true
+    [1 | 2, 2 | 4, 0] => word.any(byte => byte == '/' or is_letter(byte))
+    else => false
+  }
 }
 
 pub fn same_words(a: [u8], b: [u8]) -> Bool {
