@@ -88,6 +88,16 @@ test "a total whose figure isn't under the amounts is reported, whatever is arou
   expect found.problems[0].contains(", line 3: can't tell what this line is: ")
 }
 
+test "a wrapped line that ends in cont. doesn't name a section" {
+  more = each("service cont.", "work continued")
+  found =
+    recovered("{wide_titles}{wide_entry}{" ".repeat(15)}{more}\n{wide_entry}{grand_total("2.00")}")
+  expect found.records == [
+    "1,2,,01/03/94,V-1,Oil and bearings for the intake {more},1.00",
+    "1,4,,01/03/94,V-1,Oil and bearings for the intake,1.00",
+  ]
+}
+
 test "an entry whose amount can't be read is kept without it, and reported" {
   found = recovered(
     start + "05/01/94  Gas                         5.O0\nTotal                             1,005.00"
