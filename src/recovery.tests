@@ -3,6 +3,7 @@ import random
 import ./amount { Notation }
 import ./layout { NoTable }
 import ./outputs
+import ./plain_roles
 import ./printer
 
 data Recovered { records: List<Text>, problems: List<Text> }
@@ -96,6 +97,28 @@ test "a wrapped line that ends in cont. doesn't name a section" {
     "1,2,,01/03/94,V-1,Oil and bearings for the intake {more},1.00",
     "1,4,,01/03/94,V-1,Oil and bearings for the intake,1.00",
   ]
+}
+
+const telling_words: List<Text> = [
+  "gate", "12", "total", "grand", "report", "page", "end", "carried", "forward", "b/f", "balance",
+  "opening", "prior", "continued", "(cont'd)", "contd.", "for", "01/03/94", "-",
+]
+
+test "any words that are straight under a description are more of it" {
+  first = each(telling_words)
+  for second in telling_words {
+    more = "{first} {second}"
+    text = "{wide_titles}{wide_entry}{" ".repeat(15)}{more}\n{wide_entry}{grand_total("2.00")}"
+    expect recovered(text) == Recovered {
+      records: [
+        "1,2,,01/03/94,V-1,Oil and bearings for the intake {more},1.00",
+        "1,4,,01/03/94,V-1,Oil and bearings for the intake,1.00",
+      ],
+      problems: [],
+    }
+
+    expect plain_roles.roles(text, '.') == ["heading", "detail", "wrapped", "detail", "total"]
+  }
 }
 
 test "an entry whose amount can't be read is kept without it, and reported" {
