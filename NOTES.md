@@ -33,7 +33,7 @@
 
 ### Entries and sections
 - A line with amounts is an entry unless it's a total. A line with a date and a description is one even without amounts, which may follow on its last wrapped line.
-- Text is wrapped if it comes straight after an entry, or first on the next page, and starts no further left than that entry's description. Other text names a section.
+- Text is wrapped if it comes straight after an entry, or first on the next page, and starts no further left than that entry's description. Other text names a section, and so does text at the top of a page that ends in "continued" or the like.
 - A total, carried or not, whose figure isn't under the amounts is reported, even if it's dated or above the titles. If its line begins with its label it's never wrapped, unless it's a subtotal with just one space before its figure.
 - If an entry's amounts are on the next page, after the name of a new section, they stay with that entry and are reported.
 - A section is inside those that are indented less, and inside one of another kind, as "Account: 4100" is in "Station: Upper Dam". Repeating an open section's name, with or without "(continued)", doesn't start a new one.

@@ -338,15 +338,7 @@ inline fn Copier.copy_description(
 inline fn Copier.is_wrapped(self, page: Page, line: Line) -> Bool {
   if line.end - line.origin > @middle.end { return false }
   if page.has_point(line.span()) and stray.is_total(page, line, @notation) { return false }
-  if wording.ends_plainly(page.bytes.load_le32(line.end - 4)) { return true }
-
-  can_wrap(page, line, @middle)
-}
-
-fn can_wrap(page: Page, line: Line, slot: Slot) -> Bool {
-  not (slot.is_before_amounts and is_sign(page.bytes[line.end - 1]))
-    and not page.is_rule(line)
-    and not wording.is_continuation(page.at(line.span()))
+  not (@middle.is_before_amounts and is_sign(page.bytes[line.end - 1])) and not page.is_rule(line)
 }
 
 fn Copier.rewrite_keys(edit self, page: Page, origin: Size, keys: u64, start: Size) -> Size {

@@ -13,6 +13,7 @@ data Seen {
   can_wrap: Bool = false,
   can_complete: Bool = false,  // it could hold the amounts of an entry above it
   is_remark: Bool = false,
+  is_continuation: Bool = false,
   is_stray_total: Bool = false,
   says_carried: Bool = false,
   is_dated_and_numbered: Bool = false,
@@ -57,6 +58,7 @@ fn is_wrapped(line: Seen, done: [Seen]) -> Bool {
   is_adjacent = last.page == line.page and ["detail", "wrapped"].has(last.role)
   hang = line.offset - done[at].offset
   if ends_entry or hang < 0 or not (is_adjacent or is_at_top(line.page, done)) { return false }
+  if line.is_continuation { return is_adjacent }
   if line.is_remark { return is_adjacent or hang <= 4 }
   has_amounts = done[at..].any(each => ["detail", "wrapped"].has(each.role) and each.has_figures)
   line.can_wrap or (line.can_complete and not has_amounts)
@@ -320,7 +322,10 @@ fn Reader.read_line(self, page: [Line], at: Int, columns: Columns) -> Seen {
       return Seen { ..line, role: "note", is_remark: true }
     }
 
-    if plain.is_continuation(text) { return Seen { role: "section" } }
+    if plain.is_continuation(text) {
+      return Seen { ..loose, role: "section", is_continuation: true }
+    }
+
     if plain.is_total_label(plain.phrases(text)[0].text) { return Seen { ..loose, role: "total" } }
 
     if has_words_there and not has_digit(text) and plain.phrases(text).size > 1 {

@@ -92,7 +92,7 @@ spec fn Context.is_under_entry(self, text_offset: Int) -> Bool {
 }
 
 spec fn is_loose_text(shape: Shape) -> Bool {
-  shape is :text | :remark | :total_label | :other_titles | :stray_amount
+  shape is :text | :remark | :continuation | :total_label | :other_titles | :stray_amount
 }
 
 pub spec fn has_figures(shape: Shape) -> Bool {
@@ -108,6 +108,8 @@ fn Context.continues_entry(self, row: Row) -> Bool {
     // A centered "(Continued)" at the top of a page isn't part of a description.
     :remark =>
       is_next and (@follows_entry or row.text_offset - entry.text_offset <= max_hanging_indent)
+    // There, this is how a section's name is repeated.
+    :continuation => is_next and @follows_entry
     :unkeyed_entry | :bare_amounts => is_next and not entry.has_amounts
     else => false
   }
@@ -120,12 +122,12 @@ table own_role(is_in_table: Bool, shape: Shape) -> Role {
   _     | :note or :remark or :other_titles          => :note
   _     | :bare_amounts or :garbled or :stray_amount => :unknown
   _     | :stray_total                               => :unknown
-  true  | :section or :text                          => :section
+  true  | :section or :text or :continuation         => :section
   true  | :entry or :unkeyed_entry or :dated_text    => :detail
   true  | :carried                                   => :carried
   true  | :total or :total_label                     => :total
   true  | :page_total                                => :page_total
-  false | :section or :text or :total_label or :dated_text => :note
+  false | :section or :text or :continuation or :total_label or :dated_text => :note
   false | :entry or :unkeyed_entry or :carried or :total or :page_total => :unknown
 }
 

@@ -15,7 +15,7 @@ pub type Shape =
   | heading
   | titles
   | note           // a footer or a page number
-  | section        // above the titles, or marked as continued
+  | section        // above the titles
   | entry          // with something to the left of its description
   | unkeyed_entry  // with nothing there
   | dated_text     // an entry whose amounts are missing, or are on a later line
@@ -27,7 +27,8 @@ pub type Shape =
   | stray_total  // a total whose figure isn't under the amounts
   // The rest have nothing under the amounts, so each could be part of a wrapped description.
   | text
-  | remark  // such as "End of report"
+  | remark        // such as "End of report"
+  | continuation  // ends in "continued" or the like
   | total_label
   | other_titles
   | stray_amount
@@ -244,7 +245,7 @@ fn Sheet.shape_without_figures(self, line: Line, cells: [Cell], layout: Layout) 
     return :remark
   }
 
-  if wording.is_continuation(text) { return :section }
+  if wording.is_continuation(text) { return :continuation }
   if is_total_label { return :total_label }
 
   has_text_under_amounts = any column in 0..cells.size {
@@ -327,7 +328,7 @@ fn Sheet.is_wrapped_entry(edit self, index: Size, row: Row, layout: Layout) -> B
   keys = @words_before(@page.lines[index], @cells_of(row)[layout.description].text)
   next = @cut_row(index + 1, layout)
   keys.count(key => @page.has_digit(key)) >= 2
-    and next.shape is :text
+    and next.shape is :text | :continuation
     and next.text_offset >= row.text_offset
 }
 
@@ -349,7 +350,7 @@ fn Sheet.mark_lines_above_titles(edit self, layout: Layout) {
     if @top[index].shape is :blank | :rule | :carried { continue }
     is_heading = layout.is_heading(@text_at(index))
     if @top[index].shape is :stray_total and not is_heading { continue }
-    names_section = @top[index].shape is :text | :section | :total_label
+    names_section = @top[index].shape is :text | :continuation | :total_label
       and not is_heading
       and layout.could_name_section(@page, @page.lines[index], @grid.titles)
     @top[index].shape = if names_section { :section } else { :heading }

@@ -46,7 +46,7 @@ test shape_of {
   "4100             Total                      100.00" => :total
   "                 Page total                 100.00" => :page_total
   "                                         PAGE    2" => :note
-  "4100 Turbines (continued)"                          => :section
+  "4100 Turbines (continued)"                          => :continuation
   "          *** END OF REPORT ***"                    => :remark
   "TOTAL TURBINES"                                     => :total_label
   "ACCOUNT                 THIS YEAR        LAST YEAR" => :other_titles

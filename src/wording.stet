@@ -141,7 +141,7 @@ pub fn is_continuation(line: [u8]) -> Bool {
 
 // Takes the last four bytes of a line. True means that it ends in a letter or a digit, and isn't a
 // continuation. False says nothing.
-pub inline fn ends_plainly(last_bytes: u32) -> Bool {
+inline fn ends_plainly(last_bytes: u32) -> Bool {
   last = u8(last_bytes >> 24)
   is_plain = (last -% '0' < 10) | ((last | 0x20) -% 'a' < 26)
   is_plain and not vocabulary.may_end_continued(last_bytes)
