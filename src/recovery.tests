@@ -121,6 +121,13 @@ test "any words that are straight under a description are more of it" {
   }
 }
 
+test "an account's code isn't taken for a date" {
+  found =
+    recovered("{wide_titles}01-10-4100  Turbine maintenance\n{wide_entry}{grand_total("1.00")}")
+  expect found.records
+    == ["1,3,01-10-4100 Turbine maintenance,01/03/94,V-1,Oil and bearings for the intake,1.00"]
+}
+
 test "an entry whose amount can't be read is kept without it, and reported" {
   found = recovered(
     start + "05/01/94  Gas                         5.O0\nTotal                             1,005.00"
