@@ -128,6 +128,19 @@ test "an account's code isn't taken for a date" {
     == ["1,3,01-10-4100 Turbine maintenance,01/03/94,V-1,Oil and bearings for the intake,1.00"]
 }
 
+test "a line without amounts is an entry only if its four digits could be a year" (number: u16) {
+  form = each("01-10-#", "#-10-01", "1.3.#", "10/#")
+  for (digits, role) in [
+    (1900 + Int(number) % 200, "detail"),
+    ((2100 + Int(number) % 9800) % 10_000, "section"),
+  ] {
+    line = "{form.replace("#", digits.zero_pad(4)).pad_end(15)}Turbine maintenance"
+    text = "{wide_titles}{line}\n{wide_entry}"
+    expect (line, outputs.roles(outputs.open(text))[1]) == (line, role)
+    expect plain_roles.roles(text, '.') == ["heading", role, "detail"]
+  }
+}
+
 test "an entry whose amount can't be read is kept without it, and reported" {
   found = recovered(
     start + "05/01/94  Gas                         5.O0\nTotal                             1,005.00"
