@@ -156,7 +156,9 @@ pub fn is_date(word: Str) -> Bool {
   digits = word.bytes.map(byte => if byte.is_digit() { "9" } else { " " }).join("")
   groups = digits.words().map(group => "{group.size}").join("")
   has_month = word.has('/') or letters(word) > 0
+  years = words(digits).filter(group => group.text.size == 4)
   digits.starts_with("9")
+    and years.all(year => "1900" <= word[year.start..year.end] <= "2099")
     and (is_in(groups, "112 114 122 124 212 214 222 224 422") and digits.words().count() == 3
       or is_in(groups, "12 14 22 24") and digits.words().count() == 2 and has_month)
 }

@@ -153,14 +153,18 @@ pub fn section_name(line: Str) -> Str {
   if is_continuation(bare) { bare.cut_last(' ').0.trim_chars(decoration) } else { bare }
 }
 
-// Whether a word's digits are grouped as in 3.1.94, 1994-01-03, 03JAN94 or 03/01.
+// Whether a word's digits are grouped as in 3.1.94, 1994-01-03, 03JAN94 or 03/01. Four digits
+// have to be a year, since an account's code may be grouped in the same way.
 pub fn is_date(word: [u8]) -> Bool {
   var groups = [0; 3], count = 0, follows_digit = false
-  for byte in word {
+  for at, byte in word {
     if byte.is_digit() {
       if not follows_digit { count += 1 }
       if count > groups.size { return false }
       groups[count - 1] += 1
+      if groups[count - 1] == 4 and word[at - 3..] is not ['1', '9', ..] | ['2', '0', ..] {
+        return false
+      }
     }
 
     if count == 0 { return false }
