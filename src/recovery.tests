@@ -141,6 +141,26 @@ test "a line without amounts is an entry only if its four digits could be a year
   }
 }
 
+test "an entry's date needn't be the first word on its line" {
+  (titles, keys, fields) = each(
+    ("REF  DATE      ", "V-1  02/03/94  ", "V-1,02/03/94"),
+    ("JRNL  DATE     ", "GJ    2/3/94   ", "GJ,2/3/94"),
+    ("DATE      REF  ", "2 MAR 94  V-1  ", "2 MAR 94,V-1"),
+  )
+
+  found = recovered("""
+    {titles}ITEM                   AMOUNT
+    {keys}Guide vane bearings
+                   for unit two             5.00
+    {keys}Void
+
+                   Total                    5.00
+    """)
+
+  expect found.records
+    == ["1,2,,{fields},Guide vane bearings for unit two,5.00", "1,4,,{fields},Void,"]
+}
+
 test "an entry whose amount can't be read is kept without it, and reported" {
   found = recovered(
     start + "05/01/94  Gas                         5.O0\nTotal                             1,005.00"
