@@ -33,6 +33,7 @@ data Style {
   strands_names: Bool = false,  // a page's last line is a section's name, whenever it stands apart
   repeated_sections: Int,       // how many of the innermost are named again on each page
   has_amounts_last: Bool,
+  has_date_first: Bool,
   line_ending: Text,
 }
 
@@ -127,6 +128,7 @@ pub fn print(seed: u32, notation: Notation, chance_of_misprint: F64 = 0.15) -> P
     has_footer: rng.chance(0.3),
     repeated_sections: pick(edit rng, [0, 0, 1, 3]),
     has_amounts_last: rng.chance(0.2),
+    has_date_first: rng.chance(0.7),
     line_ending: if rng.chance(0.3) { "\r\n" } else { "\n" },
   }
 
@@ -214,7 +216,7 @@ fn Printer.print_entry(edit self, section: Str) {
     if index == 0 {
       @body_line("detail", @row(date, voucher, line, amounts))
       place = ["{@page}", "{@out.roles.size}", copy section]
-      @out.records.push(place + [date, voucher, lines.join(" ")] + plain)
+      @out.records.push(place + @keys(date, voucher) + [lines.join(" ")] + plain)
     } else {
       @body_line("wrapped", @row("", "", line, amounts))
     }
@@ -295,8 +297,13 @@ fn Printer.amount(self, cents: Int) -> Text {
 
 fn Printer.amounts(self, sums: Sums) -> List<Text> { sums.map(cents => @amount(cents)) }
 
+fn Printer.keys(self, date: Str, voucher: Str) -> List<Text> {
+  if @style.has_date_first { [date, voucher] } else { [voucher, date] }
+}
+
 fn Printer.row(self, date: Str, voucher: Str, description: Str, amounts: [Text]) -> Text {
-  cells = [date.pad_end(8), voucher.pad_end(7), description.pad_end(@style.description_width)]
+  cells =
+    @keys(date.pad_end(8), voucher.pad_end(7)) + [description.pad_end(@style.description_width)]
   (cells + amounts.map(text => text.pad_start(amount_width))).join(" ".repeat(@style.gutter))
 }
 
