@@ -32,7 +32,7 @@
 - Text is written as it was printed, so a spreadsheet may take a description that begins with `=` for a formula.
 
 ### Entries and sections
-- A line with amounts is an entry unless it's a total. A line with a date and a description is one even without amounts, which may follow on its last wrapped line. A year of four digits has to be from 1900 to 2099, so 01-10-4100 is a code.
+- A line with amounts is an entry unless it's a total. A line with a date and a description is one even without amounts, which may follow on its last wrapped line. The date has to begin the line, or be left of the description under a title that says "date". A year of four digits has to be from 1900 to 2099, so 01-10-4100 is a code.
 - Text is wrapped if it comes straight after an entry, or first on the next page, and starts no further left than that entry's description. Other text names a section, and so does text at the top of a page that ends in "continued" or the like.
 - A total, carried or not, whose figure isn't under the amounts is reported, even if it's dated or above the titles. If its line begins with its label it's never wrapped, unless it's a subtotal with just one space before its figure.
 - If an entry's amounts are on the next page, after the name of a new section, they stay with that entry and are reported.

@@ -97,6 +97,11 @@ pub fn Table.is_titles(self, line: Line) -> Bool {
   plain.words(line.text).map(word => word.text) == @title_words
 }
 
+pub fn Table.title_says(self, column: Int, part: Str) -> Bool {
+  own = @title_words[@word_counts[..column].sum()..].first_items(@word_counts[column])
+  own.any(word => word.lower_ascii().contains(part))
+}
+
 pub data Columns { titles: List<Run>, edges: List<Int>, entries: List<Text> }
 
 pub fn Table.columns(self, page: [Line]) -> Columns {

@@ -250,10 +250,15 @@ fn Reader.read_line(self, page: [Line], at: Int, columns: Columns) -> Seen {
   description = cells[@table.description]
   key = plain.words(text)[0].text
   starts_in_keys = indent(text) < columns.edges[@table.description]
+  has_date_cell = any column in 0..@table.description {
+    @table.title_says(column, "date") and plain.is_date(cells[column].text)
+  }
+
   is_keyed = starts_in_keys
     and description.text != ""
     and has_digit(key)
     and (plain.is_date(key)
+      or has_date_cell
       or not plain.phrases(text).any(each => each.start < description.start < each.end))
   keyed_says = if plain.description_says(text) is :carried {
     plain.Says.carried
@@ -297,7 +302,7 @@ fn Reader.read_line(self, page: [Line], at: Int, columns: Columns) -> Seen {
 
   if not has_figures {
     before = plain.before_figure(text, @table.point)
-    is_dated = is_keyed and plain.is_date(key)
+    is_dated = (is_keyed and plain.is_date(key)) or (has_date_cell and description.text != "")
     if before is some(words)
         and is_stray_total(text, words, is_dated, description.start, @table.point) {
       return Seen { ..line, role: "unknown", is_stray_total: true }

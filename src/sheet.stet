@@ -194,7 +194,7 @@ fn Sheet.shape_with_figures(self, index: Size, cells: [Cell], layout: Layout) ->
   is_under_sum_rule =
     rule is some(above) and above.start - above.origin >= @grid.titles[layout.description].end
   description = cells[layout.description].text
-  is_keyed = @is_keyed(line, description, layout)
+  is_keyed = @is_keyed(line, cells, layout)
   words = if is_keyed {
     @keyed_wording(line, description)
   } else {
@@ -227,7 +227,7 @@ fn Sheet.shape_with_figures(self, index: Size, cells: [Cell], layout: Layout) ->
 fn Sheet.shape_without_figures(self, line: Line, cells: [Cell], layout: Layout) -> Shape {
   if stray.is_total(@page, line, layout.notation) { return :stray_total }
   description = cells[layout.description].text
-  if @is_keyed(line, description, layout) and wording.is_date(@page.at(@page.first_word(line))) {
+  if @is_dated(line, cells, layout) {
     if stray.is_total_description(@page, line, description, layout.notation) { return :stray_total }
     return if @keyed_wording(line, description) is :carried { :note } else { :dated_text }
   }
@@ -270,16 +270,30 @@ fn Sheet.starts_in_keys(self, line: Line, layout: Layout) -> Bool {
 }
 
 // Whether a line has a description, with a date or a reference to the left of it.
-fn Sheet.is_keyed(self, line: Line, description: Span, layout: Layout) -> Bool {
+fn Sheet.is_keyed(self, line: Line, cells: [Cell], layout: Layout) -> Bool {
+  @begins_with_key(line, cells[layout.description].text, layout)
+    or (@page.has_digit(@page.first_word(line)) and @is_dated(line, cells, layout))
+}
+
+// The same, as far as can be told without the line's other cells.
+fn Sheet.begins_with_key(self, line: Line, description: Span, layout: Layout) -> Bool {
   if description.is_empty() or not @starts_in_keys(line, layout) { return false }
   key = @page.first_word(line)
   @page.has_digit(key)
     and (@page.ink.is_after_gap(description.start) or wording.is_date(@page.at(key)))
 }
 
+// Whether a line has a description, and begins with a date or has one under a title for it.
+fn Sheet.is_dated(self, line: Line, cells: [Cell], layout: Layout) -> Bool {
+  if cells[layout.description].text.is_empty() or not @starts_in_keys(line, layout) { return false }
+  wording.is_date(@page.at(@page.first_word(line))) or any column in 0..layout.description {
+    layout.titles[column].says_date and wording.is_date(@page.at(cells[column].text))
+  }
+}
+
 // Whether a line is an entry if it has figures, and there's no rule above it.
 pub fn Sheet.is_worded_as_entry(self, line: Line, description: Span, layout: Layout) -> Bool {
-  @is_keyed(line, description, layout)
+  @begins_with_key(line, description, layout)
     and @keyed_wording(line, description) is :ordinary
     and carry.has_other_words(@page.at(description))
 }
@@ -311,7 +325,7 @@ fn Sheet.says_only_carried(self, index: Size, row: Row, layout: Layout) -> Bool 
 
   description = @page.trimmed(own_cell.start, end)
   carry.is_whole_description(@page.at(description))
-    and (@is_keyed(@page.lines[index], own_cell, layout)
+    and (@is_keyed(@page.lines[index], cells, layout)
       or not @ends_longer_label(@page.lines[index], description))
 }
 

@@ -8,7 +8,8 @@ import ./wording
 // How far left of a figure its title may end, as a centered one does.
 const title_slack = 8
 
-pub data Title { name: Text, word_count: Int }
+// word_count and says_date leave out the upper half, if it has one.
+pub data Title { name: Text, word_count: Int, says_date: Bool }
 
 // Returns a line's phrases, after its first, that are amounts with a point or a comma. They can be
 // told before the columns are known, while a whole number could be a code or a page number.
@@ -96,7 +97,8 @@ pub fn read(page: Page, index: Size) -> List<Title> {
   counts = word_counts(page, index)
   spans = grouped_words(page, index, counts)
   var titles = List.filled_by(spans.size, column => {
-    Title { name: page.text(spans[column]), word_count: counts[column] }
+    name = page.text(spans[column])
+    Title { name, word_count: counts[column], says_date: name.lower_ascii().contains("date") }
   })
 
   for column, half in upper_halves(page, index, spans) {
