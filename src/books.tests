@@ -65,6 +65,12 @@ test paths_in {
   "Job 1;Job: 2;1"                      => ["Job 1 > Job: 2"]
 }
 
+test "a number before the colon doesn't make another kind of section" {
+  expect paths_in("Account 4100: Dam;1;Account 4200: Weir;1")
+    == ["Account 4100: Dam", "Account 4200: Weir"]
+  expect paths_in("Job 9: Dam;1;Job 10: Weir;Job 11: Road;1") == ["Job 9: Dam", "Job 11: Road"]
+}
+
 test "a section goes on over a page break" {
   script = "A; B;1;/;{each("A", "A; B", "B (continued)")};2;Total B = 3;Total A = 3"
   expect paths_in(script) == ["A > B", "A > B"] and wrong_in(script) == []
