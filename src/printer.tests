@@ -61,6 +61,8 @@ const amount_width = 17
 const outlines: List<List<Text>> = [
   ["Station: @", "  4#00 Upkeep"],
   ["Station: @", "Account: 4#00"],
+  ["Station: @", "Acct 4#00: Upkeep"],
+  ["#0: @", "4#00: Upkeep"],
   ["STATION @", "ACCOUNT 4#00 Upkeep"],
   ["DEPT #00", "Works no. #"],
   ["OMRÅDE # @", "DEPT #00", "ACCOUNT 4#00 Dept"],
