@@ -36,7 +36,7 @@
 - Text is wrapped if it comes straight after an entry, or first on the next page, and starts no further left than that entry's description. Other text names a section, and so does text at the top of a page that ends in "continued" or the like.
 - A total, carried or not, whose figure isn't under the amounts is reported, even if it's dated or above the titles. If its line begins with its label it's never wrapped, unless it's a subtotal with just one space before its figure.
 - If an entry's amounts are on the next page, after the name of a new section, they stay with that entry and are reported.
-- A section is inside those that are indented less, and inside one of another kind, as "Account: 4100" is in "Station: Upper Dam". Repeating an open section's name, with or without "(continued)", doesn't start a new one.
+- A section is inside those that are indented less, and inside one of another kind, as "Account: 4100" is in "Station: Upper Dam". Kinds that differ only in their numbers, as "Account 4100:" and "Account 4200:" do, are the same if they're equally long or the earlier has entries directly under it. Repeating an open section's name, with or without "(continued)", doesn't start a new one.
 - Between two names at the same indent with no colon, the later is inside the earlier, open one if their kinds differ and the earlier has no entries directly under it. Otherwise it takes the earlier one's place. Such a name's kind is its first word, in capitals or not, if that's all letters and the next word begins with a digit, as in "DEPT 100". All other such names are of one kind.
 
 ### Totals

@@ -28,6 +28,13 @@ fn kind_by_number(name: Str) -> Str {
 
 // Whether a new name at the same indent takes an open section's place, rather than going inside it.
 fn is_replaced_by(open: Section, name: Str) -> Bool {
+  if open.name.has(':') and name.has(':') {
+    // "4200: Gates" follows "4100: Turbines", but may be inside "10: Upper Dam".
+    (open_kind, kind) = (kind_by_colon(open.name), kind_by_colon(name))
+    return wording.same_but_for_numbers(open_kind, kind)
+      and (open_kind.size == kind.size or open.has_own_entries)
+  }
+
   if open.name.has(':') or name.has(':') { return kind_by_colon(open.name) == kind_by_colon(name) }
   open.has_own_entries
     or unicode.lower(kind_by_number(open.name)) == unicode.lower(kind_by_number(name))

@@ -58,7 +58,11 @@ pub fn Books.open(edit self, line: Str, indent: Int) {
   if @sections.any(open => open.name == name and (open.indent == indent or is_continued)) { return }
 
   closed = @sections.find_where(open => {
-    is_same_kind = if open.name.has(':') or name.has(':') {
+    is_same_kind = if open.name.has(':') and name.has(':') {
+      (earlier, later) = (before_colon(open.name), before_colon(name))
+      plain.without_numbers(earlier) == plain.without_numbers(later)
+        and (open.has_own_entries or earlier.size == later.size)
+    } else if open.name.has(':') or name.has(':') {
       before_colon(open.name) == before_colon(name)
     } else {
       open.has_own_entries
