@@ -328,6 +328,26 @@ test "a section's name may be the last line of each page" {
     == ["1,3,DEPT 100,Oil,1.00", "2,8,DEPT 200,Oil,1.00", "3,13,DEPT 300,Oil,1.00"]
 }
 
+// Each page has one entry of the section Dam, and then a foot.
+fn pages_ending_in(feet: [Text]) -> Text {
+  feet.map(foot => "{wide_titles}{wide_entry}{foot}\n").join("\u{c}").replace_first("\n", "\nDam\n")
+}
+
+test "a footer doesn't name a section, though it has a rule or two lines, or its page is full" {
+  feet: List<Text> = each(
+    ["\n-------\nPrinted 9:59", "\n-------\nPrinted 9:59", ""],
+    ["\nConfidential\n    Page 1", "\nConfidential\n    Page 2", ""],
+    ["\nPrinted 9:59", "\nPrinted 9:59", "Printed 9:59", ""],
+  )
+
+  expect recovered(pages_ending_in(feet)).records.all(record => record.contains(",Dam,"))
+}
+
+test "an amount at the foot of each page isn't a footer" {
+  found = recovered(pages_ending_in(["1.00", "9.00"].map(amount => "\n{amount.pad_start(56)}")))
+  expect found.problems.count(problem => problem.contains("can't tell what this line is")) == 2
+}
+
 test "a total that's brought forward above the titles is read again on each page" {
   page = """
     LEDGER                 PAGE 1
