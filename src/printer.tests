@@ -29,7 +29,7 @@ data Style {
   has_form_feeds: Bool,
   has_page_totals: Bool,
   has_balances: Bool,
-  has_footer: Bool,
+  footer: List<Text>,
   strands_names: Bool = false,  // a page's last line is a section's name, whenever it stands apart
   repeated_sections: Int,       // how many of the innermost are named again on each page
   has_amounts_last: Bool,
@@ -68,6 +68,13 @@ const outlines: List<List<Text>> = [
   ["OMRÅDE # @", "DEPT #00", "ACCOUNT 4#00 Dept"],
   ["Station: @", "DEPT #00", "Works no. #"],
   ["STATION @", "DEPT #00", "  4#00 Upkeep"],
+]
+
+const footers: List<List<Text>> = [
+  ["", "Printed by operator #"],
+  ["--------------------", "Printed by operator #"],
+  ["", "Confidential", "                              Page #"],
+  ["", "====================", "Form 7", "", "Continued on next page"],
 ]
 
 const endings: List<Text> = ["", " (cont'd)"]
@@ -127,7 +134,7 @@ pub fn print(seed: u32, notation: Notation, chance_of_misprint: F64 = 0.15) -> P
     has_form_feeds: rng.chance(0.7),
     has_page_totals: rng.chance(0.3),
     has_balances: rng.chance(0.4),
-    has_footer: rng.chance(0.3),
+    footer: if rng.chance(0.4) { pick(edit rng, footers) } else { [] },
     repeated_sections: pick(edit rng, [0, 0, 1, 3]),
     has_amounts_last: rng.chance(0.2),
     has_date_first: rng.chance(0.7),
@@ -141,7 +148,7 @@ pub fn print(seed: u32, notation: Notation, chance_of_misprint: F64 = 0.15) -> P
       page_length: 60,
       carry: :nothing,
       has_page_totals: false,
-      has_footer: false,
+      footer: [],
     }
   }
 
@@ -395,9 +402,13 @@ fn Printer.start_page(edit self) {
 }
 
 fn Printer.end_page(edit self) {
-  if not @style.has_footer { return }
-  @line("blank", "")
-  @line("note", "Printed by operator {@rng.below(100)}")
+  // Once the footer has been seen, a full page may leave no blank line above it.
+  is_full = @page > 2 and @rng.chance(0.3)
+  for text in copy @style.footer {
+    if text == "" and is_full { continue }
+    role = if text == "" { "blank" } else if text[0] is '-' | '=' { "rule" } else { "note" }
+    @line(role, text.replace("#", "{@rng.below(100)}"))
+  }
 }
 
 fn Printer.line(edit self, role: Str, text: Str) {
