@@ -20,7 +20,7 @@
 - Text is UTF-8, and a byte that isn't is Latin-1. Each character takes one position, tabs stop at every eighth, and other control characters are spaces. Overprinting and carriage-control columns aren't interpreted.
 - A page begins at a form feed, and wherever the report's first worded line is repeated with other numbers. Blank pages aren't counted, and lines are counted through the whole file.
 - What's above a page's titles is its heading, even if it has figures. But a short line on the left that isn't on every page names a section. If the first page repeats its titles, so does the line above its first ones.
-- A page number, "End of report", and a last line that the first two pages share are notes. But that last line isn't one if the first page's table has another like it at the same indent, as "DEPT 100" is like "DEPT 200".
+- A page number, "End of report", and a footer are notes. The footer is the last lines that the first two pages share, up to eight, if they have no figures and come after a blank line or a rule. A later page needn't have all of them, or the gap. But a line isn't part of it if the first page's table has another like it at the same indent, as "DEPT 100" is like "DEPT 200".
 - A file of 1 MB or more is read a piece at a time, as far as the size that it had when it was opened, and maybe twice. If it shrinks or can't be read partway through, the exit code is 2, though some records may have been written, and the last of them may be cut short.
 - One run reads one table. Figures on a cover page or under other titles are reported, and aren't records.
 

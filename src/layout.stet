@@ -15,6 +15,9 @@ pub const pages_to_survey = 100
 // Most pages have had their titles by this many bytes.
 const usual_top_size = 1024
 
+// Each is compared with the whole of the first page, which may be long.
+const max_footer_lines = 8
+
 pub type Layout {
   pub readonly notation: Notation,
   pub readonly titles: List<Title>,
@@ -24,7 +27,7 @@ pub type Layout {
   first_spans: List<Span>,  // for a page without titles
   headings: List<Heading> = [],
   pub readonly doubtful: List<Text> = [],  // the headings that name sections if any page lacks them
-  footer: List<u8>? = none,
+  footer: List<List<u8>> = [],             // from the bottom up, without its blank lines and rules
 }
 
 // A line of the heading, as it's laid out on its page and with one space between its words.
@@ -93,14 +96,20 @@ pub fn Layout.is_heading(self, text: [u8]) -> Bool {
   @headings.any(heading => wording.same_but_for_numbers(text, heading.printed))
 }
 
-pub fn Layout.is_footer(self, text: [u8]) -> Bool {
-  @footer is some(footer) and wording.same_but_for_numbers(text, footer)
-}
-
+// Returns the index of the footer's first line. A page may leave out some of its lines.
 pub fn Layout.find_footer(self, page: Page) -> Size? {
-  if @footer is none { return none }
-  last = try page.lines.last_where(line => not line.is_blank())
-  if @is_footer(page.at(last.span())) { footer_index(page, @notation) } else { none }
+  var first: Size? = none, matched: Size = 0
+  for index, line in reverse page.lines {
+    if matched == @footer.size { break }
+    if line.is_blank() or page.is_rule(line) { continue }
+    text = page.at(line.span())
+    skipped =
+      @footer[matched..].find_where(own => wording.same_but_for_numbers(text, own)) else break
+    if not could_be_footer(page, line, @notation) { break }
+    (first, matched) = (index, matched + skipped + 1)
+  }
+
+  first
 }
 
 // Whether a line above the titles is short, and set to the left, as a section's name is.
@@ -205,15 +214,19 @@ pub fn Layout.keep_doubtful(edit self, take kept: List<Text>) {
   @doubtful = kept
 }
 
-// Returns the first page's last line, if the next page ends in the same way.
-fn Layout.repeated_footer(self, page: Page, later: [[u8]]) -> List<u8>? {
-  next = Page.scan(try later.first())
-  index = try footer_index(page, @notation)
-  if @is_like_line_in_table(page, index) { return none }
+// Returns the last lines that the first page shares with the next, if they stand apart on both.
+fn Layout.repeated_footer(self, page: Page, later: [[u8]]) -> List<List<u8>> {
+  next = Page.scan(later.first() else return [])
+  (own, others) = (foot_of(page, @notation), foot_of(next, @notation))
+  var count: Size = 0
+  for at in 0..min(own.size, others.size) {
+    (line, other) = (page.lines[own[at]], next.lines[others[at]])
+    if not wording.same_but_for_numbers(page.at(line.span()), next.at(other.span())) { break }
+    if @is_like_line_in_table(page, own[at]) { break }
+    if stands_apart(page, own[at]) and stands_apart(next, others[at]) { count = at + 1 }
+  }
 
-  footer = page.at(page.lines[index].span())
-  next_footer = next.at(next.lines[try footer_index(next, @notation)].span())
-  if wording.same_but_for_numbers(footer, next_footer) { copy footer } else { none }
+  own[..count].map(index => copy page.at(page.lines[index].span()))
 }
 
 // A page may end in "DEPT 200", as the next does in "DEPT 300". That's a section's name if the
@@ -237,16 +250,34 @@ fn is_carried(page: Page, line: Line, notation: Notation) -> Bool {
   carry.is_whole_line(text) and amount.read(page.at(last), notation) is not none
 }
 
-// Returns the index of a page's last printed line, if it stands apart and has no figures.
-fn footer_index(page: Page, notation: Notation) -> Size? {
-  index = try page.lines.find_last_where(line => not line.is_blank())
-  line = page.lines[index]
-  is_apart = (try page.lines.get(index - 1)).is_blank()
-  is_plain =
-    wording.of_line(page.at(line.span())) is :ordinary and not is_carried(page, line, notation)
-  if is_apart and is_plain and titles.figures(page, line, notation).is_empty() {
-    index
-  } else {
-    none
+// Returns the indexes of the last lines that could be a page's footer, from the bottom up.
+fn foot_of(page: Page, notation: Notation) -> List<Size> {
+  var indexes = List<Size>()
+  for index, line in reverse page.lines {
+    if line.is_blank() or page.is_rule(line) { continue }
+    if indexes.size == max_footer_lines or not could_be_footer(page, line, notation) { break }
+    indexes.push(index)
   }
+
+  indexes
+}
+
+// A footer has no figures, even in its first phrase, and isn't a total.
+fn could_be_footer(page: Page, line: Line, notation: Notation) -> Bool {
+  has_figure = page.phrases_of(line.span()).any(phrase => {
+    page.has_point(phrase) and amount.read(page.at(phrase), notation) is not none
+  })
+
+  not has_figure and match wording.of_line(page.at(line.span())) {
+    :ordinary => not is_carried(page, line, notation)
+    :page_number => true
+    :carried => not page.has_digit(line.span())
+    :total | :page_total | :grand_total | :the_end => false
+  }
+}
+
+// A bare number under a rule is a total.
+fn stands_apart(page: Page, index: Size) -> Bool {
+  above = page.lines.get(index - 1) else return false
+  above.is_blank() or (page.is_rule(above) and page.at(page.lines[index].span()).any(is_letter))
 }

@@ -52,6 +52,8 @@ test "the heading ends at the first titles, even if no entries follow those" {
 
 test "a footer ends two pages in a row" {
   expect surveyed([body + "\nPrinted 9:59\n", body + "\nPrinted 10:00\n"])
-    .is_footer("Printed 10:01")
-  expect not surveyed([body + "\nTurbines\n", body + "\nGates\n"]).is_footer("Turbines")
+      .find_footer(Page.scan("\nPrinted 10:01"))
+    == 1
+  expect surveyed([body + "\nTurbines\n", body + "\nGates\n"]).find_footer(Page.scan("\nTurbines"))
+    is none
 }

@@ -20,7 +20,7 @@ data Seen {
   is_in_table_after: Bool? = none,
 }
 
-data Reader { table: Table, headings: List<List<u8>> = [], footer: List<u8>? = none }
+data Reader { table: Table, headings: List<List<u8>> = [], footer: List<List<u8>> = [] }
 
 pub fn roles(report: [u8], point: u8) -> List<Text>? {
   pages = plain.pages(report)
@@ -97,25 +97,57 @@ fn Reader.learn_heading(edit self, pages: [List<Line>]) {
     if is_everywhere or not is_doubtful { @headings.push(plain.without_numbers(line.text)) }
   }
 
-  ends = pages.first_items(2)
-    .filter_map(page => plain.without_numbers(page[try last_apart(page, table.point)].text))
-  if ends.size < 2 or ends[0] != ends[1] { return }
+  [first, second, ..] = pages else return
+  (own, others) = (foot(first, table.point), foot(second, table.point))
+  var shared = List<List<u8>>()
+  for count, at in own.first_items(min(others.size, 8)) {
+    bare = plain.without_numbers(first[at].text)
+    is_in_table = first[titles_at + 1..max(at, titles_at + 1)].any(line => {
+      line.text != ""
+        and plain.without_numbers(line.text) == bare
+        and indent(line.text) == indent(first[at].text)
+    })
 
-  printed = pages[0][titles_at..].filter(line => line.text != "")
-  alike = printed.count(line => {
-    plain.without_numbers(line.text) == ends[0]
-      and indent(line.text) == indent(printed[printed.size - 1].text)
-  })
-
-  if alike == 1 { @footer = ends[0] }
+    if is_in_table or bare != plain.without_numbers(second[others[count]].text) { return }
+    shared.push(bare)
+    if is_apart(first, at) and is_apart(second, others[count]) { @footer = shared }
+  }
 }
 
-fn last_apart(page: [Line], point: u8) -> Int? {
-  at = try page.find_last_where(line => line.text != "")
-  text = page[at].text
-  is_footer =
-    at > 0 and page[at - 1].text == "" and says(text) is :nothing and figures(text, point) == []
-  if is_footer and not plain.is_carried_total(text, point) { at } else { none }
+// Returns the lines after a page's last figure or total, from the bottom up.
+fn foot(page: [Line], point: u8) -> List<Int> {
+  printed = List
+    .filled_by(page.size, at => at)
+    .filter(at => page[at].text != "" and not is_rule(page[at].text))
+  last_in_table = printed.find_last_where(at => {
+    text = page[at].text
+    is_footer = match says(text) {
+      :nothing => not plain.is_carried_total(text, point)
+      :carried => not has_digit(text)
+      else => says(text) is :page_number
+    }
+
+    not is_footer
+      or plain.phrases(text).any(each => has_point(each.text) and is_amount(each.text, point))
+  })
+
+  printed[(last_in_table else -1) + 1..].reversed()
+}
+
+fn is_apart(page: [Line], at: Int) -> Bool {
+  at > 0
+    and (page[at - 1].text == ""
+      or (is_rule(page[at - 1].text) and plain.letters(page[at].text) > 0))
+}
+
+fn Reader.footer_lines(self, page: [Line]) -> List<Int> {
+  var lines = List<Int>(), left = copy @footer
+  for at in foot(page, @table.point) {
+    left.remove_range(0, (left.find(plain.without_numbers(page[at].text)) else break) + 1)
+    lines.push(at)
+  }
+
+  lines
 }
 
 fn Reader.is_short(self, text: Str, titles: [Run]) -> Bool {
@@ -164,6 +196,7 @@ fn Reader.read_page(self, page: [Line]) -> List<Seen> {
     seen[0].is_in_table_after = true
   }
 
+  footer = @footer_lines(page)
   for at, line in page {
     if ["blank", "rule", "heading"].has(seen[at].role) { continue }
     is_first = seen[..at].all(each => ["blank", "rule", "heading"].has(each.role))
@@ -173,7 +206,7 @@ fn Reader.read_page(self, page: [Line]) -> List<Seen> {
         role: "heading",
         is_in_table_after: if is_all_heading and at < top { true } else { none },
       }
-    } else if last_apart(page, @table.point) == at and @footer == plain.without_numbers(line.text) {
+    } else if footer.has(at) {
       seen[at] = Seen { role: "note" }
     }
   }

@@ -52,7 +52,7 @@ pub type Sheet {
   top_cell_count: Size = 0,
   cells: List<Cell> = [],  // of those rows, and then of the latest
   is_at_top: Bool = true,  // there has been nothing but the heading so far
-  footer: Size? = none,
+  footer: Size? = none,    // its first line
   later_titles: Size = 0,  // the next line that repeats the titles, if that's after next
 }
 
@@ -113,7 +113,7 @@ pub fn Sheet.next_row(edit self, layout: Layout) -> Row {
     row.shape = :heading
   } else {
     @is_at_top = false
-    if @footer == index { row.shape = :note }
+    if @footer is some(first) and index >= first { row.shape = :note }
   }
 
   row
