@@ -525,6 +525,13 @@ test "a section's total can't agree by taking in an amount of the section before
     == "page 2, line 7: these amounts were added to the last entry, which is in another section"
 }
 
+test "text that joins an entry of the section before is reported" {
+  entry = "01/03/94  Oil                   1.00\n"
+  rest = "Weir\n          Gates\n{entry}          Grand total           2.00"
+  expect recovered("{cut_entry}{next_page}{rest}").problems
+    == ["page 2, line 7: this text was added to the last entry, which is in another section"]
+}
+
 test "an entry's amount may come after its section's name is repeated" {
   name = each("Dam", "Dam (continued)")
   found =
