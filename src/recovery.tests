@@ -576,6 +576,25 @@ test "any few lines after an unfinished entry have the plain version's records a
   }
 }
 
+test "no line joins an entry after a new section's name, unless that's reported" {
+  set_time_limit(120s)
+  (first, second) = (each(break_lines), each(break_lines))
+  for third in break_lines {
+    text = "{cut_entry}{next_page}{first}{second}{third}"
+    report = outputs.open(text)
+    problems = outputs.csv(report).1.problems
+    var own = "Dam", latest = "Dam", is_noticed = false
+    for at, role in outputs.roles(report) {
+      if role == "section" { latest = text.lines()[at].trim() }
+      if role == "detail" { (own, is_noticed) = (latest, false) }
+      if role == "wrapped" and latest != own and not is_noticed {
+        is_noticed = problems.any(problem => problem.contains(", line {at + 1}: "))
+        expect (text, is_noticed) == (text, true)
+      }
+    }
+  }
+}
+
 test "the cores may finish their batches in any order" {
   report = outputs.open(printer.print(3, :decimal_point).text, batch_size: 1)
   (expected_csv, expected) = outputs.csv(report)
