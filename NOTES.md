@@ -3,7 +3,7 @@
 ## Open questions
 - Should a date with its month spelled out, as in "Ending balance 31 March 1994", be left out of a carried total's wording? Only dates in digits are, and ones like 31-MAR-94, so that line is an entry.
 - Is a line that says only "prior balance" a carried total, even if it could be part of a wrapped description? It's taken for one, and so is checked, unless it has both a date and a reference and the next line on its page goes on with its description.
-- Should text at the top of a page be joined to the last description, even after the name of a new section? It is, with no problem listed, if it starts no further left than that description. It may really name a section inside the new one, which would break rule 4.
+- Should text at the top of a page be joined to the last description, even after the name of a new section? It is, if it starts no further left than that description, and that's reported. It may really name a section inside the new one.
 - Is "Subtotal 9.00", with one space and all in the description's column, a total? Straight under an entry it's taken for more of the description, as "Total 12.5 mm" would be, and so isn't checked. With two spaces it's reported.
 
 ## Rules that must always hold
@@ -35,7 +35,7 @@
 - A line with amounts is an entry unless it's a total. A line with a date and a description is one even without amounts, which may follow on its last wrapped line. The date has to begin the line, or be left of the description under a title that says "date". A year of four digits has to be from 1900 to 2099, so 01-10-4100 is a code.
 - Text is wrapped if it comes straight after an entry, or first on the next page, and starts no further left than that entry's description. Other text names a section, and so does text at the top of a page that ends in "continued" or the like.
 - A total, carried or not, whose figure isn't under the amounts is reported, even if it's dated or above the titles. If its line begins with its label it's never wrapped, unless it's a subtotal with just one space before its figure.
-- If an entry's amounts are on the next page, after the name of a new section, they stay with that entry and are reported.
+- If an entry's amounts, or more of its description, are on the next page after the name of a new section, they stay with that entry and are reported.
 - A section is inside those that are indented less, and inside one of another kind, as "Account: 4100" is in "Station: Upper Dam". Kinds that differ only in their numbers, as "Account 4100:" and "Account 4200:" do, are the same if they're equally long or the earlier has entries directly under it. Repeating an open section's name, with or without "(continued)", doesn't start a new one.
 - Between two names at the same indent with no colon, the later is inside the earlier, open one if their kinds differ and the earlier has no entries directly under it. Otherwise it takes the earlier one's place. Such a name's kind is its first word, in capitals or not, if that's all letters and the next word begins with a digit, as in "DEPT 100". All other such names are of one kind.
 

@@ -91,8 +91,8 @@ pub fn Audit.follow(edit self, journal: Journal) -> List<Group> {
   claim (old @compared).is_prefix_of(@compared)
   claim @compared[old @compared.size..].map(each => each.printed) == totals_in(journal.events)
 
-  // Each wrong amount in those is listed, as is each of its own problems. Only late amounts may be
-  // listed besides.
+  // Each wrong amount in those is listed, as is each of its own problems. Only an entry's late
+  // lines may be listed besides.
   claim (old @problems).is_prefix_of(@problems)
   claim 0
     <= @other_problems() - (old self).other_problems() - problem_count(journal.events)
@@ -122,6 +122,7 @@ pub fn Audit.follow(edit self, journal: Journal) -> List<Group> {
         })
       }
       :late_amounts(line) => @note_late_amounts(line)
+      :late_text(line) => @note_late_text(line)
       :section(line, indent) => @books.start_section(line, indent)
       :total(printed) => @check(printed, edit amounts)
       :problem(line, problem) => @report(line, problem)
@@ -138,6 +139,13 @@ fn Audit.note_late_amounts(edit self, line: Int) {
   // They're summed in the new section, so its total could agree with records that aren't in it.
   if @books.has_new_section {
     @report(line, "these amounts were added to the last entry, which is in another section")
+  }
+}
+
+// It may really name a section inside the new one.
+fn Audit.note_late_text(edit self, line: Int) {
+  if @books.has_new_section {
+    @report(line, "this text was added to the last entry, which is in another section")
   }
 }
 

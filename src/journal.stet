@@ -17,6 +17,7 @@ pub type Event =
   | entries(Scope)  // with no other event between them
   // the next entries begin with amounts of one that was on an earlier page
   | late_amounts(line: Int)
+  | late_text(line: Int)  // a page's first words go on with an entry from an earlier page
   | section(line: Text, indent: Int)
   | total(Printed)
   | problem(line: Int, Text)
@@ -35,7 +36,9 @@ pub spec fn totals_in(events: [Event]) -> [Printed] {
 
 pub spec fn problem_count(events: [Event]) -> Int { events.count(event => event is :problem(_, _)) }
 
-pub spec fn late_count(events: [Event]) -> Int { events.count(event => event is :late_amounts(_)) }
+pub spec fn late_count(events: [Event]) -> Int {
+  events.count(event => event is :late_amounts(_) | :late_text(_))
+}
 
 // All that a page passes on to the next. Its last record may go on there.
 pub data Handover { context: Context, record: Record? = none }
@@ -248,6 +251,7 @@ fn Journal.add_line(edit self, sheet: Sheet, index: Size, row: Row, layout: Layo
   page = sheet.page
   number = @line_count + index
   line = page.lines[index]
+  follows_entry = @context.follows_entry
   role = @context.next_role(row)
   @roles.push(role)
   prove @roles.count_of(:detail) == (old @roles).count_of(:detail) + Int(role is :detail)
@@ -256,8 +260,10 @@ fn Journal.add_line(edit self, sheet: Sheet, index: Size, row: Row, layout: Layo
     :detail | :wrapped => {
       if role is :detail {
         @start_entry(number, layout)
-      } else if @entries is none and row.shape is :unkeyed_entry | :bare_amounts {
-        @push(:late_amounts(number))
+      } else if row.shape is :unkeyed_entry | :bare_amounts {
+        if @entries is none { @push(:late_amounts(number)) }
+      } else if not follows_entry {
+        @push(:late_text(number))
       }
 
       @add_to_entry(page, sheet.cells_of(row), number, layout)

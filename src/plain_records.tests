@@ -42,7 +42,12 @@ pub fn recover(report: [u8], point: u8, titles: [Text], unsummed: [Text]) -> Rec
     if page.any(line => line.text != "") { clerk.page += 1 }
     clerk.books.page_top = clerk.books.postings.size
     columns = table.columns(page)
-    for line in page { clerk.read(line, try roles.pop(), columns) }
+    var is_under_entry = false
+    for line in page {
+      role = try roles.pop()
+      clerk.read(line, role, columns, is_under_entry)
+      is_under_entry = role is "detail" | "wrapped"
+    }
   }
 
   unchecked = clerk.books.postings.filter(each => each.is_first and not each.is_checked)
@@ -60,9 +65,14 @@ fn quoted(field: Str) -> Text {
   if field.has(',') or field.has('"') { "\"{field.replace("\"", "\"\"")}\"" } else { field }
 }
 
-fn Clerk.read(edit self, line: Line, role: Str, columns: Columns) {
+fn Clerk.read(edit self, line: Line, role: Str, columns: Columns, is_under_entry: Bool) {
   runs = columns.cells(line.text, @table.holds_amounts)
   cells = List.filled_by(runs.size, column => split(runs[column], @table.holds_amounts[column]))
+  is_only_text = cells.all(cell => cell.figure.text == "")
+  if role == "wrapped" and is_only_text and not is_under_entry and @books.has_new_section() {
+    @report(line, "this text was added to the last entry, which is in another section")
+  }
+
   match role {
     "detail" | "wrapped" => @add_to_record(line, cells, role == "detail")
     "section" => @books.open(line.real, indent(line.text) - columns.titles[0].start)

@@ -24,7 +24,7 @@ pub type Context {
   // false on a cover page, and under another table's titles
   pub readonly is_in_table: Bool = false,
   entry: OpenEntry? = none,
-  follows_entry: Bool = false,
+  pub readonly follows_entry: Bool = false,
   is_at_page_top: Bool = true,
 }
 
