@@ -175,6 +175,12 @@ test "a report that's cut short is reported" {
     == ["no total covers 2 entries from line 2 on"]
 }
 
+test "a beginning balance whose zero is left blank is neither a section nor a record" {
+  line = "{each("", "01/03/94").pad_end(15)}Beginning balance"
+  expect recovered("{wide_titles}Dam\n{line}\n{wide_entry}").records
+    == ["1,4,Dam,01/03/94,V-1,Oil and bearings for the intake,1.00"]
+}
+
 test "a total brought from a missing page is reported, and isn't an entry" {
   found = recovered("""
     DATE      ITEM                   AMOUNT
