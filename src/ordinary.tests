@@ -139,31 +139,11 @@ test "the shortcut gives each line the role that the proved code would" (
   }
 }
 
-const carried_wordings: List<Text> = [
-  "Carried forward",
-  "BROUGHT FORWARD",
-  "Balance forward",
-  "b/f",
-  "C/FWD",
-  "Opening balance",
-  "** Closing bal **",
-  "Beg. bal.",
-  "Ending balance 31/03/94",
-  "Prior balance:",
-  "BAL.FWD",
-  "Carried-forward",
-  "Balance forwarded",
-  "From previous page",
-  "Subtotal to next page",
-  "1994 brought forward",
-  "Total forward",
-]
-
 test "a carried total that's laid out like the entries around it isn't a record" {
   (date, reference) = each(("31/03/94", "V-9"), ("31/03/94", ""), ("", "4100"), ("31/03/94", "GJ"))
   amount = each("1,000.00", "1000.00-")
   entry = "01/03/94  V-1    Oil                         {amount}\n"
-  for wording in carried_wordings {
+  for wording in printer.carried_wordings {
     text = "DATE      REF    ITEM                          AMOUNT\n{entry}"
       + "{date.pad_end(10)}{reference.pad_end(7)}{wording.pad_end(28)}{amount}\n{entry}"
     report = outputs.open(text)

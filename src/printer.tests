@@ -97,6 +97,27 @@ const carry_wordings: List<List<Text>> = [
   ["|Total|Subtotal", "from previous page|to next page"],
 ]
 
+// Some whole labels, for tests that try each.
+pub const carried_wordings: List<Text> = [
+  "Carried forward",
+  "BROUGHT FORWARD",
+  "Balance forward",
+  "b/f",
+  "C/FWD",
+  "Opening balance",
+  "** Closing bal **",
+  "Beg. bal.",
+  "Ending balance 31/03/94",
+  "Prior balance:",
+  "BAL.FWD",
+  "Carried-forward",
+  "Balance forwarded",
+  "From previous page",
+  "Subtotal to next page",
+  "1994 brought forward",
+  "Total forward",
+]
+
 // No random report has a sum as low as this, so it can't be another running total.
 const impossible_sum = -7_000_000_000
 

@@ -181,6 +181,16 @@ test "a beginning balance whose zero is left blank is neither a section nor a re
     == ["1,4,Dam,01/03/94,V-1,Oil and bearings for the intake,1.00"]
 }
 
+test "a carried total with no amounts is a note, in any wording and at any indent" {
+  before = each("", "    ", " ".repeat(15), "31/03/94       ")
+  for wording in printer.carried_wordings {
+    text = "{wide_titles}Dam\n{before}{wording}\n{wide_entry}"
+    expected: List<Text> = ["heading", "section", "note", "detail"]
+    expect (wording, outputs.roles(outputs.open(text))) == (wording, expected)
+    expect plain_roles.roles(text, '.') == expected
+  }
+}
+
 test "a total brought from a missing page is reported, and isn't an entry" {
   found = recovered("""
     DATE      ITEM                   AMOUNT
