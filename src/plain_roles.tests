@@ -342,7 +342,10 @@ fn Reader.read_line(self, page: [Line], at: Int, columns: Columns) -> Seen {
     }
 
     if is_dated {
-      return if keyed_says is :carried { Seen { role: "note" } } else { entry }
+      is_carried = keyed_says is :carried
+        or (plain.says_only_carried(description.text, plain.description_says)
+          and not line.is_dated_and_numbered)
+      return if is_carried { Seen { role: "note" } } else { entry }
     }
 
     loose = Seen { ..line, can_wrap: true }
@@ -356,6 +359,7 @@ fn Reader.read_line(self, page: [Line], at: Int, columns: Columns) -> Seen {
     }
 
     if says(text) is :carried | :page_number | :the_end
+        or plain.says_only_carried(text, says)
         or not has_digit(text) and plain.letters(text) == 0 {
       return Seen { ..line, role: "note", is_remark: true }
     }

@@ -229,7 +229,7 @@ fn Sheet.shape_without_figures(self, line: Line, cells: [Cell], layout: Layout) 
   description = cells[layout.description].text
   if @is_dated(line, cells, layout) {
     if stray.is_total_description(@page, line, description, layout.notation) { return :stray_total }
-    return if @keyed_wording(line, description) is :carried { :note } else { :dated_text }
+    return if @is_blank_carried(line, description) { :note } else { :dated_text }
   }
 
   is_total_label = wording.is_total_label(@page.at(@page.first_phrase(line)))
@@ -241,7 +241,9 @@ fn Sheet.shape_without_figures(self, line: Line, cells: [Cell], layout: Layout) 
   text = @page.at(line.span())
   words = wording.of_line(text)
   has_digit = @page.has_digit(line.span())
-  if words is :carried | :page_number | :the_end or not (has_digit or text.any(is_letter)) {
+  if words is :carried | :page_number | :the_end
+      or carry.is_whole_line(text)
+      or not (has_digit or text.any(is_letter)) {
     return :remark
   }
 
@@ -257,6 +259,14 @@ fn Sheet.shape_without_figures(self, line: Line, cells: [Cell], layout: Layout) 
   } else {
     :text
   }
+}
+
+// Takes a dated line with no amounts. If it has a reference too, "Prior balance" may only be the
+// start of its description.
+fn Sheet.is_blank_carried(self, line: Line, description: Span) -> Bool {
+  @keyed_wording(line, description) is :carried
+    or (carry.is_whole_description(@page.at(description))
+      and not @has_date_and_reference(line, description))
 }
 
 // Returns the line above, if it's a rule that doesn't underline the titles.
@@ -339,11 +349,15 @@ fn Sheet.ends_longer_label(self, line: Line, description: Span) -> Bool {
 // under any other carried total could be a section's name, or belong to the page before.
 fn Sheet.is_wrapped_entry(edit self, index: Size, row: Row, layout: Layout) -> Bool {
   if row.shape is not :entry or index + 1 == @page.lines.size { return false }
-  keys = @words_before(@page.lines[index], @cells_of(row)[layout.description].text)
+  description = @cells_of(row)[layout.description].text
   next = @cut_row(index + 1, layout)
-  keys.count(key => @page.has_digit(key)) >= 2
+  @has_date_and_reference(@page.lines[index], description)
     and next.shape is :text | :continuation
     and next.text_offset >= row.text_offset
+}
+
+fn Sheet.has_date_and_reference(self, line: Line, description: Span) -> Bool {
+  @words_before(line, description).count(key => @page.has_digit(key)) >= 2
 }
 
 fn Sheet.words_before(self, line: Line, description: Span) -> List<Span> {
