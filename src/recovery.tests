@@ -191,6 +191,12 @@ test "a carried total with no amounts is a note, in any wording and at any inden
   }
 }
 
+test "an account's name may have a carried total's words in it" {
+  name = each("2050 Losses carried forward", "ACCOUNT 3900 OPENING BALANCE EQUITY")
+  expect recovered("{wide_titles}Dam\n{wide_entry}{name}\n{wide_entry}").records[1]
+    == "1,5,{name},01/03/94,V-1,Oil and bearings for the intake,1.00"
+}
+
 test "a total brought from a missing page is reported, and isn't an entry" {
   found = recovered("""
     DATE      ITEM                   AMOUNT
