@@ -197,6 +197,16 @@ test "an account's name may have a carried total's words in it" {
     == "1,5,{name},01/03/94,V-1,Oil and bearings for the intake,1.00"
 }
 
+test "a code and a name start a section whatever words follow, unless it's open" {
+  (name, is_new) = each(("2050 Losses", true), ("Account 2050", true), ("Account 4100", false))
+  for wording in ["carried forward", "b/f", "OPENING BALANCE", "bal fwd", "brought down"] {
+    line = "{name} {wording}"
+    text = "{wide_titles}Account 4100 Dam\n{wide_entry}{line}\n{wide_entry}"
+    expect (line, recovered(text).records[1].contains(",{line},")) == (line, is_new)
+    outputs.expect_same_as_plain(text, :decimal_point, 2000)
+  }
+}
+
 test "a total brought from a missing page is reported, and isn't an entry" {
   found = recovered("""
     DATE      ITEM                   AMOUNT
