@@ -46,7 +46,7 @@
   - "balance" or "bal", after beginning, beg, starting, ending, end, previous or prior;
   - "from previous page" or "to next page", alone or after total or subtotal;
   - any wording of a carried total with a hyphen or a full stop for a space, or with "forwarded" for "forward".
-- With no amounts, a line in any of those wordings is a note, unless it's wrapped. But one from that list is an entry if it has both a date and a reference.
+- With no amounts, a line in any of those wordings is a note, unless it's wrapped. But one from that list is an entry if it has both a date and a reference. And a line with a name, and a code before those words, names a section, as "2050 Losses carried forward" does, unless an open section has that name and code.
 - An opening balance is a carried total like any other. If the report doesn't have the entries behind it, it's reported, and so is a total that includes it.
 - A grand, final or report total covers all the entries since the last one, and a page total those on its page.
 - A total that names an open section covers and closes it. Another covers the entries since the last total, within its section unless it says only "Total". If there are none, it covers the next section out, or else the entries outside all sections.

@@ -245,9 +245,10 @@ fn Layout.is_like_line_in_table(self, page: Page, index: Size) -> Bool {
 // Whether a line is a carried total, as far as can be told without its columns.
 fn is_carried(page: Page, line: Line, notation: Notation) -> Bool {
   text = page.at(line.span())
-  if wording.of_line(text) is :carried { return true }
   last = page.phrases_of(line.span()).last() else return false
-  carry.is_whole_line(text) and amount.read(page.at(last), notation) is not none
+  has_amount = amount.read(page.at(last), notation) is not none
+  if wording.of_line(text) is :carried { return has_amount or not wording.names_account(text) }
+  carry.is_whole_line(text) and has_amount
 }
 
 // Returns the indexes of the last lines that could be a page's footer, from the bottom up.

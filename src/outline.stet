@@ -40,11 +40,13 @@ fn is_replaced_by(open: Section, name: Str) -> Bool {
     or unicode.lower(kind_by_number(open.name)) == unicode.lower(kind_by_number(name))
 }
 
-// Whether a line only repeats the name of an open section, as it may at the top of a page.
+// Whether a line only repeats the name of an open section, as it may at the top of a page, or
+// says that its total is carried.
 pub fn is_open(sections: [Section], line: Str, name: Str, indent: Int) -> Bool {
   sections.any(open => {
     open.name == name and (open.indent == indent or wording.is_continuation(line))
   })
+    or (wording.of_line(line) is :carried and find_named(sections, wording.names(line)) is not none)
 }
 
 // Returns how many sections stay open around a new one. It's inside those that are indented less,

@@ -56,6 +56,7 @@ pub fn Books.open(edit self, line: Str, indent: Int) {
   bare = line.trim_chars(decoration)
   name = if is_continued { bare.cut_last(' ').0.trim_chars(decoration) } else { bare }
   if @sections.any(open => open.name == name and (open.indent == indent or is_continued)) { return }
+  if plain.label_says(line) is :carried and @named(names(line)) is not none { return }
 
   closed = @sections.find_where(open => {
     is_same_kind = if open.name.has(':') and name.has(':') {

@@ -76,7 +76,9 @@ fn Reader.learn_heading(edit self, pages: [List<Line>]) {
   var above = pages[0][..titles_at].filter(line => {
     line.text != ""
       and not is_rule(line.text)
-      and says(line.text) is not :carried
+      and (says(line.text) is not :carried
+        or (plain.names_account(line.text)
+          and not is_amount(plain.phrases(line.text).last()?.text else "", table.point)))
       and not plain.is_carried_total(line.text, table.point)
   })
 
@@ -358,7 +360,8 @@ fn Reader.read_line(self, page: [Line], at: Int, columns: Columns) -> Seen {
       }
     }
 
-    if says(text) is :carried | :page_number | :the_end
+    if (says(text) is :carried and not plain.names_account(text))
+        or says(text) is :page_number | :the_end
         or plain.says_only_carried(text, says)
         or not has_digit(text) and plain.letters(text) == 0 {
       return Seen { ..line, role: "note", is_remark: true }

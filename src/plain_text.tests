@@ -222,6 +222,12 @@ pub fn says(text: Str) -> Says {
   if is_continued { :carried } else if is_nameless and all.has("end") { :the_end } else { :nothing }
 }
 
+pub fn names_account(text: Str) -> Bool {
+  all = bare_words(text)
+  end = all.find_where(word => is_in(word, "{carrying} {carry_marks} balance bal opening closing"))
+  all[..end else 0].any(word => word != "" and word[0].is_digit()) and all.any(is_name)
+}
+
 // A label has its own characters, and not stand-ins.
 pub fn label_says(label: Str) -> Says { says(line_of(label, 0).text) }
 

@@ -241,7 +241,8 @@ fn Sheet.shape_without_figures(self, line: Line, cells: [Cell], layout: Layout) 
   text = @page.at(line.span())
   words = wording.of_line(text)
   has_digit = @page.has_digit(line.span())
-  if words is :carried | :page_number | :the_end
+  if (words is :carried and not wording.names_account(text))
+      or words is :page_number | :the_end
       or carry.is_whole_line(text)
       or not (has_digit or text.any(is_letter)) {
     return :remark

@@ -98,6 +98,14 @@ pub simd fn is_surely_ordinary(description: [u8]) -> Bool {
   false
 }
 
+// Whether a line with no amounts names an account, though it has a carried total's words. It has a
+// code before those, and a name, as "2050 Losses carried forward" does.
+pub fn names_account(line: [u8]) -> Bool {
+  kinds = words(line).map(word => word.kind())
+  end = kinds.find_where(kind => kind is :carried | :carry_mark | :balance | :opening)
+  kinds[..end else 0].has(:number) and kinds.has(:name)
+}
+
 // Whether a label is just "Total", and not "Subtotal" or "Account total".
 pub fn is_bare_total(label: Str) -> Bool {
   label.trim_chars(punctuation).trim().lower_ascii() is "total" | "totals"
