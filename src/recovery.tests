@@ -380,6 +380,21 @@ test "an amount at the foot of each page isn't a footer" {
   expect found.problems.count(problem => problem.contains("can't tell what this line is")) == 2
 }
 
+// The titles are as wide_titles has them, but ITEM is moved to the right.
+fn with_item_moved(distance: Int, pages: [Text]) -> Text {
+  titles = wide_titles.replace("ITEM{" ".repeat(distance)}", "{" ".repeat(distance)}ITEM")
+  pages.map(page => "{titles}{page}").join("\u{c}")
+}
+
+test "a description under a centered title stays in its column on a nearly empty page" {
+  (page, ending) = each(
+    ("               at unit 2\n", ",V-1,Oil and bearings for the intake at unit 2,1.00"),
+    ("02/03/94  V-2  Gas{"2.00".pad_start(38)}\n", ",V-2,Gas,2.00"),
+  )
+
+  expect (try recovered(with_item_moved(13, [wide_entry, page])).records.last()).ends_with(ending)
+}
+
 test "a total that's brought forward above the titles is read again on each page" {
   page = """
     LEDGER                 PAGE 1
