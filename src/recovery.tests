@@ -395,6 +395,26 @@ test "a description under a centered title stays in its column on a nearly empty
   expect (try recovered(with_item_moved(13, [wide_entry, page])).records.last()).ends_with(ending)
 }
 
+test "where the description's title is over its column makes no difference" (seed: u32) {
+  var rng = random.new(seed), pages: List<Text> = [wide_entry.repeat(3)]
+  for _ in 0..rng.between(1, 4) {
+    var page = ""
+    for _ in 0..rng.between(1, 3) {
+      words = List.filled_by(rng.between(1, 4), _ => printer.pick(edit rng, ["a", "Oil", "seals"]))
+      keys = if rng.chance(0.5) { "02/03/94  V-2" } else { "" }
+      amount = if rng.chance(0.5) { "2.00" } else { "" }
+      page.add("{keys.pad_end(15)}{words.join(" ").pad_end(31)}{amount.pad_start(10)}\n")
+    }
+
+    pages.push(page)
+  }
+
+  moved = with_item_moved(rng.between(1, 27), pages)
+  trace(moved)
+  expect recovered(moved) == recovered(with_item_moved(0, pages))
+  outputs.expect_same_as_plain(moved, :decimal_point, 1)
+}
+
 test "a total that's brought forward above the titles is read again on each page" {
   page = """
     LEDGER                 PAGE 1
