@@ -11,14 +11,28 @@ import ./wording
 // Where one page has its columns, counted from the left edge. The first edge is 0.
 pub data Grid { titles: List<Span>, edges: List<Int> }
 
-pub fn Grid.discover(page: Page, lines: [Line], take titles: List<Span>) -> Grid {
+// How far left of its title one column is known to begin, as it does if that's centered.
+pub data Overhang { column: Size = 0, size: Int = 0 }
+
+pub fn Grid.discover(
+  page: Page,
+  lines: [Line],
+  take titles: List<Span>,
+  overhang: Overhang = Overhang {},
+) -> Grid {
   ink = combined_ink(page, lines, titles)
-  edges = List.filled_by(titles.size, column => {
+  var edges = List.filled_by(titles.size, column => {
     if column == 0 { return 0 }
     edge(ink, titles[column - 1].end, titles[column].start, span => lines.any(line => {
       has_point_in(page, line, span) and shows_columns(page, line, titles[0])
     }))
   })
+
+  // A page with little in that column has a wider gutter after it than before.
+  known = titles[overhang.column].start - overhang.size
+  if overhang.size > 0 and known > titles[overhang.column - 1].end and not ink.has(known - 1) {
+    edges[overhang.column] = min(edges[overhang.column], known)
+  }
 
   Grid { titles, edges }
 }

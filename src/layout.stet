@@ -3,7 +3,7 @@
 import ./amount { Notation }
 import ./bitmap { Span }
 import ./carry
-import ./columns { Cell, Grid }
+import ./columns { Cell, Grid, Overhang }
 import ./page { Line, Page, is_letter }
 import ./pagination
 import ./titles { Title }
@@ -24,7 +24,8 @@ pub type Layout {
   pub readonly holds_amounts: List<Bool> = [],
   pub readonly description: Size = 0,  // the column that has the most text
   title_line: List<u8>,
-  first_spans: List<Span>,  // for a page without titles
+  first_spans: List<Span>,           // for a page without titles
+  overhang: Overhang = Overhang {},  // the description's
   headings: List<Heading> = [],
   pub readonly doubtful: List<Text> = [],  // the headings that name sections if any page lacks them
   footer: List<List<u8>> = [],             // from the bottom up, without its blank lines and rules
@@ -48,7 +49,9 @@ pub fn Layout.survey(pages: [[u8]], notation: Notation) -> Layout {
       first_spans: titles.locate(page, index, found),
     }
 
-    layout.classify_columns(pages[first..].first_items(pages_to_survey))
+    surveyed = pages[first..].first_items(pages_to_survey)
+    layout.find_overhang(surveyed)
+    layout.classify_columns(surveyed)
     layout.find_headings(page)
     layout.keep_doubtful(layout.doubtful_on_all(pages[first + 1..]))
     layout.footer = layout.repeated_footer(page, pages[first + 1..])
@@ -77,7 +80,7 @@ pub fn TitlePlaces.new() -> TitlePlaces { TitlePlaces {} }
 
 // Most pages have their titles where the last one did.
 pub fn Layout.grid(self, page: Page, titles_at: Size?, edit last: TitlePlaces) -> Grid {
-  index = titles_at else return Grid.discover(page, page.lines, @first_spans)
+  index = titles_at else return Grid.discover(page, page.lines, @first_spans, @overhang)
   line = page.from_left_edge(page.lines[index])
   rule = if page.lines.get(index + 1) is some(below) and page.is_rule(below) {
     page.from_left_edge(below)
@@ -89,7 +92,7 @@ pub fn Layout.grid(self, page: Page, titles_at: Size?, edit last: TitlePlaces) -
     last = TitlePlaces { line, rule, spans: titles.locate(page, index, @titles) }
   }
 
-  Grid.discover(page, page.lines[index + 1..], last.spans)
+  Grid.discover(page, page.lines[index + 1..], last.spans, @overhang)
 }
 
 pub fn Layout.is_heading(self, text: [u8]) -> Bool {
@@ -122,15 +125,26 @@ pub fn Layout.could_name_section(self, page: Page, line: Line, title_spans: [Spa
 // What a column's cells hold.
 data Census { filled: Int = 0, numbers: Int = 0, with_points: Int = 0, letters: Int = 0 }
 
-fn Layout.classify_columns(edit self, pages: [[u8]]) {
-  var census = List.filled(@titles.size, Census {})
-  var page = Page.scan(""), places = TitlePlaces.new()
+// Goes by the first of the pages with the most entries, since one with few may have its gutters
+// inside the descriptions.
+fn Layout.find_overhang(edit self, pages: [[u8]]) {
+  var page = Page.scan(""), places = TitlePlaces.new(), fullest = pages[0], most = 0
   for source in pages {
     page.load(source)
-    @count_cells(page, edit places, edit census)
+    (_, entries) = @entries_on(page, edit places) else continue
+    if entries.size > most { (fullest, most) = (source, entries.size) }
   }
 
-  @description = census.find_max_by(column => column.letters) else panic("there are titles")
+  (grid, _) = @entries_on(Page.scan(fullest), edit places) else panic("that page has titles")
+  column = wordiest(@census([fullest]))
+  if column > 0 {
+    @overhang = Overhang { column, size: grid.titles[column].start - grid.edges[column] }
+  }
+}
+
+fn Layout.classify_columns(edit self, pages: [[u8]]) {
+  census = @census(pages)
+  @description = wordiest(census)
   @holds_amounts = List.filled_by(census.size, index => {
     column = census[index]
 
@@ -142,13 +156,35 @@ fn Layout.classify_columns(edit self, pages: [[u8]]) {
   if not @holds_amounts.has(true) { fail NoTable {} }
 }
 
-fn Layout.count_cells(self, page: Page, edit places: TitlePlaces, edit census: [Census]) {
-  index = @find_titles(page) else return
+fn wordiest(census: [Census]) -> Size {
+  census.find_max_by(column => column.letters) else panic("there are titles")
+}
+
+// Returns a page's columns and the lines that show them, if it has titles.
+fn Layout.entries_on(self, page: Page, edit places: TitlePlaces) -> (Grid, List<Line>)? {
+  index = try @find_titles(page)
   grid = @grid(page, index, edit places)
+  entries =
+    page.lines[index + 1..].filter(line => columns.shows_columns(page, line, grid.titles[0]))
+  (grid, entries)
+}
+
+fn Layout.census(self, pages: [[u8]]) -> List<Census> {
+  var census = List.filled(@titles.size, Census {})
+  var page = Page.scan(""), places = TitlePlaces.new()
+  for source in pages {
+    page.load(source)
+    @count_cells(page, edit places, edit census)
+  }
+
+  census
+}
+
+fn Layout.count_cells(self, page: Page, edit places: TitlePlaces, edit census: [Census]) {
+  (grid, entries) = @entries_on(page, edit places) else return
   all_text = List.filled(@titles.size, false)
   var cells = List<Cell>()
-  for line in page.lines[index + 1..] {
-    if not columns.shows_columns(page, line, grid.titles[0]) { continue }
+  for line in entries {
     cells.clear()
     grid.cut(page, line, all_text, @notation, edit cells)
     for column, cell in cells {

@@ -11,6 +11,7 @@ pub data Table {
   word_counts: List<Int>,
   first_titles: List<Run>,
   description: Int = 0,
+  overhangs: List<Int> = [],  // how far left of its title each column is known to begin
   holds_amounts: List<Bool> = [],
 }
 
@@ -28,7 +29,9 @@ pub fn find_table(pages: [List<Line>], point: u8) -> Found? {
       first_titles: titles_on(page, line, counts),
     }
 
-    table.classify(pages[number..].first_items(100))
+    surveyed = pages[number..].first_items(100)
+    table.learn_overhang(surveyed)
+    table.classify(surveyed)
     return if table.holds_amounts.has(true) { Found { page: number, table } } else { none }
   }
 
@@ -133,6 +136,16 @@ pub fn Table.columns(self, page: [Line]) -> Columns {
     edges.push(if widest is some(gutter) { start + gutter.end } else { titles[column].start })
   }
 
+  for column, overhang in @overhangs {
+    known = titles[column].start - overhang
+    if column > 0
+        and overhang > 0
+        and titles[column - 1].end < known < edges[column]
+        and not entries.any(text => is_ink(text, known - 1)) {
+      edges[column] = known
+    }
+  }
+
   Columns { titles, edges, entries }
 }
 
@@ -161,6 +174,17 @@ pub fn Columns.cells(self, text: Str, holds_amounts: [Bool]) -> List<Run> {
 }
 
 pub fn is_nothing(cell: Str) -> Bool { cell.size <= 3 and cell.bytes.all(byte => "-*$".has(byte)) }
+
+// Only the column that would be the description of the fullest page has one.
+fn Table.learn_overhang(edit self, pages: [List<Line>]) {
+  titled = pages.filter(page => page.any(line => @is_titles(line)))
+  sizes = titled.map(page => @columns(page).entries.size)
+  fullest = titled[sizes.find(sizes.max() else 0) else panic("a page has the titles")]
+  columns = @columns(fullest)
+  @classify([fullest])
+  @overhangs = List.filled(columns.edges.size, 0)
+  @overhangs[@description] = columns.titles[@description].start - columns.edges[@description]
+}
 
 fn Table.classify(edit self, pages: [List<Line>]) {
   count = @word_counts.size
