@@ -415,6 +415,11 @@ test "where the description's title is over its column makes no difference" (see
   outputs.expect_same_as_plain(moved, :decimal_point, 1)
 }
 
+test "a section's number isn't taken for the year in the heading" {
+  expect recovered("LEDGER\n1994\n{wide_titles}4100\n{wide_entry}").records
+    == ["1,5,4100,01/03/94,V-1,Oil and bearings for the intake,1.00"]
+}
+
 test "a total that's brought forward above the titles is read again on each page" {
   page = """
     LEDGER                 PAGE 1
