@@ -420,6 +420,17 @@ test "a section's number isn't taken for the year in the heading" {
     == ["1,5,4100,01/03/94,V-1,Oil and bearings for the intake,1.00"]
 }
 
+test "what the heading says makes no difference to the lines under the titles" {
+  form = each("#", "ACCOUNT #", "Year # to #", "#/#")
+  line = "{" ".repeat(each(0, 15))}{form.replace("#", "4100")}\n"
+  reports = ["Hydro", form.replace("#", "1994")].map(heading => {
+    "LEDGER\n{" ".repeat(20)}{heading}\n{wide_titles}{line}{wide_entry}".repeat(2)
+  })
+
+  expect recovered(reports[1]) == recovered(reports[0])
+  outputs.expect_same_as_plain(reports[1], :decimal_point, 1)
+}
+
 test "a total that's brought forward above the titles is read again on each page" {
   page = """
     LEDGER                 PAGE 1
