@@ -202,6 +202,7 @@ fn Reader.read_page(self, page: [Line]) -> List<Seen> {
   for at, line in page {
     if ["blank", "rule", "heading"].has(seen[at].role) { continue }
     is_first = seen[..at].all(each => ["blank", "rule", "heading"].has(each.role))
+      and not page[..at].any(each => @table.is_titles(each))
     is_before_titles = page.get(at + 1) is some(next) and @table.is_titles(next)
     if (is_first or is_before_titles) and @is_heading(line) {
       seen[at] = Seen {

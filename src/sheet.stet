@@ -51,7 +51,7 @@ pub type Sheet {
   top_lines: List<List<u8>>? = none,  // those lines, unless their cells are needed
   top_cell_count: Size = 0,
   cells: List<Cell> = [],  // of those rows, and then of the latest
-  is_at_top: Bool = true,  // there has been nothing but the heading so far
+  is_at_top: Bool = true,  // there has been nothing so far but the heading above the titles
   footer: Size? = none,    // its first line
   later_titles: Size = 0,  // the next line that repeats the titles, if that's after next
 }
@@ -106,6 +106,7 @@ pub fn Sheet.next_row(edit self, layout: Layout) -> Row {
   @next += 1
   @cells.truncate(@top_cell_count)
   var row = if index < @top.size { @top[index] } else { @read_row(index, layout) }
+  if row.shape is :titles { @is_at_top = false }
   if row.shape is :blank | :rule | :titles | :heading { return row }
 
   // The heading's lines may also start the page, or come just before titles.
