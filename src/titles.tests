@@ -31,6 +31,16 @@ test "titles may take two lines" {
   ]) == ["ITEM", "DEBIT AMOUNT", "CREDIT AMOUNT"]
 }
 
+test "a figure in the heading doesn't make titles of the line above it" {
+  expect names([
+    "NORTH FORK HYDRO          OPERATING LEDGER",
+    "RUN 04/05/94      14.22",
+    "",
+    "DATE      ITEM                      AMOUNT",
+    "03/01/94  Oil                        12.00",
+  ]) == ["DATE", "ITEM", "AMOUNT"]
+}
+
 test "a cover page has no titles" {
   expect names(["JOB 12     PAGE 1", "FROM: JAN     TO: MAR", "SMALLEST AMOUNT     0.00"]) == []
   expect names(["ITEM     AMOUNT"]) == []
