@@ -29,6 +29,7 @@ data Style {
   has_form_feeds: Bool,
   has_page_totals: Bool,
   has_balances: Bool,
+  heading_figure: Text,
   footer: List<Text>,
   strands_names: Bool = false,  // a page's last line is a section's name, whenever it stands apart
   repeated_sections: Int,       // how many of the innermost are named again on each page
@@ -155,6 +156,7 @@ pub fn print(seed: u32, notation: Notation, chance_of_misprint: F64 = 0.15) -> P
     has_form_feeds: rng.chance(0.7),
     has_page_totals: rng.chance(0.3),
     has_balances: rng.chance(0.4),
+    heading_figure: pick(edit rng, ["", "", "", "Run at  14.22", "Limit        1,000.00  in NOK"]),
     footer: if rng.chance(0.4) { pick(edit rng, footers) } else { [] },
     repeated_sections: pick(edit rng, [0, 0, 1, 3]),
     has_amounts_last: rng.chance(0.2),
@@ -407,6 +409,11 @@ fn Printer.carry_label(edit self) -> Text {
 fn Printer.start_page(edit self) {
   (@page, @body_lines, @page_sums, @margin) = (@page + 1, 0, [0, 0], @rng.below(4))
   @line("heading", @row("31.03.94", "", "FJELLVANN KRAFT", ["", "PAGE {"{@page}".pad_start(4)}"]))
+  if @style.heading_figure != "" {
+    @line("heading", "North region      All stations")
+    @line("heading", in_notation(@style.heading_figure, @notation))
+  }
+
   @line("heading", "OPERATING LEDGER")
   @line("blank", "")
   titles = @row("DATE", "OUR REF", "DESCRIPTION", ["DEBIT", "CREDIT"])
