@@ -26,6 +26,7 @@
 
 ### Columns and amounts
 - Titles are two or more spaces apart, or are underlined one by one, and may take two lines. Each page may have its columns in other places. A page without titles uses the first page's. The description may begin as far left of its title as it does on the fullest of the first 100 pages.
+- The titles are those over the report's first figures. But one line of figures is part of the heading if the next figures on its page have more titles over them, without digits.
 - The description is the column with the most letters. A column to its right holds amounts if half of its cells are numbers, and one to its left if most have decimals and it isn't the first. That's decided from the first 100 pages.
 - An amount may have a `$`, asterisks, and groups of three digits. A leading or trailing `-`, brackets or `CR` make it negative. It may have 18 digits, of which 9 are places, and a longer one is reported. A lone dash is a blank.
 - Amounts are written as plain decimals, with the places that were printed. One that can't be read is left empty in its record, and reported. Words under the amounts are added to the description.

@@ -39,7 +39,7 @@ pub fn find_table(pages: [List<Line>], point: u8) -> Found? {
 }
 
 fn find_titles(page: [Line], point: u8) -> Int? {
-  var after_figures = 0
+  var after_figures = 0, found = List<Int?>()  // for each line with figures
   for index, line in page {
     figure = figures(line.text, point).last() else continue
     fields = plain.phrases(line.text).size
@@ -58,11 +58,17 @@ fn find_titles(page: [Line], point: u8) -> Int? {
         (matched, stroke_counts(page, at) is not none, not has_digit(page[at].text), at)
       })
 
-    if best is not none { return best }
+    if best is not none or found.size > 0 { found.push(best) }
     after_figures = index + 1
   }
 
-  none
+  if found is [some(first), some(second), ..]
+      and word_counts(page, second).size > word_counts(page, first).size
+      and not has_digit(page[second].text) {
+    return second
+  }
+
+  try found.first()
 }
 
 fn stroke_counts(page: [Line], at: Int) -> List<Int>? {

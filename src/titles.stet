@@ -20,9 +20,10 @@ pub fn figures(page: Page, line: Line, notation: Notation) -> List<Span> {
   })
 }
 
-// Returns the index of the line that looks most like titles for the page's first figures.
+// Returns the index of the line that looks most like titles for the page's first figures. But those
+// are part of the heading if they're on one line, and the next have more titles, without digits.
 pub fn find(page: Page, notation: Notation) -> Size? {
-  var candidates = List<Size>()
+  var candidates = List<Size>(), first: Size? = none
   for index, line in page.lines {
     if figures(page, line, notation).last() is some(figure) {
       reach = figure.start - line.origin - title_slack
@@ -30,14 +31,23 @@ pub fn find(page: Page, notation: Notation) -> Size? {
       best = candidates
         .filter(above => page.lines[above].end - page.lines[above].origin >= reach)
         .max_by(above => likeness(page, above, field_count))
-      if best is not none { return best }
+      if first is some(earlier) {
+        return if best is some(later) and outranks(page, later, earlier) { later } else { earlier }
+      }
+
+      first = best
       candidates.clear()
     } else if could_be_titles(page, index) {
       candidates.push(index)
     }
   }
 
-  none
+  first
+}
+
+fn outranks(page: Page, later: Size, earlier: Size) -> Bool {
+  word_counts(page, later).size > word_counts(page, earlier).size
+    and not page.has_digit(page.lines[later].span())
 }
 
 fn could_be_titles(page: Page, index: Size) -> Bool {
