@@ -9,7 +9,11 @@ import ./roles { Context, Role }
 data Kind { title: Text, width: Int, is_flush_right: Bool = false, cells: List<Text> }
 
 const keys: List<Kind> = [
-  Kind { title: "DATE", width: 9, cells: ["01/03/94", "31-MAR-94", "4100", "Total", "1.50", ""] },
+  Kind {
+    title: "DATE",
+    width: 9,
+    cells: ["01/03/94", "31-MAR-94", "2 MAR 94", "2 DAM 94", "4100", "Total", "1.50", ""],
+  },
   Kind { title: "REF", width: 7, cells: ["V-1041", "12A", "A,1", "Ø7", "B/F", "Bal", "9 -", ""] },
   Kind { title: "JRNL", width: 7, cells: ["GJ", "CR", "c/f", "Opening", "A B", "Prior", ""] },
   Kind { title: "NO", width: 70, is_flush_right: true, cells: ["7", "007", "x", ""] },

@@ -287,7 +287,7 @@ fn Reader.read_line(self, page: [Line], at: Int, columns: Columns) -> Seen {
   key = plain.words(text)[0].text
   starts_in_keys = indent(text) < columns.edges[@table.description]
   has_date_cell = any column in 0..@table.description {
-    @table.title_says(column, "date") and plain.is_date(cells[column].text)
+    @table.title_says(column, "date") and plain.is_date_cell(cells[column].text)
   }
 
   is_keyed = starts_in_keys

@@ -163,6 +163,12 @@ pub fn is_date(word: Str) -> Bool {
       or is_in(groups, "12 14 22 24") and digits.words().count() == 2 and has_month)
 }
 
+pub fn is_date_cell(cell: Str) -> Bool {
+  all = cell.lower_ascii().words().map(word => copy word)
+  has_month = all.size == 3 and is_in(all[1], "jan feb mar apr may jun jul aug sep oct nov dec")
+  is_date(cell) and (all.size == 1 or has_month)
+}
+
 fn is_in(word: Str, list: Str) -> Bool { list.words().has(word) }
 
 pub fn bare_words(text: Str) -> List<Text> {

@@ -299,7 +299,7 @@ fn Sheet.begins_with_key(self, line: Line, description: Span, layout: Layout) ->
 fn Sheet.is_dated(self, line: Line, cells: [Cell], layout: Layout) -> Bool {
   if cells[layout.description].text.is_empty() or not @starts_in_keys(line, layout) { return false }
   wording.is_date(@page.at(@page.first_word(line))) or any column in 0..layout.description {
-    layout.titles[column].says_date and wording.is_date(@page.at(cells[column].text))
+    layout.titles[column].says_date and wording.is_date_cell(@page.at(cells[column].text))
   }
 }
 

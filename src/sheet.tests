@@ -26,6 +26,9 @@ test shape_of {
   "04/01/94  V-102  Oil                        1O0.00" => :entry
   "                 Oil                        100.00" => :unkeyed_entry
   "04-JAN-94 V-102  Oil"                               => :dated_text
+  "4 Jan 94  V-102  Oil"                               => :dated_text
+  "20 DAM 12 OVERHAUL AND REPAIR"                      => :text
+  "01 10 20  Turbine maintenance"                      => :text
   "01-4100-00       Turbines"                          => :text
   "                                            100.00" => :bare_amounts
   "                 Oil                     *********" => :garbled

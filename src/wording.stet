@@ -186,6 +186,20 @@ pub fn is_date(word: [u8]) -> Bool {
   }
 }
 
+const months: List<Text> = [
+  "jan", "feb", "mar", "apr", "may", "jun", "jul", "aug", "sep", "oct", "nov", "dec",
+]
+
+// The same for a cell, which may also be spaced as in 3 JAN 94. "20 DAM 12" begins a section's
+// name.
+pub fn is_date_cell(cell: [u8]) -> Bool {
+  is_date(cell) and match cell.words().list() {
+    [_] => true
+    [_, month, _] => months.any(name => month.equals_no_case_ascii(name))
+    else => false
+  }
+}
+
 pub fn same_words(a: [u8], b: [u8]) -> Bool {
   var others = b.words()
   a.words().all(word => others.next() == word) and others.next() is none
