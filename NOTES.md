@@ -4,7 +4,14 @@
 - Should a date with its month spelled out, as in "Ending balance 31 March 1994", be left out of a carried total's wording? Only dates in digits are, and ones like 31-MAR-94, so that line is an entry.
 - Is a line that says only "prior balance" a carried total, even if it could be part of a wrapped description? It's taken for one, and so is checked, unless it has both a date and a reference and the next line on its page goes on with its description.
 - Should text at the top of a page be joined to the last description, even after the name of a new section? It is, if it starts no further left than that description, and that's reported. It may really name a section inside the new one.
-- Is "Subtotal 9.00", with one space and all in the description's column, a total? Straight under an entry it's taken for more of the description, as "Total 12.5 mm" would be, and so isn't checked. With two spaces it's reported.
+- Is "Subtotal 9.00", with one space and all in the description's column, a total? Straight under an entry it's taken for more of the description, as "Total 12.5 mm" would be, and so isn't checked. With two spaces it's reported. A "Total" there with no amounts at all joins the description too, as do a page number and "Continued on next page" unless they're in the footer.
+- Should a blank in the first subtotal be zero? It isn't checked until an earlier subtotal has had an amount in that column, which may be a rate. So credits that the first subtotal leaves out are only noticed by a total further out.
+- Should a total that's brought forward have to equal the one that was carried forward? Any running total will do, so a wrong 0.00 passes if the page before ended with a subtotal.
+- Should a cover page be passed over if it has titles of its own, as in "PARAMETER  VALUE" over "Minimum amount  0.00"? It's taken for the table. The records then have the wrong columns, and there may be no problem listed.
+- Is a line with only a reference and a description an entry, as where a day's date is printed once? With no amounts it names a section, since it looks like "4100  Turbines". If its amounts come on a later line, that line is the entry. And a code that could be a date, such as 10-20-30, makes an entry of its section's name.
+- Does a subtotal end its section even if the next name is indented further? It does, which suits centered names. But a station that has entries and a subtotal of its own is then missing from the accounts under it.
+- Is any colon in a section's name the end of its kind? It is, so "Gates: painting" is inside "Turbines: repairs" unless a total has closed that.
+- Should these be read too? A section's name with more words under the amounts, as in "STATION: DAM    MANAGER: SMITH", is taken for other titles, and the entries under it are reported. An entry that says only "Cont. 4411" is taken for a carried total, and reported if it doesn't agree. And pages with no form feeds aren't found if a banner comes before the first heading, so the heading's lines may name sections.
 
 ## Rules that must always hold
 1. Every amount comes out exactly as it was printed, and is never rounded or guessed.
@@ -17,12 +24,12 @@
 ## Other rules
 
 ### Text and pages
-- Text is UTF-8, and a byte that isn't is Latin-1. Each character takes one position, tabs stop at every eighth, and other control characters are spaces. Overprinting and carriage-control columns aren't interpreted.
+- Text is UTF-8, and a byte that isn't is Latin-1. Each character takes one position, tabs stop at every eighth, and the other control characters below code 32 are spaces. Overprinting and carriage-control columns aren't interpreted.
 - A page begins at a form feed, and wherever the report's first worded line is repeated with other numbers. Blank pages aren't counted, and lines are counted through the whole file.
 - What's above a page's titles is its heading, even if it has figures. But a short line on the left that isn't on every page names a section. If the first page repeats its titles, so does the line above its first ones.
 - A page number, "End of report", and a footer are notes. The footer is the last lines that the first two pages share, up to eight, if they have no figures and come after a blank line or a rule. A later page needn't have all of them, or the gap. But a line isn't part of it if the first page's table has another like it at the same indent, as "DEPT 100" is like "DEPT 200".
 - A file of 1 MB or more is read a piece at a time, as far as the size that it had when it was opened, and maybe twice. If it shrinks or can't be read partway through, the exit code is 2, though some records may have been written, and the last of them may be cut short.
-- One run reads one table. Figures on a cover page or under other titles are reported, and aren't records.
+- One run reads one table. Figures on a cover page that has no titles, or under other titles, are reported and aren't records.
 
 ### Columns and amounts
 - Titles are two or more spaces apart, or are underlined one by one, and may take two lines. Each page may have its columns in other places. A page without titles uses the first page's. The description may begin as far left of its title as it does on the fullest of the first 100 pages.
@@ -35,9 +42,9 @@
 ### Entries and sections
 - A line with amounts is an entry unless it's a total. A line with a date and a description is one even without amounts, which may follow on its last wrapped line. The date has to begin the line, or be left of the description under a title that says "date". A year of four digits has to be from 1900 to 2099, so 01-10-4100 is a code.
 - Text is wrapped if it comes straight after an entry, or first on the next page, and starts no further left than that entry's description. Other text names a section, and so does text at the top of a page that ends in "continued" or the like.
-- A total, carried or not, whose figure isn't under the amounts is reported, even if it's dated or above the titles. If its line begins with its label it's never wrapped, unless it's a subtotal with just one space before its figure.
+- A line that begins with a total's label, carried or not, and has a figure that isn't under the amounts is reported, even after a date or above the titles. But an undated subtotal with just one space before its figure may be taken for wrapped text, or for part of a page's top.
 - If an entry's amounts, or more of its description, are on the next page after the name of a new section, they stay with that entry and are reported.
-- A section is inside those that are indented less, and inside one of another kind, as "Account: 4100" is in "Station: Upper Dam". Kinds that differ only in their numbers, as "Account 4100:" and "Account 4200:" do, are the same if they're equally long or the earlier has entries directly under it. Repeating an open section's name, with or without "(continued)", doesn't start a new one.
+- A section is inside those that are indented less, and inside one of another kind, as "Account: 4100" is in "Station: Upper Dam". Kinds that differ only in their numbers, as "Account 4100:" and "Account 4200:" do, are the same if they're equally long or the earlier has entries directly under it. A section ends at the next name if a subtotal has covered all of its entries. Repeating an open section's name, with or without "(continued)", doesn't start a new one.
 - Between two names at the same indent with no colon, the later is inside the earlier, open one if their kinds differ and the earlier has no entries directly under it. Otherwise it takes the earlier one's place. Such a name's kind is its first word, in capitals or not, if that's all letters and the next word begins with a digit, as in "DEPT 100". All other such names are of one kind.
 
 ### Totals
