@@ -7,7 +7,6 @@
 - Is "Subtotal 9.00", with one space and all in the description's column, a total? Straight under an entry it's taken for more of the description, as "Total 12.5 mm" would be, and so isn't checked. With two spaces it's reported. A "Total" there with no amounts at all joins the description too, as do a page number and "Continued on next page" unless they're in the footer.
 - Should a blank in the first subtotal be zero? It isn't checked until an earlier subtotal has had an amount in that column, which may be a rate. So credits that the first subtotal leaves out are only noticed by a total further out.
 - Should a total that's brought forward have to equal the one that was carried forward? Any running total will do, so a wrong 0.00 passes if the page before ended with a subtotal.
-- Should a cover page be passed over if it has titles of its own, as in "PARAMETER  VALUE" over "Minimum amount  0.00"? It's taken for the table. The records then have the wrong columns, and there may be no problem listed.
 - Is a line with only a reference and a description an entry, as where a day's date is printed once? With no amounts it names a section, since it looks like "4100  Turbines". If its amounts come on a later line, that line is the entry. And a code that could be a date, such as 10-20-30, makes an entry of its section's name.
 - Does a subtotal end its section even if the next name is indented further? It does, which suits centered names. But a station that has entries and a subtotal of its own is then missing from the accounts under it.
 - Is any colon in a section's name the end of its kind? It is, so "Gates: painting" is inside "Turbines: repairs" unless a total has closed that.
@@ -29,11 +28,13 @@
 - What's above a page's titles is its heading, even if it has figures. But a short line on the left that isn't on every page names a section. If the first page repeats its titles, so does the line above its first ones.
 - A page number, "End of report", and a footer are notes. The footer is the last lines that the first two pages share, up to eight, if they have no figures and come after a blank line or a rule. A later page needn't have all of them, or the gap. But a line isn't part of it if the first page's table has another like it at the same indent, as "DEPT 100" is like "DEPT 200".
 - A file of 1 MB or more is read a piece at a time, as far as the size that it had when it was opened, and maybe twice. If it shrinks or can't be read partway through, the exit code is 2, though some records may have been written, and the last of them may be cut short.
-- One run reads one table. Figures on a cover page that has no titles, or under other titles, are reported and aren't records.
+- One run reads one table. Figures on the pages before it, or under other titles, are reported wherever they are on their line. Nothing there is a record or a section.
 
 ### Columns and amounts
 - Titles are two or more spaces apart, or are underlined one by one, and may take two lines. Each page may have its columns in other places. A page without titles uses the first page's. The description may begin as far left of its title as it does on the fullest of the first 100 pages.
-- The titles are those over the report's first figures. But one line of figures is part of the heading if the next figures on its page have more titles over them, without digits.
+- A page's first titles are those over its first figures. But one line of figures is part of the heading if the next figures on its page have more titles over them, without digits.
+- Of the titles that come first on a page, the table's are those with the most lines of figures under them in the first 100 pages, and the earlier on a tie. A line counts for the last such titles before it, even on an earlier page.
+- A later page's line is always other titles if it has more of them than the last ones, and no digits. Otherwise it mustn't be from their heading, or under them. It also has to have more titles, or be underlined, or else have no digits and as many titles as they do or as its figures' lines need.
 - The description is the column with the most letters. A column to its right holds amounts if half of its cells are numbers, and one to its left if most have decimals and it isn't the first. That's decided from the first 100 pages.
 - An amount may have a `$`, asterisks, and groups of three digits. A leading or trailing `-`, brackets or `CR` make it negative. It may have 18 digits, of which 9 are places, and a longer one is reported. A lone dash is a blank.
 - Amounts are written as plain decimals, with the places that were printed. One that can't be read is left empty in its record, and reported. Words under the amounts are added to the description.

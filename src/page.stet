@@ -51,6 +51,11 @@ pub simd fn Page.load(edit self, printed: [u8]) {
   @line_feeds = @lines.size - Int(source.size > 0 and source[source.size - 1] != '\n')
 }
 
+// Most pages needn't be scanned to tell.
+pub fn is_blank(source: [u8]) -> Bool {
+  not source.any(byte => byte is '!'..='~') and Page.scan(source).lines.all(line => line.is_blank())
+}
+
 // Byte-order marks take no room, so they don't make a last line by themselves.
 fn without_last_marks(text: [u8]) -> [u8] {
   var rest = text

@@ -19,23 +19,63 @@ pub data Table {
 pub data Found { page: Int, table: Table }
 
 pub fn find_table(pages: [List<Line>], point: u8) -> Found? {
+  printed = List
+    .filled_by(pages.size, number => number)
+    .filter(number => pages[number].any(line => line.text != ""))
+  end = printed.get(100) else pages.size
+
+  var all = List<Found>()
   for number, page in pages {
+    if number >= end and all.size > 0 { break }
     line = find_titles(page, point) else continue
+    if all.any(each => each.table.is_titles(page[line])) { continue }
+    if all.last() is some(last) and not last.table.gives_way(pages[last.page], page, line) {
+      continue
+    }
+
     counts = word_counts(page, line)
-    var table = Table {
+    table = Table {
       point,
       title_words: plain.words(page[line].text).map(word => word.text),
       word_counts: counts,
       first_titles: titles_on(page, line, counts),
     }
 
-    surveyed = pages[number..].first_items(100)
-    table.learn_overhang(surveyed)
-    table.classify(surveyed)
-    return if table.holds_amounts.has(true) { Found { page: number, table } } else { none }
+    all.push(Found { page: number, table })
   }
 
-  none
+  var owners = List<Int?>(), owner: Int? = none  // the first page of each line of figures' table
+  for line in pages[..end].join([]) {
+    owner = all.first_where(each => each.table.is_titles(line))?.page else owner
+    if figures(line.text, point) != [] { owners.push(owner) }
+  }
+
+  var found = copy try all.max_by(each => (owners.count(page => page == each.page), -each.page))
+  surveyed = pages[found.page..].first_items(100)
+  found.table.learn_overhang(surveyed)
+  found.table.classify(surveyed)
+  if found.table.holds_amounts.has(true) { found } else { none }
+}
+
+// Whether what looks most like titles on a later page begins another table.
+fn Table.gives_way(self, first_page: [Line], page: [Line], at: Int) -> Bool {
+  count = word_counts(page, at).size
+  heading = first_page[..first_page.find_where(line => @is_titles(line)) else 0]
+  is_own = page[..at].any(line => @is_titles(line))
+    or heading
+      .map(line => plain.without_numbers(line.text))
+      .has(plain.without_numbers(page[at].text))
+  is_underlined = plain.is_rule(page.get(at + 1)?.text else "")
+  has_enough = count >= @word_counts.size or page[at..].all(line => {
+    figures(line.text, @point) == [] or plain.phrases(line.text).size <= count
+  })
+
+  (has_more, is_worded) = (count > @word_counts.size, not has_digit(page[at].text))
+  if is_own {
+    has_more and is_worded
+  } else {
+    has_more or is_underlined or (is_worded and has_enough)
+  }
 }
 
 fn find_titles(page: [Line], point: u8) -> Int? {

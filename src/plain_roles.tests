@@ -30,12 +30,14 @@ pub fn roles(report: [u8], point: u8) -> List<Text>? {
 
   var done = List<Seen>()
   for number, page in pages {
-    for line in reader.read_page(page) {
+    for at, line in reader.read_page(page) {
       seen = Seen { ..line, page: number }
       is_in_table = seen.is_in_table_after == true
         or done.last_where(each => each.is_in_table_after is not none)?.is_in_table_after == true
       if is_in_table and is_wrapped(seen, done) {
         done.push(Seen { ..seen, role: "wrapped", is_in_table_after: none })
+      } else if not is_in_table and seen.role != "heading" and figures(page[at].text, point) != [] {
+        done.push(Seen { ..seen, role: "unknown" })
       } else if is_in_table or ["blank", "rule", "heading", "note", "unknown"].has(seen.role) {
         done.push(seen)
       } else {

@@ -706,7 +706,7 @@ test "a cover's figures are reported, and it makes no other difference" (seed: u
   printout = printer.print(seed, :decimal_point, chance_of_misprint: 0.0)
   var rng = random.new(seed)
   figures = List.filled_by(rng.between(1, 2), _ => printer.pick(edit rng, cover_figures))
-  top = "{printout.text.lines()[0]}\n\n{printer.pick(edit rng, cover_titles)}\n"
+  top = "{printout.text.cut('\n').0}\n\n{printer.pick(edit rng, cover_titles)}\n"
   cover = "{top}{figures.join("\n")}\nPeriod               March\n"
   text = "{cover}\u{c}{printout.text}"
   trace(text)

@@ -2,8 +2,9 @@
 
 import cores
 import ./amount { Notation }
+import ./cover
 import ./layout { Layout, pages_to_survey }
-import ./page { Page }
+import ./page { Page, is_blank }
 import ./pagination { Pagination }
 import ./source { Source }
 import ./titles
@@ -96,18 +97,36 @@ pub fn Pages.read<T: Owned, E>(self, batch: Batch, use: fn([[u8]], [[u8]]) -> T 
   use(@pagination.split(text[..start]), @pagination.split(text[start..]))
 }
 
+// Calls use with the first pages_to_survey pages that aren't blank.
+pub fn Pages.read_first<T: Owned>(self, use: fn([[u8]]) -> T) -> T {
+  var rest = @batches(), first = List<List<u8>>()
+  while first.size < pages_to_survey and @next_batch(edit rest) is some(batch) {
+    @read(
+      batch,
+      (_, pages) => for page in pages {
+        if not is_blank(page) { first.push(copy page) }
+      },
+    )
+  }
+
+  use(first.first_items(pages_to_survey).map(page => page[..]))
+}
+
 // No line of the heading is in doubt any longer.
 data Settled {}
 
 // Finds the layout from the first pages of the table. A line above their titles may name a section,
 // so the rest are read too until each such line has been missed.
 fn Pages.survey(self, notation: Notation) -> Layout {
+  var covers_left = @read_first(pages => cover.page_count(pages, notation))
   var rest = @batches(), first = List<List<u8>>()
   while first.size < pages_to_survey and @next_batch(edit rest) is some(batch) {
     @read(
       batch,
       (_, pages) => for page in pages {
-        if first.size > 0 or titles.find(Page.scan(page), notation) is not none {
+        if covers_left > 0 {
+          covers_left -= Int(not is_blank(page))
+        } else if first.size > 0 or titles.find(Page.scan(page), notation) is not none {
           first.push(copy page)
         }
       },

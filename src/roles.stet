@@ -73,6 +73,8 @@ pub fn Context.next_role(edit self, row: Row) -> Role {
 
   role = if @is_in_table and @continues_entry(row) {
     :wrapped
+  } else if not @is_in_table and row.has_loose_figure and row.shape is not :heading {
+    :unknown  // A cover's figures needn't line up with the table's.
   } else {
     own_role(@is_in_table, row.shape)
   }

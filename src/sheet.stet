@@ -38,6 +38,7 @@ pub data Row {
   indent: Int = 0,       // of the line, from the first title
   text_offset: Int = 0,  // of its description, or else of the line, from the description's title
   first_cell: Size = 0,
+  has_loose_figure: Bool = false,  // and nothing under the amounts
 }
 
 // A page whose rows are read one at a time. Lines in the body of the table have cells too.
@@ -169,7 +170,8 @@ fn Sheet.cut_row(edit self, index: Size, layout: Layout) -> Row {
   first_cell = @cells.size
   @grid.cut(@page, line, layout.holds_amounts, layout.notation, edit @cells)
   cells = @cells[first_cell..]
-  shape = if cells.all(cell => cell.figure is :absent) {
+  is_all_text = cells.all(cell => cell.figure is :absent)
+  shape = if is_all_text {
     @shape_without_figures(line, cells, layout)
   } else {
     @shape_with_figures(index, cells, layout)
@@ -186,7 +188,8 @@ fn Sheet.cut_row(edit self, index: Size, layout: Layout) -> Row {
   }
 
   indent = line.start - line.origin - @grid.titles[0].start
-  Row { shape, indent, text_offset: text_start - title_start, first_cell }
+  has_loose_figure = is_all_text and titles.has_figures(@page, line, layout.notation)
+  Row { shape, indent, text_offset: text_start - title_start, first_cell, has_loose_figure }
 }
 
 fn Sheet.shape_with_figures(self, index: Size, cells: [Cell], layout: Layout) -> Shape {

@@ -19,7 +19,7 @@ pub fn is_total(page: Page, line: Line, notation: Notation) -> Bool {
   label = page.at(Span { start: line.start, end: min(before.end, page.first_phrase(line).end) })
   wording.of_description(label) is :carried
     or carry.is_whole_description(label)
-    or (wording.is_total_label(label) and not titles.figures(page, line, notation).is_empty())
+    or (wording.is_total_label(label) and titles.has_figures(page, line, notation))
 }
 
 // The same for a description that has a date or a reference to the left of it.

@@ -20,6 +20,10 @@ pub fn figures(page: Page, line: Line, notation: Notation) -> List<Span> {
   })
 }
 
+pub fn has_figures(page: Page, line: Line, notation: Notation) -> Bool {
+  not figures(page, line, notation).is_empty()
+}
+
 // Returns the index of the line that looks most like titles for the page's first figures. But those
 // are part of the heading if they're on one line, and the next have more titles, without digits.
 pub fn find(page: Page, notation: Notation) -> Size? {
@@ -46,9 +50,12 @@ pub fn find(page: Page, notation: Notation) -> Size? {
 }
 
 fn outranks(page: Page, later: Size, earlier: Size) -> Bool {
-  word_counts(page, later).size > word_counts(page, earlier).size
-    and not page.has_digit(page.lines[later].span())
+  count_on(page, later) > count_on(page, earlier) and not page.has_digit(page.lines[later].span())
 }
+
+pub fn count_on(page: Page, index: Size) -> Size { word_counts(page, index).size }
+
+pub fn is_underlined(page: Page, index: Size) -> Bool { not strokes_under(page, index).is_empty() }
 
 fn could_be_titles(page: Page, index: Size) -> Bool {
   text = page.at(page.lines[index].span())
