@@ -476,3 +476,33 @@ test "a cover page with titles of its own isn't taken for the table" with scenar
     }
   })
 }
+
+test "a section's name may have more words under the amounts" with scenarios {
+  input = """
+    FJELLVANN KRAFT         OPERATING LEDGER                  PAGE   1
+
+    DATE      VOUCHER  DESCRIPTION                           AMOUNT
+    --------  -------  ------------------------------  ------------
+    STATION: DAM                                     REGION: INLAND
+    01/03/94  V-1      Seals                                 100.00
+                       Station total                         100.00
+
+    STATION: FALLS                                   REGION: INLAND
+    03/03/94  V-2      Crane                                   5.00
+                       Station total                           5.00
+                       Grand total                           105.00
+
+    """
+
+  stdout = """
+    page,line,section,DATE,VOUCHER,DESCRIPTION,AMOUNT
+    1,6,STATION: DAM REGION: INLAND,01/03/94,V-1,Seals,100.00
+    1,10,STATION: FALLS REGION: INLAND,03/03/94,V-2,Crane,5.00
+
+    """
+
+  with_tool(() => {
+    expect run_command("", input: input)
+      == CommandResult { stdout, stderr: "2 records, 3 totals checked, 0 problems\n" }
+  })
+}
