@@ -25,6 +25,7 @@ data Style {
   carry: Carry,
   label: Label,
   outline: List<Text>,
+  aside: Text,  // is printed under the amounts, beside each station's name
   has_inner_totals: Bool,
   has_form_feeds: Bool,
   has_page_totals: Bool,
@@ -152,6 +153,7 @@ pub fn print(seed: u32, notation: Notation, chance_of_misprint: F64 = 0.15) -> P
     carry: pick(edit rng, Carry.all),
     label: pick(edit rng, Label.all),
     outline: pick(edit rng, outlines),
+    aside: pick(edit rng, ["", "", "REGION: INLAND", "Unaudited"]),
     has_inner_totals: rng.chance(0.7),
     has_form_feeds: rng.chance(0.7),
     has_page_totals: rng.chance(0.3),
@@ -197,14 +199,16 @@ fn Printer.print_sections(edit self) -> Sums {
   is_account = depth == @style.outline.size - 1
   var all: Sums = [0, 0]
   for number in 1..=@rng.between(1, if is_account { 3 } else { 2 }) {
-    line = @style.outline[depth].replace("#", "{number}").replace("@", places[number - 1])
+    name = @style.outline[depth].replace("#", "{number}").replace("@", places[number - 1])
+    aside = @row("", "", "", ["", if name.starts_with("Station:") { @style.aside } else { "" }])
+    line = "{name}{aside[name.char_count()..].trim_end()}"
     @body_line("section", line)
     @sections.push(line)
     sums = if is_account { @print_account() } else { @print_sections() }
 
     // A bare "TOTAL" is only known by its place among the others.
     if depth == 0 or @style.has_inner_totals or @style.label is :bare {
-      @print_total(line.trim(), sums)
+      @print_total(name.trim(), sums)
     }
 
     _ = @sections.pop()
@@ -217,7 +221,7 @@ fn Printer.print_sections(edit self) -> Sums {
 
 fn Printer.print_account(edit self) -> Sums {
   @account_sums = [0, 0]
-  path = @sections.map(line => line.trim()).join(" > ")
+  path = @sections.map(line => line.words().list().join(" ")).join(" > ")
   @print_balance()
   for _ in 0..@rng.between(1, 5) { @print_entry(path) }
   @print_balance()
