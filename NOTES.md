@@ -10,7 +10,7 @@
 - Is a line with only a reference and a description an entry, as where a day's date is printed once? With no amounts it names a section, since it looks like "4100  Turbines". If its amounts come on a later line, that line is the entry. And a code that could be a date, such as 10-20-30, makes an entry of its section's name.
 - Does a subtotal end its section even if the next name is indented further? It does, which suits centered names. But a station that has entries and a subtotal of its own is then missing from the accounts under it.
 - Is any colon in a section's name the end of its kind? It is, so "Gates: painting" is inside "Turbines: repairs" unless a total has closed that.
-- Should these be read too? A section's name with more words under the amounts, as in "STATION: DAM    MANAGER: SMITH", is taken for other titles, and the entries under it are reported. An entry that says only "Cont. 4411" is taken for a carried total, and reported if it doesn't agree. And pages with no form feeds aren't found if a banner comes before the first heading, so the heading's lines may name sections.
+- Should these be read too? An entry that says only "Cont. 4411" is taken for a carried total, and reported if it doesn't agree. And pages with no form feeds aren't found if a banner comes before the first heading, so the heading's lines may name sections.
 
 ## Rules that must always hold
 1. Every amount comes out exactly as it was printed, and is never rounded or guessed.
@@ -43,6 +43,7 @@
 ### Entries and sections
 - A line with amounts is an entry unless it's a total. A line with a date and a description is one even without amounts, which may follow on its last wrapped line. The date has to begin the line, or be left of the description under a title that says "date". A year of four digits has to be from 1900 to 2099, so 01-10-4100 is a code.
 - Text is wrapped if it comes straight after an entry, or first on the next page, and starts no further left than that entry's description. Other text names a section, and so does text at the top of a page that ends in "continued" or the like.
+- A line with no digits, a gap of two spaces and words under the amounts is other titles, unless it has a colon before its first gap. So "STATION: DAM    REGION: INLAND" names a section, with one space between its words.
 - A line that begins with a total's label, carried or not, and has a figure that isn't under the amounts is reported, even after a date or above the titles. But an undated subtotal with just one space before its figure may be taken for wrapped text, or for part of a page's top.
 - If an entry's amounts, or more of its description, are on the next page after the name of a new section, they stay with that entry and are reported.
 - A section is inside those that are indented less, and inside one of another kind, as "Account: 4100" is in "Station: Upper Dam". Kinds that differ only in their numbers, as "Account 4100:" and "Account 4200:" do, are the same if they're equally long or the earlier has entries directly under it. A section ends at the next name if a subtotal has covered all of its entries. Repeating an open section's name, with or without "(continued)", doesn't start a new one.

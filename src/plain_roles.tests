@@ -376,7 +376,10 @@ fn Reader.read_line(self, page: [Line], at: Int, columns: Columns) -> Seen {
 
     if plain.is_total_label(plain.phrases(text)[0].text) { return Seen { ..loose, role: "total" } }
 
-    if has_words_there and not has_digit(text) and plain.phrases(text).size > 1 {
+    if has_words_there
+        and not has_digit(text)
+        and plain.phrases(text) is [first, _, ..]
+        and not first.text.has(':') {
       return Seen { ..loose, role: "note", is_in_table_after: false }
     }
 

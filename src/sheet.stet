@@ -236,7 +236,8 @@ fn Sheet.shape_without_figures(self, line: Line, cells: [Cell], layout: Layout) 
     return if @is_blank_carried(line, description) { :note } else { :dated_text }
   }
 
-  is_total_label = wording.is_total_label(@page.at(@page.first_phrase(line)))
+  first_phrase = @page.at(@page.first_phrase(line))
+  is_total_label = wording.is_total_label(first_phrase)
   if titles.figures(@page, line, layout.notation).any(figure => figure.end == line.end)
       or (not is_total_label and stray.could_be_total(@page, line, layout.notation)) {
     return :stray_amount
@@ -259,7 +260,10 @@ fn Sheet.shape_without_figures(self, line: Line, cells: [Cell], layout: Layout) 
     layout.holds_amounts[column] and not cells[column].text.is_empty()
   }
 
-  if has_text_under_amounts and not has_digit and text.contains("  ") {
+  if has_text_under_amounts
+      and not has_digit
+      and text.contains("  ")
+      and not first_phrase.has(':') {
     :other_titles
   } else {
     :text
