@@ -36,6 +36,7 @@ data Style {
   repeated_sections: Int,       // how many of the innermost are named again on each page
   has_amounts_last: Bool,
   has_date_first: Bool,
+  prints_dates_once: Bool,
   line_ending: Text,
 }
 
@@ -163,6 +164,7 @@ pub fn print(seed: u32, notation: Notation, chance_of_misprint: F64 = 0.15) -> P
     repeated_sections: pick(edit rng, [0, 0, 1, 3]),
     has_amounts_last: rng.chance(0.2),
     has_date_first: rng.chance(0.7),
+    prints_dates_once: rng.chance(0.4),
     line_ending: if rng.chance(0.3) { "\r\n" } else { "\n" },
   }
 
@@ -223,7 +225,10 @@ fn Printer.print_account(edit self) -> Sums {
   @account_sums = [0, 0]
   path = @sections.map(line => line.words().list().join(" ")).join(" > ")
   @print_balance()
-  for _ in 0..@rng.between(1, 5) { @print_entry(path) }
+  for at in 0..@rng.between(1, 5) {
+    @print_entry(path, is_dated: at == 0 or not @style.prints_dates_once or @rng.chance(0.3))
+  }
+
   @print_balance()
   if @style.has_inner_totals and @rng.chance(0.5) {
     @body_line("rule", @row("", "", "", ["-".repeat(12), "-".repeat(12)]))
@@ -232,8 +237,8 @@ fn Printer.print_account(edit self) -> Sums {
   @account_sums
 }
 
-fn Printer.print_entry(edit self, section: Str) {
-  date = "{@rng.between(1, 28).zero_pad(2)}/03/94"
+fn Printer.print_entry(edit self, section: Str, is_dated: Bool) {
+  date = if is_dated { "{@rng.between(1, 28).zero_pad(2)}/03/94" } else { "" }
   voucher = "V{@rng.below(100_000)}"
   var lines = List<Text>()
   for _ in 0..pick(edit @rng, [1, 1, 2, 3]) { lines.push(@description_line()) }

@@ -765,3 +765,46 @@ test "titles that are printed once don't lose to a line at the top of a fuller p
   expect outputs.open(text).layout.titles[0].name.ends_with("DATE")
   outputs.expect_same_as_plain(text, :decimal_point, 1)
 }
+
+// Returns the role of a report's last line, which the plain version has to agree with.
+fn last_role(text: Str) -> Text? {
+  roles = outputs.roles(outputs.open(text, batch_size: 1))
+  expect plain_roles.roles(text, '.') == roles
+  copy roles.last()
+}
+
+test "a reference and a description are an entry just where wrapped text could be" {
+  between = each("", "\n", "Dam\n", grand_total("1.00"), "{" ".repeat(15)}and seals\n")
+  top = each("", "\u{c}{wide_titles}", "\u{c}{wide_titles}Dam\n\n")
+  before = "{wide_titles}{wide_entry}{between}{top}".replace("DATE", each("DATE", "DAY "))
+  could_wrap = last_role("{before}{" ".repeat(15)}gate") == "wrapped"
+  for words in ["Void", "Total station hire", "Leave carried forward", "Oil at  9.00"] {
+    expect (words, last_role("{before}          V-2  {words}") == "detail") == (words, could_wrap)
+  }
+}
+
+test "a line that's only nearly laid out like the entry above it isn't one" {
+  (line, role) = each(
+    ("          4200  Dam", "section"),
+    ("          42  Dam", "section"),
+    ("4200           Dam", "section"),
+    ("ACCOUNT   420  Dam", "section"),
+    ("          No 2 Dam", "section"),
+    ("          The  Dam", "section"),
+    ("          4200 Total", "total"),
+    ("          420  Carried forward", "note"),
+    ("          420  Ending balance", "note"),
+    ("          420  Dam total  9.00", "unknown"),
+  )
+
+  expect last_role("{wide_titles}{wide_entry}{line}") == role
+}
+
+test "in a table without dates, a code and a name are a section" {
+  expect last_role("""
+    CODE  NAME          YEAR TO DATE
+    4110  Seals                 1.00
+    4200  Dam
+    """)
+    == "section"
+}
