@@ -7,7 +7,7 @@
 - Is "Subtotal 9.00", with one space and all in the description's column, a total? Straight under an entry it's taken for more of the description, as "Total 12.5 mm" would be, and so isn't checked. With two spaces it's reported. A "Total" there with no amounts at all joins the description too, as do a page number and "Continued on next page" unless they're in the footer.
 - Should a blank in the first subtotal be zero? It isn't checked until an earlier subtotal has had an amount in that column, which may be a rate. So credits that the first subtotal leaves out are only noticed by a total further out.
 - Should a total that's brought forward have to equal the one that was carried forward? Any running total will do, so a wrong 0.00 passes if the page before ended with a subtotal.
-- Is a line with only a reference and a description an entry, as where a day's date is printed once? With no amounts it names a section, since it looks like "4100  Turbines". If its amounts come on a later line, that line is the entry. And a code that could be a date, such as 10-20-30, makes an entry of its section's name.
+- Is a code that could be a date, such as 10-20-30, a date? It is, and makes an entry of its section's name.
 - Does a subtotal end its section even if the next name is indented further? It does, which suits centered names. But a station that has entries and a subtotal of its own is then missing from the accounts under it.
 - Is any colon in a section's name the end of its kind? It is, so "Gates: painting" is inside "Turbines: repairs" unless a total has closed that.
 - Should these be read too? An entry that says only "Cont. 4411" is taken for a carried total, and reported if it doesn't agree. And pages with no form feeds aren't found if a banner comes before the first heading, so the heading's lines may name sections.
@@ -42,6 +42,8 @@
 
 ### Entries and sections
 - A line with amounts is an entry unless it's a total. A line with a date and a description is one even without amounts, which may follow on its last wrapped line. The date has to begin the line, or be left of the description under a title that says "date". A year of four digits has to be from 1900 to 2099, so 01-10-4100 is a code.
+- In a table with dates, a line whose date is blank is an entry even without amounts, if it follows an entry as wrapped text would, has a reference, and its description begins just where that entry's does. Its date stays empty. A line that would be a carried total, or could be a total with its figure out of place, isn't one.
+- A table has dates if a column of text left of the description has "date" in its title, or else if most cells of one are dates. A reference is in any other column of text left of the description, and has a digit. It's one word, or has two spaces before the description.
 - Text is wrapped if it comes straight after an entry, or first on the next page, and starts no further left than that entry's description. Other text names a section, and so does text at the top of a page that ends in "continued" or the like.
 - A line with no digits, a gap of two spaces and words under the amounts is other titles, unless it has a colon before its first gap. So "STATION: DAM    REGION: INLAND" names a section, with one space between its words.
 - A line that begins with a total's label, carried or not, and has a figure that isn't under the amounts is reported, even after a date or above the titles. But an undated subtotal with just one space before its figure may be taken for wrapped text, or for part of a page's top.

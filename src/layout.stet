@@ -23,6 +23,7 @@ pub type Layout {
   pub readonly titles: List<Title>,
   pub readonly holds_amounts: List<Bool> = [],
   pub readonly description: Size = 0,  // the column that has the most text
+  pub readonly date_column: Size? = none,
   title_line: List<u8>,
   first_spans: List<Span>,           // for a page without titles
   overhang: Overhang = Overhang {},  // the description's
@@ -123,7 +124,13 @@ pub fn Layout.could_name_section(self, page: Page, line: Line, title_spans: [Spa
 }
 
 // What a column's cells hold.
-data Census { filled: Int = 0, numbers: Int = 0, with_points: Int = 0, letters: Int = 0 }
+data Census {
+  filled: Int = 0,
+  numbers: Int = 0,
+  with_points: Int = 0,
+  letters: Int = 0,
+  dates: Int = 0,
+}
 
 // Goes by the first of the pages with the most entries, since one with few may have its gutters
 // inside the descriptions.
@@ -154,6 +161,16 @@ fn Layout.classify_columns(edit self, pages: [[u8]]) {
   })
 
   if not @holds_amounts.has(true) { fail NoTable {} }
+  @date_column = @find_date_column(census)
+}
+
+// "YEAR TO DATE" is a title for amounts.
+fn Layout.find_date_column(self, census: [Census]) -> Size? {
+  of_text = List
+    .filled_by(census.size, index => index)
+    .filter(index => index != @description and not @holds_amounts[index])
+  of_text.first_where(index => index < @description and @titles[index].says_date)
+    else of_text.first_where(index => 2 * census[index].dates > census[index].filled)
 }
 
 fn wordiest(census: [Census]) -> Size {
@@ -197,6 +214,7 @@ fn Layout.count_cells(self, page: Page, edit places: TitlePlaces, edit census: [
       } else if not columns.stands_for_nothing(text) {
         counts.filled += 1
         counts.letters += text.count(is_letter)
+        counts.dates += Int(wording.is_date_cell(text))
       }
     }
   }

@@ -13,6 +13,7 @@ pub data Table {
   description: Int = 0,
   overhangs: List<Int> = [],  // how far left of its title each column is known to begin
   holds_amounts: List<Bool> = [],
+  date_column: Int? = none,
 }
 
 // The table, and the page that it starts on.
@@ -255,4 +256,16 @@ fn Table.classify(edit self, pages: [List<Line>]) {
       or 0 < column < @description
         and 2 * numbers.count(cell => has_point(cell)) > seen[column].size
   })
+
+  var titled = List<Int>(), dated = List<Int>()
+  for column, cells in seen {
+    if column == @description or @holds_amounts[column] { continue }
+    if column < @description and @title_says(column, "date") { titled.push(column) }
+    if 2 * cells.count(cell => plain.is_date_cell(cell) and not is_amount(cell, @point))
+        > cells.size {
+      dated.push(column)
+    }
+  }
+
+  @date_column = (titled + dated).first()
 }

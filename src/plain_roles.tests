@@ -8,7 +8,8 @@ import ./plain_text as plain
 data Seen {
   role: Text,
   page: Int = 0,
-  offset: Int = 0,  // of its description, from that column's title
+  offset: Int = 0,              // of its description, from that column's title
+  undated_offset: Int? = none,  // the same, if it could be an entry without its date
   has_figures: Bool = false,
   can_wrap: Bool = false,
   can_complete: Bool = false,  // it could hold the amounts of an entry above it
@@ -36,6 +37,11 @@ pub fn roles(report: [u8], point: u8) -> List<Text>? {
         or done.last_where(each => each.is_in_table_after is not none)?.is_in_table_after == true
       if is_in_table and is_wrapped(seen, done) {
         done.push(Seen { ..seen, role: "wrapped", is_in_table_after: none })
+      } else if is_in_table
+          and seen.undated_offset is some(offset)
+          and done.last_where(each => each.role == "detail")?.offset == offset
+          and is_wrapped(Seen { ..seen, offset }, done) {
+        done.push(Seen { ..seen, role: "detail", offset })
       } else if not is_in_table and seen.role != "heading" and figures(page[at].text, point) != [] {
         done.push(Seen { ..seen, role: "unknown" })
       } else if is_in_table or ["blank", "rule", "heading", "note", "unknown"].has(seen.role) {
@@ -353,28 +359,45 @@ fn Reader.read_line(self, page: [Line], at: Int, columns: Columns) -> Seen {
       return if is_carried { Seen { role: "note" } } else { entry }
     }
 
-    loose = Seen { ..line, can_wrap: true }
-    if before is some(words) {
-      says_total =
-        says(words) is :carried | :total | :page_total or plain.says_only_carried(words, says)
-      if figures(text, @table.point).last()?.end == text.size
-          or (says_total and not plain.is_total_label(plain.phrases(text)[0].text)) {
-        return Seen { ..loose, role: "unknown" }
-      }
+    says_total = before is some(words)
+      and (says(words) is :carried | :total | :page_total or plain.says_only_carried(words, says))
+    is_like_total = says_total
+      or keyed_says is :carried
+      or plain.says_only_carried(text, says)
+      or (before is some(words) and says_only_total(words[min(description.start, words.size)..]))
+    has_reference = description.text != "" and any column in 0..@table.description {
+      is_apart =
+        text[..description.start].ends_with("  ") or cells[column].text.words().count() == 1
+      is_apart and has_digit(cells[column].text) and not @table.holds_amounts[column]
+    }
+
+    lacks_date = @table.date_column is some(column) and cells[column].text == ""
+    undated_offset: Int? = if lacks_date and has_reference and not is_like_total {
+      entry.offset
+    } else {
+      none
+    }
+
+    loose = Seen { ..line, can_wrap: true, undated_offset }
+    if figures(text, @table.point).last()?.end == text.size
+        or (says_total and not plain.is_total_label(plain.phrases(text)[0].text)) {
+      return Seen { ..loose, role: "unknown" }
     }
 
     if (says(text) is :carried and not plain.names_account(text))
         or says(text) is :page_number | :the_end
         or plain.says_only_carried(text, says)
         or not has_digit(text) and plain.letters(text) == 0 {
-      return Seen { ..line, role: "note", is_remark: true }
+      return Seen { ..line, role: "note", is_remark: true, undated_offset }
     }
 
     if plain.is_continuation(text) {
       return Seen { ..loose, role: "section", is_continuation: true }
     }
 
-    if plain.is_total_label(plain.phrases(text)[0].text) { return Seen { ..loose, role: "total" } }
+    if plain.is_total_label(plain.phrases(text)[0].text) {
+      return Seen { ..loose, role: "total", undated_offset: none }
+    }
 
     if has_words_there
         and not has_digit(text)

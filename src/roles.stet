@@ -75,6 +75,8 @@ pub fn Context.next_role(edit self, row: Row) -> Role {
     :wrapped
   } else if not @is_in_table and row.has_loose_figure and row.shape is not :heading {
     :unknown  // A cover's figures needn't line up with the table's.
+  } else if @is_in_table and @starts_undated_entry(row) {
+    :detail
   } else {
     own_role(@is_in_table, row.shape)
   }
@@ -117,6 +119,12 @@ fn Context.continues_entry(self, row: Row) -> Bool {
   }
 }
 
+// Where a day's date is printed once, only its place tells "V-3  Bearings" from "4100  Turbines".
+fn Context.starts_undated_entry(self, row: Row) -> Bool {
+  text_offset = row.entry_offset else return false
+  @entry?.text_offset == text_offset and @continues_entry(Row { ..row, text_offset })
+}
+
 table own_role(is_in_table: Bool, shape: Shape) -> Role {
   _     | :blank                                     => :blank
   _     | :rule                                      => :rule
@@ -138,7 +146,11 @@ fn Context.advance(edit self, row: Row, role: Role) {
   if role is :detail | :wrapped | :total | :unknown { @is_at_page_top = false }
   match role {
     :detail => {
-      @entry = OpenEntry { text_offset: row.text_offset, has_amounts: row.shape is not :dated_text }
+      @entry = if row.shape is :entry | :unkeyed_entry {
+        OpenEntry { text_offset: row.text_offset, has_amounts: true }
+      } else {
+        OpenEntry { text_offset: row.entry_offset else row.text_offset, has_amounts: false }
+      }
     }
     :wrapped => if row.shape is :unkeyed_entry | :bare_amounts and edit @entry is some(entry) {
       entry.has_amounts = true

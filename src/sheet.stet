@@ -39,6 +39,7 @@ pub data Row {
   text_offset: Int = 0,  // of its description, or else of the line, from the description's title
   first_cell: Size = 0,
   has_loose_figure: Bool = false,  // and nothing under the amounts
+  entry_offset: Int? = none,  // of its description, if it's text that could be an undated entry
 }
 
 // A page whose rows are read one at a time. Lines in the body of the table have cells too.
@@ -189,7 +190,17 @@ fn Sheet.cut_row(edit self, index: Size, layout: Layout) -> Row {
 
   indent = line.start - line.origin - @grid.titles[0].start
   has_loose_figure = is_all_text and titles.has_figures(@page, line, layout.notation)
-  Row { shape, indent, text_offset: text_start - title_start, first_cell, has_loose_figure }
+  could_be_entry = shape is :text | :remark | :continuation | :stray_amount
+    and @has_only_reference(cells, layout)
+    and not @could_be_total(line, description, layout)
+  Row {
+    shape,
+    indent,
+    text_offset: text_start - title_start,
+    first_cell,
+    has_loose_figure,
+    entry_offset: if could_be_entry { description.start - title_start } else { none },
+  }
 }
 
 fn Sheet.shape_with_figures(self, index: Size, cells: [Cell], layout: Layout) -> Shape {
@@ -308,6 +319,28 @@ fn Sheet.is_dated(self, line: Line, cells: [Cell], layout: Layout) -> Bool {
   wording.is_date(@page.at(@page.first_word(line))) or any column in 0..layout.description {
     layout.titles[column].says_date and wording.is_date_cell(@page.at(cells[column].text))
   }
+}
+
+// Whether a line has a reference and a description, and leaves the table's date blank.
+fn Sheet.has_only_reference(self, cells: [Cell], layout: Layout) -> Bool {
+  date = cells[layout.date_column else return false].text
+  description = cells[layout.description].text
+  date.is_empty() and not description.is_empty() and any column in 0..layout.description {
+    key = cells[column].text
+
+    // A section's name may run through both columns.
+    not layout.holds_amounts[column]
+      and @page.has_digit(key)
+      and (@page.ink.is_after_gap(description.start) or not @page.at(key).has(' '))
+  }
+}
+
+// Takes a line with a reference, and nothing under the amounts.
+fn Sheet.could_be_total(self, line: Line, description: Span, layout: Layout) -> Bool {
+  @keyed_wording(line, description) is :carried
+    or carry.is_whole_line(@page.at(line.span()))
+    or stray.could_be_total(@page, line, layout.notation)
+    or stray.is_total_description(@page, line, description, layout.notation)
 }
 
 // Whether a line is an entry if it has figures, and there's no rule above it.
