@@ -543,3 +543,37 @@ test "an entry needn't repeat the day's date, even if its amount comes later" wi
       == CommandResult { stdout, stderr: "5 records, 1 total checked, 0 problems\n" }
   })
 }
+
+test "the first subtotal can't leave out its credits" with scenarios {
+  input = """
+    FJELLVANN KRAFT         OPERATING LEDGER                  PAGE   1
+
+    DATE      VOUCHER  DESCRIPTION                            DEBIT        CREDIT
+    --------  -------  ------------------------------  ------------  ------------
+    4100 Turbines
+    01/03/94  V-1      Seals                                 100.00
+    02/03/94  V-2      Refund                                               50.00
+                       Total 4100                            100.00
+    4200 Dam
+    03/03/94  V-3      Refund                                                5.00
+                       Total 4200                                            5.00
+
+    """
+
+  stdout = """
+    page,line,section,DATE,VOUCHER,DESCRIPTION,DEBIT,CREDIT
+    1,6,4100 Turbines,01/03/94,V-1,Seals,100.00,
+    1,7,4100 Turbines,02/03/94,V-2,Refund,,50.00
+    1,10,4200 Dam,03/03/94,V-3,Refund,,5.00
+
+    """
+
+  with_tool(() => {
+    expect run_command("", input: input) == CommandResult {
+      exit_code: 1,
+      stdout,
+      stderr: "page 1, line 8: Total 4100: CREDIT is printed as 0, but the sum of 2 entries from line 6 on is 50 (difference -50)\n"
+        + "3 records, 2 totals checked, 1 problem\n",
+    }
+  })
+}
