@@ -808,3 +808,56 @@ test "in a table without dates, a code and a name are a section" {
     """)
     == "section"
 }
+
+const summed_titles: List<Text> = ["RATE", "DEBIT", "CREDIT"]
+
+fn summed_row(label: Str, cells: [Text]) -> Text {
+  "{label.pad_end(20)}{cells.map(cell => cell.pad_start(10)).join("")}\n"
+}
+
+const summed_entry = summed_row("Oil", ["1.00", "1.00", "1.00"])
+
+test "each blank is reported in a column that any subtotal has, whatever their order" (seed: u32) {
+  var rng = random.new(seed), text = summed_row("ITEM", summed_titles)
+  subtotals = List.filled_by(rng.between(1, 4), _ => {
+    var cells: List<Text> = summed_titles.map(_ => if rng.chance(0.2) { "1.00" } else { "" })
+    cells[rng.below(cells.size)] = "1.00"
+    cells
+  })
+
+  unsummed = summed_titles.filter(_ => rng.chance(0.2))
+  var expected = List<Text>()
+  for at, cells in subtotals {
+    text.add("{summed_entry}{summed_row("Subtotal", cells)}")
+    if rng.chance(0.5) { text.add("\u{c}") }
+    for column, title in summed_titles {
+      is_totaled = subtotals.any(other => other[column] != "") and not unsummed.has(title)
+      if is_totaled and cells[column] == "" {
+        expected.push(", line {2 * at + 3}: Subtotal: {title} is printed as 0,")
+      }
+    }
+  }
+
+  trace(text)
+  problems = recovered(text, unsummed).problems
+  expect problems.size == expected.size
+  for at, problem in problems { expect problem.contains(expected[at]) }
+  outputs.expect_same_as_plain(text, :decimal_point, 1)
+}
+
+test "only a subtotal in the first 100 pages makes a zero of an earlier blank" {
+  (page, label, credit, problem_count) = each(
+    (100, "Subtotal", "1.00", 1),
+    (101, "Subtotal", "1.00", 0),
+    (2, "Grand total", "2.00", 0),
+    (2, "Page total", "1.00", 0),
+    (2, "Carried forward", "2.00", 0),
+  )
+
+  titles = summed_row("ITEM", summed_titles)
+  text = "{titles}{summed_entry}{summed_row("Subtotal", ["", "1.00", ""])}"
+    + "\u{c}\n\u{c}{titles}".repeat(page - 1)
+    + "{summed_entry}{summed_row(label, ["", "", credit])}"
+  expect recovered(text).problems.count(each => each.contains(", line 3: ")) == problem_count
+  outputs.expect_same_as_plain(text, :decimal_point, 100_000)
+}
