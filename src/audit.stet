@@ -2,17 +2,20 @@
 
 import ./amount { Amount }
 import ./books { Books, Check, Total, are_latest }
-import ./journal { Event, Journal, Printed, late_count, postings_in, problem_count, totals_in }
+import ./journal {
+  Desk, Event, Handover, Journal, Printed, late_count, postings_in, problem_count, totals_in,
+}
 import ./layout { Layout }
 import ./records { Group }
 import ./scope { Disagreement, Posting, wrong_columns }
+import ./wording
 
 pub type Audit {
   titles: List<Text>,
   is_summed: List<Bool>,
-  has_had_total: List<Bool>,         // whether a subtotal has printed an amount in each column
-  page: Int = 0,                     // counted from 1, without the blank ones
-  late_line: Int? = none,            // has late amounts, which no total has followed yet
+  is_totaled: List<Bool>,  // whether a subtotal is known to print an amount in each column
+  page: Int = 0,  // counted from 1, without the blank ones
+  late_line: Int? = none,  // has late amounts, which no total has followed yet
   pub readonly first_line: Int = 1,  // of the next batch, as an editor counts them
   pub readonly books: Books,
   pub readonly total_count: Int = 0,
@@ -53,8 +56,24 @@ pub type Summary {
 // No column has this title.
 pub data UnknownTitle { title: Text }
 
+// Whether any subtotal on a report's first pages has an amount in each column. A grand total may
+// have one that the subtotals don't, so it doesn't count.
+pub fn totaled_columns(pages: [[u8]], layout: Layout) -> List<Bool> {
+  var desk = Desk.new(layout), handover = Handover.first()
+  var is_totaled = layout.titles.map(_ => false)
+  for event in desk.read(pages, layout, edit handover).events {
+    :total(printed) = event else continue
+    if printed.role is not :total or wording.of_line(printed.label) is :grand_total { continue }
+    for column, figure in printed.figures {
+      if figure is not :absent { is_totaled[column] = true }
+    }
+  }
+
+  is_totaled
+}
+
 // Totals aren't checked in the unsummed columns.
-pub fn Audit.new(layout: Layout, unsummed: [Text]) -> Audit {
+pub fn Audit.new(layout: Layout, unsummed: [Text], take is_totaled: List<Bool>) -> Audit {
   // Every other column of amounts is checked.
   claim if succeeds {
     every column, title in layout.titles {
@@ -79,7 +98,7 @@ pub fn Audit.new(layout: Layout, unsummed: [Text]) -> Audit {
   }
 
   titles = layout.titles.map(title => title.name)
-  Audit { titles, is_summed, has_had_total: titles.map(_ => false), books: Books.new(titles.size) }
+  Audit { titles, is_summed, is_totaled, books: Books.new(titles.size) }
 }
 
 // Takes in the next batch, and returns the pages and sections of its records.
@@ -223,8 +242,8 @@ fn Audit.fill_in_zeros(edit self, subtotal: Printed, edit amounts: [Amount?]) {
 
   is_all_blank = subtotal.figures.all(figure => figure is :absent)
   for column, figure in subtotal.figures {
-    if figure is not :absent { @has_had_total[column] = true }
-    if figure is :absent and @is_summed[column] and (is_all_blank or @has_had_total[column]) {
+    if figure is not :absent { @is_totaled[column] = true }
+    if figure is :absent and @is_summed[column] and (is_all_blank or @is_totaled[column]) {
       amounts[column] = Amount { units: 0, places: 0 }
     }
   }

@@ -16,7 +16,7 @@ data Clerk {
   table: Table,
   titles: List<Text>,
   unsummed: List<Text>,  // in lower case
-  has_had_total: List<Bool>,
+  is_totaled: List<Bool>,
   books: Books = Books {},
   page: Int = 0,
   // the last line of an entry with figures, unless a total came after it
@@ -35,9 +35,10 @@ pub fn recover(report: [u8], point: u8, titles: [Text], unsummed: [Text]) -> Rec
     table,
     titles,
     unsummed: unsummed.map(name => name.lower_ascii()),
-    has_had_total: titles.map(_ => false),
+    is_totaled: titles.map(_ => false),
   }
 
+  clerk.look_ahead(pages, roles.reversed())
   for page in pages {
     if page.any(line => line.text != "") { clerk.page += 1 }
     clerk.books.page_top = clerk.books.postings.size
@@ -61,13 +62,41 @@ pub fn recover(report: [u8], point: u8, titles: [Text], unsummed: [Text]) -> Rec
   Recovered { csv, total_count: clerk.total_count, problems: clerk.problems }
 }
 
+// Notes the columns in which the first 100 pages have subtotals.
+fn Clerk.look_ahead(edit self, pages: [List<Line>], roles: [Text]) {
+  var number = 0, done = 0
+  for page in pages {
+    if page.any(line => line.text != "") { number += 1 }
+    if number > 100 { return }
+    columns = @table.columns(page)
+    for at, line in page {
+      if roles[done + at] != "total" { continue }
+      cells = @cells(line, columns)
+      if plain.is_grand_total(label_of(line, cells)) { continue }
+      for column, cell in cells {
+        if cell.figure.text != "" { @is_totaled[column] = true }
+      }
+    }
+
+    done += page.size
+  }
+}
+
+fn Clerk.cells(self, line: Line, columns: Columns) -> List<Cell> {
+  runs = columns.cells(line.text, @table.holds_amounts)
+  List.filled_by(runs.size, column => split(runs[column], @table.holds_amounts[column]))
+}
+
+fn label_of(line: Line, cells: [Cell]) -> Text {
+  single_spaced(cells.map(cell => line.real_text(cell.text)).join(" "))
+}
+
 fn quoted(field: Str) -> Text {
   if field.has(',') or field.has('"') { "\"{field.replace("\"", "\"\"")}\"" } else { field }
 }
 
 fn Clerk.read(edit self, line: Line, role: Str, columns: Columns, is_under_entry: Bool) {
-  runs = columns.cells(line.text, @table.holds_amounts)
-  cells = List.filled_by(runs.size, column => split(runs[column], @table.holds_amounts[column]))
+  cells = @cells(line, columns)
   is_only_text = cells.all(cell => cell.figure.text == "")
   if role == "wrapped" and is_only_text and not is_under_entry and @books.has_new_section() {
     @report(line, "this text was added to the last entry, which is in another section")
@@ -151,14 +180,14 @@ fn Clerk.check(edit self, line: Line, cells: [Cell], role: Str) {
   }
 
   @report_garbled(line, cells)
-  label = single_spaced(cells.map(cell => line.real_text(cell.text)).join(" "))
+  label = label_of(line, cells)
   var printed = cells.map(cell => cell.figure.text)
   if role == "total" {
     is_all_blank = printed.all(figure => figure == "")
     for column, edit figure in printed {
       if figure != "" {
-        @has_had_total[column] = true
-      } else if @table.holds_amounts[column] and (is_all_blank or @has_had_total[column]) {
+        @is_totaled[column] = true
+      } else if @table.holds_amounts[column] and (is_all_blank or @is_totaled[column]) {
         figure = "0"
       }
     }

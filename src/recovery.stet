@@ -5,7 +5,7 @@
 
 import cores
 import tasks
-import ./audit { Audit, Summary }
+import ./audit { Audit, Summary, totaled_columns }
 import ./journal { Desk, Handover }
 import ./layout { Layout }
 import ./records
@@ -41,7 +41,8 @@ pub fn recover<E: Copy>(
   }
 
   layout = report.layout
-  first = Baton { audit: Audit.new(layout, unsummed), handover: Handover.first() }
+  is_totaled = report.pages.read_first(pages => totaled_columns(pages, layout))
+  first = Baton { audit: Audit.new(layout, unsummed, is_totaled), handover: Handover.first() }
   write(records.header(layout))
   last = with Relay = Turns { baton: first } {
     (_, rest) = cores.fold_stream(
