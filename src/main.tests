@@ -577,3 +577,44 @@ test "the first subtotal can't leave out its credits" with scenarios {
     }
   })
 }
+
+test "a total that's brought forward is the one that was carried forward" with scenarios {
+  input = """
+    FJELLVANN KRAFT         OPERATING LEDGER                  PAGE   1
+
+    DATE      VOUCHER  DESCRIPTION                           AMOUNT
+    --------  -------  ------------------------------  ------------
+    4100 Turbines
+    01/03/94  V-1      Seals                                 100.00
+    02/03/94  V-2      Oil                                    50.00
+                       Total 4100                            150.00
+                       Carried forward                       150.00
+    \u{c}FJELLVANN KRAFT         OPERATING LEDGER                  PAGE   2
+
+    DATE      VOUCHER  DESCRIPTION                           AMOUNT
+    --------  -------  ------------------------------  ------------
+                       Brought forward                         0.00
+    4200 Dam
+    03/03/94  V-3      Crane                                   5.00
+                       Total 4200                              5.00
+                       Grand total                           155.00
+
+    """
+
+  stdout = """
+    page,line,section,DATE,VOUCHER,DESCRIPTION,AMOUNT
+    1,6,4100 Turbines,01/03/94,V-1,Seals,100.00
+    1,7,4100 Turbines,02/03/94,V-2,Oil,50.00
+    2,16,4200 Dam,03/03/94,V-3,Crane,5.00
+
+    """
+
+  with_tool(() => {
+    expect run_command("", input: input) == CommandResult {
+      exit_code: 1,
+      stdout,
+      stderr: "page 2, line 14: Brought forward: AMOUNT is printed as 0.00, but the sum of 2 entries from line 6 on is 150.00 (difference -150.00)\n"
+        + "3 records, 5 totals checked, 1 problem\n",
+    }
+  })
+}
