@@ -861,3 +861,45 @@ test "only a subtotal in the first 100 pages makes a zero of an earlier blank" {
   expect recovered(text).problems.count(each => each.contains(", line 3: ")) == problem_count
   outputs.expect_same_as_plain(text, :decimal_point, 100_000)
 }
+
+// Takes lines with semicolons between them, in which "=" comes before an amount and "/" is a page
+// break. They follow a start whose running totals are 0, 4, 6 and 7. Returns the reported labels.
+fn reported_after_totals(script: Str) -> List<Text> {
+  titles = "ITEM                        AMOUNT\n"
+  var text = copy titles
+  opening = "Weir;   Oil=1;Subtotal=1;Dam; Roads;   Oil=2;Subtotal=2; Gates;   Oil=4;Subtotal=4"
+  for line in "{opening};{script}".split(';') {
+    text.add(match line.cut('=') {
+      (label, some(amount)) => "{label.pad_end(30)}{amount}.00\n"
+      else => if line == "/" { "\u{c}{titles}" } else { "{line}\n" }
+    })
+  }
+
+  outputs.expect_same_as_plain(text, :decimal_point, 1)
+  recovered(text).problems.map(problem => copy (problem.split(':').get(1) else problem).trim())
+}
+
+test "a page has to begin with one of the totals that the last one carried" {
+  (first, second) = (each(0, 4, 6, 7), each(0, 4, 6, 7))
+  between = each("/", "Page total=7;/", "\u{c};/", "/;Dam; Gates (continued)")
+  for brought in 0..=8 {
+    expect reported_after_totals("c/f={first};c/f={second};{between};b/f={brought}")
+      == if brought == first or brought == second { [] } else { ["b/f"] }
+  }
+}
+
+test reported_after_totals {
+  "Dam c/f=6;/;b/f=7"                    => ["b/f"]
+  "c/f=7;/;b/f=7;/;b/f=6"                => ["b/f"]
+  "c/f=9;Oil=0;Subtotal=0;c/f=7;/;b/f=6" => ["c/f", "b/f"]
+  "c/f=6;Oil=0;Subtotal=0;c/f=7;/;b/f=6" => ["b/f"]
+  "c/f=7;/;Dam b/f=7"                    => ["Dam b/f"]
+  "c/f=7;/;Dam b/f=6;b/f=4"              => []
+  "c/f=7;/;b/f=7;b/f=6"                  => []
+  "c/f=7;/; Pumps;b/f=0"                 => []
+  "c/f=7; Pumps;/;b/f=0"                 => []
+  "c/f=6;/;Total Dam=6;b/f=7"            => []
+  "c/f=7;/;Oil=1;c/f=1;Subtotal=1"       => []
+  "c/f=7;/;/;b/f=6"                      => []
+  "c/f=9;c/f=7;/;b/f=6"                  => ["c/f"]
+}
