@@ -5,7 +5,6 @@
 - Is a line that says only "prior balance" a carried total, even if it could be part of a wrapped description? It's taken for one, and so is checked, unless it has both a date and a reference and the next line on its page goes on with its description.
 - Should text at the top of a page be joined to the last description, even after the name of a new section? It is, if it starts no further left than that description, and that's reported. It may really name a section inside the new one.
 - Is "Subtotal 9.00", with one space and all in the description's column, a total? Straight under an entry it's taken for more of the description, as "Total 12.5 mm" would be, and so isn't checked. With two spaces it's reported. A "Total" there with no amounts at all joins the description too, as do a page number and "Continued on next page" unless they're in the footer.
-- Should a total that's brought forward have to equal the one that was carried forward? Any running total will do, so a wrong 0.00 passes if the page before ended with a subtotal.
 - Is a code that could be a date, such as 10-20-30, a date? It is, and makes an entry of its section's name.
 - Does a subtotal end its section even if the next name is indented further? It does, which suits centered names. But a station that has entries and a subtotal of its own is then missing from the accounts under it.
 - Is any colon in a section's name the end of its kind? It is, so "Gates: painting" is inside "Turbines: repairs" unless a total has closed that.
@@ -62,5 +61,6 @@
 - A grand, final or report total covers all the entries since the last one, and a page total those on its page.
 - A total that names an open section covers and closes it. Another covers the entries since the last total, within its section unless it says only "Total". If there are none, it covers the next section out, or else the entries outside all sections.
 - A carried total has to equal the running total of the section that it names. If it names none, that of any open section will do, or that since the last total or grand total.
+- If a page ends with carried totals that are all right, the next page's first has to be a running total that one of them equals, unless it names a section. An entry or its amounts, a subtotal or a new section between them lifts that. A page total, wrapped text or a repeated name doesn't.
 - A blank in a subtotal is zero if an earlier one had an amount in that column, if any in the first 100 pages but a grand total has, or if the whole line is blank. Otherwise that column isn't checked, and nor is one that's `--unsummed`.
 - Entries that no total covers are a problem, since the report may have been cut short. So are an entry's amounts that come after the last total.

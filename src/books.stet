@@ -38,6 +38,26 @@ const carried_since: [Since; 3] = [:any_total, :outer_total, :grand_total]
 
 type Cover = section(Size) | since(Since)
 
+// What the carried totals since the last entry, subtotal or new section have shown.
+data Carried {
+  on_page: List<Cover> = [],   // the running totals that those on this page equal
+  has_wrong: Bool = false,     // on this page
+  expected: List<Cover> = [],  // what the page before passed on, until this one has a carried total
+}
+
+fn Carried.clear(edit self) {
+  @on_page.clear()
+  @has_wrong = false
+  @expected.clear()
+}
+
+fn Carried.turn_page(edit self) {
+  @expected.clear()
+  if not @has_wrong { @expected.extend(@on_page) }
+  @on_page.clear()
+  @has_wrong = false
+}
+
 // Entries that were added together, and how many came before them.
 pub data Run { earlier: Int, count: Int, first_line: Int }
 
@@ -45,6 +65,7 @@ pub type Books {
   column_count: Size,
   scopes: List<Scope>,  // one for each Since
   sections: List<Section> = [],
+  carried: Carried = Carried {},
   pub readonly entry_count: Int = 0,
   pub readonly unchecked: List<Run> = [],      // the entries that no total has covered yet
   pub readonly has_new_section: Bool = false,  // since the last entry began
@@ -101,6 +122,7 @@ pub fn Books.start_page(edit self) {
   claim identical(@sections, old @sections)
 
   @restart(:page_top)
+  @carried.turn_page()
 }
 
 pub fn Books.start_section(edit self, line: Str, indent: Int) {
@@ -116,6 +138,7 @@ pub fn Books.start_section(edit self, line: Str, indent: Int) {
   @sections.truncate(outline.depth_of_new(@sections, name, indent))
   @sections.push(Section { name, indent, scope: Scope.new(@column_count) })
   @has_new_section = true
+  @carried.clear()
 }
 
 // Takes entries whose lines are counted from first_line. There may be only the amounts of the last
@@ -140,6 +163,7 @@ pub fn Books.add_entries(edit self, entries: Scope, first_line: Int) {
   @postings = proof_only(@postings + entries.postings)
   for edit scope in @scopes { scope.add_entries(entries, first_line) }
   for edit section in @sections { section.scope.add_entries(entries, first_line) }
+  @carried.clear()
 
   line = entries.first_line else return
   count = entries.entry_count
@@ -180,6 +204,7 @@ pub fn Books.check_total(edit self, total: Total) -> Check {
   }
 
   @restart(:any_total)
+  @carried.clear()
   check
 }
 
@@ -215,29 +240,48 @@ pub fn Books.check_page_total(edit self, total: Total) -> Check {
   @settle(:since(:page_top), total)
 }
 
-// A report may carry the running total of any open section, or of itself. Unless the label says
-// which, the nearest is taken. This can't change the books, so nothing carried is added to them.
-pub fn Books.check_carried(self, total: Total) -> Check {
+pub fn Books.check_carried(edit self, total: Total) -> Check {
   claim result.is_true(total, @postings)
 
+  // Nothing carried is added to the books.
+  claim identical(self, Books { ..old self, carried: @carried })
+
+  check = @compare(@cover_of_carried(total), total)
+  @carried.expected.clear()
+  if not check.disagreements.is_empty() { @carried.has_wrong = true }
+  for cover in @running_totals() {
+    if @scope(cover).agrees(total.amounts) { @carried.on_page.push_unique(cover) }
+  }
+
+  check
+}
+
+// A report may carry any running total, but has to bring forward one that it carried. Unless the
+// label says which, the nearest is taken.
+fn Books.cover_of_carried(self, total: Total) -> Cover {
   if outline.find_named(@sections, carry.names(total.label)) is some(depth) {
-    return @compare(:section(depth), total)
+    return :section(depth)
   }
 
+  var covers = @running_totals()
+  if not @carried.expected.is_empty() { covers.retain(cover => @carried.expected.has(cover)) }
+  @nearest(covers, total)
+}
+
+// From the innermost section out, and then the report's own.
+fn Books.running_totals(self) -> List<Cover> {
+  count = @sections.size
+  List.filled_by(count + carried_since.size, at => {
+    if at < count { Cover.section(count - 1 - at) } else { Cover.since(carried_since[at - count]) }
+  })
+}
+
+fn Books.nearest(self, covers: [Cover], total: Total) -> Cover {
   // Most agree with one of them, and nothing can be nearer than that.
-  for since in carried_since {
-    if @scopes[Int(since)].agrees(total.amounts) { return @compare(:since(since), total) }
-  }
-
-  if @sections.find_where(section => section.scope.agrees(total.amounts)) is some(depth) {
-    return @compare(:section(depth), total)
-  }
-
-  covers = List.filled_by(@sections.size, depth => Cover.section(depth)).reversed()
-    + carried_since.map(since => Cover.since(since))
-  covers
-      .map(cover => @compare(cover, total))
-      .min_by(check => check.disagreements.sum(each => each.difference().abs()))
+  covers.first_where(cover => @scope(cover).agrees(total.amounts))
+    else covers.min_by(cover => {
+      @scope(cover).disagreements(total.amounts).sum(each => each.difference().abs())
+    })
     else panic("there are scopes to compare with")
 }
 

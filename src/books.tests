@@ -104,7 +104,8 @@ test "a wrong subtotal is reported once, even if it equals another sum" {
 }
 
 test "a carried total is checked, and never added" {
-  expect wrong_in("A;1;Total = 1;B;2;c/f ~ 2;/;b/f ~ 3;4;Total = 6;Grand total = 7") == []
+  expect wrong_in("A;1;Total = 1;B;2;c/f ~ 2;c/f ~ 3;/;b/f ~ 3;4;Total = 6;Grand total = 7") == []
+  expect wrong_in("A;1;Total = 1;B;2;c/f ~ 2;/;b/f ~ 3;4;Total = 6;Grand total = 7") == ["b/f: 2"]
   expect wrong_in("A;1;Total = 1;B;2;B c/f ~ 3;/;b/f ~ 5;Total = 2") == ["B c/f: 2", "b/f: 3"]
 }
 

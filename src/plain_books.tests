@@ -16,6 +16,9 @@ data Section {
   is_totaled: Bool = false,
 }
 
+// A carried total's amount in each column that's checked.
+pub data Carried { page: Int, amounts: List<(Int, i128)>, is_right: Bool }
+
 // Each Int is how many postings came before the last line of that kind.
 pub data Books {
   postings: List<Posting> = [],
@@ -24,6 +27,7 @@ pub data Books {
   outer_total: Int = 0,
   grand_total: Int = 0,
   page_top: Int = 0,
+  carried: List<Carried> = [],  // since the last entry, subtotal or new section
 }
 
 pub fn Books.path(self) -> Text { @sections.map(section => section.name).join(" > ") }
@@ -47,6 +51,10 @@ pub fn Books.entry_lines(self, start: Int) -> List<Int> {
 
 pub fn Books.sum(self, start: Int, column: Int) -> i128 {
   @postings[start..].sum(each => each.amounts[column])
+}
+
+pub fn Books.adds_up_to(self, start: Int, amounts: [(Int, i128)]) -> Bool {
+  amounts.all(((column, amount)) => @sum(start, column) == amount)
 }
 
 const decoration = ascii_set(" *=-")
@@ -73,6 +81,7 @@ pub fn Books.open(edit self, line: Str, indent: Int) {
     open.is_totaled or open.indent > indent or (open.indent == indent and is_same_kind)
   })
 
+  @carried = []
   @sections.truncate(closed else @sections.size)
   @sections.push(Section { name, indent, start: @postings.size })
 }
@@ -136,12 +145,15 @@ pub fn Books.close(edit self, label: Str) -> Int {
   start
 }
 
-// Returns where each running total starts that a carried total may be.
-pub fn Books.running_totals(self, label: Str) -> List<Int> {
+// Returns where each running total starts that a carried total may be. A section that it names is
+// always allowed.
+pub fn Books.running_totals(self, label: Str, is_allowed: fn(Int) -> Bool) -> List<Int> {
   wanted = names(label).filter(name => {
     plain.label_says(label) is :carried or plain.is_digits(name) or plain.has_other_words(name)
   })
 
   if @named(wanted) is some(depth) { return [@sections[depth].start] }
-  @sections.reversed().map(section => section.start) + [@any_total, @outer_total, @grand_total]
+  all = @sections.reversed().map(section => section.start)
+    + [@any_total, @outer_total, @grand_total]
+  all.filter(is_allowed)
 }

@@ -1,6 +1,6 @@
 // The plain version of the records and the problems, which goes through the lines one at a time.
 
-import ./plain_books { Books, Posting }
+import ./plain_books { Books, Carried, Posting }
 import ./plain_layout { Columns, Table, is_nothing }
 import ./plain_roles
 import ./plain_text { Line, Run, figures, has_digit, has_point, indent, is_amount, single_spaced }
@@ -157,6 +157,7 @@ fn Clerk.add_to_record(edit self, line: Line, cells: [Cell], is_first: Bool) {
   @records.push(record)
   has_figures = cells.any(cell => cell.figure.text != "")
   if has_figures { @last_amounts = line.number }
+  if is_first or has_figures { @books.carried = [] }
   if not is_first and has_figures and @books.has_new_section() {
     @report(line, "these amounts were added to the last entry, which is in another section")
   }
@@ -200,12 +201,17 @@ fn Clerk.check(edit self, line: Line, cells: [Cell], role: Str) {
   start = match role {
     "total" => @books.close(label)
     "page_total" => @books.page_top
-    else => @books.running_totals(label).min_by(start => {
+    else => @books.running_totals(label, start => @may_carry(start)).min_by(start => {
       checked.sum(column => (@value(printed[column]) - @books.sum(start, column)).abs())
     }) else panic("there are running totals")
   }
 
-  if role != "carried" {
+  if role == "total" { @books.carried = [] }
+  if role == "carried" {
+    amounts = checked.map(column => (column, @value(printed[column])))
+    is_right = @books.adds_up_to(start, amounts)
+    @books.carried.push(Carried { page: @page, amounts, is_right })
+  } else {
     @last_amounts = none
     for edit posting in @books.postings[start..] { posting.is_checked = true }
   }
@@ -216,6 +222,14 @@ fn Clerk.check(edit self, line: Line, cells: [Cell], role: Str) {
       @report(line, "{if label == "" { "total" } else { label }}: {@titles[column]} {problem}")
     }
   }
+}
+
+// Whether the next carried total may be the running total from start on.
+fn Clerk.may_carry(self, start: Int) -> Bool {
+  before = @books.carried.filter(each => each.page == @page - 1)
+  before.is_empty()
+    or @books.carried.any(each => each.page == @page)
+    or before.any(each => not each.is_right or @books.adds_up_to(start, each.amounts))
 }
 
 fn Clerk.difference(self, figure: Str, start: Int, column: Int) -> Text? {
