@@ -28,8 +28,22 @@ const amounts = Kind { title: "SUM", width: 19, is_flush_right: true, cells: fig
 const remarks = Kind { title: "BY", width: 4, cells: ["JS", "a,b", "\"", "Å", "X -", ""] }
 
 const first_words: List<Text> = [
-  "Oil", "Ærlig", "2", "To", "Total", "Balance", "forward", "Prior bal", "Carried forward",
-  "BAL.FWD", "---", "(cont'd)", "Page 2", "DATE", "",
+  "Oil",
+  "Ærlig",
+  "2",
+  "To",
+  "Total",
+  "Balance",
+  "forward",
+  "Prior bal",
+  "Carried forward",
+  "BAL.FWD",
+  "---",
+  "(cont'd)",
+  "Page 2",
+  "Continued on next page",
+  "DATE",
+  "",
 ]
 
 const later_words: List<Text> = [

@@ -32,8 +32,9 @@ data Style {
   has_balances: Bool,
   heading_figure: Text,
   footer: List<Text>,
+  has_loose_feet: Bool,  // a page without a footer may end in a line of its own, at any indent
   strands_names: Bool = false,  // a page's last line is a section's name, whenever it stands apart
-  repeated_sections: Int,       // how many of the innermost are named again on each page
+  repeated_sections: Int,  // how many of the innermost are named again on each page
   has_amounts_last: Bool,
   has_date_first: Bool,
   prints_dates_once: Bool,
@@ -78,6 +79,15 @@ const footers: List<List<Text>> = [
   ["--------------------", "Printed by operator #"],
   ["", "Confidential", "                              Page #"],
   ["", "====================", "Form 7", "", "Continued on next page"],
+]
+
+const loose_feet: List<Text> = [
+  "Continued on next page",
+  "** CONTINUED ON NEXT PAGE **",
+  "(continued on next page)",
+  "Page #",
+  "PAGE   #",
+  "- page # -",
 ]
 
 const endings: List<Text> = ["", " (cont'd)"]
@@ -161,6 +171,7 @@ pub fn print(seed: u32, notation: Notation, chance_of_misprint: F64 = 0.15) -> P
     has_balances: rng.chance(0.4),
     heading_figure: pick(edit rng, ["", "", "", "Run at  14.22", "Limit        1,000.00  in NOK"]),
     footer: if rng.chance(0.4) { pick(edit rng, footers) } else { [] },
+    has_loose_feet: rng.chance(0.5),
     repeated_sections: pick(edit rng, [0, 0, 1, 3]),
     has_amounts_last: rng.chance(0.2),
     has_date_first: rng.chance(0.7),
@@ -446,6 +457,10 @@ fn Printer.end_page(edit self) {
     role = if text == "" { "blank" } else if text[0] is '-' | '=' { "rule" } else { "note" }
     @line(role, text.replace("#", "{@rng.below(100)}"))
   }
+
+  if @style.has_loose_feet and @style.footer.is_empty() and @rng.chance(0.7) {
+    @line("note", " ".repeat(@rng.below(80)) + pick(edit @rng, loose_feet).replace("#", "{@page}"))
+  }
 }
 
 fn Printer.line(edit self, role: Str, text: Str) {
@@ -480,6 +495,7 @@ const scraps: List<Text> = [
   "BAL.FWD",
   "to next page",
   "Page 2",
+  "\n                         Continued on next page\n",
   " (continued)",
   "\n-----\n",
   "End",

@@ -903,3 +903,29 @@ test reported_after_totals {
   "c/f=7;/;/;b/f=6"                      => []
   "c/f=9;c/f=7;/;b/f=6"                  => ["c/f"]
 }
+
+test "Continued on next page is a note wherever it's put, and changes no other role" {
+  more = "               and seals\n"
+  page: List<Text> = ["LEDGER\n", wide_titles, "Dam\n", wide_entry, more, wide_entry, more, more]
+  var lines = page + page
+  var roles = outputs.roles(outputs.open(lines.join("")))
+  at = each(1..17)
+  lines.insert(at, "{" ".repeat(each(0, 15, 40))}Continued on next page\n")
+  roles.insert(at, "note")
+  expect outputs.roles(outputs.open(lines.join(""))) == roles
+  outputs.expect_same_as_plain(lines.join(""), :decimal_point, 1)
+}
+
+test "a page's number under a description is a note only as the last line of text" {
+  (rest, role) = each(
+    ("page 3\n\n--------\n", "note"),
+    ("page 3\n{wide_entry}", "wrapped"),
+    ("page 3 of 5\n", "wrapped"),
+    ("see page 3\n", "wrapped"),
+    ("page\n", "wrapped"),
+  )
+
+  text = "{wide_titles}{wide_entry}{" ".repeat(15)}{rest}"
+  expect outputs.roles(outputs.open(text))[2] == role
+  outputs.expect_same_as_plain(text, :decimal_point, 1)
+}
