@@ -4,7 +4,7 @@
 - Should a date with its month spelled out, as in "Ending balance 31 March 1994", be left out of a carried total's wording? Only dates in digits are, and ones like 31-MAR-94, so that line is an entry.
 - Is a line that says only "prior balance" a carried total, even if it could be part of a wrapped description? It's taken for one, and so is checked, unless it has both a date and a reference and the next line on its page goes on with its description.
 - Should text at the top of a page be joined to the last description, even after the name of a new section? It is, if it starts no further left than that description, and that's reported. It may really name a section inside the new one.
-- Is "Subtotal 9.00", with one space and all in the description's column, a total? Straight under an entry it's taken for more of the description, as "Total 12.5 mm" would be, and so isn't checked. With two spaces it's reported. A "Total" there with no amounts at all joins the description too, as do a page number and "Continued on next page" unless they're in the footer.
+- Is "Subtotal 9.00", with one space and all in the description's column, a total? Straight under an entry it's taken for more of the description, as "Total 12.5 mm" would be, and so isn't checked. With two spaces it's reported. A "Total" there with no amounts at all joins the description too.
 - Is a code that could be a date, such as 10-20-30, a date? It is, and makes an entry of its section's name.
 - Does a subtotal end its section even if the next name is indented further? It does, which suits centered names. But a station that has entries and a subtotal of its own is then missing from the accounts under it.
 - Is any colon in a section's name the end of its kind? It is, so "Gates: painting" is inside "Turbines: repairs" unless a total has closed that.
@@ -25,6 +25,7 @@
 - A page begins at a form feed, and wherever the report's first worded line is repeated with other numbers. Blank pages aren't counted, and lines are counted through the whole file.
 - What's above a page's titles is its heading, even if it has figures. But a short line on the left that isn't on every page names a section. If the first page repeats its titles, so does the line above its first ones.
 - A page number, "End of report", and a footer are notes. The footer is the last lines that the first two pages share, up to eight, if they have no figures and come after a blank line or a rule. A later page needn't have all of them, or the gap. But a line isn't part of it if the first page's table has another like it at the same indent, as "DEPT 100" is like "DEPT 200".
+- A line that says only "Continued on next page" is a note wherever it stands, and a description may go on under it. So is a page's last line of text, if it says only "Page" and a number. Capitals don't matter, nor do asterisks or dashes around either, or brackets and full stops around the first.
 - A file of 1 MB or more is read a piece at a time, as far as the size that it had when it was opened, and maybe twice. If it shrinks or can't be read partway through, the exit code is 2, though some records may have been written, and the last of them may be cut short.
 - One run reads one table. Figures on the pages before it, or under other titles, are reported wherever they are on their line. Nothing there is a record or a section.
 

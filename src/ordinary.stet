@@ -337,6 +337,7 @@ inline fn Copier.copy_description(
 // Takes a line that's under an entry, and starts no further left than its description.
 inline fn Copier.is_wrapped(self, page: Page, line: Line) -> Bool {
   if line.end - line.origin > @middle.end { return false }
+  if wording.is_page_turn(page.at(line.span())) { return false }
   if page.has_point(line.span()) and stray.is_total(page, line, @notation) { return false }
   not (@middle.is_before_amounts and is_sign(page.bytes[line.end - 1])) and not page.is_rule(line)
 }

@@ -44,10 +44,10 @@ pub fn recover(report: [u8], point: u8, titles: [Text], unsummed: [Text]) -> Rec
     clerk.books.page_top = clerk.books.postings.size
     columns = table.columns(page)
     var is_under_entry = false
-    for line in page {
+    for at, line in page {
       role = try roles.pop()
       clerk.read(line, role, columns, is_under_entry)
-      is_under_entry = role is "detail" | "wrapped"
+      if not plain.is_page_foot(page, at) { is_under_entry = role is "detail" | "wrapped" }
     }
   }
 

@@ -14,6 +14,7 @@ data Seen {
   can_wrap: Bool = false,
   can_complete: Bool = false,  // it could hold the amounts of an entry above it
   is_remark: Bool = false,
+  is_page_foot: Bool = false,
   is_continuation: Bool = false,
   is_stray_total: Bool = false,
   says_carried: Bool = false,
@@ -62,7 +63,7 @@ fn is_wrapped(line: Seen, done: [Seen]) -> Bool {
       or done[index].role == "section" and not is_at_top(done[index].page, done[..index])
   }
 
-  last = done[done.size - 1]
+  last = done.last_where(each => not each.is_page_foot) else panic("there is a detail")
   is_adjacent = last.page == line.page and ["detail", "wrapped"].has(last.role)
   hang = line.offset - done[at].offset
   if ends_entry or hang < 0 or not (is_adjacent or is_at_top(line.page, done)) { return false }
@@ -194,7 +195,7 @@ fn Reader.read_page(self, page: [Line]) -> List<Seen> {
 
   if is_all_heading and top > 0 {
     for at in 0..top {
-      if ["blank", "rule", "carried"].has(seen[at].role) { continue }
+      if ["blank", "rule", "carried"].has(seen[at].role) or seen[at].is_page_foot { continue }
       if seen[at].is_stray_total and not @is_heading(page[at]) { continue }
       is_name = ["section", "total"].has(seen[at].role)
         and not seen[at].has_figures
@@ -208,9 +209,10 @@ fn Reader.read_page(self, page: [Line]) -> List<Seen> {
 
   footer = @footer_lines(page)
   for at, line in page {
-    if ["blank", "rule", "heading"].has(seen[at].role) { continue }
-    is_first = seen[..at].all(each => ["blank", "rule", "heading"].has(each.role))
-      and not page[..at].any(each => @table.is_titles(each))
+    if ["blank", "rule", "heading"].has(seen[at].role) or seen[at].is_page_foot { continue }
+    is_first = seen[..at].all(
+      each => ["blank", "rule", "heading"].has(each.role) or each.is_page_foot
+    ) and not page[..at].any(each => @table.is_titles(each))
     is_before_titles = page.get(at + 1) is some(next) and @table.is_titles(next)
     if (is_first or is_before_titles) and @is_heading(line) {
       seen[at] = Seen {
@@ -278,6 +280,7 @@ fn Reader.read_line(self, page: [Line], at: Int, columns: Columns) -> Seen {
   if text == "" { return Seen { role: "blank" } }
   if is_rule(text) { return Seen { role: "rule" } }
   if @table.is_titles(page[at]) { return Seen { role: "heading", is_in_table_after: true } }
+  if plain.is_page_foot(page, at) { return Seen { role: "note", is_page_foot: true } }
 
   cells = columns.cells(text, @table.holds_amounts)
   under_amounts = List

@@ -321,3 +321,15 @@ pub fn is_total_label(phrase: Str) -> Bool {
   says(phrase.trim_chars(decoration)) is :total | :page_total
     and (is_in(all[0], totals) or is_in(all[all.size - 1], totals))
 }
+
+// Whether a line is a note that the lines around it take no notice of.
+pub fn is_page_foot(page: [Line], at: Int) -> Bool {
+  said = page[at].real.lower_ascii()
+  if said.cut_text("continued on next page") is (before, some(after)) {
+    return "{before}{after}".replace(" ", "").trim_chars(punctuation) == ""
+  }
+
+  said.trim_chars(decoration).words().list() is ["page", number]
+    and number.bytes.all(byte => byte.is_digit())
+    and page[at + 1..].all(line => line.text == "" or is_rule(line.text))
+}

@@ -130,6 +130,7 @@ table own_role(is_in_table: Bool, shape: Shape) -> Role {
   _     | :rule                                      => :rule
   _     | :heading or :titles                        => :heading
   _     | :note or :remark or :other_titles          => :note
+  _     | :page_foot                                 => :note
   _     | :bare_amounts or :garbled or :stray_amount => :unknown
   _     | :stray_total                               => :unknown
   true  | :section or :text or :continuation         => :section
@@ -142,6 +143,7 @@ table own_role(is_in_table: Bool, shape: Shape) -> Role {
 }
 
 fn Context.advance(edit self, row: Row, role: Role) {
+  if row.shape is :page_foot { return }
   @follows_entry = role is :detail | :wrapped
   if role is :detail | :wrapped | :total | :unknown { @is_at_page_top = false }
   match role {

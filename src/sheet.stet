@@ -15,6 +15,7 @@ pub type Shape =
   | heading
   | titles
   | note           // a footer or a page number
+  | page_foot      // a note even under a description or above the titles, and ends no entry
   | section        // above the titles
   | entry          // with something to the left of its description
   | unkeyed_entry  // with nothing there
@@ -52,10 +53,11 @@ pub type Sheet {
   title_places: TitlePlaces = TitlePlaces.new(),
   top_lines: List<List<u8>>? = none,  // those lines, unless their cells are needed
   top_cell_count: Size = 0,
-  cells: List<Cell> = [],  // of those rows, and then of the latest
-  is_at_top: Bool = true,  // there has been nothing so far but the heading above the titles
-  footer: Size? = none,    // its first line
-  later_titles: Size = 0,  // the next line that repeats the titles, if that's after next
+  cells: List<Cell> = [],     // of those rows, and then of the latest
+  is_at_top: Bool = true,     // there has been nothing so far but the heading above the titles
+  footer: Size? = none,       // its first line
+  page_number: Size? = none,  // the last line of text, if that's all that it says
+  later_titles: Size = 0,     // the next line that repeats the titles, if that's after next
 }
 
 pub fn Sheet.new() -> Sheet { Sheet {} }
@@ -66,10 +68,16 @@ pub fn Sheet.load(edit self, source: [u8], layout: Layout) {
   titles_at = layout.find_titles(@page)
   last_grid = replace(edit @grid, layout.grid(@page, titles_at, edit @title_places))
   @footer = layout.find_footer(@page)
+  @page_number = find_page_number(@page)
   (@next, @is_at_top, @later_titles) = (0, true, 0)
   if titles_at != @top.size or @grid != last_grid or not @repeats_top() {
     @read_top(titles_at, layout)
   }
+}
+
+fn find_page_number(page: Page) -> Size? {
+  last = try page.lines.find_last_where(line => not line.is_blank() and not page.is_rule(line))
+  if wording.is_only_page_number(page.at(page.lines[last].span())) { last } else { none }
 }
 
 fn Sheet.read_top(edit self, titles_at: Size?, layout: Layout) {
@@ -109,7 +117,7 @@ pub fn Sheet.next_row(edit self, layout: Layout) -> Row {
   @cells.truncate(@top_cell_count)
   var row = if index < @top.size { @top[index] } else { @read_row(index, layout) }
   if row.shape is :titles { @is_at_top = false }
-  if row.shape is :blank | :rule | :titles | :heading { return row }
+  if row.shape is :blank | :rule | :titles | :heading | :page_foot { return row }
 
   // The heading's lines may also start the page, or come just before titles.
   if (@is_at_top or @is_titles(index + 1, layout)) and layout.is_heading(@text_at(index)) {
@@ -135,7 +143,7 @@ pub fn Sheet.end_of_plain_lines(edit self, layout: Layout) -> Size {
   }
 
   before_titles = @later_titles - Int(@later_titles < @page.lines.size)
-  max(@next, min(before_titles, @footer else before_titles))
+  max(@next, min(before_titles, @footer else @page_number else before_titles))
 }
 
 // Passes over some entries.
@@ -167,6 +175,9 @@ fn Sheet.cut_row(edit self, index: Size, layout: Layout) -> Row {
   if line.is_blank() { return Row { shape: :blank } }
   if @page.is_rule(line) { return Row { shape: :rule } }
   if layout.is_titles(@page, line) { return Row { shape: :titles } }
+  if index == @page_number or wording.is_page_turn(@text_at(index)) {
+    return Row { shape: :page_foot }
+  }
 
   first_cell = @cells.size
   @grid.cut(@page, line, layout.holds_amounts, layout.notation, edit @cells)
@@ -357,7 +368,7 @@ fn Sheet.keyed_wording(self, line: Line, description: Span) -> Wording {
 
 // Whether a line has figures, and its whole description says that it's a carried total.
 fn Sheet.says_only_carried(self, index: Size, row: Row, layout: Layout) -> Bool {
-  if row.shape is :blank | :rule | :titles | :carried { return false }
+  if row.shape is :blank | :rule | :titles | :page_foot | :carried { return false }
   cells = @cells_of(row)
   if cells.all(cell => cell.figure is :absent) { return false }
 
@@ -417,7 +428,7 @@ fn Sheet.has_only_heading_above(self, layout: Layout) -> Bool {
 
 fn Sheet.mark_lines_above_titles(edit self, layout: Layout) {
   for index in 0..@top.size {
-    if @top[index].shape is :blank | :rule | :carried { continue }
+    if @top[index].shape is :blank | :rule | :page_foot | :carried { continue }
     is_heading = layout.is_heading(@text_at(index))
     if @top[index].shape is :stray_total and not is_heading { continue }
     names_section = @top[index].shape is :text | :continuation | :total_label

@@ -48,7 +48,8 @@ test shape_of {
   "4100 TURBINE HALL TOTAL                     100.00" => :total
   "4100             Total                      100.00" => :total
   "                 Page total                 100.00" => :page_total
-  "                                         PAGE    2" => :note
+  "                                         PAGE    2" => :page_foot
+  "                                     PAGE NO.    2" => :note
   "4100 Turbines (continued)"                          => :continuation
   "          *** END OF REPORT ***"                    => :remark
   "TOTAL TURBINES"                                     => :total_label

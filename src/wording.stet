@@ -140,6 +140,25 @@ pub fn has_name(text: Str, name: Str) -> Bool {
 
 const decoration = ascii_set(" *=-")
 
+// Whether a line says "Continued on next page" and no more. Most are told by their first byte.
+pub inline fn is_page_turn(line: [u8]) -> Bool {
+  line is [first, ..] and (first | 0x20 == 'c' or punctuation.has(first)) and says_page_turn(line)
+}
+
+const around_words = ascii_set_where(byte => byte == ' ' or punctuation.has(byte))
+
+fn says_page_turn(line: [u8]) -> Bool {
+  bare = line.trim_chars(around_words)
+  bare.last_items(4).equals_no_case_ascii("page")
+    and same_words(bare.lower_ascii(), "continued on next page")
+}
+
+// Whether a line says "Page" and a number, and no more.
+pub fn is_only_page_number(line: [u8]) -> Bool {
+  (word, some(number)) = line.trim_chars(decoration).cut(' ') else return false
+  word.equals_no_case_ascii("page") and number.trim_start().all(byte => byte.is_digit())
+}
+
 // Whether a line ends in "(continued)" or the like, after something else.
 pub fn is_continuation(line: [u8]) -> Bool {
   if line.size >= 4 and ends_plainly(line.load_le32(line.size - 4)) { return false }
