@@ -659,3 +659,53 @@ test "a page's foot isn't part of its last description" with scenarios {
       == CommandResult { stdout, stderr: "4 records, 1 total checked, 0 problems\n" }
   })
 }
+
+test "an account's name isn't part of the footer below it" with scenarios {
+  input = """
+    FJELLVANN KRAFT         OPERATING LEDGER                  PAGE   1
+
+    DATE      VOUCHER  DESCRIPTION                           AMOUNT
+    --------  -------  ------------------------------  ------------
+    4100 Turbines
+    01/03/94  V-1      Seals                                 100.00
+    02/03/94  V-2      Oil                                    50.00
+                       Subtotal                              150.00
+
+    4200 Insurance
+
+    Company confidential
+    \u{c}FJELLVANN KRAFT         OPERATING LEDGER                  PAGE   2
+
+    DATE      VOUCHER  DESCRIPTION                           AMOUNT
+    --------  -------  ------------------------------  ------------
+    03/03/94  V-3      Crane                                   5.00
+                       Subtotal                                5.00
+
+    4300 Insurance
+
+    Company confidential
+    \u{c}FJELLVANN KRAFT         OPERATING LEDGER                  PAGE   3
+
+    DATE      VOUCHER  DESCRIPTION                           AMOUNT
+    --------  -------  ------------------------------  ------------
+    03/03/94  V-4      Crane                                   5.00
+                       Subtotal                                5.00
+
+    Company confidential
+
+    """
+
+  stdout = """
+    page,line,section,DATE,VOUCHER,DESCRIPTION,AMOUNT
+    1,6,4100 Turbines,01/03/94,V-1,Seals,100.00
+    1,7,4100 Turbines,02/03/94,V-2,Oil,50.00
+    2,17,4200 Insurance,03/03/94,V-3,Crane,5.00
+    3,27,4300 Insurance,03/03/94,V-4,Crane,5.00
+
+    """
+
+  with_tool(() => {
+    expect run_command("", input: input)
+      == CommandResult { stdout, stderr: "4 records, 3 totals checked, 0 problems\n" }
+  })
+}
