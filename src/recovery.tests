@@ -929,3 +929,25 @@ test "a page's number under a description is a note only as the last line of tex
   expect outputs.roles(outputs.open(text))[2] == role
   outputs.expect_same_as_plain(text, :decimal_point, 1)
 }
+
+test "a footer under a blank line makes no difference to the sections above it" {
+  form = each("4#00 Insurance", "410# Insurance", "Unit #", "Seepage #", "4#00", "Dept: #\n  Roads")
+  footer = each("Confidential", "Printed 9:5#\n    Page #", "-------\nForm 7\n\nSheet #")
+  var text = "", expected: List<Text> = ["Dam"]
+  for page in 1..=3 {
+    name = form.replace("#", "{page}")
+    text.add("{wide_titles}{if page == 1 { "Dam\n" } else { "" }}{wide_entry}{grand_total("1.00")}")
+    text.add("\n{name}\n\n{footer.replace("#", "{page}")}\n\u{c}")
+    if page < 3 { expected.push(name.replace("\n  ", " > ")) }
+  }
+
+  expect recovered(text).records.map(record => copy (record.split(',').get(2) else "")) == expected
+  outputs.expect_same_as_plain(text, :decimal_point, 1)
+}
+
+test "a footer's upper line may have a page number in it" {
+  line = each("Form 7", "Page # of 3  Form 7", "Form 7, PAGE NO. #/3", "Sheet #", "- # -")
+  text = pages_ending_in([9, 10, 11].map(page => "\n{line.replace("#", "{page}")}\n\nConfidential"))
+  expect recovered(text).records.all(record => record.contains(",Dam,"))
+  outputs.expect_same_as_plain(text, :decimal_point, 1)
+}
