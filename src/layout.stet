@@ -275,7 +275,13 @@ fn Layout.repeated_footer(self, page: Page, later: [[u8]]) -> List<List<u8>> {
   var count: Size = 0
   for at in 0..min(own.size, others.size) {
     (line, other) = (page.lines[own[at]], next.lines[others[at]])
-    if not wording.same_but_for_numbers(page.at(line.span()), next.at(other.span())) { break }
+    (text, other_text) = (page.at(line.span()), next.at(other.span()))
+    if not wording.same_but_for_numbers(text, other_text) { break }
+
+    // Above a blank line, "4200 Insurance" and "4300 Insurance" are the table's last lines.
+    is_past_blank = page.lines[own[at]..own[0]].any(below => below.is_blank())
+      or next.lines[others[at]..others[0]].any(below => below.is_blank())
+    if is_past_blank and not wording.same_but_for_page_number(text, other_text) { break }
     if @is_like_line_in_table(page, own[at]) { break }
     if stands_apart(page, own[at]) and stands_apart(next, others[at]) { count = at + 1 }
   }

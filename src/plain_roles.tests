@@ -120,6 +120,11 @@ fn Reader.learn_heading(edit self, pages: [List<Line>]) {
     })
 
     if is_in_table or bare != plain.without_numbers(second[others[count]].text) { return }
+    is_past_blank =
+      (first[at..own[0]] + second[others[count]..others[0]]).any(line => line.text == "")
+    is_same = plain.without_page_number(first[at].text)
+      == plain.without_page_number(second[others[count]].text)
+    if is_past_blank and not is_same { return }
     shared.push(bare)
     if is_apart(first, at) and is_apart(second, others[count]) { @footer = shared }
   }

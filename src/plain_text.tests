@@ -333,3 +333,22 @@ pub fn is_page_foot(page: [Line], at: Int) -> Bool {
     and number.bytes.all(byte => byte.is_digit())
     and page[at + 1..].all(line => line.text == "" or is_rule(line.text))
 }
+
+const label_end = ascii_set(" .:#")
+
+pub fn without_page_number(text: Str) -> Text {
+  alone = text.trim_chars(decoration)
+  if alone.size <= 2 and alone.parse_digits(10) is not none { return "" }
+
+  var kept = "", done = 0
+  for number in words(text.bytes.map(byte => if byte.is_digit() { "9" } else { " " }).join("")) {
+    before = text[done..number.start]
+    label = bare_words(before.lower_ascii().trim_chars(label_end).trim_suffix(" no"))
+    kept.add(
+      if is_in(label.last() else "", "page sheet") { before } else { text[done..number.end] }
+    )
+    done = number.end
+  }
+
+  single_spaced("{kept}{text[done..]}")
+}

@@ -238,6 +238,28 @@ pub fn same_but_for_numbers(a: [u8], b: [u8]) -> Bool {
   i == a.size and j == b.size
 }
 
+pub fn same_but_for_page_number(a: [u8], b: [u8]) -> Bool {
+  same_words(without_page_number(a), without_page_number(b))
+}
+
+const before_page_number = ascii_set(" .:#")
+
+// A page's number comes after "Page" or the like, or is alone and too short for an account's code.
+fn without_page_number(line: [u8]) -> List<u8> {
+  if line.trim_chars(decoration) is ['0'..='9'] | ['0'..='9', '0'..='9'] { return [] }
+
+  var kept = List<u8>(), rest = line
+  while rest.find_where(byte => byte.is_digit()) is some(start) {
+    end = start + (rest[start..].find_where(byte => not byte.is_digit()) else rest.size - start)
+    label = rest[..start].trim_chars(before_page_number).lower_ascii()
+    word = last_word(label.strip_suffix(" no") else label).trim_chars(punctuation)
+    kept.extend(rest[..if word == "page" or word == "sheet" { start } else { end }])
+    rest = rest[end..]
+  }
+
+  concat([kept, rest])
+}
+
 // Whether two lines differ at most in the digits of one short whole number, such as a page's. No
 // rule can then tell them apart, except that for the titles.
 pub fn same_but_for_a_number(a: [u8], b: [u8]) -> Bool {
