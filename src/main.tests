@@ -709,3 +709,38 @@ test "an account's name isn't part of the footer below it" with scenarios {
       == CommandResult { stdout, stderr: "4 records, 3 totals checked, 0 problems\n" }
   })
 }
+
+test "numbered levels nest at one indent" with scenarios {
+  input = """
+    FJELLVANN KRAFT         OPERATING LEDGER                  PAGE   1
+
+    DATE      VOUCHER  DESCRIPTION                           AMOUNT
+    --------  -------  ------------------------------  ------------
+    Level 1: A
+    Level 2: B
+    03/03/94  V-1      Crane                                   5.00
+                       Subtotal                                5.00
+    Level 2: C
+    03/03/94  V-2      Crane                                   5.00
+                       Subtotal                                5.00
+    Level 1: D
+    Level 2: B
+    03/03/94  V-3      Crane                                   5.00
+                       Subtotal                                5.00
+                       Grand total                            15.00
+
+    """
+
+  stdout = """
+    page,line,section,DATE,VOUCHER,DESCRIPTION,AMOUNT
+    1,7,Level 1: A > Level 2: B,03/03/94,V-1,Crane,5.00
+    1,10,Level 1: A > Level 2: C,03/03/94,V-2,Crane,5.00
+    1,14,Level 1: D > Level 2: B,03/03/94,V-3,Crane,5.00
+
+    """
+
+  with_tool(() => {
+    expect run_command("", input: input)
+      == CommandResult { stdout, stderr: "3 records, 4 totals checked, 0 problems\n" }
+  })
+}
