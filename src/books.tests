@@ -118,3 +118,25 @@ test "a carried total's own words don't name a section" {
 test "entries that no total covers are remembered" {
   expect follow(["A", "1", "B", "2", "Total B = 2", "4", "c/f ~ 7"]).unchecked == [1, 5]
 }
+
+test "an entry is in the latest section of each numbered level" (steps: List<u8>) {
+  kind = each("Level #", "LEVEL#", "Org level #", "Sub-level 0#")
+  var script = List<Text>(), open = List<Text>(), expected = List<Text>()
+  for at, step in steps {
+    open.truncate(Int(step) % 3)
+    for depth in open.size..3 {
+      open.push("{kind.replace("#", "{depth + 1}")}: Site {at}")
+      script.push(open[depth])
+    }
+
+    script.push("1")
+    expected.push(open.join(" > "))
+  }
+
+  expect paths_in(script.join(";")) == expected
+}
+
+test "a level takes the place of one with its own number, or with entries" {
+  expect paths_in("Level 1: A;Level 1: B;1;Level 2: C;1") == ["Level 1: B", "Level 2: C"]
+  expect paths_in("Leveller 1: A;Leveller 2: B;1") == ["Leveller 2: B"]
+}

@@ -67,6 +67,7 @@ const outlines: List<List<Text>> = [
   ["Station: @", "Account: 4#00"],
   ["Station: @", "Acct 4#00: Upkeep"],
   ["#0: @", "4#00: Upkeep"],
+  ["Level 1: @", "Level 2: #00", "Level 3: 4#00"],
   ["STATION @", "ACCOUNT 4#00 Upkeep"],
   ["DEPT #00", "Works no. #"],
   ["OMRÅDE # @", "DEPT #00", "ACCOUNT 4#00 Dept"],
