@@ -47,7 +47,7 @@
 - A line with no digits, a gap of two spaces and words under the amounts is other titles, unless it has a colon before its first gap. So "STATION: DAM    REGION: INLAND" names a section, with one space between its words.
 - A line that begins with a total's label, carried or not, and has a figure that isn't under the amounts is reported, even after a date or above the titles. But an undated subtotal with just one space before its figure may be taken for wrapped text, or for part of a page's top.
 - If an entry's amounts, or more of its description, are on the next page after the name of a new section, they stay with that entry and are reported.
-- A section is inside those that are indented less, and inside one of another kind, as "Account: 4100" is in "Station: Upper Dam". Kinds that differ only in their numbers, as "Account 4100:" and "Account 4200:" do, are the same if they're equally long or the earlier has entries directly under it. A section ends at the next name if a subtotal has covered all of its entries. Repeating an open section's name, with or without "(continued)", doesn't start a new one.
+- A section is inside those that are indented less, and inside one of another kind, as "Account: 4100" is in "Station: Upper Dam". Kinds that differ only in their numbers, as "Account 4100:" and "Account 4200:" do, are the same if they're equally long or the earlier has entries directly under it. But if they have the word "level", in capitals or not, only such entries make them the same. A section ends at the next name if a subtotal has covered all of its entries. Repeating an open section's name, with or without "(continued)", doesn't start a new one.
 - Between two names at the same indent with no colon, the later is inside the earlier, open one if their kinds differ and the earlier has no entries directly under it. Otherwise it takes the earlier one's place. Such a name's kind is its first word, in capitals or not, if that's all letters and the next word begins with a digit, as in "DEPT 100". All other such names are of one kind.
 
 ### Totals

@@ -26,13 +26,21 @@ fn kind_by_number(name: Str) -> Str {
   if rest.bytes is ['0'..='9', ..] and first.chars.all(unicode.is_letter) { first } else { "" }
 }
 
+// Takes kinds that are the same but for their numbers, and says if they're two different levels.
+fn are_levels(a: Str, b: Str) -> Bool {
+  letters = a.bytes.map(byte => if byte.is_letter() or byte >= 0x80 { byte } else { ' ' })
+  letters.words().any(word => word.equals_no_case_ascii("level"))
+    and a.replace(" ", "") != b.replace(" ", "")
+}
+
 // Whether a new name at the same indent takes an open section's place, rather than going inside it.
 fn is_replaced_by(open: Section, name: Str) -> Bool {
   if open.name.has(':') and name.has(':') {
     // "4200: Gates" follows "4100: Turbines", but may be inside "10: Upper Dam".
     (open_kind, kind) = (kind_by_colon(open.name), kind_by_colon(name))
     return wording.same_but_for_numbers(open_kind, kind)
-      and (open_kind.size == kind.size or open.has_own_entries)
+      and (open.has_own_entries
+        or (open_kind.size == kind.size and not are_levels(open_kind, kind)))
   }
 
   if open.name.has(':') or name.has(':') { return kind_by_colon(open.name) == kind_by_colon(name) }

@@ -69,8 +69,10 @@ pub fn Books.open(edit self, line: Str, indent: Int) {
   closed = @sections.find_where(open => {
     is_same_kind = if open.name.has(':') and name.has(':') {
       (earlier, later) = (before_colon(open.name), before_colon(name))
+      is_other_level =
+        says_level(later) and earlier.split(' ').list().join("") != later.split(' ').list().join("")
       plain.without_numbers(earlier) == plain.without_numbers(later)
-        and (open.has_own_entries or earlier.size == later.size)
+        and (open.has_own_entries or (earlier.size == later.size and not is_other_level))
     } else if open.name.has(':') or name.has(':') {
       before_colon(open.name) == before_colon(name)
     } else {
@@ -87,6 +89,14 @@ pub fn Books.open(edit self, line: Str, indent: Int) {
 }
 
 fn before_colon(name: Str) -> Str { name[..name.find(':') else 0] }
+
+fn says_level(kind: Str) -> Bool {
+  padded = " {kind.lower_ascii()} "
+  any at in 1..padded.size - 5 {
+    padded.bytes[at..].starts_with("level")
+      and [padded[at - 1], padded[at + 5]].all(byte => byte < 128 and not byte.is_letter())
+  }
+}
 
 fn before_number(name: Str) -> Str {
   [first, second, ..] = name.split(' ').list() else return ""
