@@ -308,6 +308,7 @@ fn Printer.print_total(edit self, section: Str, sums: Sums) {
   label = match @style.label {
     :named => "Total {name}"
     :name_first => "** {name} totals:"
+    :kind if section.starts_with("Level") => "{section.cut(':').0} TOTAL"
     :kind => "{section.cut(' ').0.trim_suffix(":")} TOTAL"
     :bare => "TOTAL"
   }
