@@ -61,11 +61,14 @@ pub data UnknownTitle { title: Text }
 pub fn totaled_columns(pages: [[u8]], layout: Layout) -> List<Bool> {
   var desk = Desk.new(layout), handover = Handover.first()
   var is_totaled = layout.titles.map(_ => false)
-  for event in desk.read(pages, layout, edit handover).events {
-    :total(printed) = event else continue
-    if printed.role is not :total or wording.of_line(printed.label) is :grand_total { continue }
-    for column, figure in printed.figures {
-      if figure is not :absent { is_totaled[column] = true }
+  for page in pages {
+    if is_totaled == layout.holds_amounts { break }
+    for event in desk.read([page], layout, edit handover).events {
+      :total(printed) = event else continue
+      if printed.role is not :total or wording.of_line(printed.label) is :grand_total { continue }
+      for column, figure in printed.figures {
+        if figure is not :absent { is_totaled[column] = true }
+      }
     }
   }
 

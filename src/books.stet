@@ -240,32 +240,27 @@ pub fn Books.check_page_total(edit self, total: Total) -> Check {
   @settle(:since(:page_top), total)
 }
 
+// A report may carry any running total, but has to bring forward one that it carried. Unless the
+// label says which, the nearest is taken.
 pub fn Books.check_carried(edit self, total: Total) -> Check {
   claim result.is_true(total, @postings)
 
   // Nothing carried is added to the books.
   claim identical(self, Books { ..old self, carried: @carried })
 
-  check = @compare(@cover_of_carried(total), total)
-  @carried.expected.clear()
-  if not check.disagreements.is_empty() { @carried.has_wrong = true }
-  for cover in @running_totals() {
+  var covers = @running_totals()
+  for cover in covers {
     if @scope(cover).agrees(total.amounts) { @carried.on_page.push_unique(cover) }
   }
 
-  check
-}
-
-// A report may carry any running total, but has to bring forward one that it carried. Unless the
-// label says which, the nearest is taken.
-fn Books.cover_of_carried(self, total: Total) -> Cover {
-  if outline.find_named(@sections, carry.names(total.label)) is some(depth) {
-    return :section(depth)
-  }
-
-  var covers = @running_totals()
   if not @carried.expected.is_empty() { covers.retain(cover => @carried.expected.has(cover)) }
-  @nearest(covers, total)
+  @carried.expected.clear()
+
+  named = outline.find_named(@sections, carry.names(total.label))
+  check =
+    @compare(if named is some(depth) { :section(depth) } else { @nearest(covers, total) }, total)
+  if not check.disagreements.is_empty() { @carried.has_wrong = true }
+  check
 }
 
 // From the innermost section out, and then the report's own.

@@ -17,6 +17,7 @@ data Candidate {
 // Returns how many pages come before the table, whose titles have the most lines of figures under
 // them. The earlier win a tie.
 pub fn page_count(pages: [[u8]], notation: Notation) -> Size {
+  if pages.size == 1 { return 0 }  // It may be a whole report, which needn't be scanned for this.
   var candidates = find_candidates(pages, notation)
   if candidates.size > 1 { count_figure_lines(pages, notation, edit candidates) }
   candidates.max_by(candidate => candidate.figure_lines)?.page else pages.size
