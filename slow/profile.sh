@@ -7,7 +7,7 @@ reports=$(mktemp -d)
 trap 'rm -r "$reports"' EXIT
 python3 slow/ledgers.py 400000 > "$reports/usual"
 python3 slow/ledgers.py 100000 crlf subtitle wide unfed > "$reports/unusual"
-python3 slow/ledgers.py 10000 unkeyed > "$reports/unkeyed"
+python3 slow/ledgers.py 30000 unkeyed > "$reports/unkeyed"
 
 # Each has misprinted totals, so the program exits with 1.
 stet build --profile -- sh -c '
