@@ -1,14 +1,8 @@
 # Notes
 
 ## Open questions
-- Should a date with its month spelled out, as in "Ending balance 31 March 1994", be left out of a carried total's wording? Only dates in digits are, and ones like 31-MAR-94, so that line is an entry.
-- Is a line that says only "prior balance" a carried total, even if it could be part of a wrapped description? It's taken for one, and so is checked, unless it has both a date and a reference and the next line on its page goes on with its description.
-- Should text at the top of a page be joined to the last description, even after the name of a new section? It is, if it starts no further left than that description, and that's reported. It may really name a section inside the new one.
-- Is "Subtotal 9.00", with one space and all in the description's column, a total? Straight under an entry it's taken for more of the description, as "Total 12.5 mm" would be, and so isn't checked. With two spaces it's reported. A "Total" there with no amounts at all joins the description too.
-- Is a code that could be a date, such as 10-20-30, a date? It is, and makes an entry of its section's name.
-- Does a subtotal end its section even if the next name is indented further? It does, which suits centered names. But a station that has entries and a subtotal of its own is then missing from the accounts under it.
-- Is any colon in a section's name the end of its kind? It is, so "Gates: painting" is inside "Turbines: repairs" unless a total has closed that.
-- Should these be read too? An entry that says only "Cont. 4411" is taken for a carried total, and reported if it doesn't agree. And pages with no form feeds aren't found if a banner comes before the first heading, so the heading's lines may name sections.
+- Do the figures on a page without titles count for the titles before it, when the table is chosen? They do, so that titles which are printed once can win.
+- If a page ends with one carried total that's right and one that's wrong, may the next page bring any running total forward? It may. The wrong one is reported either way.
 
 ## Rules that must always hold
 1. Every amount comes out exactly as it was printed, and is never rounded or guessed.
@@ -19,6 +13,7 @@
 6. Every line gets the same role that a plain version gives it, and the records and problems are that version's too.
 
 ## Other rules
+README.md lists the limits that these leave.
 
 ### Text and pages
 - Text is UTF-8, and a byte that isn't is Latin-1. Each character takes one position, tabs stop at every eighth, and the other control characters below code 32 are spaces. Overprinting and carriage-control columns aren't interpreted.
