@@ -1,8 +1,8 @@
 # Notes
 
 ## Open questions
-- Do the figures on a page without titles count for the titles before it, when the table is chosen? They do, so that titles which are printed once can win.
-- If a page ends with one carried total that's right and one that's wrong, may the next page bring any running total forward? It may. The wrong one is reported either way.
+- What should a balance equal under a section that has no entries and no opening line? That isn't an account, so it's the latest account's, as the ticket says. A right "Closing balance 0.00" there is reported.
+- Are a closing line's other figures checked? They are, as they were before, so that a wrong one isn't passed over. So are a carried balance's figures outside the debit and credit columns.
 
 ## Rules that must always hold
 1. Every amount comes out exactly as it was printed, and is never rounded or guessed.
@@ -11,6 +11,8 @@
 4. Each entry comes out once, with its whole description and every section that it's in, wherever the page breaks fall.
 5. A figure that can't be read or placed is reported, and not dropped in silence.
 6. Every line gets the same role that a plain version gives it, and the records and problems are that version's too.
+7. With `--debit`, each closing balance equals the opening balances plus the recovered debits less credits, exactly, or is reported.
+8. With `--debit`, each opening balance counts once, wherever the page breaks fall.
 
 ## Other rules
 README.md lists the limits that these leave.
@@ -48,15 +50,33 @@ README.md lists the limits that these leave.
 ### Totals
 - A line is a total if it says "total" or "subtotal", or is under a rule that's only under the amounts. A line that begins with a date or a reference has to say nothing else, or to have both the word and the rule. With no amounts, the word has to come first or last.
 - A line is a carried total if it says carried, brought or balance forward, b/f, c/f, opening or closing balance, or the like. On a dated line the description has to begin with those words, so "Leave carried forward" is an entry.
-- A line with amounts is also a carried total if its description says one of these and no more, apart from dates and numbers in digits, capitals, and asterisks or a colon around the words:
+- A line with amounts is also a carried total if its description says one of these and no more, apart from dates, numbers in digits, capitals, and asterisks or a colon around the words:
   - "balance" or "bal", after beginning, beg, starting, ending, end, previous or prior;
   - "from previous page" or "to next page", alone or after total or subtotal;
   - any wording of a carried total with a hyphen or a full stop for a space, or with "forwarded" for "forward".
+- A date there may follow "as of", "as at", "at" or "on". It may have an English month, in full or in three letters, with a day or a year beside it. So "Prior balance May" and "Prior balance on 4100" are entries. A date with such words names no section.
 - With no amounts, a line in any of those wordings is a note, unless it's wrapped. But one from that list is an entry if it has both a date and a reference. And a line with a name, and a code before those words, names a section, as "2050 Losses carried forward" does, unless an open section has that name and code.
-- An opening balance is a carried total like any other. If the report doesn't have the entries behind it, it's reported, and so is a total that includes it.
+- Without `--debit`, an opening balance is a carried total like any other. If the report doesn't have the entries behind it, it's reported, and so is a total that includes it.
 - A grand, final or report total covers all the entries since the last one, and a page total those on its page.
 - A total that names an open section covers and closes it. Another covers the entries since the last total, within its section unless it says only "Total". If there are none, it covers the next section out, or else the entries outside all sections.
 - A carried total has to equal the running total of the section that it names. If it names none, that of any open section will do, or that since the last total or grand total.
-- If a page ends with carried totals that are all right, the next page's first has to be a running total that one of them equals, unless it names a section. An entry or its amounts, a subtotal or a new section between them lifts that. A page total, wrapped text or a repeated name doesn't.
+- If a page ends with carried totals that are all right, the next page's first has to be a running total that one of them equals, unless it names a section. An entry or its amounts, a subtotal or a new section between them lifts that. A page total, wrapped text or a repeated name doesn't. If any of them is wrong, the next page may bring any running total forward.
 - A blank in a subtotal is zero if an earlier one had an amount in that column, if any in the first 100 pages but a grand total has, or if the whole line is blank. Otherwise that column isn't checked, and nor is one that's `--unsummed`.
 - Entries that no total covers are a problem, since the report may have been cut short. So are an entry's amounts that come after the last total.
+
+### Balances
+These rules need `--debit`.
+- `--credit`, `--balance` and `--accounts` need `--debit`, and `--accounts` can't go with `--roles`. Each title has to name just one column of amounts, and no two the same one, even with `--roles`. Otherwise the exit code is 2. `--unsummed` doesn't stop a balance from being checked.
+- An account is a section with entries or an opening line directly under it. Those outside all sections make one with no name. Its balance is its opening balance, or zero, plus its debits less its credits so far. The latest account is that of the last entry or opening line, and with none the balance is zero.
+- A name that comes again after its section has ended starts another account. But a name of the latest account, or of a section around it, isn't a new section here if it ends in "continued" or the like, or comes straight after a page that ended with a carried total other than a closing line. The account goes on under it.
+- An entry's amounts count for its own account, even if they come after a new section's name.
+- A line's printed balance is its figure in the balance column, or else its debit less its credit. If that can't be read it's reported and not compared, and an opening balance is zero.
+- An account's opening line is the first carried total before its entries that says opening, beginning, beg, starting, previous, prior, brought, b/f or b/fwd. Or it says just "balance forward" in any spelling, such as "BAL.FWD", apart from dates, numbers and what's left of the description. A page's first carried total isn't one if the page before ended with a carried total, and no entry, subtotal or new section is between them.
+- An opening line prints its account's opening balance. It's never a record, and needs no total. Its figures outside the balance column count in every total that would cover an entry in its place, and sections nest as if it were an entry.
+- An entry's figure in the balance column has to be its account's balance after it. A wrong one is reported, unless that account's previous running balance was off by just as much. Blanks aren't checked.
+- The balance column is never summed. A subtotal's or grand total's figure there has to equal the whole balances of the accounts whose entries or opening lines it covers, added up. A blank there, or a page total's figure, isn't checked.
+- Any other carried total that says closing, ending or end is a closing line. Its printed balance has to equal the latest account's. After a subtotal or grand total, with no entry, opening line or new section between, it has to equal that total's sum of balances instead. The entries so far of the accounts that it checks need no subtotal.
+- On any other carried total, a figure in the balance column has to be the latest account's balance, and the rest are checked as usual. With no figure there, its debit less its credit may be that balance, which is one more running total to carry over a page. A wrong one is compared with the balance only if that's the nearest.
+- The remaining figures of a closing line, or of a balance that's carried as a debit or a credit, are checked as a carried total's. That leaves out a debit and a credit that come to the line's balance, and a figure that repeats the subtotal just before it.
+- A wrong balance is one problem, with both figures and the difference, printed less recovered. Opening lines and running balances aren't counted among the totals checked.
+- `--accounts` lists the accounts in the order of their first entries or opening lines. Debit and credit are the sums of the entries alone, and closing is the balance, whatever was printed. Amounts have two places, or more where needed to be exact.
