@@ -54,7 +54,7 @@ README.md lists the limits that these leave.
   - "balance" or "bal", after beginning, beg, starting, ending, end, previous or prior;
   - "from previous page" or "to next page", alone or after total or subtotal;
   - any wording of a carried total with a hyphen or a full stop for a space, or with "forwarded" for "forward".
-- A date there may follow "as of", "as at", "at" or "on". It may have an English month, in full or in three letters, with a day or a year beside it. So "Prior balance May" and "Prior balance on 4100" are entries. A date with such words names no section.
+- A date there may follow "as of", "as at", "at" or "on". It may have an English month, in full or in three letters, with a day or a year beside it. So "Prior balance May" and "Prior balance on 4100" are entries.
 - With no amounts, a line in any of those wordings is a note, unless it's wrapped. But one from that list is an entry if it has both a date and a reference. And a line with a name, and a code before those words, names a section, as "2050 Losses carried forward" does, unless an open section has that name and code.
 - Without `--debit`, an opening balance is a carried total like any other. If the report doesn't have the entries behind it, it's reported, and so is a total that includes it.
 - A grand, final or report total covers all the entries since the last one, and a page total those on its page.

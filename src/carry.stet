@@ -1,6 +1,7 @@
 // The wordings of a carried total that only count on their own, since an entry's description may
 // have them too, as "Prior balance written off" and "Carry-over leave" do.
 
+import ./dates
 import ./vocabulary { balance_times, forwarded, is_surely_name, punctuation }
 import ./wording { Wording }
 
@@ -12,11 +13,20 @@ pub fn is_whole_description(description: [u8]) -> Bool {
   says_only_carried(description, wording.of_description)
 }
 
-// Whether text has a word that no carried total has.
-pub fn has_other_words(text: [u8]) -> Bool { respell(text) is none }
+// Whether text has a word that no carried total has. It may be only a part of a label, and so have
+// only a part of a date.
+pub fn has_other_words(text: [u8]) -> Bool {
+  has_sure_name(text) or respell(text.words().filter(word => not dates.is_date_word(word))) is none
+}
+
+// This is only for speed.
+fn has_sure_name(text: [u8]) -> Bool {
+  vocabulary.words(text).any(word => is_surely_name(word.first_bytes))
+}
 
 fn says_only_carried(text: [u8], usual_reading: fn([u8]) -> Wording) -> Bool {
-  spelling = respell(text) else return false
+  if has_sure_name(text) { return false }
+  spelling = respell(dates.words_in_digits(text)) else return false
   is_balance(spelling.words)
     or is_page_carry(spelling.words)
     or (spelling.is_unusual and usual_reading(spelling.words.join(" ")) is :carried)
@@ -41,11 +51,9 @@ data Spelling { words: List<Text> = [], is_unusual: Bool = false }
 const joints = ascii_set("-.:*")
 
 // Leaves out dates and numbers. Returns none if there's a word that no carried total has.
-fn respell(text: [u8]) -> Spelling? {
-  if vocabulary.words(text).any(word => is_surely_name(word.first_bytes)) { return none }
-
+fn respell(words: [[u8]]) -> Spelling? {
   var spelling = Spelling {}, follows_number = false
-  for printed in text.words() {
+  for printed in words {
     word = printed.trim_chars(punctuation)
     is_sign = follows_number and is_sign_word(word)
     follows_number = is_number(word)
@@ -86,5 +94,5 @@ fn is_number(word: [u8]) -> Bool {
 pub fn names(label: Str) -> List<Text> {
   all = wording.names(label)
   if all.is_empty() or wording.of_line(label) is :carried { return all }
-  all.filter(name => is_number(name) or has_other_words(name))
+  all.filter(name => is_number(name) or respell([name.bytes]) is none)
 }

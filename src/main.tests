@@ -744,3 +744,31 @@ test "numbered levels nest at one indent" with scenarios {
       == CommandResult { stdout, stderr: "3 records, 4 totals checked, 0 problems\n" }
   })
 }
+
+test "a balance's date may be spelled out" with scenarios {
+  input = """
+    FJELLVANN KRAFT         GENERAL LEDGER                    PAGE   1
+
+    DATE      VOUCHER  DESCRIPTION                                 AMOUNT
+    --------  -------  ------------------------------------  ------------
+    4100 Turbines
+                       Beg. balance as at March 1, 1994              0.00
+    02/03/94  V-1      Seals                                       100.00
+    03/03/94  V-2      Prior balance on May invoice                 25.00
+                       Ending balance 31 March 1994                125.00
+                       Total 4100                                  125.00
+
+    """
+
+  stdout = """
+    page,line,section,DATE,VOUCHER,DESCRIPTION,AMOUNT
+    1,7,4100 Turbines,02/03/94,V-1,Seals,100.00
+    1,8,4100 Turbines,03/03/94,V-2,Prior balance on May invoice,25.00
+
+    """
+
+  with_tool(() => {
+    expect run_command("", input: input)
+      == CommandResult { stdout, stderr: "2 records, 3 totals checked, 0 problems\n" }
+  })
+}

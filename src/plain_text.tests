@@ -263,7 +263,7 @@ const balance_times = "beginning beg starting ending end previous prior"
 // Whether text is a carried total's wording and no more, apart from dates and numbers. reading is
 // how it would be read if it were spelled in the usual way.
 pub fn says_only_carried(text: Str, reading: fn(Str) -> Says) -> Bool {
-  printed = bare_words(text)
+  printed = with_dates_as_numbers(bare_words(text))
   var parts = List<Text>(), is_respelled = false
   for at, word in printed {
     is_sign = is_in(word, "cr dr") and at > 0 and is_digits(printed[at - 1])
@@ -285,6 +285,50 @@ pub fn says_only_carried(text: Str, reading: fn(Str) -> Says) -> Bool {
   })
 
   is_balance or is_page_carry or (is_respelled and not says_more and reading(said) is :carried)
+}
+
+const months =
+  "january february march april may june july august september october november december"
+
+fn is_month(word: Str) -> Bool {
+  months.words().any(name => word == name or word == name[..3])
+}
+
+// D is a day, Y a year or a day and a year, and M a month.
+fn date_part(word: Str) -> Text {
+  form = word.bytes.map(byte => if byte.is_digit() { '9' } else { byte }).utf8_lossy()
+  days = "9 99 9st 9nd 9rd 9th 99st 99nd 99rd 99th"
+  before_year = form.strip_suffix("9999") else "?"
+  has_year = (before_year == "" or days.words().any(day => before_year == "{day},"))
+    and "1900" <= word.last_bytes(4) <= "2099"
+  if is_in(form, days) { "D" } else if has_year { "Y" } else if is_month(word) { "M" } else { "?" }
+}
+
+// J is a month that's joined to its numbers, and N any other date of one word.
+fn date_form(word: Str) -> Text {
+  parts = word.replace("/", "-").replace(".", "-").split('-').map(part => date_part(part))
+  if is_in(word, "as of at on") { return word }
+  if parts.size > 1 and parts.count(part => part == "M") == 1 and not parts.has("?") { return "J" }
+  if is_date(word) { "N" } else { date_part(word) }
+}
+
+// Takes bare words.
+fn with_dates_as_numbers(all: [Text]) -> List<Text> {
+  forms = ["as of ", "as at ", "at ", "on ", ""].flat_map(lead => {
+    ["D of M", "D M", "Y M", "M D", "M Y", "J", "N"].map(date => "{lead}{date} ")
+  })
+
+  var done = List<Text>()
+  while done.size < all.size {
+    next = all[done.size..].first_items(5).map(word => "{date_form(word)} ").join("")
+    if forms.first_where(form => form != "N " and next.starts_with(form)) is some(found) {
+      done.grow_by(found.count(" "), "0")
+    } else {
+      done.push(all[done.size])
+    }
+  }
+
+  done
 }
 
 fn pieces_of(word: Str) -> List<Text> {

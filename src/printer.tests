@@ -111,6 +111,18 @@ const carry_wordings: List<List<Text>> = [
   ["|Total|Subtotal", "from previous page|to next page"],
 ]
 
+const around_labels: List<Text> = [
+  "@",
+  "@:",
+  "** @ **",
+  "*@*",
+  "@ 31/03/94",
+  "@ 31-MAR-94",
+  "@ 1994",
+  "@ as of 31 March 1994",
+  "@ at Mar 31",
+]
+
 // Some whole labels, for tests that try each.
 pub const carried_wordings: List<Text> = [
   "Carried forward",
@@ -123,6 +135,9 @@ pub const carried_wordings: List<Text> = [
   "Beg. bal.",
   "Ending balance 31/03/94",
   "Prior balance:",
+  "End bal. as of 31 May 1994",
+  "March 1994 ending balance",
+  "As at 1/3/94 BAL.FWD",
   "BAL.FWD",
   "Carried-forward",
   "Balance forwarded",
@@ -423,8 +438,7 @@ fn Printer.carry_label(edit self) -> Text {
   }
 
   if @rng.chance(0.5) { label = label.upper_ascii() }
-  around = pick(edit @rng, ["@", "@:", "** @ **", "*@*", "@ 31/03/94", "@ 31-MAR-94", "@ 1994"])
-  decorated = around.replace("@", label)
+  decorated = pick(edit @rng, around_labels).replace("@", label)
   if decorated.size <= @style.description_width { decorated } else { label }
 }
 
@@ -495,6 +509,7 @@ const scraps: List<Text> = [
   "c/f ",
   "Prior bal ",
   "BAL.FWD",
+  " on 1 May ",
   "to next page",
   "Page 2",
   "\n                         Continued on next page\n",

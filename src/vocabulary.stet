@@ -41,6 +41,14 @@ pub const balance_times: List<Text> = [
 
 pub const forwarded = "forwarded"
 
+// So do these, in a date.
+pub const date_leads: List<Text> = ["as", "at", "on"]
+
+pub const months: List<Text> = [
+  "january", "february", "march", "april", "may", "june", "july", "august", "september", "october",
+  "november", "december",
+]
+
 pub const punctuation = ascii_set("*=-_:.,()$+")
 
 pub fn kind_of(printed: [u8]) -> Kind {
@@ -161,14 +169,20 @@ inline fn is_known(stem: u64) -> Bool {
   (stems[at / 64] >> (at % 64)) & 1 == 1
 }
 
-inline fn bit_of(stem: u64) -> Int { Int(hash(stem) >> 51) }
+inline fn bit_of(stem: u64) -> Int { Int(hash(stem) >> 50) }
 
-const stems: [u64; 128] = known_stems()
+const stems: [u64; 256] = known_stems()
 
-fn known_stems() -> [u64; 128] {
-  var bits = [u64(0); 128]
-  all = Kind.all.map(kind => copy words_of(kind)) + balance_times + [forwarded]
-  for word in all.join(" ").split(' ') {  // Some are empty, which is the stem of a number.
+fn known_words() -> List<Text> {
+  in_dates = date_leads + months + months.map(name => copy name[..3])
+  Kind.all.map(kind => copy words_of(kind)) + balance_times + [forwarded] + in_dates
+}
+
+fn known_stems() -> [u64; 256] {
+  var bits = [u64(0); 256]
+
+  // Some are empty, which is the stem of a number.
+  for word in known_words().join(" ").split(' ') {
     at = bit_of(stem_of(word.bytes.load_le64_padded()))
     bits[at / 64] |= u64(1) << (at % 64)
   }

@@ -13,8 +13,7 @@ test "each word is found, in any case and with any punctuation" {
 
 // Changes one byte of each known word to every value, or adds one to its end.
 fn each_near_word(visit: fn([u8])) {
-  known = Kind.all.map(kind => copy words_of(kind)) + balance_times + [forwarded]
-  for word in known.join(" ").words() {
+  for word in known_words().join(" ").words() {
     for at in [0, word.size / 2, word.size - 1, word.size] {
       for byte in 33..256 {
         visit(concat([word[..at], [u8(byte)], word[min(at + 1, word.size)..]]))

@@ -1,7 +1,7 @@
 // What the words on a line say that it is.
 
 import ./page { is_letter }
-import ./vocabulary { Kind, kind_of, punctuation, words }
+import ./vocabulary { Kind, kind_of, months, punctuation, words }
 
 pub type Wording =
   | ordinary
@@ -205,16 +205,12 @@ pub fn is_date(word: [u8]) -> Bool {
   }
 }
 
-const months: List<Text> = [
-  "jan", "feb", "mar", "apr", "may", "jun", "jul", "aug", "sep", "oct", "nov", "dec",
-]
-
 // The same for a cell, which may also be spaced as in 3 JAN 94. "20 DAM 12" begins a section's
 // name.
 pub fn is_date_cell(cell: [u8]) -> Bool {
   is_date(cell) and match cell.words().list() {
     [_] => true
-    [_, month, _] => months.any(name => month.equals_no_case_ascii(name))
+    [_, month, _] => months.any(name => month.equals_no_case_ascii(name[..3]))
     else => false
   }
 }
