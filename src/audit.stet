@@ -1,6 +1,8 @@
 // Checks a report's totals as its batches go by, and words each problem for the reader.
 
+import ./accounts { Account, Accounts }
 import ./amount { Amount }
+import ./balances { BalanceColumns }
 import ./books { Books, Check, Total, are_latest }
 import ./journal {
   Desk, Event, Handover, Journal, Printed, late_count, postings_in, problem_count, totals_in,
@@ -18,6 +20,7 @@ pub type Audit {
   late_line: Int? = none,  // has late amounts, which no total has followed yet
   pub readonly first_line: Int = 1,  // of the next batch, as an editor counts them
   pub readonly books: Books,
+  accounts: Accounts?,  // if balances are checked
   pub readonly total_count: Int = 0,
   pub readonly problems: List<Text> = [],
   pub readonly compared: ProofOnly<List<Comparison>> = proof_only([]),
@@ -48,6 +51,7 @@ pub type Summary {
   pub readonly record_count: Int,
   pub readonly total_count: Int,
   pub readonly problems: List<Text>,
+  pub readonly accounts: List<Account>,
   pub readonly compared: ProofOnly<List<Comparison>>,
 }
   // There's a problem for each amount of a total that isn't the sum of its details.
@@ -76,7 +80,12 @@ pub fn totaled_columns(pages: [[u8]], layout: Layout) -> List<Bool> {
 }
 
 // Totals aren't checked in the unsummed columns.
-pub fn Audit.new(layout: Layout, unsummed: [Text], take is_totaled: List<Bool>) -> Audit {
+pub fn Audit.new(
+  layout: Layout,
+  unsummed: [Text],
+  columns: BalanceColumns?,
+  take is_totaled: List<Bool>,
+) -> Audit {
   // Every other column of amounts is checked.
   claim if succeeds {
     every column, title in layout.titles {
@@ -101,7 +110,8 @@ pub fn Audit.new(layout: Layout, unsummed: [Text], take is_totaled: List<Bool>) 
   }
 
   titles = layout.titles.map(title => title.name)
-  Audit { titles, is_summed, is_totaled, books: Books.new(titles.size) }
+  accounts = columns.map(found => Accounts.new(found))
+  Audit { titles, is_summed, is_totaled, books: Books.new(titles.size), accounts }
 }
 
 // Takes in the next batch, and returns the pages and sections of its records.
@@ -137,6 +147,7 @@ pub fn Audit.follow(edit self, journal: Journal) -> List<Group> {
       }
       :entries(entries) => {
         @books.add_entries(entries, @first_line)
+        if edit @accounts is some(accounts) { accounts.add_entries(entries, @books) }
         groups.push(Group {
           count: entries.entry_count,
           page: @page,
@@ -145,7 +156,7 @@ pub fn Audit.follow(edit self, journal: Journal) -> List<Group> {
       }
       :late_amounts(line) => @note_late_amounts(line)
       :late_text(line) => @note_late_text(line)
-      :section(line, indent) => @books.start_section(line, indent)
+      :section(line, indent) => @start_section(line, indent)
       :total(printed) => @check(printed, edit amounts)
       :problem(line, problem) => @report(line, problem)
     }
@@ -153,6 +164,11 @@ pub fn Audit.follow(edit self, journal: Journal) -> List<Group> {
 
   @first_line += journal.line_count
   groups
+}
+
+fn Audit.start_section(edit self, line: Str, indent: Int) {
+  is_new = @books.start_section(line, indent)
+  if is_new and edit @accounts is some(accounts) { accounts.start_section(@books) }
 }
 
 fn Audit.note_late_amounts(edit self, line: Int) {
@@ -190,6 +206,7 @@ pub fn Audit.finish(take self) -> Summary {
     record_count: @books.entry_count,
     total_count: @total_count,
     problems,
+    accounts: if take @accounts is some(accounts) { accounts.all } else { [] },
     compared: @compared,
   }
 }

@@ -113,6 +113,9 @@ pub fn Books.new(column_count: Size) -> Books {
 
 pub fn Books.section_path(self) -> Text { outline.path(@sections) }
 
+// How many sections are open.
+pub fn Books.depth(self) -> Size { @sections.size }
+
 pub fn Books.start_page(edit self) {
   // A page break starts the page's total, and changes no other.
   claim every since: Since {
@@ -125,7 +128,8 @@ pub fn Books.start_page(edit self) {
   @carried.turn_page()
 }
 
-pub fn Books.start_section(edit self, line: Str, indent: Int) {
+// Returns false if the line only repeats an open section's name.
+pub fn Books.start_section(edit self, line: Str, indent: Int) -> Bool {
   // A new section starts with nothing, and changes no total that stays open.
   claim identical(@scopes, old @scopes)
   claim identical(@sections, old @sections)
@@ -134,11 +138,12 @@ pub fn Books.start_section(edit self, line: Str, indent: Int) {
       and @keeps_sections(old self, @sections.size - 1))
 
   name = wording.section_name(line)
-  if outline.is_open(@sections, line, name, indent) { return }
+  if outline.is_open(@sections, line, name, indent) { return false }
   @sections.truncate(outline.depth_of_new(@sections, name, indent))
   @sections.push(Section { name, indent, scope: Scope.new(@column_count) })
   @has_new_section = true
   @carried.clear()
+  true
 }
 
 // Takes entries whose lines are counted from first_line. There may be only the amounts of the last

@@ -31,7 +31,7 @@ fn follow(script: [Str]) -> Outcome {
     } else if text == "/" {
       books.start_page()
     } else {
-      books.start_section(text.trim(), text.size - text.trim_start().size)
+      _ = books.start_section(text.trim(), text.size - text.trim_start().size)
     }
   }
 

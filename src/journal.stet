@@ -15,7 +15,7 @@ import ./titles
 pub type Event =
   | page            // one that isn't blank
   | entries(Scope)  // with no other event between them
-  // the next entries begin with amounts of one that was on an earlier page
+  // the next entries are only the amounts of one that was on an earlier page
   | late_amounts(line: Int)
   | late_text(line: Int)  // a page's first words go on with an entry from an earlier page
   | section(line: Text, indent: Int)
@@ -258,15 +258,18 @@ fn Journal.add_line(edit self, sheet: Sheet, index: Size, row: Row, layout: Layo
   prove @roles.count_of(:unknown) == (old @roles).count_of(:unknown) + Int(role is :unknown)
   match role {
     :detail | :wrapped => {
+      has_amounts = row.shape is :unkeyed_entry | :bare_amounts
+      is_late = role is :wrapped and has_amounts and @entries is none
       if role is :detail {
         @start_entry(number, layout)
-      } else if row.shape is :unkeyed_entry | :bare_amounts {
-        if @entries is none { @push(:late_amounts(number)) }
-      } else if not follows_entry {
+      } else if is_late {
+        @push(:late_amounts(number))
+      } else if not has_amounts and not follows_entry {
         @push(:late_text(number))
       }
 
       @add_to_entry(page, sheet.cells_of(row), number, layout)
+      if is_late { @end_entries() }  // The next entry may be in another account.
     }
     :section => @push(:section(page.text(line.span()), row.indent))
     :total | :page_total | :carried => {

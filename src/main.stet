@@ -1,8 +1,10 @@
 import cli
 import cores
 import io
+import ./accounts
 import ./amount { Notation }
 import ./audit { Summary, UnknownTitle, wrong_count }
+import ./balances { BadTitle, BalanceColumns, BalanceTitles }
 import ./layout { NoTable }
 import ./listing
 import ./recovery
@@ -15,10 +17,21 @@ data Options {
   file: cli.FileOrDash?,
   decimal_comma: Bool,   // amounts are printed like 1.234,50
   unsummed: List<Text>,  // don't check totals in this column, such as a running balance
+  debit: Text?,          // check each account's balances, with its debits in this column
+  credit: Text?,         // the column of its credits
+  accounts: Bool,        // print each account's balances in place of the records
   roles: Bool,           // only print each line with its role
 }
+  where debit is not none or (credit is none and not accounts),
+    "--credit and --accounts need --debit",
+    not (accounts and roles), "--accounts can't be used with --roles"
 
-Options is cli.Cli { file as "REPORT", unsummed as "--unsummed TITLE" }
+Options is cli.Cli {
+  file as "REPORT",
+  unsummed as "--unsummed TITLE",
+  debit as "--debit TITLE",
+  credit as "--credit TITLE"
+}
 
 const found_problems: u8 = 1
 const cannot_start: u8 = 2
@@ -40,6 +53,7 @@ fn main() -> u8 {
       )
       UnknownTitle(unknown) =>
         io.report(cannot_start, "unprint: no column is titled {unknown.title}")
+      BadTitle(bad) => io.report(cannot_start, "unprint: {bad.fault.message} {bad.title}")
       io.Error { reason: :closed, .. } => closed_pipe
       io.Error(reason) => io.report(lost_output, "unprint: the output is incomplete: {reason}")
     }
@@ -49,10 +63,10 @@ fn main() -> u8 {
 fn run(options: Options) -> u8 {
   // It exits with 0 only if each total that was compared is the sum of its details.
   claim if succeeds and not options.roles {
-    any recovery.recover(_, _, _) returned summary {
-      print_summary(summary) called
-        and (result == 0) == summary.problems.is_empty()
-        and (result == found_problems or wrong_count(summary.compared) == 0)
+    any recovery.recover(_, _, _, _) returned found {
+      print_summary(found) called
+        and (result == 0) == found.problems.is_empty()
+        and (result == found_problems or wrong_count(found.compared) == 0)
     }
   }
 
@@ -62,12 +76,21 @@ fn run(options: Options) -> u8 {
   // One batch can't be shared, and starting the other cores would take longer than reading it.
   if input.size() <= usual_batch_size { cores.at_most(1) }
   report = Report.open(input, notation)
+  columns = options.debit.map(debit => {
+    BalanceColumns.find(BalanceTitles { debit, credit: options.credit }, report.layout)
+  })
+
   if options.roles {
     listing.write_roles(report, text => io.write_stdout(text))
     return 0
   }
 
-  print_summary(recovery.recover(report, options.unsummed, csv => io.write_stdout(csv)))
+  summary = recovery.recover(report, options.unsummed, columns, csv => {
+    if not options.accounts { io.write_stdout(csv) }
+  })
+
+  if options.accounts { io.write_stdout(accounts.csv(summary.accounts)) }
+  print_summary(summary)
 }
 
 // Returns the exit code.

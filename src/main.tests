@@ -772,3 +772,45 @@ test "a balance's date may be spelled out" with scenarios {
       == CommandResult { stdout, stderr: "2 records, 3 totals checked, 0 problems\n" }
   })
 }
+
+test "the accounts may be printed in place of the records" with scenarios {
+  with_tool(() => {
+    expect run_command("ledger.txt --debit debit --credit CREDIT --accounts") == CommandResult {
+      ..run_command("ledger.txt"),
+      stdout: """
+        section,opening,debit,credit,closing
+        STATION: BLÅSJØ > 4100 Turbine maintenance,0.00,12140.50,0.00,12140.50
+        STATION: BLÅSJØ > 4200 Dam and waterways,0.00,21375.25,5000.00,16375.25
+        STATION: LOWER FALLS > 3000 Power sales,0.00,0.00,977654.10,-977654.10
+
+        """,
+    }
+  })
+}
+
+test "the options for balances have to name different columns of amounts" with scenarios {
+  (options, message) = each(
+    ("--debit RATE", "no column of amounts is titled RATE"),
+    ("--debit RATE --roles", "no column of amounts is titled RATE"),
+    ("--debit DEBIT --credit VOUCHER", "no column of amounts is titled VOUCHER"),
+    ("--debit DEBIT --credit debit", "more than one option names the column debit"),
+    ("--credit CREDIT", "need --debit"),
+    ("--accounts", "need --debit"),
+    ("--debit DEBIT --accounts --roles", "--accounts can't be used with --roles"),
+  )
+
+  with_tool(() => {
+    refused = run_command("ledger.txt {options}")
+    expect refused.exit_code == 2 and refused.stdout == "" and refused.stderr.contains(message)
+  })
+}
+
+test "a title that two columns of amounts have is refused" with scenarios {
+  with_tool(() => {
+    expect run_command("--debit NOK", input: "ITEM     NOK     NOK\nOil     1.00    2.00\n")
+      == CommandResult {
+        exit_code: 2,
+        stderr: "unprint: more than one column of amounts is titled NOK\n",
+      }
+  })
+}

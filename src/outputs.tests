@@ -1,9 +1,12 @@
 // Collects what the program writes for a report.
 
+import ./accounts
 import ./amount { Notation }
 import ./audit { Summary }
+import ./balances { BalanceColumns }
 import ./layout { NoTable }
 import ./listing
+import ./plain_accounts { Options }
 import ./plain_records
 import ./plain_roles
 import ./recovery
@@ -20,9 +23,13 @@ pub fn open(text: [u8], notation: Notation = :decimal_point, batch_size: Size = 
   Report.open(:memory(copy text), notation, batch_size)
 }
 
-pub fn csv(report: Report, unsummed: [Text] = []) -> (Text, Summary) {
+pub fn csv(
+  report: Report,
+  unsummed: [Text] = [],
+  columns: BalanceColumns? = none,
+) -> (Text, Summary) {
   with Output = Pieces {} {
-    summary = recovery.recover(report, unsummed, piece => Output.add(piece))
+    summary = recovery.recover(report, unsummed, columns, piece => Output.add(piece))
     (Output.all(), summary)
   }
 }
@@ -47,13 +54,36 @@ pub fn expect_same_as_plain(text: [u8], notation: Notation, batch_size: Size, un
     if (unsummed >> (column % 8)) & 1 == 1 { names.push(title.lower_ascii()) }
   }
 
-  for chosen in [List<Text>(), names] {
-    (out, summary) = csv(report, chosen)
-    rows = out.cut('\n').1 else panic("it has a header")
-    expect plain_records.recover(text, notation.point, titles, chosen) == plain_records.Recovered {
-      csv: rows,
+  for chosen in [List<Text>(), names] { compare(text, report, chosen, none) }
+}
+
+// The same with balances checked, in the columns of amounts that choice picks.
+pub fn expect_same_balances_as_plain(
+  text: [u8],
+  notation: Notation,
+  batch_size: Size,
+  choice: u8 = 0,
+) {
+  report = open(text, notation, batch_size) catch NoTable(_) { return }
+  all = List<Size>.filled_by(report.layout.titles.size, column => column)
+  [debit, ..] = all.filter(column => report.layout.holds_amounts[column]) else return
+  rest = all.filter(column => column > debit and report.layout.holds_amounts[column])
+  credit = if choice & 1 == 0 { rest.first() } else { none }
+  unsummed = if choice >= 224 { [report.layout.titles[debit].name] } else { List<Text>() }
+  compare(text, report, unsummed, Options { debit, credit })
+}
+
+fn compare(text: [u8], report: Report, unsummed: [Text], options: Options?) {
+  columns = options.map(each => BalanceColumns { debit: each.debit, credit: each.credit })
+  (out, summary) = csv(report, unsummed, columns)
+  titles = report.layout.titles.map(title => title.name)
+  expect plain_records.recover(text, report.layout.notation.point, titles, unsummed, options)
+    == plain_records.Recovered {
+      csv: without_header(out),
+      accounts: without_header(accounts.csv(summary.accounts).utf8_lossy()),
       total_count: summary.total_count,
       problems: summary.problems,
     }
-  }
 }
+
+pub fn without_header(out: Str) -> Str { out.cut('\n').1 else panic("it has a header") }

@@ -5,13 +5,23 @@ import ./plain_text { bare_words, is_name }
 import ./plain_text as plain
 
 // The amounts on one line of an entry, in billionths.
-pub data Posting { line: Int, is_first: Bool, amounts: List<i128>, is_checked: Bool = false }
+pub data Posting {
+  line: Int,
+  is_first: Bool,
+  amounts: List<i128>,
+  account: Account,
+  is_checked: Bool = false,
+}
+
+// line is that of the section's name, or 0 outside all sections.
+pub data Account { line: Int, name: Text }
 
 // start is how many postings came before it.
 data Section {
   name: Text,
   indent: Int,
   start: Int,
+  account_line: Int,
   has_own_entries: Bool = false,
   is_totaled: Bool = false,
 }
@@ -31,6 +41,10 @@ pub data Books {
 }
 
 pub fn Books.path(self) -> Text { @sections.map(section => section.name).join(" > ") }
+
+pub fn Books.account_here(self) -> Account {
+  Account { line: @sections.last()?.account_line else 0, name: @path() }
+}
 
 pub fn Books.post(edit self, take posting: Posting) {
   if posting.is_first and edit @sections.last() is some(innermost) {
@@ -59,7 +73,7 @@ pub fn Books.adds_up_to(self, start: Int, amounts: [(Int, i128)]) -> Bool {
 
 const decoration = ascii_set(" *=-")
 
-pub fn Books.open(edit self, line: Str, indent: Int) {
+pub fn Books.open(edit self, line: Str, indent: Int, number: Int) {
   is_continued = plain.is_continuation(line)
   bare = line.trim_chars(decoration)
   name = if is_continued { bare.cut_last(' ').0.trim_chars(decoration) } else { bare }
@@ -85,7 +99,7 @@ pub fn Books.open(edit self, line: Str, indent: Int) {
 
   @carried = []
   @sections.truncate(closed else @sections.size)
-  @sections.push(Section { name, indent, start: @postings.size })
+  @sections.push(Section { name, indent, start: @postings.size, account_line: number })
 }
 
 fn before_colon(name: Str) -> Str { name[..name.find(':') else 0] }

@@ -1,13 +1,14 @@
 // The plain version of the records and the problems, which goes through the lines one at a time.
 
+import ./plain_accounts { Options }
 import ./plain_books { Books, Carried, Posting }
 import ./plain_layout { Columns, Table, is_nothing }
 import ./plain_roles
 import ./plain_text { Line, Run, figures, has_digit, has_point, indent, is_amount, single_spaced }
 import ./plain_text as plain
 
-// The records have no header.
-pub data Recovered { csv: Text, total_count: Int, problems: List<Text> }
+// Neither the records nor the accounts have a header.
+pub data Recovered { csv: Text, accounts: Text, total_count: Int, problems: List<Text> }
 
 // Either part may be empty, and the figure may not be an amount.
 data Cell { text: Run, figure: Run }
@@ -16,6 +17,7 @@ data Clerk {
   table: Table,
   titles: List<Text>,
   unsummed: List<Text>,  // in lower case
+  options: Options?,
   is_totaled: List<Bool>,
   books: Books = Books {},
   page: Int = 0,
@@ -27,7 +29,13 @@ data Clerk {
 }
 
 // Takes the columns' names, to word the problems with.
-pub fn recover(report: [u8], point: u8, titles: [Text], unsummed: [Text]) -> Recovered? {
+pub fn recover(
+  report: [u8],
+  point: u8,
+  titles: [Text],
+  unsummed: [Text],
+  options: Options?,
+) -> Recovered? {
   pages = plain.pages(report)
   table = (try plain_layout.find_table(pages, point)).table
   var roles = (try plain_roles.roles(report, point)).reversed()
@@ -35,6 +43,7 @@ pub fn recover(report: [u8], point: u8, titles: [Text], unsummed: [Text]) -> Rec
     table,
     titles,
     unsummed: unsummed.map(name => name.lower_ascii()),
+    options,
     is_totaled: titles.map(_ => false),
   }
 
@@ -58,8 +67,23 @@ pub fn recover(report: [u8], point: u8, titles: [Text], unsummed: [Text]) -> Rec
     clerk.problems.push("no total covers the amounts on line {line}")
   }
 
-  csv = clerk.records.map(record => record.map(field => quoted(field)).join(",") + "\n").join("")
-  Recovered { csv, total_count: clerk.total_count, problems: clerk.problems }
+  Recovered {
+    csv: csv_of(clerk.records),
+    accounts: csv_of(clerk.account_rows()),
+    total_count: clerk.total_count,
+    problems: clerk.problems,
+  }
+}
+
+fn csv_of(rows: [List<Text>]) -> Text {
+  rows.map(row => row.map(field => quoted(field)).join(",") + "\n").join("")
+}
+
+fn Clerk.account_rows(self) -> List<List<Text>> {
+  options = @options else return []
+  plain_accounts.accounts_of(@books.postings).map(account => {
+    [account.name] + options.sums(@books.postings, account).map(sum => decimal(sum, 2))
+  })
 }
 
 // Notes the columns in which the first 100 pages have subtotals.
@@ -104,7 +128,7 @@ fn Clerk.read(edit self, line: Line, role: Str, columns: Columns, is_under_entry
 
   match role {
     "detail" | "wrapped" => @add_to_record(line, cells, role == "detail")
-    "section" => @books.open(line.real, indent(line.text) - columns.titles[0].start)
+    "section" => @books.open(line.real, indent(line.text) - columns.titles[0].start, line.number)
     "total" | "page_total" | "carried" => @check(line, cells, role)
     "unknown" => @report(line, "can't tell what this line is: {line.real}")
     else => {}
@@ -165,7 +189,9 @@ fn Clerk.add_to_record(edit self, line: Line, cells: [Cell], is_first: Bool) {
   @report_garbled(line, cells)
   amounts =
     cells.map(cell => if @is_amount(cell.figure.text) { @value(cell.figure.text) } else { 0 })
-  @books.post(Posting { line: line.number, is_first, amounts })
+  own = @books.postings.last_where(each => each.is_first and not is_first)
+  account = own?.account else @books.account_here()
+  @books.post(Posting { line: line.number, is_first, amounts, account })
 }
 
 fn Clerk.check(edit self, line: Line, cells: [Cell], role: Str) {

@@ -202,7 +202,7 @@ fn read_record(text: [u8]) -> Record {
 // A page has no control characters, so a field can't have a line break.
 const needs_quotes = ascii_set(",\"")
 
-fn write_field(field: [u8], edit out: List<u8>) {
+pub fn write_field(field: [u8], edit out: List<u8>) {
   if field.find_in(needs_quotes) is none { return out.extend(field) }
   out.push('"')
   for byte in field {

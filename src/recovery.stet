@@ -6,6 +6,7 @@
 import cores
 import tasks
 import ./audit { Audit, Summary, totaled_columns }
+import ./balances { BalanceColumns }
 import ./journal { Desk, Handover }
 import ./layout { Layout }
 import ./records
@@ -29,10 +30,12 @@ fn Turns.pass_baton(edit self, take baton: Baton) {
   baton_passed.wake_all()
 }
 
-// Passes the CSV to write, a piece at a time, and on any core.
+// Passes the CSV to write, a piece at a time, and on any core. Balances are checked if it's given
+// their columns.
 pub fn recover<E: Copy>(
   report: Report,
   unsummed: [Text],
+  columns: BalanceColumns?,
   write: concurrent fn([u8]) fails E,
 ) -> Summary {
   // The summary is the audit's.
@@ -42,7 +45,11 @@ pub fn recover<E: Copy>(
 
   layout = report.layout
   is_totaled = report.pages.read_first(pages => totaled_columns(pages, layout))
-  first = Baton { audit: Audit.new(layout, unsummed, is_totaled), handover: Handover.first() }
+  first = Baton {
+    audit: Audit.new(layout, unsummed, columns, is_totaled),
+    handover: Handover.first(),
+  }
+
   write(records.header(layout))
   last = with Relay = Turns { baton: first } {
     (_, rest) = cores.fold_stream(

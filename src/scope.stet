@@ -36,6 +36,13 @@ pub fn Scope.clear(edit self) {
   @postings = proof_only([])
 }
 
+// In billionths.
+pub fn Scope.sum(self, column: Size) -> i128 {
+  claim result == sum_of(@postings, column)
+
+  @sums[column]
+}
+
 // Takes the line of the first of them.
 pub fn Scope.count_entries(edit self, line: Int, count: Size) {
   claim @sums == old @sums and @postings == old @postings
