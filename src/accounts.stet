@@ -23,20 +23,49 @@ pub type Accounts {
   // These are indexes of all.
   open: List<Size?> = [none],  // for what's outside all sections, and then for each open one
   of_last_entry: Size? = none,
+
+  // No entry, subtotal or new section has come since the carried totals that these are about.
+  ends_with_carried: Bool = false,  // this page has had one
+  is_after_carry: Bool = false,     // the page before had one, and this one hasn't yet
 }
 
 pub fn Accounts.new(columns: BalanceColumns) -> Accounts { Accounts { columns } }
+
+pub fn Accounts.start_page(edit self) {
+  (@is_after_carry, @ends_with_carried) = (@ends_with_carried, false)
+}
+
+// Follows a carried total that isn't an opening line.
+pub fn Accounts.note_carried(edit self) { (@is_after_carry, @ends_with_carried) = (false, true) }
+
+pub fn Accounts.note_subtotal(edit self) { @end_carry() }
+
+fn Accounts.end_carry(edit self) { (@is_after_carry, @ends_with_carried) = (false, false) }
+
+// Whether the next carried total is an opening line, if it's worded as one.
+pub fn Accounts.can_open(self, books: Books) -> Bool {
+  @open[books.depth()] is none and not @is_after_carry
+}
+
+// Takes the balance of an opening line that the books have just added.
+pub fn Accounts.add_opening(edit self, balance: i128, books: Books) {
+  index = @enter(books)
+  @all[index].opening = balance
+  @end_carry()
+}
 
 // Follows a section that the books have just started.
 pub fn Accounts.start_section(edit self, books: Books) {
   @open.truncate(books.depth())
   @open.push(none)
+  @end_carry()
 }
 
 // Takes entries that the books have just added, or else only the late amounts of the last one.
 pub fn Accounts.add_entries(edit self, entries: Scope, books: Books) {
   if entries.entry_count > 0 { @of_last_entry = @enter(books) }
   @all[@of_last_entry else panic("late amounts have an entry")].add(entries, @columns)
+  @end_carry()
 }
 
 // Returns the innermost section's account, which may be a new one.

@@ -9,9 +9,9 @@ fn row(label: Str, cells: [Str]) -> Text {
 }
 
 // Takes lines with semicolons between them, in which "/" is a page break and "=" comes before a
-// debit and a credit, with a comma between them. "Oil" and "Gas" are entries.
+// debit, a credit and a balance, with commas between them. "Oil" and "Gas" are entries.
 fn ledger(script: Str) -> Text {
-  titles = "DATE      REF  {row("ITEM", ["DEBIT", "CREDIT"])}"
+  titles = "DATE      REF  {row("ITEM", ["DEBIT", "CREDIT", "BALANCE"])}"
   lines = script.split(';').map(line => {
     if line == "/" { return "\u{c}{titles}" }
     (label, figures) = line.cut('=')
@@ -32,7 +32,8 @@ fn ledger(script: Str) -> Text {
 fn follow(script: Str) -> Followed {
   text = ledger(script)
   outputs.expect_same_balances_as_plain(text, :decimal_point, 1)
-  (_, summary) = outputs.csv(outputs.open(text), [], BalanceColumns { debit: 3, credit: 4 })
+  (_, summary) =
+    outputs.csv(outputs.open(text), [], BalanceColumns { debit: 3, credit: 4, balance: 5 })
   rows = csv(summary.accounts).utf8_lossy().lines()[1..].map(line => line.replace(".00", ""))
   Followed { rows, problems: summary.problems }
 }
@@ -51,6 +52,95 @@ test rows_of {
 
 test "an entry's late amounts count for its own account" {
   expect rows_of("A;Oil=1;Gas;/;B;seals=2;Oil=4") == ["A,0,3,0,3", "B,0,4,0,4"]
+}
+
+fn problems_of(script: Str) -> List<Text> { follow(script).problems }
+
+test "an opening line is known by its words" {
+  label = each(
+    "Opening balance",
+    "BEGINNING BALANCE",
+    "Beg.bal. as at March 1, 1994",
+    "Starting balance",
+    "Previous balance:",
+    "Prior balance",
+    "Bank brought forward",
+    "Balance b/f",
+    "B/FWD",
+    "Balance forward",
+    "** BAL.FWD 01/03/94 **",
+    "Balance forwarded on 1 March 1994",
+  )
+
+  expect follow("A;{label}=,,5;Oil=1;Total=1") == Followed { rows: ["A,5,1,0,6"], problems: [] }
+}
+
+test "a carried total in other words isn't an opening line" {
+  label = each("Balance carried forward", "c/f", "Total balance forward", "Closing balance")
+  found = follow("A;{label}=5;Oil=1;Total=1")
+  expect found.rows == ["A,0,1,0,1"] and found.problems.size == 1
+}
+
+test "a reference may come before \"Balance forward\", but not the start of a longer label" {
+  (keys, expected) = each(
+    ("01/03/94  GJ   ", "A,5,1,0,6"),
+    ("          OB-1 ", "A,5,1,0,6"),
+    ("         Total ", "A,0,1,0,1"),
+  )
+
+  expect rows_of("A;{keys}{row("Balance forward", ["5.00"]).trim_end()};Oil=1") == [expected]
+}
+
+test "an account has one opening line, which comes before its entries" {
+  (script, expected) = each(
+    ("A;b/f=7,2;Oil=1", "A,5,1,0,6"),
+    ("A;b/f=,2;Oil=1", "A,-2,1,0,-1"),
+    ("A;b/f=7,2,9;Oil=1", "A,9,1,0,10"),
+    ("A;b/f=7,2,9.O0;Oil=1", "A,0,1,0,1"),
+    ("A;b/f=5;b/f=6;Oil=1", "A,5,1,0,6"),
+    ("A;Oil=1;b/f=5", "A,0,1,0,1"),
+    ("b/f=5;Oil=1", ",5,1,0,6"),
+  )
+
+  expect rows_of(script) == [expected]
+}
+
+test "a total that's brought over a page break isn't an opening line" {
+  (between, expected) = each(
+    ("B;c/f=1;/;b/f=1", "B,0,2,0,2"),
+    ("B;c/f=1;Page total=1;/;B;b/f=1", "B,0,2,0,2"),
+    ("B;c/f=1;/;b/f=1;c/f=1;/;b/f=1", "B,0,2,0,2"),
+    ("B;c/f=1;/;b/f=1;b/f=5", "B,5,2,0,7"),
+    ("c/f=1;/;b/f=1;B;b/f=5", "B,5,2,0,7"),
+    ("c/f=1;/;B;b/f=5", "B,5,2,0,7"),
+    ("B;/;b/f=5", "B,5,2,0,7"),
+    ("B;b/f=5;/;b/f=5", "B,5,2,0,7"),
+  )
+
+  expect rows_of("A;Oil=1;Total A=1;{between};Oil=2")[1..] == [copy expected]
+}
+
+test "an opening line counts in each total that would cover an entry in its place" {
+  expect problems_of(
+    each(
+      "A;b/f=5;Oil=1;Page total=6;c/f=6;/;b/f=6;Total A=6;B;b/f=,2;Total B=,2;Grand total=6,2",
+      "A; B;Oil=1;Subtotal=1; C;b/f=5;Subtotal=5;Total=6",
+      "A;b/f=5;B;Oil=1;Subtotal=1;Grand total=6",
+      "A;b/f=5;Subtotal=5;Oil=1;Subtotal=1;Total=6",
+      "A;b/f=,,5;Oil=1;Total A=1",
+    )
+  ) == []
+}
+
+test "a wrong total's problem says that it covers opening lines" {
+  expect problems_of("A;b/f=5;Oil=1;Total A=1;B;b/f=2;Total B=0") == [
+    "page 1, line 5: Total A: DEBIT is printed as 1.00, but the sum of 1 opening line and the entry on line 4 is 6.00 (difference -5.00)",
+    "page 1, line 8: Total B: DEBIT is printed as 0.00, but the sum of 1 opening line is 2.00 (difference -2.00)",
+  ]
+}
+
+test "sections nest as if an opening line were an entry" {
+  expect rows_of("Bank;b/f=5;Unit 1;Oil=1") == ["Bank,5,0,0,5", "Unit 1,0,1,0,1"]
 }
 
 const batch_sizes = [1, 700, 3000, 100_000]

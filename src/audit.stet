@@ -9,7 +9,7 @@ import ./journal {
 }
 import ./layout { Layout }
 import ./records { Group }
-import ./scope { Disagreement, Posting, wrong_columns }
+import ./scope { Disagreement, Posting, Scope, wrong_columns }
 import ./wording
 
 pub type Audit {
@@ -79,7 +79,7 @@ pub fn totaled_columns(pages: [[u8]], layout: Layout) -> List<Bool> {
   is_totaled
 }
 
-// Totals aren't checked in the unsummed columns.
+// Totals aren't summed in the unsummed columns, or in that of the balances.
 pub fn Audit.new(
   layout: Layout,
   unsummed: [Text],
@@ -90,6 +90,7 @@ pub fn Audit.new(
   claim if succeeds {
     every column, title in layout.titles {
       if layout.holds_amounts.get(column) == true
+          and columns?.balance != column
           and not unsummed.any(name => title.name.equals_no_case_ascii(name)) {
         result.is_summed.get(column) == true
       }
@@ -99,6 +100,7 @@ pub fn Audit.new(
   claim if succeeds { result.problems.is_empty() and result.compared.size == 0 }
 
   var is_summed = copy layout.holds_amounts
+  if columns?.balance is some(column) { is_summed[column] = false }
   for name in unsummed {
     if not layout.titles.any(title => title.name.equals_no_case_ascii(name)) {
       fail UnknownTitle { title: name }
@@ -144,6 +146,7 @@ pub fn Audit.follow(edit self, journal: Journal) -> List<Group> {
       :page => {
         @page += 1
         @books.start_page()
+        if edit @accounts is some(accounts) { accounts.start_page() }
       }
       :entries(entries) => {
         @books.add_entries(entries, @first_line)
@@ -157,6 +160,7 @@ pub fn Audit.follow(edit self, journal: Journal) -> List<Group> {
       :late_amounts(line) => @note_late_amounts(line)
       :late_text(line) => @note_late_text(line)
       :section(line, indent) => @start_section(line, indent)
+      :total(printed) if @is_opening(printed) => @add_opening(printed)
       :total(printed) => @check(printed, edit amounts)
       :problem(line, problem) => @report(line, problem)
     }
@@ -169,6 +173,23 @@ pub fn Audit.follow(edit self, journal: Journal) -> List<Group> {
 fn Audit.start_section(edit self, line: Str, indent: Int) {
   is_new = @books.start_section(line, indent)
   if is_new and edit @accounts is some(accounts) { accounts.start_section(@books) }
+}
+
+fn Audit.is_opening(self, printed: Printed) -> Bool {
+  printed.says_opening and @accounts is some(accounts) and accounts.can_open(@books)
+}
+
+fn Audit.add_opening(edit self, printed: Printed) {
+  edit accounts = @accounts else panic("an opening line has an account")
+  var opening = Scope.new(@titles.size)
+  opening.count_opening()
+  for column, figure in printed.figures {
+    if figure is :amount(amount) { opening.add(Posting { column, amount }) }
+  }
+
+  // A figure that can't be read has been reported, and adds nothing, as an entry's doesn't.
+  @books.add_entries(opening, @first_line)
+  accounts.add_opening(accounts.columns.printed_balance(printed.figures)?.value else 0, @books)
 }
 
 fn Audit.note_late_amounts(edit self, line: Int) {
@@ -250,6 +271,11 @@ fn Audit.check(edit self, printed: Printed, edit amounts: List<Amount?>) {
     @report(printed.line, "{name}: {@titles[each.column]} {explain(each, check)}")
   }
 
+  if edit @accounts is some(accounts) {
+    if printed.role is :carried { accounts.note_carried() }
+    if printed.role is :total { accounts.note_subtotal() }
+  }
+
   @total_count += 1
   @compared = proof_only(@compared + [Comparison { printed, amounts, postings: check.postings }])
 }
@@ -272,11 +298,20 @@ fn Audit.fill_in_zeros(edit self, subtotal: Printed, edit amounts: [Amount?]) {
 fn explain(disagreement: Disagreement, check: Check) -> Text {
   places = disagreement.printed.places
   printed = amount.sum_text(disagreement.printed.billionths(), places)
-  first_line = check.first_line else return "is printed as {printed}, but has no entries"
+  if check.item_count() == 0 { return "is printed as {printed}, but has no entries" }
   recovered = amount.sum_text(disagreement.recovered, places)
   difference = amount.sum_text(disagreement.difference(), places)
-  "is printed as {printed}, but the sum of {entries(check.entry_count, first_line)} is {recovered}"
-    + " (difference {difference})"
+  "is printed as {printed}, but the sum of {covered(check)} is {recovered} (difference {difference})"
+}
+
+fn covered(check: Check) -> Text {
+  var parts = List<Text>()
+  if check.opening_count > 0 {
+    parts.push(check.opening_count.with_noun("opening line", "opening lines"))
+  }
+
+  if check.first_line is some(line) { parts.push(entries(check.entry_count, line)) }
+  parts.join(" and ")
 }
 
 fn entries(count: Int, first_line: Int) -> Text {

@@ -1,11 +1,13 @@
 // The columns that an account's balance is worked out from and printed in.
 
+import ./amount { Amount, Places }
+import ./columns { Figure }
 import ./layout { Layout }
 
 // The columns as the options name them.
-pub data BalanceTitles { debit: Text, credit: Text? = none }
+pub data BalanceTitles { debit: Text, credit: Text?, balance: Text? }
 
-pub data BalanceColumns { debit: Size, credit: Size? = none }
+pub data BalanceColumns { debit: Size, credit: Size? = none, balance: Size? = none }
 
 pub table TitleFault | message: LogLine {
   unknown            | "no column of amounts is titled"
@@ -19,7 +21,8 @@ pub fn BalanceColumns.find(titles: BalanceTitles, layout: Layout) -> BalanceColu
   var taken = List<Size>()
   debit = take_column(titles.debit, layout, edit taken)
   credit = titles.credit.map(title => take_column(title, layout, edit taken))
-  BalanceColumns { debit, credit }
+  balance = titles.balance.map(title => take_column(title, layout, edit taken))
+  BalanceColumns { debit, credit, balance }
 }
 
 fn take_column(title: Str, layout: Layout, edit taken: List<Size>) -> Size {
@@ -32,4 +35,31 @@ fn take_column(title: Str, layout: Layout, edit taken: List<Size>) -> Size {
   if taken.has(column) { fail BadTitle { title, fault: :repeated } }
   taken.push(column)
   column
+}
+
+// A balance as a line prints it. Its value is in billionths.
+pub data Balance { value: i128, places: Places }
+
+// A line's balance is its figure in the balance column, or else its debit less its credit. Returns
+// none if that can't be read.
+pub fn BalanceColumns.printed_balance(self, figures: [Figure]) -> Balance? {
+  own = figure_in(figures, @balance)
+  if own is :absent { @net(figures) } else { balance_of(own) }
+}
+
+// Returns a line's debit less its credit, unless one can't be read.
+pub fn BalanceColumns.net(self, figures: [Figure]) -> Balance? {
+  debit = try balance_of(figures[@debit])
+  credit = try balance_of(figure_in(figures, @credit))
+  Balance { value: debit.value - credit.value, places: max(debit.places, credit.places) }
+}
+
+fn figure_in(figures: [Figure], column: Size?) -> Figure { figures[column else return :absent] }
+
+fn balance_of(figure: Figure) -> Balance? {
+  match figure {
+    :amount(amount) => Balance { value: amount.billionths(), places: amount.places }
+    :absent => Balance { value: 0, places: 0 }
+    :garbled => none
+  }
 }

@@ -12,10 +12,13 @@ pub data Total { label: Str, amounts: [Amount?] }
 // How a total compared with its entries.
 pub data Check {
   entry_count: Int,
+  opening_count: Int,
   first_line: Int?,
   disagreements: List<Disagreement>,
   postings: ProofOnly<List<Posting>>,
 }
+
+pub fn Check.item_count(self) -> Int { @entry_count + @opening_count }
 
 // Whether a check says just how a total differs from the latest of these postings.
 pub spec fn Check.is_true(self, total: Total, postings: [Posting]) -> Bool {
@@ -83,7 +86,7 @@ pub type Books {
   claim every method except [check_total, check_page_total, settle] {
     (old @unchecked).is_prefix_of(@unchecked)
   }
-  // Nothing but entries is ever added, so a total isn't, carried or not.
+  // Only add_entries adds anything, so checking a total doesn't, carried or not.
   claim every method except [add_entries] {
     @postings == old @postings and @entry_count == old @entry_count
   }
@@ -147,7 +150,7 @@ pub fn Books.start_section(edit self, line: Str, indent: Int) -> Bool {
 }
 
 // Takes entries whose lines are counted from first_line. There may be only the amounts of the last
-// entry's later lines.
+// entry's later lines, or only an opening line.
 pub fn Books.add_entries(edit self, entries: Scope, first_line: Int) {
   // Each amount is added once to every running total and every open section.
   claim @postings == old @postings + entries.postings
@@ -169,16 +172,16 @@ pub fn Books.add_entries(edit self, entries: Scope, first_line: Int) {
   for edit scope in @scopes { scope.add_entries(entries, first_line) }
   for edit section in @sections { section.scope.add_entries(entries, first_line) }
   @carried.clear()
+  if entries.item_count() > 0 and edit @sections.last() is some(innermost) {
+    innermost.has_own_entries = true
+    innermost.is_totaled = false
+  }
 
   line = entries.first_line else return
   count = entries.entry_count
   @unchecked.push(Run { earlier: @entry_count, count, first_line: first_line + line })
   @entry_count += count
   @has_new_section = false
-  if edit @sections.last() is some(innermost) {
-    innermost.has_own_entries = true
-    innermost.is_totaled = false
-  }
 }
 
 // Checks a subtotal or a grand total, and closes what it covers.
@@ -199,7 +202,7 @@ pub fn Books.check_total(edit self, total: Total) -> Check {
   match cover {
     :section(depth) => @sections.truncate(depth)
     :since(:any_total) => if edit @sections.last() is some(innermost) {
-      innermost.is_totaled = innermost.scope.entry_count <= check.entry_count
+      innermost.is_totaled = innermost.scope.item_count() <= check.item_count()
     }
     :since(since) => {
       @sections.clear()
@@ -221,10 +224,10 @@ fn Books.cover_of(self, label: Str) -> Cover {
   if wording.of_line(label) is :grand_total { return :since(:grand_total) }
   if outline.find_named(@sections, wording.names(label)) is some(depth) { return :section(depth) }
 
-  new_entries = @scope(:since(:any_total)).entry_count
-  if new_entries > 0 {
+  new_items = @scope(:since(:any_total)).item_count()
+  if new_items > 0 {
     // Only a bare "Total" reaches back past the start of its section.
-    is_cut_short = @sections.last() is some(innermost) and innermost.scope.entry_count < new_entries
+    is_cut_short = @sections.last() is some(innermost) and innermost.scope.item_count() < new_items
     if is_cut_short and not wording.is_bare_total(label) { return :section(@sections.size - 1) }
     return :since(:any_total)
   }
@@ -234,7 +237,7 @@ fn Books.cover_of(self, label: Str) -> Cover {
     return :section(depth)
   }
 
-  :since(if @scope(:since(:outer_total)).entry_count > 0 { :outer_total } else { :grand_total })
+  :since(if @scope(:since(:outer_total)).item_count() > 0 { :outer_total } else { :grand_total })
 }
 
 pub fn Books.check_page_total(edit self, total: Total) -> Check {
@@ -303,6 +306,7 @@ fn Books.compare(self, cover: Cover, total: Total) -> Check {
   scope = @scope(cover)
   Check {
     entry_count: scope.entry_count,
+    opening_count: scope.opening_count,
     first_line: scope.first_line,
     disagreements: scope.disagreements(total.amounts),
     postings: scope.postings,

@@ -96,3 +96,25 @@ pub fn names(label: Str) -> List<Text> {
   if all.is_empty() or wording.of_line(label) is :carried { return all }
   all.filter(name => is_number(name) or respell([name.bytes]) is none)
 }
+
+// Whether a carried total is worded as an opening line. It takes the description too, without
+// any reference that the label has to the left of it.
+pub fn says_opening(label: Str, description: Str) -> Bool {
+  parts_of(label).any(part => {
+    part is "opening" | "beginning" | "beg" | "starting" | "previous" | "prior" | "brought" | "b/f"
+      | "b/fwd"
+  })
+    or is_balance_forward(label)
+    or is_balance_forward(description)
+}
+
+fn is_balance_forward(text: Str) -> Bool {
+  spelling = respell(dates.words_in_digits(text)) else return false
+  spelling.words is ["balance" | "bal", "forward" | "fwd"]
+}
+
+const spaces_and_joints = ascii_set_where(byte => byte == ' ' or joints.has(byte))
+
+fn parts_of(label: Str) -> List<Text> {
+  label.split_in(spaces_and_joints).map(part => part.trim_chars(punctuation).lower_ascii())
+}

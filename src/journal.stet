@@ -1,6 +1,8 @@
 // What a batch of pages has in it, in the order that it was printed. It's all that can be told
 // without the books, so each batch can be read on a core of its own.
 
+import ./balances { BalanceColumns }
+import ./carry
 import ./columns { Cell, Figure }
 import ./layout { Layout }
 import ./ordinary { Copier }
@@ -23,7 +25,13 @@ pub type Event =
   | problem(line: Int, Text)
 
 // A total of any kind, with a figure for each column.
-pub data Printed { line: Int, role: Role, label: Text, figures: List<Figure> }
+pub data Printed {
+  line: Int,
+  role: Role,
+  label: Text,
+  figures: List<Figure>,
+  says_opening: Bool = false,  // only if it's carried, and balances are checked
+}
 
 // The amounts of the entries among some events, and the totals among them.
 pub spec fn postings_in(events: [Event]) -> [Posting] {
@@ -50,6 +58,7 @@ pub type Journal {
   pub readonly records: Records,
   pub readonly roles: List<Role> = [],  // one for each line
   pub readonly line_count: Int = 0,
+  columns: BalanceColumns?,
   context: Context,
   entries: Scope? = none,  // since the last event
 }
@@ -101,10 +110,10 @@ spec fn postings_of(cells: [Cell]) -> [Posting] {
 spec fn garbled_count(cells: [Cell]) -> Int { cells.count(cell => cell.figure is :garbled) }
 
 // The memory that pages are read in, which is used again for each.
-pub type Desk { sheet: Sheet, copier: Copier }
+pub type Desk { sheet: Sheet, copier: Copier, columns: BalanceColumns? }
 
-pub fn Desk.new(layout: Layout) -> Desk {
-  Desk { sheet: Sheet.new(), copier: Copier.new(layout.notation) }
+pub fn Desk.new(layout: Layout, columns: BalanceColumns? = none) -> Desk {
+  Desk { sheet: Sheet.new(), copier: Copier.new(layout.notation), columns }
 }
 
 // What the earlier batches will hand over can nearly always be told from their last page.
@@ -124,7 +133,7 @@ pub fn Desk.read(edit self, pages: [[u8]], layout: Layout, edit handover: Handov
   claim result.follows_roles() and result.entries is none
 
   records = Records.new(handover.record.take(), pages.sum(page => page.size))
-  var journal = Journal { records, context: handover.context }
+  var journal = Journal { records, columns: @columns, context: handover.context }
   journal.events.reserve(8 * pages.size)
   journal.roles.reserve(64 * pages.size)
   for page in pages {
@@ -277,7 +286,13 @@ fn Journal.add_line(edit self, sheet: Sheet, index: Size, row: Row, layout: Layo
       @report_misplaced(page, line, cells, number, layout)
       @report_garbled(page, cells, number, layout)
       figures = cells.map(cell => cell.figure)
-      @push(:total(Printed { line: number, role, label: label(page, cells), figures }))
+      var printed = Printed { line: number, role, label: label(page, cells), figures }
+      if role is :carried and @columns is not none {
+        printed.says_opening =
+          carry.says_opening(printed.label, sheet.own_description(index, row, layout))
+      }
+
+      @push(:total(printed))
     }
     :unknown => @push(:problem(number, "can't tell what this line is: {page.text(line.span())}"))
     :blank | :rule | :heading | :note => {}

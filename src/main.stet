@@ -16,21 +16,23 @@ import ./source { Unreadable }
 data Options {
   file: cli.FileOrDash?,
   decimal_comma: Bool,   // amounts are printed like 1.234,50
-  unsummed: List<Text>,  // don't check totals in this column, such as a running balance
+  unsummed: List<Text>,  // don't check totals in this column, such as a rate
   debit: Text?,          // check each account's balances, with its debits in this column
   credit: Text?,         // the column of its credits
+  balance: Text?,        // the column of its running balance
   accounts: Bool,        // print each account's balances in place of the records
   roles: Bool,           // only print each line with its role
 }
-  where debit is not none or (credit is none and not accounts),
-    "--credit and --accounts need --debit",
+  where debit is not none or (credit is none and balance is none and not accounts),
+    "--credit, --balance and --accounts need --debit",
     not (accounts and roles), "--accounts can't be used with --roles"
 
 Options is cli.Cli {
   file as "REPORT",
   unsummed as "--unsummed TITLE",
   debit as "--debit TITLE",
-  credit as "--credit TITLE"
+  credit as "--credit TITLE",
+  balance as "--balance TITLE"
 }
 
 const found_problems: u8 = 1
@@ -77,7 +79,8 @@ fn run(options: Options) -> u8 {
   if input.size() <= usual_batch_size { cores.at_most(1) }
   report = Report.open(input, notation)
   columns = options.debit.map(debit => {
-    BalanceColumns.find(BalanceTitles { debit, credit: options.credit }, report.layout)
+    titles = BalanceTitles { debit, credit: options.credit, balance: options.balance }
+    BalanceColumns.find(titles, report.layout)
   })
 
   if options.roles {

@@ -793,8 +793,11 @@ test "the options for balances have to name different columns of amounts" with s
     ("--debit RATE", "no column of amounts is titled RATE"),
     ("--debit RATE --roles", "no column of amounts is titled RATE"),
     ("--debit DEBIT --credit VOUCHER", "no column of amounts is titled VOUCHER"),
+    ("--debit DEBIT --balance VOUCHER", "no column of amounts is titled VOUCHER"),
+    ("--debit DEBIT --credit CREDIT --balance CREDIT", "more than one option names the column"),
     ("--debit DEBIT --credit debit", "more than one option names the column debit"),
     ("--credit CREDIT", "need --debit"),
+    ("--balance CREDIT", "need --debit"),
     ("--accounts", "need --debit"),
     ("--debit DEBIT --accounts --roles", "--accounts can't be used with --roles"),
   )
@@ -812,5 +815,43 @@ test "a title that two columns of amounts have is refused" with scenarios {
         exit_code: 2,
         stderr: "unprint: more than one column of amounts is titled NOK\n",
       }
+  })
+}
+
+test "a total that's brought forward under a new name isn't its opening balance" with scenarios {
+  input = """
+    FJELLVANN KRAFT         GENERAL LEDGER                    PAGE   1
+
+    DATE      VOUCHER  DESCRIPTION                                  DEBIT        CREDIT
+    --------  -------  ------------------------------------  ------------  ------------
+    1920 Bank
+                       Opening balance                             500.00
+    02/03/94  R-1      Power sales                                 200.00
+    09/03/94  C-2      Payroll                                                    80.00
+                       Total 1920                                  700.00         80.00
+    1930 Savings
+                       Carried forward                             700.00         80.00
+    \u{c}FJELLVANN KRAFT         GENERAL LEDGER                    PAGE   2
+
+    DATE      VOUCHER  DESCRIPTION                                  DEBIT        CREDIT
+    --------  -------  ------------------------------------  ------------  ------------
+                       Brought forward                             700.00         80.00
+                       Opening balance                              40.00
+    10/03/94  R-3      Interest                                      2.00
+                       Total 1930                                   42.00          0.00
+                       Grand total                                 742.00         80.00
+
+    """
+
+  stdout = """
+    section,opening,debit,credit,closing
+    1920 Bank,500.00,200.00,80.00,620.00
+    1930 Savings,40.00,2.00,0.00,42.00
+
+    """
+
+  with_tool(() => {
+    expect run_command("--debit DEBIT --credit CREDIT --accounts", input: input)
+      == CommandResult { stdout, stderr: "3 records, 5 totals checked, 0 problems\n" }
   })
 }

@@ -10,7 +10,7 @@ pub data Section {
   name: Text,
   indent: Int,
   scope: Scope,
-  has_own_entries: Bool = false,  // directly under it, and not in a section inside it
+  has_own_entries: Bool = false,  // or an opening line, directly under it
   is_totaled: Bool = false,       // a total that didn't name it has covered all of its entries
 }
 

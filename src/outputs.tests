@@ -69,12 +69,18 @@ pub fn expect_same_balances_as_plain(
   [debit, ..] = all.filter(column => report.layout.holds_amounts[column]) else return
   rest = all.filter(column => column > debit and report.layout.holds_amounts[column])
   credit = if choice & 1 == 0 { rest.first() } else { none }
+  balance = if choice & 2 == 0 { rest.first_where(column => column != credit) } else { none }
   unsummed = if choice >= 224 { [report.layout.titles[debit].name] } else { List<Text>() }
-  compare(text, report, unsummed, Options { debit, credit })
+  compare(text, report, unsummed, Options { debit, credit, balance })
 }
 
 fn compare(text: [u8], report: Report, unsummed: [Text], options: Options?) {
-  columns = options.map(each => BalanceColumns { debit: each.debit, credit: each.credit })
+  columns = options.map(each => BalanceColumns {
+    debit: each.debit,
+    credit: each.credit,
+    balance: each.balance,
+  })
+
   (out, summary) = csv(report, unsummed, columns)
   titles = report.layout.titles.map(title => title.name)
   expect plain_records.recover(text, report.layout.notation.point, titles, unsummed, options)

@@ -1,9 +1,10 @@
 // The plain version of the accounts. It adds up an account's lines again for each balance.
 
 import ./plain_books { Account, Posting }
+import ./plain_text as plain
 
 // The column that each option names.
-pub data Options { debit: Size, credit: Size? }
+pub data Options { debit: Size, credit: Size?, balance: Size? }
 
 pub fn accounts_of(postings: [Posting]) -> List<Account> {
   var found = List<Account>()
@@ -14,7 +15,28 @@ pub fn accounts_of(postings: [Posting]) -> List<Account> {
 // Returns an account's opening balance, debits, credits and balance.
 pub fn Options.sums(self, postings: [Posting], account: Account) -> List<i128> {
   own = postings.filter(each => each.account == account)
-  debit = own.sum(each => each.amounts[@debit])
-  credit = own.sum(each => if @credit is some(column) { each.amounts[column] } else { 0 })
-  [0, debit, credit, debit - credit]
+  opening = own.sum(each => each.opening else 0)
+  entries = own.filter(each => each.opening is none)
+  debit = entries.sum(each => each.amounts[@debit])
+  credit = entries.sum(each => if @credit is some(column) { each.amounts[column] } else { 0 })
+  [opening, debit, credit, opening + debit - credit]
+}
+
+// Returns the columns that a line's balance is printed in. Any second one is taken off the first.
+pub fn Options.balance_columns(self, printed: [Text]) -> List<Size> {
+  if @balance is some(column) and printed[column] != "" { return [column] }
+  if @credit is some(column) { [@debit, column] } else { [@debit] }
+}
+
+pub fn says_opening(label: Str, description: Str) -> Bool {
+  says_any(label, "opening beginning beg starting previous prior brought b/f b/fwd")
+    or [label, description].any(text => {
+      ["balance", "bal"].any(first => ["forward", "forwarded", "fwd"].any(second => {
+        plain.without_dates(text).0 == [copy first, copy second]
+      }))
+    })
+}
+
+fn says_any(label: Str, words: Str) -> Bool {
+  plain.pieces_of(label).any(piece => words.words().has(piece))
 }

@@ -4,14 +4,17 @@ import unicode
 import ./plain_text { bare_words, is_name }
 import ./plain_text as plain
 
-// The amounts on one line of an entry, in billionths.
+// The amounts on one line of an entry or on an opening line, in billionths.
 pub data Posting {
   line: Int,
   is_first: Bool,
   amounts: List<i128>,
   account: Account,
+  opening: i128? = none,  // the balance that an opening line prints
   is_checked: Bool = false,
 }
+
+pub fn Posting.is_item(self) -> Bool { @is_first or @opening is not none }
 
 // line is that of the section's name, or 0 outside all sections.
 pub data Account { line: Int, name: Text }
@@ -47,7 +50,7 @@ pub fn Books.account_here(self) -> Account {
 }
 
 pub fn Books.post(edit self, take posting: Posting) {
-  if posting.is_first and edit @sections.last() is some(innermost) {
+  if posting.is_item() and edit @sections.last() is some(innermost) {
     (innermost.has_own_entries, innermost.is_totaled) = (true, false)
   }
 
@@ -62,6 +65,9 @@ pub fn Books.has_new_section(self) -> Bool {
 pub fn Books.entry_lines(self, start: Int) -> List<Int> {
   @postings[start..].filter(each => each.is_first).map(each => each.line)
 }
+
+// Entries and opening lines count alike.
+fn Books.item_count(self, start: Int) -> Int { @postings[start..].count(each => each.is_item()) }
 
 pub fn Books.sum(self, start: Int, column: Int) -> i128 {
   @postings[start..].sum(each => each.amounts[column])
@@ -139,9 +145,9 @@ fn Books.named(self, wanted: [Text]) -> Int? {
 // Closes what a total covers, and returns where that starts.
 pub fn Books.close(edit self, label: Str) -> Int {
   end = @postings.size
-  new_entries = @entry_lines(@any_total).size
+  new_entries = @item_count(@any_total)
   covers_innermost = @sections.last() is some(innermost)
-    and @entry_lines(innermost.start).size < new_entries
+    and @item_count(innermost.start) < new_entries
     and not plain.is_bare_total(label)
   depth = @named(names(label))
     else if new_entries == 0 {
@@ -155,7 +161,7 @@ pub fn Books.close(edit self, label: Str) -> Int {
   var start = replace(edit @any_total, end)
   is_grand = plain.is_grand_total(label)
   if is_grand or (depth is none and new_entries == 0) {
-    is_outer = not is_grand and @entry_lines(@outer_total).size > 0
+    is_outer = not is_grand and @item_count(@outer_total) > 0
     start = if is_outer { @outer_total } else { replace(edit @grand_total, end) }
     (@sections, @outer_total) = ([], end)
   } else if depth is some(closed) {
@@ -163,7 +169,7 @@ pub fn Books.close(edit self, label: Str) -> Int {
     @sections.truncate(closed)
   } else if @sections.size > 0 {
     last = @sections.size - 1
-    @sections[last].is_totaled = @entry_lines(@sections[last].start).size <= new_entries
+    @sections[last].is_totaled = @item_count(@sections[last].start) <= new_entries
   }
 
   start

@@ -187,11 +187,34 @@ fn Clerk.add_to_record(edit self, line: Line, cells: [Cell], is_first: Bool) {
   }
 
   @report_garbled(line, cells)
-  amounts =
-    cells.map(cell => if @is_amount(cell.figure.text) { @value(cell.figure.text) } else { 0 })
   own = @books.postings.last_where(each => each.is_first and not is_first)
   account = own?.account else @books.account_here()
-  @books.post(Posting { line: line.number, is_first, amounts, account })
+  @books.post(Posting { line: line.number, is_first, amounts: @amounts(cells), account })
+}
+
+fn Clerk.amounts(self, cells: [Cell]) -> List<i128> {
+  cells.map(cell => if @is_amount(cell.figure.text) { @value(cell.figure.text) } else { 0 })
+}
+
+fn Clerk.is_opening(self, line: Line, cells: [Cell]) -> Bool {
+  description = cells[@table.description].text
+  is_run_on = description.text != ""
+    and line.text[..description.start].words().last() is some(before)
+    and plain.is_ink(line.text, description.start - 2)
+    and not has_digit(before)
+  is_brought = @books.carried.last()?.page == @page - 1
+  plain_accounts.says_opening(label_of(line, cells), if is_run_on { "" } else { description.text })
+    and not @books.postings.any(each => each.account == @books.account_here())
+    and not is_brought
+}
+
+// Takes the columns that it's printed in.
+fn Clerk.printed_balance(self, columns: [Size], printed: [Text]) -> i128? {
+  if columns.any(column => printed[column] != "" and not @is_amount(printed[column])) {
+    return none
+  }
+
+  @value(printed[columns[0]]) - columns[1..].sum(column => @value(printed[column]))
 }
 
 fn Clerk.check(edit self, line: Line, cells: [Cell], role: Str) {
@@ -209,6 +232,14 @@ fn Clerk.check(edit self, line: Line, cells: [Cell], role: Str) {
   @report_garbled(line, cells)
   label = label_of(line, cells)
   var printed = cells.map(cell => cell.figure.text)
+  if role == "carried" and @options is some(options) and @is_opening(line, cells) {
+    opening = @printed_balance(options.balance_columns(printed), printed) else 0
+    (amounts, account) = (@amounts(cells), @books.account_here())
+    @books.post(Posting { line: line.number, is_first: false, amounts, account, opening })
+    @books.carried = []
+    return
+  }
+
   if role == "total" {
     is_all_blank = printed.all(figure => figure == "")
     for column, edit figure in printed {
@@ -221,7 +252,9 @@ fn Clerk.check(edit self, line: Line, cells: [Cell], role: Str) {
   }
 
   checked = List.filled_by(cells.size, column => column).filter(column => {
-    @is_amount(printed[column]) and not @unsummed.has(@titles[column].lower_ascii())
+    @is_amount(printed[column])
+      and not @unsummed.has(@titles[column].lower_ascii())
+      and @options?.balance != column
   })
 
   start = match role {
@@ -262,8 +295,16 @@ fn Clerk.difference(self, figure: Str, start: Int, column: Int) -> Text? {
   (total, sum, lines) = (@value(figure), @books.sum(start, column), @books.entry_lines(start))
   if total == sum { return none }
   printed = "is printed as {decimal(total, @places(figure))}"
-  if lines.is_empty() { return "{printed}, but has no entries" }
-  "{printed}, but the sum of {entries(lines)} is {decimal(sum, @places(figure))}"
+  openings = @books.postings[start..].count(each => each.opening is not none)
+  opening_lines = "{openings} opening line{if openings == 1 { "" } else { "s" }}"
+  covered = match (openings, lines.size) {
+    (0, 0) => return "{printed}, but has no entries"
+    (0, _) => entries(lines)
+    (_, 0) => opening_lines
+    else => "{opening_lines} and {entries(lines)}"
+  }
+
+  "{printed}, but the sum of {covered} is {decimal(sum, @places(figure))}"
     + " (difference {decimal(total - sum, @places(figure))})"
 }
 

@@ -260,9 +260,8 @@ pub fn description_says(text: Str) -> Says {
 
 const balance_times = "beginning beg starting ending end previous prior"
 
-// Whether text is a carried total's wording and no more, apart from dates and numbers. reading is
-// how it would be read if it were spelled in the usual way.
-pub fn says_only_carried(text: Str, reading: fn(Str) -> Says) -> Bool {
+// Returns a text's words without its dates and numbers, and whether any had to be respelled.
+pub fn without_dates(text: Str) -> (List<Text>, Bool) {
   printed = with_dates_as_numbers(bare_words(text))
   var parts = List<Text>(), is_respelled = false
   for at, word in printed {
@@ -273,6 +272,13 @@ pub fn says_only_carried(text: Str, reading: fn(Str) -> Says) -> Bool {
     parts.append(pieces.filter(piece => piece != "" and not is_digits(piece)))
   }
 
+  (parts, is_respelled)
+}
+
+// Whether text is a carried total's wording and no more, apart from dates and numbers. reading is
+// how it would be read if it were spelled in the usual way.
+pub fn says_only_carried(text: Str, reading: fn(Str) -> Says) -> Bool {
+  (parts, is_respelled) = without_dates(text)
   said = parts.map(part => if part == "forwarded" { "forward" } else { part }).join(" ")
   is_balance = parts.size == 2 and is_in(parts[0], balance_times) and is_in(parts[1], "balance bal")
   is_page_carry = ["from previous page", "to next page"].any(ending => {
@@ -331,7 +337,7 @@ fn with_dates_as_numbers(all: [Text]) -> List<Text> {
   done
 }
 
-fn pieces_of(word: Str) -> List<Text> {
+pub fn pieces_of(word: Str) -> List<Text> {
   bare_words(word.replace("-", " ").replace(".", " ").replace(":", " ").replace("*", " "))
 }
 

@@ -59,7 +59,7 @@ pub fn recover<E: Copy>(
       (),
       batch => report.pages.read(
         batch,
-        (lead_in, pages) => recover_batch(batch.number, lead_in, pages, layout),
+        (lead_in, pages) => recover_batch(batch.number, lead_in, pages, layout, columns),
       ),
       (edit _, take csv) => write(csv),
     )
@@ -77,7 +77,13 @@ pub fn recover<E: Copy>(
 }
 
 // Returns the batch's CSV.
-fn recover_batch(number: Size, lead_in: [[u8]], pages: [[u8]], layout: Layout) -> List<u8> {
+fn recover_batch(
+  number: Size,
+  lead_in: [[u8]],
+  pages: [[u8]],
+  layout: Layout,
+  columns: BalanceColumns?,
+) -> List<u8> {
   // In its turn the audit takes in the batch's own pages once, even if they were read twice.
   claim before Relay.pass_baton(_) { Audit.follow.calls.size == 1 }
   claim before Audit.follow(_, followed) {
@@ -86,7 +92,7 @@ fn recover_batch(number: Size, lead_in: [[u8]], pages: [[u8]], layout: Layout) -
       and identical(journal, followed)
   }
 
-  var desk = Desk.new(layout)
+  var desk = Desk.new(layout, columns)
   guess = desk.guess_handover(number, lead_in, layout)
   var handover = copy guess
   var journal = desk.read(pages, layout, edit handover)

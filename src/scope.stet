@@ -13,6 +13,7 @@ pub spec fn sum_of(postings: [Posting], column: Int) -> Int {
 pub type Scope {
   sums: List<i128>,  // in billionths, one for each column
   pub readonly entry_count: Size = 0,
+  pub readonly opening_count: Size = 0,  // of opening lines, whose amounts count as an entry's do
   pub readonly first_line: Int? = none,
   pub readonly postings: ProofOnly<List<Posting>> = proof_only([]),
 }
@@ -32,7 +33,7 @@ pub fn Scope.clear(edit self) {
   claim @postings.size == 0 and @entry_count == 0
 
   @sums.fill(0)
-  (@entry_count, @first_line) = (0, none)
+  (@entry_count, @opening_count, @first_line) = (0, 0, none)
   @postings = proof_only([])
 }
 
@@ -52,6 +53,11 @@ pub fn Scope.count_entries(edit self, line: Int, count: Size) {
   @entry_count += count
 }
 
+pub fn Scope.count_opening(edit self) { @opening_count += 1 }
+
+// How many entries and opening lines it has.
+pub fn Scope.item_count(self) -> Int { @entry_count + @opening_count }
+
 pub fn Scope.add(edit self, posting: Posting) {
   require posting.column < @sums.size
   claim @sums.size == old @sums.size and @entry_count == old @entry_count
@@ -69,6 +75,7 @@ pub fn Scope.add_entries(edit self, later: Scope, first_line: Int) {
   claim @entry_count == old @entry_count + later.entry_count
 
   if later.first_line is some(line) { @count_entries(first_line + line, later.entry_count) }
+  @opening_count += later.opening_count
   for column, edit sum in @sums { sum += later.sums[column] }
   @postings = proof_only(@postings + later.postings)
 }

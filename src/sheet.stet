@@ -392,6 +392,12 @@ fn Sheet.says_only_carried(self, index: Size, row: Row, layout: Layout) -> Bool 
       or not @ends_longer_label(@page.lines[index], description))
 }
 
+// Returns the latest row's description, or nothing if that's only the end of a longer label.
+pub fn Sheet.own_description(self, index: Size, row: Row, layout: Layout) -> Text {
+  description = @cells_of(row)[layout.description].text
+  if @ends_longer_label(@page.lines[index], description) { "" } else { @page.text(description) }
+}
+
 // Whether a description is just the part of a label that reaches its column.
 fn Sheet.ends_longer_label(self, line: Line, description: Span) -> Bool {
   before = @words_before(line, description).last() else return false
