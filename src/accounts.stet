@@ -1,13 +1,20 @@
 // Follows each account's balance through a report.
 
 import ./amount
-import ./balances { BalanceColumns }
+import ./balances { BalanceCheck, BalanceColumns }
 import ./books { Books }
+import ./columns { Figure }
 import ./records
 import ./scope { Scope }
 
 // Its amounts are in billionths.
-pub type Account { name: Text, opening: i128 = 0, debit: i128 = 0, credit: i128 = 0 }
+pub type Account {
+  name: Text,
+  opening: i128 = 0,
+  debit: i128 = 0,
+  credit: i128 = 0,
+  last_item: Int = 0,  // its last entry or opening line, counted from 1 among all of those
+}
 
 fn Account.balance(self) -> i128 { @opening + @debit - @credit }
 
@@ -19,9 +26,11 @@ fn Account.add(edit self, entries: Scope, columns: BalanceColumns) {
 pub type Accounts {
   pub readonly columns: BalanceColumns,
   pub readonly all: List<Account> = [],  // in the report's order
+  item_count: Int = 0,                   // of entries and opening lines
 
   // These are indexes of all.
   open: List<Size?> = [none],  // for what's outside all sections, and then for each open one
+  recent: List<Size> = [],     // each once, in the order of their last items
   of_last_entry: Size? = none,
 
   // No entry, subtotal or new section has come since the carried totals that these are about.
@@ -38,7 +47,14 @@ pub fn Accounts.start_page(edit self) {
 // Follows a carried total that isn't an opening line.
 pub fn Accounts.note_carried(edit self) { (@is_after_carry, @ends_with_carried) = (false, true) }
 
-pub fn Accounts.note_subtotal(edit self) { @end_carry() }
+// Takes a subtotal or a grand total, and how many of the latest items it covers.
+pub fn Accounts.check_total(edit self, figures: [Figure], item_count: Int) -> BalanceCheck? {
+  @end_carry()
+  first = @recent.partition_point(index => @all[index].last_item <= @item_count - item_count)
+  recovered = @recent[first..].sum(index => @all[index].balance())
+  if not @columns.has_balance(figures) { return none }
+  BalanceCheck { printed: try @columns.printed_balance(figures), recovered }
+}
 
 fn Accounts.end_carry(edit self) { (@is_after_carry, @ends_with_carried) = (false, false) }
 
@@ -49,7 +65,7 @@ pub fn Accounts.can_open(self, books: Books) -> Bool {
 
 // Takes the balance of an opening line that the books have just added.
 pub fn Accounts.add_opening(edit self, balance: i128, books: Books) {
-  index = @enter(books)
+  index = @enter(books, 1)
   @all[index].opening = balance
   @end_carry()
 }
@@ -63,17 +79,25 @@ pub fn Accounts.start_section(edit self, books: Books) {
 
 // Takes entries that the books have just added, or else only the late amounts of the last one.
 pub fn Accounts.add_entries(edit self, entries: Scope, books: Books) {
-  if entries.entry_count > 0 { @of_last_entry = @enter(books) }
+  if entries.entry_count > 0 { @of_last_entry = @enter(books, entries.entry_count) }
   @all[@of_last_entry else panic("late amounts have an entry")].add(entries, @columns)
   @end_carry()
 }
 
-// Returns the innermost section's account, which may be a new one.
-fn Accounts.enter(edit self, books: Books) -> Size {
-  if @open[books.depth()] is some(index) { return index }
-  @open[books.depth()] = @all.size
-  @all.push(Account { name: books.section_path() })
-  @all.size - 1
+// Counts some items for the innermost section's account, which may be a new one, and returns it.
+fn Accounts.enter(edit self, books: Books, item_count: Int) -> Size {
+  index = @open[books.depth()] else @all.size
+  if index == @all.size {
+    @open[books.depth()] = index
+    @all.push(Account { name: books.section_path() })
+  } else {
+    _ = @recent.remove(@recent.find_last(index) else panic("each account is in recent"))
+  }
+
+  @recent.push(index)
+  @item_count += item_count
+  @all[index].last_item = @item_count
+  index
 }
 
 pub fn csv(accounts: [Account]) -> List<u8> {

@@ -143,6 +143,41 @@ test "sections nest as if an opening line were an entry" {
   expect rows_of("Bank;b/f=5;Unit 1;Oil=1") == ["Bank,5,0,0,5", "Unit 1,0,1,0,1"]
 }
 
+// Returns the label of each line that's reported, and any difference.
+fn wrong_in(script: Str) -> List<Text> {
+  problems_of(script).map(problem => {
+    label = (problem.split(':').get(1) else problem).trim()
+    (_, some(difference)) = problem.cut_text("(difference") else return copy label
+    "{label}{difference.trim_suffix(")").trim_suffix(".00")}"
+  })
+}
+
+test "a subtotal's balance is that of the accounts that it covers" {
+  (script, balance) = each(
+    ("A;b/f=,,5;Oil=3;Gas=,1;Total A=3,1,#", 7),
+    ("A;b/f=,,5;Oil=1;Subtotal=1,,6;Oil=2;Subtotal=2,,#", 8),
+    ("A;b/f=,,5;Oil=1;B;b/f=,,2;Oil=1;Subtotal=1,,#;Grand total=2", 3),
+    ("A; B;b/f=,,5; C;Oil=,1;Total A=,1,#", 4),
+    ("A;Oil=1; B;Oil=2;Total B=2,,2;Oil=4;Total A=7,,#", 7),
+    ("A;Oil=1; B;Oil=2;Total B=2,,2;Oil=4;Subtotal=4,,#;Grand total=7", 5),
+    ("A;b/f=,,5;B;Total B=0,,#", 0),
+    ("b/f=,,5;A;Oil=1;Grand total=1,,6;B;Oil=2;Grand total=2,,#", 2),
+  )
+
+  expect wrong_in(script.replace("#", "{balance}")) == []
+  expect wrong_in(script.replace("#", "{balance + 1}")).map(each => each.last_bytes(2)) == [" 1"]
+}
+
+test "a blank balance in a subtotal isn't checked, and nor is a page total's" {
+  expect problems_of("A;Oil=1;Total A=1,,1;B;Oil=2;Total B=2;Page total=3,,9") == []
+}
+
+test "a wrong balance's problem has both figures" {
+  expect problems_of("A;b/f=,,5;Oil=0.125;Total A=0.125,,5") == [
+    "page 1, line 5: Total A: the balance is printed as 5.00, but comes to 5.125 (difference -0.125)",
+  ]
+}
+
 const batch_sizes = [1, 700, 3000, 100_000]
 
 test "a random report has the plain version's balances" (

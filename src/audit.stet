@@ -2,7 +2,7 @@
 
 import ./accounts { Account, Accounts }
 import ./amount { Amount }
-import ./balances { BalanceColumns }
+import ./balances { BalanceCheck, BalanceColumns }
 import ./books { Books, Check, Total, are_latest }
 import ./journal {
   Desk, Event, Handover, Journal, Printed, late_count, postings_in, problem_count, totals_in,
@@ -267,17 +267,35 @@ fn Audit.check(edit self, printed: Printed, edit amounts: List<Amount?>) {
     invariant before.problems.is_prefix_of(@problems)
       and @problems.size == before.problems.size + at
 
-    name = if printed.label.is_empty() { "total" } else { printed.label }
-    @report(printed.line, "{name}: {@titles[each.column]} {explain(each, check)}")
+    @report(printed.line, "{name_of(printed)}: {@titles[each.column]} {explain(each, check)}")
   }
 
   if edit @accounts is some(accounts) {
     if printed.role is :carried { accounts.note_carried() }
-    if printed.role is :total { accounts.note_subtotal() }
+    if printed.role is :total
+        and accounts.check_total(printed.figures, check.item_count()) is some(balance) {
+      @report_balance(printed.line, name_of(printed), balance)
+    }
   }
 
   @total_count += 1
   @compared = proof_only(@compared + [Comparison { printed, amounts, postings: check.postings }])
+}
+
+fn name_of(printed: Printed) -> Str {
+  if printed.label.is_empty() { "total" } else { printed.label }
+}
+
+// Lists a balance if it's wrong.
+fn Audit.report_balance(edit self, line: Int, name: Str, check: BalanceCheck) {
+  if check.is_right() { return }
+  text = [check.printed.value, check.recovered, check.difference()].map(
+    sum => amount.sum_text(sum, check.printed.places)
+  )
+  @report(
+    line,
+    "{name}: the balance is printed as {text[0]}, but comes to {text[1]} (difference {text[2]})",
+  )
 }
 
 // Zeros are often left blank. But a column that never has a total, such as a rate, has no sum.

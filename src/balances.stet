@@ -40,11 +40,21 @@ fn take_column(title: Str, layout: Layout, edit taken: List<Size>) -> Size {
 // A balance as a line prints it. Its value is in billionths.
 pub data Balance { value: i128, places: Places }
 
+// A printed balance, and what it has to be.
+pub data BalanceCheck { printed: Balance, recovered: i128 }
+
+pub fn BalanceCheck.difference(self) -> i128 { @printed.value - @recovered }
+pub fn BalanceCheck.is_right(self) -> Bool { @printed.value == @recovered }
+
 // A line's balance is its figure in the balance column, or else its debit less its credit. Returns
 // none if that can't be read.
 pub fn BalanceColumns.printed_balance(self, figures: [Figure]) -> Balance? {
-  own = figure_in(figures, @balance)
-  if own is :absent { @net(figures) } else { balance_of(own) }
+  if @has_balance(figures) { balance_of(figure_in(figures, @balance)) } else { @net(figures) }
+}
+
+// Whether a line has a figure in the balance column.
+pub fn BalanceColumns.has_balance(self, figures: [Figure]) -> Bool {
+  figure_in(figures, @balance) is not :absent
 }
 
 // Returns a line's debit less its credit, unless one can't be read.

@@ -22,6 +22,15 @@ pub fn Options.sums(self, postings: [Posting], account: Account) -> List<i128> {
   [opening, debit, credit, opening + debit - credit]
 }
 
+// Adds up the balances of the accounts that have an entry or an opening line from start on.
+pub fn Options.balance_from(self, postings: [Posting], start: Int) -> i128 {
+  accounts_from(postings, start).sum(account => @sums(postings, account)[3])
+}
+
+pub fn accounts_from(postings: [Posting], start: Int) -> List<Account> {
+  accounts_of(postings[start..].filter(each => each.is_item()))
+}
+
 // Returns the columns that a line's balance is printed in. Any second one is taken off the first.
 pub fn Options.balance_columns(self, printed: [Text]) -> List<Size> {
   if @balance is some(column) and printed[column] != "" { return [column] }

@@ -245,7 +245,9 @@ fn Clerk.check(edit self, line: Line, cells: [Cell], role: Str) {
     for column, edit figure in printed {
       if figure != "" {
         @is_totaled[column] = true
-      } else if @table.holds_amounts[column] and (is_all_blank or @is_totaled[column]) {
+      } else if @table.holds_amounts[column]
+          and @options?.balance != column
+          and (is_all_blank or @is_totaled[column]) {
         figure = "0"
       }
     }
@@ -281,6 +283,32 @@ fn Clerk.check(edit self, line: Line, cells: [Cell], role: Str) {
       @report(line, "{if label == "" { "total" } else { label }}: {@titles[column]} {problem}")
     }
   }
+
+  if role == "total"
+      and @options is some(options)
+      and options.balance is some(column)
+      and printed[column] != "" {
+    @check_balance(line, label, [column], printed, options.balance_from(@books.postings, start))
+  }
+}
+
+// Takes the columns that it's printed in.
+fn Clerk.check_balance(
+  edit self,
+  line: Line,
+  label: Str,
+  columns: [Size],
+  printed: [Text],
+  recovered: i128,
+) {
+  balance = @printed_balance(columns, printed) else return
+  if balance == recovered { return }
+  places = columns.map(column => @places(printed[column])).max() else 0
+  @report(
+    line,
+    "{if label == "" { "total" } else { label }}: the balance is printed as {decimal(balance, places)},"
+      + " but comes to {decimal(recovered, places)} (difference {decimal(balance - recovered, places)})",
+  )
 }
 
 // Whether the next carried total may be the running total from start on.
