@@ -1,7 +1,7 @@
 // Follows each account's balance through a report.
 
 import ./amount
-import ./balances { BalanceCheck, BalanceColumns }
+import ./balances { Balance, BalanceCheck, BalanceColumns, Running }
 import ./books { Books }
 import ./columns { Figure }
 import ./records
@@ -13,7 +13,8 @@ pub type Account {
   opening: i128 = 0,
   debit: i128 = 0,
   credit: i128 = 0,
-  last_item: Int = 0,  // its last entry or opening line, counted from 1 among all of those
+  last_item: Int = 0,         // its last entry or opening line, counted from 1 among all of those
+  last_difference: i128 = 0,  // how far off its last running balance was
 }
 
 fn Account.balance(self) -> i128 { @opening + @debit - @credit }
@@ -21,6 +22,23 @@ fn Account.balance(self) -> i128 { @opening + @debit - @credit }
 fn Account.add(edit self, entries: Scope, columns: BalanceColumns) {
   @debit += entries.sum(columns.debit)
   if columns.credit is some(column) { @credit += entries.sum(column) }
+}
+
+// Takes those of the entries that are to be added next. One lost entry makes all the later ones
+// wrong by the same amount, so only the first of those is returned.
+fn Account.wrong_among(edit self, running: [Running]) -> List<(Int, BalanceCheck)> {
+  before = @balance()
+  var wrong = List<(Int, BalanceCheck)>()
+  for each in running {
+    check = BalanceCheck { printed: Balance.of(each.printed), recovered: before + each.change }
+    if not check.is_right() and check.difference() != @last_difference {
+      wrong.push((each.line, check))
+    }
+
+    @last_difference = check.difference()
+  }
+
+  wrong
 }
 
 pub type Accounts {
@@ -78,10 +96,19 @@ pub fn Accounts.start_section(edit self, books: Books) {
 }
 
 // Takes entries that the books have just added, or else only the late amounts of the last one.
-pub fn Accounts.add_entries(edit self, entries: Scope, books: Books) {
+// Returns the running balances that are to be reported, with their lines.
+pub fn Accounts.add_entries(
+  edit self,
+  entries: Scope,
+  running: [Running],
+  books: Books,
+) -> List<(Int, BalanceCheck)> {
   if entries.entry_count > 0 { @of_last_entry = @enter(books, entries.entry_count) }
-  @all[@of_last_entry else panic("late amounts have an entry")].add(entries, @columns)
   @end_carry()
+  edit account = @all[@of_last_entry else panic("late amounts have an entry")]
+  wrong = account.wrong_among(running)
+  account.add(entries, @columns)
+  wrong
 }
 
 // Counts some items for the innermost section's account, which may be a new one, and returns it.

@@ -178,6 +178,37 @@ test "a wrong balance's problem has both figures" {
   ]
 }
 
+test "a wrong running balance is reported, unless the one before was off by as much" {
+  (script, expected) = each(
+    ("A;b/f=,,5;Oil=1,,6;Gas=,2,4;Oil=1;Oil=1,,6", ""),
+    ("A;Oil=1,,1;Oil=1,,4;Oil=1;Oil=1,,6", "entry 2"),
+    ("A;Oil=1,,3;Oil=1,,2;Oil=1,,5", "entry 2;entry 2"),
+    ("A;Oil=1,,3;Oil=1,,5;Oil=1,,6", "entry 2;entry 3"),
+    ("A;Oil=1,,3;/;Oil=1,,4;Subtotal=2;Oil=1,,5", "entry 2"),
+    ("A;Oil=1,,3;B;Oil=1,,3", "entry 2;entry 2"),
+    ("A;Oil=1,,3; B;Oil=1,,1;Total B=1;Oil=1,,4", "entry 2"),
+    ("A;Oil=1,,1;Gas;/;seals=2,,3;Oil=1,,5", "entry 1"),
+  )
+
+  expect wrong_in("{script};Grand total=0").filter(each => each.starts_with("entry")).join(";")
+    == expected
+}
+
+test "a running balance may be printed left of the debits" {
+  text = """
+    DATE      ITEM        BALANCE     DEBIT
+    01/03/94  Oil            1.00      1.00
+              Gas            3.00      2.00
+    02/03/94  Oil            8.00      4.00
+              Total                    7.00
+    """
+
+  expect outputs.csv(outputs.open(text), [], BalanceColumns { debit: 3, balance: 2 }).1.problems
+    == [
+      "page 1, line 4: entry: the balance is printed as 8.00, but comes to 7.00 (difference 1.00)",
+    ]
+}
+
 const batch_sizes = [1, 700, 3000, 100_000]
 
 test "a random report has the plain version's balances" (

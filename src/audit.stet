@@ -2,7 +2,7 @@
 
 import ./accounts { Account, Accounts }
 import ./amount { Amount }
-import ./balances { BalanceCheck, BalanceColumns }
+import ./balances { BalanceCheck, BalanceColumns, Running }
 import ./books { Books, Check, Total, are_latest }
 import ./journal {
   Desk, Event, Handover, Journal, Printed, late_count, postings_in, problem_count, totals_in,
@@ -148,9 +148,8 @@ pub fn Audit.follow(edit self, journal: Journal) -> List<Group> {
         @books.start_page()
         if edit @accounts is some(accounts) { accounts.start_page() }
       }
-      :entries(entries) => {
-        @books.add_entries(entries, @first_line)
-        if edit @accounts is some(accounts) { accounts.add_entries(entries, @books) }
+      :entries(entries, running) => {
+        @add_entries(entries, running)
         groups.push(Group {
           count: entries.entry_count,
           page: @page,
@@ -168,6 +167,14 @@ pub fn Audit.follow(edit self, journal: Journal) -> List<Group> {
 
   @first_line += journal.line_count
   groups
+}
+
+fn Audit.add_entries(edit self, entries: Scope, running: [Running]) {
+  @books.add_entries(entries, @first_line)
+  edit accounts = @accounts else return
+  for (line, check) in accounts.add_entries(entries, running, @books) {
+    @report_balance(line, "entry", check)
+  }
 }
 
 fn Audit.start_section(edit self, line: Str, indent: Int) {

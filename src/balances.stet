@@ -3,6 +3,7 @@
 import ./amount { Amount, Places }
 import ./columns { Figure }
 import ./layout { Layout }
+import ./scope { Posting, Scope }
 
 // The columns as the options name them.
 pub data BalanceTitles { debit: Text, credit: Text?, balance: Text? }
@@ -40,6 +41,23 @@ fn take_column(title: Str, layout: Layout, edit taken: List<Size>) -> Size {
 // A balance as a line prints it. Its value is in billionths.
 pub data Balance { value: i128, places: Places }
 
+pub fn Balance.of(amount: Amount) -> Balance {
+  Balance { value: amount.billionths(), places: amount.places }
+}
+
+// An entry's figure in the balance column. change is the debits less the credits so far in its run
+// of entries, which can be told without knowing the account.
+pub data Running { line: Int, printed: Amount, change: i128 }
+
+// Returns some entries' debits less their credits.
+pub fn BalanceColumns.change_in(self, entries: Scope) -> i128 {
+  entries.sum(@debit) - if @credit is some(column) { entries.sum(column) } else { 0 }
+}
+
+pub fn BalanceColumns.change_by(self, posting: Posting) -> i128 {
+  (Int(posting.column == @debit) - Int(posting.column == @credit)) * posting.amount.billionths()
+}
+
 // A printed balance, and what it has to be.
 pub data BalanceCheck { printed: Balance, recovered: i128 }
 
@@ -68,7 +86,7 @@ fn figure_in(figures: [Figure], column: Size?) -> Figure { figures[column else r
 
 fn balance_of(figure: Figure) -> Balance? {
   match figure {
-    :amount(amount) => Balance { value: amount.billionths(), places: amount.places }
+    :amount(amount) => Balance.of(amount)
     :absent => Balance { value: 0, places: 0 }
     :garbled => none
   }

@@ -1,7 +1,7 @@
 // What a batch of pages has in it, in the order that it was printed. It's all that can be told
 // without the books, so each batch can be read on a core of its own.
 
-import ./balances { BalanceColumns }
+import ./balances { BalanceColumns, Running }
 import ./carry
 import ./columns { Cell, Figure }
 import ./layout { Layout }
@@ -15,8 +15,8 @@ import ./titles
 
 // Each line is counted from 0 at the start of the batch.
 pub type Event =
-  | page            // one that isn't blank
-  | entries(Scope)  // with no other event between them
+  | page                           // one that isn't blank
+  | entries(Scope, List<Running>)  // with no other event between them
   // the next entries are only the amounts of one that was on an earlier page
   | late_amounts(line: Int)
   | late_text(line: Int)  // a page's first words go on with an entry from an earlier page
@@ -35,7 +35,7 @@ pub data Printed {
 
 // The amounts of the entries among some events, and the totals among them.
 pub spec fn postings_in(events: [Event]) -> [Posting] {
-  events.flat_map(event => if event is :entries(scope) { scope.postings } else { [] })
+  events.flat_map(event => if event is :entries(scope, _) { scope.postings } else { [] })
 }
 
 pub spec fn totals_in(events: [Event]) -> [Printed] {
@@ -60,7 +60,8 @@ pub type Journal {
   pub readonly line_count: Int = 0,
   columns: BalanceColumns?,
   context: Context,
-  entries: Scope? = none,  // since the last event
+  entries: Scope? = none,       // since the last event
+  running: List<Running> = [],  // of those entries
 }
   // An event is never taken back.
   claim every method { (old @events).is_prefix_of(@events) }
@@ -70,7 +71,7 @@ spec fn Journal.postings(self) -> [Posting] {
 }
 
 spec fn Journal.entry_count(self) -> Int {
-  @events.sum(event => if event is :entries(scope) { scope.entry_count } else { 0 })
+  @events.sum(event => if event is :entries(scope, _) { scope.entry_count } else { 0 })
     + if @entries is some(latest) { latest.entry_count } else { 0 }
 }
 
@@ -195,12 +196,40 @@ fn Journal.add_ordinary_entries(edit self, edit sheet: Sheet, edit copier: Copie
   _ = @context.next_role(copied.last)
   edit entries = latest(edit @entries, layout)
   entries.count_entries(@line_count + first, copied.count)
+  if @columns is some(columns) and columns.balance is not none {
+    add_running_of_run(edit @running, copier, columns, columns.change_in(entries), @line_count)
+  }
+
   spec before = entries
   for at, posting in copier.postings {
     invariant entries.postings == before.postings + copier.postings[..at]
       and entries.entry_count == before.entry_count
 
     entries.add(posting)
+  }
+}
+
+// Takes the change in the balance before the entries that were copied.
+fn add_running_of_run(
+  edit running: List<Running>,
+  copier: Copier,
+  columns: BalanceColumns,
+  earlier: i128,
+  first_line: Int,
+) {
+  var change = earlier, done: Size = 0
+  running.reserve(copier.starts.size)
+  for at, end in copier.posting_ends {
+    postings = copier.postings[done..end]
+    done = end
+    change += postings.sum(posting => columns.change_by(posting))
+    if postings.first_where(posting => posting.column == columns.balance) is some(own) {
+      running.push(Running {
+        line: first_line + copier.starts[at].line,
+        printed: own.amount,
+        change,
+      })
+    }
   }
 }
 
@@ -329,6 +358,13 @@ fn Journal.add_to_entry(edit self, page: Page, cells: [Cell], number: Int, layou
     }
   }
 
+  if @columns is some(columns)
+      and columns.balance is some(column)
+      and cells[column].figure is :amount(printed) {
+    change = columns.change_in(@entries else panic("that amount was just added"))
+    @running.push(Running { line: number, printed, change })
+  }
+
   @report_garbled(page, cells, number, layout)
 }
 
@@ -341,11 +377,13 @@ fn Journal.end_entries(edit self) {
   claim @has_only_reported(old self, 0) and @entries is none
   claim problem_count(@events) == problem_count(old @events)
 
-  if @entries.take() is some(entries) { @events.push(:entries(entries)) }
+  if @entries.take() is some(entries) {
+    @events.push(:entries(entries, replace(edit @running, [])))
+  }
 }
 
 fn Journal.push(edit self, take event: Event) {
-  proved require event is not :entries(_)
+  proved require event is not :entries(_, _)
   claim @postings() == (old self).postings() and @entry_count() == (old self).entry_count()
   claim totals_in(@events)
     == totals_in(old @events) + if old event is :total(total) { [total] } else { [] }

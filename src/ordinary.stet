@@ -61,6 +61,7 @@ pub type Copier {
   text: [u8; text_size] = [0; text_size],
   pub readonly starts: List<Start> = [],  // with the index of each one's first line
   pub readonly postings: List<Posting> = [],
+  pub readonly posting_ends: List<Size> = [],  // where each one's postings end
 }
 
 // How many entries were copied, and the row of the last.
@@ -144,6 +145,7 @@ pub inline fn Copier.copy_entries(
 simd fn Copier.copy_lines(edit self, sheet: Sheet, lines: [Line], layout: Layout) -> (Size, Size) {
   @starts.clear()
   @postings.clear()
+  @posting_ends.clear()
   var size: Size = 0, index = sheet.next
   while index < lines.size and size < text_size - max_record_size {
     posted = @postings.size
@@ -153,6 +155,7 @@ simd fn Copier.copy_lines(edit self, sheet: Sheet, lines: [Line], layout: Layout
     }
 
     @starts.push(Start { at: size, line: index })
+    @posting_ends.push(@postings.size)
     (size, index) = (end, next)
   }
 

@@ -130,6 +130,16 @@ test "so has one that's damaged" (seed: u32, notation: Notation, unsummed: u8) {
   outputs.expect_same_as_plain(text, notation, 1 + 1000 * (seed % 5), unsummed)
 }
 
+test "a table with any columns has the plain version's balances" (
+  seed: u32,
+  notation: Notation,
+  choice: u8,
+) {
+  text = random_table(seed, notation)
+  trace(text)
+  outputs.expect_same_balances_as_plain(text, notation, 1 + 1000 * (seed % 5), choice)
+}
+
 // The claims about roles are on Context.next_role, which doesn't see the lines that are copied.
 // So this gives it every line, and expects the roles and the context that the journal has.
 fn expect_same_without_shortcut(text: [u8], notation: Notation) {

@@ -1,7 +1,7 @@
 // The plain version of the records and the problems, which goes through the lines one at a time.
 
 import ./plain_accounts { Options }
-import ./plain_books { Books, Carried, Posting }
+import ./plain_books { Account, Books, Carried, Posting }
 import ./plain_layout { Columns, Table, is_nothing }
 import ./plain_roles
 import ./plain_text { Line, Run, figures, has_digit, has_point, indent, is_amount, single_spaced }
@@ -24,6 +24,7 @@ data Clerk {
   // the last line of an entry with figures, unless a total came after it
   last_amounts: Int? = none,
   records: List<List<Text>> = [],
+  differences: List<(Account, i128)> = [],  // of each running balance
   total_count: Int = 0,
   problems: List<Text> = [],
 }
@@ -186,10 +187,24 @@ fn Clerk.add_to_record(edit self, line: Line, cells: [Cell], is_first: Bool) {
     @report(line, "these amounts were added to the last entry, which is in another section")
   }
 
-  @report_garbled(line, cells)
   own = @books.postings.last_where(each => each.is_first and not is_first)
   account = own?.account else @books.account_here()
   @books.post(Posting { line: line.number, is_first, amounts: @amounts(cells), account })
+  @check_running(line, cells.map(cell => cell.figure.text), account)
+  @report_garbled(line, cells)
+}
+
+fn Clerk.check_running(edit self, line: Line, printed: [Text], account: Account) {
+  options = @options else return
+  column = options.balance else return
+  if not @is_amount(printed[column]) { return }
+  recovered = options.sums(@books.postings, account)[3]
+  difference = @value(printed[column]) - recovered
+  if @differences.last_where(each => each.0 == account)?.1 != difference {
+    @check_balance(line, "entry", [column], printed, recovered)
+  }
+
+  @differences.push((account, difference))
 }
 
 fn Clerk.amounts(self, cells: [Cell]) -> List<i128> {
