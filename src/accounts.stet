@@ -1,8 +1,9 @@
 // Follows each account's balance through a report.
 
-import ./amount
+import ./amount { Amount }
 import ./balances { Balance, BalanceCheck, BalanceColumns, Running }
-import ./books { Books }
+import ./books { Books, Total }
+import ./journal { Printed }
 import ./columns { Figure }
 import ./records
 import ./scope { Scope }
@@ -41,6 +42,9 @@ fn Account.wrong_among(edit self, running: [Running]) -> List<(Int, BalanceCheck
   wrong
 }
 
+// A subtotal or a grand total.
+data Subtotal { figures: List<Figure> }
+
 pub type Accounts {
   pub readonly columns: BalanceColumns,
   pub readonly all: List<Account> = [],  // in the report's order
@@ -50,6 +54,7 @@ pub type Accounts {
   open: List<Size?> = [none],  // for what's outside all sections, and then for each open one
   recent: List<Size> = [],     // each once, in the order of their last items
   of_last_entry: Size? = none,
+  subtotal: Subtotal? = none,  // if no entry, opening line or new section has come since
 
   // No entry, subtotal or new section has come since the carried totals that these are about.
   ends_with_carried: Bool = false,  // this page has had one
@@ -62,19 +67,60 @@ pub fn Accounts.start_page(edit self) {
   (@is_after_carry, @ends_with_carried) = (@ends_with_carried, false)
 }
 
-// Follows a carried total that isn't an opening line.
-pub fn Accounts.note_carried(edit self) { (@is_after_carry, @ends_with_carried) = (false, true) }
+// Takes a carried total that isn't an opening line, and compares any balance that it prints. Leaves
+// the amounts that are still to be compared with a running total.
+pub fn Accounts.check_carried(
+  edit self,
+  printed: Printed,
+  edit amounts: [Amount?],
+  books: Books,
+) -> BalanceCheck? {
+  (@is_after_carry, @ends_with_carried) = (false, true)
+  figures = printed.figures
+  check = BalanceCheck {
+    printed: try @columns.printed_balance(figures),
+    recovered: @latest_balance(),
+  }
+
+  if @columns.has_balance(figures) { return check }
+  if not @columns.has_debit_or_credit(figures) { return none }
+
+  var rest = copy amounts
+  @columns.leave_out_debit_and_credit(edit rest)
+  @leave_out_repeats(figures, edit rest)
+  total = Total { label: printed.label, amounts }
+  if books.carries_balance(total, Total { ..total, amounts: rest }, check.difference().abs()) {
+    amounts.copy_from(rest)
+    return check
+  }
+
+  if check.is_right() { check } else { none }
+}
+
+fn Accounts.latest_balance(self) -> i128 { @all[@recent.last() else return 0].balance() }
+
+// A subtotal's figures have been checked, and are no longer running totals if it ended a section.
+fn Accounts.leave_out_repeats(self, figures: [Figure], edit amounts: [Amount?]) {
+  subtotal = @subtotal else return
+  for column, figure in figures {
+    if figure == subtotal.figures[column] { amounts[column] = none }
+  }
+}
 
 // Takes a subtotal or a grand total, and how many of the latest items it covers.
 pub fn Accounts.check_total(edit self, figures: [Figure], item_count: Int) -> BalanceCheck? {
-  @end_carry()
+  @move_on()
+  @subtotal = Subtotal { figures }
   first = @recent.partition_point(index => @all[index].last_item <= @item_count - item_count)
   recovered = @recent[first..].sum(index => @all[index].balance())
   if not @columns.has_balance(figures) { return none }
   BalanceCheck { printed: try @columns.printed_balance(figures), recovered }
 }
 
-fn Accounts.end_carry(edit self) { (@is_after_carry, @ends_with_carried) = (false, false) }
+// Forgets the totals that came just before an entry, an opening line, a subtotal or a new section.
+fn Accounts.move_on(edit self) {
+  (@subtotal, @is_after_carry, @ends_with_carried) = (none, false, false)
+}
 
 // Whether the next carried total is an opening line, if it's worded as one.
 pub fn Accounts.can_open(self, books: Books) -> Bool {
@@ -85,14 +131,14 @@ pub fn Accounts.can_open(self, books: Books) -> Bool {
 pub fn Accounts.add_opening(edit self, balance: i128, books: Books) {
   index = @enter(books, 1)
   @all[index].opening = balance
-  @end_carry()
+  @move_on()
 }
 
 // Follows a section that the books have just started.
 pub fn Accounts.start_section(edit self, books: Books) {
   @open.truncate(books.depth())
   @open.push(none)
-  @end_carry()
+  @move_on()
 }
 
 // Takes entries that the books have just added, or else only the late amounts of the last one.
@@ -104,7 +150,7 @@ pub fn Accounts.add_entries(
   books: Books,
 ) -> List<(Int, BalanceCheck)> {
   if entries.entry_count > 0 { @of_last_entry = @enter(books, entries.entry_count) }
-  @end_carry()
+  @move_on()
   edit account = @all[@of_last_entry else panic("late amounts have an entry")]
   wrong = account.wrong_among(running)
   account.add(entries, @columns)

@@ -9,9 +9,9 @@ fn row(label: Str, cells: [Str]) -> Text {
 }
 
 // Takes lines with semicolons between them, in which "/" is a page break and "=" comes before a
-// debit, a credit and a balance, with commas between them. "Oil" and "Gas" are entries.
+// debit, a credit, a balance and a quantity, with commas between them. "Oil" and "Gas" are entries.
 fn ledger(script: Str) -> Text {
-  titles = "DATE      REF  {row("ITEM", ["DEBIT", "CREDIT", "BALANCE"])}"
+  titles = "DATE      REF  {row("ITEM", ["DEBIT", "CREDIT", "BALANCE", "KWH"])}"
   lines = script.split(';').map(line => {
     if line == "/" { return "\u{c}{titles}" }
     (label, figures) = line.cut('=')
@@ -207,6 +207,43 @@ test "a running balance may be printed left of the debits" {
     == [
       "page 1, line 4: entry: the balance is printed as 8.00, but comes to 7.00 (difference 1.00)",
     ]
+}
+
+// They follow a start whose balance is 6. Its account has 3 and 2, and the report has 7 and 2.
+fn wrong_after_start(script: Str) -> List<Text> {
+  wrong_in("A;Oil=4;Total A=4;B;b/f=,,5;Oil=3,,,1;Gas=,2;{script};Grand total=7,2,,1")
+}
+
+test wrong_after_start {
+  "c/f=3,2,6;c/f=7,2,6;c/f=,,6" => []
+  "c/f=3,2,7"                   => ["c/f 1"]
+  "c/f=4,2,6"                   => ["c/f 1"]
+  "c/f=6,,6"                    => ["c/f -1"]
+  "c/f=6;c/f=8,2;c/f=6,,,1"     => []
+  "c/f=5.50"                    => ["c/f -0.50"]
+  "c/f=,6"                      => ["c/f 4"]
+  "c/f=6,,,2"                   => ["c/f 1"]
+  "B c/f=6"                     => []
+  "Total B=3,2,,1;c/f=6,,,1"    => []
+}
+
+test "the balance is one more running total to carry over a page" {
+  (script, expected) = each(
+    ("c/f=6;/;b/f=6", ""),
+    ("c/f=,,6;/;b/f=6", ""),
+    ("c/f=3,2,6;/;b/f=6", ""),
+    ("c/f=6;/;b/f=7,2,6", ""),
+    ("c/f=6;c/f=7,2;/;b/f=7,2", ""),
+    ("c/f=6;/;B b/f=3,2", ""),
+    ("c/f=7,2;/;B b/f=6", ""),
+    ("c/f=6;/;b/f=3,2", "b/f -5"),
+    ("c/f=,,6;/;b/f=3,2", "b/f -5"),
+    ("c/f=7,2;/;b/f=6", "b/f -1"),
+    ("c/f=3,2,6;/;b/f=7,2,6", "b/f 4"),
+    ("c/f=,,9;/;b/f=7,2", "c/f 3"),
+  )
+
+  expect wrong_after_start(script).join(";") == expected
 }
 
 const batch_sizes = [1, 700, 3000, 100_000]

@@ -262,9 +262,14 @@ fn Audit.check(edit self, printed: Printed, edit amounts: List<Amount?>) {
 
   if printed.role is :total { @fill_in_zeros(printed, edit amounts) }
   if printed.role is not :carried { @late_line = none }
+  var balance: BalanceCheck? = none
+  if printed.role is :carried and edit @accounts is some(accounts) {
+    balance = accounts.check_carried(printed, edit amounts, @books)
+  }
+
   total = Total { label: printed.label, amounts }
   check = match printed.role {
-    :carried => @books.check_carried(total)
+    :carried => @books.check_carried(total, balance?.is_right())
     :page_total => @books.check_page_total(total)
     else => @books.check_total(total)
   }
@@ -277,14 +282,11 @@ fn Audit.check(edit self, printed: Printed, edit amounts: List<Amount?>) {
     @report(printed.line, "{name_of(printed)}: {@titles[each.column]} {explain(each, check)}")
   }
 
-  if edit @accounts is some(accounts) {
-    if printed.role is :carried { accounts.note_carried() }
-    if printed.role is :total
-        and accounts.check_total(printed.figures, check.item_count()) is some(balance) {
-      @report_balance(printed.line, name_of(printed), balance)
-    }
+  if printed.role is :total and edit @accounts is some(accounts) {
+    balance = accounts.check_total(printed.figures, check.item_count())
   }
 
+  if balance is some(found) { @report_balance(printed.line, name_of(printed), found) }
   @total_count += 1
   @compared = proof_only(@compared + [Comparison { printed, amounts, postings: check.postings }])
 }

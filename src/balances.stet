@@ -75,6 +75,15 @@ pub fn BalanceColumns.has_balance(self, figures: [Figure]) -> Bool {
   figure_in(figures, @balance) is not :absent
 }
 
+pub fn BalanceColumns.has_debit_or_credit(self, figures: [Figure]) -> Bool {
+  figures[@debit] is not :absent or figure_in(figures, @credit) is not :absent
+}
+
+pub fn BalanceColumns.leave_out_debit_and_credit(self, edit amounts: [Amount?]) {
+  amounts[@debit] = none
+  if @credit is some(column) { amounts[column] = none }
+}
+
 // Returns a line's debit less its credit, unless one can't be read.
 pub fn BalanceColumns.net(self, figures: [Figure]) -> Balance? {
   debit = try balance_of(figures[@debit])

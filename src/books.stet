@@ -46,19 +46,24 @@ data Carried {
   on_page: List<Cover> = [],   // the running totals that those on this page equal
   has_wrong: Bool = false,     // on this page
   expected: List<Cover> = [],  // what the page before passed on, until this one has a carried total
+
+  // The same for the latest account's balance, which is one more running total.
+  has_balance: Bool = false,
+  expects_balance: Bool = false,
 }
 
 fn Carried.clear(edit self) {
   @on_page.clear()
-  @has_wrong = false
   @expected.clear()
+  (@has_wrong, @has_balance, @expects_balance) = (false, false, false)
 }
 
 fn Carried.turn_page(edit self) {
   @expected.clear()
   if not @has_wrong { @expected.extend(@on_page) }
+  @expects_balance = @has_balance and not @has_wrong
   @on_page.clear()
-  @has_wrong = false
+  (@has_wrong, @has_balance) = (false, false)
 }
 
 // Entries that were added together, and how many came before them.
@@ -249,26 +254,57 @@ pub fn Books.check_page_total(edit self, total: Total) -> Check {
 }
 
 // A report may carry any running total, but has to bring forward one that it carried. Unless the
-// label says which, the nearest is taken.
-pub fn Books.check_carried(edit self, total: Total) -> Check {
+// label says which, the nearest is taken. It's told about any balance that the line prints too.
+pub fn Books.check_carried(edit self, total: Total, is_balance_right: Bool? = none) -> Check {
   claim result.is_true(total, @postings)
 
   // Nothing carried is added to the books.
   claim identical(self, Books { ..old self, carried: @carried })
 
   var covers = @running_totals()
+  is_only_balance = is_balance_right is not none and total.amounts.all(amount => amount is none)
   for cover in covers {
-    if @scope(cover).agrees(total.amounts) { @carried.on_page.push_unique(cover) }
+    if not is_only_balance and @scope(cover).agrees(total.amounts) {
+      @carried.on_page.push_unique(cover)
+    }
   }
 
-  if not @carried.expected.is_empty() { covers.retain(cover => @carried.expected.has(cover)) }
+  @keep_allowed(edit covers, @named_by(total))
   @carried.expected.clear()
+  @carried.expects_balance = false
 
-  named = outline.find_named(@sections, carry.names(total.label))
-  check =
-    @compare(if named is some(depth) { :section(depth) } else { @nearest(covers, total) }, total)
-  if not check.disagreements.is_empty() { @carried.has_wrong = true }
+  check = @compare(@nearest(covers, total), total)
+  if is_balance_right == true { @carried.has_balance = true }
+  if is_balance_right == false or not check.disagreements.is_empty() { @carried.has_wrong = true }
   check
+}
+
+// Whether a carried total's debit less its credit is to be taken for the balance, from which it's
+// so far off. rest is the same total without those two.
+pub fn Books.carries_balance(self, total: Total, rest: Total, distance: i128) -> Bool {
+  named = @named_by(total)
+  if named is none {
+    // The page before may have carried only the balance, or only other running totals.
+    if @carried.expects_balance and @carried.expected.is_empty() { return true }
+    if not @carried.expects_balance and not @carried.expected.is_empty() { return false }
+  }
+
+  var covers = @running_totals()
+  @keep_allowed(edit covers, named)
+  distance + @distance(@nearest(covers, rest), rest) < @distance(@nearest(covers, total), total)
+}
+
+fn Books.named_by(self, carried: Total) -> Size? {
+  outline.find_named(@sections, carry.names(carried.label))
+}
+
+// Keeps the running totals that the next carried total may be.
+fn Books.keep_allowed(self, edit covers: List<Cover>, named: Size?) {
+  if named is some(depth) {
+    covers.retain(cover => cover == :section(depth))
+  } else if not @carried.expected.is_empty() {
+    covers.retain(cover => @carried.expected.has(cover))
+  }
 }
 
 // From the innermost section out, and then the report's own.
@@ -282,10 +318,12 @@ fn Books.running_totals(self) -> List<Cover> {
 fn Books.nearest(self, covers: [Cover], total: Total) -> Cover {
   // Most agree with one of them, and nothing can be nearer than that.
   covers.first_where(cover => @scope(cover).agrees(total.amounts))
-    else covers.min_by(cover => {
-      @scope(cover).disagreements(total.amounts).sum(each => each.difference().abs())
-    })
+    else covers.min_by(cover => @distance(cover, total))
     else panic("there are scopes to compare with")
+}
+
+fn Books.distance(self, cover: Cover, total: Total) -> i128 {
+  @scope(cover).disagreements(total.amounts).sum(each => each.difference().abs())
 }
 
 fn Books.settle(edit self, cover: Cover, total: Total) -> Check {

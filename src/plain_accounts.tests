@@ -27,6 +27,11 @@ pub fn Options.balance_from(self, postings: [Posting], start: Int) -> i128 {
   accounts_from(postings, start).sum(account => @sums(postings, account)[3])
 }
 
+// Returns where the last entry or opening line is.
+pub fn latest(postings: [Posting]) -> Int {
+  postings.find_last_where(each => each.is_item()) else 0
+}
+
 pub fn accounts_from(postings: [Posting], start: Int) -> List<Account> {
   accounts_of(postings[start..].filter(each => each.is_item()))
 }
@@ -34,6 +39,10 @@ pub fn accounts_from(postings: [Posting], start: Int) -> List<Account> {
 // Returns the columns that a line's balance is printed in. Any second one is taken off the first.
 pub fn Options.balance_columns(self, printed: [Text]) -> List<Size> {
   if @balance is some(column) and printed[column] != "" { return [column] }
+  @sides()
+}
+
+pub fn Options.sides(self) -> List<Size> {
   if @credit is some(column) { [@debit, column] } else { [@debit] }
 }
 

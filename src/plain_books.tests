@@ -29,8 +29,11 @@ data Section {
   is_totaled: Bool = false,
 }
 
-// A carried total's amount in each column that's checked.
-pub data Carried { page: Int, amounts: List<(Int, i128)>, is_right: Bool }
+// A carried total's amount in each column that's checked, and whether it has the balance too.
+pub data Carried { page: Int, amounts: List<(Int, i128)>, is_right: Bool, is_balance: Bool }
+
+// Where a subtotal's postings start, and what it has in each column.
+pub data Subtotal { start: Int, printed: List<Text> }
 
 // Each Int is how many postings came before the last line of that kind.
 pub data Books {
@@ -41,7 +44,10 @@ pub data Books {
   grand_total: Int = 0,
   page_top: Int = 0,
   carried: List<Carried> = [],  // since the last entry, subtotal or new section
+  subtotal: Subtotal? = none,   // since the last entry or new section
 }
+
+pub fn Books.forget_totals(edit self) { (@carried, @subtotal) = ([], none) }
 
 pub fn Books.path(self) -> Text { @sections.map(section => section.name).join(" > ") }
 
@@ -103,7 +109,7 @@ pub fn Books.open(edit self, line: Str, indent: Int, number: Int) {
     open.is_totaled or open.indent > indent or (open.indent == indent and is_same_kind)
   })
 
-  @carried = []
+  @forget_totals()
   @sections.truncate(closed else @sections.size)
   @sections.push(Section { name, indent, start: @postings.size, account_line: number })
 }
@@ -178,12 +184,14 @@ pub fn Books.close(edit self, label: Str) -> Int {
 // Returns where each running total starts that a carried total may be. A section that it names is
 // always allowed.
 pub fn Books.running_totals(self, label: Str, is_allowed: fn(Int) -> Bool) -> List<Int> {
-  wanted = names(label).filter(name => {
-    plain.label_says(label) is :carried or plain.is_digits(name) or plain.has_other_words(name)
-  })
-
-  if @named(wanted) is some(depth) { return [@sections[depth].start] }
+  if @named_by_carried(label) is some(depth) { return [@sections[depth].start] }
   all = @sections.reversed().map(section => section.start)
     + [@any_total, @outer_total, @grand_total]
   all.filter(is_allowed)
+}
+
+pub fn Books.named_by_carried(self, label: Str) -> Int? {
+  @named(names(label).filter(name => {
+    plain.label_says(label) is :carried or plain.is_digits(name) or plain.has_other_words(name)
+  }))
 }

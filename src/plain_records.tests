@@ -1,7 +1,7 @@
 // The plain version of the records and the problems, which goes through the lines one at a time.
 
 import ./plain_accounts { Options }
-import ./plain_books { Account, Books, Carried, Posting }
+import ./plain_books { Account, Books, Carried, Posting, Subtotal }
 import ./plain_layout { Columns, Table, is_nothing }
 import ./plain_roles
 import ./plain_text { Line, Run, figures, has_digit, has_point, indent, is_amount, single_spaced }
@@ -12,6 +12,8 @@ pub data Recovered { csv: Text, accounts: Text, total_count: Int, problems: List
 
 // Either part may be empty, and the figure may not be an amount.
 data Cell { text: Run, figure: Run }
+
+data Balance { value: i128, places: Int, recovered: i128 }
 
 data Clerk {
   table: Table,
@@ -182,7 +184,7 @@ fn Clerk.add_to_record(edit self, line: Line, cells: [Cell], is_first: Bool) {
   @records.push(record)
   has_figures = cells.any(cell => cell.figure.text != "")
   if has_figures { @last_amounts = line.number }
-  if is_first or has_figures { @books.carried = [] }
+  if is_first or has_figures { @books.forget_totals() }
   if not is_first and has_figures and @books.has_new_section() {
     @report(line, "these amounts were added to the last entry, which is in another section")
   }
@@ -201,7 +203,7 @@ fn Clerk.check_running(edit self, line: Line, printed: [Text], account: Account)
   recovered = options.sums(@books.postings, account)[3]
   difference = @value(printed[column]) - recovered
   if @differences.last_where(each => each.0 == account)?.1 != difference {
-    @check_balance(line, "entry", [column], printed, recovered)
+    @check_balance(line, "entry", @balance([column], printed, recovered))
   }
 
   @differences.push((account, difference))
@@ -224,12 +226,11 @@ fn Clerk.is_opening(self, line: Line, cells: [Cell]) -> Bool {
 }
 
 // Takes the columns that it's printed in.
-fn Clerk.printed_balance(self, columns: [Size], printed: [Text]) -> i128? {
-  if columns.any(column => printed[column] != "" and not @is_amount(printed[column])) {
-    return none
-  }
-
-  @value(printed[columns[0]]) - columns[1..].sum(column => @value(printed[column]))
+fn Clerk.balance(self, columns: [Size], printed: [Text], recovered: i128) -> Balance? {
+  figures = columns.map(column => printed[column])
+  if figures.any(figure => figure != "" and not @is_amount(figure)) { return none }
+  value = @value(figures[0]) - figures[1..].sum(figure => @value(figure))
+  Balance { value, places: try figures.map(figure => @places(figure)).max(), recovered }
 }
 
 fn Clerk.check(edit self, line: Line, cells: [Cell], role: Str) {
@@ -248,10 +249,10 @@ fn Clerk.check(edit self, line: Line, cells: [Cell], role: Str) {
   label = label_of(line, cells)
   var printed = cells.map(cell => cell.figure.text)
   if role == "carried" and @options is some(options) and @is_opening(line, cells) {
-    opening = @printed_balance(options.balance_columns(printed), printed) else 0
+    opening = @balance(options.balance_columns(printed), printed, 0)?.value else 0
     (amounts, account) = (@amounts(cells), @books.account_here())
     @books.post(Posting { line: line.number, is_first: false, amounts, account, opening })
-    @books.carried = []
+    @books.forget_totals()
     return
   }
 
@@ -268,25 +269,33 @@ fn Clerk.check(edit self, line: Line, cells: [Cell], role: Str) {
     }
   }
 
-  checked = List.filled_by(cells.size, column => column).filter(column => {
+  var checked = List<Size>.filled_by(cells.size, column => column).filter(column => {
     @is_amount(printed[column])
       and not @unsummed.has(@titles[column].lower_ascii())
       and @options?.balance != column
   })
 
+  var balance: Balance? = none
+  if role == "carried" and @options is some(options) {
+    balance = @carried_balance(options, label, printed, edit checked)
+  }
+
   start = match role {
     "total" => @books.close(label)
     "page_total" => @books.page_top
-    else => @books.running_totals(label, start => @may_carry(start)).min_by(start => {
-      checked.sum(column => (@value(printed[column]) - @books.sum(start, column)).abs())
-    }) else panic("there are running totals")
+    else => @nearest(label, printed, checked).0
   }
 
-  if role == "total" { @books.carried = [] }
+  if role == "total" {
+    @books.forget_totals()
+    @books.subtotal = Subtotal { start, printed: cells.map(cell => cell.figure.text) }
+  }
+
   if role == "carried" {
-    amounts = checked.map(column => (column, @value(printed[column])))
-    is_right = @books.adds_up_to(start, amounts)
-    @books.carried.push(Carried { page: @page, amounts, is_right })
+    amounts = checked.map(column => (Int(column), @value(printed[column])))
+    is_right =
+      @books.adds_up_to(start, amounts) and (balance is not some(own) or own.value == own.recovered)
+    @books.carried.push(Carried { page: @page, amounts, is_right, is_balance: balance is not none })
   } else {
     @last_amounts = none
     for edit posting in @books.postings[start..] { posting.is_checked = true }
@@ -303,35 +312,74 @@ fn Clerk.check(edit self, line: Line, cells: [Cell], role: Str) {
       and @options is some(options)
       and options.balance is some(column)
       and printed[column] != "" {
-    @check_balance(line, label, [column], printed, options.balance_from(@books.postings, start))
+    balance = @balance([column], printed, options.balance_from(@books.postings, start))
   }
+
+  @check_balance(line, label, balance)
 }
 
-// Takes the columns that it's printed in.
-fn Clerk.check_balance(
-  edit self,
-  line: Line,
+// Returns the balance that a carried total is taken to have, and leaves the other columns checked.
+fn Clerk.carried_balance(
+  self,
+  options: Options,
   label: Str,
-  columns: [Size],
   printed: [Text],
-  recovered: i128,
-) {
-  balance = @printed_balance(columns, printed) else return
-  if balance == recovered { return }
-  places = columns.map(column => @places(printed[column])).max() else 0
+  edit checked: List<Size>,
+) -> Balance? {
+  columns = options.balance_columns(printed)
+  recovered = options.balance_from(@books.postings, plain_accounts.latest(@books.postings))
+  balance = try @balance(columns, printed, recovered)
+  if columns != options.sides() { return balance }
+  if columns.all(column => printed[column] == "") { return none }
+
+  rest = checked.filter(column => not columns.has(column) and not @is_repeated(printed, column))
+  before = if @books.named_by_carried(label) is none { @carried_before() } else { [] }
+  may_be_balance = before.is_empty() or before.any(each => each.is_balance)
+  must_be_balance = before.size > 0 and before.all(each => each.is_balance and each.amounts == [])
+  is_nearer = (balance.value - recovered).abs() + @nearest(label, printed, rest).1
+    < @nearest(label, printed, checked).1
+  if must_be_balance or (may_be_balance and is_nearer) {
+    checked = rest
+    return balance
+  }
+
+  if balance.value == recovered { balance } else { none }
+}
+
+fn Clerk.is_repeated(self, printed: [Text], column: Size) -> Bool {
+  (own, earlier) = (printed[column], (@books.subtotal else return false).printed[column])
+  @is_amount(earlier) and (@value(own), @places(own)) == (@value(earlier), @places(earlier))
+}
+
+// Returns where the nearest running total starts, and how far a carried total is from it.
+fn Clerk.nearest(self, label: Str, printed: [Text], checked: [Size]) -> (Int, i128) {
+  before = @carried_before().filter(each => not each.is_balance or each.amounts != [])
+  starts = @books.running_totals(label, start => {
+    before.is_empty() or before.any(each => @books.adds_up_to(start, each.amounts))
+  })
+
+  distances = starts.map(start => {
+    (start, checked.sum(column => (@value(printed[column]) - @books.sum(start, column)).abs()))
+  })
+
+  distances.min_by(each => each.1) else panic("there are running totals")
+}
+
+// Returns the carried totals that the next has to go on from, if there are any.
+fn Clerk.carried_before(self) -> List<Carried> {
+  before = @books.carried.filter(each => each.page == @page - 1)
+  is_first = not @books.carried.any(each => each.page == @page)
+  if is_first and before.all(each => each.is_right) { before } else { [] }
+}
+
+fn Clerk.check_balance(edit self, line: Line, label: Str, balance: Balance?) {
+  Balance { value, places, recovered } = balance else return
+  if value == recovered { return }
   @report(
     line,
-    "{if label == "" { "total" } else { label }}: the balance is printed as {decimal(balance, places)},"
-      + " but comes to {decimal(recovered, places)} (difference {decimal(balance - recovered, places)})",
+    "{if label == "" { "total" } else { label }}: the balance is printed as {decimal(value, places)},"
+      + " but comes to {decimal(recovered, places)} (difference {decimal(value - recovered, places)})",
   )
-}
-
-// Whether the next carried total may be the running total from start on.
-fn Clerk.may_carry(self, start: Int) -> Bool {
-  before = @books.carried.filter(each => each.page == @page - 1)
-  before.is_empty()
-    or @books.carried.any(each => each.page == @page)
-    or before.any(each => not each.is_right or @books.adds_up_to(start, each.amounts))
 }
 
 fn Clerk.difference(self, figure: Str, start: Int, column: Int) -> Text? {
