@@ -2,7 +2,7 @@
 
 import ./amount { Amount }
 import ./balances { Balance, BalanceCheck, BalanceColumns, Running }
-import ./books { Books, Total }
+import ./books { Books, Run, Total }
 import ./journal { Printed }
 import ./columns { Figure }
 import ./records
@@ -14,8 +14,9 @@ pub type Account {
   opening: i128 = 0,
   debit: i128 = 0,
   credit: i128 = 0,
-  last_item: Int = 0,         // its last entry or opening line, counted from 1 among all of those
+  last_item: Int = 0,  // its last entry or opening line, counted from 1 among all of those
   last_difference: i128 = 0,  // how far off its last running balance was
+  closed_at: Int = 0,  // how many entries the report had had when a closing line last checked it
 }
 
 fn Account.balance(self) -> i128 { @opening + @debit - @credit }
@@ -42,8 +43,9 @@ fn Account.wrong_among(edit self, running: [Running]) -> List<(Int, BalanceCheck
   wrong
 }
 
-// A subtotal or a grand total.
-data Subtotal { figures: List<Figure> }
+// A subtotal or a grand total, the balance of the accounts that it covers, and how many of those a
+// closing line has yet to check. They're the most recent.
+data Subtotal { figures: List<Figure>, balance: i128, unclosed: Size }
 
 pub type Accounts {
   pub readonly columns: BalanceColumns,
@@ -53,7 +55,7 @@ pub type Accounts {
   // These are indexes of all.
   open: List<Size?> = [none],  // for what's outside all sections, and then for each open one
   recent: List<Size> = [],     // each once, in the order of their last items
-  of_last_entry: Size? = none,
+  pub readonly of_last_entry: Size? = none,
   subtotal: Subtotal? = none,  // if no entry, opening line or new section has come since
 
   // No entry, subtotal or new section has come since the carried totals that these are about.
@@ -77,6 +79,8 @@ pub fn Accounts.check_carried(
 ) -> BalanceCheck? {
   (@is_after_carry, @ends_with_carried) = (false, true)
   figures = printed.figures
+  if printed.says_closing { return @check_closing(figures, edit amounts, books) }
+
   check = BalanceCheck {
     printed: try @columns.printed_balance(figures),
     recovered: @latest_balance(),
@@ -97,6 +101,30 @@ pub fn Accounts.check_carried(
   if check.is_right() { check } else { none }
 }
 
+fn Accounts.check_closing(
+  edit self,
+  figures: [Figure],
+  edit amounts: [Amount?],
+  books: Books,
+) -> BalanceCheck? {
+  count = if edit @subtotal is some(subtotal) { replace(edit subtotal.unclosed, 0) } else { 1 }
+  for index in @recent.last_items(count) { @all[index].closed_at = books.entry_count }
+
+  recovered = @subtotal?.balance else @latest_balance()
+  printed = @columns.printed_balance(figures)
+
+  // Beside a balance, the debit and the credit may be totals instead.
+  net = @columns.net(figures)?.value
+  if net == printed?.value or net == recovered { @columns.leave_out_debit_and_credit(edit amounts) }
+  @leave_out_repeats(figures, edit amounts)
+  BalanceCheck { printed: try printed, recovered }
+}
+
+// Whether a closing line has checked some entries' account since they were added.
+pub fn Accounts.has_closed(self, run: Run) -> Bool {
+  run.account is some(index) and run.earlier < @all[index].closed_at
+}
+
 fn Accounts.latest_balance(self) -> i128 { @all[@recent.last() else return 0].balance() }
 
 // A subtotal's figures have been checked, and are no longer running totals if it ended a section.
@@ -110,9 +138,9 @@ fn Accounts.leave_out_repeats(self, figures: [Figure], edit amounts: [Amount?]) 
 // Takes a subtotal or a grand total, and how many of the latest items it covers.
 pub fn Accounts.check_total(edit self, figures: [Figure], item_count: Int) -> BalanceCheck? {
   @move_on()
-  @subtotal = Subtotal { figures }
   first = @recent.partition_point(index => @all[index].last_item <= @item_count - item_count)
   recovered = @recent[first..].sum(index => @all[index].balance())
+  @subtotal = Subtotal { figures, balance: recovered, unclosed: @recent.size - first }
   if not @columns.has_balance(figures) { return none }
   BalanceCheck { printed: try @columns.printed_balance(figures), recovered }
 }
@@ -141,7 +169,7 @@ pub fn Accounts.start_section(edit self, books: Books) {
   @move_on()
 }
 
-// Takes entries that the books have just added, or else only the late amounts of the last one.
+// Takes entries for the innermost section, or else only the late amounts of the last one.
 // Returns the running balances that are to be reported, with their lines.
 pub fn Accounts.add_entries(
   edit self,

@@ -246,6 +246,58 @@ test "the balance is one more running total to carry over a page" {
   expect wrong_after_start(script).join(";") == expected
 }
 
+test "a closing line has the latest account's balance, or that of the subtotal before it" {
+  label = each("Closing balance", "END BAL.", "Ending balance as of 31 March 1994")
+  (between, balance) = each(
+    ("", 2),
+    ("Page total=3;/;", 2),
+    ("Total C=2;", 2),
+    ("Total A=3;", 8),
+    ("Grand total=3;", 8),
+    ("Total A=3;c/f=3;/;b/f=3;Closing balance=8;", 8),
+    ("Total A=3;D;", 2),
+    ("Total A=3;D;b/f=4;", 4),
+    ("Total A=3;Oil=4;", 4),
+  )
+
+  for figures in ["#", ",-#", ",,#", "#,,#"] {
+    script = "A; B;b/f=,,5;Oil=1;Total B=1; C;Oil=2;{between}{label}={figures}"
+    expect wrong_in(script.replace("#", "{balance}")) == []
+    expect wrong_in(script.replace("#", "{balance + 1}")) == ["{label} 1"]
+  }
+}
+
+test "a closing line's other figures are checked as a carried total's" {
+  (script, expected) = each(
+    ("End bal=3,2,6,1", ""),
+    ("Total B=3,2,,1;End bal=3,2,6,1", ""),
+    ("End bal=3,4,6", "End bal 2"),
+    ("End bal=6,,,5", "End bal 4"),
+    ("End bal=6;c/f=7,2;/;b/f=3,2", "b/f -4"),
+  )
+
+  expect wrong_after_start(script).join(";") == expected
+}
+
+test "a closing line that can't be read is reported once" {
+  expect problems_of("A;Oil=1;End bal={each("1.O0", "1.O0,2", ",,1.O0")}").size == 1
+}
+
+test "the entries of an account that a closing line checks need no subtotal" {
+  (script, uncovered) = each(
+    ("A;Oil=1;/;Oil=1;End bal=2;B;Oil=1;End bal=1", ""),
+    ("A;Oil=1;B;Oil=1;End bal=1", "the entry on line 3"),
+    ("A;Oil=1;End bal=1;Oil=1", "the entry on line 5"),
+    ("A;Oil=1; B;Oil=2;Total B=2;End bal=2", "the entry on line 3"),
+    ("A;Oil=1; B;Oil=2;Total B=2;Oil=4;Subtotal=4;End bal=5", ""),
+    ("A;Oil=1;Gas;/;seals=2;End bal=3", ""),
+    ("A;Oil=1;Gas;End bal=1;/;seals=2", "the amounts on line 7"),
+    ("A;b/f=5;B;Oil=1;End bal=1", ""),
+  )
+
+  expect problems_of(script) == if uncovered == "" { [] } else { ["no total covers {uncovered}"] }
+}
+
 const batch_sizes = [1, 700, 3000, 100_000]
 
 test "a random report has the plain version's balances" (

@@ -3,7 +3,7 @@
 import ./accounts { Account, Accounts }
 import ./amount { Amount }
 import ./balances { BalanceCheck, BalanceColumns, Running }
-import ./books { Books, Check, Total, are_latest }
+import ./books { Books, Check, Run, Total, are_latest }
 import ./journal {
   Desk, Event, Handover, Journal, Printed, late_count, postings_in, problem_count, totals_in,
 }
@@ -170,11 +170,10 @@ pub fn Audit.follow(edit self, journal: Journal) -> List<Group> {
 }
 
 fn Audit.add_entries(edit self, entries: Scope, running: [Running]) {
-  @books.add_entries(entries, @first_line)
-  edit accounts = @accounts else return
-  for (line, check) in accounts.add_entries(entries, running, @books) {
-    @report_balance(line, "entry", check)
-  }
+  edit accounts = @accounts else return @books.add_entries(entries, @first_line)
+  wrong = accounts.add_entries(entries, running, @books)
+  @books.add_entries(entries, @first_line, accounts.of_last_entry)
+  for (line, check) in wrong { @report_balance(line, "entry", check) }
 }
 
 fn Audit.start_section(edit self, line: Str, indent: Int) {
@@ -220,11 +219,15 @@ pub fn Audit.finish(take self) -> Summary {
   claim result.compared == old @compared and result.record_count == old @books.entry_count
   claim (old @problems).is_prefix_of(result.problems)
   claim result.problems.size
-    == old @problems.size + Int(old @books.unchecked.size > 0 or old @late_line is not none)
+    == old @problems.size + Int(
+      any run in old @books.unchecked { not (old self).is_closed(run) }
+        or old @late_line is not none
+    )
 
+  unchecked = @books.unchecked.filter(run => not @is_closed(run))
   var problems = take @problems
-  if @books.unchecked.first() is some(first) {
-    count = @books.unchecked.sum(run => run.count)
+  if unchecked.first() is some(first) {
+    count = unchecked.sum(run => run.count)
     problems.push("no total covers {entries(count, first.first_line)}")
   } else if @late_line is some(line) {
     problems.push("no total covers the amounts on line {line}")
@@ -237,6 +240,10 @@ pub fn Audit.finish(take self) -> Summary {
     accounts: if take @accounts is some(accounts) { accounts.all } else { [] },
     compared: @compared,
   }
+}
+
+fn Audit.is_closed(self, run: Run) -> Bool {
+  @accounts is some(accounts) and accounts.has_closed(run)
 }
 
 // amounts is only there to be used again.
@@ -261,7 +268,7 @@ fn Audit.check(edit self, printed: Printed, edit amounts: List<Amount?>) {
   }
 
   if printed.role is :total { @fill_in_zeros(printed, edit amounts) }
-  if printed.role is not :carried { @late_line = none }
+  if printed.role is not :carried or printed.says_closing { @late_line = none }
   var balance: BalanceCheck? = none
   if printed.role is :carried and edit @accounts is some(accounts) {
     balance = accounts.check_carried(printed, edit amounts, @books)

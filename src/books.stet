@@ -66,8 +66,9 @@ fn Carried.turn_page(edit self) {
   (@has_wrong, @has_balance) = (false, false)
 }
 
-// Entries that were added together, and how many came before them.
-pub data Run { earlier: Int, count: Int, first_line: Int }
+// Entries that were added together, and how many came before them. They have an account if balances
+// are checked.
+pub data Run { earlier: Int, count: Int, first_line: Int, account: Size? }
 
 pub type Books {
   column_count: Size,
@@ -156,7 +157,7 @@ pub fn Books.start_section(edit self, line: Str, indent: Int) -> Bool {
 
 // Takes entries whose lines are counted from first_line. There may be only the amounts of the last
 // entry's later lines, or only an opening line.
-pub fn Books.add_entries(edit self, entries: Scope, first_line: Int) {
+pub fn Books.add_entries(edit self, entries: Scope, first_line: Int, account: Size? = none) {
   // Each amount is added once to every running total and every open section.
   claim @postings == old @postings + entries.postings
   claim every since: Since { @since(since) == (old self).since(since) + entries.postings }
@@ -184,7 +185,7 @@ pub fn Books.add_entries(edit self, entries: Scope, first_line: Int) {
 
   line = entries.first_line else return
   count = entries.entry_count
-  @unchecked.push(Run { earlier: @entry_count, count, first_line: first_line + line })
+  @unchecked.push(Run { earlier: @entry_count, count, first_line: first_line + line, account })
   @entry_count += count
   @has_new_section = false
 }

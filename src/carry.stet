@@ -108,6 +108,11 @@ pub fn says_opening(label: Str, description: Str) -> Bool {
     or is_balance_forward(description)
 }
 
+// Whether a carried total is worded as a closing line.
+pub fn says_closing(label: Str) -> Bool {
+  parts_of(label).any(part => part is "closing" | "ending" | "end")
+}
+
 fn is_balance_forward(text: Str) -> Bool {
   spelling = respell(dates.words_in_digits(text)) else return false
   spelling.words is ["balance" | "bal", "forward" | "fwd"]

@@ -30,7 +30,10 @@ pub data Printed {
   role: Role,
   label: Text,
   figures: List<Figure>,
-  says_opening: Bool = false,  // only if it's carried, and balances are checked
+
+  // These are only set if it's carried, and balances are checked.
+  says_opening: Bool = false,
+  says_closing: Bool = false,
 }
 
 // The amounts of the entries among some events, and the totals among them.
@@ -319,6 +322,7 @@ fn Journal.add_line(edit self, sheet: Sheet, index: Size, row: Row, layout: Layo
       if role is :carried and @columns is not none {
         printed.says_opening =
           carry.says_opening(printed.label, sheet.own_description(index, row, layout))
+        printed.says_closing = carry.says_closing(printed.label)
       }
 
       @push(:total(printed))

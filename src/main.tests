@@ -855,3 +855,199 @@ test "a total that's brought forward under a new name isn't its opening balance"
       == CommandResult { stdout, stderr: "3 records, 5 totals checked, 0 problems\n" }
   })
 }
+
+test "a right ledger's balances are checked over a page break" with scenarios {
+  input = """
+    FJELLVANN KRAFT         GENERAL LEDGER                    PAGE   1
+
+    DATE      VOUCHER  DESCRIPTION                                  DEBIT        CREDIT       BALANCE
+    --------  -------  ------------------------------------  ------------  ------------  ------------
+    1920 Bank
+                       Beginning balance 1 March 1994                                          500.00
+    02/03/94  R-1      Power sales                                 200.00                      700.00
+    09/03/94  C-2      Payroll                                                    80.00        620.00
+                       Carried forward                             200.00         80.00        620.00
+    \u{c}FJELLVANN KRAFT         GENERAL LEDGER                    PAGE   2
+
+    DATE      VOUCHER  DESCRIPTION                                  DEBIT        CREDIT       BALANCE
+    --------  -------  ------------------------------------  ------------  ------------  ------------
+                       Brought forward                             200.00         80.00        620.00
+    15/03/94  C-3      Turbine oil                                                20.00
+    15/03/94  C-4      Crane hire                                                650.00       50.00CR
+                       Total 1920                                  200.00        750.00
+                       Ending balance as of 31 Mar 1994                                       50.00CR
+
+    """
+
+  stdout = """
+    page,line,section,DATE,VOUCHER,DESCRIPTION,DEBIT,CREDIT,BALANCE
+    1,7,1920 Bank,02/03/94,R-1,Power sales,200.00,,700.00
+    1,8,1920 Bank,09/03/94,C-2,Payroll,,80.00,620.00
+    2,15,1920 Bank,15/03/94,C-3,Turbine oil,,20.00,
+    2,16,1920 Bank,15/03/94,C-4,Crane hire,,650.00,-50.00
+
+    """
+
+  with_tool(() => {
+    expect run_command("--debit DEBIT --credit CREDIT --balance BALANCE", input: input)
+      == CommandResult { stdout, stderr: "4 records, 4 totals checked, 0 problems\n" }
+  })
+}
+
+test "balances may be printed as debits and credits" with scenarios {
+  input = """
+    FJELLVANN KRAFT         GENERAL LEDGER                    PAGE   1
+
+    DATE      VOUCHER  DESCRIPTION                                  DEBIT        CREDIT
+    --------  -------  ------------------------------------  ------------  ------------
+    1920 Bank
+    01/03/94           Opening balance                             500.00
+    02/03/94  R-1      Power sales                                 200.00
+    09/03/94  C-2      Payroll                                                    80.00
+                       Balance carried forward                     620.00
+    \u{c}FJELLVANN KRAFT         GENERAL LEDGER                    PAGE   2
+
+    DATE      VOUCHER  DESCRIPTION                                  DEBIT        CREDIT
+    --------  -------  ------------------------------------  ------------  ------------
+                       Balance brought forward                     620.00
+    15/03/94  C-3      Turbine oil                                                20.00
+                       Total 1920                                  700.00        100.00
+                       Closing balance                             600.00
+
+    2400 Suppliers
+                       Balance brought forward                                    30.00
+    16/03/94  C-4      Seals                                                       4.25
+                       Total 2400                                                 34.25
+                       Closing balance                                            34.25
+
+                       Grand total                                 700.00        134.25
+
+    """
+
+  stdout = """
+    section,opening,debit,credit,closing
+    1920 Bank,500.00,200.00,100.00,600.00
+    2400 Suppliers,-30.00,0.00,4.25,-34.25
+
+    """
+
+  with_tool(() => {
+    expect run_command("--debit DEBIT --credit CREDIT --accounts", input: input)
+      == CommandResult { stdout, stderr: "4 records, 7 totals checked, 0 problems\n" }
+  })
+}
+
+test "a lost entry doesn't flag every later running balance" with scenarios {
+  input = """
+    FJELLVANN KRAFT         GENERAL LEDGER                    PAGE   1
+
+    DATE      VOUCHER  DESCRIPTION                                  DEBIT        CREDIT       BALANCE
+    --------  -------  ------------------------------------  ------------  ------------  ------------
+    1920 Bank
+                       Opening balance                                                         500.00
+    02/03/94  R-1      Power sales                                 200.00                      700.00
+    15/03/94  C-3      Turbine oil                                                20.00        600.00
+    16/03/94  C-4      Seals                                                       5.00
+    16/03/94  R-5      Grid refund                                  10.00                      605.00
+                       Closing balance                                                         605.00
+
+    """
+
+  stdout = """
+    section,opening,debit,credit,closing
+    1920 Bank,500.00,210.00,25.00,685.00
+
+    """
+
+  with_tool(() => {
+    expect run_command("--debit DEBIT --credit CREDIT --balance BALANCE --accounts", input: input)
+      == CommandResult {
+        exit_code: 1,
+        stdout,
+        stderr: "page 1, line 8: entry: the balance is printed as 600.00, but comes to 680.00 (difference -80.00)\n"
+          + "page 1, line 11: Closing balance: the balance is printed as 605.00, but comes to 685.00 (difference -80.00)\n"
+          + "4 records, 1 total checked, 2 problems\n",
+      }
+  })
+}
+
+test "entries outside all sections are one account" with scenarios {
+  input = """
+    FJELLVANN KRAFT         GENERAL LEDGER                    PAGE   1
+
+    DATE      VOUCHER  DESCRIPTION                                 AMOUNT       BALANCE
+    --------  -------  ------------------------------------  ------------  ------------
+                       Previous balance                                          100.00
+    02/03/94  R-1      Power sales                                  20.00        120.00
+    09/03/94  C-2      Payroll                                      -8.00        121.00
+    15/03/94  C-3      Turbine oil                                  -2.00        110.00
+                       Ending balance                                            110.00
+
+    """
+
+  stdout = """
+    page,line,section,DATE,VOUCHER,DESCRIPTION,AMOUNT,BALANCE
+    1,6,,02/03/94,R-1,Power sales,20.00,120.00
+    1,7,,09/03/94,C-2,Payroll,-8.00,121.00
+    1,8,,15/03/94,C-3,Turbine oil,-2.00,110.00
+
+    """
+
+  with_tool(() => {
+    expect run_command("--debit AMOUNT --balance BALANCE", input: input) == CommandResult {
+      exit_code: 1,
+      stdout,
+      stderr: "page 1, line 7: entry: the balance is printed as 121.00, but comes to 112.00 (difference 9.00)\n"
+        + "3 records, 1 total checked, 1 problem\n",
+    }
+  })
+}
+
+test "a total's balance has those of all its accounts" with scenarios {
+  input = """
+    FJELLVANN KRAFT         GENERAL LEDGER                    PAGE   1
+
+    DATE      VOUCHER  DESCRIPTION                                  DEBIT        CREDIT       BALANCE
+    --------  -------  ------------------------------------  ------------  ------------  ------------
+    STATION: DAM
+      4100 Turbines
+                       Opening balance                                                         100.00
+    02/03/94  V-1      Seals                                        10.00                      110.00
+                       Total 4100                                   10.00          0.00        110.00
+      4200 Gates
+                       Opening balance                                                          40.00
+                       Closing balance                                                          40.00
+      4300 Roads
+    03/03/94  V-2      Refund                                                      5.00         -5.00
+                       Total 4300                                    0.00          5.00         -5.00
+                       Station total                                10.00          5.00
+                       Closing balance                                                         145.00
+    STATION: FALLS
+      4100 Turbines
+                       Opening balance                                                           7.00
+    04/03/94  V-3      Oil                                           1.00                        8.00
+                       Total 4100                                    1.00          0.00          8.00
+                       Station total                                 1.00          0.00          8.00
+                       Grand total                                  11.00          5.00        113.00
+
+    """
+
+  stdout = """
+    section,opening,debit,credit,closing
+    STATION: DAM > 4100 Turbines,100.00,10.00,0.00,110.00
+    STATION: DAM > 4200 Gates,40.00,0.00,0.00,40.00
+    STATION: DAM > 4300 Roads,0.00,0.00,5.00,-5.00
+    STATION: FALLS > 4100 Turbines,7.00,1.00,0.00,8.00
+
+    """
+
+  with_tool(() => {
+    expect run_command("--debit DEBIT --credit CREDIT --balance BALANCE --accounts", input: input)
+      == CommandResult {
+        exit_code: 1,
+        stdout,
+        stderr: "page 1, line 24: Grand total: the balance is printed as 113.00, but comes to 153.00 (difference -40.00)\n"
+          + "3 records, 8 totals checked, 1 problem\n",
+      }
+  })
+}

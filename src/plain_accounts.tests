@@ -55,6 +55,8 @@ pub fn says_opening(label: Str, description: Str) -> Bool {
     })
 }
 
+pub fn says_closing(label: Str) -> Bool { says_any(label, "closing ending end") }
+
 fn says_any(label: Str, words: Str) -> Bool {
   plain.pieces_of(label).any(piece => words.words().has(piece))
 }

@@ -277,7 +277,11 @@ fn Clerk.check(edit self, line: Line, cells: [Cell], role: Str) {
 
   var balance: Balance? = none
   if role == "carried" and @options is some(options) {
-    balance = @carried_balance(options, label, printed, edit checked)
+    balance = if plain_accounts.says_closing(label) {
+      @closing_balance(options, printed, edit checked)
+    } else {
+      @carried_balance(options, label, printed, edit checked)
+    }
   }
 
   start = match role {
@@ -344,6 +348,31 @@ fn Clerk.carried_balance(
   }
 
   if balance.value == recovered { balance } else { none }
+}
+
+// The same for a closing line.
+fn Clerk.closing_balance(
+  edit self,
+  options: Options,
+  printed: [Text],
+  edit checked: List<Size>,
+) -> Balance? {
+  start = @books.subtotal?.start else plain_accounts.latest(@books.postings)
+  accounts = plain_accounts.accounts_from(@books.postings, start)
+  for edit posting in @books.postings {
+    if accounts.has(posting.account) { posting.is_checked = true }
+  }
+
+  @last_amounts = none
+  recovered = options.balance_from(@books.postings, start)
+  balance = @balance(options.balance_columns(printed), printed, recovered)
+  net = @balance(options.sides(), printed, recovered)
+  if net?.value == recovered or net?.value == balance?.value {
+    checked.retain(column => not options.sides().has(column))
+  }
+
+  checked.retain(column => not @is_repeated(printed, column))
+  balance
 }
 
 fn Clerk.is_repeated(self, printed: [Text], column: Size) -> Bool {
