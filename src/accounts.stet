@@ -5,8 +5,10 @@ import ./balances { Balance, BalanceCheck, BalanceColumns, Running }
 import ./books { Books, Run, Total }
 import ./journal { Printed }
 import ./columns { Figure }
+import ./outline
 import ./records
 import ./scope { Scope }
+import ./wording
 
 // Its amounts are in billionths.
 pub type Account {
@@ -61,6 +63,7 @@ pub type Accounts {
   // No entry, subtotal or new section has come since the carried totals that these are about.
   ends_with_carried: Bool = false,  // this page has had one
   is_after_carry: Bool = false,     // the page before had one, and this one hasn't yet
+  was_closing: Bool = false,        // the last of them was a closing line
 }
 
 pub fn Accounts.new(columns: BalanceColumns) -> Accounts { Accounts { columns } }
@@ -78,6 +81,7 @@ pub fn Accounts.check_carried(
   books: Books,
 ) -> BalanceCheck? {
   (@is_after_carry, @ends_with_carried) = (false, true)
+  @was_closing = printed.says_closing
   figures = printed.figures
   if printed.says_closing { return @check_closing(figures, edit amounts, books) }
 
@@ -162,11 +166,20 @@ pub fn Accounts.add_opening(edit self, balance: i128, books: Books) {
   @move_on()
 }
 
-// Follows a section that the books have just started.
-pub fn Accounts.start_section(edit self, books: Books) {
+// Follows a section that the books have just started. A page that breaks between an account's total
+// and its closing line may name it again, and what that brings forward mustn't open it a second
+// time.
+pub fn Accounts.start_section(edit self, line: Str, books: Books) {
   @open.truncate(books.depth())
   @open.push(none)
-  @move_on()
+  goes_on = wording.is_continuation(line) or (@is_after_carry and not @was_closing)
+  if goes_on
+      and @recent.last() is some(latest)
+      and outline.is_within(@all[latest].name, books.section_path()) {
+    if @all[latest].name == books.section_path() { @open[books.depth()] = latest }
+  } else {
+    @move_on()
+  }
 }
 
 // Takes entries for the innermost section, or else only the late amounts of the last one.

@@ -298,6 +298,24 @@ test "the entries of an account that a closing line checks need no subtotal" {
   expect problems_of(script) == if uncovered == "" { [] } else { ["no total covers {uncovered}"] }
 }
 
+test "a name that's repeated after its total doesn't open its account again" {
+  rest = each(
+    "c/f=,,6;/;A; B;b/f=,,6;End bal=,,6;Total A=1",
+    "/;A (continued); B (continued);b/f=,,6;End bal=,,6",
+    "Total A=1;c/f=,,6;/;A;b/f=,,6;End bal=,,10",
+    "Total A=1;/;A (continued);End bal=,,10",
+    "/; B (cont.);Oil=0,,6;End bal=,,6",
+  )
+
+  expect follow("A; C;b/f=,,4; B;b/f=,,5;Oil=1;Total B=1;{rest};Grand total=1,,10")
+    == Followed { rows: ["A > C,4,0,0,4", "A > B,5,1,0,6"], problems: [] }
+}
+
+test "a name that comes again after its closing line starts another account" {
+  expect follow("A;b/f=,,5;Oil=1;Total A=1;End bal=,,6;/;A;b/f=,,6;Oil=1;End bal=,,7")
+    == Followed { rows: ["A,5,1,0,6", "A,6,1,0,7"], problems: [] }
+}
+
 const batch_sizes = [1, 700, 3000, 100_000]
 
 test "a random report has the plain version's balances" (

@@ -178,7 +178,7 @@ fn Audit.add_entries(edit self, entries: Scope, running: [Running]) {
 
 fn Audit.start_section(edit self, line: Str, indent: Int) {
   is_new = @books.start_section(line, indent)
-  if is_new and edit @accounts is some(accounts) { accounts.start_section(@books) }
+  if is_new and edit @accounts is some(accounts) { accounts.start_section(line, @books) }
 }
 
 fn Audit.is_opening(self, printed: Printed) -> Bool {

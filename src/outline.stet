@@ -99,6 +99,11 @@ fn kind_at(sections: [Section], depth: Size) -> Str {
   if is_nested_by_kind { kind_by_number(own.name) } else { "" }
 }
 
+// Whether a path is that of a section, or of one inside it.
+pub fn is_within(inner: Str, section: Str) -> Bool {
+  inner.strip_prefix(section) is some(rest) and (rest == "" or rest.starts_with(path_separator))
+}
+
 pub fn path(sections: [Section]) -> Text {
   var text = ""
   text.reserve(sections.sum(section => section.name.size + path_separator.size))

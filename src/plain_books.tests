@@ -43,11 +43,12 @@ pub data Books {
   outer_total: Int = 0,
   grand_total: Int = 0,
   page_top: Int = 0,
-  carried: List<Carried> = [],  // since the last entry, subtotal or new section
-  subtotal: Subtotal? = none,   // since the last entry or new section
+  carried: List<Carried> = [],        // since the last entry, subtotal or new section
+  subtotal: Subtotal? = none,         // since the last entry or new section
+  last_carried: (Int, Bool)? = none,  // the same, with its page and whether it was a closing line
 }
 
-pub fn Books.forget_totals(edit self) { (@carried, @subtotal) = ([], none) }
+pub fn Books.forget_totals(edit self) { (@carried, @subtotal, @last_carried) = ([], none, none) }
 
 pub fn Books.path(self) -> Text { @sections.map(section => section.name).join(" > ") }
 
@@ -85,7 +86,7 @@ pub fn Books.adds_up_to(self, start: Int, amounts: [(Int, i128)]) -> Bool {
 
 const decoration = ascii_set(" *=-")
 
-pub fn Books.open(edit self, line: Str, indent: Int, number: Int) {
+pub fn Books.open(edit self, line: Str, indent: Int, number: Int, page: Int) {
   is_continued = plain.is_continuation(line)
   bare = line.trim_chars(decoration)
   name = if is_continued { bare.cut_last(' ').0.trim_chars(decoration) } else { bare }
@@ -109,9 +110,15 @@ pub fn Books.open(edit self, line: Str, indent: Int, number: Int) {
     open.is_totaled or open.indent > indent or (open.indent == indent and is_same_kind)
   })
 
-  @forget_totals()
+  @carried = []
   @sections.truncate(closed else @sections.size)
   @sections.push(Section { name, indent, start: @postings.size, account_line: number })
+
+  // A name that only goes on from the page before isn't a new one for the balances.
+  latest = @postings.last_where(each => each.is_item())?.account else return @forget_totals()
+  goes_on = is_continued or @last_carried == (page - 1, false)
+  if goes_on and latest.name == @path() { @sections[@sections.size - 1].account_line = latest.line }
+  if not goes_on or not "{latest.name} > ".starts_with("{@path()} > ") { @forget_totals() }
 }
 
 fn before_colon(name: Str) -> Str { name[..name.find(':') else 0] }

@@ -131,7 +131,8 @@ fn Clerk.read(edit self, line: Line, role: Str, columns: Columns, is_under_entry
 
   match role {
     "detail" | "wrapped" => @add_to_record(line, cells, role == "detail")
-    "section" => @books.open(line.real, indent(line.text) - columns.titles[0].start, line.number)
+    "section" =>
+      @books.open(line.real, indent(line.text) - columns.titles[0].start, line.number, @page)
     "total" | "page_total" | "carried" => @check(line, cells, role)
     "unknown" => @report(line, "can't tell what this line is: {line.real}")
     else => {}
@@ -219,7 +220,7 @@ fn Clerk.is_opening(self, line: Line, cells: [Cell]) -> Bool {
     and line.text[..description.start].words().last() is some(before)
     and plain.is_ink(line.text, description.start - 2)
     and not has_digit(before)
-  is_brought = @books.carried.last()?.page == @page - 1
+  is_brought = @books.last_carried?.0 == @page - 1
   plain_accounts.says_opening(label_of(line, cells), if is_run_on { "" } else { description.text })
     and not @books.postings.any(each => each.account == @books.account_here())
     and not is_brought
@@ -300,6 +301,7 @@ fn Clerk.check(edit self, line: Line, cells: [Cell], role: Str) {
     is_right =
       @books.adds_up_to(start, amounts) and (balance is not some(own) or own.value == own.recovered)
     @books.carried.push(Carried { page: @page, amounts, is_right, is_balance: balance is not none })
+    @books.last_carried = (@page, plain_accounts.says_closing(label))
   } else {
     @last_amounts = none
     for edit posting in @books.postings[start..] { posting.is_checked = true }
