@@ -3,6 +3,7 @@
 usage: python3 slow/ledgers.py ENTRIES [VARIANT...] > report.txt
 
 10000000 entries make about 1.4 GB. The variants are:
+  balances  accounts have opening, running and closing balances, in a column titled BALANCE
   crlf      lines end in CR LF
   subtitle  every page has the same short line under its heading
   wide      credits end in column 132, and not in 120
@@ -33,8 +34,13 @@ def money(cents):
     return f"{cents // 100:,}.{cents % 100:02}"
 
 
-def row(date, voucher, text, debit, credit):
-    return f"{date:<10}{voucher:<12}{text:<{width}}{debit:>20}{credit:>20}".rstrip()
+def row(date, voucher, text, debit, credit, balance=""):
+    line = f"{date:<10}{voucher:<12}{text:<{width}}{debit:>20}{credit:>20}"
+    return (f"{line}{balance:>20}" if "balances" in variants else line).rstrip()
+
+
+def signed(cents):
+    return "-" * (cents < 0) + money(abs(cents))
 
 
 def total_row(label, sums):
@@ -48,7 +54,7 @@ def description():
 class Printer:
     def __init__(self):
         self.page, self.lines = 0, []
-        self.entries = self.misprints = self.sum = 0
+        self.entries = self.misprints = self.sum = self.balance = 0
         self.descriptions = [description() for _ in range(50_000)]
 
     def start_page(self):
@@ -56,8 +62,8 @@ class Printer:
         self.lines = [f"{'FJELLVANN KRAFT':<56}{'GENERAL LEDGER':<64}PAGE {self.page:>7}"]
         if "subtitle" in variants:
             self.lines.append("OPERATING ACCOUNTS")
-        self.lines += [self.month, "", row("DATE", "VOUCHER", "DESCRIPTION", "DEBIT", "CREDIT")]
-        self.lines.append(row("-" * 8, "-" * 10, "-" * (width - 2), "-" * 18, "-" * 18))
+        self.lines += [self.month, "", row("DATE", "VOUCHER", "DESCRIPTION", "DEBIT", "CREDIT", "BALANCE")]
+        self.lines.append(row("-" * 8, "-" * 10, "-" * (width - 2), *["-" * 18] * 3))
 
     def end_page(self):
         feed = "" if "unfed" in variants else "\f"
@@ -76,12 +82,17 @@ class Printer:
         self.misprints += is_wrong
         self.print(total_row(label, [sums[0] + 900 * is_wrong, sums[1]]))
 
+    def print_balance(self, label):
+        if "balances" in variants:
+            self.print(row("", "", label, "", "", signed(self.balance)))
+
     def print_entry(self, date, all_sums):
         self.entries += 1
         cents, side = rng.randrange(1, 10 ** rng.randint(3, 8)), int(rng.random() < 0.4)
         keys = ("", "") if "unkeyed" in variants else (date, f"V-{self.entries}")
         amounts = ("", money(cents)) if side else (money(cents), "")
-        self.print(row(*keys, rng.choice(self.descriptions), *amounts))
+        self.balance += -cents if side else cents
+        self.print(row(*keys, rng.choice(self.descriptions), *amounts, signed(self.balance)))
         self.sum += cents
         for sums in all_sums:
             sums[side] += cents
@@ -99,11 +110,14 @@ class Printer:
                     break
                 account_sums = [0, 0]
                 self.print(f"    {number} {rng.choice(ACCOUNTS)}")
+                self.balance = 100 * number
+                self.print_balance("Opening balance")
                 for _ in range(min(rng.randint(1, 100), entry_count - self.entries)):
                     date = f"{rng.randint(1, 28):02}/{month + 1:02}/{year % 100:02}"
                     self.print_entry(date, [account_sums, station_sums, self.month_sums])
                 self.print(row("", "", "", "-" * 18, "-" * 18))
                 self.print_total(f"Total account {number}", account_sums)
+                self.print_balance(f"Ending balance as of 28 {self.month}")
                 self.print("")
             self.print_total("Station total", station_sums)
         self.print_total(f"Total for {self.month}", self.month_sums)

@@ -1,6 +1,7 @@
+import random { Rng }
 import ./amount { Notation }
 import ./outputs
-import ./printer
+import ./printer { pick }
 
 data Followed { rows: List<Text>, problems: List<Text> }
 
@@ -327,4 +328,152 @@ test "a random report has the plain version's balances" (
   for each in [copy text.bytes, printer.damaged(text, seed)] {
     outputs.expect_same_balances_as_plain(each, notation, batch_sizes[seed % 4], choice)
   }
+}
+
+const script_lines: List<Text> = [
+  "/", "/", "A", " B", " C", "A (cont.)", " B (cont.)", "Oil=#", "Oil=#", "Gas", "seals=#", "b/f=#",
+  "Opening balance=#", "c/f=#", "c/f=#;/;b/f=#", "B c/f=#", "End bal=#", "Subtotal=#", "Total=#",
+  "Total A=#", "Total B=#", "Page total=#", "Grand total=#",
+]
+
+test "any lines have the plain version's balances" (seed: u32, choice: u8) {
+  var rng = random.new(seed)
+  for _ in 0..10 {
+    var script = List.filled_by(rng.between(1, 14), _ => pick(edit rng, script_lines)).join(";")
+    while script.has('#') {
+      cells = List.filled_by(4, _ => copy pick(edit rng, ["", "", "", "0", "1", "1", "2", "-1"]))
+      script = script.replace_first("#", if rng.chance(0.03) { "1.O0" } else { cells.join(",") })
+    }
+
+    trace(script)
+    text = ledger("{script};Oil=1,0,1;Oil=1,0,2")
+    outputs.expect_same_balances_as_plain(text, :decimal_point, 1, choice)
+  }
+}
+
+// A line of a right ledger's script, and the latest account's balance after it.
+data Step { line: Text, balance: Int }
+
+// A ledger in some style, with the rows that --accounts has to give for it.
+data Ledger {
+  has_balance_column: Bool,
+  has_subtotals: Bool,
+  steps: List<Step> = [],
+  rows: List<Text> = [],
+}
+
+fn Ledger.figures(self, balance: Int) -> Text {
+  if @has_balance_column {
+    ",,{balance}"
+  } else if balance < 0 {
+    ",{-balance}"
+  } else {
+    "{balance}"
+  }
+}
+
+fn Ledger.add(edit self, line: Str, balance: Int? = none) {
+  @steps.push(Step { line, balance: balance else @steps.last()?.balance else 0 })
+}
+
+// Takes a debit, a credit and a balance.
+fn Ledger.add_total(edit self, label: Str, sums: [Int; 3]) {
+  @add("{label}={sums[0]},{sums[1]}{if @has_balance_column { ",{sums[2]}" } else { "" }}")
+}
+
+// Returns the figures of its total.
+fn Ledger.add_account(edit self, station: Str, code: Int, edit rng: Rng) -> [Int; 3] {
+  @add(" {code} Bank")
+  has_opening = rng.chance(0.7)
+  opening = if has_opening { rng.between(-50, 50) } else { 0 }
+  if has_opening {
+    label = pick(edit rng, ["Opening balance", "Balance brought forward", "BAL.FWD 1 March 1994"])
+    @add("{label}={@figures(opening)}", opening)
+  }
+
+  var debit = 0, credit = 0, balance = opening
+  for _ in 0..rng.between(Int(not has_opening), 3) {
+    (size, is_debit) = (rng.between(1, 60), rng.chance(0.5))
+    if is_debit { debit += size } else { credit += size }
+    balance = opening + debit - credit
+    running = if @has_balance_column and rng.chance(0.7) { "{balance}" } else { "" }
+    @add(if is_debit { "Oil={size},,{running}" } else { "Gas=,{size},{running}" }, balance)
+  }
+
+  @rows.push("{station} > {code} Bank,{opening},{debit},{credit},{balance}")
+  counted = if @has_balance_column { 0 } else { opening }
+  sums = [debit + max(counted, 0), credit + max(-counted, 0), balance]
+  if @has_subtotals { @add_total("Total {code}", sums) }
+  if not @has_subtotals or rng.chance(0.5) { @add("Closing balance={@figures(balance)}") }
+  sums
+}
+
+fn random_ledger(edit rng: Rng) -> Ledger {
+  var made = Ledger { has_balance_column: rng.chance(0.5), has_subtotals: rng.chance(0.6) }
+  var all = [0; 3]
+  for station in ["Dam", "Weir"].first_items(rng.between(1, 2)) {
+    made.add(station)
+    var sums = [0; 3]
+    for code in 4100..4100 + rng.between(1, 3) {
+      for at, sum in made.add_account(station, code, edit rng) {
+        sums[at] += sum
+        all[at] += sum
+      }
+    }
+
+    made.add_total("Total {station}", sums)
+    if rng.chance(0.5) { made.add("Ending balance={made.figures(sums[2])}") }
+  }
+
+  made.add_total("Grand total", all)
+  made
+}
+
+// Returns its script's lines, with page breaks anywhere after the first entry.
+fn Ledger.paginated(self, edit rng: Rng) -> List<Text> {
+  (chance, carries) = (pick(edit rng, [0.1, 0.5, 1.0]), rng.chance(0.7))
+  var lines = List<Text>(), has_entries = false
+  for step in @steps {
+    lines.push(step.line)
+    has_entries = has_entries or step.line.cut('=').0 is "Oil" | "Gas"
+    if not has_entries or not rng.chance(chance) { continue }
+    figures = @figures(step.balance)
+    lines.append(
+      if carries {
+        ["Carried forward={figures}", "/", "Brought forward={figures}"]
+      } else {
+        ["/"]
+      }
+    )
+  }
+
+  lines
+}
+
+test "a right ledger gives back its accounts, wherever its pages break" (seed: u32) {
+  var rng = random.new(seed)
+  right = random_ledger(edit rng)
+  script = (right.paginated(edit rng) + [copy last_entry]).join(";")
+  trace(script)
+  expect follow(script) == Followed { rows: right.rows + [",0,1,0,1"], problems: [] }
+}
+
+// A table needs an entry.
+const last_entry = "Oil=1;Total=1"
+
+test "a wrong figure anywhere in a ledger is noticed" (seed: u32) {
+  var rng = random.new(seed)
+  var lines = random_ledger(edit rng).paginated(edit rng)
+  at = pick(
+    edit rng,
+    List.filled_by(lines.size, index => index).filter(index => lines[index].has('=')),
+  )
+  (label, figures) = lines[at].cut('=')
+  var cells = (try figures).split(',').map(cell => copy cell)
+  column =
+    pick(edit rng, List.filled_by(cells.size, index => index).filter(index => cells[index] != ""))
+  cells[column].add(".01")
+  lines[at] = "{label}={cells.join(",")}"
+  trace(lines.join(";"))
+  expect problems_of("{lines.join(";")};{last_entry}") != []
 }
