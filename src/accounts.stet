@@ -3,29 +3,40 @@
 import ./amount { Amount }
 import ./balances { Balance, BalanceCheck, BalanceColumns, Running }
 import ./books { Books, Run, Total }
-import ./journal { Printed }
 import ./columns { Figure }
+import ./journal { Printed }
 import ./outline
 import ./records
-import ./scope { Scope }
+import ./scope { Posting, Scope, sum_of }
 import ./wording
 
 // Its amounts are in billionths.
 pub type Account {
   name: Text,
-  opening: i128 = 0,
+  pub readonly opening: i128 = 0,
   debit: i128 = 0,
   credit: i128 = 0,
   last_item: Int = 0,  // its last entry or opening line, counted from 1 among all of those
   last_difference: i128 = 0,  // how far off its last running balance was
   closed_at: Int = 0,  // how many entries the report had had when a closing line last checked it
+  postings: ProofOnly<List<Posting>> = proof_only([]),  // of its entries
 }
 
 fn Account.balance(self) -> i128 { @opening + @debit - @credit }
 
+// An account's opening balance, plus its entries' debits less their credits.
+spec fn exact_balance(account: Account, columns: BalanceColumns) -> Int {
+  account.opening + sum_of(account.postings, columns.debit) - credits_in(account.postings, columns)
+}
+
+spec fn credits_in(postings: [Posting], columns: BalanceColumns) -> Int {
+  if columns.credit is some(column) { sum_of(postings, column) } else { 0 }
+}
+
 fn Account.add(edit self, entries: Scope, columns: BalanceColumns) {
   @debit += entries.sum(columns.debit)
   if columns.credit is some(column) { @credit += entries.sum(column) }
+  @postings = proof_only(@postings + entries.postings)
 }
 
 // Takes those of the entries that are to be added next. One lost entry makes all the later ones
@@ -45,9 +56,13 @@ fn Account.wrong_among(edit self, running: [Running]) -> List<(Int, BalanceCheck
   wrong
 }
 
-// A subtotal or a grand total, the balance of the accounts that it covers, and how many of those a
-// closing line has yet to check. They're the most recent.
-data Subtotal { figures: List<Figure>, balance: i128, unclosed: Size }
+// A subtotal or a grand total, which covers the recent accounts from first on.
+data Subtotal {
+  figures: List<Figure>,
+  first: Size,
+  balance: i128,
+  is_closed: Bool = false,  // a closing line has checked those accounts since
+}
 
 pub type Accounts {
   pub readonly columns: BalanceColumns,
@@ -58,18 +73,145 @@ pub type Accounts {
   open: List<Size?> = [none],  // for what's outside all sections, and then for each open one
   recent: List<Size> = [],     // each once, in the order of their last items
   pub readonly of_last_entry: Size? = none,
-  subtotal: Subtotal? = none,  // if no entry, opening line or new section has come since
 
-  // No entry, subtotal or new section has come since the carried totals that these are about.
-  ends_with_carried: Bool = false,  // this page has had one
+  // No entry, opening line, subtotal or new section has come since the totals that these are about.
+  subtotal: Subtotal? = none,
+  ends_with_carried: Bool = false,  // this page has had a carried total
   is_after_carry: Bool = false,     // the page before had one, and this one hasn't yet
   was_closing: Bool = false,        // the last of them was a closing line
+}
+  // An account's sums are those of its entries alone, with nothing rounded.
+  claim every account in @all {
+    account.debit == sum_of(account.postings, @columns.debit)
+      and account.credit == credits_in(account.postings, @columns)
+  }
+  claim if @subtotal is some(subtotal) {
+    subtotal.balance == exact_sum(@all, @recent, subtotal.first, @columns)
+  }
+  // No balance is added up twice, or is missing from the recent ones.
+  claim every index: Int {
+    @recent.count(each => each == index) == Int(0 <= index < @all.size)
+  }
+  // No later line changes an account's opening balance, and only entries change its sums.
+  claim every method {
+    @columns == old @columns
+      and old @all.size <= @all.size
+      and every index, account in old @all { @all[index].opening == account.opening }
+  }
+  claim every method except [add_entries] {
+    every index, account in old @all { @all.get(index)?.postings == account.postings }
+  }
+
+// The balances of the recent accounts from first on.
+spec fn exact_sum(all: [Account], recent: [Size], first: Int, columns: BalanceColumns) -> Int {
+  recent[first.clamp(0, recent.size)..].sum(index => {
+    if all.get(index) is some(account) { exact_balance(account, columns) } else { 0 }
+  })
+}
+
+// What a closing line has to print: the balance of the accounts that a subtotal has just covered,
+// or else of the latest.
+pub spec fn Accounts.closing_balance(self) -> Int {
+  exact_sum(
+    @all,
+    @recent,
+    if @subtotal is some(subtotal) { subtotal.first } else { @recent.size - 1 },
+    @columns,
+  )
 }
 
 pub fn Accounts.new(columns: BalanceColumns) -> Accounts { Accounts { columns } }
 
 pub fn Accounts.start_page(edit self) {
   (@is_after_carry, @ends_with_carried) = (@ends_with_carried, false)
+}
+
+// Follows a section that the books have just started. A page that breaks between an account's total
+// and its closing line may name it again, and what that brings forward mustn't open it a second
+// time.
+pub fn Accounts.start_section(edit self, line: Str, books: Books) {
+  @open.truncate(books.depth())
+  @open.push(none)
+  goes_on = wording.is_continuation(line) or (@is_after_carry and not @was_closing)
+  if goes_on
+      and @recent.last() is some(latest)
+      and outline.is_within(@all[latest].name, books.section_path()) {
+    if @all[latest].name == books.section_path() { @open[books.depth()] = latest }
+  } else {
+    @move_on()
+  }
+}
+
+// Whether the next carried total is an opening line, if it's worded as one.
+pub fn Accounts.can_open(self, books: Books) -> Bool {
+  @open[books.depth()] is none and not @is_after_carry
+}
+
+// Takes the balance of an opening line, which starts the innermost section's account.
+pub fn Accounts.add_opening(edit self, balance: i128, books: Books) {
+  require @can_open(books)
+  claim @all.size == old @all.size + 1
+  claim @all.last() is some(new) and new.opening == balance and new.postings.size == 0
+
+  _ = @enter(books, 1, balance)
+}
+
+// Takes entries for the innermost section, or else only the late amounts of the last one.
+// Returns the running balances that are to be reported, with their lines.
+pub fn Accounts.add_entries(
+  edit self,
+  entries: Scope,
+  running: [Running],
+  books: Books,
+) -> List<(Int, BalanceCheck)> {
+  // Each amount is added once, to one account.
+  claim @of_last_entry is some(own) and own < @all.size and every index, account in @all {
+    account.postings
+      == (if (old @all).get(index) is some(before) { before.postings } else { [] })
+        + if index == own { entries.postings } else { [] }
+  }
+
+  @move_on()
+  if entries.entry_count > 0 { @of_last_entry = @enter(books, entries.entry_count, 0) }
+  edit account = @all[@of_last_entry else panic("late amounts have an entry")]
+  wrong = account.wrong_among(running)
+  account.add(entries, @columns)
+  wrong
+}
+
+// Counts some items for the innermost section's account, and returns it. A new one starts with
+// this opening balance.
+fn Accounts.enter(edit self, books: Books, item_count: Int, opening: i128) -> Size {
+  @move_on()
+  index = @open[books.depth()] else @all.size
+  if index == @all.size {
+    @open[books.depth()] = index
+    @all.push(Account { name: books.section_path(), opening })
+  } else {
+    _ = @recent.remove(@recent.find_last(index) else panic("each account is in recent"))
+  }
+
+  @recent.push(index)
+  @item_count += item_count
+  @all[index].last_item = @item_count
+  index
+}
+
+// Forgets the totals that came just before an entry, an opening line, a subtotal or a new section.
+fn Accounts.move_on(edit self) {
+  (@subtotal, @is_after_carry, @ends_with_carried) = (none, false, false)
+}
+
+// Takes a subtotal or a grand total, and how many of the latest items it covers.
+pub fn Accounts.check_total(edit self, figures: [Figure], item_count: Int) -> BalanceCheck? {
+  claim if result is some(check) { check.recovered == @closing_balance() }
+
+  @move_on()
+  first = @recent.partition_point(index => @all[index].last_item <= @item_count - item_count)
+  recovered = @recent[first..].sum(index => @all[index].balance())
+  @subtotal = Subtotal { figures, first, balance: recovered }
+  if not @columns.has_balance(figures) { return none }
+  BalanceCheck { printed: try @columns.printed_balance(figures), recovered }
 }
 
 // Takes a carried total that isn't an opening line, and compares any balance that it prints. Leaves
@@ -80,6 +222,12 @@ pub fn Accounts.check_carried(
   edit amounts: [Amount?],
   books: Books,
 ) -> BalanceCheck? {
+  claim if printed.says_closing and not printed.figures.has(:garbled) {
+    result is some(check)
+      and check.printed.value == @columns.balance_in(printed.figures)
+      and check.recovered == (old self).closing_balance()
+  }
+
   (@is_after_carry, @ends_with_carried) = (false, true)
   @was_closing = printed.says_closing
   figures = printed.figures
@@ -111,9 +259,6 @@ fn Accounts.check_closing(
   edit amounts: [Amount?],
   books: Books,
 ) -> BalanceCheck? {
-  count = if edit @subtotal is some(subtotal) { replace(edit subtotal.unclosed, 0) } else { 1 }
-  for index in @recent.last_items(count) { @all[index].closed_at = books.entry_count }
-
   recovered = @subtotal?.balance else @latest_balance()
   printed = @columns.printed_balance(figures)
 
@@ -121,7 +266,19 @@ fn Accounts.check_closing(
   net = @columns.net(figures)?.value
   if net == printed?.value or net == recovered { @columns.leave_out_debit_and_credit(edit amounts) }
   @leave_out_repeats(figures, edit amounts)
+  @close(books.entry_count)
   BalanceCheck { printed: try printed, recovered }
+}
+
+// Notes that a closing line has checked its accounts' entries.
+fn Accounts.close(edit self, entry_count: Int) {
+  var first = max(@recent.size - 1, 0)
+  if edit @subtotal is some(subtotal) {
+    if subtotal.is_closed { return }  // A long list of closing lines may follow a grand total.
+    (first, subtotal.is_closed) = (subtotal.first, true)
+  }
+
+  for index in @recent[first..] { @all[index].closed_at = entry_count }
 }
 
 // Whether a closing line has checked some entries' account since they were added.
@@ -137,81 +294,6 @@ fn Accounts.leave_out_repeats(self, figures: [Figure], edit amounts: [Amount?]) 
   for column, figure in figures {
     if figure == subtotal.figures[column] { amounts[column] = none }
   }
-}
-
-// Takes a subtotal or a grand total, and how many of the latest items it covers.
-pub fn Accounts.check_total(edit self, figures: [Figure], item_count: Int) -> BalanceCheck? {
-  @move_on()
-  first = @recent.partition_point(index => @all[index].last_item <= @item_count - item_count)
-  recovered = @recent[first..].sum(index => @all[index].balance())
-  @subtotal = Subtotal { figures, balance: recovered, unclosed: @recent.size - first }
-  if not @columns.has_balance(figures) { return none }
-  BalanceCheck { printed: try @columns.printed_balance(figures), recovered }
-}
-
-// Forgets the totals that came just before an entry, an opening line, a subtotal or a new section.
-fn Accounts.move_on(edit self) {
-  (@subtotal, @is_after_carry, @ends_with_carried) = (none, false, false)
-}
-
-// Whether the next carried total is an opening line, if it's worded as one.
-pub fn Accounts.can_open(self, books: Books) -> Bool {
-  @open[books.depth()] is none and not @is_after_carry
-}
-
-// Takes the balance of an opening line that the books have just added.
-pub fn Accounts.add_opening(edit self, balance: i128, books: Books) {
-  index = @enter(books, 1)
-  @all[index].opening = balance
-  @move_on()
-}
-
-// Follows a section that the books have just started. A page that breaks between an account's total
-// and its closing line may name it again, and what that brings forward mustn't open it a second
-// time.
-pub fn Accounts.start_section(edit self, line: Str, books: Books) {
-  @open.truncate(books.depth())
-  @open.push(none)
-  goes_on = wording.is_continuation(line) or (@is_after_carry and not @was_closing)
-  if goes_on
-      and @recent.last() is some(latest)
-      and outline.is_within(@all[latest].name, books.section_path()) {
-    if @all[latest].name == books.section_path() { @open[books.depth()] = latest }
-  } else {
-    @move_on()
-  }
-}
-
-// Takes entries for the innermost section, or else only the late amounts of the last one.
-// Returns the running balances that are to be reported, with their lines.
-pub fn Accounts.add_entries(
-  edit self,
-  entries: Scope,
-  running: [Running],
-  books: Books,
-) -> List<(Int, BalanceCheck)> {
-  if entries.entry_count > 0 { @of_last_entry = @enter(books, entries.entry_count) }
-  @move_on()
-  edit account = @all[@of_last_entry else panic("late amounts have an entry")]
-  wrong = account.wrong_among(running)
-  account.add(entries, @columns)
-  wrong
-}
-
-// Counts some items for the innermost section's account, which may be a new one, and returns it.
-fn Accounts.enter(edit self, books: Books, item_count: Int) -> Size {
-  index = @open[books.depth()] else @all.size
-  if index == @all.size {
-    @open[books.depth()] = index
-    @all.push(Account { name: books.section_path() })
-  } else {
-    _ = @recent.remove(@recent.find_last(index) else panic("each account is in recent"))
-  }
-
-  @recent.push(index)
-  @item_count += item_count
-  @all[index].last_item = @item_count
-  index
 }
 
 pub fn csv(accounts: [Account]) -> List<u8> {

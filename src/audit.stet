@@ -24,20 +24,54 @@ pub type Audit {
   pub readonly total_count: Int = 0,
   pub readonly problems: List<Text> = [],
   pub readonly compared: ProofOnly<List<Comparison>> = proof_only([]),
+  pub readonly balances: ProofOnly<List<BalanceCheck>> = proof_only([]),
+  added: ProofOnly<List<Addition>> = proof_only([]),
 }
-  claim @total_count == @compared.size and @problems.size >= wrong_count(@compared)
-  claim every each in @compared { has_printed_amounts(each.amounts, each.printed, @is_summed) }
-  claim every method except [finish] { @is_summed == old @is_summed }
+  claim @total_count == checked_count(@compared)
+  claim @problems.size >= wrong_count(@compared) + wrong_balance_count(@balances)
+  // Only a carried total may be an opening line or a balance instead, and only if those are
+  // checked.
+  claim every each in @compared {
+    (has_printed_amounts(each.amounts, each.printed, @is_summed) and not each.is_opening)
+      or (each.printed.role is :carried and @accounts is not none)
+  }
+  // The books have the amounts of entries and of opening lines, and each of those just once.
+  claim @books.postings == @added.flat_map(each => each.postings)
+  claim @added.count(each => each.is_opening) == @compared.count(each => each.is_opening)
+  claim every method except [finish] {
+    @is_summed == old @is_summed and (@accounts is none) == (old @accounts is none)
+  }
 
-// A total, the amounts that it was taken to have, and the postings that it was compared with.
-pub spec data Comparison { printed: Printed, amounts: List<Amount?>, postings: List<Posting> }
+// A total, the amounts that it was taken to have, and the postings that it was compared with. An
+// opening line has none of either.
+pub spec data Comparison {
+  printed: Printed,
+  amounts: List<Amount?>,
+  postings: List<Posting>,
+  is_opening: Bool = false,
+}
+
+// The amounts of some entries, or of an opening line.
+spec data Addition { postings: List<Posting>, is_opening: Bool = false }
+
+spec fn Audit.entry_postings(self) -> [Posting] {
+  @added.flat_map(each => if each.is_opening { [] } else { each.postings })
+}
+
+spec fn checked_count(compared: [Comparison]) -> Int { compared.count(each => not each.is_opening) }
+
+pub spec fn wrong_balance_count(balances: [BalanceCheck]) -> Int {
+  balances.count(each => each.printed.value != each.recovered)
+}
 
 pub spec fn wrong_count(compared: [Comparison]) -> Int {
   compared.sum(each => wrong_columns(each.amounts, each.postings).size)
 }
 
-// How many problems there are besides one for each wrong amount.
-spec fn Audit.other_problems(self) -> Int { @problems.size - wrong_count(@compared) }
+// How many problems there are besides one for each wrong amount or balance.
+spec fn Audit.other_problems(self) -> Int {
+  @problems.size - wrong_count(@compared) - wrong_balance_count(@balances)
+}
 
 // Whether each amount that a total prints in a summed column was compared.
 spec fn has_printed_amounts(amounts: [Amount?], printed: Printed, is_summed: [Bool]) -> Bool {
@@ -53,9 +87,12 @@ pub type Summary {
   pub readonly problems: List<Text>,
   pub readonly accounts: List<Account>,
   pub readonly compared: ProofOnly<List<Comparison>>,
+  pub readonly balances: ProofOnly<List<BalanceCheck>>,
 }
-  // There's a problem for each amount of a total that isn't the sum of its details.
-  claim @total_count == @compared.size and @problems.size >= wrong_count(@compared)
+  claim @total_count == checked_count(@compared)
+  // There's a problem for each amount of a total that isn't the sum of its details, and for each
+  // wrong balance.
+  claim @problems.size >= wrong_count(@compared) + wrong_balance_count(@balances)
 
 // No column has this title.
 pub data UnknownTitle { title: Text }
@@ -98,6 +135,7 @@ pub fn Audit.new(
   }
 
   claim if succeeds { result.problems.is_empty() and result.compared.size == 0 }
+  claim if succeeds { (result.accounts is none) == (columns is none) }
 
   var is_summed = copy layout.holds_amounts
   if columns?.balance is some(column) { is_summed[column] = false }
@@ -118,10 +156,13 @@ pub fn Audit.new(
 
 // Takes in the next batch, and returns the pages and sections of its records.
 pub fn Audit.follow(edit self, journal: Journal) -> List<Group> {
-  // The books get each amount of the batch's entries once, and nothing else.
-  claim @books.postings == old @books.postings + postings_in(journal.events)
+  // The books get each amount of the batch's entries once, and nothing else but opening lines.
+  claim @entry_postings() == (old self).entry_postings() + postings_in(journal.events)
+  claim if @accounts is none {
+    @books.postings == old @books.postings + postings_in(journal.events)
+  }
 
-  // Each of its totals is compared once.
+  // Each of its totals is compared once, or is an opening line.
   claim (old @compared).is_prefix_of(@compared)
   claim @compared[old @compared.size..].map(each => each.printed) == totals_in(journal.events)
 
@@ -135,7 +176,11 @@ pub fn Audit.follow(edit self, journal: Journal) -> List<Group> {
   var groups = List<Group>(), amounts = List<Amount?>()
   groups.reserve(journal.events.size / 2)
   for at, event in journal.events {
-    invariant @books.postings == old @books.postings + postings_in(journal.events[..at])
+    invariant @entry_postings() == (old self).entry_postings() + postings_in(journal.events[..at])
+    invariant if @accounts is none {
+      @books.postings == old @books.postings + postings_in(journal.events[..at])
+    }
+
     invariant @compared[old @compared.size..].map(each => each.printed)
       == totals_in(journal.events[..at])
     invariant 0
@@ -170,9 +215,20 @@ pub fn Audit.follow(edit self, journal: Journal) -> List<Group> {
 }
 
 fn Audit.add_entries(edit self, entries: Scope, running: [Running]) {
-  edit accounts = @accounts else return @books.add_entries(entries, @first_line)
-  wrong = accounts.add_entries(entries, running, @books)
-  @books.add_entries(entries, @first_line, accounts.of_last_entry)
+  claim @books.postings == old @books.postings + entries.postings
+  claim @entry_postings() == (old self).entry_postings() + entries.postings
+  claim @compared == old @compared
+  claim (old @problems).is_prefix_of(@problems) and @other_problems() == (old self).other_problems()
+  claim @accounts is none or Accounts.add_entries.calls.size == 1
+
+  wrong = if edit @accounts is some(accounts) {
+    accounts.add_entries(entries, running, @books)
+  } else {
+    []
+  }
+
+  @books.add_entries(entries, @first_line, @accounts?.of_last_entry)
+  @added = proof_only(@added + [Addition { postings: entries.postings }])
   for (line, check) in wrong { @report_balance(line, "entry", check) }
 }
 
@@ -182,10 +238,27 @@ fn Audit.start_section(edit self, line: Str, indent: Int) {
 }
 
 fn Audit.is_opening(self, printed: Printed) -> Bool {
-  printed.says_opening and @accounts is some(accounts) and accounts.can_open(@books)
+  printed.role is :carried
+    and printed.says_opening
+    and @accounts is some(accounts)
+    and accounts.can_open(@books)
 }
 
 fn Audit.add_opening(edit self, printed: Printed) {
+  proved require printed.role is :carried
+
+  // It's no entry, and it starts one account with the balance that it prints.
+  claim @entry_postings() == (old self).entry_postings()
+    and @books.entry_count == old @books.entry_count
+  claim @accounts is some(now)
+    and (old self).accounts is some(before)
+    and now.all.size == before.all.size + 1
+    and (printed.figures.has(:garbled)
+      or now.all[before.all.size].opening == now.columns.balance_in(printed.figures))
+  claim @compared
+    == old @compared + [Comparison { printed, amounts: [], postings: [], is_opening: true }]
+  claim @problems == old @problems and @other_problems() == (old self).other_problems()
+
   edit accounts = @accounts else panic("an opening line has an account")
   var opening = Scope.new(@titles.size)
   opening.count_opening()
@@ -196,6 +269,9 @@ fn Audit.add_opening(edit self, printed: Printed) {
   // A figure that can't be read has been reported, and adds nothing, as an entry's doesn't.
   @books.add_entries(opening, @first_line)
   accounts.add_opening(accounts.columns.printed_balance(printed.figures)?.value else 0, @books)
+  @added = proof_only(@added + [Addition { postings: opening.postings, is_opening: true }])
+  @compared =
+    proof_only(@compared + [Comparison { printed, amounts: [], postings: [], is_opening: true }])
 }
 
 fn Audit.note_late_amounts(edit self, line: Int) {
@@ -217,7 +293,7 @@ fn Audit.note_late_text(edit self, line: Int) {
 // A report that was cut short ends with entries that have no total.
 pub fn Audit.finish(take self) -> Summary {
   claim result.compared == old @compared and result.record_count == old @books.entry_count
-  claim (old @problems).is_prefix_of(result.problems)
+  claim result.balances == old @balances and (old @problems).is_prefix_of(result.problems)
   claim result.problems.size
     == old @problems.size + Int(
       any run in old @books.unchecked { not (old self).is_closed(run) }
@@ -239,6 +315,7 @@ pub fn Audit.finish(take self) -> Summary {
     problems,
     accounts: if take @accounts is some(accounts) { accounts.all } else { [] },
     compared: @compared,
+    balances: @balances,
   }
 }
 
@@ -248,13 +325,23 @@ fn Audit.is_closed(self, run: Run) -> Bool {
 
 // amounts is only there to be used again.
 fn Audit.check(edit self, printed: Printed, edit amounts: List<Amount?>) {
-  claim @books.postings == old @books.postings
+  claim @books.postings == old @books.postings and @added == old @added
   claim @compared.size == old @compared.size + 1 and (old @compared).is_prefix_of(@compared)
   claim @compared.last() is some(new)
     and new.printed == printed
     and are_latest(new.postings, @books.postings)
   claim (old @problems).is_prefix_of(@problems)
   claim @other_problems() == (old self).other_problems()
+
+  // A closing line's balance is right, or is one more problem. The journal reports one that can't
+  // be read.
+  claim if printed.role is :carried
+      and printed.says_closing
+      and not printed.figures.has(:garbled)
+      and (old self).accounts is some(before) {
+    wrong_balance_count(@balances) - wrong_balance_count(old @balances)
+      == Int(before.columns.balance_in(printed.figures) != before.closing_balance())
+  }
 
   amounts.clear()
   for column, figure in printed.figures {
@@ -304,14 +391,19 @@ fn name_of(printed: Printed) -> Str {
 
 // Lists a balance if it's wrong.
 fn Audit.report_balance(edit self, line: Int, name: Str, check: BalanceCheck) {
-  if check.is_right() { return }
-  text = [check.printed.value, check.recovered, check.difference()].map(
-    sum => amount.sum_text(sum, check.printed.places)
-  )
-  @report(
-    line,
-    "{name}: the balance is printed as {text[0]}, but comes to {text[1]} (difference {text[2]})",
-  )
+  claim @balances == old @balances + [check]
+  claim (old @problems).is_prefix_of(@problems) and @other_problems() == (old self).other_problems()
+
+  if not check.is_right() { @report(line, "{name}: {explain_balance(check)}") }
+  @balances = proof_only(@balances + [check])
+}
+
+fn explain_balance(check: BalanceCheck) -> Text {
+  places = check.printed.places
+  printed = amount.sum_text(check.printed.value, places)
+  recovered = amount.sum_text(check.recovered, places)
+  difference = amount.sum_text(check.difference(), places)
+  "the balance is printed as {printed}, but comes to {recovered} (difference {difference})"
 }
 
 // Zeros are often left blank. But a column that never has a total, such as a rate, has no sum.

@@ -64,9 +64,24 @@ pub data BalanceCheck { printed: Balance, recovered: i128 }
 pub fn BalanceCheck.difference(self) -> i128 { @printed.value - @recovered }
 pub fn BalanceCheck.is_right(self) -> Bool { @printed.value == @recovered }
 
-// A line's balance is its figure in the balance column, or else its debit less its credit. Returns
-// none if that can't be read.
+// A line's balance is its figure in the balance column, or else its debit less its credit.
+pub spec fn BalanceColumns.balance_in(self, figures: [Figure]) -> Int {
+  if @balance is some(column) and figures.get(column) is some(:amount(own)) {
+    return amount.value(own)
+  }
+
+  value_in(figures, @debit) - if @credit is some(column) { value_in(figures, column) } else { 0 }
+}
+
+spec fn value_in(figures: [Figure], column: Int) -> Int {
+  if figures.get(column) is some(:amount(found)) { amount.value(found) } else { 0 }
+}
+
+// Returns none if it can't be read.
 pub fn BalanceColumns.printed_balance(self, figures: [Figure]) -> Balance? {
+  claim if result is some(found) { found.value == @balance_in(figures) }
+  claim result is not none or figures.has(:garbled)
+
   if @has_balance(figures) { balance_of(figure_in(figures, @balance)) } else { @net(figures) }
 }
 

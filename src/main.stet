@@ -3,7 +3,7 @@ import cores
 import io
 import ./accounts
 import ./amount { Notation }
-import ./audit { Summary, UnknownTitle, wrong_count }
+import ./audit { Summary, UnknownTitle, wrong_balance_count, wrong_count }
 import ./balances { BadTitle, BalanceColumns, BalanceTitles }
 import ./layout { NoTable }
 import ./listing
@@ -63,12 +63,14 @@ fn main() -> u8 {
 }
 
 fn run(options: Options) -> u8 {
-  // It exits with 0 only if each total that was compared is the sum of its details.
+  // It exits with 0 only if each total that was compared is the sum of its details, and each
+  // balance was right.
   claim if succeeds and not options.roles {
     any recovery.recover(_, _, _, _) returned found {
       print_summary(found) called
         and (result == 0) == found.problems.is_empty()
-        and (result == found_problems or wrong_count(found.compared) == 0)
+        and (result == found_problems
+          or wrong_count(found.compared) + wrong_balance_count(found.balances) == 0)
     }
   }
 
