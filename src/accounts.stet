@@ -156,6 +156,15 @@ pub fn Accounts.add_opening(edit self, balance: i128, books: Books) {
   _ = @enter(books, 1, balance)
 }
 
+// Whether each of the entries' amounts has been added once, to one account.
+pub spec fn Accounts.has_added(self, earlier: Accounts, entries: Scope) -> Bool {
+  @of_last_entry is some(own) and own < @all.size and every index, account in @all {
+    account.postings
+      == (if earlier.all.get(index) is some(before) { before.postings } else { [] })
+        + if index == own { entries.postings } else { [] }
+  }
+}
+
 // Takes entries for the innermost section, or else only the late amounts of the last one.
 // Returns the running balances that are to be reported, with their lines.
 pub fn Accounts.add_entries(
@@ -164,12 +173,7 @@ pub fn Accounts.add_entries(
   running: [Running],
   books: Books,
 ) -> List<(Int, BalanceCheck)> {
-  // Each amount is added once, to one account.
-  claim @of_last_entry is some(own) and own < @all.size and every index, account in @all {
-    account.postings
-      == (if (old @all).get(index) is some(before) { before.postings } else { [] })
-        + if index == own { entries.postings } else { [] }
-  }
+  claim @has_added(old self, entries)
 
   @move_on()
   if entries.entry_count > 0 { @of_last_entry = @enter(books, entries.entry_count, 0) }

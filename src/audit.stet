@@ -219,7 +219,9 @@ fn Audit.add_entries(edit self, entries: Scope, running: [Running]) {
   claim @entry_postings() == (old self).entry_postings() + entries.postings
   claim @compared == old @compared
   claim (old @problems).is_prefix_of(@problems) and @other_problems() == (old self).other_problems()
-  claim @accounts is none or Accounts.add_entries.calls.size == 1
+  claim if @accounts is some(now) and (old self).accounts is some(before) {
+    now.has_added(before, entries)
+  }
 
   wrong = if edit @accounts is some(accounts) {
     accounts.add_entries(entries, running, @books)
