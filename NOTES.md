@@ -1,8 +1,8 @@
 # Notes
 
 ## Open questions
-- What should a balance equal under a section that has no entries and no opening line? That isn't an account, so it's the latest account's, as the ticket says. A right "Closing balance 0.00" there is reported.
-- Are a closing line's other figures checked? They are, as they were before, so that a wrong one isn't passed over. So are a carried balance's figures outside the debit and credit columns.
+- Should `--fill` take a column of amounts? It does, since the ticket allows any title, and a rate or a numeric code may be printed once. But filled amounts aren't summed, so after `--fill DEBIT` the records no longer add up to the totals that were checked.
+- Should `--fill` replace a lone dash in such a column? It does, since that's a blank everywhere else.
 
 ## Rules that must always hold
 1. Every amount comes out exactly as it was printed, and is never rounded or guessed.
@@ -13,6 +13,8 @@
 6. Every line gets the same role that a plain version gives it, and the records and problems are that version's too.
 7. With `--debit`, each closing balance equals the opening balances plus the recovered debits less credits, exactly, or is reported.
 8. With `--debit`, each opening balance counts once, wherever the page breaks fall.
+9. `--fill` never changes a field that was printed, and never adds, drops or moves a record.
+10. A value is never filled in from another section.
 
 ## Other rules
 README.md lists the limits that these leave.
@@ -47,6 +49,14 @@ README.md lists the limits that these leave.
 - A section is inside those that are indented less, and inside one of another kind, as "Account: 4100" is in "Station: Upper Dam". Kinds that differ only in their numbers, as "Account 4100:" and "Account 4200:" do, are the same if they're equally long or the earlier has entries directly under it. But if they have the word "level", in capitals or not, only such entries make them the same. A section ends at the next name if a subtotal has covered all of its entries. Repeating an open section's name, with or without "(continued)", doesn't start a new one.
 - Between two names at the same indent with no colon, the later is inside the earlier, open one if their kinds differ and the earlier has no entries directly under it. Otherwise it takes the earlier one's place. Such a name's kind is its first word, in capitals or not, if that's all letters and the next word begins with a digit, as in "DEPT 100". All other such names are of one kind.
 
+### Filling
+These rules need `--fill`.
+- A title names every column that has it, in capitals or not. An unknown one gives exit code 2, even with `--roles` or `--accounts`.
+- An empty field in a named column takes that field, printed or filled, from the record before it, if the two have the same `section`. Only that field's text counts, so totals, page breaks and a section that's named again make no difference.
+- A field stays empty if a named column further left in the report has something printed in that record, on any of its lines. The order of the options doesn't matter.
+- An amount that can't be read was printed, so it stays empty, starts a new group, and leaves nothing for the next record to take. Filling it would be a guess, which rule 1 forbids.
+- Filled fields are quoted like any others. They count in no total or balance.
+
 ### Totals
 - A line is a total if it says "total" or "subtotal", or is under a rule that's only under the amounts. A line that begins with a date or a reference has to say nothing else, or to have both the word and the rule. With no amounts, the word has to come first or last.
 - A line is a carried total if it says carried, brought or balance forward, b/f, c/f, opening or closing balance, or the like. On a dated line the description has to begin with those words, so "Leave carried forward" is an entry.
@@ -67,7 +77,7 @@ README.md lists the limits that these leave.
 ### Balances
 These rules need `--debit`.
 - `--credit`, `--balance` and `--accounts` need `--debit`, and `--accounts` can't go with `--roles`. Each title has to name just one column of amounts, and no two the same one, even with `--roles`. Otherwise the exit code is 2. `--unsummed` doesn't stop a balance from being checked.
-- An account is a section with entries or an opening line directly under it. Those outside all sections make one with no name. Its balance is its opening balance, or zero, plus its debits less its credits so far. The latest account is that of the last entry or opening line, and with none the balance is zero.
+- An account is a section with entries or an opening line directly under it. Those outside all sections make one with no name. Its balance is its opening balance, or zero, plus its debits less its credits so far. The latest account is that of the last entry or opening line, and with none the balance is zero. A balance under a section that isn't an account is compared with the latest account's, so a right "Closing balance 0.00" there may be reported.
 - A name that comes again after its section has ended starts another account. But a name of the latest account, or of a section around it, isn't a new section here if it ends in "continued" or the like, or comes straight after a page that ended with a carried total other than a closing line. The account goes on under it.
 - An entry's amounts count for its own account, even if they come after a new section's name.
 - A line's printed balance is its figure in the balance column, or else its debit less its credit. If that can't be read it's reported and not compared, and an opening balance is zero.
