@@ -94,9 +94,6 @@ pub type Summary {
   // wrong balance.
   claim @problems.size >= wrong_count(@compared) + wrong_balance_count(@balances)
 
-// No column has this title.
-pub data UnknownTitle { title: Text }
-
 // Whether any subtotal on a report's first pages has an amount in each column. A grand total may
 // have one that the subtotals don't, so it doesn't count.
 pub fn totaled_columns(pages: [[u8]], layout: Layout) -> List<Bool> {
@@ -137,17 +134,10 @@ pub fn Audit.new(
   claim if succeeds { result.problems.is_empty() and result.compared.size == 0 }
   claim if succeeds { (result.accounts is none) == (columns is none) }
 
-  var is_summed = copy layout.holds_amounts
-  if columns?.balance is some(column) { is_summed[column] = false }
-  for name in unsummed {
-    if not layout.titles.any(title => title.name.equals_no_case_ascii(name)) {
-      fail UnknownTitle { title: name }
-    }
-
-    for column, title in layout.titles {
-      if title.name.equals_no_case_ascii(name) { is_summed[column] = false }
-    }
-  }
+  is_unsummed = layout.named_columns(unsummed)
+  is_summed = List.filled_by(layout.holds_amounts.size, column => {
+    layout.holds_amounts[column] and not is_unsummed[column] and columns?.balance != column
+  })
 
   titles = layout.titles.map(title => title.name)
   accounts = columns.map(found => Accounts.new(found))

@@ -62,6 +62,20 @@ pub fn Layout.survey(pages: [[u8]], notation: Notation) -> Layout {
   fail NoTable {}
 }
 
+// No column has this title.
+pub data UnknownTitle { title: Text }
+
+// Whether each column has one of the titles that an option gives.
+pub fn Layout.named_columns(self, names: [Text]) -> List<Bool> {
+  for name in names {
+    if not @titles.any(title => title.name.equals_no_case_ascii(name)) {
+      fail UnknownTitle { title: name }
+    }
+  }
+
+  @titles.map(title => names.any(name => title.name.equals_no_case_ascii(name)))
+}
+
 pub inline fn Layout.is_titles(self, page: Page, line: Line) -> Bool {
   page.bytes[line.start] == @title_line[0] and @has_title_words(page.at(line.span()))
 }

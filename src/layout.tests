@@ -18,6 +18,12 @@ test "a report without titles over amounts is refused" {
   expect surveyed([each("", "Dear Sir,\n", "Oil      12.00\nGas      13.00\n")]) fails NoTable {}
 }
 
+test "a name picks every column with that title, in capitals or not" {
+  layout = surveyed(["REF  ITEM       REF   AMOUNT\nA1   Turbines   B2     12.00\n"])
+  expect layout.named_columns(["ref", "Ref"]) == [true, false, true, false]
+  expect layout.named_columns(["ITEM", "ITE"]) fails UnknownTitle { .. }
+}
+
 const body = "ITEM                 AMOUNT\nOil                   12.00\n"
 
 test "a line above the titles is part of the heading if every page has it" {

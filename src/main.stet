@@ -3,9 +3,9 @@ import cores
 import io
 import ./accounts
 import ./amount { Notation }
-import ./audit { Summary, UnknownTitle, wrong_balance_count, wrong_count }
+import ./audit { Summary, wrong_balance_count, wrong_count }
 import ./balances { BadTitle, BalanceColumns, BalanceTitles }
-import ./layout { NoTable }
+import ./layout { NoTable, UnknownTitle }
 import ./listing
 import ./recovery
 import ./report { Report, usual_batch_size }
