@@ -5,6 +5,7 @@ import ./accounts
 import ./amount { Notation }
 import ./audit { Summary, wrong_balance_count, wrong_count }
 import ./balances { BadTitle, BalanceColumns, BalanceTitles }
+import ./fill { Filler }
 import ./layout { NoTable, UnknownTitle }
 import ./listing
 import ./recovery
@@ -17,6 +18,7 @@ data Options {
   file: cli.FileOrDash?,
   decimal_comma: Bool,   // amounts are printed like 1.234,50
   unsummed: List<Text>,  // don't check totals in this column, such as a rate
+  fill: List<Text>,      // fill this column's blanks from the record before, within a section
   debit: Text?,          // check each account's balances, with its debits in this column
   credit: Text?,         // the column of its credits
   balance: Text?,        // the column of its running balance
@@ -30,6 +32,7 @@ data Options {
 Options is cli.Cli {
   file as "REPORT",
   unsummed as "--unsummed TITLE",
+  fill as "--fill TITLE",
   debit as "--debit TITLE",
   credit as "--credit TITLE",
   balance as "--balance TITLE"
@@ -66,7 +69,7 @@ fn run(options: Options) -> u8 {
   // It exits with 0 only if each total that was compared is the sum of its details, and each
   // balance was right.
   claim if succeeds and not options.roles {
-    any recovery.recover(_, _, _, _) returned found {
+    any recovery.recover(_, _, _, _, _) returned found {
       print_summary(found) called
         and (result == 0) == found.problems.is_empty()
         and (result == found_problems
@@ -85,12 +88,14 @@ fn run(options: Options) -> u8 {
     BalanceColumns.find(titles, report.layout)
   })
 
+  is_filled = report.layout.named_columns(options.fill)
+  filler = if is_filled.has(true) { Filler.new(is_filled) } else { none }
   if options.roles {
     listing.write_roles(report, text => io.write_stdout(text))
     return 0
   }
 
-  summary = recovery.recover(report, options.unsummed, columns, csv => {
+  summary = recovery.recover(report, options.unsummed, columns, filler, csv => {
     if not options.accounts { io.write_stdout(csv) }
   })
 

@@ -1051,3 +1051,211 @@ test "a total's balance has those of all its accounts" with scenarios {
       }
   })
 }
+
+const invoice_register = """
+  FJELLVANN KRAFT      INVOICE REGISTER              PAGE   1
+
+  VENDOR  NAME                          INVOICE           AMOUNT
+  ------  ----------------------------  ----------  ------------
+  10010   Allis Turbine Service         A-5521          4,200.00
+                                        A-5530            310.00
+                                        A-5544          1,000.00
+          Vendor total                                  5,510.00
+
+  10240   Nordic Lubricants             B-7120            450.25
+                                        B-7188             99.75
+          Vendor total                                    550.00
+
+          Grand total                                   6,060.00
+
+  """
+
+test "a vendor's number and name are filled in" with scenarios {
+  stdout = """
+    page,line,section,VENDOR,NAME,INVOICE,AMOUNT
+    1,5,,10010,Allis Turbine Service,A-5521,4200.00
+    1,6,,10010,Allis Turbine Service,A-5530,310.00
+    1,7,,10010,Allis Turbine Service,A-5544,1000.00
+    1,10,,10240,Nordic Lubricants,B-7120,450.25
+    1,11,,10240,Nordic Lubricants,B-7188,99.75
+
+    """
+
+  with_tool(() => {
+    expect run_command("--fill VENDOR --fill NAME", input: invoice_register)
+      == CommandResult { stdout, stderr: "5 records, 3 totals checked, 0 problems\n" }
+  })
+}
+
+test "a subtotal doesn't stop a field from being filled" with scenarios {
+  input = """
+    FJELLVANN KRAFT         GENERAL LEDGER                    PAGE   1
+
+    DATE      VOUCHER  DESCRIPTION                                  DEBIT        CREDIT
+    --------  -------  ----------------------------------    ------------  ------------
+    4100 Turbine maintenance
+    01/03/94  V-1041   Guide vane bearings                       1,200.00
+                       Freight                                      80.00
+                       Subtotal                                  1,280.00
+              V-1042   Shaft seals                                 300.00
+                       Returned packing                                           20.00
+                       Subtotal                                    300.00         20.00
+    02/03/94  V-1043   Turbine oil                                 450.25
+                       Subtotal                                    450.25
+                       Total 4100                                2,030.25         20.00
+
+    """
+
+  stdout = """
+    page,line,section,DATE,VOUCHER,DESCRIPTION,DEBIT,CREDIT
+    1,6,4100 Turbine maintenance,01/03/94,V-1041,Guide vane bearings,1200.00,
+    1,7,4100 Turbine maintenance,01/03/94,,Freight,80.00,
+    1,9,4100 Turbine maintenance,01/03/94,V-1042,Shaft seals,300.00,
+    1,10,4100 Turbine maintenance,01/03/94,,Returned packing,,20.00
+    1,12,4100 Turbine maintenance,02/03/94,V-1043,Turbine oil,450.25,
+
+    """
+
+  with_tool(() => {
+    expect run_command("--fill date", input: input)
+      == CommandResult { stdout, stderr: "5 records, 4 totals checked, 0 problems\n" }
+  })
+}
+
+const ledger_with_few_dates = """
+  FJELLVANN KRAFT         GENERAL LEDGER                    PAGE   1
+
+  DATE      VOUCHER  DESCRIPTION                                  DEBIT        CREDIT
+  --------  -------  ----------------------------------    ------------  ------------
+  4100 Turbine maintenance
+  01/03/94  V-1041   Guide vane bearings                       1,200.00
+            V-1042   Shaft seals                                 300.00
+                     Total 4100                                1,500.00
+
+  4200 Dam and waterways
+            V-1043   Divers                                      800.00
+            V-1044   Crane hire                                  150.00
+  09/03/94  V-1045   Concrete                                     50.00
+            V-1046   Returned forms                                             25.00
+                     Total 4200                                1,000.00         25.00
+
+  """
+
+test "nothing is filled in from another section" with scenarios {
+  stdout = """
+    page,line,section,DATE,VOUCHER,DESCRIPTION,DEBIT,CREDIT
+    1,6,4100 Turbine maintenance,01/03/94,V-1041,Guide vane bearings,1200.00,
+    1,7,4100 Turbine maintenance,01/03/94,V-1042,Shaft seals,300.00,
+    1,11,4200 Dam and waterways,,V-1043,Divers,800.00,
+    1,12,4200 Dam and waterways,,V-1044,Crane hire,150.00,
+    1,13,4200 Dam and waterways,09/03/94,V-1045,Concrete,50.00,
+    1,14,4200 Dam and waterways,09/03/94,V-1046,Returned forms,,25.00
+
+    """
+
+  with_tool(() => {
+    expect run_command("--fill DATE", input: ledger_with_few_dates)
+      == CommandResult { stdout, stderr: "6 records, 2 totals checked, 0 problems\n" }
+  })
+}
+
+test "a field isn't filled if a named one further left is printed" with scenarios {
+  input = """
+    FJELLVANN KRAFT         GENERAL LEDGER                    PAGE   1
+
+    DATE      VOUCHER  DESCRIPTION                                  DEBIT        CREDIT
+    --------  -------  ----------------------------------    ------------  ------------
+    4100 Turbine maintenance
+    01/03/94  V-1041   Guide vane bearings                       1,200.00
+                       Freight                                      80.00
+              V-1042   Shaft seals                                 300.00
+                       Returned packing                                           20.00
+    02/03/94           Bank charge                                   5.00
+                       Postage                                       2.50
+    03/03/94  V-1043   Turbine oil                                 450.25
+                       Total 4100                                2,037.75         20.00
+
+    """
+
+  stdout = """
+    page,line,section,DATE,VOUCHER,DESCRIPTION,DEBIT,CREDIT
+    1,6,4100 Turbine maintenance,01/03/94,V-1041,Guide vane bearings,1200.00,
+    1,7,4100 Turbine maintenance,01/03/94,V-1041,Freight,80.00,
+    1,8,4100 Turbine maintenance,01/03/94,V-1042,Shaft seals,300.00,
+    1,9,4100 Turbine maintenance,01/03/94,V-1042,Returned packing,,20.00
+    1,10,4100 Turbine maintenance,02/03/94,,Bank charge,5.00,
+    1,11,4100 Turbine maintenance,02/03/94,,Postage,2.50,
+    1,12,4100 Turbine maintenance,03/03/94,V-1043,Turbine oil,450.25,
+
+    """
+
+  with_tool(() => {
+    expect run_command(
+      each("--fill VOUCHER --fill DATE", "--fill DATE --fill VOUCHER"),
+      input: input,
+    ) == CommandResult { stdout, stderr: "7 records, 1 total checked, 0 problems\n" }
+  })
+}
+
+test "a filled field is quoted, and the problems stay as they are" with scenarios {
+  input = """
+    FJELLVANN KRAFT      INVOICE REGISTER              PAGE   1
+
+    VENDOR  NAME                          INVOICE           AMOUNT
+    ------  ----------------------------  ----------  ------------
+    10310   Berg, Dahl & "Sons"           C-101             100.00
+                                          C-102              25.50
+            Vendor total                                    125.00
+
+    10320   Tøkke Dykkerservice           D-7               800.00
+                                          D-8               200.00
+            Vendor total                                  1,000.00
+
+    """
+
+  stdout = "page,line,section,VENDOR,NAME,INVOICE,AMOUNT\n"
+    + "1,5,,10310,\"Berg, Dahl & \"\"Sons\"\"\",C-101,100.00\n"
+    + "1,6,,10310,\"Berg, Dahl & \"\"Sons\"\"\",C-102,25.50\n"
+    + "1,9,,10320,Tøkke Dykkerservice,D-7,800.00\n"
+    + "1,10,,10320,Tøkke Dykkerservice,D-8,200.00\n"
+
+  with_tool(() => {
+    expect run_command("--fill VENDOR --fill NAME", input: input) == CommandResult {
+      exit_code: 1,
+      stdout,
+      stderr: "page 1, line 7: Vendor total: AMOUNT is printed as 125.00, but the sum of 2 entries from line 5 on is 125.50 (difference -0.50)\n"
+        + "4 records, 2 totals checked, 1 problem\n",
+    }
+  })
+}
+
+test "filling makes no difference to the accounts" with scenarios {
+  stdout = """
+    section,opening,debit,credit,closing
+    4100 Turbine maintenance,0.00,1500.00,0.00,1500.00
+    4200 Dam and waterways,0.00,1000.00,25.00,975.00
+
+    """
+
+  with_tool(() => {
+    expect run_command(
+      "--fill DATE --debit DEBIT --credit CREDIT --accounts",
+      input: ledger_with_few_dates,
+    ) == CommandResult { stdout, stderr: "6 records, 2 totals checked, 0 problems\n" }
+  })
+}
+
+test "an unknown title can't be filled, whatever is to be printed" with scenarios {
+  with_tool(() => {
+    others = each("", "--fill NAME", "--roles", "--debit AMOUNT --accounts")
+    expect run_command("--fill SUPPLIER {others}", input: invoice_register)
+      == CommandResult { exit_code: 2, stderr: "unprint: no column is titled SUPPLIER\n" }
+  })
+}
+
+test "filling makes no difference to the roles" with scenarios {
+  with_tool(() => {
+    expect run_command("ledger.txt --roles --fill DATE")
+      == CommandResult { stdout: ledger_roles.utf8_lossy() }
+  })
+}

@@ -4,6 +4,7 @@ import ./accounts
 import ./amount { Notation }
 import ./audit { Summary }
 import ./balances { BalanceColumns }
+import ./fill { Filler }
 import ./layout { NoTable }
 import ./listing
 import ./plain_accounts { Options }
@@ -27,9 +28,10 @@ pub fn csv(
   report: Report,
   unsummed: [Text] = [],
   columns: BalanceColumns? = none,
+  filler: Filler? = none,
 ) -> (Text, Summary) {
   with Output = Pieces {} {
-    summary = recovery.recover(report, unsummed, columns, piece => Output.add(piece))
+    summary = recovery.recover(report, unsummed, columns, filler, piece => Output.add(piece))
     (Output.all(), summary)
   }
 }

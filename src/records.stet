@@ -2,6 +2,7 @@
 
 import ./amount { Amount, is_plain, spells }
 import ./columns { Cell }
+import ./fill { Filler }
 import ./layout { Layout }
 import ./page { Page }
 
@@ -108,6 +109,63 @@ fn Records.reopen(edit self) {
 pub fn Records.take_last(edit self) -> Record? {
   @reopen()
   @last.take()
+}
+
+// Returns the same records with their fields filled in. One that a batch leaves unfinished is
+// filled by the batch that ends it, since its later lines may print any field.
+pub fn Records.filled(self, groups: [Group], edit filler: Filler) -> Records {
+  var filled = Records { last: none }, fields = List<[u8]>(), number: Size = 0
+  filled.text.reserve(2 * @text.size)
+  @write_filled(number, edit filler, edit fields, edit filled.text)
+  for group in groups {
+    for start in @starts[number..number + group.count] {
+      number += 1
+      filled.starts.push(Start { ..start, at: filled.text.size })
+      filler.enter(group.section)
+      @write_filled(number, edit filler, edit fields, edit filled.text)
+    }
+  }
+
+  filled
+}
+
+// Records are numbered from 1, after any that the batch before left unfinished. fields is only
+// there to be used again.
+fn Records.write_filled(
+  self,
+  number: Size,
+  edit filler: Filler,
+  edit fields: List<[u8]>,
+  edit out: List<u8>,
+) {
+  from self
+
+  start = if number == 0 { 0 } else { @starts[number - 1].at }
+  text = @text[start..@starts.get(number)?.at else @text.size]
+  if text.is_empty() { return }
+  split_record(text, edit fields)
+  filler.add(fields)
+  for field in filler.last {
+    out.push(',')
+    out.extend(field)
+  }
+
+  out.push('\n')
+}
+
+// Finds the fields that write_record wrote, with their quotes.
+fn split_record(text: [u8], edit fields: List<[u8]>) {
+  from text
+
+  fields.clear()
+  var start: Size = 1, is_quoted = false
+  for at in 1..text.size {
+    if text[at] == '"' { is_quoted = not is_quoted }
+    if text[at] is ',' | '\n' and not is_quoted {
+      fields.push(text[start..at])
+      start = at + 1
+    }
+  }
 }
 
 // Returns the CSV, given the groups that the records are in and the number of the batch's first

@@ -7,13 +7,14 @@ import cores
 import tasks
 import ./audit { Audit, Summary, totaled_columns }
 import ./balances { BalanceColumns }
+import ./fill { Filler }
 import ./journal { Desk, Handover }
 import ./layout { Layout }
-import ./records
+import ./records { Records }
 import ./report { Report }
 
 // What the batches have to use one at a time, and in order.
-data Baton { audit: Audit, handover: Handover }
+data Baton { audit: Audit, handover: Handover, filler: Filler? }
 
 locked type Turns { next: Size = 0, baton: Baton? }
 locked port Relay = Turns { take_baton, pass_baton }
@@ -31,11 +32,12 @@ fn Turns.pass_baton(edit self, take baton: Baton) {
 }
 
 // Passes the CSV to write, a piece at a time, and on any core. Balances are checked if it's given
-// their columns.
+// their columns, and fields are filled in if it's given a filler.
 pub fn recover<E: Copy>(
   report: Report,
   unsummed: [Text],
   columns: BalanceColumns?,
+  take filler: Filler?,
   write: concurrent fn([u8]) fails E,
 ) -> Summary {
   // The summary is the audit's.
@@ -48,10 +50,11 @@ pub fn recover<E: Copy>(
   first = Baton {
     audit: Audit.new(layout, unsummed, columns, is_totaled),
     handover: Handover.first(),
+    filler,
   }
 
   write(records.header(layout))
-  last = with Relay = Turns { baton: first } {
+  var last = with Relay = Turns { baton: first } {
     (_, rest) = cores.fold_stream(
       report.pages.batches(),
       (edit batches) => report.pages.next_batch(edit batches),
@@ -68,9 +71,10 @@ pub fn recover<E: Copy>(
   }
 
   if last.handover.record is some(record) {
-    var csv = List<u8>()
-    records.write_record(record, edit csv)
-    write(csv)
+    var rest = Records.new(record, 0)
+    rest.finish()
+    if edit last.filler is some(own) { rest = rest.filled([], edit own) }
+    write(rest.csv([], last.audit.first_line))
   }
 
   (take last.audit).finish()
@@ -108,6 +112,8 @@ fn recover_batch(
 
   first_line = baton.audit.first_line
   groups = baton.audit.follow(journal)
+  var filled: Records? = none
+  if edit baton.filler is some(filler) { filled = journal.records.filled(groups, edit filler) }
   Relay.pass_baton(baton)
-  journal.records.csv(groups, first_line)
+  (filled else journal.records).csv(groups, first_line)
 }
