@@ -39,3 +39,31 @@ test "what a record prints on the next page is kept, and passed on" {
     ",03/03/94,V-3,Gas,2.50,3.00,",
   ]
 }
+
+test "an amount that can't be read was printed, so it isn't filled and starts a new group" {
+  second = "02/03/94  V-2  Seals                   2.5O      2.00"
+  pages: List<Text> = each(
+    [second, "               and gaskets"],
+    ["02/03/94  V-2  Seals", "               and gaskets             2.5O      2.00"],
+  )
+
+  first = "01/03/94  V-1  Oil and bearings        1.50      1.00  JS\n"
+  third = "03/03/94  V-3  Gas                               3.00"
+  expect filled([first + pages[0], pages[1], third], ["RATE", "BY"]) == [
+    ",01/03/94,V-1,Oil and bearings,1.50,1.00,JS",
+    ",02/03/94,V-2,Seals and gaskets,,2.00,",
+    ",03/03/94,V-3,Gas,,3.00,",
+  ]
+
+  // It makes no difference in a column that isn't named.
+  expect filled([first + second], ["BY"])[1] == ",02/03/94,V-2,Seals,,2.00,JS"
+}
+
+test "a lone dash under the amounts is a blank" {
+  page = """
+    01/03/94  V-1  Oil and bearings        1.50      1.00  JS
+    02/03/94  V-2  Seals                      -      2.00
+    """
+
+  expect filled([page], ["RATE"])[1] == ",02/03/94,V-2,Seals,1.50,2.00,"
+}

@@ -19,6 +19,10 @@ pub type Records {
   starts: List<Start> = [],
   last: Record?,      // if it isn't in the text, so that later lines may add to it
   last_at: Size = 0,  // where it begins if it is
+
+  // The columns whose amounts can't be read, by the record's number. That's counted from 1, and is
+  // 0 for one that the batch before left unfinished.
+  garbled: Map<Size, List<Size>> = Map(),
 }
 
 pub spec fn Records.count(self) -> Int { @starts.size }
@@ -65,6 +69,8 @@ pub fn Records.add_line(edit self, page: Page, cells: [Cell], layout: Layout) {
     if cell.figure is :amount(amount) {
       write_amount(amount, page.at(cell.printed), edit fields[column])
     }
+
+    if cell.figure is :garbled { @garbled.get_or_insert(@starts.size, []).push(column) }
   }
 }
 
@@ -129,8 +135,7 @@ pub fn Records.filled(self, groups: [Group], edit filler: Filler) -> Records {
   filled
 }
 
-// Records are numbered from 1, after any that the batch before left unfinished. fields is only
-// there to be used again.
+// Writes nothing for a record that isn't finished here. fields is only there to be used again.
 fn Records.write_filled(
   self,
   number: Size,
@@ -139,6 +144,10 @@ fn Records.write_filled(
   edit out: List<u8>,
 ) {
   from self
+
+  if @garbled.get(number) is some(columns) {
+    for column in columns { filler.note_garbled(column) }
+  }
 
   start = if number == 0 { 0 } else { @starts[number - 1].at }
   text = @text[start..@starts.get(number)?.at else @text.size]
