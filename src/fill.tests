@@ -1,4 +1,8 @@
+import csv
+import ./amount { Notation }
+import ./layout { NoTable }
 import ./outputs
+import ./printer
 
 // Returns each record's section and fields. It tries every page in a batch of its own, too.
 fn filled(pages: [Text], names: [Text]) -> List<Text> {
@@ -66,4 +70,42 @@ test "a lone dash under the amounts is a blank" {
     """
 
   expect filled([page], ["RATE"])[1] == ",02/03/94,V-2,Seals,1.50,2.00,"
+}
+
+const batch_sizes = [1, 700, 3000, 100_000]
+
+test "a random report is filled in as the plain version's is" (
+  seed: u32,
+  notation: Notation,
+  is_damaged: Bool,
+  fill: u8,
+) {
+  whole = printer.print(seed, notation).text
+  text = if is_damaged { printer.damaged(whole, seed) } else { copy whole.bytes }
+  outputs.expect_same_filled_as_plain(text, notation, batch_sizes[seed % 4], fill)
+}
+
+test "filling changes only empty fields, to what was printed earlier in their section" (
+  seed: u32,
+  is_sample: Bool,
+  fill: u8,
+) {
+  text = printer.damaged_report(seed, :decimal_point, is_sample)
+  report = outputs.open(text, batch_size: batch_sizes[seed % 4]) catch NoTable(_) { return }
+  is_named = report.layout.named_columns(outputs.titles_by(fill, report))
+  (plain_out, plain_summary) = outputs.csv(report)
+  (out, summary) = outputs.csv(report, filler: Filler.new(is_named))
+  expect summary.problems == plain_summary.problems
+
+  (before, after) = (csv.rows(plain_out, ','), csv.rows(out, ','))
+  expect after.map(row => row.size) == before.map(row => row.size)
+  for at, row in after {
+    for index, field in row {
+      if field == before[at][index] { continue }
+      expect index >= 3 and is_named[index - 3] and before[at][index] == ""
+      source = try before[..at].find_last_where(earlier => earlier[index] != "")
+      expect before[source][index] == field
+      expect before[source..at].all(earlier => earlier[2] == row[2])
+    }
+  }
 }

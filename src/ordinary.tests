@@ -130,6 +130,18 @@ test "so has one that's damaged" (seed: u32, notation: Notation, unsummed: u8) {
   outputs.expect_same_as_plain(text, notation, 1 + 1000 * (seed % 5), unsummed)
 }
 
+test "a table with any columns is filled in as the plain version's is" (
+  seed: u32,
+  notation: Notation,
+  is_damaged: Bool,
+  fill: u8,
+) {
+  whole = random_table(seed, notation)
+  text = if is_damaged { printer.damaged(whole, seed) } else { copy whole.bytes }
+  trace(text.utf8_lossy())
+  outputs.expect_same_filled_as_plain(text, notation, 1 + 1000 * (seed % 5), fill)
+}
+
 test "a table with any columns has the plain version's balances" (
   seed: u32,
   notation: Notation,

@@ -50,13 +50,23 @@ pub fn expect_same_as_plain(text: [u8], notation: Notation, batch_size: Size, un
     return
   }
 
-  titles = report.layout.titles.map(title => title.name)
+  for chosen in [List<Text>(), titles_by(unsummed, report)] { compare(text, report, chosen, none) }
+}
+
+// Returns the titles that the bits choose, in lower case.
+pub fn titles_by(bits: u8, report: Report) -> List<Text> {
   var names = List<Text>()
-  for column, title in titles {
-    if (unsummed >> (column % 8)) & 1 == 1 { names.push(title.lower_ascii()) }
+  for column, title in report.layout.titles {
+    if (bits >> (column % 8)) & 1 == 1 { names.push(title.name.lower_ascii()) }
   }
 
-  for chosen in [List<Text>(), names] { compare(text, report, chosen, none) }
+  names
+}
+
+// The same with the columns filled in that the bits of fill choose.
+pub fn expect_same_filled_as_plain(text: [u8], notation: Notation, batch_size: Size, fill: u8) {
+  report = open(text, notation, batch_size) catch NoTable(_) { return }
+  compare(text, report, [], none, titles_by(fill, report).reversed())
 }
 
 // The same with balances checked, in the columns of amounts that choice picks.
@@ -76,16 +86,17 @@ pub fn expect_same_balances_as_plain(
   compare(text, report, unsummed, Options { debit, credit, balance })
 }
 
-fn compare(text: [u8], report: Report, unsummed: [Text], options: Options?) {
+fn compare(text: [u8], report: Report, unsummed: [Text], options: Options?, fill: [Text] = []) {
   columns = options.map(each => BalanceColumns {
     debit: each.debit,
     credit: each.credit,
     balance: each.balance,
   })
 
-  (out, summary) = csv(report, unsummed, columns)
+  filler = if fill.is_empty() { none } else { Filler.new(report.layout.named_columns(fill)) }
+  (out, summary) = csv(report, unsummed, columns, filler)
   titles = report.layout.titles.map(title => title.name)
-  expect plain_records.recover(text, report.layout.notation.point, titles, unsummed, options)
+  expect plain_records.recover(text, report.layout.notation.point, titles, unsummed, options, fill)
     == plain_records.Recovered {
       csv: without_header(out),
       accounts: without_header(accounts.csv(summary.accounts).utf8_lossy()),

@@ -26,6 +26,7 @@ data Clerk {
   // the last line of an entry with figures, unless a total came after it
   last_amounts: Int? = none,
   records: List<List<Text>> = [],
+  unreadable: List<(Int, Int)> = [],        // the index of a record, and a column
   differences: List<(Account, i128)> = [],  // of each running balance
   total_count: Int = 0,
   problems: List<Text> = [],
@@ -38,6 +39,7 @@ pub fn recover(
   titles: [Text],
   unsummed: [Text],
   options: Options?,
+  fill: [Text],
 ) -> Recovered? {
   pages = plain.pages(report)
   table = (try plain_layout.find_table(pages, point)).table
@@ -70,11 +72,30 @@ pub fn recover(
     clerk.problems.push("no total covers the amounts on line {line}")
   }
 
+  clerk.fill(fill.map(name => name.lower_ascii()))
   Recovered {
     csv: csv_of(clerk.records),
     accounts: csv_of(clerk.account_rows()),
     total_count: clerk.total_count,
     problems: clerk.problems,
+  }
+}
+
+// Takes titles in lower case.
+fn Clerk.fill(edit self, names: [Text]) {
+  printed = copy @records
+  named = List<Size>
+    .filled_by(@titles.size, column => column)
+    .filter(column => names.has(@titles[column].lower_ascii()))
+  for at in 1..printed.size {
+    if printed[at][2] != printed[at - 1][2] { continue }
+    for column in named {
+      is_blank_so_far = named.all(other => {
+        other > column or (printed[at][3 + other] == "" and not @unreadable.has((at, other)))
+      })
+
+      if is_blank_so_far { @records[at][3 + column] = @records[at - 1][3 + column] }
+    }
   }
 }
 
@@ -179,6 +200,8 @@ fn Clerk.add_to_record(edit self, line: Line, cells: [Cell], is_first: Bool) {
     if @is_amount(figure) {
       is_code = figure.bytes.all(byte => byte.is_digit())
       fields[column].add(if is_code { figure } else { decimal(@value(figure), @places(figure)) })
+    } else if figure != "" {
+      @unreadable.push((@records.size, column))
     }
   }
 
