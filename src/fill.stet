@@ -9,13 +9,28 @@ pub type Filler {
   pub readonly last: List<List<u8>>,
   garbled: List<Size> = [],  // columns of the next record
 }
+  claim @last.size == @is_named.size
+  claim every method { @is_named == old @is_named }
+  // Only enter changes the section, and only a new record or section changes what's passed on.
+  claim every method except [enter] { @section == old @section }
+  claim every method except [enter, add] { @last == old @last }
 
 pub fn Filler.new(take is_named: List<Bool>) -> Filler {
+  claim every field in result.last { field.is_empty() }
+
   Filler { last: List.filled(is_named.size, List<u8>()), is_named }
 }
 
 // Takes the section of the next record.
 pub fn Filler.enter(edit self, section: Str) {
+  // Nothing is passed on to another section, and nothing is lost within one.
+  claim @section == section
+  claim if section == old @section {
+    @last == old @last
+  } else {
+    every field in @last { field.is_empty() }
+  }
+
   if section == @section { return }
   @section = section
   for edit field in @last { field.clear() }
@@ -24,12 +39,48 @@ pub fn Filler.enter(edit self, section: Str) {
 // Takes a column where the next record prints an amount that can't be read.
 pub fn Filler.note_garbled(edit self, column: Size) { @garbled.push(column) }
 
+spec fn Filler.is_printed(self, fields: [[u8]], column: Int) -> Bool {
+  fields[column].size > 0 or any each in @garbled { each == column }
+}
+
+// Whether a named column to the left of this one has something printed.
+spec fn Filler.starts_group(self, fields: [[u8]], column: Int) -> Bool {
+  any left in 0..column { @is_named[left] and @is_printed(fields, left) }
+}
+
 // Fills in the next record, which becomes the last.
 pub fn Filler.add(edit self, fields: [[u8]]) {
   require fields.size == @last.size
 
+  // What was printed is never changed, and nor is a column that isn't named.
+  claim every column in 0..fields.size {
+    if (old self).is_printed(fields, column) or not @is_named[column] {
+      @last[column] == fields[column]
+    }
+  }
+
+  // Any other field is the last record's, unless it's in a new group.
+  claim every column in 0..fields.size {
+    if @is_named[column] and not (old self).is_printed(fields, column) {
+      @last[column]
+        == if (old self).starts_group(fields, column) {
+          fields[column]
+        } else {
+          (old @last)[column]
+        }
+    }
+  }
+
+  claim @garbled.is_empty()
+
   var is_new_group = false
   for column, field in fields {
+    invariant is_new_group == (old self).starts_group(fields, column)
+    invariant every at in 0..fields.size {
+      is_kept = at >= column or (@is_named[at] and not (old self).starts_group(fields, at + 1))
+      @last[at] == if is_kept { (old @last)[at] } else { fields[at] }
+    }
+
     if @is_named[column] and (not field.is_empty() or @garbled.has(column)) { is_new_group = true }
     if is_new_group or not @is_named[column] {
       @last[column].clear()

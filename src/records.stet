@@ -120,6 +120,11 @@ pub fn Records.take_last(edit self) -> Record? {
 // Returns the same records with their fields filled in. One that a batch leaves unfinished is
 // filled by the batch that ends it, since its later lines may print any field.
 pub fn Records.filled(self, groups: [Group], edit filler: Filler) -> Records {
+  // The records that the groups count are all there, with the same lines in the same order.
+  claim result.starts.size == groups.sum(group => group.count)
+  claim result.starts.size <= @starts.size
+    and every at, start in result.starts { start.line == @starts[at].line }
+
   var filled = Records { last: none }, fields = List<[u8]>(), number: Size = 0
   filled.text.reserve(2 * @text.size)
   @write_filled(number, edit filler, edit fields, edit filled.text)
