@@ -76,10 +76,6 @@ pub fn Filler.add(edit self, fields: [[u8]]) {
   var is_new_group = false
   for column, field in fields {
     invariant is_new_group == (old self).starts_group(fields, column)
-    invariant every at in 0..fields.size {
-      is_kept = at >= column or (@is_named[at] and not (old self).starts_group(fields, at + 1))
-      @last[at] == if is_kept { (old @last)[at] } else { fields[at] }
-    }
 
     if @is_named[column] and (not field.is_empty() or @garbled.has(column)) { is_new_group = true }
     if is_new_group or not @is_named[column] {

@@ -355,6 +355,7 @@ fn Journal.add_to_entry(edit self, page: Page, cells: [Cell], number: Int, layou
 
   @records.add_line(page, cells, layout)
   for column, cell in cells {
+    // The cells to the left have been posted.
     invariant @postings() == (old self).postings() + postings_of(cells[..column])
 
     if cell.figure is :amount(amount) {
