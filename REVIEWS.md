@@ -158,3 +158,238 @@ README.md's limits, most of which the owner has seen, can still hurt:
 - Money is counted twice: "Ending balance 30 Sept 1994" is a record, and a total that's brought forward but wasn't carried becomes the next account's opening balance.
 - Sections are wrong or missing: the code 10-20-30, "Gates: painting", "Level 2: B", a station with its own subtotal, and "DEPT 200" and "DEPT 300" at the ends of the first two pages.
 - A description that begins with `=` reaches a spreadsheet as printed, and may run as a formula (NOTES.md).
+
+## 2027-01-08, at a2a4dbb
+The code is as in the last review, so its bugs still stand, and the numbers go on from there. I looked where it hadn't, with about 50 small reports: page headings, footers, titles, rules, signs, other ways to print dates, and totals at several levels.
+
+Nothing was wrong in:
+- 1,500 generated reports with known records and a known number of wrong totals. They had underlined titles, up to 70 columns of amounts, descriptions up to 300 wide, amounts of up to 17 digits with four kinds of sign, both notations, tabs, CRLF and Latin-1;
+- 1.6 million entries on one page, 400,000 accounts or wrong totals, and a description of 40,000 pages, which each took about 3 s or less;
+- a small or large file on standard input that had been partly read.
+
+### Bugs, worst first
+The reports shown exit with 0 and "0 problems", except in bugs 15 and 23. They need no options, and `^L` is a form feed. "Rule" again means one of NOTES.md's rules that must always hold. Bugs 13, 15, 16 and 19, and half of 17, follow one of its other rules, but break one of those, and README.md's limits don't warn of them.
+
+**11. A minus at the left of its field changes the sign of the amount before it.**
+
+    ACCOUNT  DESCRIPTION   ACTUAL     VARIANCE
+    4100     Turbines      100.00  -     20.00
+    4200     Dam           200.00  -     30.00
+             Total         300.00  -     50.00
+
+- Right: `100.00,-20.00` and `200.00,-30.00` (rule 1). It reads them so if the titles are underlined, or if VARIANCE comes first.
+- Got: `-100.00,20.00` and `-200.00,30.00`. If only some lines have a minus, a right total is listed as wrong. With `$` or `(` there, problems are listed for a report that's right.
+
+**12. Another table's lines become records if its titles have a digit.**
+
+    DATE      DESCRIPTION       AMOUNT
+    --------  -----------  -----------
+    01/03/94  Seals             100.00
+    02/03/94  Oil                50.00
+              Total             150.00
+    ^L
+    ACCOUNT   NAME         BUDGET 1995
+    --------  -----------  -----------
+    4100      Turbines          900.00
+              Total             900.00
+
+- Right: two records, and the budget's figures reported, as they are without "1995". NOTES.md says that nothing under other titles is a record or a section.
+- Got: a third record of 900.00 with the date 4100, in the section `ACCOUNT NAME BUDGET 1995`.
+
+**13. A time or a sheet number in the heading takes the account's place.**
+
+    FJELLVANN KRAFT          PAGE 1
+    RUN 04/05/94 14:22
+    DATE      DESCRIPTION    AMOUNT
+    4100 Turbines
+    01/03/94  Seals          100.00
+    ^L
+    FJELLVANN KRAFT          PAGE 2
+    RUN 04/05/94 14:23
+    DATE      DESCRIPTION    AMOUNT
+    02/03/94  Oil             50.00
+              Total          150.00
+
+- Right: both records are in `4100 Turbines` (rule 4), as they are if the minute doesn't change.
+- Got: `RUN 04/05/94 14:22 > 4100 Turbines` and `RUN 04/05/94 14:23`, which `--accounts` lists as two accounts. "Sheet 1" and "Sheet 2" there do the same. This may be the likeliest to be met.
+
+**14. An entry dated 940302 becomes a section if its amount is on its last line.**
+
+    DATE    VOUCHER  DESCRIPTION         AMOUNT
+    4100 Turbines
+    940301  V-1      Seals               100.00
+    940302  V-2      Guide bearings for
+                     unit two             50.00
+    940303  V-3      Oil                  10.00
+                     Total               160.00
+
+- Right: three whole records in `4100 Turbines` (rule 4), as with `2/3/94`. NOTES.md says that a line with a date and a description is an entry even without amounts.
+- Got: the second is `,,unit two,50.00`, and it and Oil are in `940302 V-2 Guide bearings for`. Dates like `Mar 02 1994` do the same.
+
+**15. The total of an account with only one period is taken for its station's.**
+
+    DATE      DESCRIPTION     AMOUNT
+    STATION: UPPER DAM
+      4100 Turbines
+    01/03/94  Seals           100.00
+              Period total    100.00
+              Account total   100.00
+      4200 Gates
+    02/03/94  Divers           10.00
+              Period total     10.00
+              Account total    10.00
+              Grand total     110.00
+
+- Right: Divers is in `STATION: UPPER DAM > 4200 Gates` (rule 4), and there are no problems, since every total is right.
+- Got: it's in `4200 Gates`, with no station, that account's total is listed as 100.00 off, and the exit code is 1. If 4200 has two periods, the station is still lost, but with no warning.
+
+**16. A section is lost if it has the same words as the report's first line.**
+
+    ACCOUNTS PAYABLE
+    DATE      DESCRIPTION    AMOUNT
+    1900 ADVANCES
+    01/03/94  Seals          100.00
+              Subtotal       100.00
+    2000 ACCOUNTS PAYABLE
+    02/03/94  Oil             50.00
+              Subtotal        50.00
+
+- Right: Oil is on page 1, in `2000 ACCOUNTS PAYABLE` (rule 4).
+- Got: it's on page 2, in `1900 ADVANCES`. Under the heading "FJELLVANN KRAFT", a description loses a wrapped line that says just that.
+
+**17. No account is named if the first one is above the titles of every page.**
+
+    LEDGER                   PAGE 1
+    ACCOUNT 4100
+    DATE      DESCRIPTION    AMOUNT
+    01/03/94  Seals          100.00
+    ^L
+    LEDGER                   PAGE 2
+    ACCOUNT 4100
+    DATE      DESCRIPTION    AMOUNT
+    02/03/94  Oil             50.00
+              Total          150.00
+    ACCOUNT 4200
+    DATE      DESCRIPTION    AMOUNT
+    03/03/94  Divers          10.00
+              Total           10.00
+
+- Right: two records in `ACCOUNT 4100`, and one in `ACCOUNT 4200` (rule 4).
+- Got: all three have no section, so `--accounts` lists one account of 160.00.
+
+**18. An entry and the end of a description are lost at a page's top, if each section has its own titles.**
+
+    LEDGER                   PAGE 1
+    4100 Turbines
+    DATE      DESCRIPTION    AMOUNT
+    01/03/94  Seals          100.00
+    4200 Dam
+    DATE      DESCRIPTION    AMOUNT
+    02/03/94  Divers for      50.00
+    ^L
+    LEDGER                   PAGE 2
+              the intake
+    03/03/94  Void
+    4300 Lines
+    DATE      DESCRIPTION    AMOUNT
+    04/03/94  Poles           10.00
+              Grand total    160.00
+
+- Right: four records, one of them "Divers for the intake" (rule 4), as without the page break.
+- Got: three, with "Divers for" and no Void.
+
+**19. Voided checks are lost if they end the first two pages of a double-spaced register.**
+
+    DATE      CHECK  PAYEE          AMOUNT
+    01/03/94  1001   Allis Turbine  100.00
+
+    02/03/94  1002   VOID
+    ^L
+    DATE      CHECK  PAYEE          AMOUNT
+    03/03/94  1003   Nordic Oil      50.00
+
+    04/03/94  1004   VOID
+    ^L
+    DATE      CHECK  PAYEE          AMOUNT
+                     Total          150.00
+
+- Right: four records (rule 4), as without the blank lines. README.md warns only of names there, and these are dated entries.
+- Got: two.
+
+**20. A second line under the titles becomes a section, and joins a description.**
+
+    DATE      DESCRIPTION    AMOUNT
+                              (NOK)
+    01/03/94  Seals          100.00
+    ^L
+    DATE      DESCRIPTION    AMOUNT
+                              (NOK)
+    02/03/94  Oil             50.00
+              Total          150.00
+
+- Right: Seals and Oil, with no section. SPEC.md says that repeated headings are told from wrapped descriptions, and NOTES.md that titles may take two lines.
+- Got: `Seals (NOK)`, and both records in the section `(NOK)`. With "NUMBER", "AMOUNT" and "AMOUNT" under three of the titles DATE, VOUCHER, DESCRIPTION, DEBIT and CREDIT, there are no records at all, and the exit code is 1.
+
+**21. A blank page after the first makes the footer a section.**
+
+    DATE      DESCRIPTION    AMOUNT
+    4100 Turbines
+    01/03/94  Seals          100.00
+
+    Company confidential
+    ^L^L
+    DATE      DESCRIPTION    AMOUNT
+    02/03/94  Oil             50.00
+              Total          150.00
+
+    Company confidential
+
+- Right: both records are in `4100 Turbines` (rule 4), as with one form feed. NOTES.md says that blank pages aren't counted.
+- Got: Oil is in `Company confidential`.
+
+**22. Rules in line-drawing characters become sections and descriptions.**
+
+    DATE      DESCRIPTION    AMOUNT
+    4100 Turbines
+    ─────────────
+    01/03/94  Seals          100.00
+                             ──────
+              Total          100.00
+
+- Right: Seals in `4100 Turbines` (rule 4), as with hyphens. Nothing says which characters a rule may have.
+- Got: `Seals ──────` in the section `─────────────`.
+
+**23. The heading is taken for the titles if those are years.**
+
+    FJELLVANN KRAFT      EXPENSES      UNAUDITED
+
+    ACCOUNT                  1994           1993
+    Turbines               100.00          90.00
+    Dam                     50.00          40.00
+    Total                  150.00         130.00
+
+- Right: two records under `ACCOUNT,1994,1993`, and exit code 0, as without the first line.
+- Got: the columns `FJELLVANN KRAFT,EXPENSES,UNAUDITED`, a record whose amounts are 1994 and 1993, both right totals listed as wrong, and exit code 1.
+
+### For the owner to decide
+Each of these follows README.md or NOTES.md, and I saw each happen. They exit with 0 unless I say otherwise.
+
+Figures that pass or go missing:
+- If a file begins partway down a page, an entry and a wrong total above that page's first titles are dropped as its heading, against rule 5.
+- A wrong total passes if its amounts are the first column, as in "AMOUNT  DESCRIPTION  TAX".
+- "Closing balance  600.00  530.00  70.00" passes over debits of 100.00 and credits of 30.00. Those sums are checked if the account has an opening balance of 10.00.
+- A summary after the grand total, with no titles of its own, comes out as more records, so the money is there twice.
+
+Sections and fields:
+- "ACCOUNT 4100" names no section if it shares a line of the heading with the page number.
+- "Continued overleaf" at the foot of the first of two pages takes the account's place. So do "4100 Turbines (continued from page 1)", much as in bug 8, and an address under a vendor's name.
+- "Account total" closes an outer section named "Operating account", so the later accounts lose it.
+- "CASH" in a column of check numbers right of the description moves to the description.
+
+Right reports that exit with 1:
+- "Total debits" and "Total credits" on lines of their own are both listed as wrong.
+- A dated entry "C/D interest" is checked as a carried total, and isn't a record.
+- "ACCOUNT   541.20" can't be placed, and its entries go to the account before.
+- "Total ........ 150.00" can't be read if its dots reach under the rule of the amounts' title.
+
+One slow case, which I don't count as a bug since a real report is unlikely to have it: a list of accounts above the first titles, with no form feed, takes 6 s at 20,000 lines and 106 s at 80,000.
