@@ -351,6 +351,17 @@ pub fn in_notation(text: Str, notation: Notation) -> Text {
   swapped.utf8_lossy()
 }
 
+// Puts a space for each group mark that's between digits.
+pub fn with_spaced_groups(text: Str, notation: Notation) -> Text {
+  var bytes = copy text.bytes
+  for at in 1..bytes.size - 1 {
+    is_in_number = bytes[at - 1].is_digit() and bytes[at + 1].is_digit()
+    if is_in_number and bytes[at] == notation.group_mark { bytes[at] = ' ' }
+  }
+
+  bytes.utf8_lossy()
+}
+
 fn Printer.amount(self, cents: Int) -> Text {
   digits = in_notation(decimal(cents, (cents.abs() / 100).with_commas()), @notation)
   match (@style.negative, cents < 0) {
