@@ -15,6 +15,7 @@
 8. With `--debit`, each opening balance counts once, wherever the page breaks fall.
 9. `--fill` never changes a field that was printed, and never adds, drops or moves a record.
 10. A value is never filled in from another section.
+11. Spaces between an amount's groups never change its value.
 
 ## Other rules
 README.md lists the limits that these leave.
@@ -35,6 +36,7 @@ README.md lists the limits that these leave.
 - A later page's line is always other titles if it has more of them than the last ones, and no digits. Otherwise it mustn't be from their heading, or under them. It also has to have more titles, or be underlined, or else have no digits and as many titles as they do or as its figures' lines need.
 - The description is the column with the most letters. A column to its right holds amounts if half of its cells are numbers, and one to its left if most have decimals and it isn't the first. That's decided from the first 100 pages.
 - An amount may have a `$`, asterisks, and groups of three digits. A leading or trailing `-`, brackets or `CR` make it negative. It may have 18 digits, of which 9 are places, and a longer one is reported. A lone dash is a blank.
+- In an amount with decimals, single spaces may separate all of the groups, even if it begins left of its title. But leading digits in the column before stay there if they're under its title or underline, or one space after its words. Words have a letter and aren't an amount, so a date or a quantity there doesn't hold them back.
 - Amounts are written as plain decimals, with the places that were printed. One that can't be read is left empty in its record, and reported. Words under the amounts are added to the description.
 - Text is written as it was printed, so a spreadsheet may take a description that begins with `=` for a formula.
 

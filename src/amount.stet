@@ -71,8 +71,8 @@ spec fn is_around_number(byte: u8) -> Bool {
 const padding = ascii_set(" *")
 const leading_padding = ascii_set(" *$")
 
-// Reads an amount such as 1,234.50, $.75, -5, 5.00-, (5.00) or 5.00 CR. The last four are negative.
-// Returns none for anything else, and for a number that's too long to hold.
+// Reads an amount such as 1,234.50, 1 234.50, $.75, -5, 5.00-, (5.00) or 5.00 CR. The last four are
+// negative. Returns none for anything else, and for a number that's too long to hold.
 pub fn read(printed: [u8], notation: Notation) -> Amount? {
   // No digit is lost or rounded, and neither is the sign.
   claim if result is some(amount) { spells(printed, notation.point, amount) }
@@ -118,17 +118,18 @@ fn split_sign(text: [u8]) -> ([u8], Bool) {
 
 fn without_suffix(text: [u8], size: Size) -> [u8] { text[..text.size - size].trim_end() }
 
-// Groups have to be of three digits, so that 12,50 isn't taken for 1250.
+// Groups have to be of three digits, so that 12,50 isn't taken for 1250. Spaces may separate them
+// only if there are places too, since 12 450 could be two numbers.
 fn read_unsigned(text: [u8], notation: Notation) -> Amount? {
   claim if result is some(amount) {
     amount.units == with_digits(0, text) and amount.places == places_in(text, notation.point)
   }
 
   claim if result is not none {
-    every byte in text { is_in_number(byte) }
+    every byte in text { is_in_number(byte) or byte == ' ' }
   }
 
-  var units: Units = 0, run = 0, is_grouped = false, has_point = false
+  var units: Units = 0, run = 0, mark: u8? = none, has_point = false
   for at, byte in text {
     invariant with_digits(units, text[at..]) == with_digits(0, text)
     invariant places_in(text, notation.point)
@@ -145,11 +146,12 @@ fn read_unsigned(text: [u8], notation: Notation) -> Amount? {
       continue
     }
 
-    if has_point or (is_grouped and run != 3) { return none }
+    if has_point or (mark is not none and run != 3) { return none }
     if byte == notation.point {
       has_point = true
-    } else if byte == notation.group_mark and 1 <= run <= 3 and units > 0 {
-      is_grouped = true
+    } else if (byte == notation.group_mark or byte == ' ') and 1 <= run <= 3 and units > 0 {
+      if mark is some(earlier) and earlier != byte { return none }
+      mark = byte
     } else {
       return none
     }
@@ -157,7 +159,7 @@ fn read_unsigned(text: [u8], notation: Notation) -> Amount? {
     run = 0
   }
 
-  if run == 0 or (is_grouped and not has_point and run != 3) { return none }
+  if run == 0 or (mark is not none and not has_point and (run != 3 or mark == ' ')) { return none }
   Amount { units, places: if has_point { try Places.of(run) } else { 0 } }
 }
 

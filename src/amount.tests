@@ -14,6 +14,8 @@ test cleaned {
   "0"                        => "0"
   "1,234,567.80"             => "1234567.80"
   "1234567.800"              => "1234567.800"
+  "1 234 567.80"             => "1234567.80"
+  "(1 234.56)"               => "-1234.56"
   ".05"                      => "0.05"
   "$***1,200.00"             => "1200.00"
   "1,200.00 **"              => "1200.00"
@@ -49,7 +51,14 @@ test "what isn't plainly one amount is refused" {
     "1,23.00",
     "1.234,56",
     "03.01.94",
-    "1 234.56",
+    "1 234",
+    "1  234.56",
+    "1 23.45",
+    "1234 567.00",
+    "0 123.45",
+    "1 234,567.00",
+    "1,234 567.00",
+    "1.234 567",
     "1,2O4.00",
     "-5.00-",
     "(5.00)CR",
@@ -105,7 +114,7 @@ test "the plain version reads the same texts as amounts" {
   for first in Piece.all {
     for second in Piece.all {
       for third in Piece.all {
-        for middle in ["", "1", "1,234.5", "1.234,5"] {
+        for middle in ["", "1", "1,234.5", "1.234,5", "1 234.5", "234,5", " 234"] {
           text = "{first.text}{second.text}{middle}{third.text}"
           expect (text, read(text, notation) is not none)
             == (text, plain_text.is_amount(text, notation.point))

@@ -6,6 +6,7 @@ import ./bitmap { Bitmap, LineMask, Span, line_room }
 import ./carry
 import ./money { Marks }
 import ./page { Line, Page, is_letter }
+import ./spaced
 import ./wording
 
 // Where one page has its columns, counted from the left edge. The first edge is 0.
@@ -102,7 +103,8 @@ pub type Figure = absent | amount(Amount) | garbled
 // A column of amounts may have text too, where a label or a description runs into it.
 pub data Cell { text: Span, figure: Figure = :absent, printed: Span = Span { start: 0, end: 0 } }
 
-// Appends one cell for each column. No word is cut in two.
+// Appends one cell for each column. No word is cut in two. If no column is yet known to hold
+// amounts, any of them may have one whose groups are spaced.
 pub fn Grid.cut(
   self,
   page: Page,
@@ -123,6 +125,11 @@ pub fn Grid.cut(
     is_amount_next = not is_last and holds_amounts[column + 1]
     var end = word_boundary(page, start, edge, line.end, is_amount_next)
     var span = page.trimmed(start, end)
+    if ends_between_digits(page, line, span) and (is_amount_next or not holds_amounts.has(true)) {
+      end = before_groups(page, line, span, @titles[column], notation) else end
+      span = page.trimmed(start, end)
+    }
+
     if is_amount_next
         and not is_amount
         and not span.is_empty()
@@ -150,6 +157,22 @@ inline fn word_boundary(
 
   if not is_amount_next { return page.ink.first_clear(edge, end) }
   start + (page.bytes[start..edge].find_last(' ') else -1) + 1
+}
+
+inline fn ends_between_digits(page: Page, line: Line, cell: Span) -> Bool {
+  not cell.is_empty() and page.bytes[cell.end - 1..line.end] is ['0'..='9', ' ', '0'..='9', ..]
+}
+
+// Returns where the next column's amount begins, if its first groups are in this cell. Digits stay
+// here if they're under this column's title, or end its words, as in "Seals for unit 2 450.00".
+fn before_groups(page: Page, line: Line, cell: Span, title: Span, notation: Notation) -> Size? {
+  text = page.from_left_edge(line)
+  start = line.origin + spaced.amount_start(text, cell.end + 1 - line.origin, title.end, notation)
+  if not (cell.start <= start < cell.end) { return none }
+  if start == line.start or page.ink.is_after_gap(start) { return start }
+
+  before = page.at(try page.phrases_of(Span { start: cell.start, end: start }).last())
+  if before.any(is_letter) and amount.read(before, notation) is none { none } else { start }
 }
 
 const signs = ascii_set_where(is_sign)

@@ -86,7 +86,7 @@ fn spaced(cents: Int, negative: Str) -> Text {
 test "spaces between an amount's groups never change its value" (seed: u32, notation: Notation) {
   var rng = random.new(seed)
   negative = printer.pick(edit rng, ["-#", "#-", "(#)", "$-#"])
-  titles = ["DEBIT", "CREDIT", "NET SUM"][..rng.between(1, 3)]
+  titles = ["DEBIT", "CREDIT", "TAX", "NET SUM"][..rng.between(1, 4)]
   var rows = List.filled_by(rng.between(1, 4), _ => {
     titles.map(_ => rng.between(-30_000, 99_999) * 10.pow(rng.below(7)) + rng.below(100))
   })
@@ -96,10 +96,12 @@ test "spaces between an amount's groups never change its value" (seed: u32, nota
   rows.push(List.filled_by(titles.size, column => rows.sum(row => row[column])))
   labels.push("Total")
 
-  // Each column is just wide enough, so its amounts often begin left of its title.
+  // Each column is just wide enough, so its amounts often begin left of its title. The last stands
+  // apart, since a table is only found by a figure that does.
   widths = List.filled_by(titles.size, column => {
     widest = rows.map(row => spaced(row[column], negative).size).max() else 0
-    max(widest + if column == 0 { 2 } else { rng.between(1, 2) }, titles[column].size + 2)
+    gutter = if 0 < column < titles.size - 1 { rng.between(1, 2) } else { 2 }
+    max(widest + gutter, titles[column].size + 2)
   })
 
   var text = "DESCRIPTION  ", expected = ""
@@ -131,4 +133,20 @@ test "a random report has the same records and problems with spaces for its grou
   expect summary.problems == expected.problems
   expect csv.rows(out, ',').map(row => copy row.last_items(2))
     == csv.rows(expected_out, ',').map(row => copy row.last_items(2))
+}
+
+test "digits stay out of an amount if they end the words before it, or are under another title" {
+  expect cut(1, [
+    "ITEM AND KIND        AMOUNT",
+    "Seals of the unit 12 450.00",
+    "Seals for unit 2 250 450.00",
+    "Oil        1 250 000 450.00",
+    "Refund         -   1 450.00",
+  ])
+    == [
+      "Seals of the unit 12|<45000>",
+      "Seals for unit 2 250|<45000>",
+      "Oil 1|<25000045000>",
+      "Refund|<-145000>",
+    ]
 }

@@ -12,6 +12,7 @@ import ./roles { Context, Role, has_figures }
 import ./scope { Posting, Scope }
 import ./sheet { Row, Sheet }
 import ./titles
+import ./bitmap { Span }
 
 // Each line is counted from 0 at the start of the batch.
 pub type Event =
@@ -419,7 +420,15 @@ fn Journal.report_misplaced(
       not layout.holds_amounts[column] and text.start <= figure.start < text.end
     }
 
-    if is_misplaced {
+    // If the 12 of "12 450.00" was left in a column of text, it's no part of the amount.
+    is_two_numbers = cells.any(cell => {
+      figure.start < cell.printed.start
+        and cell.printed.end == figure.end
+        and page.has_point(cell.printed)
+        and page.has_digit(Span { start: figure.start, end: cell.printed.start })
+    })
+
+    if is_misplaced and not is_two_numbers {
       @push(:problem(number, "{page.text(figure)} isn't under a column of amounts"))
     }
   }

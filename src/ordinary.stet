@@ -16,6 +16,7 @@ import ./page { Line, Page, stand_in }
 import ./records { Records, Start }
 import ./scope { Posting }
 import ./sheet { Row, Sheet }
+import ./spaced
 import ./stray
 import ./vocabulary { is_surely_name }
 import ./wording
@@ -215,6 +216,7 @@ inline fn Copier.copy_entry(
 
     from: Position = searched + ahead.trailing_zeros()
     column: Column = @column_at[from]
+    if row[from - 2].is_digit() and @may_begin_earlier(sheet, line, column, from) { return none }
     searched = @slots[column].end
     end = if width <= searched { width } else { end_of_text(row, from, searched) }
     at = @add_commas(column - done, at)
@@ -232,6 +234,12 @@ inline fn Copier.copy_entry(
   at = @add_commas(@last_column - done, at)
   @text[at] = '\n'
   if @postings.size > posted { (at + 1, next) } else { none }
+}
+
+// Takes a cell that's one space after a digit, which may be the end of its amount's first group.
+fn Copier.may_begin_earlier(self, sheet: Sheet, line: Line, column: Column, start: Size) -> Bool {
+  limit = sheet.grid.titles[column - 1].end
+  spaced.amount_start(sheet.page.from_left_edge(line), start, limit, @notation) < start
 }
 
 inline fn ink_in(row: [u8], start: Size) -> u64 {

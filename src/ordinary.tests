@@ -20,8 +20,23 @@ const keys: List<Kind> = [
 ]
 
 const figures: List<Text> = [
-  "1,204.50", "0.05", "12345.67", "987,654,321,000.00", "5.00-", "(5.00)", "5.00 CR", "007",
-  "1.125", "-", "1,2O4.00", "VOID", "fee 1.00", "***", "-      5.00",
+  "1,204.50",
+  "0.05",
+  "12345.67",
+  "987,654,321,000.00",
+  "5.00-",
+  "(5.00)",
+  "5.00 CR",
+  "007",
+  "1.125",
+  "-",
+  "1,2O4.00",
+  "VOID",
+  "fee 1.00",
+  "***",
+  "-      5.00",
+  "1 204.50",
+  "12 345 678 901 000.00",
 ]
 
 const amounts = Kind { title: "SUM", width: 19, is_flush_right: true, cells: figures }
@@ -227,6 +242,7 @@ const full_top = """
 // Each is nearly an ordinary entry or a wrapped line, but for one thing.
 const near_misses: List<Text> = [
   "12    Refund            -      5.00",
+  "      Subtotal  (1 000.00)",
   "12    Refund                        JS  -         5.00",
   "12345 Turbine total            1.00",
   "                               ----\n12    Turbine total            1.00",

@@ -152,7 +152,7 @@ pub fn Table.title_says(self, column: Int, part: Str) -> Bool {
   own.any(word => word.lower_ascii().contains(part))
 }
 
-pub data Columns { titles: List<Run>, edges: List<Int>, entries: List<Text> }
+pub data Columns { titles: List<Run>, edges: List<Int>, entries: List<Text>, point: u8 }
 
 pub fn Table.columns(self, page: [Line]) -> Columns {
   at = page.find_where(line => @is_titles(line))
@@ -193,7 +193,7 @@ pub fn Table.columns(self, page: [Line]) -> Columns {
     }
   }
 
-  Columns { titles, edges, entries }
+  Columns { titles, edges, entries, point: @point }
 }
 
 // Gives each word to a column. Each cell keeps its place on the line.
@@ -204,6 +204,14 @@ pub fn Columns.cells(self, text: Str, holds_amounts: [Bool]) -> List<Run> {
     is_amount_next = holds_amounts.get(column + 1) == true
     while end > start and is_ink(text, end - 1) and is_ink(text, end) {
       end += if is_amount_next { -1 } else { 1 }
+    }
+
+    if (is_amount_next or not holds_amounts.has(true))
+        and plain.first_group(text, end, @titles[column].end, @point) is some(first)
+        and first >= start {
+      before = plain.phrases(text[start..first]).last()?.text else ""
+      is_words = before == "" or (plain.letters(before) > 0 and not is_amount(before, @point))
+      if not (is_words and is_ink(text, first - 2)) { end = first }
     }
 
     if is_amount_next

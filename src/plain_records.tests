@@ -264,7 +264,13 @@ fn Clerk.check(edit self, line: Line, cells: [Cell], role: Str) {
       not @table.holds_amounts[column] and text.start <= figure.start < text.start + text.text.size
     }
 
-    if is_misplaced {
+    is_two_numbers = cells.any(cell => {
+      has_point(cell.figure.text)
+        and cell.figure.start + cell.figure.text.size == figure.end
+        and has_digit(figure.text.strip_suffix(cell.figure.text) else "")
+    })
+
+    if is_misplaced and not is_two_numbers {
       @report(line, "{figure.text} isn't under a column of amounts")
     }
   }

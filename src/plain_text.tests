@@ -124,7 +124,7 @@ pub fn is_amount(cell: Str, point: u8) -> Bool {
 
 fn is_number(text: Str) -> Bool {
   (whole, fraction) = text.cut('.')
-  groups = whole.split(',').list()
+  groups = whole.split(if fraction is not none and whole.has(' ') { ' ' } else { ',' }).list()
   digits = groups.join("") + (fraction else "")
   is_grouped_well = groups.size == 1
     or (groups[0].size <= 3
@@ -137,6 +137,26 @@ fn is_number(text: Str) -> Bool {
     and (fraction is not some(places) or 1 <= places.size <= 9)
 }
 
+const before_digits = ascii_set("-+($*")
+
+// Returns where an amount with spaced groups begins, if a later group of it is at a position. Its
+// digits can't be left of limit.
+pub fn first_group(text: Str, later: Int, limit: Int, point: u8) -> Int? {
+  last = try words(text).first_where(word => word.start >= later and word.text.bytes.has(point))
+  end = last.start + try last.text.bytes.find(point)
+  if not is_point(text, end) { return none }
+  words(text[..later])
+    .first_where(word => {
+      whole = text[word.start..end].trim_start_chars(before_digits)
+      groups = whole.split(' ').list()
+      end - whole.size >= limit
+        and groups.join("").bytes.all(byte => byte.is_digit())
+        and groups[0].size <= 3
+        and groups[0].trim_chars("0") != ""
+        and groups[1..].all(group => group.size == 3)
+    })?.start
+}
+
 pub fn figures(text: Str, point: u8) -> List<Run> {
   phrases(text).filter(phrase => {
     phrase.start > indent(text) and has_point(phrase.text) and is_amount(phrase.text, point)
@@ -146,7 +166,8 @@ pub fn figures(text: Str, point: u8) -> List<Run> {
 // Returns what comes before the first word that begins a figure, however it's spaced.
 pub fn before_figure(text: Str, point: u8) -> Str? {
   figure = try words(text)[1..].first_where(word => {
-    has_point(word.text) and is_amount(phrases(text[word.start..])[0].text, point)
+    starts = [word.start, first_group(text, word.start, 0, point) else word.start]
+    has_point(word.text) and starts.any(start => is_amount(phrases(text[start..])[0].text, point))
   })
 
   text[..figure.start]

@@ -515,6 +515,8 @@ const scraps: List<Text> = [
   "1,50",
   "  2,000.00",
   "  2.000,00",
+  "  12 450.00",
+  " 250 ",
   "x",
   "Total ",
   "c/f ",

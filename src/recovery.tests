@@ -79,6 +79,7 @@ test "a total whose figure isn't under the amounts is reported, whatever is arou
     ("31/03/94       Carried forward  9.00", ""),
     ("31/03/94       Total  9.00", ""),
     ("               Subtotal  9.00  (1 item)", ""),
+    ("               Subtotal  (9 000.00)", ""),
     ("Carried forward 9.00", ""),
     ("ACCOUNT TOTAL: 9.00", ""),
     ("\u{c}Brought forward  9.00", wide_titles),

@@ -5,6 +5,7 @@ import ./amount { Notation }
 import ./bitmap { Span }
 import ./carry
 import ./page { Line, Page }
+import ./spaced
 import ./titles
 import ./wording
 
@@ -45,8 +46,14 @@ pub fn could_be_total(page: Page, line: Line, notation: Notation) -> Bool {
 fn before_figure(page: Page, line: Line, notation: Notation) -> Span? {
   if not page.has_point(line.span()) { return none }
   figure = try page.words_of(line.span())[1..].first_where(word => {
-    rest = Span { start: word.start, end: page.ink.run_end(word.start, line.end, 2) }
-    page.has_point(word) and amount.read(page.at(rest), notation) is not none
+    if not page.has_point(word) { return false }
+
+    // The bracket of "(12 450.00)" opens in an earlier word.
+    text = page.bytes[line.start..page.ink.run_end(word.start, line.end, 2)]
+    at = word.start - line.start
+    [at, spaced.amount_start(text, at, 0, notation)].any(start => {
+      amount.read(text[start..], notation) is not none
+    })
   })
 
   page.trimmed(line.start, figure.start)
