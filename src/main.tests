@@ -1315,3 +1315,33 @@ test "a quantity under its own title isn't the thousands of a price" with scenar
       == CommandResult { stdout, stderr: "4 records, 1 total checked, 0 problems\n" }
   })
 }
+
+test "a total in a column that can't be read is reported" with scenarios {
+  input = """
+    DATE      DESCRIPTION            HOURS    SHARE        COST
+    --------  -------------------  -------  -------  ----------
+    01/03/94  Guide vane bearings     4.50    60.0%     £450.00
+    02/03/94  Shaft seals             3.00    40.0%     £300.00
+              Total                   7.50   100.0%     £999.00
+
+    """
+
+  stdout = """
+    page,line,section,DATE,DESCRIPTION,HOURS,SHARE,COST
+    1,3,,01/03/94,Guide vane bearings,4.50,60.0%,£450.00
+    1,4,,02/03/94,Shaft seals,3.00,40.0%,£300.00
+
+    """
+
+  with_tool(() => {
+    expect run_command("", input: input) == CommandResult {
+      exit_code: 1,
+      stdout,
+      stderr: "page 1, line 5: COST can't be checked: £999.00 isn't under a column of amounts\n"
+        + "2 records, 1 total checked, 1 problem\n",
+    }
+
+    expect run_command("--unsummed cost", input: input)
+      == CommandResult { stdout, stderr: "2 records, 1 total checked, 0 problems\n" }
+  })
+}
