@@ -1,0 +1,54 @@
+// Totals whose figures are in a column that counts as text, since most of it can't be read.
+
+import random
+import ./amount { Notation }
+import ./outputs
+import ./printer
+
+const currencies: List<Text> = ["£#", "#€", "NOK #", "#kr", "# kr", "(£#)", "#/h"]
+const labels: List<Text> = ["Total", "Dam total", "Page total", "Carried forward", "Ending bal."]
+
+const not_figures: List<Text> = [
+  "", "£999", "100.0%", "12.5 %", "31.03.94", "(1994.03.31)", "Mar 31,1994", "1.3.94-2.3.94",
+]
+
+fn row(date: Str, description: Str, cells: [Text]) -> Text {
+  "{date.pad_end(10)}{description.pad_end(24)}{cells.map(cell => cell.pad_start(16)).join("")}\n"
+}
+
+test "each figure that a total has in a column of text is one problem" (
+  seed: u32,
+  notation: Notation,
+) {
+  var rng = random.new(seed), titles: List<Text> = ["COST", "TAX"]
+  titles.insert(rng.below(3), "HOURS")
+  currency = printer.pick(edit rng, currencies)
+  entry = titles.map(title => if title == "HOURS" { "4.50" } else { currency.replace("#", "5.00") })
+
+  var text = row("DATE", "DESCRIPTION", titles), expected = List<Text>()
+  text.add(row("--------", "-".repeat(24), titles.map(_ => "-".repeat(14))))
+  for _ in 0..rng.between(1, 4) {
+    text.add(row("01/03/94", "Guide vane bearings", entry).repeat(2))
+    var cells = List<Text>()
+    for title in titles {
+      if title == "HOURS" {
+        cells.push(if rng.chance(0.7) { "9" } else { "" })
+      } else if rng.chance(0.5) {
+        cells.push(printer.pick(edit rng, not_figures))
+      } else {
+        form = if rng.chance(0.2) { "#" } else { currency }
+        cells.push(form.replace("#", printer.pick(edit rng, ["99.00", "1,999.00", "1 999.00"])))
+        expected.push("page 1, line {text.count("\n") + 1}: {title} can't be checked")
+      }
+    }
+
+    text.add(row(printer.pick(edit rng, ["", "31/03/94"]), printer.pick(edit rng, labels), cells))
+  }
+
+  if notation is :decimal_comma { text = text.replace("4.50", "4,50") }
+  trace(text)
+  problems = outputs.csv(outputs.open(text, notation)).1.problems
+  found = problems.filter(problem => problem.contains("isn't under"))
+  expect found.map(problem => copy problem.cut_last(':').0) == expected
+  outputs.expect_same_as_plain(text, notation, 2000, u8.wrap(seed))
+}
