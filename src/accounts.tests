@@ -33,8 +33,7 @@ fn ledger(script: Str) -> Text {
 fn follow(script: Str) -> Followed {
   text = ledger(script)
   outputs.expect_same_balances_as_plain(text, :decimal_point, 1)
-  (_, summary) =
-    outputs.csv(outputs.open(text), [], BalanceColumns { debit: 3, credit: 4, balance: 5 })
+  (_, summary) = outputs.csv(outputs.open(text), BalanceColumns { debit: 3, credit: 4, balance: 5 })
   rows = csv(summary.accounts).utf8_lossy().lines()[1..].map(line => line.replace(".00", ""))
   Followed { rows, problems: summary.problems }
 }
@@ -204,10 +203,9 @@ test "a running balance may be printed left of the debits" {
               Total                    7.00
     """
 
-  expect outputs.csv(outputs.open(text), [], BalanceColumns { debit: 3, balance: 2 }).1.problems
-    == [
-      "page 1, line 4: entry: the balance is printed as 8.00, but comes to 7.00 (difference 1.00)",
-    ]
+  expect outputs.csv(outputs.open(text), BalanceColumns { debit: 3, balance: 2 }).1.problems == [
+    "page 1, line 4: entry: the balance is printed as 8.00, but comes to 7.00 (difference 1.00)",
+  ]
 }
 
 // They follow a start whose balance is 6. Its account has 3 and 2, and the report has 7 and 2.

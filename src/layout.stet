@@ -22,6 +22,7 @@ pub type Layout {
   pub readonly notation: Notation,
   pub readonly titles: List<Title>,
   pub readonly holds_amounts: List<Bool> = [],
+  pub readonly is_unsummed: List<Bool>,
   pub readonly description: Size = 0,  // the column that has the most text
   pub readonly date_column: Size? = none,
   title_line: List<u8>,
@@ -46,6 +47,7 @@ pub fn Layout.survey(pages: [[u8]], notation: Notation) -> Layout {
     var layout = Layout {
       notation,
       titles: found,
+      is_unsummed: found.map(_ => false),
       title_line: page.at(page.lines[index].span()),
       first_spans: titles.locate(page, index, found),
     }
@@ -73,8 +75,15 @@ pub fn Layout.named_columns(self, names: [Text]) -> List<Bool> {
     }
   }
 
+  @columns_titled(names)
+}
+
+fn Layout.columns_titled(self, names: [Text]) -> List<Bool> {
   @titles.map(title => names.any(name => title.name.equals_no_case_ascii(name)))
 }
+
+// An unknown title is left for the audit to refuse, since --roles allows one.
+pub fn Layout.mark_unsummed(edit self, names: [Text]) { @is_unsummed = @columns_titled(names) }
 
 pub inline fn Layout.is_titles(self, page: Page, line: Line) -> Bool {
   page.bytes[line.start] == @title_line[0] and @has_title_words(page.at(line.span()))

@@ -69,7 +69,7 @@ fn run(options: Options) -> u8 {
   // It exits with 0 only if each total that was compared is the sum of its details, and each
   // balance was right.
   claim if succeeds and not options.roles {
-    any recovery.recover(_, _, _, _, _) returned found {
+    any recovery.recover(_, _, _, _) returned found {
       print_summary(found) called
         and (result == 0) == found.problems.is_empty()
         and (result == found_problems
@@ -82,7 +82,7 @@ fn run(options: Options) -> u8 {
 
   // One batch can't be shared, and starting the other cores would take longer than reading it.
   if input.size() <= usual_batch_size { cores.at_most(1) }
-  report = Report.open(input, notation)
+  report = Report.open(input, notation, options.unsummed)
   columns = options.debit.map(debit => {
     titles = BalanceTitles { debit, credit: options.credit, balance: options.balance }
     BalanceColumns.find(titles, report.layout)
@@ -95,7 +95,7 @@ fn run(options: Options) -> u8 {
     return 0
   }
 
-  summary = recovery.recover(report, options.unsummed, columns, filler, csv => {
+  summary = recovery.recover(report, columns, filler, csv => {
     if not options.accounts { io.write_stdout(csv) }
   })
 

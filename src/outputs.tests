@@ -20,18 +20,22 @@ fn Pieces.add(edit self, piece: [u8]) { @bytes.extend(piece) }
 fn Pieces.all(self) -> Text { copy @bytes.utf8() else panic("the output is UTF-8") }
 
 // The batches are small, so that a small report has several.
-pub fn open(text: [u8], notation: Notation = :decimal_point, batch_size: Size = 2000) -> Report {
-  Report.open(:memory(copy text), notation, batch_size)
+pub fn open(
+  text: [u8],
+  notation: Notation = :decimal_point,
+  batch_size: Size = 2000,
+  unsummed: [Text] = [],
+) -> Report {
+  Report.open(:memory(copy text), notation, unsummed, batch_size)
 }
 
 pub fn csv(
   report: Report,
-  unsummed: [Text] = [],
   columns: BalanceColumns? = none,
   filler: Filler? = none,
 ) -> (Text, Summary) {
   with Output = Pieces {} {
-    summary = recovery.recover(report, unsummed, columns, filler, piece => Output.add(piece))
+    summary = recovery.recover(report, columns, filler, piece => Output.add(piece))
     (Output.all(), summary)
   }
 }
@@ -50,7 +54,10 @@ pub fn expect_same_as_plain(text: [u8], notation: Notation, batch_size: Size, un
     return
   }
 
-  for chosen in [List<Text>(), titles_by(unsummed, report)] { compare(text, report, chosen, none) }
+  compare(text, report, none)
+  if unsummed != 0 {
+    compare(text, open(text, notation, batch_size, titles_by(unsummed, report)), none)
+  }
 }
 
 // Returns the titles that the bits choose, in lower case.
@@ -66,7 +73,7 @@ pub fn titles_by(bits: u8, report: Report) -> List<Text> {
 // The same with the columns filled in that the bits of fill choose.
 pub fn expect_same_filled_as_plain(text: [u8], notation: Notation, batch_size: Size, fill: u8) {
   report = open(text, notation, batch_size) catch NoTable(_) { return }
-  compare(text, report, [], none, titles_by(fill, report).reversed())
+  compare(text, report, none, titles_by(fill, report).reversed())
 }
 
 // The same with balances checked, in the columns of amounts that choice picks.
@@ -83,10 +90,10 @@ pub fn expect_same_balances_as_plain(
   credit = if choice & 1 == 0 { rest.first() } else { none }
   balance = if choice & 2 == 0 { rest.first_where(column => column != credit) } else { none }
   unsummed = if choice >= 224 { [report.layout.titles[debit].name] } else { List<Text>() }
-  compare(text, report, unsummed, Options { debit, credit, balance })
+  compare(text, open(text, notation, batch_size, unsummed), Options { debit, credit, balance })
 }
 
-fn compare(text: [u8], report: Report, unsummed: [Text], options: Options?, fill: [Text] = []) {
+fn compare(text: [u8], report: Report, options: Options?, fill: [Text] = []) {
   columns = options.map(each => BalanceColumns {
     debit: each.debit,
     credit: each.credit,
@@ -94,9 +101,11 @@ fn compare(text: [u8], report: Report, unsummed: [Text], options: Options?, fill
   })
 
   filler = if fill.is_empty() { none } else { Filler.new(report.layout.named_columns(fill)) }
-  (out, summary) = csv(report, unsummed, columns, filler)
+  (out, summary) = csv(report, columns, filler)
   titles = report.layout.titles.map(title => title.name)
-  expect plain_records.recover(text, report.layout.notation.point, titles, unsummed, options, fill)
+  expect plain_records.recover(
+    text, report.layout.notation.point, titles, report.unsummed, options, fill,
+  )
     == plain_records.Recovered {
       csv: without_header(out),
       accounts: without_header(accounts.csv(summary.accounts).utf8_lossy()),

@@ -35,7 +35,6 @@ fn Turns.pass_baton(edit self, take baton: Baton) {
 // their columns, and fields are filled in if it's given a filler.
 pub fn recover<E: Copy>(
   report: Report,
-  unsummed: [Text],
   columns: BalanceColumns?,
   take filler: Filler?,
   write: concurrent fn([u8]) fails E,
@@ -48,7 +47,7 @@ pub fn recover<E: Copy>(
   layout = report.layout
   is_totaled = report.pages.read_first(pages => totaled_columns(pages, layout))
   first = Baton {
-    audit: Audit.new(layout, unsummed, columns, is_totaled),
+    audit: Audit.new(layout, report.unsummed, columns, is_totaled),
     handover: Handover.first(),
     filler,
   }

@@ -9,7 +9,7 @@ import ./printer
 data Recovered { records: List<Text>, problems: List<Text> }
 
 fn recovered(text: Str, unsummed: [Text] = [], notation: Notation = :decimal_point) -> Recovered {
-  (out, summary) = outputs.csv(outputs.open(text, notation), unsummed)
+  (out, summary) = outputs.csv(outputs.open(text, notation, unsummed: unsummed))
   Recovered { records: out.lines()[1..].map(line => copy line), problems: summary.problems }
 }
 

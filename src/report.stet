@@ -14,7 +14,11 @@ pub const usual_batch_size = 256 * 1024
 
 const byte_order_mark = "\u{feff}"
 
-pub type Report { pub readonly pages: Pages, pub readonly layout: Layout }
+pub type Report {
+  pub readonly pages: Pages,
+  pub readonly layout: Layout,
+  pub readonly unsummed: List<Text>,
+}
 
 pub type Pages { source: Source, start: Size, pagination: Pagination, batch_size: Size }
 
@@ -27,11 +31,13 @@ pub type Batches { pub readonly number: Size = 0, lead_in: Size, start: Size }
 pub fn Report.open(
   take source: Source,
   notation: Notation,
+  unsummed: [Text],
   batch_size: Size = usual_batch_size,
 ) -> Report {
   pages = Pages.new(source, batch_size)
-  layout = pages.survey(notation)
-  Report { pages, layout }
+  var layout = pages.survey(notation)
+  layout.mark_unsummed(unsummed)
+  Report { pages, layout, unsummed }
 }
 
 fn Pages.new(take source: Source, batch_size: Size) -> Pages {
