@@ -74,6 +74,8 @@ These rules need `--fill`.
 - A carried total has to equal the running total of the section that it names. If it names none, that of any open section will do, or that since the last total or grand total.
 - If a page ends with carried totals that are all right, the next page's first has to be a running total that one of them equals, unless it names a section. An entry or its amounts, a subtotal or a new section between them lifts that. A page total, wrapped text or a repeated name doesn't. If any of them is wrong, the next page may bring any running total forward.
 - A blank in a subtotal is zero if an earlier one had an amount in that column, if any in the first 100 pages but a grand total has, or if the whole line is blank. Otherwise that column isn't checked, and nor is one that's `--unsummed`.
+- Each figure that a total, carried or not, prints in a column of text right of the description is one problem, saying `COST can't be checked` with that column's title, unless it's `--unsummed`. Such a figure is a word that ends in that column and has a point or comma between digits. It isn't a date, a percentage, or part of a label that runs on with single spaces. A label says that it's a total, or begins before the end of the description's title or underline.
+- A line that begins with a total's label, carried or not, is that total if it has such a figure, even with no amounts and straight under a description. If the figure can be read, the line is only reported. A figure in an `--unsummed` column doesn't count here.
 - Entries that no total covers are a problem, since the report may have been cut short. So are an entry's amounts that come after the last total.
 
 ### Balances

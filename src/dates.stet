@@ -1,4 +1,4 @@
-// The dates in a carried total's label that have words in them, as "as of 31 March 1994" does.
+// The dates in a total's label, which may have words in them, as "as of 31 March 1994" does.
 
 import ./vocabulary { date_leads, months, punctuation }
 import ./wording
@@ -26,6 +26,15 @@ pub fn is_date_word(word: [u8]) -> Bool {
     or is_ordinal(bare.cut(',').0)
     or is_month(bare)
     or is_joined_date(bare)
+}
+
+// Whether a word's points or commas are a date's, as in 31.03.94, 1.3.94-2.3.94 or "March 31,1994".
+// It takes the text before the word too.
+pub fn is_date_with_point(word: [u8], before: [u8]) -> Bool {
+  bare = word.trim_chars(punctuation)
+  follows_month = before.words().last() is some(last) and is_month(last.trim_chars(punctuation))
+  (follows_month and is_day_or_year(bare))
+    or bare.split('-').all(part => part.count(byte => byte == '.') == 2 and wording.is_date(part))
 }
 
 // Returns how many of the first words make a date, which may be none.

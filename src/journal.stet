@@ -11,6 +11,7 @@ import ./records { Record, Records, Start }
 import ./roles { Context, Role, has_figures }
 import ./scope { Posting, Scope }
 import ./sheet { Row, Sheet }
+import ./text_totals
 import ./titles
 import ./bitmap { Span }
 
@@ -316,7 +317,8 @@ fn Journal.add_line(edit self, sheet: Sheet, index: Size, row: Row, layout: Layo
     :section => @push(:section(page.text(line.span()), row.indent))
     :total | :page_total | :carried => {
       cells = sheet.cells_of(row)
-      @report_misplaced(page, line, cells, number, layout)
+      @report_misplaced(sheet, line, cells, number, layout)
+      _ = @report_unchecked(sheet, line, cells, number, layout)
       @report_garbled(page, cells, number, layout)
       figures = cells.map(cell => cell.figure)
       var printed = Printed { line: number, role, label: label(page, cells), figures }
@@ -328,7 +330,14 @@ fn Journal.add_line(edit self, sheet: Sheet, index: Size, row: Row, layout: Layo
 
       @push(:total(printed))
     }
-    :unknown => @push(:problem(number, "can't tell what this line is: {page.text(line.span())}"))
+    :unknown => {
+      is_reported = row.shape is :stray_total
+        and @context.is_in_table
+        and @report_unchecked(sheet, line, sheet.cells_of(row), number, layout) > 0
+      if not is_reported {
+        @push(:problem(number, "can't tell what this line is: {page.text(line.span())}"))
+      }
+    }
     :blank | :rule | :heading | :note => {}
   }
 }
@@ -399,10 +408,32 @@ fn Journal.push(edit self, take event: Event) {
   @events.push(event)
 }
 
-// Reports a total's figures that are in a column of text, where they can't be checked.
+// Reports a total's figures in the columns of text right of the description, and returns how many.
+fn Journal.report_unchecked(
+  edit self,
+  sheet: Sheet,
+  line: Line,
+  cells: [Cell],
+  number: Int,
+  layout: Layout,
+) -> Size {
+  claim @has_only_reported(old self, result)
+
+  figures = text_totals.figures(sheet.page, line, cells, sheet.grid, layout)
+  for at, figure in figures {
+    invariant @has_only_reported(old self, at)
+
+    (title, text) = (layout.titles[figure.column].name, sheet.page.text(figure.word))
+    @push(:problem(number, "{title} can't be checked: {text} isn't under a column of amounts"))
+  }
+
+  figures.size
+}
+
+// Reports a total's amounts that are in the other columns of text.
 fn Journal.report_misplaced(
   edit self,
-  page: Page,
+  sheet: Sheet,
   line: Line,
   cells: [Cell],
   number: Int,
@@ -411,10 +442,15 @@ fn Journal.report_misplaced(
   claim @has_only_reported(old self, 0)
 
   // A line's first phrase isn't a figure, and its label is usually no more than that.
+  page = sheet.page
   label_end = page.first_phrase(line).end
   if cells.all(cell => cell.text.is_empty() or cell.text.end <= label_end) { return }
 
   for figure in titles.figures(page, line, layout.notation) {
+    word = page.words_of(figure).first_where(each => page.has_point(each))
+      else panic("a figure has a point")
+    if text_totals.column_of(word, line, sheet.grid, layout) is not none { continue }
+
     is_misplaced = any column in 0..cells.size {
       text = cells[column].text
       not layout.holds_amounts[column] and text.start <= figure.start < text.end

@@ -14,6 +14,7 @@ pub data Table {
   overhangs: List<Int> = [],  // how far left of its title each column is known to begin
   holds_amounts: List<Bool> = [],
   date_column: Int? = none,
+  is_unsummed: List<Bool> = [],
 }
 
 // The table, and the page that it starts on.
@@ -226,6 +227,39 @@ pub fn Columns.cells(self, text: Str, holds_amounts: [Bool]) -> List<Run> {
   }
 
   cells
+}
+
+// Returns the column of text right of the description that a word ends in.
+pub fn Table.text_column(self, word: Run, columns: Columns) -> Int? {
+  var found = 0
+  for column, edge in columns.edges {
+    if word.end > edge { found = column }
+  }
+
+  if found <= @description or @holds_amounts[found] { none } else { found }
+}
+
+// Returns a total's figures in such columns, unless they're unsummed. Takes the line's amounts.
+pub fn Table.text_figures(self, text: Str, columns: Columns, amounts: [Run]) -> List<(Int, Run)> {
+  plain.words(text).filter_map(word => {
+    column = try @text_column(word, columns)
+    start = (try plain.phrases(text[..word.end]).last()).start
+    before = text[start..word.start]
+    is_label = before.lower_ascii() != before.upper_ascii()
+      and not amounts.any(each => each.start < word.start and each.end > start)
+      and (start < columns.titles[@description].end
+        or plain.says(before) is not :nothing
+        or plain.says_only_carried(before, plain.says))
+    is_figure = has_point(word.text)
+      and not (word.text.has('%') or text[word.end..].starts_with(" %"))
+      and not plain.ends_in_date(text[start..word.end])
+      and not amounts.any(each => each.start < word.end and each.end > word.start)
+    if is_figure and not is_label and @is_unsummed.get(column) != true {
+      (column, word)
+    } else {
+      none
+    }
+  })
 }
 
 pub fn is_nothing(cell: Str) -> Bool { cell.size <= 3 and cell.bytes.all(byte => "-*$".has(byte)) }

@@ -18,7 +18,6 @@ data Balance { value: i128, places: Int, recovered: i128 }
 data Clerk {
   table: Table,
   titles: List<Text>,
-  unsummed: List<Text>,  // in lower case
   options: Options?,
   is_totaled: List<Bool>,
   books: Books = Books {},
@@ -42,15 +41,10 @@ pub fn recover(
   fill: [Text],
 ) -> Recovered? {
   pages = plain.pages(report)
-  table = (try plain_layout.find_table(pages, point)).table
-  var roles = (try plain_roles.roles(report, point)).reversed()
-  var clerk = Clerk {
-    table,
-    titles,
-    unsummed: unsummed.map(name => name.lower_ascii()),
-    options,
-    is_totaled: titles.map(_ => false),
-  }
+  is_unsummed = titles.map(title => unsummed.any(name => name.lower_ascii() == title.lower_ascii()))
+  table = Table { ..(try plain_layout.find_table(pages, point)).table, is_unsummed }
+  var roles = (try plain_roles.fine_roles(report, point, is_unsummed)).reversed()
+  var clerk = Clerk { table, titles, options, is_totaled: titles.map(_ => false) }
 
   clerk.look_ahead(pages, roles.reversed())
   for page in pages {
@@ -154,7 +148,10 @@ fn Clerk.read(edit self, line: Line, role: Str, columns: Columns, is_under_entry
     "detail" | "wrapped" => @add_to_record(line, cells, role == "detail")
     "section" =>
       @books.open(line.real, indent(line.text) - columns.titles[0].start, line.number, @page)
-    "total" | "page_total" | "carried" => @check(line, cells, role)
+    "total" | "page_total" | "carried" => @check(line, cells, role, columns)
+    "stray_total" => if @report_unchecked(line, cells, columns) == 0 {
+      @read(line, "unknown", columns, is_under_entry)
+    }
     "unknown" => @report(line, "can't tell what this line is: {line.real}")
     else => {}
   }
@@ -257,8 +254,29 @@ fn Clerk.balance(self, columns: [Size], printed: [Text], recovered: i128) -> Bal
   Balance { value, places: try figures.map(figure => @places(figure)).max(), recovered }
 }
 
-fn Clerk.check(edit self, line: Line, cells: [Cell], role: Str) {
+fn Clerk.report_unchecked(edit self, line: Line, cells: [Cell], columns: Columns) -> Int {
+  amounts = cells
+    .map(cell => Run { ..cell.figure, end: cell.figure.start + cell.figure.text.size })
+    .filter(figure => @is_amount(figure.text))
+  found = @table.text_figures(line.text, columns, amounts)
+  for (column, word) in found {
+    @report(
+      line,
+      "{@titles[column]} can't be checked: {line.real_text(word)} isn't under a column of amounts",
+    )
+  }
+
+  found.size
+}
+
+fn Clerk.check(edit self, line: Line, cells: [Cell], role: Str, columns: Columns) {
   for figure in figures(line.text, @table.point) {
+    is_on_right = plain.words(line.text[..figure.end]).any(word => {
+      word.start >= figure.start
+        and has_point(word.text)
+        and @table.text_column(word, columns) is not none
+    })
+
     is_misplaced = any column in 0..cells.size {
       text = cells[column].text
       not @table.holds_amounts[column] and text.start <= figure.start < text.start + text.text.size
@@ -270,11 +288,12 @@ fn Clerk.check(edit self, line: Line, cells: [Cell], role: Str) {
         and has_digit(figure.text.strip_suffix(cell.figure.text) else "")
     })
 
-    if is_misplaced and not is_two_numbers {
+    if is_misplaced and not is_two_numbers and not is_on_right {
       @report(line, "{figure.text} isn't under a column of amounts")
     }
   }
 
+  _ = @report_unchecked(line, cells, columns)
   @report_garbled(line, cells)
   label = label_of(line, cells)
   var printed = cells.map(cell => cell.figure.text)
@@ -300,9 +319,7 @@ fn Clerk.check(edit self, line: Line, cells: [Cell], role: Str) {
   }
 
   var checked = List<Size>.filled_by(cells.size, column => column).filter(column => {
-    @is_amount(printed[column])
-      and not @unsummed.has(@titles[column].lower_ascii())
-      and @options?.balance != column
+    @is_amount(printed[column]) and not @table.is_unsummed[column] and @options?.balance != column
   })
 
   var balance: Balance? = none

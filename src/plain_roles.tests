@@ -17,6 +17,7 @@ data Seen {
   is_page_foot: Bool = false,
   is_continuation: Bool = false,
   is_stray_total: Bool = false,
+  is_stray_in_table: Bool = false,
   says_carried: Bool = false,
   is_dated_and_numbered: Bool = false,
   is_in_table_after: Bool? = none,
@@ -25,9 +26,14 @@ data Seen {
 data Reader { table: Table, headings: List<List<u8>> = [], footer: List<List<u8>> = [] }
 
 pub fn roles(report: [u8], point: u8) -> List<Text>? {
+  (try fine_roles(report, point, [])).map(role => role.replace("stray_total", "unknown"))
+}
+
+// These tell a stray total in the table from the other unknown lines.
+pub fn fine_roles(report: [u8], point: u8, is_unsummed: [Bool]) -> List<Text>? {
   pages = plain.pages(report)
   found = try find_table(pages, point)
-  var reader = Reader { table: found.table }
+  var reader = Reader { table: Table { ..found.table, is_unsummed } }
   reader.learn_heading(pages[found.page..])
 
   var done = List<Seen>()
@@ -45,6 +51,8 @@ pub fn roles(report: [u8], point: u8) -> List<Text>? {
         done.push(Seen { ..seen, role: "detail", offset })
       } else if not is_in_table and seen.role != "heading" and figures(page[at].text, point) != [] {
         done.push(Seen { ..seen, role: "unknown" })
+      } else if is_in_table and seen.is_stray_total {
+        done.push(Seen { ..seen, is_stray_in_table: true })
       } else if is_in_table or ["blank", "rule", "heading", "note", "unknown"].has(seen.role) {
         done.push(seen)
       } else {
@@ -53,7 +61,7 @@ pub fn roles(report: [u8], point: u8) -> List<Text>? {
     }
   }
 
-  done.map(seen => seen.role)
+  done.map(seen => if seen.is_stray_in_table { "stray_total" } else { seen.role })
 }
 
 fn is_wrapped(line: Seen, done: [Seen]) -> Bool {
@@ -358,6 +366,20 @@ fn Reader.read_line(self, page: [Line], at: Int, columns: Columns) -> Seen {
     if before is some(words)
         and is_stray_total(text, words, is_dated, description.start, @table.point) {
       return Seen { ..line, role: "unknown", is_stray_total: true }
+    }
+
+    if @table.text_figures(text, columns, []).first() is some((_, figure)) {
+      own = if is_keyed { description } else { plain.phrases(text)[0] }
+      words = own.text.first_bytes(max(figure.start - own.start, 0))
+      said = if plain.says_only_carried(words, plain.description_says) {
+        plain.Says.carried
+      } else if not is_keyed and plain.is_total_label(words) {
+        says(words)
+      } else {
+        plain.description_says(words)
+      }
+
+      if said is not :nothing { return Seen { ..line, role: said.name, has_figures: true } }
     }
 
     if is_dated {

@@ -331,6 +331,13 @@ fn date_part(word: Str) -> Text {
   if is_in(form, days) { "D" } else if has_year { "Y" } else if is_month(word) { "M" } else { "?" }
 }
 
+// Takes text whose last word has a point or a comma.
+pub fn ends_in_date(text: Str) -> Bool {
+  all = bare_words(text)
+  all.last_items(2).map(word => date_part(word)) == ["M", "Y"]
+    or all[all.size - 1].split('-').all(part => is_date(part) and part.count(".") == 2)
+}
+
 // J is a month that's joined to its numbers, and N any other date of one word.
 fn date_form(word: Str) -> Text {
   parts = word.replace("/", "-").replace(".", "-").split('-').map(part => date_part(part))

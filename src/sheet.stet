@@ -6,6 +6,7 @@ import ./columns { Cell, Grid }
 import ./layout { Layout, TitlePlaces }
 import ./page { Line, Page, is_letter }
 import ./stray
+import ./text_totals
 import ./titles
 import ./wording { Wording }
 
@@ -253,8 +254,13 @@ fn Sheet.shape_with_figures(self, index: Size, cells: [Cell], layout: Layout) ->
 fn Sheet.shape_without_figures(self, line: Line, cells: [Cell], layout: Layout) -> Shape {
   if stray.is_total(@page, line, layout.notation) { return :stray_total }
   description = cells[layout.description].text
-  if @is_dated(line, cells, layout) {
-    if stray.is_total_description(@page, line, description, layout.notation) { return :stray_total }
+  is_dated = @is_dated(line, cells, layout)
+  if is_dated and stray.is_total_description(@page, line, description, layout.notation) {
+    return :stray_total
+  }
+
+  if @shape_of_text_total(line, cells, layout) is some(shape) { return shape }
+  if is_dated {
     return if @is_blank_carried(line, description) { :note } else { :dated_text }
   }
 
@@ -289,6 +295,23 @@ fn Sheet.shape_without_figures(self, line: Line, cells: [Cell], layout: Layout) 
     :other_titles
   } else {
     :text
+  }
+}
+
+// Tells a total, carried or not, whose only figures are in columns of text.
+fn Sheet.shape_of_text_total(self, line: Line, cells: [Cell], layout: Layout) -> Shape? {
+  figure = try text_totals.figures(@page, line, cells, @grid, layout).first()
+  is_keyed = @is_keyed(line, cells, layout)
+  span = if is_keyed { cells[layout.description].text } else { @page.first_phrase(line) }
+  label = @page.bytes[min(span.start, figure.word.start)..min(span.end, figure.word.start)]
+  if carry.is_whole_description(label) { return :carried }
+
+  may_have_name = not is_keyed and wording.is_total_label(label)
+  match if may_have_name { wording.of_line(label) } else { wording.of_description(label) } {
+    :carried => :carried
+    :page_total => :page_total
+    :total | :grand_total => :total
+    :page_number | :the_end | :ordinary => none
   }
 }
 

@@ -42,7 +42,11 @@ test "each figure that a total has in a column of text is one problem" (
       }
     }
 
-    text.add(row(printer.pick(edit rng, ["", "31/03/94"]), printer.pick(edit rng, labels), cells))
+    // With both a date and a name, it would be an entry.
+    label = printer.pick(edit rng, labels)
+    text.add(
+      row(if label != "Dam total" and rng.chance(0.5) { "31/03/94" } else { "" }, label, cells)
+    )
   }
 
   if notation is :decimal_comma { text = text.replace("4.50", "4,50") }
@@ -51,4 +55,28 @@ test "each figure that a total has in a column of text is one problem" (
   found = problems.filter(problem => problem.contains("isn't under"))
   expect found.map(problem => copy problem.cut_last(':').0) == expected
   outputs.expect_same_as_plain(text, notation, 2000, u8.wrap(seed))
+}
+
+// Returns the figures that can't be checked, in some lines under the entries.
+fn unchecked_in(lines: Str) -> List<Text> {
+  text = "DATE      ITEM              COST  HOURS BY\n"
+    + "--------  ------------   -------  ----- -------\n"
+    + "01/03/94  Guide vanes    £450.00   4.50  JS\n".repeat(2)
+    + lines
+  outputs.expect_same_as_plain(text, :decimal_point, 2000, 0b100)
+  outputs.csv(outputs.open(text)).1.problems.filter_map(problem => {
+    copy (try problem.cut_text("can't be checked: ").1).cut(' ').0
+  })
+}
+
+test unchecked_in {
+  "          Total       £12,999.00   9.00"       => ["£12,999.00"]
+  "          Total       NOK 999.00   9.00"       => ["999.00"]
+  "          Total          1.0 2.0   9.00"       => ["1.0", "2.0"]
+  "          Total of the gate 12.5   9.00"       => []
+  "31/03/94  Carried forward at 1.5   9.00"       => []
+  "                       Total 4.2   9.00"       => []
+  "          Total of the spill gates 9.00 £9.00" => ["£9.00"]
+  "                         -------\n                         £999.00   9.00" => ["£999.00"]
+  "          and seals, at    £9.00"              => []
 }
