@@ -1345,3 +1345,36 @@ test "a total in a column that can't be read is reported" with scenarios {
       == CommandResult { stdout, stderr: "2 records, 1 total checked, 0 problems\n" }
   })
 }
+
+test "the entry under a subtotal's double rule is a record" with scenarios {
+  input = """
+    NAME           INVOICE      AMOUNT
+    -------------  -------  ----------
+    Allis Turbine  A-5521       100.00
+                   A-5522        50.00
+                            ----------
+    Vendor total                150.00
+                            ==========
+    Nordic Oil     B-7120        70.00
+                   B-7121        10.00
+                            ----------
+    Vendor total                 80.00
+                            ==========
+    All vendors                 230.00
+
+    """
+
+  stdout = """
+    page,line,section,NAME,INVOICE,AMOUNT
+    1,3,,Allis Turbine,A-5521,100.00
+    1,4,,Allis Turbine,A-5522,50.00
+    1,8,,Nordic Oil,B-7120,70.00
+    1,9,,Nordic Oil,B-7121,10.00
+
+    """
+
+  with_tool(() => {
+    expect run_command("--fill NAME", input: input)
+      == CommandResult { stdout, stderr: "4 records, 3 totals checked, 0 problems\n" }
+  })
+}
