@@ -1,3 +1,7 @@
+import random
+import ./outputs
+import ./printer { pick }
+
 const first_page = """
   FJELLVANN KRAFT                          PAGE    1
 
@@ -115,4 +119,51 @@ test "a rule that ends every page is a rule, and not a footer" {
   page = first_page + "\n==========\n"
   layout = Layout.survey([page.bytes, page.bytes], :decimal_point)
   expect shapes_with(layout, page).last() == :rule
+}
+
+fn register_row(name: Str, invoice: Str, amount: Str) -> Text {
+  "{name.pad_end(15)}{invoice.pad_end(9)}".pad_end(24)[..24] + amount.pad_start(10)
+}
+
+test "the rules around a register's totals cost it no entry" (seed: u32) {
+  var rng = random.new(seed)
+  titles = register_row("NAME", "INVOICE", "AMOUNT")
+  rule =
+    pick(edit rng, [register_row("", "", "======"), register_row("", "", "---"), "=".repeat(34)])
+  var lines: List<(Text, Text)> = [("heading", titles)]
+  for _ in 0..rng.between(2, 5) {
+    // So some lines are above their page's first titles.
+    if lines.size > 1 and rng.chance(0.2) { lines.push(("blank", "\u{c}")) }
+    name = pick(edit rng, ["Nordic Oil", "Berg and Sons"])
+    lines.push(("detail", register_row(name, pick(edit rng, ["B-7120", "CASH"]), "70.00")))
+    if rng.chance(0.5) { lines.push(("detail", register_row("", "B-7121", "10.00"))) }
+
+    (role, label, amount) = pick(edit rng, [
+      ("total", "Vendor total", "80.00"),
+      ("total", "Vendor total", "-"),
+      ("total", "Owed", "80.00"),
+      ("total", "Owed           2 items", "80.00"),
+      ("total", "", "80.00"),
+      ("page_total", "Page total", "80.00"),
+      ("carried", "Carried fwd", "80.00"),
+      ("carried", "Ending bal.", "80.00"),
+    ])
+
+    if role == "total" or rng.chance(0.5) { lines.push(("rule", register_row("", "", "------"))) }
+    lines.push((role, register_row(label, "", amount)))
+    if rng.chance(0.3) {
+      outer = pick(edit rng, ["All vendors", "All vendors of the dam", "All vendors     **", ""])
+      lines.push(("rule", register_row("", "", "======")))
+      lines.push(("total", register_row(outer, "", "230.00")))
+    }
+
+    if rng.chance(0.8) { lines.push(("rule", rule)) }
+    if rng.chance(0.2) { lines.push(("heading", titles)) }
+  }
+
+  text = "REGISTER{" ".repeat(20)}PAGE 1\n{lines.map(line => line.1).join("\n")}"
+  trace(text)
+  expect outputs.roles(outputs.open(text))[1..] == lines.map(line => line.0)
+  outputs.expect_same_as_plain(text, :decimal_point, 1)
+  outputs.expect_same_as_plain(printer.damaged(text, seed), :decimal_point, 1)
 }
