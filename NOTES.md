@@ -61,6 +61,7 @@ These rules need `--fill`.
 
 ### Totals
 - A line is a total if it says "total" or "subtotal", or is under a rule that's only under the amounts. A line that begins with a date or a reference has to say nothing else, or to have both the word and the rule. With no amounts, the word has to come first or last.
+- Where a rule is straight under a total, carried or not, a next line with text in two columns, two or more spaces apart, is read as if a blank line came before it. Text here has a letter or a digit, and isn't a figure under the amounts.
 - A line is a carried total if it says carried, brought or balance forward, b/f, c/f, opening or closing balance, or the like. On a dated line the description has to begin with those words, so "Leave carried forward" is an entry.
 - A line with amounts is also a carried total if its description says one of these and no more, apart from dates, numbers in digits, capitals, and asterisks or a colon around the words:
   - "balance" or "bal", after beginning, beg, starting, ending, end, previous or prior;

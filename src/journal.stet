@@ -176,7 +176,7 @@ fn Journal.add_page(edit self, edit sheet: Sheet, edit copier: Copier, layout: L
     if not sheet.has_rows() { break }
 
     index = sheet.next
-    row = sheet.next_row(layout)
+    row = sheet.next_row(layout, @context.follows_total_rule)
     @add_line(sheet, index, row, layout)
   }
 

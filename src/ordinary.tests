@@ -178,7 +178,10 @@ fn expect_same_without_shortcut(text: [u8], notation: Notation) {
     sheet.load(page, layout)
     context.start_page(sheet.has_titles_on_top)
     var roles = List<Role>()
-    while sheet.has_rows() { roles.push(context.next_role(sheet.next_row(layout))) }
+    while sheet.has_rows() {
+      roles.push(context.next_role(sheet.next_row(layout, context.follows_total_rule)))
+    }
+
     expect desk.read([page], layout, edit handover).roles == roles
     expect handover.context == context
   }
@@ -223,7 +226,7 @@ test "ordinary entries are copied as far as the first line that isn't" {
   var sheet = Sheet.new(), copier = Copier.new(:decimal_point), copies = Records.new(none, 0)
   sheet.load(page, layout)
   copier.start_page(sheet.grid, layout)
-  expect sheet.next_row(layout).shape is :titles
+  expect sheet.next_row(layout, false).shape is :titles
   expect copier.copy_entries(edit sheet, layout, 0, edit copies)?.count == 2
   expect sheet.next == 4
   expect copies.csv([], 0).utf8_lossy()

@@ -39,7 +39,17 @@ pub fn fine_roles(report: [u8], point: u8, is_unsummed: [Bool]) -> List<Text>? {
   var done = List<Seen>()
   for number, page in pages {
     for at, line in reader.read_page(page) {
-      seen = Seen { ..line, page: number }
+      is_under_total_rule = at >= 2
+        and done[done.size - 1].role == "rule"
+        and done[done.size - 2].role is "total" | "page_total" | "carried"
+      var seen = copy line
+      if is_under_total_rule and reader.has_two_texts(page, at) {
+        var spaced = copy page
+        spaced[at - 1].text = ""
+        seen = reader.read_page(spaced)[at]
+      }
+
+      seen.page = number
       is_in_table = seen.is_in_table_after == true
         or done.last_where(each => each.is_in_table_after is not none)?.is_in_table_after == true
       if is_in_table and is_wrapped(seen, done) {
@@ -271,6 +281,23 @@ fn content(cell: Str, point: u8) -> Content {
     has_amount: is_amount(rest, point),
     is_garbled: not is_amount(rest, point),
   }
+}
+
+fn Reader.has_two_texts(self, page: [Line], at: Int) -> Bool {
+  var last_end: Int? = none
+  for column, cell in @table.columns(page).cells(page[at].text, @table.holds_amounts) {
+    text = if @table.holds_amounts[column] {
+      cell.text[..content(cell.text, @table.point).text_size]
+    } else {
+      cell.text[..]
+    }
+
+    if not has_digit(text) and plain.letters(text) == 0 { continue }
+    if last_end is some(end) and cell.start > end + 1 { return true }
+    last_end = cell.start + text.size
+  }
+
+  false
 }
 
 // before is what the line has before its figure.

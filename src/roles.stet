@@ -26,6 +26,8 @@ pub type Context {
   entry: OpenEntry? = none,
   pub readonly follows_entry: Bool = false,
   is_at_page_top: Bool = true,
+  follows_total: Bool = false,                    // carried or not
+  pub readonly follows_total_rule: Bool = false,  // a rule that's straight under such a total
 }
 
 pub fn Context.new() -> Context { Context {} }
@@ -39,6 +41,7 @@ pub fn Context.start_page(edit self, has_titles_on_top: Bool) {
   if has_titles_on_top { @is_in_table = true }
   @follows_entry = false
   @is_at_page_top = true
+  (@follows_total, @follows_total_rule) = (false, false)
 }
 
 pub fn Context.next_role(edit self, row: Row) -> Role {
@@ -90,6 +93,8 @@ spec fn Context.is_under_entry(self, text_offset: Int) -> Bool {
   @is_in_table
     and @follows_entry
     and not @is_at_page_top
+    and not @follows_total
+    and not @follows_total_rule
     and @entry is some(entry)
     and entry.text_offset == text_offset
     and entry.has_amounts
@@ -143,6 +148,8 @@ table own_role(is_in_table: Bool, shape: Shape) -> Role {
 }
 
 fn Context.advance(edit self, row: Row, role: Role) {
+  @follows_total_rule = @follows_total and role is :rule
+  @follows_total = role is :total | :page_total | :carried
   if row.shape is :page_foot { return }
   @follows_entry = role is :detail | :wrapped
   if role is :detail | :wrapped | :total | :unknown { @is_at_page_top = false }

@@ -110,13 +110,17 @@ fn Sheet.repeats_top(self) -> Bool {
 
 pub fn Sheet.has_rows(self) -> Bool { @next < @page.lines.size }
 
-pub fn Sheet.next_row(edit self, layout: Layout) -> Row {
+// Takes whether the line above is a rule that's straight under a total.
+pub fn Sheet.next_row(edit self, layout: Layout, follows_total_rule: Bool) -> Row {
   require @has_rows()
 
   index = @next
   @next += 1
   @cells.truncate(@top_cell_count)
-  var row = if index < @top.size { @top[index] } else { @read_row(index, layout) }
+
+  // The rows above the titles were read without knowing which rules are under totals.
+  is_read = index < @top.size and not (follows_total_rule and @top[index].shape is :total)
+  var row = if is_read { @top[index] } else { @read_row(index, layout, follows_total_rule) }
   if row.shape is :titles { @is_at_top = false }
   if row.shape is :blank | :rule | :titles | :heading | :page_foot { return row }
 
@@ -161,8 +165,8 @@ fn Sheet.is_titles(self, index: Int, layout: Layout) -> Bool {
   @page.lines.get(index) is some(line) and layout.is_titles(@page, line)
 }
 
-fn Sheet.read_row(edit self, index: Size, layout: Layout) -> Row {
-  var row = @cut_row(index, layout)
+fn Sheet.read_row(edit self, index: Size, layout: Layout, follows_total_rule: Bool = false) -> Row {
+  var row = @cut_row(index, layout, follows_total_rule)
   if @says_only_carried(index, row, layout) and not @is_wrapped_entry(index, row, layout) {
     row.shape = :carried
   }
@@ -171,7 +175,7 @@ fn Sheet.read_row(edit self, index: Size, layout: Layout) -> Row {
 }
 
 // Adds a line's cells, and returns its row. That doesn't yet allow for the wordings in carry.stet.
-fn Sheet.cut_row(edit self, index: Size, layout: Layout) -> Row {
+fn Sheet.cut_row(edit self, index: Size, layout: Layout, follows_total_rule: Bool = false) -> Row {
   line = @page.lines[index]
   if line.is_blank() { return Row { shape: :blank } }
   if @page.is_rule(line) { return Row { shape: :rule } }
@@ -187,7 +191,14 @@ fn Sheet.cut_row(edit self, index: Size, layout: Layout) -> Row {
   shape = if is_all_text {
     @shape_without_figures(line, cells, layout)
   } else {
-    @shape_with_figures(index, cells, layout)
+    // A rule that closes one total doesn't make another of the next entry.
+    ignores_rule = follows_total_rule and @has_two_texts(cells)
+    @shape_with_figures(
+      index,
+      cells,
+      if ignores_rule { none } else { @rule_above(index, layout) },
+      layout,
+    )
   }
 
   title_start = line.origin + @grid.titles[layout.description].start
@@ -215,9 +226,23 @@ fn Sheet.cut_row(edit self, index: Size, layout: Layout) -> Row {
   }
 }
 
-fn Sheet.shape_with_figures(self, index: Size, cells: [Cell], layout: Layout) -> Shape {
+// Whether a line has text in two columns, two or more spaces apart. A total's asterisks aren't
+// text.
+fn Sheet.has_two_texts(self, cells: [Cell]) -> Bool {
+  texts = cells
+    .map(cell => cell.text)
+    .filter(text => @page.has_digit(text) or @page.at(text).any(is_letter))
+  any at in 1..texts.size { texts[at].start - texts[at - 1].end >= 2 }
+}
+
+fn Sheet.shape_with_figures(
+  self,
+  index: Size,
+  cells: [Cell],
+  rule: Line?,
+  layout: Layout,
+) -> Shape {
   line = @page.lines[index]
-  rule = @rule_above(index, layout)
   is_under_sum_rule =
     rule is some(above) and above.start - above.origin >= @grid.titles[layout.description].end
   description = cells[layout.description].text

@@ -14,7 +14,7 @@ const first_page = """
 fn shapes_with(layout: Layout, page: Str) -> List<Shape> {
   var sheet = Sheet.new()
   sheet.load(page, layout)
-  List.filled_by(sheet.page.lines.size, _ => sheet.next_row(layout).shape)
+  List.filled_by(sheet.page.lines.size, _ => sheet.next_row(layout, false).shape)
 }
 
 fn shapes_of(page: Str) -> List<Shape> {
@@ -150,7 +150,10 @@ test "the rules around a register's totals cost it no entry" (seed: u32) {
     ])
 
     if role == "total" or rng.chance(0.5) { lines.push(("rule", register_row("", "", "------"))) }
-    lines.push((role, register_row(label, "", amount)))
+
+    // On a page without titles, a total with only a dash may be taken for some.
+    is_first_page = not lines.any(line => line.0 == "blank")
+    lines.push((role, register_row(label, "", if is_first_page { amount } else { "80.00" })))
     if rng.chance(0.3) {
       outer = pick(edit rng, ["All vendors", "All vendors of the dam", "All vendors     **", ""])
       lines.push(("rule", register_row("", "", "======")))
