@@ -1378,3 +1378,48 @@ test "the entry under a subtotal's double rule is a record" with scenarios {
       == CommandResult { stdout, stderr: "4 records, 3 totals checked, 0 problems\n" }
   })
 }
+
+test "a time or a sheet's number in the heading names no section" with scenarios {
+  input = """
+    FJELLVANN KRAFT     GENERAL LEDGER          PAGE 1
+    RUN 04/05/94 14:22
+    Sheet 1
+    STATION: UPPER DAM
+    DATE      DESCRIPTION                       AMOUNT
+    --------  ----------------------------  ----------
+    4100 Turbines
+    01/03/94  Seals                             100.00
+    \u{c}FJELLVANN KRAFT     GENERAL LEDGER          PAGE 2
+    RUN 04/05/94 14:23
+    Sheet 2
+    STATION: UPPER DAM
+    DATE      DESCRIPTION                       AMOUNT
+    --------  ----------------------------  ----------
+    02/03/94  Oil                                50.00
+              Total 4100                        150.00
+    \u{c}FJELLVANN KRAFT     GENERAL LEDGER          PAGE 3
+    RUN 04/05/94 14:23
+    Sheet 3
+    STATION: LOWER DAM
+    DATE      DESCRIPTION                       AMOUNT
+    --------  ----------------------------  ----------
+    4200 Gates
+    03/03/94  Divers                             10.00
+              Total 4200                         10.00
+              Grand total                       160.00
+
+    """
+
+  stdout = """
+    page,line,section,DATE,DESCRIPTION,AMOUNT
+    1,8,STATION: UPPER DAM > 4100 Turbines,01/03/94,Seals,100.00
+    2,15,STATION: UPPER DAM > 4100 Turbines,02/03/94,Oil,50.00
+    3,24,STATION: LOWER DAM > 4200 Gates,03/03/94,Divers,10.00
+
+    """
+
+  with_tool(() => {
+    expect run_command("", input: input)
+      == CommandResult { stdout, stderr: "3 records, 3 totals checked, 0 problems\n" }
+  })
+}
