@@ -1,0 +1,70 @@
+import random
+import ./outputs
+import ./printer { pick }
+
+// Returns each record's section, in pages that each have one of these lines above their titles.
+fn sections_under(lines: [Text]) -> List<Text> {
+  var text = ""
+  for at, line in lines {
+    text.add("{"FJELLVANN KRAFT".pad_end(50)}PAGE {at + 1}\n{line}\n")
+    text.add("{"DATE      DESCRIPTION".pad_end(50)}AMOUNT\n{if at == 0 { "  Dam\n" } else { "" }}")
+    text.add("{"01/03/94  Seals".pad_end(50)}100.00\n\u{c}")
+  }
+
+  outputs.expect_same_as_plain(text, :decimal_point, 1)
+  outputs.csv(outputs.open(text)).0.lines()[1..].map(record => copy record.split(',').list()[2])
+}
+
+// Each @ is a time, and each # a sheet's number.
+const forms: List<Text> = [
+  "RUN 04/05/94 @",
+  "@",
+  "TIME:@ BY JS",
+  "Kjørt (@)",
+  "Sheet #",
+  "SHEET NO. # OF 120",
+  "sheet: #  @",
+  "Sheet #/12  March 1994",
+]
+
+fn time_of_day(second: Int, style: Str) -> Text {
+  hour = second / 3600 % 24
+  style
+    .replace("H", hour.zero_pad(2))
+    .replace("h", "{(hour + 11) % 12 + 1}".pad_start(2))
+    .replace("N", (second / 60 % 60).zero_pad(2))
+    .replace("S", (second % 60).zero_pad(2))
+    .replace("X", if hour < 12 { "A" } else { "P" })
+    .replace("x", if hour < 12 { "a" } else { "p" })
+}
+
+test "when a report was printed makes no difference to its sections" (seed: u32) {
+  var rng = random.new(seed)
+  form = pick(edit rng, forms)
+  style = pick(edit rng, ["H:N", "h:N", "H:N:S", "h:N XM", "h:N:Sxm", "h:N x.m."])
+  first_sheet = rng.between(1, 100)
+  lines = List.filled_by(rng.between(2, 4), page => {
+    form.replace("@", time_of_day(rng.below(86_400), style)).replace("#", "{first_sheet + page}")
+  })
+
+  trace(lines)
+  expect sections_under(lines) == List.filled(lines.size, "Dam")
+}
+
+test "any other number or date that changes above the titles names a section" {
+  form = each(
+    "ACCOUNT 4#00",
+    "RUN 0#/05/94 14:22",
+    "Sheet 1 ACCOUNT #",
+    "Timesheet #",
+    "BALANCE SHEET 0#/05/94",
+    "ACCOUNT 41:0#",
+    "ACCOUNT 10:7#",
+    "ACCOUNT 110:2#",
+    "ACCOUNT 10:20#",
+    "ACCOUNT 10:20:30:4#",
+  )
+
+  lines = ["1", "2"].map(digit => form.replace("#", digit))
+  expect sections_under(lines)[1].ends_with(lines[1])
+}
