@@ -24,6 +24,7 @@ README.md lists the limits that these leave.
 - Text is UTF-8, and a byte that isn't is Latin-1. Each character takes one position, tabs stop at every eighth, and the other control characters below code 32 are spaces. Overprinting and carriage-control columns aren't interpreted.
 - A page begins at a form feed, and wherever the report's first worded line is repeated with other numbers. Blank pages aren't counted, and lines are counted through the whole file.
 - What's above a page's titles is its heading, even if it has figures. But a short line on the left that isn't on every page names a section. If the first page repeats its titles, so does the line above its first ones.
+- In deciding whether such a line is on every page, times of day and the number after "Sheet" are ignored, in capitals or not. A time is like 9:59 or 14:22:58, up to 23:59:59, with or without AM or PM. A sheet's number may follow "No.", a colon or `#`. Other numbers and dates count, as does a date of six or more characters after "Sheet".
 - A page number, "End of report", and a footer are notes. The footer is the last lines that the first two pages share, up to eight, if they have no figures and come after a blank line or a rule. It reaches up past a blank line only to lines that are the same on both pages, numbers included, apart from a page number. That's a number after "Page" or "Sheet", or one or two digits alone on their line. A later page needn't have all of the lines, their numbers or the gap. But a line isn't part of it if the first page's table has another like it at the same indent, as "DEPT 100" is like "DEPT 200".
 - A line that says only "Continued on next page" is a note wherever it stands, and a description may go on under it. So is a page's last line of text, if it says only "Page" and a number. Capitals don't matter, nor do asterisks or dashes around either, or brackets and full stops around the first.
 - A file of 1 MB or more is read a piece at a time, as far as the size that it had when it was opened, and maybe twice. If it shrinks or can't be read partway through, the exit code is 2, though some records may have been written, and the last of them may be cut short.

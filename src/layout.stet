@@ -6,6 +6,7 @@ import ./carry
 import ./columns { Cell, Grid, Overhang }
 import ./page { Line, Page, is_letter }
 import ./pagination
+import ./stamps
 import ./titles { Title }
 import ./wording
 
@@ -33,8 +34,9 @@ pub type Layout {
   footer: List<List<u8>> = [],             // from the bottom up, without its blank lines and rules
 }
 
-// A line of the heading, as it's laid out on its page and with one space between its words.
-data Heading { printed: List<u8>, text: Text }
+// A line of the heading, as it's laid out on its page, with one space between its words, and
+// without its times and sheet numbers.
+data Heading { printed: List<u8>, text: Text, unstamped: List<u8> }
 
 // The report has no titles with amounts under them.
 pub data NoTable {}
@@ -120,7 +122,11 @@ pub fn Layout.grid(self, page: Page, titles_at: Size?, edit last: TitlePlaces) -
 }
 
 pub fn Layout.is_heading(self, text: [u8]) -> Bool {
-  @headings.any(heading => wording.same_but_for_numbers(text, heading.printed))
+  if @headings.any(heading => wording.same_but_for_numbers(text, heading.printed)) { return true }
+
+  // AM may have turned into PM.
+  unstamped = stamps.left_out_of(text)
+  @headings.any(heading => heading.unstamped == unstamped)
 }
 
 // Returns the index of the footer's first line. A page may leave out some of its lines.
@@ -258,8 +264,11 @@ fn Layout.find_headings(edit self, page: Page) {
     _ = above.pop()
   }
 
-  @headings =
-    above.map(line => Heading { printed: page.at(line.span()), text: page.text(line.span()) })
+  @headings = above.map(line => {
+    printed = page.at(line.span())
+    Heading { printed, text: page.text(line.span()), unstamped: stamps.left_out_of(printed) }
+  })
+
   @doubtful = above
     .filter(line => @could_name_section(page, line, @first_spans))
     .map(line => page.text(line.span()))
@@ -271,7 +280,15 @@ pub fn Layout.doubtful_on_all(self, pages: [[u8]]) -> List<Text> {
   for source in pages {
     if kept.is_empty() { break }
     index = @load_to_titles(source, edit page) else continue
-    kept.retain(text => page.lines[..index].any(line => page.says(line, text)))
+    above = page.lines[..index]
+
+    // This is only for speed.
+    if kept.all(text => above.any(line => page.says(line, text))) { continue }
+
+    unstamped = above
+      .filter(line => not line.is_blank())
+      .map(line => stamps.left_out_of(page.text(line.span())))
+    kept.retain(text => unstamped.has(stamps.left_out_of(text)))
   }
 
   kept

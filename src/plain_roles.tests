@@ -23,7 +23,7 @@ data Seen {
   is_in_table_after: Bool? = none,
 }
 
-data Reader { table: Table, headings: List<List<u8>> = [], footer: List<List<u8>> = [] }
+data Reader { table: Table, headings: List<Text> = [], footer: List<List<u8>> = [] }
 
 pub fn roles(report: [u8], point: u8) -> List<Text>? {
   (try fine_roles(report, point, [])).map(role => role.replace("stray_total", "unknown"))
@@ -118,12 +118,14 @@ fn Reader.learn_heading(edit self, pages: [List<Line>]) {
   for line in above {
     is_everywhere = pages.all(page => {
       at = page.find_where(each => table.is_titles(each)) else return true
-      page[..at].any(each => each.real == line.real)
+      page[..at].any(each => {
+        each.text != "" and plain.without_stamps(each.real) == plain.without_stamps(line.real)
+      })
     })
 
     is_doubtful =
       above.any(each => each.real == line.real and @is_short(each.text, table.first_titles))
-    if is_everywhere or not is_doubtful { @headings.push(plain.without_numbers(line.text)) }
+    if is_everywhere or not is_doubtful { @headings.push(line.text) }
   }
 
   [first, second, ..] = pages else return
@@ -190,7 +192,12 @@ fn Reader.is_short(self, text: Str, titles: [Run]) -> Bool {
     and says(text) is not :page_number
 }
 
-fn Reader.is_heading(self, line: Line) -> Bool { @headings.has(plain.without_numbers(line.text)) }
+fn Reader.is_heading(self, line: Line) -> Bool {
+  @headings.any(heading => {
+    plain.without_numbers(heading) == plain.without_numbers(line.text)
+      or plain.without_stamps(heading) == plain.without_stamps(line.text)
+  })
+}
 
 fn Reader.read_page(self, page: [Line]) -> List<Seen> {
   columns = @table.columns(page)

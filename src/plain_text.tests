@@ -430,3 +430,34 @@ pub fn without_page_number(text: Str) -> Text {
 
   single_spaced("{kept}{text[done..]}")
 }
+
+// Leaves out each time of day, and each sheet's number.
+pub fn without_stamps(text: Str) -> Text {
+  form =
+    text.bytes.map(byte => if byte.is_digit() { '9' } else if byte == ':' { byte } else { ' ' })
+  var kept = "", done = 0
+  for run in words(form.utf8_lossy()) {
+    start = run.start + (run.text.find('9') else continue)
+    shape = run.text.trim_chars(":")
+    var end = start + shape.size
+    parts = text[start..end].split(':').map(part => part.to_int() else 99)
+    word = text[start..].cut(' ').0
+    label = bare_words(text[..start].lower_ascii().trim_chars(label_end).trim_suffix(" no"))
+    if is_in(shape, "9:99 99:99 9:99:99 99:99:99") and parts[0] < 24 and parts.all(n => n < 60) {
+      rest = text[end..].trim_start().lower_ascii()
+      for half in ["am", "pm", "a.m", "p.m"] {
+        after = rest.strip_prefix(half) else continue
+        if letters(line_of(after, 0).text.first_bytes(1)) == 0 { end = text.size - after.size }
+      }
+    } else if label.last() == "sheet" and not (is_date(word) and word.size >= 6) {
+      end = start + shape.cut(':').0.size
+    } else {
+      continue
+    }
+
+    kept.add("{text[done..start]} ")
+    done = end
+  }
+
+  single_spaced("{kept}{text[done..]}")
+}

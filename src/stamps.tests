@@ -68,3 +68,12 @@ test "any other number or date that changes above the titles names a section" {
   lines = ["1", "2"].map(digit => form.replace("#", digit))
   expect sections_under(lines)[1].ends_with(lines[1])
 }
+
+test "the time may first change after the pages that are surveyed" {
+  lines = List.filled(130, "RUN 11:59 AM") + ["RUN 12:00 PM"]
+  expect sections_under(lines.map(line => copy line)).all(section => section == "Dam")
+}
+
+test "a time in the heading doesn't hide a section that's only a number" {
+  expect sections_under(["14:22\n4100", "14:23\n4200"]) == ["4100 > Dam", "4200"]
+}

@@ -240,6 +240,13 @@ pub fn same_but_for_page_number(a: [u8], b: [u8]) -> Bool {
 
 const before_page_number = ascii_set(" .:#")
 
+// Takes the text before a number, and returns what it's the number of, in lower case. That's "page"
+// after "Form 7, PAGE NO. ".
+pub fn numbered_word(before: [u8]) -> List<u8> {
+  label = before.trim_chars(before_page_number).lower_ascii()
+  last_word(label.strip_suffix(" no") else label).trim_chars(punctuation)
+}
+
 // A page's number comes after "Page" or the like, or is alone and too short for an account's code.
 fn without_page_number(line: [u8]) -> List<u8> {
   if line.trim_chars(decoration) is ['0'..='9'] | ['0'..='9', '0'..='9'] { return [] }
@@ -247,8 +254,7 @@ fn without_page_number(line: [u8]) -> List<u8> {
   var kept = List<u8>(), rest = line
   while rest.find_where(byte => byte.is_digit()) is some(start) {
     end = start + (rest[start..].find_where(byte => not byte.is_digit()) else rest.size - start)
-    label = rest[..start].trim_chars(before_page_number).lower_ascii()
-    word = last_word(label.strip_suffix(" no") else label).trim_chars(punctuation)
+    word = numbered_word(rest[..start])
     kept.extend(rest[..if word == "page" or word == "sheet" { start } else { end }])
     rest = rest[end..]
   }
