@@ -1423,3 +1423,32 @@ test "a time or a sheet's number in the heading names no section" with scenarios
       == CommandResult { stdout, stderr: "3 records, 3 totals checked, 0 problems\n" }
   })
 }
+
+test "a vendor's later invoices may have plain numbers" with scenarios {
+  input = """
+    VENDOR  NAME           INVOICE      AMOUNT
+    ------  -------------  -------  ----------
+    10010   Allis Turbine  5521         100.00
+                           5530         200.00
+            Vendor total                300.00
+    10240   Nordic Oil     007120        10.00
+                           007188        20.00
+            Vendor total                 30.00
+            Grand total                 330.00
+
+    """
+
+  stdout = """
+    page,line,section,VENDOR,NAME,INVOICE,AMOUNT
+    1,3,,10010,Allis Turbine,5521,100.00
+    1,4,,10010,Allis Turbine,5530,200.00
+    1,6,,10240,Nordic Oil,007120,10.00
+    1,7,,10240,Nordic Oil,007188,20.00
+
+    """
+
+  with_tool(() => {
+    expect run_command("--fill VENDOR --fill NAME", input: input)
+      == CommandResult { stdout, stderr: "4 records, 3 totals checked, 0 problems\n" }
+  })
+}
