@@ -42,7 +42,9 @@ README.md lists the limits that these leave.
 - Text is written as it was printed, so a spreadsheet may take a description that begins with `=` for a formula.
 
 ### Entries and sections
-- A line with amounts is an entry unless it's a total. A line with a date and a description is one even without amounts, which may follow on its last wrapped line. The date has to begin the line, or be left of the description under a title that says "date". A year of four digits has to be from 1900 to 2099, so 01-10-4100 is a code.
+- A line with words and amounts is an entry unless it's a total. A line with a date and a description is one even without amounts, which may follow on its last wrapped line. The date has to begin the line, or be left of the description under a title that says "date". A year of four digits has to be from 1900 to 2099, so 01-10-4100 is a code.
+- A line with no words that isn't a total is reported, unless it has the amounts of the entry above it, or is an entry itself. For that it needs a code in a column of codes, and an amount that isn't such a code. A code is a whole number in plain digits.
+- A column of codes has no other numbers on its entries that have words. It's also `--unsummed`, or else the report has totals, carried or not, and none has a figure in it. That's judged from the first 100 pages. In all other ways it's a column of amounts.
 - In a table with dates, a line whose date is blank is an entry even without amounts, if it follows an entry as wrapped text would, has a reference, and its description begins just where that entry's does. Its date stays empty. A line that would be a carried total, or could be a total with its figure out of place, isn't one.
 - A table has dates if a column of text left of the description has "date" in its title, or else if most cells of one are dates. A reference is in any other column of text left of the description, and has a digit. It's one word, or has two spaces before the description.
 - Text is wrapped if it comes straight after an entry, or first on the next page, and starts no further left than that entry's description. Other text names a section, and so does text at the top of a page that ends in "continued" or the like.

@@ -33,3 +33,60 @@ test "a register gives back every invoice, however it's numbered" (seed: u32) {
   outputs.expect_same_as_plain(text, :decimal_point, 1, 0b10)
   outputs.expect_same_as_plain(printer.damaged(text, seed), :decimal_point, 1, u8.wrap(seed))
 }
+
+const first = row("Allis Turbine", "5521", "100.00")
+const bare = row("", "5530", "200.00")
+const total = row("Total", "", "300.00")
+
+// Returns the role of a line, which the plain version has to agree with.
+fn role_of(line: Str, before: Str = first, after: Str = total, is_unsummed: Bool = false) -> Text {
+  text = "{top}{before}{line}{after}"
+  outputs.expect_same_as_plain(text, :decimal_point, 2000, 0b10)
+  report = outputs.open(text, unsummed: if is_unsummed { ["INVOICE"] } else { [] })
+  outputs.roles(report)[1 + before.count("\n")]
+}
+
+test "a line of bare figures needs a code and an amount" {
+  expect role_of(bare) == "detail"
+  (invoice, amount) = each(
+    ("", "200.00"),
+    ("5530", ""),
+    ("5530", "2O0.00"),
+    ("5,530", "200.00"),
+    ("-5530", "200.00"),
+    ("55.30", "200.00"),
+  )
+
+  expect role_of(row("", invoice, amount)) == "unknown"
+}
+
+test "a column of codes has no other numbers on its entries" {
+  before = first + row("Nordic Oil", each("1.50", "1,000", "-7"), "1.00")
+  expect role_of(bare, before, is_unsummed: each(false, true)) == "unknown"
+  expect role_of(bare, first + row("Nordic Oil", each("CASH", "A-1"), "1.00")) == "detail"
+}
+
+test "a column of codes is unsummed, or is left blank by the totals" {
+  after = each("", row("Total", "2", "300.00"), total + row("Carried forward", "2", "300.00"))
+  expect role_of(bare, after: after) == "unknown"
+  expect role_of(bare, after: after, is_unsummed: true) == "detail"
+}
+
+test "only the first 100 pages say which columns have codes" {
+  (page, role) = each((100, "unknown"), (101, "detail"))
+  after = total + "\u{c}{top}".repeat(page - 1) + row("Nordic Oil", "1.50", "1.00")
+  expect role_of(bare, after: after) == role
+}
+
+test "a code doesn't make an entry of a total, or of the last line of another entry" {
+  expect role_of(bare, first + row("", "", "------"), is_unsummed: true) == "total"
+  text = """
+    DATE      ITEM           QTY    AMOUNT
+    01/03/94  Shaft seals      3    100.00
+    02/03/94  Guide bearings
+                              12    200.00
+              Total                 300.00
+    """
+
+  expect outputs.roles(outputs.open(text))[3] == "wrapped"
+}

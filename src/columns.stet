@@ -103,6 +103,11 @@ pub type Figure = absent | amount(Amount) | garbled
 // A column of amounts may have text too, where a label or a description runs into it.
 pub data Cell { text: Span, figure: Figure = :absent, printed: Span = Span { start: 0, end: 0 } }
 
+// Whether its figure is a whole number in plain digits.
+pub fn Cell.is_code(self, page: Page) -> Bool {
+  @figure is not :absent and page.at(@printed).all(byte => byte.is_digit())
+}
+
 // Appends one cell for each column. No word is cut in two. If no column is yet known to hold
 // amounts, any of them may have one whose groups are spaced.
 pub fn Grid.cut(

@@ -24,7 +24,8 @@ pub type Layout {
   pub readonly titles: List<Title>,
   pub readonly holds_amounts: List<Bool> = [],
   pub readonly is_unsummed: List<Bool>,
-  pub readonly description: Size = 0,  // the column that has the most text
+  pub readonly holds_codes: List<Bool>,  // Each of these holds amounts too.
+  pub readonly description: Size = 0,    // the column that has the most text
   pub readonly date_column: Size? = none,
   title_line: List<u8>,
   first_spans: List<Span>,           // for a page without titles
@@ -50,6 +51,7 @@ pub fn Layout.survey(pages: [[u8]], notation: Notation) -> Layout {
       notation,
       titles: found,
       is_unsummed: found.map(_ => false),
+      holds_codes: found.map(_ => false),
       title_line: page.at(page.lines[index].span()),
       first_spans: titles.locate(page, index, found),
     }
@@ -86,6 +88,8 @@ fn Layout.columns_titled(self, names: [Text]) -> List<Bool> {
 
 // An unknown title is left for the audit to refuse, since --roles allows one.
 pub fn Layout.mark_unsummed(edit self, names: [Text]) { @is_unsummed = @columns_titled(names) }
+
+pub fn Layout.mark_codes(edit self, take holds_codes: List<Bool>) { @holds_codes = holds_codes }
 
 pub inline fn Layout.is_titles(self, page: Page, line: Line) -> Bool {
   page.bytes[line.start] == @title_line[0] and @has_title_words(page.at(line.span()))

@@ -1452,3 +1452,18 @@ test "a vendor's later invoices may have plain numbers" with scenarios {
       == CommandResult { stdout, stderr: "4 records, 3 totals checked, 0 problems\n" }
   })
 }
+
+test "the roles allow for an unsummed column, and for an unknown one" with scenarios {
+  input = """
+    NAME           INVOICE   AMOUNT
+    Allis Turbine  5521      100.00
+                   5530      200.00
+    """
+
+  with_tool(() => {
+    (title, role) = each(("INVOICE", "detail "), ("RATE", "unknown "))
+    expect run_command("--roles --unsummed {title}", input: input).stdout
+      .lines()[2]
+      .starts_with(role)
+  })
+}

@@ -23,7 +23,12 @@ data Seen {
   is_in_table_after: Bool? = none,
 }
 
-data Reader { table: Table, headings: List<Text> = [], footer: List<List<u8>> = [] }
+data Reader {
+  table: Table,
+  headings: List<Text> = [],
+  footer: List<List<u8>> = [],
+  code_columns: List<Int> = [],
+}
 
 pub fn roles(report: [u8], point: u8) -> List<Text>? {
   (try fine_roles(report, point, [])).map(role => role.replace("stray_total", "unknown"))
@@ -35,7 +40,41 @@ pub fn fine_roles(report: [u8], point: u8, is_unsummed: [Bool]) -> List<Text>? {
   found = try find_table(pages, point)
   var reader = Reader { table: Table { ..found.table, is_unsummed } }
   reader.learn_heading(pages[found.page..])
+  var all = read_all(reader, pages)
+  if all.any(seen => seen.role == "unknown" and seen.can_complete) {
+    reader.code_columns = reader.find_code_columns(pages, all)
+    all = read_all(reader, pages)
+  }
 
+  all.map(seen => if seen.is_stray_in_table { "stray_total" } else { seen.role })
+}
+
+// Takes the roles that the lines have if there are no such columns.
+fn Reader.find_code_columns(self, pages: [List<Line>], all: [Seen]) -> List<Int> {
+  var entries = List<List<Content>>(), totals = List<List<Content>>(), number = 0, done = 0
+  for page in pages {
+    if page.any(line => line.text != "") { number += 1 }
+    if number > 100 { break }
+    columns = @table.columns(page)
+    for at, line in page {
+      cells =
+        columns.cells(line.text, @table.holds_amounts).map(cell => content(cell.text, @table.point))
+      if all[done + at].role is "detail" | "wrapped" { entries.push(cells) }
+      if all[done + at].role is "total" | "page_total" | "carried" { totals.push(cells) }
+    }
+
+    done += page.size
+  }
+
+  List.filled_by(@table.holds_amounts.size, column => column).filter(column => {
+    is_totaled = totals.any(cells => cells[column].has_amount or cells[column].is_garbled)
+    @table.holds_amounts[column]
+      and entries.all(cells => cells[column].is_code or not cells[column].has_amount)
+      and (@table.is_unsummed.get(column) == true or (totals.size > 0 and not is_totaled))
+  })
+}
+
+fn read_all(reader: Reader, pages: [List<Line>]) -> List<Seen> {
   var done = List<Seen>()
   for number, page in pages {
     for at, line in reader.read_page(page) {
@@ -59,7 +98,9 @@ pub fn fine_roles(report: [u8], point: u8, is_unsummed: [Bool]) -> List<Text>? {
           and done.last_where(each => each.role == "detail")?.offset == offset
           and is_wrapped(Seen { ..seen, offset }, done) {
         done.push(Seen { ..seen, role: "detail", offset })
-      } else if not is_in_table and seen.role != "heading" and figures(page[at].text, point) != [] {
+      } else if not is_in_table
+          and seen.role != "heading"
+          and figures(page[at].text, reader.table.point) != [] {
         done.push(Seen { ..seen, role: "unknown" })
       } else if is_in_table and seen.is_stray_total {
         done.push(Seen { ..seen, is_stray_in_table: true })
@@ -71,7 +112,7 @@ pub fn fine_roles(report: [u8], point: u8, is_unsummed: [Bool]) -> List<Text>? {
     }
   }
 
-  done.map(seen => if seen.is_stray_in_table { "stray_total" } else { seen.role })
+  done
 }
 
 fn is_wrapped(line: Seen, done: [Seen]) -> Bool {
@@ -263,11 +304,14 @@ data Content {
   text_size: Int = 0,
   has_amount: Bool = false,
   is_garbled: Bool = false,
+  is_code: Bool = false,
 }
+
+fn is_code(figure: Str) -> Bool { figure != "" and figure.bytes.all(byte => byte.is_digit()) }
 
 fn content(cell: Str, point: u8) -> Content {
   if is_nothing(cell) or is_amount(cell, point) {
-    return Content { has_text: false, has_amount: is_amount(cell, point) }
+    return Content { has_text: false, has_amount: is_amount(cell, point), is_code: is_code(cell) }
   }
 
   last_word = plain.words(cell).last_where(word => {
@@ -277,7 +321,10 @@ fn content(cell: Str, point: u8) -> Content {
   })
 
   (text, rest) = (cell[..last_word?.end else 0], cell[last_word?.end else 0..])
-  if text == "" or has_point(text) { return Content { has_text: false, is_garbled: true } }
+  if text == "" or has_point(text) {
+    return Content { has_text: false, is_garbled: true, is_code: is_code(cell) }
+  }
+
   if is_nothing(rest.trim()) or (indent(rest) == 1 and not has_point(rest)) {
     return Content { has_text: true, text_size: cell.size }
   }
@@ -287,6 +334,7 @@ fn content(cell: Str, point: u8) -> Content {
     text_size: text.size,
     has_amount: is_amount(rest, point),
     is_garbled: not is_amount(rest, point),
+    is_code: is_code(rest.trim()),
   }
 }
 
@@ -490,5 +538,10 @@ fn Reader.read_line(self, page: [Line], at: Int, columns: Columns) -> Seen {
   if is_under_sum_rule or (is_under_rule and not has_text) { return total }
   if not under_amounts.any(each => each.has_amount) { return Seen { ..line, role: "unknown" } }
   if has_text and starts_in_keys { return entry }
-  Seen { ..line, role: if has_text { "detail" } else { "unknown" }, can_complete: true }
+  codes = @code_columns.filter(column => is_code(cells[column].text))
+  is_coded = codes.size > 0 and any column in 0..cells.size {
+    not codes.has(column) and is_amount(cells[column].text, @table.point)
+  }
+
+  Seen { ..line, role: if has_text or is_coded { "detail" } else { "unknown" }, can_complete: true }
 }

@@ -2,6 +2,7 @@
 
 import cores
 import ./amount { Notation }
+import ./codes
 import ./cover
 import ./layout { Layout, pages_to_survey }
 import ./page { Page, is_blank }
@@ -37,6 +38,8 @@ pub fn Report.open(
   pages = Pages.new(source, batch_size)
   var layout = pages.survey(notation)
   layout.mark_unsummed(unsummed)
+  holds_codes = pages.read_first(first => codes.find_columns(first, layout))
+  layout.mark_codes(holds_codes)
   Report { pages, layout, unsummed }
 }
 

@@ -272,8 +272,24 @@ fn Sheet.shape_with_figures(
   is_bare = cells.all(cell => cell.text.is_empty())
   if is_under_sum_rule or (is_bare and rule is not none) { return :total }
   if not cells.any(cell => cell.figure is :amount(_)) { return :garbled }
-  if is_bare { return :bare_amounts }
+  if is_bare {
+    return if @has_code_and_amount(cells, layout) { :unkeyed_entry } else { :bare_amounts }
+  }
+
   if @starts_in_keys(line, layout) { :entry } else { :unkeyed_entry }
+}
+
+fn Sheet.has_code_and_amount(self, cells: [Cell], layout: Layout) -> Bool {
+  var has_code = false, has_amount = false
+  for column, cell in cells {
+    if layout.holds_codes[column] and cell.is_code(@page) {
+      has_code = true
+    } else if cell.figure is :amount(_) {
+      has_amount = true
+    }
+  }
+
+  has_code and has_amount
 }
 
 fn Sheet.shape_without_figures(self, line: Line, cells: [Cell], layout: Layout) -> Shape {
