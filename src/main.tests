@@ -1467,3 +1467,71 @@ test "the roles allow for an unsummed column, and for an unknown one" with scena
       .starts_with(role)
   })
 }
+
+test "a column of amounts that's checked can't be filled" with scenarios {
+  input = """
+    DATE      DESCRIPTION         DEBIT    CREDIT
+    --------  ---------------  --------  --------
+    01/03/94  Refund on seals               40.00
+    02/03/94  Bearings           100.00
+    03/03/94  Freight              5.00
+    04/03/94  Grease               6.00         -
+    05/03/94  Oil                  1.00
+              Total              112.00     40.00
+
+    """
+
+  with_tool(() => {
+    others = each(
+      "",
+      "--roles",
+      "--debit DEBIT --accounts",
+      "--unsummed DEBIT",
+      "--unsummed CREDIT --debit CREDIT",
+      "--unsummed CREDIT --debit DEBIT --credit CREDIT",
+      "--unsummed CREDIT --debit DEBIT --balance CREDIT",
+    )
+
+    expect run_command("--fill {each("CREDIT", "credit")} {others}", input: input)
+      == CommandResult {
+        exit_code: 2,
+        stderr: "unprint: CREDIT holds amounts, so it can only be filled if it's --unsummed,"
+          + " and isn't named by --debit, --credit or --balance\n",
+      }
+  })
+}
+
+test "a rate isn't filled in where a dash or a word was printed" with scenarios {
+  input = """
+    DATE      DESCRIPTION     RATE    AMOUNT
+    --------  ------------  ------  --------
+    01/03/94  Firm power      1.50     10.00
+    02/03/94  Firm power               10.00
+    03/03/94  Meter rent         -     20.00
+    04/03/94  Meter rent               20.00
+    05/03/94  Spot sales      1.60     30.00
+    06/03/94  Spot sales      1.70     30.00
+    07/03/94  Connection       N/A     40.00
+    08/03/94  Connection               40.00
+              Total                   200.00
+
+    """
+
+  stdout = """
+    page,line,section,DATE,DESCRIPTION,RATE,AMOUNT
+    1,3,,01/03/94,Firm power,1.50,10.00
+    1,4,,02/03/94,Firm power,1.50,10.00
+    1,5,,03/03/94,Meter rent,,20.00
+    1,6,,04/03/94,Meter rent,,20.00
+    1,7,,05/03/94,Spot sales,1.60,30.00
+    1,8,,06/03/94,Spot sales,1.70,30.00
+    1,9,,07/03/94,Connection N/A,,40.00
+    1,10,,08/03/94,Connection,,40.00
+
+    """
+
+  with_tool(() => {
+    expect run_command("--fill RATE --unsummed RATE", input: input)
+      == CommandResult { stdout, stderr: "8 records, 1 total checked, 0 problems\n" }
+  })
+}
