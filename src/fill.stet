@@ -2,6 +2,9 @@
 //
 // Fields are taken as they're written in the CSV, so a filled one is already quoted.
 
+import ./balances { BalanceColumns }
+import ./layout { Layout }
+
 pub type Filler {
   is_named: List<Bool>,
   section: Text = "",
@@ -19,6 +22,17 @@ pub fn Filler.new(take is_named: List<Bool>) -> Filler {
   claim every field in result.last { field.is_empty() }
 
   Filler { last: List.filled(is_named.size, List<u8>()), is_named }
+}
+
+// Whether it leaves alone each column whose amounts count in a total or a balance.
+pub spec fn Filler.spares_money(self, layout: Layout, columns: BalanceColumns?) -> Bool {
+  every column, is_named in @is_named {
+    is_checked = layout.is_unsummed.get(column) != true
+      or columns?.debit == column
+      or columns?.credit == column
+      or columns?.balance == column
+    not (is_named and layout.holds_amounts.get(column) == true and is_checked)
+  }
 }
 
 // Takes the section of the next record.

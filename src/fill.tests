@@ -1,4 +1,5 @@
 import csv
+import random
 import ./amount { Notation }
 import ./layout { NoTable }
 import ./outputs
@@ -70,6 +71,33 @@ test "a lone dash under the amounts is a blank" {
     """
 
   expect filled([page], ["RATE"])[1] == ",02/03/94,V-2,Seals,1.50,2.00,"
+}
+
+test "a rate is filled in only where nothing was printed for it" (seed: u32) {
+  var rng = random.new(seed), rate = "1.50"
+  var pages: List<Text> = ["01/03/94  V-1  Oil and bearings        1.50      1.00  JS\n".repeat(9)]
+  var expected = List.filled(9, rate)
+  for _ in 0..8 {
+    if rng.chance(0.2) { pages.push("") }
+    var start = "{printer.pick(edit rng, ["02/03/94  V-2", "          GJ "])}  Seals"
+    if start.starts_with("02") and rng.chance(0.3) {
+      pages[pages.size - 1].add("{start}\n")
+      if rng.chance(0.5) { pages.push("") }
+      start = "               and gaskets"
+    }
+
+    printed =
+      printer.pick(edit rng, ["", "", "", "2.50", "3.125", "-", "--", "N/A", "no fee", "2.5O"])
+    pages[pages.size - 1].add("{start.pad_end(33)}{printed.pad_start(10)}      2.00\n")
+    if printed != "" {
+      rate = if printed is "2.50" | "3.125" { printed } else { "" }
+    }
+
+    expected.push(rate)
+  }
+
+  records = filled(pages.map(page => copy page.trim_end()), ["RATE"])
+  expect records.map(record => copy record.split(',').list()[4]) == expected
 }
 
 const batch_sizes = [1, 700, 3000, 100_000]

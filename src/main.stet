@@ -77,6 +77,11 @@ fn run(options: Options) -> u8 {
     }
   }
 
+  // Filling can't change what a checked column adds up to.
+  claim before recovery.recover(opened, balance_columns, given, _) {
+    if given is some(own) { own.spares_money(opened.layout, balance_columns) }
+  }
+
   notation: Notation = if options.decimal_comma { :decimal_comma } else { :decimal_point }
   input = source.open(options.file?.path())
 
