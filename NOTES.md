@@ -1,7 +1,6 @@
 # Notes
 
 ## Open questions
-- Should `--fill` take a column of amounts? It does, since the ticket allows any title, and a rate or a numeric code may be printed once. But filled amounts aren't summed, so after `--fill DEBIT` the records no longer add up to the totals that were checked.
 - Should `--fill` replace a lone dash in such a column? It does, since that's a blank everywhere else.
 
 ## Rules that must always hold
@@ -16,6 +15,7 @@
 9. `--fill` never changes a field that was printed, and never adds, drops or moves a record.
 10. A value is never filled in from another section.
 11. Spaces between an amount's groups never change its value.
+12. `--fill` never changes what the records add up to in a column whose totals are checked.
 
 ## Other rules
 README.md lists the limits that these leave.
@@ -57,6 +57,7 @@ README.md lists the limits that these leave.
 ### Filling
 These rules need `--fill`.
 - A title names every column that has it, in capitals or not. An unknown one gives exit code 2, even with `--roles` or `--accounts`.
+- So does a column of amounts, with no output and a message that has its title and mentions `--unsummed`. But an `--unsummed` one may be filled, unless `--debit`, `--credit` or `--balance` names it.
 - An empty field in a named column takes that field, printed or filled, from the record before it, if the two have the same `section`. Only that field's text counts, so totals, page breaks and a section that's named again make no difference.
 - A field stays empty if a named column further left in the report has something printed in that record, on any of its lines. The order of the options doesn't matter.
 - An amount that can't be read was printed, so it stays empty, starts a new group, and leaves nothing for the next record to take. Filling it would be a guess, which rule 1 forbids.

@@ -14,5 +14,5 @@ python3 slow/ledgers.py 50000 balances > "$reports/balances"
 stet build --profile -- sh -c '
   for report in "$0"/u*; do tmp/main "$report" > /dev/null 2>&1 || test $? = 1; done
   tmp/main "$0/balances" --debit DEBIT --credit CREDIT --balance BALANCE > /dev/null 2>&1 || test $? = 1
-  tmp/main "$0/balances" --fill DATE --fill DEBIT > /dev/null 2>&1 || test $? = 1
+  tmp/main "$0/balances" --fill DATE --fill VOUCHER > /dev/null 2>&1 || test $? = 1
   tmp/main --roles "$0/unkeyed" > /dev/null' "$reports"

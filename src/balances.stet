@@ -26,6 +26,10 @@ pub fn BalanceColumns.find(titles: BalanceTitles, layout: Layout) -> BalanceColu
   BalanceColumns { debit, credit, balance }
 }
 
+pub fn BalanceColumns.has(self, column: Size) -> Bool {
+  column == @debit or column == @credit or column == @balance
+}
+
 fn take_column(title: Str, layout: Layout, edit taken: List<Size>) -> Size {
   found = List<Size>.filled_by(layout.titles.size, column => column).filter(column => {
     layout.holds_amounts[column] and layout.titles[column].name.equals_no_case_ascii(title)

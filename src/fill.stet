@@ -35,6 +35,24 @@ pub spec fn Filler.spares_money(self, layout: Layout, columns: BalanceColumns?) 
   }
 }
 
+// Filling this column would invent money.
+pub data CheckedColumn { title: Text }
+
+// Returns none if no column is named.
+pub fn Filler.for_titles(names: [Text], layout: Layout, columns: BalanceColumns?) -> Filler? {
+  claim if succeeds and result is some(filler) { filler.spares_money(layout, columns) }
+
+  is_named = layout.named_columns(names)
+  for column, title in layout.titles {
+    is_checked = not layout.is_unsummed[column] or (columns is some(own) and own.has(column))
+    if is_named[column] and layout.holds_amounts[column] and is_checked {
+      fail CheckedColumn { title: title.name }
+    }
+  }
+
+  if is_named.has(true) { Filler.new(is_named) } else { none }
+}
+
 // Takes the section of the next record.
 pub fn Filler.enter(edit self, section: Str) {
   // Nothing is passed on to another section, and nothing is lost within one.

@@ -5,7 +5,7 @@ import ./accounts
 import ./amount { Notation }
 import ./audit { Summary, wrong_balance_count, wrong_count }
 import ./balances { BadTitle, BalanceColumns, BalanceTitles }
-import ./fill { Filler }
+import ./fill { CheckedColumn, Filler }
 import ./layout { NoTable, UnknownTitle }
 import ./listing
 import ./recovery
@@ -59,6 +59,10 @@ fn main() -> u8 {
       UnknownTitle(unknown) =>
         io.report(cannot_start, "unprint: no column is titled {unknown.title}")
       BadTitle(bad) => io.report(cannot_start, "unprint: {bad.fault.message} {bad.title}")
+      CheckedColumn(column) => io.report(
+        cannot_start,
+        "unprint: {column.title} holds amounts, so it can only be filled if it's --unsummed, and isn't named by --debit, --credit or --balance",
+      )
       io.Error { reason: :closed, .. } => closed_pipe
       io.Error(reason) => io.report(lost_output, "unprint: the output is incomplete: {reason}")
     }
@@ -93,8 +97,7 @@ fn run(options: Options) -> u8 {
     BalanceColumns.find(titles, report.layout)
   })
 
-  is_filled = report.layout.named_columns(options.fill)
-  filler = if is_filled.has(true) { Filler.new(is_filled) } else { none }
+  filler = Filler.for_titles(options.fill, report.layout, columns)
   if options.roles {
     listing.write_roles(report, text => io.write_stdout(text))
     return 0
