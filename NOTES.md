@@ -1,7 +1,7 @@
 # Notes
 
 ## Open questions
-- Should `--fill` replace a lone dash in such a column? It does, since that's a blank everywhere else.
+None.
 
 ## Rules that must always hold
 1. Every amount comes out exactly as it was printed, and is never rounded or guessed.
@@ -61,6 +61,7 @@ These rules need `--fill`.
 - An empty field in a named column takes that field, printed or filled, from the record before it, if the two have the same `section`. Only that field's text counts, so totals, page breaks and a section that's named again make no difference.
 - A field stays empty if a named column further left in the report has something printed in that record, on any of its lines. The order of the options doesn't matter.
 - An amount that can't be read was printed, so it stays empty, starts a new group, and leaves nothing for the next record to take. Filling it would be a guess, which rule 1 forbids.
+- A lone dash or a word such as N/A in a column of amounts counts as printed in the same way. Text that runs on from the column before with single spaces doesn't, unless it ends just where the title or its underline does.
 - Filled fields are quoted like any others. They count in no total or balance.
 
 ### Totals

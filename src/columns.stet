@@ -100,7 +100,8 @@ fn edge(ink: Bitmap, start: Size, end: Size, has_amount: fn(Span) -> Bool) -> In
 
 pub type Figure = absent | amount(Amount) | garbled
 
-// A column of amounts may have text too, where a label or a description runs into it.
+// A column of amounts may have text too, where a label or a description runs into it. printed is
+// what's in the amount's place, even if that's only a dash or a word such as N/A.
 pub data Cell { text: Span, figure: Figure = :absent, printed: Span = Span { start: 0, end: 0 } }
 
 // Whether its figure is a whole number in plain digits.
@@ -143,9 +144,22 @@ pub fn Grid.cut(
       span = page.trimmed(start, end)
     }
 
-    cells.push(if is_amount { amount_cell(page, span, notation) } else { Cell { text: span } })
+    var cell = if is_amount { amount_cell(page, span, notation) } else { Cell { text: span } }
+    if is_amount and not cell.text.is_empty() and cell.figure is :absent {
+      is_flush_right = span.end == line.origin + @titles[column].end
+      if is_flush_right or not runs_on(page, cells[cells.size - 1].text, span) {
+        cell.printed = span
+      }
+    }
+
+    cells.push(cell)
     start = end
   }
+}
+
+// Whether some words go on from the text before them, with only single spaces.
+fn runs_on(page: Page, before: Span, words: Span) -> Bool {
+  not before.is_empty() and page.ink.run_end(before.end - 1, words.end, 2) == words.end
 }
 
 // Moves an edge out of a word. A column of amounts gets the word, since a total may be wider than

@@ -10,7 +10,7 @@ pub type Filler {
   section: Text = "",
   // the section's latest record, filled in, or else empty fields
   pub readonly last: List<List<u8>>,
-  garbled: List<Size> = [],  // columns of the next record
+  omitted: List<Size> = [],  // columns of the next record
 }
   claim @last.size == @is_named.size
   claim every method { @is_named == old @is_named }
@@ -68,11 +68,11 @@ pub fn Filler.enter(edit self, section: Str) {
   for edit field in @last { field.clear() }
 }
 
-// Takes a column where the next record prints an amount that can't be read.
-pub fn Filler.note_garbled(edit self, column: Size) { @garbled.push(column) }
+// Takes a column where the next record prints something that its field leaves out.
+pub fn Filler.note_omitted(edit self, column: Size) { @omitted.push(column) }
 
 spec fn Filler.is_printed(self, fields: [[u8]], column: Int) -> Bool {
-  fields[column].size > 0 or any each in @garbled { each == column }
+  fields[column].size > 0 or any each in @omitted { each == column }
 }
 
 // Whether a named column to the left of this one has something printed.
@@ -103,18 +103,18 @@ pub fn Filler.add(edit self, fields: [[u8]]) {
     }
   }
 
-  claim @garbled.is_empty()
+  claim @omitted.is_empty()
 
   var is_new_group = false
   for column, field in fields {
     invariant is_new_group == (old self).starts_group(fields, column)
 
-    if @is_named[column] and (not field.is_empty() or @garbled.has(column)) { is_new_group = true }
+    if @is_named[column] and (not field.is_empty() or @omitted.has(column)) { is_new_group = true }
     if is_new_group or not @is_named[column] {
       @last[column].clear()
       @last[column].extend(field)
     }
   }
 
-  @garbled.clear()
+  @omitted.clear()
 }

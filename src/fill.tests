@@ -64,13 +64,20 @@ test "an amount that can't be read was printed, so it isn't filled and starts a 
   expect filled([first + second], ["BY"])[1] == ",02/03/94,V-2,Seals,,2.00,JS"
 }
 
-test "a lone dash under the amounts is a blank" {
+test "a lone dash under the amounts was printed, and starts a new group" {
   page = """
     01/03/94  V-1  Oil and bearings        1.50      1.00  JS
     02/03/94  V-2  Seals                      -      2.00
     """
 
-  expect filled([page], ["RATE"])[1] == ",02/03/94,V-2,Seals,1.50,2.00,"
+  expect filled([page], ["RATE", "BY"])[1] == ",02/03/94,V-2,Seals,,2.00,"
+}
+
+test "a description that runs on under a rate isn't printed in its place" {
+  first = "01/03/94  V-1  Oil and bearings        1.50      1.00  JS\n".repeat(2)
+  (words, rate) = each(("Seals for the turbine hall", "1.50"), ("Seals for all the valves N/A", ""))
+  expect filled(["{first}02/03/94  V-2  {words.pad_end(34)}2.00"], ["RATE"])[2]
+    == ",02/03/94,V-2,{words},{rate},2.00,"
 }
 
 test "a rate is filled in only where nothing was printed for it" (seed: u32) {

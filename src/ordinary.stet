@@ -13,7 +13,7 @@ import ./columns { Grid, is_sign }
 import ./layout { Layout }
 import ./money { Marks }
 import ./page { Line, Page, stand_in }
-import ./records { Records, Start }
+import ./records { Omission, Records, Start }
 import ./scope { Posting }
 import ./sheet { Row, Sheet }
 import ./spaced
@@ -63,6 +63,7 @@ pub type Copier {
   pub readonly starts: List<Start> = [],  // with the index of each one's first line
   pub readonly postings: List<Posting> = [],
   pub readonly posting_ends: List<Size> = [],  // where each one's postings end
+  omissions: List<Omission> = [],
 }
 
 // How many entries were copied, and the row of the last.
@@ -134,7 +135,7 @@ pub inline fn Copier.copy_entries(
   end = sheet.end_of_plain_lines(layout)
   (size, next) = @copy_lines(sheet, sheet.page.lines[..end], layout)
   last = sheet.page.lines[(try @starts.last()).line]
-  records.add_whole(@text[..size], @starts, first_line)
+  records.add_whole(@text[..size], @starts, @omissions, first_line)
   sheet.skip_to(next)
 
   start = sheet.page.ink.first_set(last.origin + @middle.start, last.end)
@@ -147,11 +148,13 @@ simd fn Copier.copy_lines(edit self, sheet: Sheet, lines: [Line], layout: Layout
   @starts.clear()
   @postings.clear()
   @posting_ends.clear()
+  @omissions.clear()
   var size: Size = 0, index = sheet.next
   while index < lines.size and size < text_size - max_record_size {
     posted = @postings.size
     (end, next) = @copy_entry(sheet, lines, index, layout, size) else {
       @postings.truncate(posted)
+      @omissions.retain(each => each.record <= @starts.size)
       break
     }
 
@@ -381,7 +384,10 @@ fn Copier.copy_other_cell(edit self, page: Page, cell: Span, column: Column, at:
       @postings.push(Posting { column, amount })
       at + field.size
     }
-    :absent => at
+    :absent => {
+      @omissions.push(Omission { record: @starts.size + 1, column })
+      at
+    }
     :garbled => none
   }
 }

@@ -10,8 +10,9 @@ import ./plain_text as plain
 // Neither the records nor the accounts have a header.
 pub data Recovered { csv: Text, accounts: Text, total_count: Int, problems: List<Text> }
 
-// Either part may be empty, and the figure may not be an amount.
-data Cell { text: Run, figure: Run }
+// Either part may be empty, and the figure may not be an amount. is_printed says whether there's
+// anything in an amount's place.
+data Cell { text: Run, figure: Run, is_printed: Bool = false }
 
 data Balance { value: i128, places: Int, recovered: i128 }
 
@@ -25,7 +26,7 @@ data Clerk {
   // the last line of an entry with figures, unless a total came after it
   last_amounts: Int? = none,
   records: List<List<Text>> = [],
-  unreadable: List<(Int, Int)> = [],        // the index of a record, and a column
+  left_out: List<(Int, Int)> = [],          // the index of a record, and a column
   differences: List<(Account, i128)> = [],  // of each running balance
   total_count: Int = 0,
   problems: List<Text> = [],
@@ -85,7 +86,7 @@ fn Clerk.fill(edit self, names: [Text]) {
     if printed[at][2] != printed[at - 1][2] { continue }
     for column in named {
       is_blank_so_far = named.all(other => {
-        other > column or (printed[at][3 + other] == "" and not @unreadable.has((at, other)))
+        other > column or (printed[at][3 + other] == "" and not @left_out.has((at, other)))
       })
 
       if is_blank_so_far { @records[at][3 + column] = @records[at - 1][3 + column] }
@@ -126,7 +127,17 @@ fn Clerk.look_ahead(edit self, pages: [List<Line>], roles: [Text]) {
 
 fn Clerk.cells(self, line: Line, columns: Columns) -> List<Cell> {
   runs = columns.cells(line.text, @table.holds_amounts)
-  List.filled_by(runs.size, column => split(runs[column], @table.holds_amounts[column]))
+  var cells = List.filled_by(runs.size, column => split(runs[column], @table.holds_amounts[column]))
+  for column in 1..cells.size {
+    (before, own) = (copy cells[column - 1].text, runs[column])
+    is_run_on = before.text != ""
+      and before.start + before.text.size + 1 == own.start
+      and not own.text.contains("  ")
+      and own.start + own.text.size != columns.titles[column].end
+    if own.text != "" and not is_run_on { cells[column].is_printed = true }
+  }
+
+  cells
 }
 
 fn label_of(line: Line, cells: [Cell]) -> Text {
@@ -177,6 +188,7 @@ fn split(run: Run, holds_amounts: Bool) -> Cell {
   Cell {
     text: part(run, 0, end),
     figure: if is_nothing(figure.text) { part(run, 0, 0) } else { figure },
+    is_printed: figure.text != "",
   }
 }
 
@@ -197,8 +209,8 @@ fn Clerk.add_to_record(edit self, line: Line, cells: [Cell], is_first: Bool) {
     if @is_amount(figure) {
       is_code = figure.bytes.all(byte => byte.is_digit())
       fields[column].add(if is_code { figure } else { decimal(@value(figure), @places(figure)) })
-    } else if figure != "" {
-      @unreadable.push((@records.size, column))
+    } else if cell.is_printed {
+      @left_out.push((@records.size, column))
     }
   }
 

@@ -12,17 +12,19 @@ pub type Record = List<List<u8>>
 // Where a record's page, line and section belong in the text.
 pub data Start { at: Size, line: Int }
 
+// A record prints something in a column of amounts that its field leaves out: a dash, a word, or an
+// amount that can't be read. Records are counted from 1, and 0 is one that the batch before left
+// unfinished.
+pub data Omission { record: Size, column: Size }
+
 // A batch's records. Their pages, lines and sections aren't known until the earlier batches have
 // been followed, so those are left out for now.
 pub type Records {
   text: List<u8> = [],
   starts: List<Start> = [],
-  last: Record?,      // if it isn't in the text, so that later lines may add to it
-  last_at: Size = 0,  // where it begins if it is
-
-  // The columns whose amounts can't be read, by the record's number. That's counted from 1, and is
-  // 0 for one that the batch before left unfinished.
-  garbled: Map<Size, List<Size>> = Map(),
+  last: Record?,                   // if it isn't in the text, so that later lines may add to it
+  last_at: Size = 0,               // where it begins if it is
+  omissions: List<Omission> = [],  // in the records' order
 }
 
 pub spec fn Records.count(self) -> Int { @starts.size }
@@ -68,9 +70,9 @@ pub fn Records.add_line(edit self, page: Page, cells: [Cell], layout: Layout) {
 
     if cell.figure is :amount(amount) {
       write_amount(amount, page.at(cell.printed), edit fields[column])
+    } else if not cell.printed.is_empty() {
+      @omissions.push(Omission { record: @starts.size, column })
     }
-
-    if cell.figure is :garbled { @garbled.get_or_insert(@starts.size, []).push(column) }
   }
 }
 
@@ -85,11 +87,21 @@ pub fn write_amount(amount: Amount, printed: [u8], edit out: List<u8>) {
 }
 
 // Adds records that have been written as write_record would. Their starts are counted from the
-// beginning of that text, and from first_line.
-pub fn Records.add_whole(edit self, text: [u8], starts: [Start], first_line: Int) {
+// beginning of that text, and from first_line. Their omissions count the first of them as 1.
+pub fn Records.add_whole(
+  edit self,
+  text: [u8],
+  starts: [Start],
+  omissions: [Omission],
+  first_line: Int,
+) {
   claim @count() == (old self).count() + starts.size
 
   @finish()
+  for own in omissions {
+    @omissions.push(Omission { ..own, record: @starts.size + own.record })
+  }
+
   offset = @text.size
   @text.extend(text)
   for start in starts {
@@ -150,8 +162,9 @@ fn Records.write_filled(
 ) {
   from self
 
-  if @garbled.get(number) is some(columns) {
-    for column in columns { filler.note_garbled(column) }
+  for omission in @omissions[@omissions.partition_point(each => each.record < number)..] {
+    if omission.record > number { break }
+    filler.note_omitted(omission.column)
   }
 
   start = if number == 0 { 0 } else { @starts[number - 1].at }
