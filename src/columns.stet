@@ -131,7 +131,9 @@ pub fn Grid.cut(
     is_amount_next = not is_last and holds_amounts[column + 1]
     var end = word_boundary(page, start, edge, line.end, is_amount_next)
     var span = page.trimmed(start, end)
-    if ends_between_digits(page, line, span) and (is_amount_next or not holds_amounts.has(true)) {
+    if span.end + 1 >= end
+        and ends_between_digits(page, line, span)
+        and (is_amount_next or not holds_amounts.has(true)) {
       end = before_groups(page, line, span, @titles[column], notation) else end
       span = page.trimmed(start, end)
     }
@@ -144,22 +146,22 @@ pub fn Grid.cut(
       span = page.trimmed(start, end)
     }
 
-    var cell = if is_amount { amount_cell(page, span, notation) } else { Cell { text: span } }
-    if is_amount and not cell.text.is_empty() and cell.figure is :absent {
-      is_flush_right = span.end == line.origin + @titles[column].end
-      if is_flush_right or not runs_on(page, cells[cells.size - 1].text, span) {
-        cell.printed = span
-      }
+    cells.push(if is_amount { amount_cell(page, span, notation) } else { Cell { text: span } })
+    if is_amount and not cells[cells.size - 1].text.is_empty() {
+      mark_words(page, span, line.origin + @titles[column].end, edit cells)
     }
 
-    cells.push(cell)
     start = end
   }
 }
 
-// Whether some words go on from the text before them, with only single spaces.
-fn runs_on(page: Page, before: Span, words: Span) -> Bool {
-  not before.is_empty() and page.ink.run_end(before.end - 1, words.end, 2) == words.end
+// The last cell's words are printed in place of its amount, if it has none. That isn't so if they
+// run on from the text before them with single spaces, unless they're flush right as amounts are.
+fn mark_words(page: Page, words: Span, title_end: Int, edit cells: [Cell]) {
+  before = cells[cells.size - 2].text
+  runs_on = not before.is_empty() and page.ink.run_end(before.end - 1, words.end, 2) == words.end
+  edit cell = cells[cells.size - 1]
+  if cell.figure is :absent and (words.end == title_end or not runs_on) { cell.printed = words }
 }
 
 // Moves an edge out of a word. A column of amounts gets the word, since a total may be wider than

@@ -128,7 +128,8 @@ pub fn Layout.grid(self, page: Page, titles_at: Size?, edit last: TitlePlaces) -
 pub fn Layout.is_heading(self, text: [u8]) -> Bool {
   if @headings.any(heading => wording.same_but_for_numbers(text, heading.printed)) { return true }
 
-  // AM may have turned into PM.
+  // A time's AM may have turned into PM. Looking for a colon first is only for speed.
+  if not text.has(':') and not @headings.any(heading => heading.printed.has(':')) { return false }
   unstamped = stamps.left_out_of(text)
   @headings.any(heading => heading.unstamped == unstamped)
 }

@@ -53,6 +53,7 @@ pub type Copier {
   slots: [Slot; max_columns] = [Slot {}; max_columns],
   column_at: [u8; line_room] = [0; line_room],
   blank: LineMask = LineMask {},                     // where an ordinary entry has no ink
+  mostly_blank: LineMask = LineMask {},              // and the position before each amount's gutter
   key_masks: [u64; max_columns] = [0; max_columns],  // of the line's first block
   all_keys: u64 = 0,
   middle: Slot = Slot {},             // the description's
@@ -97,6 +98,13 @@ pub fn Copier.start_page(edit self, grid: Grid, layout: Layout) {
   }
 
   (@blank, @middle) = (used.inverted(), @slots[@description])
+  @mostly_blank = @blank
+  for slot in @slots[..@edges.size] {
+    if slot.holds_amounts {
+      @mostly_blank = @mostly_blank.with_span(slot.start - 2, slot.start)
+    }
+  }
+
   @all_keys = low_bits(@middle.start)
   @middle_masks =
     (low_bits(@middle.end - @middle.start), low_bits(@middle.end - @middle.start - 64))
@@ -179,7 +187,10 @@ inline fn Copier.copy_entry(
   line = lines[index]
   width = try Position.of(line.end - line.origin)
   ink = page.ink.line(line.origin)
-  if ink.overlaps(@blank) or width <= @middle.end { return none }
+  if width <= @middle.end { return none }
+  if ink.overlaps(@mostly_blank) and (ink.overlaps(@blank) or @may_cut_amount(sheet, line)) {
+    return none
+  }
 
   row = page.row(line)
   (first, last) = try @find_description(row)
@@ -219,7 +230,6 @@ inline fn Copier.copy_entry(
 
     from: Position = searched + ahead.trailing_zeros()
     column: Column = @column_at[from]
-    if row[from - 2].is_digit() and @may_begin_earlier(sheet, line, column, from) { return none }
     searched = @slots[column].end
     end = if width <= searched { width } else { end_of_text(row, from, searched) }
     at = @add_commas(column - done, at)
@@ -239,10 +249,13 @@ inline fn Copier.copy_entry(
   if @postings.size > posted { (at + 1, next) } else { none }
 }
 
-// Takes a cell that's one space after a digit, which may be the end of its amount's first group.
-fn Copier.may_begin_earlier(self, sheet: Sheet, line: Line, column: Column, start: Size) -> Bool {
-  limit = sheet.grid.titles[column - 1].end
-  spaced.amount_start(sheet.page.from_left_edge(line), start, limit, @notation) < start
+// Whether an amount's first groups may be in the column before its own.
+fn Copier.may_cut_amount(self, sheet: Sheet, line: Line) -> Bool {
+  text = sheet.page.from_left_edge(line)
+  any column in @description + 1..=@last_column {
+    (start, limit) = (@slots[column].start, sheet.grid.titles[column - 1].end)
+    start < text.size and spaced.amount_start(text, start, limit, @notation) < start
+  }
 }
 
 inline fn ink_in(row: [u8], start: Size) -> u64 {

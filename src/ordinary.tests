@@ -289,3 +289,16 @@ test "a table may have more columns than the shortcut has room for" {
   expect outputs.csv(outputs.open(text)).1.record_count == 2
   outputs.expect_same_as_plain(text, :decimal_point, 2000)
 }
+
+test "the shortcut leaves an amount that begins in the column before to the general code" {
+  text = """
+    DATE      DESCRIPTION          DEBIT    CREDIT
+    01/03/94  Guide vane bearings 450.00-   300.00
+    02/03/94  Shaft seals       1 450.00 12 300.00
+    03/03/94  Oil                      - 12 300.00
+    """
+
+  expect outputs.csv(outputs.open(text)).0.lines()[2..]
+    == ["1,3,,02/03/94,Shaft seals,1450.00,12300.00", "1,4,,03/03/94,Oil,,12300.00"]
+  outputs.expect_same_as_plain(text, :decimal_point, 2000)
+}
