@@ -1,7 +1,8 @@
 # Notes
 
 ## Open questions
-None.
+- Should a line with only a code and an amount start an entry if it's straight under one that has no amounts yet? It doesn't. It's that entry's last line, since two records would break rule 4.
+- Should a number that's one space after some words be an amount's first group, if it's in the amounts' own column? It is, since such digits stay in their column. So a description that runs that far and ends in "unit 2" makes 2450.00 of 450.00.
 
 ## Rules that must always hold
 1. Every amount comes out exactly as it was printed, and is never rounded or guessed.

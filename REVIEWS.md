@@ -1,4 +1,5 @@
 # Reviews
+Bugs 2, 3, 4, 9 and 13 have since been fixed, and `--fill` no longer fills checked amounts, a dash or `N/A`. README.md gives the other findings as limits.
 
 ## 2027-01-07, at cb11e57
 I tried about 90 small reports by hand: registers with grouped lines, ledgers with balances, names that look like totals, other ways to print amounts, and most of README.md's limits. The bugs below came from those.
