@@ -420,9 +420,7 @@ fn Journal.report_unchecked(
   claim @has_only_reported(old self, result)
 
   figures = text_totals.figures(sheet.page, line, cells, sheet.grid, layout)
-  for at, figure in figures {
-    invariant @has_only_reported(old self, at)
-
+  for figure in figures {
     (title, text) = (layout.titles[figure.column].name, sheet.page.text(figure.word))
     @push(:problem(number, "{title} can't be checked: {text} isn't under a column of amounts"))
   }
