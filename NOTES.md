@@ -1,6 +1,7 @@
 # Notes
 
 ## Open questions
+- Is a code such as 7120 text, under a total's rule? It isn't, so "Nordic Oil  7120  70.00" there stays a total. A register with such rules and plain invoice numbers still loses that entry, unless it begins with a vendor's number.
 - Should a line with only a code and an amount start an entry if it's straight under one that has no amounts yet? It doesn't. It's that entry's last line, since two records would break rule 4.
 - Should a number that's one space after some words be an amount's first group, if it's in the amounts' own column? It is, since such digits stay in their column. So a description that runs that far and ends in "unit 2" makes 2450.00 of 450.00.
 
