@@ -1,23 +1,14 @@
 # Notes
 
-## Open questions
-- Is a code such as 7120 text, under a total's rule? It isn't, so "Nordic Oil  7120  70.00" there stays a total. A register with such rules and plain invoice numbers still loses that entry, unless it begins with a vendor's number.
-- Should a line with only a code and an amount start an entry if it's straight under one that has no amounts yet? It doesn't. It's that entry's last line, since two records would break rule 4.
-- Should a number that's one space after some words be an amount's first group, if it's in the amounts' own column? It is, since such digits stay in their column. So a description that runs that far and ends in "unit 2" makes 2450.00 of 450.00.
-
 ## Rules that must always hold
-1. Every amount comes out exactly as it was printed, and is never rounded or guessed.
+1. Every amount comes out exactly as it was printed. It's never rounded or guessed, and spaces between its groups never change its value.
 2. Each subtotal either equals the details that were recovered for it, or is reported.
 3. A total carried forward is never counted as a new entry.
 4. Each entry comes out once, with its whole description and every section that it's in, wherever the page breaks fall.
 5. A figure that can't be read or placed is reported, and not dropped in silence.
 6. Every line gets the same role that a plain version gives it, and the records and problems are that version's too.
-7. With `--debit`, each closing balance equals the opening balances plus the recovered debits less credits, exactly, or is reported.
-8. With `--debit`, each opening balance counts once, wherever the page breaks fall.
-9. `--fill` never changes a field that was printed, and never adds, drops or moves a record.
-10. A value is never filled in from another section.
-11. Spaces between an amount's groups never change its value.
-12. `--fill` never changes what the records add up to in a column whose totals are checked.
+7. With `--debit`, each opening balance counts once, wherever the page breaks fall. Each closing balance equals the opening balances plus the recovered debits less credits, exactly, or is reported.
+8. `--fill` changes only fields where nothing was printed, and never takes a value from another section. It never adds, drops or moves a record, or changes what the records add up to in a column whose totals are checked.
 
 ## Other rules
 README.md lists the limits that these leave.
@@ -45,8 +36,8 @@ README.md lists the limits that these leave.
 
 ### Entries and sections
 - A line with words and amounts is an entry unless it's a total. A line with a date and a description is one even without amounts, which may follow on its last wrapped line. The date has to begin the line, or be left of the description under a title that says "date". A year of four digits has to be from 1900 to 2099, so 01-10-4100 is a code.
-- A line with no words that isn't a total is reported, unless it has the amounts of the entry above it, or is an entry itself. For that it needs a code in a column of codes, and an amount that isn't such a code. A code is a whole number in plain digits.
-- A column of codes has no other numbers on its entries that have words. It's also `--unsummed`, or else the report has totals, carried or not, and none has a figure in it. That's judged from the first 100 pages. In all other ways it's a column of amounts.
+- A line with no words that isn't a total is the last line of the entry above it, if that has no amounts yet, even if the line has a code. Otherwise it's an entry if it has a code in a column of codes, and an amount that isn't such a code. Any other is reported. A code is a whole number in plain digits.
+- A column of codes has no other numbers on its entries that have words. It's also `--unsummed`, or else the report has totals, carried or not, and none has a figure in it. That's judged from the first 100 pages.
 - In a table with dates, a line whose date is blank is an entry even without amounts, if it follows an entry as wrapped text would, has a reference, and its description begins just where that entry's does. Its date stays empty. A line that would be a carried total, or could be a total with its figure out of place, isn't one.
 - A table has dates if a column of text left of the description has "date" in its title, or else if most cells of one are dates. A reference is in any other column of text left of the description, and has a digit. It's one word, or has two spaces before the description.
 - Text is wrapped if it comes straight after an entry, or first on the next page, and starts no further left than that entry's description. Other text names a section, and so does text at the top of a page that ends in "continued" or the like.
@@ -62,9 +53,7 @@ These rules need `--fill`.
 - So does a column of amounts, with no output and a message that has its title and mentions `--unsummed`. But an `--unsummed` one may be filled, unless `--debit`, `--credit` or `--balance` names it.
 - An empty field in a named column takes that field, printed or filled, from the record before it, if the two have the same `section`. Only that field's text counts, so totals, page breaks and a section that's named again make no difference.
 - A field stays empty if a named column further left in the report has something printed in that record, on any of its lines. The order of the options doesn't matter.
-- An amount that can't be read was printed, so it stays empty, starts a new group, and leaves nothing for the next record to take. Filling it would be a guess, which rule 1 forbids.
-- A lone dash or a word such as N/A in a column of amounts counts as printed in the same way. Text that runs on from the column before with single spaces doesn't, unless it ends just where the title or its underline does.
-- Filled fields are quoted like any others. They count in no total or balance.
+- In a column of amounts, a lone dash, a word such as N/A or an amount that can't be read leaves nothing for the next record to take. Text that runs on from the column before with single spaces doesn't count as printed there, unless it ends just where the title or its underline does.
 
 ### Totals
 - A line is a total if it says "total" or "subtotal", or is under a rule that's only under the amounts. A line that begins with a date or a reference has to say nothing else, or to have both the word and the rule. With no amounts, the word has to come first or last.
@@ -76,7 +65,7 @@ These rules need `--fill`.
   - any wording of a carried total with a hyphen or a full stop for a space, or with "forwarded" for "forward".
 - A date there may follow "as of", "as at", "at" or "on". It may have an English month, in full or in three letters, with a day or a year beside it. So "Prior balance May" and "Prior balance on 4100" are entries.
 - With no amounts, a line in any of those wordings is a note, unless it's wrapped. But one from that list is an entry if it has both a date and a reference. And a line with a name, and a code before those words, names a section, as "2050 Losses carried forward" does, unless an open section has that name and code.
-- Without `--debit`, an opening balance is a carried total like any other. If the report doesn't have the entries behind it, it's reported, and so is a total that includes it.
+- Without `--debit`, an opening balance is reported if the report doesn't have the entries behind it, and so is a total that includes it.
 - A grand, final or report total covers all the entries since the last one, and a page total those on its page.
 - A total that names an open section covers and closes it. Another covers the entries since the last total, within its section unless it says only "Total". If there are none, it covers the next section out, or else the entries outside all sections.
 - A carried total has to equal the running total of the section that it names. If it names none, that of any open section will do, or that since the last total or grand total.
