@@ -10,33 +10,42 @@ fn with_tool(scene: fn()) {
   scenarios.run(main, autostart: false, files: [("ledger.txt", ledger.utf8_lossy())], scene)
 }
 
+// Runs the command once, with the sample in ledger.txt.
+pub fn unprint(arguments: Str, input: Str = "") -> CommandResult {
+  var ended = CommandResult {}
+  with_tool(() => { ended = run_command(arguments, input: input) })
+  ended
+}
+
+// How a run ends if it reads the whole report.
+pub fn finished(stdout: Str, summary: Str, problems: [Str] = []) -> CommandResult {
+  CommandResult {
+    exit_code: if problems.is_empty() { 0 } else { 1 },
+    stdout,
+    stderr: problems.map(problem => "{problem}\n").join("") + "{summary}\n",
+  }
+}
+
+pub fn refused(message: Str) -> CommandResult {
+  CommandResult { exit_code: 2, stderr: "unprint: {message}\n" }
+}
+
 test "each line of the sample gets its role" with scenarios {
-  with_tool(() => {
-    expected = CommandResult { stdout: ledger_roles.utf8_lossy() }
-    expect run_command("ledger.txt --roles") == expected
-    expect run_command("- --roles", input: ledger.utf8_lossy()) == expected
-  })
+  expected = CommandResult { stdout: ledger_roles.utf8_lossy() }
+  expect unprint("ledger.txt --roles") == expected
+  expect unprint("- --roles", ledger.utf8_lossy()) == expected
 }
 
 test "the sample's records are recovered, and its wrong subtotal is reported" with scenarios {
-  with_tool(() => {
-    expect run_command("ledger.txt") == CommandResult {
-      exit_code: 1,
-      stdout: ledger_csv.utf8_lossy(),
-      stderr: "page 2, line 38: Total 3000: CREDIT is printed as 977645.10, but the sum of 2 entries from line 35 on is 977654.10 (difference -9.00)\n"
-        + "8 records, 8 totals checked, 1 problem\n",
-    }
-  })
+  expect unprint("ledger.txt")
+    == finished(ledger_csv.utf8_lossy(), "8 records, 8 totals checked, 1 problem", [
+      "page 2, line 38: Total 3000: CREDIT is printed as 977645.10, but the sum of 2 entries from line 35 on is 977654.10 (difference -9.00)",
+    ])
 }
 
 test "a report that adds up exits with 0" with scenarios {
-  with_tool(() => {
-    expect run_command("", input: ledger.utf8_lossy().replace("977,645.10", "977,654.10"))
-      == CommandResult {
-        stdout: ledger_csv.utf8_lossy(),
-        stderr: "8 records, 8 totals checked, 0 problems\n",
-      }
-  })
+  expect unprint("", ledger.utf8_lossy().replace("977,645.10", "977,654.10"))
+    == finished(ledger_csv.utf8_lossy(), "8 records, 8 totals checked, 0 problems")
 }
 
 test "a report may have decimal commas, and several columns that aren't summed" with scenarios {
@@ -47,28 +56,23 @@ test "a report may have decimal commas, and several columns that aren't summed" 
     Total        1,50    1.000,01    1.000,00
     """
 
-  with_tool(() => {
-    expect run_command("--decimal-comma --unsummed rate --unsummed BALANCE", input: input)
-      == CommandResult {
-        exit_code: 1,
-        stdout: "page,line,section,ITEM,RATE,AMOUNT,BALANCE\n1,2,,Oil,1.50,1000.50,1000.50\n1,3,,Gas,1.50,-0.50,1000.00\n",
-        stderr: "page 1, line 4: Total: AMOUNT is printed as 1000.01, but the sum of 2 entries from line 2 on is 1000.00 (difference 0.01)\n"
-          + "2 records, 1 total checked, 1 problem\n",
-      }
-  })
+  expect unprint("--decimal-comma --unsummed rate --unsummed BALANCE", input)
+    == finished(
+      "page,line,section,ITEM,RATE,AMOUNT,BALANCE\n1,2,,Oil,1.50,1000.50,1000.50\n1,3,,Gas,1.50,-0.50,1000.00\n",
+      "2 records, 1 total checked, 1 problem",
+      [
+        "page 1, line 4: Total: AMOUNT is printed as 1000.01, but the sum of 2 entries from line 2 on is 1000.00 (difference 0.01)",
+      ],
+    )
 }
 
 test "input that can't be used is refused" with scenarios {
-  with_tool(() => {
-    expect run_command("x")
-      == CommandResult { exit_code: 2, stderr: "unprint: \"x\": no such file or folder\n" }
-    expect run_command("ledger.txt --unsummed RATE")
-      == CommandResult { exit_code: 2, stderr: "unprint: no column is titled RATE\n" }
+  expect unprint("x") == refused("\"x\": no such file or folder")
+  expect unprint("ledger.txt --unsummed RATE") == refused("no column is titled RATE")
 
-    refused = run_command(each("", "ledger.txt --decimal-comma"), input: "")
-    expect refused.exit_code == 2 and refused.stdout == ""
-    expect refused.stderr.contains("found no column titles")
-  })
+  ended = unprint(each("", "ledger.txt --decimal-comma"), "")
+  expect ended.exit_code == 2 and ended.stdout == ""
+  expect ended.stderr.contains("found no column titles")
 }
 
 test "a reader that goes away ends the tool with 141" with scenarios {
@@ -206,10 +210,8 @@ test "beginning and ending balances aren't records" with scenarios {
 
     """
 
-  with_tool(() => {
-    expect run_command("--unsummed BALANCE", input: input)
-      == CommandResult { stdout, stderr: "4 records, 7 totals checked, 0 problems\n" }
-  })
+  expect unprint("--unsummed BALANCE", input)
+    == finished(stdout, "4 records, 7 totals checked, 0 problems")
 }
 
 test "a total from the previous page is a carried total" with scenarios {
@@ -240,10 +242,7 @@ test "a total from the previous page is a carried total" with scenarios {
 
     """
 
-  with_tool(() => {
-    expect run_command("", input: input)
-      == CommandResult { stdout, stderr: "3 records, 3 totals checked, 0 problems\n" }
-  })
+  expect unprint("", input) == finished(stdout, "3 records, 3 totals checked, 0 problems")
 }
 
 test "a wrong carried total is reported, however it's spelled" with scenarios {
@@ -274,14 +273,9 @@ test "a wrong carried total is reported, however it's spelled" with scenarios {
 
     """
 
-  with_tool(() => {
-    expect run_command("", input: input) == CommandResult {
-      exit_code: 1,
-      stdout,
-      stderr: "page 2, line 13: BAL.FWD: AMOUNT is printed as 105.00, but the sum of 2 entries from line 6 on is 150.00 (difference -45.00)\n"
-        + "3 records, 3 totals checked, 1 problem\n",
-    }
-  })
+  expect unprint("", input) == finished(stdout, "3 records, 3 totals checked, 1 problem", [
+    "page 2, line 13: BAL.FWD: AMOUNT is printed as 105.00, but the sum of 2 entries from line 6 on is 150.00 (difference -45.00)",
+  ])
 }
 
 test "a balance is carried unless its description says more" with scenarios {
@@ -325,9 +319,7 @@ test "a balance is carried unless its description says more" with scenarios {
 
     """
 
-  with_tool(() => {
-    expect run_command("--roles", input: input) == CommandResult { stdout }
-  })
+  expect unprint("--roles", input) == CommandResult { stdout }
 }
 
 test "an account is inside the station above it, at the same indent" with scenarios {
@@ -361,10 +353,7 @@ test "an account is inside the station above it, at the same indent" with scenar
 
     """
 
-  with_tool(() => {
-    expect run_command("", input: input)
-      == CommandResult { stdout, stderr: "3 records, 6 totals checked, 0 problems\n" }
-  })
+  expect unprint("", input) == finished(stdout, "3 records, 6 totals checked, 0 problems")
 }
 
 test "three kinds of section nest over a page break" with scenarios {
@@ -402,14 +391,9 @@ test "three kinds of section nest over a page break" with scenarios {
 
     """
 
-  with_tool(() => {
-    expect run_command("", input: input) == CommandResult {
-      exit_code: 1,
-      stdout,
-      stderr: "page 2, line 22: DIVISION TOTAL: AMOUNT is printed as 112.00, but the sum of 3 entries from line 8 on is 111.00 (difference 1.00)\n"
-        + "3 records, 3 totals checked, 1 problem\n",
-    }
-  })
+  expect unprint("", input) == finished(stdout, "3 records, 3 totals checked, 1 problem", [
+    "page 2, line 22: DIVISION TOTAL: AMOUNT is printed as 112.00, but the sum of 3 entries from line 8 on is 111.00 (difference 1.00)",
+  ])
 }
 
 test "a section with entries of its own is replaced by one of another kind" with scenarios {
@@ -436,10 +420,7 @@ test "a section with entries of its own is replaced by one of another kind" with
 
     """
 
-  with_tool(() => {
-    expect run_command("", input: input)
-      == CommandResult { stdout, stderr: "3 records, 1 total checked, 0 problems\n" }
-  })
+  expect unprint("", input) == finished(stdout, "3 records, 1 total checked, 0 problems")
 }
 
 test "a cover page with titles of its own isn't taken for the table" with scenarios {
@@ -467,14 +448,9 @@ test "a cover page with titles of its own isn't taken for the table" with scenar
 
     """
 
-  with_tool(() => {
-    expect run_command("", input: input) == CommandResult {
-      exit_code: 1,
-      stdout,
-      stderr: "page 1, line 4: can't tell what this line is: Minimum amount 0.00\n"
-        + "2 records, 1 total checked, 1 problem\n",
-    }
-  })
+  expect unprint("", input) == finished(stdout, "2 records, 1 total checked, 1 problem", [
+    "page 1, line 4: can't tell what this line is: Minimum amount 0.00",
+  ])
 }
 
 test "a section's name may have more words under the amounts" with scenarios {
@@ -501,10 +477,7 @@ test "a section's name may have more words under the amounts" with scenarios {
 
     """
 
-  with_tool(() => {
-    expect run_command("", input: input)
-      == CommandResult { stdout, stderr: "2 records, 3 totals checked, 0 problems\n" }
-  })
+  expect unprint("", input) == finished(stdout, "2 records, 3 totals checked, 0 problems")
 }
 
 test "an entry needn't repeat the day's date, even if its amount comes later" with scenarios {
@@ -538,10 +511,7 @@ test "an entry needn't repeat the day's date, even if its amount comes later" wi
 
     """
 
-  with_tool(() => {
-    expect run_command("", input: input)
-      == CommandResult { stdout, stderr: "5 records, 1 total checked, 0 problems\n" }
-  })
+  expect unprint("", input) == finished(stdout, "5 records, 1 total checked, 0 problems")
 }
 
 test "the first subtotal can't leave out its credits" with scenarios {
@@ -568,14 +538,9 @@ test "the first subtotal can't leave out its credits" with scenarios {
 
     """
 
-  with_tool(() => {
-    expect run_command("", input: input) == CommandResult {
-      exit_code: 1,
-      stdout,
-      stderr: "page 1, line 8: Total 4100: CREDIT is printed as 0, but the sum of 2 entries from line 6 on is 50 (difference -50)\n"
-        + "3 records, 2 totals checked, 1 problem\n",
-    }
-  })
+  expect unprint("", input) == finished(stdout, "3 records, 2 totals checked, 1 problem", [
+    "page 1, line 8: Total 4100: CREDIT is printed as 0, but the sum of 2 entries from line 6 on is 50 (difference -50)",
+  ])
 }
 
 test "a total that's brought forward is the one that was carried forward" with scenarios {
@@ -609,14 +574,9 @@ test "a total that's brought forward is the one that was carried forward" with s
 
     """
 
-  with_tool(() => {
-    expect run_command("", input: input) == CommandResult {
-      exit_code: 1,
-      stdout,
-      stderr: "page 2, line 14: Brought forward: AMOUNT is printed as 0.00, but the sum of 2 entries from line 6 on is 150.00 (difference -150.00)\n"
-        + "3 records, 5 totals checked, 1 problem\n",
-    }
-  })
+  expect unprint("", input) == finished(stdout, "3 records, 5 totals checked, 1 problem", [
+    "page 2, line 14: Brought forward: AMOUNT is printed as 0.00, but the sum of 2 entries from line 6 on is 150.00 (difference -150.00)",
+  ])
 }
 
 test "a page's foot isn't part of its last description" with scenarios {
@@ -654,10 +614,7 @@ test "a page's foot isn't part of its last description" with scenarios {
 
     """
 
-  with_tool(() => {
-    expect run_command("", input: input)
-      == CommandResult { stdout, stderr: "4 records, 1 total checked, 0 problems\n" }
-  })
+  expect unprint("", input) == finished(stdout, "4 records, 1 total checked, 0 problems")
 }
 
 test "an account's name isn't part of the footer below it" with scenarios {
@@ -704,10 +661,7 @@ test "an account's name isn't part of the footer below it" with scenarios {
 
     """
 
-  with_tool(() => {
-    expect run_command("", input: input)
-      == CommandResult { stdout, stderr: "4 records, 3 totals checked, 0 problems\n" }
-  })
+  expect unprint("", input) == finished(stdout, "4 records, 3 totals checked, 0 problems")
 }
 
 test "numbered levels nest at one indent" with scenarios {
@@ -739,10 +693,7 @@ test "numbered levels nest at one indent" with scenarios {
 
     """
 
-  with_tool(() => {
-    expect run_command("", input: input)
-      == CommandResult { stdout, stderr: "3 records, 4 totals checked, 0 problems\n" }
-  })
+  expect unprint("", input) == finished(stdout, "3 records, 4 totals checked, 0 problems")
 }
 
 test "a balance's date may be spelled out" with scenarios {
@@ -767,25 +718,20 @@ test "a balance's date may be spelled out" with scenarios {
 
     """
 
-  with_tool(() => {
-    expect run_command("", input: input)
-      == CommandResult { stdout, stderr: "2 records, 3 totals checked, 0 problems\n" }
-  })
+  expect unprint("", input) == finished(stdout, "2 records, 3 totals checked, 0 problems")
 }
 
 test "the accounts may be printed in place of the records" with scenarios {
-  with_tool(() => {
-    expect run_command("ledger.txt --debit debit --credit CREDIT --accounts") == CommandResult {
-      ..run_command("ledger.txt"),
-      stdout: """
-        section,opening,debit,credit,closing
-        STATION: BLÅSJØ > 4100 Turbine maintenance,0.00,12140.50,0.00,12140.50
-        STATION: BLÅSJØ > 4200 Dam and waterways,0.00,21375.25,5000.00,16375.25
-        STATION: LOWER FALLS > 3000 Power sales,0.00,0.00,977654.10,-977654.10
+  expect unprint("ledger.txt --debit debit --credit CREDIT --accounts") == CommandResult {
+    ..unprint("ledger.txt"),
+    stdout: """
+      section,opening,debit,credit,closing
+      STATION: BLÅSJØ > 4100 Turbine maintenance,0.00,12140.50,0.00,12140.50
+      STATION: BLÅSJØ > 4200 Dam and waterways,0.00,21375.25,5000.00,16375.25
+      STATION: LOWER FALLS > 3000 Power sales,0.00,0.00,977654.10,-977654.10
 
-        """,
-    }
-  })
+      """,
+  }
 }
 
 test "the options for balances have to name different columns of amounts" with scenarios {
@@ -802,20 +748,13 @@ test "the options for balances have to name different columns of amounts" with s
     ("--debit DEBIT --accounts --roles", "--accounts can't be used with --roles"),
   )
 
-  with_tool(() => {
-    refused = run_command("ledger.txt {options}")
-    expect refused.exit_code == 2 and refused.stdout == "" and refused.stderr.contains(message)
-  })
+  ended = unprint("ledger.txt {options}")
+  expect ended.exit_code == 2 and ended.stdout == "" and ended.stderr.contains(message)
 }
 
 test "a title that two columns of amounts have is refused" with scenarios {
-  with_tool(() => {
-    expect run_command("--debit NOK", input: "ITEM     NOK     NOK\nOil     1.00    2.00\n")
-      == CommandResult {
-        exit_code: 2,
-        stderr: "unprint: more than one column of amounts is titled NOK\n",
-      }
-  })
+  expect unprint("--debit NOK", "ITEM     NOK     NOK\nOil     1.00    2.00\n")
+    == refused("more than one column of amounts is titled NOK")
 }
 
 test "a total that's brought forward under a new name isn't its opening balance" with scenarios {
@@ -850,10 +789,8 @@ test "a total that's brought forward under a new name isn't its opening balance"
 
     """
 
-  with_tool(() => {
-    expect run_command("--debit DEBIT --credit CREDIT --accounts", input: input)
-      == CommandResult { stdout, stderr: "3 records, 5 totals checked, 0 problems\n" }
-  })
+  expect unprint("--debit DEBIT --credit CREDIT --accounts", input)
+    == finished(stdout, "3 records, 5 totals checked, 0 problems")
 }
 
 test "a right ledger's balances are checked over a page break" with scenarios {
@@ -888,10 +825,8 @@ test "a right ledger's balances are checked over a page break" with scenarios {
 
     """
 
-  with_tool(() => {
-    expect run_command("--debit DEBIT --credit CREDIT --balance BALANCE", input: input)
-      == CommandResult { stdout, stderr: "4 records, 4 totals checked, 0 problems\n" }
-  })
+  expect unprint("--debit DEBIT --credit CREDIT --balance BALANCE", input)
+    == finished(stdout, "4 records, 4 totals checked, 0 problems")
 }
 
 test "balances may be printed as debits and credits" with scenarios {
@@ -931,10 +866,8 @@ test "balances may be printed as debits and credits" with scenarios {
 
     """
 
-  with_tool(() => {
-    expect run_command("--debit DEBIT --credit CREDIT --accounts", input: input)
-      == CommandResult { stdout, stderr: "4 records, 7 totals checked, 0 problems\n" }
-  })
+  expect unprint("--debit DEBIT --credit CREDIT --accounts", input)
+    == finished(stdout, "4 records, 7 totals checked, 0 problems")
 }
 
 test "a lost entry doesn't flag every later running balance" with scenarios {
@@ -959,16 +892,11 @@ test "a lost entry doesn't flag every later running balance" with scenarios {
 
     """
 
-  with_tool(() => {
-    expect run_command("--debit DEBIT --credit CREDIT --balance BALANCE --accounts", input: input)
-      == CommandResult {
-        exit_code: 1,
-        stdout,
-        stderr: "page 1, line 8: entry: the balance is printed as 600.00, but comes to 680.00 (difference -80.00)\n"
-          + "page 1, line 11: Closing balance: the balance is printed as 605.00, but comes to 685.00 (difference -80.00)\n"
-          + "4 records, 1 total checked, 2 problems\n",
-      }
-  })
+  expect unprint("--debit DEBIT --credit CREDIT --balance BALANCE --accounts", input)
+    == finished(stdout, "4 records, 1 total checked, 2 problems", [
+      "page 1, line 8: entry: the balance is printed as 600.00, but comes to 680.00 (difference -80.00)",
+      "page 1, line 11: Closing balance: the balance is printed as 605.00, but comes to 685.00 (difference -80.00)",
+    ])
 }
 
 test "entries outside all sections are one account" with scenarios {
@@ -993,14 +921,10 @@ test "entries outside all sections are one account" with scenarios {
 
     """
 
-  with_tool(() => {
-    expect run_command("--debit AMOUNT --balance BALANCE", input: input) == CommandResult {
-      exit_code: 1,
-      stdout,
-      stderr: "page 1, line 7: entry: the balance is printed as 121.00, but comes to 112.00 (difference 9.00)\n"
-        + "3 records, 1 total checked, 1 problem\n",
-    }
-  })
+  expect unprint("--debit AMOUNT --balance BALANCE", input)
+    == finished(stdout, "3 records, 1 total checked, 1 problem", [
+      "page 1, line 7: entry: the balance is printed as 121.00, but comes to 112.00 (difference 9.00)",
+    ])
 }
 
 test "a total's balance has those of all its accounts" with scenarios {
@@ -1041,15 +965,10 @@ test "a total's balance has those of all its accounts" with scenarios {
 
     """
 
-  with_tool(() => {
-    expect run_command("--debit DEBIT --credit CREDIT --balance BALANCE --accounts", input: input)
-      == CommandResult {
-        exit_code: 1,
-        stdout,
-        stderr: "page 1, line 24: Grand total: the balance is printed as 113.00, but comes to 153.00 (difference -40.00)\n"
-          + "3 records, 8 totals checked, 1 problem\n",
-      }
-  })
+  expect unprint("--debit DEBIT --credit CREDIT --balance BALANCE --accounts", input)
+    == finished(stdout, "3 records, 8 totals checked, 1 problem", [
+      "page 1, line 24: Grand total: the balance is printed as 113.00, but comes to 153.00 (difference -40.00)",
+    ])
 }
 
 const invoice_register = """
@@ -1081,10 +1000,8 @@ test "a vendor's number and name are filled in" with scenarios {
 
     """
 
-  with_tool(() => {
-    expect run_command("--fill VENDOR --fill NAME", input: invoice_register)
-      == CommandResult { stdout, stderr: "5 records, 3 totals checked, 0 problems\n" }
-  })
+  expect unprint("--fill VENDOR --fill NAME", invoice_register)
+    == finished(stdout, "5 records, 3 totals checked, 0 problems")
 }
 
 test "a subtotal doesn't stop a field from being filled" with scenarios {
@@ -1116,10 +1033,8 @@ test "a subtotal doesn't stop a field from being filled" with scenarios {
 
     """
 
-  with_tool(() => {
-    expect run_command("--fill date", input: input)
-      == CommandResult { stdout, stderr: "5 records, 4 totals checked, 0 problems\n" }
-  })
+  expect unprint("--fill date", input)
+    == finished(stdout, "5 records, 4 totals checked, 0 problems")
 }
 
 const ledger_with_few_dates = """
@@ -1153,10 +1068,8 @@ test "nothing is filled in from another section" with scenarios {
 
     """
 
-  with_tool(() => {
-    expect run_command("--fill DATE", input: ledger_with_few_dates)
-      == CommandResult { stdout, stderr: "6 records, 2 totals checked, 0 problems\n" }
-  })
+  expect unprint("--fill DATE", ledger_with_few_dates)
+    == finished(stdout, "6 records, 2 totals checked, 0 problems")
 }
 
 test "a field isn't filled if a named one further left is printed" with scenarios {
@@ -1189,12 +1102,8 @@ test "a field isn't filled if a named one further left is printed" with scenario
 
     """
 
-  with_tool(() => {
-    expect run_command(
-      each("--fill VOUCHER --fill DATE", "--fill DATE --fill VOUCHER"),
-      input: input,
-    ) == CommandResult { stdout, stderr: "7 records, 1 total checked, 0 problems\n" }
-  })
+  expect unprint(each("--fill VOUCHER --fill DATE", "--fill DATE --fill VOUCHER"), input)
+    == finished(stdout, "7 records, 1 total checked, 0 problems")
 }
 
 test "a filled field is quoted, and the problems stay as they are" with scenarios {
@@ -1219,14 +1128,10 @@ test "a filled field is quoted, and the problems stay as they are" with scenario
     + "1,9,,10320,Tøkke Dykkerservice,D-7,800.00\n"
     + "1,10,,10320,Tøkke Dykkerservice,D-8,200.00\n"
 
-  with_tool(() => {
-    expect run_command("--fill VENDOR --fill NAME", input: input) == CommandResult {
-      exit_code: 1,
-      stdout,
-      stderr: "page 1, line 7: Vendor total: AMOUNT is printed as 125.00, but the sum of 2 entries from line 5 on is 125.50 (difference -0.50)\n"
-        + "4 records, 2 totals checked, 1 problem\n",
-    }
-  })
+  expect unprint("--fill VENDOR --fill NAME", input)
+    == finished(stdout, "4 records, 2 totals checked, 1 problem", [
+      "page 1, line 7: Vendor total: AMOUNT is printed as 125.00, but the sum of 2 entries from line 5 on is 125.50 (difference -0.50)",
+    ])
 }
 
 test "filling makes no difference to the accounts" with scenarios {
@@ -1237,27 +1142,19 @@ test "filling makes no difference to the accounts" with scenarios {
 
     """
 
-  with_tool(() => {
-    expect run_command(
-      "--fill DATE --debit DEBIT --credit CREDIT --accounts",
-      input: ledger_with_few_dates,
-    ) == CommandResult { stdout, stderr: "6 records, 2 totals checked, 0 problems\n" }
-  })
+  expect unprint("--fill DATE --debit DEBIT --credit CREDIT --accounts", ledger_with_few_dates)
+    == finished(stdout, "6 records, 2 totals checked, 0 problems")
 }
 
 test "an unknown title can't be filled, whatever is to be printed" with scenarios {
-  with_tool(() => {
-    others = each("", "--fill NAME", "--roles", "--debit AMOUNT --accounts")
-    expect run_command("--fill SUPPLIER {others}", input: invoice_register)
-      == CommandResult { exit_code: 2, stderr: "unprint: no column is titled SUPPLIER\n" }
-  })
+  others = each("", "--fill NAME", "--roles", "--debit AMOUNT --accounts")
+  expect unprint("--fill SUPPLIER {others}", invoice_register)
+    == refused("no column is titled SUPPLIER")
 }
 
 test "filling makes no difference to the roles" with scenarios {
-  with_tool(() => {
-    expect run_command("ledger.txt --roles --fill DATE")
-      == CommandResult { stdout: ledger_roles.utf8_lossy() }
-  })
+  expect unprint("ledger.txt --roles --fill DATE")
+    == CommandResult { stdout: ledger_roles.utf8_lossy() }
 }
 
 test "an amount keeps the thousands that are left of its title" with scenarios {
@@ -1276,14 +1173,10 @@ test "an amount keeps the thousands that are left of its title" with scenarios {
 
     """
 
-  with_tool(() => {
-    expect run_command("--decimal-comma", input: input) == CommandResult {
-      exit_code: 1,
-      stdout,
-      stderr: "page 1, line 4: Total: AMOUNT is printed as 92750.00, but the sum of 2 entries from line 2 on is 12750.00 (difference 80000.00)\n"
-        + "2 records, 1 total checked, 1 problem\n",
-    }
-  })
+  expect unprint("--decimal-comma", input)
+    == finished(stdout, "2 records, 1 total checked, 1 problem", [
+      "page 1, line 4: Total: AMOUNT is printed as 92750.00, but the sum of 2 entries from line 2 on is 12750.00 (difference 80000.00)",
+    ])
 }
 
 test "a quantity under its own title isn't the thousands of a price" with scenarios {
@@ -1310,10 +1203,7 @@ test "a quantity under its own title isn't the thousands of a price" with scenar
 
     """
 
-  with_tool(() => {
-    expect run_command("", input: input)
-      == CommandResult { stdout, stderr: "4 records, 1 total checked, 0 problems\n" }
-  })
+  expect unprint("", input) == finished(stdout, "4 records, 1 total checked, 0 problems")
 }
 
 test "a total in a column that can't be read is reported" with scenarios {
@@ -1333,17 +1223,12 @@ test "a total in a column that can't be read is reported" with scenarios {
 
     """
 
-  with_tool(() => {
-    expect run_command("", input: input) == CommandResult {
-      exit_code: 1,
-      stdout,
-      stderr: "page 1, line 5: COST can't be checked: £999.00 isn't under a column of amounts\n"
-        + "2 records, 1 total checked, 1 problem\n",
-    }
+  expect unprint("", input) == finished(stdout, "2 records, 1 total checked, 1 problem", [
+    "page 1, line 5: COST can't be checked: £999.00 isn't under a column of amounts",
+  ])
 
-    expect run_command("--unsummed cost", input: input)
-      == CommandResult { stdout, stderr: "2 records, 1 total checked, 0 problems\n" }
-  })
+  expect unprint("--unsummed cost", input)
+    == finished(stdout, "2 records, 1 total checked, 0 problems")
 }
 
 test "the entry under a subtotal's double rule is a record" with scenarios {
@@ -1373,10 +1258,8 @@ test "the entry under a subtotal's double rule is a record" with scenarios {
 
     """
 
-  with_tool(() => {
-    expect run_command("--fill NAME", input: input)
-      == CommandResult { stdout, stderr: "4 records, 3 totals checked, 0 problems\n" }
-  })
+  expect unprint("--fill NAME", input)
+    == finished(stdout, "4 records, 3 totals checked, 0 problems")
 }
 
 test "a time or a sheet's number in the heading names no section" with scenarios {
@@ -1418,10 +1301,7 @@ test "a time or a sheet's number in the heading names no section" with scenarios
 
     """
 
-  with_tool(() => {
-    expect run_command("", input: input)
-      == CommandResult { stdout, stderr: "3 records, 3 totals checked, 0 problems\n" }
-  })
+  expect unprint("", input) == finished(stdout, "3 records, 3 totals checked, 0 problems")
 }
 
 test "a vendor's later invoices may have plain numbers" with scenarios {
@@ -1447,10 +1327,8 @@ test "a vendor's later invoices may have plain numbers" with scenarios {
 
     """
 
-  with_tool(() => {
-    expect run_command("--fill VENDOR --fill NAME", input: input)
-      == CommandResult { stdout, stderr: "4 records, 3 totals checked, 0 problems\n" }
-  })
+  expect unprint("--fill VENDOR --fill NAME", input)
+    == finished(stdout, "4 records, 3 totals checked, 0 problems")
 }
 
 test "the roles allow for an unsummed column, and for an unknown one" with scenarios {
@@ -1460,12 +1338,8 @@ test "the roles allow for an unsummed column, and for an unknown one" with scena
                    5530      200.00
     """
 
-  with_tool(() => {
-    (title, role) = each(("INVOICE", "detail "), ("RATE", "unknown "))
-    expect run_command("--roles --unsummed {title}", input: input).stdout
-      .lines()[2]
-      .starts_with(role)
-  })
+  (title, role) = each(("INVOICE", "detail "), ("RATE", "unknown "))
+  expect unprint("--roles --unsummed {title}", input).stdout.lines()[2].starts_with(role)
 }
 
 test "a column of amounts that's checked can't be filled" with scenarios {
@@ -1481,24 +1355,19 @@ test "a column of amounts that's checked can't be filled" with scenarios {
 
     """
 
-  with_tool(() => {
-    others = each(
-      "",
-      "--roles",
-      "--debit DEBIT --accounts",
-      "--unsummed DEBIT",
-      "--unsummed CREDIT --debit CREDIT",
-      "--unsummed CREDIT --debit DEBIT --credit CREDIT",
-      "--unsummed CREDIT --debit DEBIT --balance CREDIT",
-    )
+  others = each(
+    "",
+    "--roles",
+    "--debit DEBIT --accounts",
+    "--unsummed DEBIT",
+    "--unsummed CREDIT --debit CREDIT",
+    "--unsummed CREDIT --debit DEBIT --credit CREDIT",
+    "--unsummed CREDIT --debit DEBIT --balance CREDIT",
+  )
 
-    expect run_command("--fill {each("CREDIT", "credit")} {others}", input: input)
-      == CommandResult {
-        exit_code: 2,
-        stderr: "unprint: CREDIT holds amounts, so it can only be filled if it's --unsummed,"
-          + " and isn't named by --debit, --credit or --balance\n",
-      }
-  })
+  expect unprint("--fill {each("CREDIT", "credit")} {others}", input) == refused(
+    "CREDIT holds amounts, so it can only be filled if it's --unsummed, and isn't named by --debit, --credit or --balance"
+  )
 }
 
 test "a rate isn't filled in where a dash or a word was printed" with scenarios {
@@ -1530,8 +1399,6 @@ test "a rate isn't filled in where a dash or a word was printed" with scenarios 
 
     """
 
-  with_tool(() => {
-    expect run_command("--fill RATE --unsummed RATE", input: input)
-      == CommandResult { stdout, stderr: "8 records, 1 total checked, 0 problems\n" }
-  })
+  expect unprint("--fill RATE --unsummed RATE", input)
+    == finished(stdout, "8 records, 1 total checked, 0 problems")
 }
