@@ -1402,3 +1402,180 @@ test "a rate isn't filled in where a dash or a word was printed" with scenarios 
   expect unprint("--fill RATE --unsummed RATE", input)
     == finished(stdout, "8 records, 1 total checked, 0 problems")
 }
+
+test "a cash book, with CR LF, page totals and several kinds of sign" with scenarios {
+  input = """
+    FJELLVANN KRAFT      CASH BOOK           PAGE 1
+    DATE      DESCRIPTION                    AMOUNT
+    --------  ------------------------  -----------
+    01/03/94  Power sales               $1,200.00
+    02/03/94  Refund on seals              (50.00)
+              Page total                 1,150.00
+    FJELLVANN KRAFT      CASH BOOK           PAGE 2
+    DATE      DESCRIPTION                    AMOUNT
+    --------  ------------------------  -----------
+    03/03/94  Bank charge                    5.25-
+    04/03/94  Grid credit                   10.00CR
+              Page total                   -15.25
+              Grand total                1,134.75
+
+    """
+
+  stdout = """
+    page,line,section,DATE,DESCRIPTION,AMOUNT
+    1,4,,01/03/94,Power sales,1200.00
+    1,5,,02/03/94,Refund on seals,-50.00
+    2,10,,03/03/94,Bank charge,-5.25
+    2,11,,04/03/94,Grid credit,-10.00
+
+    """
+
+  expect unprint("", input.replace("\n", "\r\n"))
+    == finished(stdout, "4 records, 3 totals checked, 0 problems")
+}
+
+test "a report may have both an amount that can't be read and no total" with scenarios {
+  input = """
+    DATE      DESCRIPTION          AMOUNT
+    4100 Turbines
+    01/03/94  Seals                100.00
+    02/03/94  Oil                   5O.00
+    03/03/94  Crane                 25.00
+
+    """
+
+  stdout = """
+    page,line,section,DATE,DESCRIPTION,AMOUNT
+    1,3,4100 Turbines,01/03/94,Seals,100.00
+    1,4,4100 Turbines,02/03/94,Oil,
+    1,5,4100 Turbines,03/03/94,Crane,25.00
+
+    """
+
+  expect unprint("", input) == finished(stdout, "3 records, 0 totals checked, 2 problems", [
+    "page 1, line 4: AMOUNT can't be read as an amount: 5O.00",
+    "no total covers 3 entries from line 3 on",
+  ])
+}
+
+test "a total's figure gets one message, by where it is and what else the line has" with scenarios {
+  input = """
+    DATE      DESCRIPTION                      HOURS        COST
+    --------  -----------------------------  -------  ----------
+    01/03/94  Guide vane bearings and seals     4.50     £450.00
+              Subtotal  4.50
+    02/03/94  Shaft seals and packing           3.00     £300.00
+              Subtotal  3.00                    7.50
+    03/03/94  Turbine oil in drums              1.00     £100.00
+              Subtotal                          1.00     £100.00
+
+    """
+
+  stdout = """
+    page,line,section,DATE,DESCRIPTION,HOURS,COST
+    1,3,,01/03/94,Guide vane bearings and seals,4.50,£450.00
+    1,5,,02/03/94,Shaft seals and packing,3.00,£300.00
+    1,7,,03/03/94,Turbine oil in drums,1.00,£100.00
+
+    """
+
+  expect unprint("", input) == finished(stdout, "3 records, 2 totals checked, 3 problems", [
+    "page 1, line 4: can't tell what this line is: Subtotal 4.50",
+    "page 1, line 6: 3.00 isn't under a column of amounts",
+    "page 1, line 8: COST can't be checked: £100.00 isn't under a column of amounts",
+  ])
+}
+
+test "an amount that comes after the next section's name is reported, and stays with its entry"
+    with scenarios {
+  input = """
+    DATE      DESCRIPTION          AMOUNT
+    4100 Turbines
+    01/03/94  Oil                    1.00
+    02/03/94  Seals and
+    \u{c}DATE      DESCRIPTION          AMOUNT
+    4200 Gates
+              bearings               5.00
+    03/03/94  Divers                10.00
+              Grand total           16.00
+
+    """
+
+  stdout = """
+    page,line,section,DATE,DESCRIPTION,AMOUNT
+    1,3,4100 Turbines,01/03/94,Oil,1.00
+    1,4,4100 Turbines,02/03/94,Seals and bearings,5.00
+    2,8,4200 Gates,03/03/94,Divers,10.00
+
+    """
+
+  expect unprint("", input) == finished(stdout, "3 records, 1 total checked, 1 problem", [
+    "page 2, line 7: these amounts were added to the last entry, which is in another section",
+  ])
+}
+
+test "an unknown title can't be unsummed, though --roles allows it" with scenarios {
+  input = """
+    NAME           INVOICE   AMOUNT
+    Allis Turbine  5521      100.00
+                   5530      200.00
+
+    """
+
+  stdout = """
+    heading    |NAME           INVOICE   AMOUNT
+    detail     |Allis Turbine  5521      100.00
+    unknown    |               5530      200.00
+
+    """
+
+  expect unprint("--unsummed RATE", input) == refused("no column is titled RATE")
+  expect unprint("--roles --unsummed RATE", input) == CommandResult { stdout }
+}
+
+test "a line with a code and an amount completes the entry above it, or else is one"
+    with scenarios {
+  input = """
+    DATE      DESCRIPTION          JOB    AMOUNT
+    01/03/94  Shaft seals          310    100.00
+    02/03/94  Guide bearings
+                                   412    200.00
+                                   007     50.00
+              Total                       350.00
+
+    """
+
+  stdout = """
+    page,line,section,DATE,DESCRIPTION,JOB,AMOUNT
+    1,2,,01/03/94,Shaft seals,310,100.00
+    1,3,,02/03/94,Guide bearings,412,200.00
+    1,5,,,,007,50.00
+
+    """
+
+  expect unprint("", input) == finished(stdout, "3 records, 1 total checked, 0 problems")
+}
+
+test "spaced groups and a far minus are read under titles on two lines" with scenarios {
+  input = """
+    FJELLVANN KRAFT      STORES ISSUED
+
+                        ISSUED        RETURNED
+    ITEM                 VALUE           VALUE
+    Seals for unit 2    450.00
+    Vanes for unit 12 3 450.00
+    Oil, drum          -  5.00        1 000.00
+    Total             3 895.00        1 000.00
+
+    """
+
+  stdout = """
+    page,line,section,ITEM,ISSUED VALUE,RETURNED VALUE
+    1,5,,Seals for unit 2,450.00,
+    1,6,,Vanes for unit 12,3450.00,
+    1,7,,"Oil, drum",-5.00,1000.00
+
+    """
+
+  expect unprint("", input) == finished(stdout, "3 records, 1 total checked, 0 problems")
+}
