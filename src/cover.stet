@@ -1,6 +1,7 @@
 // Tells the table's titles from those of a cover page.
 
 import ./amount { Notation }
+import ./loose
 import ./page { Line, Page }
 import ./titles
 import ./wording
@@ -58,7 +59,7 @@ fn Candidate.accounts_for(self, page: Page, index: Size, notation: Notation) -> 
 
   page.has_digit(span)
     or (count < @title_count and page.lines[index..].any(below => {
-      page.phrases_of(below.span()).size > count and titles.has_figures(page, below, notation)
+      page.phrases_of(below.span()).size > count and loose.has_amounts(page, below, notation)
     }))
 }
 
@@ -68,7 +69,7 @@ fn count_figure_lines(pages: [[u8]], notation: Notation, edit candidates: [Candi
   for source in pages {
     page.load(source)
     for line in page.lines {
-      if not titles.has_figures(page, line, notation) {
+      if not loose.has_amounts(page, line, notation) {
         latest = candidates.find_where(candidate => candidate.is_on(page, line)) else latest
       } else if latest is some(at) {
         candidates[at].figure_lines += 1

@@ -5,6 +5,7 @@ import ./balances { BalanceColumns, Running }
 import ./carry
 import ./columns { Cell, Figure }
 import ./layout { Layout }
+import ./loose
 import ./ordinary { Copier }
 import ./page { Line, Page }
 import ./records { Record, Records, Start }
@@ -12,7 +13,6 @@ import ./roles { Context, Role, has_figures }
 import ./scope { Posting, Scope }
 import ./sheet { Row, Sheet }
 import ./text_totals
-import ./titles
 import ./bitmap { Span }
 
 // Each line is counted from 0 at the start of the batch.
@@ -444,7 +444,7 @@ fn Journal.report_misplaced(
   label_end = page.first_phrase(line).end
   if cells.all(cell => cell.text.is_empty() or cell.text.end <= label_end) { return }
 
-  for figure in titles.figures(page, line, layout.notation) {
+  for figure in loose.amounts(page, line, layout.notation) {
     word = page.words_of(figure).first_where(each => page.has_point(each))
       else panic("a figure has a point")
     if text_totals.column_of(word, line, sheet.grid, layout) is not none { continue }

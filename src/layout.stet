@@ -4,6 +4,7 @@ import ./amount { Notation }
 import ./bitmap { Span }
 import ./carry
 import ./columns { Cell, Grid, Overhang }
+import ./loose
 import ./page { Line, Page, is_letter }
 import ./pagination
 import ./stamps
@@ -370,9 +371,7 @@ fn foot_of(page: Page, notation: Notation) -> List<Size> {
 
 // A footer has no figures, even in its first phrase, and isn't a total.
 fn could_be_footer(page: Page, line: Line, notation: Notation) -> Bool {
-  has_figure = page.phrases_of(line.span()).any(phrase => {
-    page.has_point(phrase) and amount.read(page.at(phrase), notation) is not none
-  })
+  has_figure = page.phrases_of(line.span()).any(phrase => loose.is_amount(page, phrase, notation))
 
   not has_figure and match wording.of_line(page.at(line.span())) {
     :ordinary => not is_carried(page, line, notation)

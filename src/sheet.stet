@@ -3,11 +3,12 @@
 import ./bitmap { Span }
 import ./carry
 import ./columns { Cell, Grid }
+import ./labels
 import ./layout { Layout, TitlePlaces }
+import ./loose
 import ./page { Line, Page, is_letter }
 import ./stray
 import ./text_totals
-import ./titles
 import ./wording { Wording }
 
 pub type Shape =
@@ -212,7 +213,7 @@ fn Sheet.cut_row(edit self, index: Size, layout: Layout, follows_total_rule: Boo
   }
 
   indent = line.start - line.origin - @grid.titles[0].start
-  has_loose_figure = is_all_text and titles.has_figures(@page, line, layout.notation)
+  has_loose_figure = is_all_text and loose.has_amounts(@page, line, layout.notation)
   could_be_entry = shape is :text | :remark | :continuation | :stray_amount
     and @has_only_reference(cells, layout)
     and not @could_be_total(line, description, layout)
@@ -257,7 +258,7 @@ fn Sheet.shape_with_figures(
     :carried => return :carried
     :page_total => return :page_total
     :total | :grand_total => return :total
-    :page_number if titles.figures(@page, line, layout.notation).is_empty() => return :note
+    :page_number if loose.amounts(@page, line, layout.notation).is_empty() => return :note
     :page_number | :the_end | :ordinary => {}
   }
 
@@ -307,7 +308,7 @@ fn Sheet.shape_without_figures(self, line: Line, cells: [Cell], layout: Layout) 
 
   first_phrase = @page.at(@page.first_phrase(line))
   is_total_label = wording.is_total_label(first_phrase)
-  if titles.figures(@page, line, layout.notation).any(figure => figure.end == line.end)
+  if loose.amounts(@page, line, layout.notation).any(figure => figure.end == line.end)
       or (not is_total_label and stray.could_be_total(@page, line, layout.notation)) {
     return :stray_amount
   }
@@ -345,10 +346,9 @@ fn Sheet.shape_of_text_total(self, line: Line, cells: [Cell], layout: Layout) ->
   is_keyed = @is_keyed(line, cells, layout)
   span = if is_keyed { cells[layout.description].text } else { @page.first_phrase(line) }
   label = @page.bytes[min(span.start, figure.word.start)..min(span.end, figure.word.start)]
-  if carry.is_whole_description(label) { return :carried }
-
-  may_have_name = not is_keyed and wording.is_total_label(label)
-  match if may_have_name { wording.of_line(label) } else { wording.of_description(label) } {
+  words = labels.of_description(label)
+  has_name = words is :ordinary and not is_keyed and wording.is_total_label(label)
+  match if has_name { wording.of_line(label) } else { words } {
     :carried => :carried
     :page_total => :page_total
     :total | :grand_total => :total

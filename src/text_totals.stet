@@ -2,12 +2,11 @@
 // checked, and that's where amounts such as £450.00 end up, since they can't be read.
 
 import ./bitmap { Span }
-import ./carry
 import ./columns { Cell, Grid }
 import ./dates
+import ./labels
 import ./layout { Layout }
 import ./page { Line, Page }
-import ./wording
 
 pub data TextFigure { column: Size, word: Span }
 
@@ -58,9 +57,7 @@ fn is_figure(page: Page, phrase: Span, word: Span) -> Bool {
 // Takes the start of a phrase, and how far that is from the left edge.
 fn is_label(text: [u8], indent: Int, grid: Grid, layout: Layout) -> Bool {
   text.any(byte => byte.is_letter())
-    and (indent < grid.titles[layout.description].end
-      or wording.of_line(text) is not :ordinary
-      or carry.is_whole_line(text))
+    and (indent < grid.titles[layout.description].end or labels.of_line(text) is not :ordinary)
 }
 
 fn has_amount_in(cell: Cell, span: Span) -> Bool {

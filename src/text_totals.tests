@@ -6,7 +6,10 @@ import ./outputs
 import ./printer
 
 const currencies: List<Text> = ["£#", "#€", "NOK #", "#kr", "# kr", "(£#)", "#/h"]
-const labels: List<Text> = ["Total", "Dam total", "Page total", "Carried forward", "Ending bal."]
+
+const total_labels: List<Text> = [
+  "Total", "Dam total", "Page total", "Carried forward", "Ending bal.",
+]
 
 const not_figures: List<Text> = [
   "", "£999", "100.0%", "12.5 %", "31.03.94", "(1994.03.31)", "Mar 31,1994", "1.3.94-2.3.94",
@@ -43,7 +46,7 @@ test "each figure that a total has in a column of text is one problem" (
     }
 
     // With both a date and a name, it would be an entry.
-    label = printer.pick(edit rng, labels)
+    label = printer.pick(edit rng, total_labels)
     text.add(
       row(if label != "Dam total" and rng.chance(0.5) { "31/03/94" } else { "" }, label, cells)
     )

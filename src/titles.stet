@@ -2,6 +2,7 @@
 
 import ./amount { Notation }
 import ./bitmap { Span }
+import ./loose
 import ./page { Line, Page, is_letter }
 import ./wording
 
@@ -11,25 +12,12 @@ const title_slack = 8
 // word_count and says_date leave out the upper half, if it has one.
 pub data Title { name: Text, word_count: Int, says_date: Bool }
 
-// Returns a line's phrases, after its first, that are amounts with a point or a comma. They can be
-// told before the columns are known, while a whole number could be a code or a page number.
-pub fn figures(page: Page, line: Line, notation: Notation) -> List<Span> {
-  if not page.has_point(line.span()) { return [] }
-  page.phrases_of(line.span())[1..].filter(phrase => {
-    page.has_point(phrase) and amount.read(page.at(phrase), notation) is not none
-  })
-}
-
-pub fn has_figures(page: Page, line: Line, notation: Notation) -> Bool {
-  not figures(page, line, notation).is_empty()
-}
-
 // Returns the index of the line that looks most like titles for the page's first figures. But those
 // are part of the heading if they're on one line, and the next have more titles, without digits.
 pub fn find(page: Page, notation: Notation) -> Size? {
   var candidates = List<Size>(), first: Size? = none
   for index, line in page.lines {
-    if figures(page, line, notation).last() is some(figure) {
+    if loose.amounts(page, line, notation).last() is some(figure) {
       reach = figure.start - line.origin - title_slack
       field_count = page.phrases_of(line.span()).size
       best = candidates
