@@ -321,10 +321,10 @@ fn Journal.add_line(edit self, sheet: Sheet, index: Size, row: Row, layout: Layo
       _ = @report_unchecked(sheet, line, cells, number, layout)
       @report_garbled(page, cells, number, layout)
       figures = cells.map(cell => cell.figure)
-      var printed = Printed { line: number, role, label: label(page, cells), figures }
+      cut = sheet.cut_line(index, row, layout)
+      var printed = Printed { line: number, role, label: cut.label(), figures }
       if role is :carried and @columns is not none {
-        printed.says_opening =
-          carry.says_opening(printed.label, sheet.own_description(index, row, layout))
+        printed.says_opening = carry.says_opening(printed.label, cut.own_description())
         printed.says_closing = carry.says_closing(printed.label)
       }
 
@@ -340,12 +340,6 @@ fn Journal.add_line(edit self, sheet: Sheet, index: Size, row: Row, layout: Layo
     }
     :blank | :rule | :heading | :note => {}
   }
-}
-
-fn label(page: Page, cells: [Cell]) -> Text {
-  first = cells.find_where(cell => not cell.text.is_empty()) else return ""
-  if cells[first + 1..].all(cell => cell.text.is_empty()) { return page.text(cells[first].text) }
-  page.joined_text(cells.map(cell => cell.text))
 }
 
 fn Journal.start_entry(edit self, number: Int, layout: Layout) {

@@ -3,6 +3,7 @@
 import ./bitmap { Span }
 import ./carry
 import ./columns { Cell, Grid }
+import ./cut_line { CutLine, begins_with_key, keyed_wording }
 import ./labels
 import ./layout { Layout, TitlePlaces }
 import ./loose
@@ -160,6 +161,11 @@ pub fn Sheet.cells_of(self, row: Row) -> [Cell] {
   @cells[row.first_cell..row.first_cell + @grid.edges.size]
 }
 
+// Takes the latest row too.
+pub fn Sheet.cut_line(self, index: Size, row: Row, layout: Layout) -> CutLine {
+  CutLine { page: @page, grid: @grid, layout, line: @page.lines[index], cells: @cells_of(row) }
+}
+
 fn Sheet.text_at(self, index: Size) -> [u8] { @page.at(@page.lines[index].span()) }
 
 fn Sheet.is_titles(self, index: Int, layout: Layout) -> Bool {
@@ -168,7 +174,9 @@ fn Sheet.is_titles(self, index: Int, layout: Layout) -> Bool {
 
 fn Sheet.read_row(edit self, index: Size, layout: Layout, follows_total_rule: Bool = false) -> Row {
   var row = @cut_row(index, layout, follows_total_rule)
-  if @says_only_carried(index, row, layout) and not @is_wrapped_entry(index, row, layout) {
+  if row.shape is :blank | :rule | :titles | :page_foot | :carried { return row }
+  cut = @cut_line(index, row, layout)
+  if cut.has_figures() and says_only_carried(cut) and not @is_wrapped_entry(index, row, layout) {
     row.shape = :carried
   }
 
@@ -187,23 +195,18 @@ fn Sheet.cut_row(edit self, index: Size, layout: Layout, follows_total_rule: Boo
 
   first_cell = @cells.size
   @grid.cut(@page, line, layout.holds_amounts, layout.notation, edit @cells)
-  cells = @cells[first_cell..]
-  is_all_text = cells.all(cell => cell.figure is :absent)
+  cut = CutLine { page: @page, grid: @grid, layout, line, cells: @cells[first_cell..] }
+  is_all_text = not cut.has_figures()
   shape = if is_all_text {
-    @shape_without_figures(line, cells, layout)
+    shape_without_figures(cut)
   } else {
     // A rule that closes one total doesn't make another of the next entry.
-    ignores_rule = follows_total_rule and @has_two_texts(cells)
-    @shape_with_figures(
-      index,
-      cells,
-      if ignores_rule { none } else { @rule_above(index, layout) },
-      layout,
-    )
+    ignores_rule = follows_total_rule and has_two_texts(cut)
+    shape_with_figures(cut, if ignores_rule { none } else { @rule_above(index, layout) })
   }
 
   title_start = line.origin + @grid.titles[layout.description].start
-  description = cells[layout.description].text
+  description = cut.description()
   text_start = if shape is not :entry | :dated_text {
     line.start
   } else if description.is_empty() {
@@ -215,8 +218,8 @@ fn Sheet.cut_row(edit self, index: Size, layout: Layout, follows_total_rule: Boo
   indent = line.start - line.origin - @grid.titles[0].start
   has_loose_figure = is_all_text and loose.has_amounts(@page, line, layout.notation)
   could_be_entry = shape is :text | :remark | :continuation | :stray_amount
-    and @has_only_reference(cells, layout)
-    and not @could_be_total(line, description, layout)
+    and cut.has_only_reference()
+    and not could_be_total(cut)
   Row {
     shape,
     indent,
@@ -229,61 +232,47 @@ fn Sheet.cut_row(edit self, index: Size, layout: Layout, follows_total_rule: Boo
 
 // Whether a line has text in two columns, two or more spaces apart. A total's asterisks aren't
 // text.
-fn Sheet.has_two_texts(self, cells: [Cell]) -> Bool {
-  texts = cells
+fn has_two_texts(cut: CutLine) -> Bool {
+  texts = cut.cells
     .map(cell => cell.text)
-    .filter(text => @page.has_digit(text) or @page.at(text).any(is_letter))
+    .filter(text => cut.page.has_digit(text) or cut.page.at(text).any(is_letter))
   any at in 1..texts.size { texts[at].start - texts[at - 1].end >= 2 }
 }
 
-fn Sheet.shape_with_figures(
-  self,
-  index: Size,
-  cells: [Cell],
-  rule: Line?,
-  layout: Layout,
-) -> Shape {
-  line = @page.lines[index]
-  is_under_sum_rule =
-    rule is some(above) and above.start - above.origin >= @grid.titles[layout.description].end
-  description = cells[layout.description].text
-  is_keyed = @is_keyed(line, cells, layout)
-  words = if is_keyed {
-    @keyed_wording(line, description)
-  } else {
-    wording.of_line(@text_at(index))
-  }
-
-  match words {
+fn shape_with_figures(cut: CutLine, rule: Line?) -> Shape {
+  is_keyed = cut.is_keyed()
+  match if is_keyed { cut.keyed_wording() } else { wording.of_line(cut.text()) } {
     :carried => return :carried
     :page_total => return :page_total
     :total | :grand_total => return :total
-    :page_number if loose.amounts(@page, line, layout.notation).is_empty() => return :note
+    :page_number if not loose.has_amounts(cut.page, cut.line, cut.layout.notation) => return :note
     :page_number | :the_end | :ordinary => {}
   }
 
+  is_under_sum_rule = rule is some(above)
+    and above.start - above.origin >= cut.grid.titles[cut.layout.description].end
   if is_keyed {
-    return if is_under_sum_rule and wording.of_line(@text_at(index)).is_total() {
+    return if is_under_sum_rule and wording.of_line(cut.text()).is_total() {
       :total
     } else {
       :entry
     }
   }
 
-  is_bare = cells.all(cell => cell.text.is_empty())
+  is_bare = cut.cells.all(cell => cell.text.is_empty())
   if is_under_sum_rule or (is_bare and rule is not none) { return :total }
-  if not cells.any(cell => cell.figure is :amount(_)) { return :garbled }
+  if not cut.cells.any(cell => cell.figure is :amount(_)) { return :garbled }
   if is_bare {
-    return if @has_code_and_amount(cells, layout) { :unkeyed_entry } else { :bare_amounts }
+    return if has_code_and_amount(cut) { :unkeyed_entry } else { :bare_amounts }
   }
 
-  if @starts_in_keys(line, layout) { :entry } else { :unkeyed_entry }
+  if cut.starts_in_keys() { :entry } else { :unkeyed_entry }
 }
 
-fn Sheet.has_code_and_amount(self, cells: [Cell], layout: Layout) -> Bool {
+fn has_code_and_amount(cut: CutLine) -> Bool {
   var has_code = false, has_amount = false
-  for column, cell in cells {
-    if layout.holds_codes[column] and cell.is_code(@page) {
+  for column, cell in cut.cells {
+    if cut.layout.holds_codes[column] and cell.is_code(cut.page) {
       has_code = true
     } else if cell.figure is :amount(_) {
       has_amount = true
@@ -293,29 +282,30 @@ fn Sheet.has_code_and_amount(self, cells: [Cell], layout: Layout) -> Bool {
   has_code and has_amount
 }
 
-fn Sheet.shape_without_figures(self, line: Line, cells: [Cell], layout: Layout) -> Shape {
-  if stray.is_total(@page, line, layout.notation) { return :stray_total }
-  description = cells[layout.description].text
-  is_dated = @is_dated(line, cells, layout)
-  if is_dated and stray.is_total_description(@page, line, description, layout.notation) {
+fn shape_without_figures(cut: CutLine) -> Shape {
+  CutLine { page, layout, line, cells, .. } = cut
+  if stray.is_total(page, line, layout.notation) { return :stray_total }
+  description = cut.description()
+  is_dated = cut.is_dated()
+  if is_dated and stray.is_total_description(page, line, description, layout.notation) {
     return :stray_total
   }
 
-  if @shape_of_text_total(line, cells, layout) is some(shape) { return shape }
+  if shape_of_text_total(cut) is some(shape) { return shape }
   if is_dated {
-    return if @is_blank_carried(line, description) { :note } else { :dated_text }
+    return if is_blank_carried(cut) { :note } else { :dated_text }
   }
 
-  first_phrase = @page.at(@page.first_phrase(line))
+  first_phrase = page.at(page.first_phrase(line))
   is_total_label = wording.is_total_label(first_phrase)
-  if loose.amounts(@page, line, layout.notation).any(figure => figure.end == line.end)
-      or (not is_total_label and stray.could_be_total(@page, line, layout.notation)) {
+  if loose.amounts(page, line, layout.notation).any(figure => figure.end == line.end)
+      or (not is_total_label and stray.could_be_total(page, line, layout.notation)) {
     return :stray_amount
   }
 
-  text = @page.at(line.span())
+  text = cut.text()
   words = wording.of_line(text)
-  has_digit = @page.has_digit(line.span())
+  has_digit = page.has_digit(line.span())
   if (words is :carried and not wording.names_account(text))
       or words is :page_number | :the_end
       or carry.is_whole_line(text)
@@ -341,11 +331,11 @@ fn Sheet.shape_without_figures(self, line: Line, cells: [Cell], layout: Layout) 
 }
 
 // Tells a total, carried or not, whose only figures are in columns of text.
-fn Sheet.shape_of_text_total(self, line: Line, cells: [Cell], layout: Layout) -> Shape? {
-  figure = try text_totals.figures(@page, line, cells, @grid, layout).first()
-  is_keyed = @is_keyed(line, cells, layout)
-  span = if is_keyed { cells[layout.description].text } else { @page.first_phrase(line) }
-  label = @page.bytes[min(span.start, figure.word.start)..min(span.end, figure.word.start)]
+fn shape_of_text_total(cut: CutLine) -> Shape? {
+  figure = try text_totals.figures(cut.page, cut.line, cut.cells, cut.grid, cut.layout).first()
+  is_keyed = cut.is_keyed()
+  span = if is_keyed { cut.description() } else { cut.page.first_phrase(cut.line) }
+  label = cut.page.bytes[min(span.start, figure.word.start)..min(span.end, figure.word.start)]
   words = labels.of_description(label)
   has_name = words is :ordinary and not is_keyed and wording.is_total_label(label)
   match if has_name { wording.of_line(label) } else { words } {
@@ -358,10 +348,10 @@ fn Sheet.shape_of_text_total(self, line: Line, cells: [Cell], layout: Layout) ->
 
 // Takes a dated line with no amounts. If it has a reference too, "Prior balance" may only be the
 // start of its description.
-fn Sheet.is_blank_carried(self, line: Line, description: Span) -> Bool {
-  @keyed_wording(line, description) is :carried
-    or (carry.is_whole_description(@page.at(description))
-      and not @has_date_and_reference(line, description))
+fn is_blank_carried(cut: CutLine) -> Bool {
+  cut.keyed_wording() is :carried
+    or (carry.is_whole_description(cut.page.at(cut.description()))
+      and not cut.has_date_and_reference())
 }
 
 // Returns the line above, if it's a rule that doesn't underline the titles.
@@ -370,121 +360,51 @@ fn Sheet.rule_above(self, index: Size, layout: Layout) -> Line? {
   if @page.is_rule(above) and not @is_titles(index - 2, layout) { above } else { none }
 }
 
-fn Sheet.starts_in_keys(self, line: Line, layout: Layout) -> Bool {
-  line.start - line.origin < @grid.edges[layout.description]
-}
-
-// Whether a line has a description, with a date or a reference to the left of it.
-fn Sheet.is_keyed(self, line: Line, cells: [Cell], layout: Layout) -> Bool {
-  @begins_with_key(line, cells[layout.description].text, layout)
-    or (@page.has_digit(@page.first_word(line)) and @is_dated(line, cells, layout))
-}
-
-// The same, as far as can be told without the line's other cells.
-fn Sheet.begins_with_key(self, line: Line, description: Span, layout: Layout) -> Bool {
-  if description.is_empty() or not @starts_in_keys(line, layout) { return false }
-  key = @page.first_word(line)
-  @page.has_digit(key)
-    and (@page.ink.is_after_gap(description.start) or wording.is_date(@page.at(key)))
-}
-
-// Whether a line has a description, and begins with a date or has one under a title for it.
-fn Sheet.is_dated(self, line: Line, cells: [Cell], layout: Layout) -> Bool {
-  if cells[layout.description].text.is_empty() or not @starts_in_keys(line, layout) { return false }
-  wording.is_date(@page.at(@page.first_word(line))) or any column in 0..layout.description {
-    layout.titles[column].says_date and wording.is_date_cell(@page.at(cells[column].text))
-  }
-}
-
-// Whether a line has a reference and a description, and leaves the table's date blank.
-fn Sheet.has_only_reference(self, cells: [Cell], layout: Layout) -> Bool {
-  date = cells[layout.date_column else return false].text
-  description = cells[layout.description].text
-  date.is_empty() and not description.is_empty() and any column in 0..layout.description {
-    key = cells[column].text
-
-    // A section's name may run through both columns.
-    not layout.holds_amounts[column]
-      and @page.has_digit(key)
-      and (@page.ink.is_after_gap(description.start) or not @page.at(key).has(' '))
-  }
-}
-
 // Takes a line with a reference, and nothing under the amounts.
-fn Sheet.could_be_total(self, line: Line, description: Span, layout: Layout) -> Bool {
-  @keyed_wording(line, description) is :carried
-    or carry.is_whole_line(@page.at(line.span()))
-    or stray.could_be_total(@page, line, layout.notation)
-    or stray.is_total_description(@page, line, description, layout.notation)
+fn could_be_total(cut: CutLine) -> Bool {
+  cut.keyed_wording() is :carried
+    or carry.is_whole_line(cut.text())
+    or stray.could_be_total(cut.page, cut.line, cut.layout.notation)
+    or stray.is_total_description(cut.page, cut.line, cut.description(), cut.layout.notation)
 }
 
 // Whether a line is an entry if it has figures, and there's no rule above it.
 pub fn Sheet.is_worded_as_entry(self, line: Line, description: Span, layout: Layout) -> Bool {
-  @begins_with_key(line, description, layout)
-    and @keyed_wording(line, description) is :ordinary
+  line.start - line.origin < @grid.edges[layout.description]
+    and begins_with_key(@page, line, description)
+    and keyed_wording(@page, line, description) is :ordinary
     and carry.has_other_words(@page.at(description))
 }
 
-fn Sheet.keyed_wording(self, line: Line, description: Span) -> Wording {
-  if wording.of_description(@page.at(line.span())) is :carried { return :carried }
-  wording.of_description(@page.at(description))
-}
-
-// Whether a line has figures, and its whole description says that it's a carried total.
-fn Sheet.says_only_carried(self, index: Size, row: Row, layout: Layout) -> Bool {
-  if row.shape is :blank | :rule | :titles | :page_foot | :carried { return false }
-  cells = @cells_of(row)
-  if cells.all(cell => cell.figure is :absent) { return false }
-
+// Whether a line's whole description says that it's a carried total.
+fn says_only_carried(cut: CutLine) -> Bool {
   // This is only for speed. It rules out most entries by one word.
-  own_cell = cells[layout.description].text
-  if carry.has_other_words(@page.at(own_cell)) { return false }
+  own_cell = cut.description()
+  if carry.has_other_words(cut.page.at(own_cell)) { return false }
 
   // A label may lie anywhere on its line.
-  if carry.is_whole_line(@text_at(index)) { return true }
+  if carry.is_whole_line(cut.text()) { return true }
 
   // Words under the amounts are part of the description.
   var end = own_cell.end
-  for column in layout.description + 1..cells.size {
-    text = cells[column].text
-    if layout.holds_amounts[column] and not text.is_empty() { end = text.end }
+  for column in cut.layout.description + 1..cut.cells.size {
+    text = cut.cells[column].text
+    if cut.layout.holds_amounts[column] and not text.is_empty() { end = text.end }
   }
 
-  description = @page.trimmed(own_cell.start, end)
-  carry.is_whole_description(@page.at(description))
-    and (@is_keyed(@page.lines[index], cells, layout)
-      or not @ends_longer_label(@page.lines[index], description))
-}
-
-// Returns the latest row's description, or nothing if that's only the end of a longer label.
-pub fn Sheet.own_description(self, index: Size, row: Row, layout: Layout) -> Text {
-  description = @cells_of(row)[layout.description].text
-  if @ends_longer_label(@page.lines[index], description) { "" } else { @page.text(description) }
-}
-
-// Whether a description is just the part of a label that reaches its column.
-fn Sheet.ends_longer_label(self, line: Line, description: Span) -> Bool {
-  before = @words_before(line, description).last() else return false
-  before.end + 1 == description.start and not @page.has_digit(before)
+  description = cut.page.trimmed(own_cell.start, end)
+  carry.is_whole_description(cut.page.at(description))
+    and (cut.is_keyed() or not cut.ends_longer_label(description))
 }
 
 // Whether a line has both a date and a reference, and more of its description is under it. Text
 // under any other carried total could be a section's name, or belong to the page before.
 fn Sheet.is_wrapped_entry(edit self, index: Size, row: Row, layout: Layout) -> Bool {
   if row.shape is not :entry or index + 1 == @page.lines.size { return false }
-  description = @cells_of(row)[layout.description].text
   next = @cut_row(index + 1, layout)
-  @has_date_and_reference(@page.lines[index], description)
+  @cut_line(index, row, layout).has_date_and_reference()
     and next.shape is :text | :continuation
     and next.text_offset >= row.text_offset
-}
-
-fn Sheet.has_date_and_reference(self, line: Line, description: Span) -> Bool {
-  @words_before(line, description).count(key => @page.has_digit(key)) >= 2
-}
-
-fn Sheet.words_before(self, line: Line, description: Span) -> List<Span> {
-  @page.words_of(Span { start: line.start, end: description.start })
 }
 
 // False if the page's first titles come after some entries, as when each section has its own.
