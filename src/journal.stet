@@ -4,16 +4,14 @@
 import ./balances { BalanceColumns, Running }
 import ./carry
 import ./columns { Cell, Figure }
+import ./cut_line { CutLine }
 import ./layout { Layout }
-import ./loose
 import ./ordinary { Copier }
-import ./page { Line, Page }
+import ./problems { garbled_count }
 import ./records { Record, Records, Start }
 import ./roles { Context, Role, has_figures }
 import ./scope { Posting, Scope }
-import ./sheet { Row, Sheet }
-import ./text_totals
-import ./bitmap { Span }
+import ./sheet { Row, Shape, Sheet }
 
 // Each line is counted from 0 at the start of the batch.
 pub type Event =
@@ -101,6 +99,16 @@ spec fn Journal.has_only_reported(self, before: Journal, count: Int) -> Bool {
     and problem_count(@events) >= problem_count(before.events) + count
 }
 
+// Whether it has gained just one line of an entry, and reported each figure there that can't be
+// read.
+spec fn Journal.has_added_line(self, before: Journal, cells: [Cell], new_entries: Int) -> Bool {
+  @postings() == before.postings() + postings_of(cells)
+    and @entry_count() == before.entry_count() + new_entries
+    and @records.count() == before.records.count() + new_entries
+    and totals_in(@events) == totals_in(before.events)
+    and problem_count(@events) >= problem_count(before.events) + garbled_count(cells)
+}
+
 // The amounts in a line's cells, from left to right.
 spec fn postings_of(cells: [Cell]) -> [Posting] {
   last = cells.last() else return []
@@ -112,8 +120,6 @@ spec fn postings_of(cells: [Cell]) -> [Posting] {
       []
     }
 }
-
-spec fn garbled_count(cells: [Cell]) -> Int { cells.count(cell => cell.figure is :garbled) }
 
 // The memory that pages are read in, which is used again for each.
 pub type Desk { sheet: Sheet, copier: Copier, columns: BalanceColumns? }
@@ -291,72 +297,51 @@ fn Journal.add_line(edit self, sheet: Sheet, index: Size, row: Row, layout: Layo
       }
   }
 
-  page = sheet.page
   number = @line_count + index
-  line = page.lines[index]
   follows_entry = @context.follows_entry
   role = @context.next_role(row)
   @roles.push(role)
   prove @roles.count_of(:detail) == (old @roles).count_of(:detail) + Int(role is :detail)
   prove @roles.count_of(:unknown) == (old @roles).count_of(:unknown) + Int(role is :unknown)
   match role {
-    :detail | :wrapped => {
-      has_amounts = row.shape is :unkeyed_entry | :bare_amounts
-      is_late = role is :wrapped and has_amounts and @entries is none
-      if role is :detail {
-        @start_entry(number, layout)
-      } else if is_late {
-        @push(:late_amounts(number))
-      } else if not has_amounts and not follows_entry {
-        @push(:late_text(number))
-      }
-
-      @add_to_entry(page, sheet.cells_of(row), number, layout)
-      if is_late { @end_entries() }  // The next entry may be in another account.
-    }
-    :section => @push(:section(page.text(line.span()), row.indent))
-    :total | :page_total | :carried => {
-      cells = sheet.cells_of(row)
-      @report_misplaced(sheet, line, cells, number, layout)
-      _ = @report_unchecked(sheet, line, cells, number, layout)
-      @report_garbled(page, cells, number, layout)
-      figures = cells.map(cell => cell.figure)
-      cut = sheet.cut_line(index, row, layout)
-      var printed = Printed { line: number, role, label: cut.label(), figures }
-      if role is :carried and @columns is not none {
-        printed.says_opening = carry.says_opening(printed.label, cut.own_description())
-        printed.says_closing = carry.says_closing(printed.label)
-      }
-
-      @push(:total(printed))
-    }
+    :detail => @start_entry(sheet.cut_line(index, row, layout), number)
+    :wrapped =>
+      @continue_entry(sheet.cut_line(index, row, layout), number, row.shape, follows_entry)
+    :total | :page_total | :carried => @add_total(sheet.cut_line(index, row, layout), number, role)
+    :section => @push(:section(sheet.page.text(sheet.page.lines[index].span()), row.indent))
     :unknown => {
-      is_reported = row.shape is :stray_total
-        and @context.is_in_table
-        and @report_unchecked(sheet, line, sheet.cells_of(row), number, layout) > 0
-      if not is_reported {
-        @push(:problem(number, "can't tell what this line is: {page.text(line.span())}"))
-      }
+      cut = sheet.cut_line(index, row, layout)
+      @report(number, problems.of_unknown(cut, row.shape, @context.is_in_table))
     }
     :blank | :rule | :heading | :note => {}
   }
 }
 
-fn Journal.start_entry(edit self, number: Int, layout: Layout) {
-  claim @records.count() == (old self).records.count() + 1
-  claim @entry_count() == (old self).entry_count() + 1 and @postings() == (old self).postings()
+fn Journal.start_entry(edit self, cut: CutLine, number: Int) {
+  claim @has_added_line(old self, cut.cells, new_entries: 1)
 
-  @records.start(number, layout)
-  latest(edit @entries, layout).count_entries(number, 1)
+  @records.start(number, cut.layout)
+  latest(edit @entries, cut.layout).count_entries(number, 1)
+  @add_to_entry(cut, number)
 }
 
-fn Journal.add_to_entry(edit self, page: Page, cells: [Cell], number: Int, layout: Layout) {
-  claim @postings() == (old self).postings() + postings_of(cells)
-  claim @entry_count() == (old self).entry_count()
-    and @records.count() == (old self).records.count()
-  claim totals_in(@events) == totals_in(old @events)
-  claim problem_count(@events) >= problem_count(old @events) + garbled_count(cells)
+// Adds a wrapped line. It's late if something has come between it and the rest of its entry, such
+// as a page break. The audit is told, since a new section may have started there.
+fn Journal.continue_entry(edit self, cut: CutLine, number: Int, shape: Shape, follows_entry: Bool) {
+  claim @has_added_line(old self, cut.cells, new_entries: 0)
 
+  has_amounts = shape is :unkeyed_entry | :bare_amounts
+  has_late_amounts = has_amounts and @entries is none
+  if has_late_amounts { @push(:late_amounts(number)) }
+  if not has_amounts and not follows_entry { @push(:late_text(number)) }
+  @add_to_entry(cut, number)
+  if has_late_amounts { @end_entries() }  // The next entry may be in another account.
+}
+
+fn Journal.add_to_entry(edit self, cut: CutLine, number: Int) {
+  claim @has_added_line(old self, cut.cells, new_entries: 0)
+
+  CutLine { page, layout, cells, .. } = cut
   @records.add_line(page, cells, layout)
   for column, cell in cells {
     // The cells to the left have been posted.
@@ -374,7 +359,36 @@ fn Journal.add_to_entry(edit self, page: Page, cells: [Cell], number: Int, layou
     @running.push(Running { line: number, printed, change })
   }
 
-  @report_garbled(page, cells, number, layout)
+  @report(number, problems.of_entry(cut))
+}
+
+fn Journal.add_total(edit self, cut: CutLine, number: Int, role: Role) {
+  claim @postings() == (old self).postings() and @entry_count() == (old self).entry_count()
+  claim totals_in(@events).last() is some(total)
+    and totals_in(@events) == totals_in(old @events) + [total]
+    and total.role == role
+    and total.figures == cut.cells.map(cell => cell.figure)
+  claim problem_count(@events) >= problem_count(old @events) + garbled_count(cut.cells)
+
+  @report(number, problems.of_total(cut))
+  figures = cut.cells.map(cell => cell.figure)
+  var printed = Printed { line: number, role, label: cut.label(), figures }
+  if role is :carried and @columns is not none {
+    printed.says_opening = carry.says_opening(printed.label, cut.own_description())
+    printed.says_closing = carry.says_closing(printed.label)
+  }
+
+  @push(:total(printed))
+}
+
+fn Journal.report(edit self, number: Int, take messages: List<Text>) {
+  claim @has_only_reported(old self, old messages.size)
+
+  for at, message in take messages {
+    invariant @has_only_reported(old self, at)
+
+    @push(:problem(number, message))
+  }
 }
 
 fn latest(edit entries: Scope?, layout: Layout) -> edit Scope {
@@ -400,76 +414,4 @@ fn Journal.push(edit self, take event: Event) {
 
   @end_entries()
   @events.push(event)
-}
-
-// Reports a total's figures in the columns of text right of the description, and returns how many.
-fn Journal.report_unchecked(
-  edit self,
-  sheet: Sheet,
-  line: Line,
-  cells: [Cell],
-  number: Int,
-  layout: Layout,
-) -> Size {
-  claim @has_only_reported(old self, result)
-
-  figures = text_totals.figures(sheet.page, line, cells, sheet.grid, layout)
-  for figure in figures {
-    (title, text) = (layout.titles[figure.column].name, sheet.page.text(figure.word))
-    @push(:problem(number, "{title} can't be checked: {text} isn't under a column of amounts"))
-  }
-
-  figures.size
-}
-
-// Reports a total's amounts that are in the other columns of text.
-fn Journal.report_misplaced(
-  edit self,
-  sheet: Sheet,
-  line: Line,
-  cells: [Cell],
-  number: Int,
-  layout: Layout,
-) {
-  claim @has_only_reported(old self, 0)
-
-  // A line's first phrase isn't a figure, and its label is usually no more than that.
-  page = sheet.page
-  label_end = page.first_phrase(line).end
-  if cells.all(cell => cell.text.is_empty() or cell.text.end <= label_end) { return }
-
-  for figure in loose.amounts(page, line, layout.notation) {
-    word = page.words_of(figure).first_where(each => page.has_point(each))
-      else panic("a figure has a point")
-    if text_totals.column_of(word, line, sheet.grid, layout) is not none { continue }
-
-    is_misplaced = any column in 0..cells.size {
-      text = cells[column].text
-      not layout.holds_amounts[column] and text.start <= figure.start < text.end
-    }
-
-    // If the 12 of "12 450.00" was left in a column of text, it's no part of the amount.
-    is_two_numbers = cells.any(cell => {
-      figure.start < cell.printed.start
-        and cell.printed.end == figure.end
-        and page.has_point(cell.printed)
-        and page.has_digit(Span { start: figure.start, end: cell.printed.start })
-    })
-
-    if is_misplaced and not is_two_numbers {
-      @push(:problem(number, "{page.text(figure)} isn't under a column of amounts"))
-    }
-  }
-}
-
-fn Journal.report_garbled(edit self, page: Page, cells: [Cell], number: Int, layout: Layout) {
-  claim @has_only_reported(old self, garbled_count(cells))
-
-  for column, cell in cells {
-    invariant @has_only_reported(old self, garbled_count(cells[..column]))
-
-    if cell.figure is not :garbled { continue }
-    title = layout.titles[column].name
-    @push(:problem(number, "{title} can't be read as an amount: {page.text(cell.printed)}"))
-  }
 }

@@ -11,13 +11,13 @@ import ./amount { Notation }
 import ./bitmap { LineMask, Span, line_room, low_bits }
 import ./columns { Grid, is_sign }
 import ./layout { Layout }
+import ./misplaced
 import ./money { Marks }
 import ./page { Line, Page, stand_in }
 import ./records { Omission, Records, Start }
 import ./scope { Posting }
 import ./sheet { Row, Sheet }
 import ./spaced
-import ./stray
 import ./vocabulary { is_surely_name }
 import ./wording
 
@@ -365,7 +365,10 @@ inline fn Copier.copy_description(
 inline fn Copier.is_wrapped(self, page: Page, line: Line) -> Bool {
   if line.end - line.origin > @middle.end { return false }
   if wording.is_page_turn(page.at(line.span())) { return false }
-  if page.has_point(line.span()) and stray.is_total(page, line, @notation) { return false }
+  if page.has_point(line.span()) and misplaced.is_stray_total(page, line, @notation) {
+    return false
+  }
+
   not (@middle.is_before_amounts and is_sign(page.bytes[line.end - 1])) and not page.is_rule(line)
 }
 

@@ -4,12 +4,10 @@ import ./bitmap { Span }
 import ./carry
 import ./columns { Cell, Grid }
 import ./cut_line { CutLine, begins_with_key, keyed_wording }
-import ./labels
 import ./layout { Layout, TitlePlaces }
 import ./loose
+import ./misplaced
 import ./page { Line, Page, is_letter }
-import ./stray
-import ./text_totals
 import ./wording { Wording }
 
 pub type Shape =
@@ -219,7 +217,7 @@ fn Sheet.cut_row(edit self, index: Size, layout: Layout, follows_total_rule: Boo
   has_loose_figure = is_all_text and loose.has_amounts(@page, line, layout.notation)
   could_be_entry = shape is :text | :remark | :continuation | :stray_amount
     and cut.has_only_reference()
-    and not could_be_total(cut)
+    and not misplaced.could_be_total(cut)
   Row {
     shape,
     indent,
@@ -284,22 +282,15 @@ fn has_code_and_amount(cut: CutLine) -> Bool {
 
 fn shape_without_figures(cut: CutLine) -> Shape {
   CutLine { page, layout, line, cells, .. } = cut
-  if stray.is_total(page, line, layout.notation) { return :stray_total }
-  description = cut.description()
-  is_dated = cut.is_dated()
-  if is_dated and stray.is_total_description(page, line, description, layout.notation) {
-    return :stray_total
-  }
-
-  if shape_of_text_total(cut) is some(shape) { return shape }
-  if is_dated {
+  if misplaced.shape_of(cut) is some(shape) { return shape }
+  if cut.is_dated() {
     return if is_blank_carried(cut) { :note } else { :dated_text }
   }
 
   first_phrase = page.at(page.first_phrase(line))
   is_total_label = wording.is_total_label(first_phrase)
-  if loose.amounts(page, line, layout.notation).any(figure => figure.end == line.end)
-      or (not is_total_label and stray.could_be_total(page, line, layout.notation)) {
+  if loose.amounts(page, line, layout.notation).any(phrase => phrase.end == line.end)
+      or (not is_total_label and misplaced.has_total_words(cut)) {
     return :stray_amount
   }
 
@@ -330,22 +321,6 @@ fn shape_without_figures(cut: CutLine) -> Shape {
   }
 }
 
-// Tells a total, carried or not, whose only figures are in columns of text.
-fn shape_of_text_total(cut: CutLine) -> Shape? {
-  figure = try text_totals.figures(cut.page, cut.line, cut.cells, cut.grid, cut.layout).first()
-  is_keyed = cut.is_keyed()
-  span = if is_keyed { cut.description() } else { cut.page.first_phrase(cut.line) }
-  label = cut.page.bytes[min(span.start, figure.word.start)..min(span.end, figure.word.start)]
-  words = labels.of_description(label)
-  has_name = words is :ordinary and not is_keyed and wording.is_total_label(label)
-  match if has_name { wording.of_line(label) } else { words } {
-    :carried => :carried
-    :page_total => :page_total
-    :total | :grand_total => :total
-    :page_number | :the_end | :ordinary => none
-  }
-}
-
 // Takes a dated line with no amounts. If it has a reference too, "Prior balance" may only be the
 // start of its description.
 fn is_blank_carried(cut: CutLine) -> Bool {
@@ -358,14 +333,6 @@ fn is_blank_carried(cut: CutLine) -> Bool {
 fn Sheet.rule_above(self, index: Size, layout: Layout) -> Line? {
   above = try @page.lines.get(index - 1)
   if @page.is_rule(above) and not @is_titles(index - 2, layout) { above } else { none }
-}
-
-// Takes a line with a reference, and nothing under the amounts.
-fn could_be_total(cut: CutLine) -> Bool {
-  cut.keyed_wording() is :carried
-    or carry.is_whole_line(cut.text())
-    or stray.could_be_total(cut.page, cut.line, cut.layout.notation)
-    or stray.is_total_description(cut.page, cut.line, cut.description(), cut.layout.notation)
 }
 
 // Whether a line is an entry if it has figures, and there's no rule above it.
