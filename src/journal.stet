@@ -11,7 +11,8 @@ import ./problems { garbled_count }
 import ./records { Record, Records, Start }
 import ./roles { Context, Role, has_figures }
 import ./scope { Posting, Scope }
-import ./sheet { Row, Shape, Sheet }
+import ./shapes { Row, Shape }
+import ./sheet { Sheet }
 
 // Each line is counted from 0 at the start of the batch.
 pub type Event =

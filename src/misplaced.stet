@@ -18,7 +18,7 @@ import ./dates
 import ./labels
 import ./loose
 import ./page { Line, Page }
-import ./sheet { Shape }
+import ./shapes { Shape }
 import ./wording
 
 // Takes a line with nothing under the amounts. If it begins with a total's label and its figure can

@@ -1,7 +1,7 @@
 // Copies ordinary entries straight from a page's masks to their records.
 //
 // An ordinary entry has a date or a reference, a description and an amount, and keeps out of the
-// gutters. That's most of any ledger. This takes only lines to which sheet.stet and roles.stet
+// gutters. That's most of any ledger. This takes only lines to which shapes.stet and roles.stet
 // would give the same cells and roles, and stops at the first that it isn't sure of.
 //
 // The loop in copy_lines is the program's busiest. Whatever is rare is kept in calls out of it.
@@ -16,7 +16,8 @@ import ./money { Marks }
 import ./page { Line, Page, stand_in }
 import ./records { Omission, Records, Start }
 import ./scope { Posting }
-import ./sheet { Row, Sheet }
+import ./shapes { Row }
+import ./sheet { Sheet }
 import ./spaced
 import ./vocabulary { is_surely_name }
 import ./wording
@@ -199,9 +200,9 @@ inline fn Copier.copy_entry(
   keys = ink.left & @all_keys
   description = Span { start: line.origin + first, end: line.origin + last }
   if not (has_digit_in_each(row, keys) and row[first - 2] == ' ') {
-    if not sheet.is_worded_as_entry(line, description, layout) { return none }
+    if not shapes.is_worded_as_entry(sheet, line, description, layout) { return none }
   } else if not is_surely_name(row.load_le64(first)) {
-    if not is_worded_as_entry(sheet, line, description, layout) { return none }
+    if not has_entry_description(sheet, line, description, layout) { return none }
   }
 
   var at = start
@@ -311,9 +312,9 @@ inline fn has_digit_in_each(row: [u8], words: u64) -> Bool {
 }
 
 // Takes a line whose keys all have digits, and stand apart from its description.
-fn is_worded_as_entry(sheet: Sheet, line: Line, description: Span, layout: Layout) -> Bool {
+fn has_entry_description(sheet: Sheet, line: Line, description: Span, layout: Layout) -> Bool {
   wording.is_surely_ordinary(sheet.page.at(description))
-    or sheet.is_worded_as_entry(line, description, layout)
+    or shapes.is_worded_as_entry(sheet, line, description, layout)
 }
 
 // Copies up to 64 bytes to the text, and returns where they end there.

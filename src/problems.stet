@@ -4,7 +4,7 @@
 import ./columns { Cell }
 import ./cut_line { CutLine }
 import ./misplaced
-import ./sheet { Shape }
+import ./shapes { Shape }
 
 pub spec fn garbled_count(cells: [Cell]) -> Int { cells.count(cell => cell.figure is :garbled) }
 

@@ -1,6 +1,6 @@
 // Gives each line its role, from its shape and the lines before it, which may be on earlier pages.
 
-import ./sheet { Row, Shape }
+import ./shapes { Row, Shape }
 
 const max_hanging_indent = 4
 
@@ -76,7 +76,7 @@ pub fn Context.next_role(edit self, row: Row) -> Role {
 
   role = if @is_in_table and @continues_entry(row) {
     :wrapped
-  } else if not @is_in_table and row.has_loose_figure and row.shape is not :heading {
+  } else if not @is_in_table and row.has_loose_amount and row.shape is not :heading {
     :unknown  // A cover's figures needn't line up with the table's.
   } else if @is_in_table and @starts_undated_entry(row) {
     :detail

@@ -1,6 +1,7 @@
 import random
 import ./outputs
 import ./printer { pick }
+import ./shapes { Shape }
 
 const first_page = """
   FJELLVANN KRAFT                          PAGE    1
