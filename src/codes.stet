@@ -1,28 +1,25 @@
 // Tells which columns of amounts only hold codes, such as invoice numbers.
 
 import ./layout { Layout }
-import ./roles { Context }
-import ./sheet { Sheet }
+import ./reader { Reader }
 
 // Takes a report's first pages. A column of codes has no other numbers on its entries, and either
 // is unsummed, or there are totals and none has a figure in it.
 pub fn find_columns(pages: [[u8]], layout: Layout) -> List<Bool> {
   var is_possible = copy layout.holds_amounts, has_totals = false
-  var sheet = Sheet.new(), context = Context.new()
+  var reader = Reader.new()
   for page in pages {
-    sheet.load(page, layout)
-    context.start_page(sheet.has_titles_on_top)
-    while sheet.has_rows() {
-      row = sheet.next_row(layout, context.follows_total_rule)
-      match context.next_role(row) {
-        :detail | :wrapped => for column, cell in sheet.cells_of(row) {
-          if cell.figure is :amount(_) and not cell.is_code(sheet.page) {
+    reader.start_page(page, layout)
+    while reader.has_lines() {
+      match reader.next_line(layout).role {
+        :detail | :wrapped => for column, cell in reader.cells {
+          if cell.figure is :amount(_) and not cell.is_code(reader.sheet.page) {
             is_possible[column] = false
           }
         }
         :total | :page_total | :carried => {
           has_totals = true
-          for column, cell in sheet.cells_of(row) {
+          for column, cell in reader.cells {
             if cell.figure is not :absent and not layout.is_unsummed[column] {
               is_possible[column] = false
             }

@@ -17,6 +17,9 @@ pub data CutLine {
 
 pub fn CutLine.text(self) -> [u8] { @page.at(@line.span()) }
 
+// Returns its words, with one space between them.
+pub fn CutLine.words(self) -> Text { @page.text(@line.span()) }
+
 pub fn CutLine.description(self) -> Span { @cells[@layout.description].text }
 
 pub fn CutLine.has_figures(self) -> Bool { @cells.any(cell => cell.figure is not :absent) }

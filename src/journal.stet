@@ -8,11 +8,10 @@ import ./cut_line { CutLine }
 import ./layout { Layout }
 import ./ordinary { Copier }
 import ./problems { garbled_count }
+import ./reader { Reader, Reading }
 import ./records { Record, Records, Start }
 import ./roles { Context, Role, has_figures }
 import ./scope { Posting, Scope }
-import ./shapes { Row, Shape }
-import ./sheet { Sheet }
 
 // Each line is counted from 0 at the start of the batch.
 pub type Event =
@@ -63,7 +62,6 @@ pub type Journal {
   pub readonly roles: List<Role> = [],  // one for each line
   pub readonly line_count: Int = 0,
   columns: BalanceColumns?,
-  context: Context,
   entries: Scope? = none,       // since the last event
   running: List<Running> = [],  // of those entries
 }
@@ -123,10 +121,10 @@ spec fn postings_of(cells: [Cell]) -> [Posting] {
 }
 
 // The memory that pages are read in, which is used again for each.
-pub type Desk { sheet: Sheet, copier: Copier, columns: BalanceColumns? }
+pub type Desk { reader: Reader, copier: Copier, columns: BalanceColumns? }
 
 pub fn Desk.new(layout: Layout, columns: BalanceColumns? = none) -> Desk {
-  Desk { sheet: Sheet.new(), copier: Copier.new(layout.notation), columns }
+  Desk { reader: Reader.new(), copier: Copier.new(layout.notation), columns }
 }
 
 // What the earlier batches will hand over can nearly always be told from their last page.
@@ -146,51 +144,59 @@ pub fn Desk.read(edit self, pages: [[u8]], layout: Layout, edit handover: Handov
   claim result.follows_roles() and result.entries is none
 
   records = Records.new(handover.record.take(), pages.sum(page => page.size))
-  var journal = Journal { records, columns: @columns, context: handover.context }
+  var journal = Journal { records, columns: @columns }
   journal.events.reserve(8 * pages.size)
   journal.roles.reserve(64 * pages.size)
+  @reader.resume(handover.context)
   for page in pages {
-    @sheet.load(page, layout)
-    journal.add_page(edit @sheet, edit @copier, layout)
+    @reader.start_page(page, layout)
+    journal.add_page(edit @reader, edit @copier, layout)
   }
 
   journal.end_entries()
+  handover.context = @reader.context
   journal.end_records(edit handover)
   journal
 }
 
 fn Journal.end_records(edit self, edit handover: Handover) {
-  handover.context = @context
-  if @context.has_open_entry() { handover.record = @records.take_last() } else { @records.finish() }
+  if handover.context.has_open_entry() {
+    handover.record = @records.take_last()
+  } else {
+    @records.finish()
+  }
 }
 
-fn Journal.add_page(edit self, edit sheet: Sheet, edit copier: Copier, layout: Layout) {
+fn Journal.add_page(edit self, edit reader: Reader, edit copier: Copier, layout: Layout) {
   proved require @follows_roles()
   claim @follows_roles()
 
-  // No amount is lost again, and no row is passed over.
+  // No amount is lost again, and no line is passed over.
   claim (old self).postings().is_prefix_of(@postings())
-  claim not sheet.has_rows()
-  claim Journal.add_line.calls.size == Sheet.next_row.calls.size
+  claim not reader.has_lines()
+  claim Journal.add_line.calls.size == Reader.next_line.calls.size
 
-  if sheet.page.lines.any(line => not line.is_blank()) { @push(:page) }
-  @context.start_page(sheet.has_titles_on_top)
-  copier.start_page(sheet.grid, layout)
-  while sheet.has_rows() {
+  if reader.sheet.page.lines.any(line => not line.is_blank()) { @push(:page) }
+  copier.start_page(reader.sheet.grid, layout)
+  while reader.has_lines() {
     invariant @follows_roles() and (old self).postings().is_prefix_of(@postings())
 
-    if @context.is_in_table { @add_ordinary_entries(edit sheet, edit copier, layout) }
-    if not sheet.has_rows() { break }
+    if reader.context.is_in_table { @add_ordinary_entries(edit reader, edit copier, layout) }
+    if not reader.has_lines() { break }
 
-    index = sheet.next
-    row = sheet.next_row(layout, @context.follows_total_rule)
-    @add_line(sheet, index, row, layout)
+    reading = reader.next_line(layout)
+    @add_line(reader, reading, layout)
   }
 
-  @line_count += sheet.page.line_feeds
+  @line_count += reader.sheet.page.line_feeds
 }
 
-fn Journal.add_ordinary_entries(edit self, edit sheet: Sheet, edit copier: Copier, layout: Layout) {
+fn Journal.add_ordinary_entries(
+  edit self,
+  edit reader: Reader,
+  edit copier: Copier,
+  layout: Layout,
+) {
   proved require @follows_roles()
   claim @follows_roles()
 
@@ -199,15 +205,13 @@ fn Journal.add_ordinary_entries(edit self, edit sheet: Sheet, edit copier: Copie
     == (old self).postings()
       + if @records.count() > (old self).records.count() { copier.postings } else { [] }
 
-  first = sheet.next
-  copied = copier.copy_entries(edit sheet, layout, @line_count, edit @records) else return
+  first = reader.next
+  count = copier.copy_entries(edit reader, layout, @line_count, edit @records) else return
 
-  add_roles_of_run(edit @roles, copier.starts, first, sheet.next)
+  add_roles_of_run(edit @roles, copier.starts, first, reader.next)
 
-  // The claims of next_role say why the run's other rows aren't needed.
-  _ = @context.next_role(copied.last)
   edit entries = latest(edit @entries, layout)
-  entries.count_entries(@line_count + first, copied.count)
+  entries.count_entries(@line_count + first, count)
   if @columns is some(columns) and columns.balance is not none {
     add_running_of_run(edit @running, copier, columns, columns.change_in(entries), @line_count)
   }
@@ -264,12 +268,12 @@ fn add_roles_of_run(edit roles: List<Role>, starts: [Start], first: Size, end: S
   roles.grow_to(page_top + end, :wrapped)
 }
 
-fn Journal.add_line(edit self, sheet: Sheet, index: Size, row: Row, layout: Layout) {
-  proved require @follows_roles()
+fn Journal.add_line(edit self, reader: Reader, reading: Reading, layout: Layout) {
+  proved require @follows_roles() and reading.is_sound()
   claim @follows_roles() and @roles.size == old @roles.size + 1
 
   // A total, carried or not, adds nothing to the records or the sums.
-  claim if row.shape is :carried | :total | :page_total {
+  claim if reading.row.shape is :carried | :total | :page_total {
     identical(@records, old @records) and @postings() == (old self).postings()
   }
 
@@ -277,42 +281,36 @@ fn Journal.add_line(edit self, sheet: Sheet, index: Size, row: Row, layout: Layo
   // with.
   claim @postings()
     == (old self).postings()
-      + if @roles.last() is some(:detail | :wrapped) {
-        postings_of(sheet.cells_of(row))
-      } else {
-        []
-      }
+      + if @roles.last() is some(:detail | :wrapped) { postings_of(reader.cells) } else { [] }
 
   claim if @roles.last() is some(:total | :page_total | :carried) {
     totals_in(@events).last() is some(total)
-      and total.figures == sheet.cells_of(row).map(cell => cell.figure)
+      and total.figures == reader.cells.map(cell => cell.figure)
   }
 
   // A line with figures is one of those or is reported, as is each figure that can't be read.
-  claim if has_figures(row.shape) {
+  claim if has_figures(reading.row.shape) {
     problem_count(@events) - problem_count(old @events)
       >= if @roles.last() is some(:detail | :wrapped | :total | :page_total | :carried) {
-        garbled_count(sheet.cells_of(row))
+        garbled_count(reader.cells)
       } else {
         1
       }
   }
 
+  Reading { index, row, role, .. } = reading
   number = @line_count + index
-  follows_entry = @context.follows_entry
-  role = @context.next_role(row)
   @roles.push(role)
   prove @roles.count_of(:detail) == (old @roles).count_of(:detail) + Int(role is :detail)
   prove @roles.count_of(:unknown) == (old @roles).count_of(:unknown) + Int(role is :unknown)
   match role {
-    :detail => @start_entry(sheet.cut_line(index, row, layout), number)
-    :wrapped =>
-      @continue_entry(sheet.cut_line(index, row, layout), number, row.shape, follows_entry)
-    :total | :page_total | :carried => @add_total(sheet.cut_line(index, row, layout), number, role)
-    :section => @push(:section(sheet.page.text(sheet.page.lines[index].span()), row.indent))
+    :detail => @start_entry(reader.cut_line(layout), number)
+    :wrapped => @continue_entry(reader.cut_line(layout), number, reading)
+    :total | :page_total | :carried => @add_total(reader.cut_line(layout), number, role)
+    :section => @push(:section(reader.cut_line(layout).words(), row.indent))
     :unknown => {
-      cut = sheet.cut_line(index, row, layout)
-      @report(number, problems.of_unknown(cut, row.shape, @context.is_in_table))
+      cut = reader.cut_line(layout)
+      @report(number, problems.of_unknown(cut, row.shape, reader.context.is_in_table))
     }
     :blank | :rule | :heading | :note => {}
   }
@@ -328,13 +326,13 @@ fn Journal.start_entry(edit self, cut: CutLine, number: Int) {
 
 // Adds a wrapped line. It's late if something has come between it and the rest of its entry, such
 // as a page break. The audit is told, since a new section may have started there.
-fn Journal.continue_entry(edit self, cut: CutLine, number: Int, shape: Shape, follows_entry: Bool) {
+fn Journal.continue_entry(edit self, cut: CutLine, number: Int, reading: Reading) {
   claim @has_added_line(old self, cut.cells, new_entries: 0)
 
-  has_amounts = shape is :unkeyed_entry | :bare_amounts
+  has_amounts = reading.row.shape is :unkeyed_entry | :bare_amounts
   has_late_amounts = has_amounts and @entries is none
   if has_late_amounts { @push(:late_amounts(number)) }
-  if not has_amounts and not follows_entry { @push(:late_text(number)) }
+  if not has_amounts and not reading.follows_entry { @push(:late_text(number)) }
   @add_to_entry(cut, number)
   if has_late_amounts { @end_entries() }  // The next entry may be in another account.
 }

@@ -14,9 +14,10 @@ import ./layout { Layout }
 import ./misplaced
 import ./money { Marks }
 import ./page { Line, Page, stand_in }
+import ./reader { Reader }
 import ./records { Omission, Records, Start }
 import ./scope { Posting }
-import ./shapes { Row }
+import ./shapes
 import ./sheet { Sheet }
 import ./spaced
 import ./vocabulary { is_surely_name }
@@ -68,9 +69,6 @@ pub type Copier {
   omissions: List<Omission> = [],
 }
 
-// How many entries were copied, and the row of the last.
-pub data Copied { count: Size, last: Row }
-
 pub fn Copier.new(notation: Notation) -> Copier { Copier { notation, marks: Marks.of(notation) } }
 
 // Sets it up for a page's columns.
@@ -120,45 +118,51 @@ fn suits(edges: [Int], layout: Layout) -> Bool {
     and every column in 1..edges.size { edges[column - 1] < edges[column] < line_room }
 }
 
-// Copies the entries that come next on the sheet, if any are ordinary, and sets postings to their
-// amounts. The page's first line has the number first_line.
+// Copies the entries that the reader has next, if any are ordinary, and returns how many. It sets
+// postings to their amounts. The page's first line has the number first_line.
 pub inline fn Copier.copy_entries(
   edit self,
-  edit sheet: Sheet,
+  edit reader: Reader,
   layout: Layout,
   first_line: Int,
   edit records: Records,
-) -> Copied? {
-  claim records.count()
-    == (old records).count() + if result is some(copied) { copied.count } else { 0 }
-  claim if result is some(copied) { copied.count == @starts.size }
+) -> Size? {
+  claim records.count() == (old records).count() + (result else 0)
+  claim if result is some(count) { count == @starts.size }
 
-  line = sheet.page.lines[sheet.next]
-  has_key = @is_usable and sheet.page.has_digit(Span {
+  line = reader.sheet.page.lines[reader.next]
+  has_key = @is_usable and reader.sheet.page.has_digit(Span {
     start: line.start,
     end: min(line.end, line.origin + @middle.start),
   })
 
   if not has_key or line.end - line.origin <= @middle.end { return none }
 
-  end = sheet.end_of_plain_lines(layout)
-  (size, next) = @copy_lines(sheet, sheet.page.lines[..end], layout)
+  end = reader.end_of_plain_lines(layout)
+  sheet = reader.sheet
+  (size, next) = @copy_lines(sheet, sheet.page.lines[..end], reader.next, layout)
   last = sheet.page.lines[(try @starts.last()).line]
   records.add_whole(@text[..size], @starts, @omissions, first_line)
-  sheet.skip_to(next)
 
   start = sheet.page.ink.first_set(last.origin + @middle.start, last.end)
   text_offset = start - last.origin - sheet.grid.titles[@description].start
-  Copied { count: @starts.size, last: Row { shape: :entry, text_offset } }
+  reader.skip_entries(next, text_offset)
+  @starts.size
 }
 
 // Returns the size of the text, and the index of the first line that wasn't copied.
-simd fn Copier.copy_lines(edit self, sheet: Sheet, lines: [Line], layout: Layout) -> (Size, Size) {
+simd fn Copier.copy_lines(
+  edit self,
+  sheet: Sheet,
+  lines: [Line],
+  first: Size,
+  layout: Layout,
+) -> (Size, Size) {
   @starts.clear()
   @postings.clear()
   @posting_ends.clear()
   @omissions.clear()
-  var size: Size = 0, index = sheet.next
+  var size: Size = 0, index = first
   while index < lines.size and size < text_size - max_record_size {
     posted = @postings.size
     (end, next) = @copy_entry(sheet, lines, index, layout, size) else {

@@ -173,14 +173,12 @@ fn expect_same_without_shortcut(text: [u8], notation: Notation) {
   pages = text.split(12).list()
   layout = Layout.survey(pages, notation) catch NoTable(_) { return }
   var desk = Desk.new(layout), handover = Handover.first()
-  var sheet = Sheet.new(), context = Context.new()
+  var reader = Reader.new(), context = Context.new()
   for page in pages {
-    sheet.load(page, layout)
-    context.start_page(sheet.has_titles_on_top)
+    reader.start_page(page, layout)
+    context.start_page(reader.top.is_heading)
     var roles = List<Role>()
-    while sheet.has_rows() {
-      roles.push(context.next_role(sheet.next_row(layout, context.follows_total_rule)))
-    }
+    while reader.has_lines() { roles.push(context.next_role(reader.next_line(layout).row)) }
 
     expect desk.read([page], layout, edit handover).roles == roles
     expect handover.context == context
@@ -223,12 +221,12 @@ test "ordinary entries are copied as far as the first line that isn't" {
     """
 
   layout = Layout.survey([page.bytes], :decimal_point)
-  var sheet = Sheet.new(), copier = Copier.new(:decimal_point), copies = Records.new(none, 0)
-  sheet.load(page, layout)
-  copier.start_page(sheet.grid, layout)
-  expect sheet.next_row(layout, false).shape is :titles
-  expect copier.copy_entries(edit sheet, layout, 0, edit copies)?.count == 2
-  expect sheet.next == 4
+  var reader = Reader.new(), copier = Copier.new(:decimal_point), copies = Records.new(none, 0)
+  reader.start_page(page, layout)
+  copier.start_page(reader.sheet.grid, layout)
+  expect reader.next_line(layout).row.shape is :titles
+  expect copier.copy_entries(edit reader, layout, 0, edit copies) == 2
+  expect reader.next == 4
   expect copies.csv([], 0).utf8_lossy()
     == ",01/03/94,V-1,\"Seals and oil, ø\",1200.00,\n,02/03/94,GJ,To site,,-5.00\n"
 }

@@ -38,9 +38,7 @@ pub fn of_unknown(cut: CutLine, shape: Shape, is_in_table: Bool) -> List<Text> {
 
   var found = List<Text>()
   if shape is :stray_total and is_in_table { add_unchecked(cut, edit found) }
-  if found.is_empty() {
-    found.push("can't tell what this line is: {cut.page.text(cut.line.span())}")
-  }
+  if found.is_empty() { found.push("can't tell what this line is: {cut.words()}") }
 
   found
 }

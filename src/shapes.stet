@@ -38,9 +38,8 @@ pub type Shape =
 
 pub data Row {
   shape: Shape,
-  indent: Int = 0,       // of the line, from the first title
+  indent: Int = 0,  // of the line, from the first title
   text_offset: Int = 0,  // of its description, or else of the line, from the description's title
-  first_cell: Size = 0,
   has_loose_amount: Bool = false,  // and nothing under the amounts
   entry_offset: Int? = none,  // of its description, if it's text that could be an undated entry
 }
@@ -55,20 +54,19 @@ pub fn of_frame(sheet: Sheet, index: Size, layout: Layout) -> Shape? {
   none
 }
 
-// Appends a line's cells, if it has any, and returns its row.
+// Appends the cells of a line in the body, and returns its row. follows_total_rule says that the
+// line above is a rule that's straight under a total.
 pub fn read_row(
   sheet: Sheet,
   index: Size,
   layout: Layout,
-  follows_total_rule: Bool,
   edit cells: List<Cell>,
+  follows_total_rule: Bool = false,
 ) -> Row {
-  if of_frame(sheet, index, layout) is some(shape) { return Row { shape } }
-
   first_cell = cells.size
   sheet.cut(index, layout, edit cells)
   cut = sheet.with_cells(index, cells[first_cell..], layout)
-  if not cut.has_figures() { return Row { ..text_row(cut), first_cell } }
+  if not cut.has_figures() { return text_row(cut) }
 
   // A rule that closes one total doesn't make another of the next entry.
   rule = if follows_total_rule and has_two_texts(cut) {
@@ -81,7 +79,7 @@ pub fn read_row(
   is_carried = usual is not :carried
     and says_only_carried(cut)
     and not (usual is :entry and is_wrapped_entry(cut, sheet, index))
-  Row { ..placed_row(if is_carried { :carried } else { usual }, cut), first_cell }
+  placed_row(if is_carried { :carried } else { usual }, cut)
 }
 
 // Returns a row that has just a shape and a place.

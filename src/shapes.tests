@@ -1,7 +1,7 @@
 import random
 import ./outputs
 import ./printer { pick }
-import ./shapes { Shape }
+import ./reader { Reader }
 
 const first_page = """
   FJELLVANN KRAFT                          PAGE    1
@@ -13,9 +13,9 @@ const first_page = """
   """
 
 fn shapes_with(layout: Layout, page: Str) -> List<Shape> {
-  var sheet = Sheet.new()
-  sheet.load(page, layout)
-  List.filled_by(sheet.page.lines.size, _ => sheet.next_row(layout, false).shape)
+  var reader = Reader.new()
+  reader.start_page(page, layout)
+  List.filled_by(reader.sheet.page.lines.size, _ => reader.next_line(layout).row.shape)
 }
 
 fn shapes_of(page: Str) -> List<Shape> {
