@@ -33,33 +33,34 @@ test "a line above the titles is part of the heading if every page has it" {
     "LEDGER\nAccount 4200\n          Sheet 3\n" + body,
   ])
 
-  expect layout.is_heading("LEDGER") and layout.is_heading("Sheet 10")
-  expect not layout.is_heading("Account 4100")
+  expect layout.heading.has("LEDGER") and layout.heading.has("Sheet 10")
+  expect not layout.heading.has("Account 4100")
 }
 
 test "a line that's missed is noticed however far down the titles are" {
   for blank_lines in [0, 1000, 1010, 1020, 3000] {
     gap = "\n".repeat(blank_lines)
     layout = surveyed(["ÅS\nLEDGER\nGates\n" + body, "  ÅS\n" + gap + "LEDGER\nGales\n" + body])
-    expect layout.doubtful == ["ÅS", "LEDGER"]
+    expect layout.heading.doubtful == ["ÅS", "LEDGER"]
   }
 }
 
 test "titles that are repeated on a page follow the names of sections" {
   layout = surveyed(["LEDGER\nTurbines\n" + body + "Gates\n" + body])
-  expect layout.is_heading("LEDGER") and not layout.is_heading("Turbines")
+  expect layout.heading.has("LEDGER") and not layout.heading.has("Turbines")
 }
 
 test "the heading ends at the first titles, even if no entries follow those" {
   layout = surveyed(["LEDGER\nTurbines\nITEM                 AMOUNT\nGates\nRoads\n" + body])
-  expect layout.is_heading("LEDGER")
-  expect not layout.is_heading(each("Turbines", "Gates", "Roads"))
+  expect layout.heading.has("LEDGER")
+  expect not layout.heading.has(each("Turbines", "Gates", "Roads"))
 }
 
 test "a footer ends two pages in a row" {
-  expect surveyed([body + "\nPrinted 9:59\n", body + "\nPrinted 10:00\n"])
-      .find_footer(Page.scan("\nPrinted 10:01"))
+  expect surveyed([body + "\nPrinted 9:59\n", body + "\nPrinted 10:00\n"]).footer
+      .foot_of(Page.scan("\nPrinted 10:01")).footer
     == 1
-  expect surveyed([body + "\nTurbines\n", body + "\nGates\n"]).find_footer(Page.scan("\nTurbines"))
+  expect surveyed([body + "\nTurbines\n", body + "\nGates\n"]).footer
+      .foot_of(Page.scan("\nTurbines")).footer
     is none
 }

@@ -1,10 +1,12 @@
-// The amounts that can be seen on a line without knowing its columns. Each has a point or a comma,
-// since a whole number could be a code or a page number.
+// What can be seen of a line's amounts without knowing its columns. A loose amount has a point or a
+// comma, since a whole number could be a code or a page number.
 
 import ./amount { Notation }
 import ./bitmap { Span }
+import ./carry
 import ./page { Line, Page }
 import ./spaced
+import ./wording
 
 pub fn is_amount(page: Page, phrase: Span, notation: Notation) -> Bool {
   page.has_point(phrase) and amount.read(page.at(phrase), notation) is not none
@@ -36,4 +38,13 @@ pub fn words_before_amount(page: Page, line: Line, notation: Notation) -> Span? 
   })
 
   page.trimmed(line.start, first.start)
+}
+
+// Whether a line is a carried total, as far as can be told without its columns.
+pub fn is_carried_total(page: Page, line: Line, notation: Notation) -> Bool {
+  text = page.at(line.span())
+  last = page.phrases_of(line.span()).last() else return false
+  has_amount = amount.read(page.at(last), notation) is not none
+  if wording.of_line(text) is :carried { return has_amount or not wording.names_account(text) }
+  carry.is_whole_line(text) and has_amount
 }

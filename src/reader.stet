@@ -74,8 +74,8 @@ fn Reader.shape_by_place(self, index: Size, layout: Layout) -> Shape? {
 
   // The heading's lines may also start the page, or come just before later titles.
   may_be_heading = @is_at_top or @sheet.is_titles(index + 1, layout)
-  if may_be_heading and layout.is_heading(@sheet.text_at(index)) { return :heading }
-  if @sheet.footer is some(first) and index >= first { :note } else { none }
+  if may_be_heading and layout.heading.has(@sheet.text_at(index)) { return :heading }
+  if @sheet.foot.footer is some(first) and index >= first { :note } else { none }
 }
 
 fn Reader.read_row(edit self, index: Size, layout: Layout) -> Row {
@@ -92,14 +92,14 @@ fn Reader.read_row(edit self, index: Size, layout: Layout) -> Row {
 // Returns where the lines from the next on stop being ones whose rows don't depend on their place
 // on the page, provided that none is a rule.
 pub fn Reader.end_of_plain_lines(edit self, layout: Layout) -> Size {
-  if @next < @top.rows.size or (@is_at_top and layout.is_heading(@sheet.text_at(@next))) {
+  if @next < @top.rows.size or (@is_at_top and layout.heading.has(@sheet.text_at(@next))) {
     return @next
   }
 
   if @sheet.rule_above(@next, layout) is not none { return @next }
   if @later_titles <= @next { @later_titles = @sheet.next_titles(@next, layout) }
   before_titles = @later_titles - Int(@later_titles < @sheet.page.lines.size)
-  max(@next, min(before_titles, @sheet.footer else @sheet.page_number else before_titles))
+  max(@next, min(before_titles, @sheet.foot.footer else @sheet.foot.page_number else before_titles))
 }
 
 // Passes over some entries that end before a line. It takes the text_offset of the last one's row,

@@ -144,7 +144,7 @@ fn Pages.survey(self, notation: Notation) -> Layout {
 
   var layout = Layout.survey(first.map(page => page[..]), notation)
   first = []
-  if not layout.doubtful.is_empty() { layout.keep_doubtful(@never_missing(rest, layout)) }
+  if not layout.heading.doubtful.is_empty() { layout.keep_doubtful(@never_missing(rest, layout)) }
   layout
 }
 
@@ -153,8 +153,8 @@ fn Pages.never_missing(self, rest: Batches, layout: Layout) -> List<Text> {
     rest,
     (edit batches) => @next_batch(edit batches),
     :any_order,
-    copy layout.doubtful,
-    batch => @read(batch, (_, pages) => layout.doubtful_on_all(pages)),
+    copy layout.heading.doubtful,
+    batch => @read(batch, (_, pages) => layout.heading.doubtful_on_all(pages, layout.title_line)),
     (edit kept, take found) => {
       kept.retain(text => found.has(text))
       if kept.is_empty() { fail Settled {} }

@@ -49,8 +49,11 @@ pub fn of_frame(sheet: Sheet, index: Size, layout: Layout) -> Shape? {
   line = sheet.page.lines[index]
   if line.is_blank() { return :blank }
   if sheet.page.is_rule(line) { return :rule }
-  if layout.is_titles(sheet.page, line) { return :titles }
-  if index == sheet.page_number or wording.is_page_turn(sheet.text_at(index)) { return :page_foot }
+  if layout.title_line.matches(sheet.page, line) { return :titles }
+  if index == sheet.foot.page_number or wording.is_page_turn(sheet.text_at(index)) {
+    return :page_foot
+  }
+
   none
 }
 

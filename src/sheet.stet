@@ -2,16 +2,15 @@
 
 import ./columns { Cell, Grid }
 import ./cut_line { CutLine }
+import ./footer { Foot }
 import ./layout { Layout, TitlePlaces }
 import ./page { Line, Page }
-import ./wording
 
 pub type Sheet {
   pub readonly page: Page = Page.scan(""),
   pub readonly grid: Grid = Grid { titles: [], edges: [] },
-  pub readonly titles_at: Size? = none,    // the first line that has them
-  pub readonly footer: Size? = none,       // its first line
-  pub readonly page_number: Size? = none,  // the last line of text, if that's all that it says
+  pub readonly titles_at: Size? = none,  // the first line that has them
+  pub readonly foot: Foot = Foot {},
   title_places: TitlePlaces = TitlePlaces.new(),
 }
 
@@ -20,15 +19,9 @@ pub fn Sheet.new() -> Sheet { Sheet {} }
 // Makes this another page, and uses its memory again.
 pub fn Sheet.load(edit self, source: [u8], layout: Layout) {
   @page.load(source)
-  @titles_at = layout.find_titles(@page)
+  @titles_at = layout.title_line.find_on(@page)
   @grid = layout.grid(@page, @titles_at, edit @title_places)
-  @footer = layout.find_footer(@page)
-  @page_number = find_page_number(@page)
-}
-
-fn find_page_number(page: Page) -> Size? {
-  last = try page.lines.find_last_where(line => not line.is_blank() and not page.is_rule(line))
-  if wording.is_only_page_number(page.at(page.lines[last].span())) { last } else { none }
+  @foot = layout.footer.foot_of(@page)
 }
 
 // Appends one cell for each column.
@@ -43,13 +36,13 @@ pub fn Sheet.with_cells(self, index: Size, cells: [Cell], layout: Layout) -> Cut
 pub fn Sheet.text_at(self, index: Size) -> [u8] { @page.at(@page.lines[index].span()) }
 
 pub fn Sheet.is_titles(self, index: Int, layout: Layout) -> Bool {
-  @page.lines.get(index) is some(line) and layout.is_titles(@page, line)
+  @page.lines.get(index) is some(line) and layout.title_line.matches(@page, line)
 }
 
 // Returns the first line from start on that has the titles, or else the page's end.
 pub fn Sheet.next_titles(self, start: Size, layout: Layout) -> Size {
   lines = @page.lines[start..]
-  start + (lines.find_where(line => layout.is_titles(@page, line)) else lines.size)
+  start + (lines.find_where(line => layout.title_line.matches(@page, line)) else lines.size)
 }
 
 // Returns the line above, if it's a rule that doesn't underline the titles.

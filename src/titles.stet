@@ -9,8 +9,8 @@ import ./wording
 // How far left of a figure its title may end, as a centered one does.
 const title_slack = 8
 
-// word_count and says_date leave out the upper half, if it has one.
-pub data Title { name: Text, word_count: Int, says_date: Bool }
+// says_date leaves out the upper half, if it has one.
+pub data Title { name: Text, says_date: Bool }
 
 // Returns the index of the line that looks most like titles for the page's first figures. But those
 // are part of the heading if they're on one line, and the next have more titles, without digits.
@@ -99,11 +99,10 @@ fn from_left_edge(spans: [Span], line: Line) -> List<Span> {
 
 // Reads the titles on a line, with the upper halves that the line above it has for them.
 pub fn read(page: Page, index: Size) -> List<Title> {
-  counts = word_counts(page, index)
-  spans = grouped_words(page, index, counts)
+  spans = grouped_words(page, index, word_counts(page, index))
   var titles = List.filled_by(spans.size, column => {
     name = page.text(spans[column])
-    Title { name, word_count: counts[column], says_date: name.lower_ascii().contains("date") }
+    Title { name, says_date: name.lower_ascii().contains("date") }
   })
 
   for column, half in upper_halves(page, index, spans) {
@@ -145,10 +144,42 @@ fn grouped_words(page: Page, index: Size, counts: [Int]) -> List<Span> {
   spans
 }
 
-// Returns where each title lies from the left edge, on a line that repeats their words. A title
-// that has a stroke of its own under it is as wide as that.
-pub fn locate(page: Page, index: Size, titles: [Title]) -> List<Span> {
-  counts = titles.map(title => title.word_count)
+// The titles' line as the table's first page has it, by which they're known on the others.
+pub type TitleLine {
+  text: List<u8>,
+  counts: List<Int>,               // of each title's words
+  pub readonly spans: List<Span>,  // where each lies from that page's left edge
+}
+
+pub fn TitleLine.of(page: Page, index: Size) -> TitleLine {
+  counts = word_counts(page, index)
+  TitleLine {
+    text: page.at(page.lines[index].span()),
+    counts,
+    spans: spans_of(page, index, counts),
+  }
+}
+
+pub inline fn TitleLine.matches(self, page: Page, line: Line) -> Bool {
+  page.bytes[line.start] == @text[0] and @has_words(page.at(line.span()))
+}
+
+fn TitleLine.has_words(self, text: [u8]) -> Bool {
+  text == @text or wording.same_words(text, @text)
+}
+
+// Returns the index of a page's first titles.
+pub fn TitleLine.find_on(self, page: Page) -> Size? {
+  page.lines.find_where(line => @matches(page, line))
+}
+
+// Returns where each title lies from the left edge, on a line that matches.
+pub fn TitleLine.locate(self, page: Page, index: Size) -> List<Span> {
+  spans_of(page, index, @counts)
+}
+
+// A title that has a stroke of its own under it is as wide as that.
+fn spans_of(page: Page, index: Size, counts: [Int]) -> List<Span> {
   var spans = from_left_edge(grouped_words(page, index, counts), page.lines[index])
   if underlined_word_counts(page, index) == counts {
     for column, stroke in strokes_under(page, index) {

@@ -18,7 +18,8 @@ test "strokes divide titles that are one space apart" {
   page = Page.scan("  OUR REF ITEM     SUM\n  ------- ---- -------\n  A1      Oil     1.00")
   titles = read(page, try find(page, :decimal_point))
   expect titles.map(title => title.name) == ["OUR REF", "ITEM", "SUM"]
-  expect locate(page, 0, titles).map(span => (span.start, span.end)) == [(2, 9), (10, 14), (15, 22)]
+  expect TitleLine.of(page, 0).spans.map(span => (span.start, span.end))
+    == [(2, 9), (10, 14), (15, 22)]
 }
 
 test "titles may take two lines" {

@@ -2,6 +2,7 @@
 // only if none of them is an entry or a total.
 
 import ./columns { Cell, Grid }
+import ./heading
 import ./layout { Layout }
 import ./shapes { Row }
 import ./sheet { Sheet }
@@ -68,7 +69,7 @@ fn Top.read_rows(edit self, sheet: Sheet, layout: Layout) {
 fn Top.has_only_heading(self, sheet: Sheet, layout: Layout) -> Bool {
   every index, row in @rows {
     row.shape is not :entry | :unkeyed_entry | :bare_amounts | :total | :page_total
-      or layout.is_heading(sheet.text_at(index))
+      or layout.heading.has(sheet.text_at(index))
       or wording.of_line(sheet.text_at(index)) is :page_number
   }
 }
@@ -77,11 +78,12 @@ fn Top.has_only_heading(self, sheet: Sheet, layout: Layout) -> Bool {
 fn Top.mark_heading(edit self, sheet: Sheet, layout: Layout) {
   for index, edit row in @rows {
     if row.shape is :blank | :rule | :page_foot | :carried { continue }
-    is_on_every_page = layout.is_heading(sheet.text_at(index))
+    is_on_every_page = layout.heading.has(sheet.text_at(index))
     if row.shape is :stray_total and not is_on_every_page { continue }
+    line = sheet.page.lines[index]
     names_section = row.shape is :text | :continuation | :total_label
       and not is_on_every_page
-      and layout.could_name_section(sheet.page, sheet.page.lines[index], sheet.grid.titles)
+      and heading.could_name_section(sheet.page, line, sheet.grid.titles, layout.description)
     row.shape = if names_section { :section } else { :heading }
   }
 }
