@@ -3,7 +3,7 @@
 import ./amount { Amount }
 import ./balances { Balance, BalanceCheck, BalanceColumns, Running }
 import ./books { Books, Run, Total }
-import ./columns { Figure }
+import ./cells { Figure }
 import ./journal { Printed }
 import ./outline
 import ./records

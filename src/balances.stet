@@ -1,7 +1,7 @@
 // The columns that an account's balance is worked out from and printed in.
 
 import ./amount { Amount, Places }
-import ./columns { Figure }
+import ./cells { Figure }
 import ./layout { Layout }
 import ./scope { Posting, Scope }
 

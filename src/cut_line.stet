@@ -2,7 +2,8 @@
 // A key is a date or a reference to the left of the description.
 
 import ./bitmap { Span }
-import ./columns { Cell, Grid }
+import ./cells { Cell }
+import ./grid { Grid }
 import ./layout { Layout }
 import ./page { Line, Page }
 import ./wording { Wording }

@@ -3,7 +3,7 @@
 
 import ./balances { BalanceColumns, Running }
 import ./carry
-import ./columns { Cell, Figure }
+import ./cells { Cell, Figure }
 import ./cut_line { CutLine }
 import ./layout { Layout }
 import ./ordinary { Copier }

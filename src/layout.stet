@@ -2,8 +2,9 @@
 
 import ./amount { Notation }
 import ./bitmap { Span }
-import ./columns { Cell, Grid, Overhang }
+import ./cells
 import ./footer { Footer }
+import ./grid { Grid, Overhang, TitlePlaces, shows_columns }
 import ./heading { Heading }
 import ./page { Line, Page, is_letter }
 import ./titles { Title, TitleLine }
@@ -80,26 +81,8 @@ pub fn Layout.keep_doubtful(edit self, take kept: List<Text>) { @heading.keep_do
 
 pub fn Layout.mark_codes(edit self, take holds_codes: List<Bool>) { @holds_codes = holds_codes }
 
-// Where the titles were on some page, and the lines that that was worked out from.
-pub type TitlePlaces { line: List<u8> = [], rule: List<u8> = [], spans: List<Span> = [] }
-
-pub fn TitlePlaces.new() -> TitlePlaces { TitlePlaces {} }
-
-// Most pages have their titles where the last one did.
 pub fn Layout.grid(self, page: Page, titles_at: Size?, edit last: TitlePlaces) -> Grid {
-  index = titles_at else return Grid.discover(page, page.lines, @title_line.spans, @overhang)
-  line = page.from_left_edge(page.lines[index])
-  rule = if page.lines.get(index + 1) is some(below) and page.is_rule(below) {
-    page.from_left_edge(below)
-  } else {
-    line[..0]
-  }
-
-  if line != last.line or rule != last.rule {
-    last = TitlePlaces { line, rule, spans: @title_line.locate(page, index) }
-  }
-
-  Grid.discover(page, page.lines[index + 1..], last.spans, @overhang)
+  Grid.of_page(page, @title_line, titles_at, @overhang, edit last)
 }
 
 // What a column's cells hold.
@@ -160,8 +143,7 @@ fn wordiest(census: [Census]) -> Size {
 fn Layout.entries_on(self, page: Page, edit places: TitlePlaces) -> (Grid, List<Line>)? {
   index = try @title_line.find_on(page)
   grid = @grid(page, index, edit places)
-  entries =
-    page.lines[index + 1..].filter(line => columns.shows_columns(page, line, grid.titles[0]))
+  entries = page.lines[index + 1..].filter(line => shows_columns(page, line, grid.titles[0]))
   (grid, entries)
 }
 
@@ -178,19 +160,18 @@ fn Layout.census(self, pages: [[u8]]) -> List<Census> {
 
 fn Layout.count_cells(self, page: Page, edit places: TitlePlaces, edit census: [Census]) {
   (grid, entries) = @entries_on(page, edit places) else return
-  all_text = List.filled(@titles.size, false)
-  var cells = List<Cell>()
+  var spans = List<Span>()
   for line in entries {
-    cells.clear()
-    grid.cut(page, line, all_text, @notation, edit cells)
-    for column, cell in cells {
+    spans.clear()
+    cells.cut_unclassified(page, line, grid, @notation, edit spans)
+    for column, span in spans {
       edit counts = census[column]
-      text = page.at(cell.text)
+      text = page.at(span)
       if amount.read(text, @notation) is not none {
         counts.filled += 1
         counts.numbers += 1
-        counts.with_points += Int(page.has_point(cell.text))
-      } else if not columns.stands_for_nothing(text) {
+        counts.with_points += Int(page.has_point(span))
+      } else if not cells.stands_for_nothing(text) {
         counts.filled += 1
         counts.letters += text.count(is_letter)
         counts.dates += Int(wording.is_date_cell(text))

@@ -12,7 +12,7 @@
 import ./amount { Notation }
 import ./bitmap { Span }
 import ./carry
-import ./columns { Cell }
+import ./cells { Cell }
 import ./cut_line { CutLine }
 import ./dates
 import ./labels

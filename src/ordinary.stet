@@ -9,7 +9,8 @@
 import masks
 import ./amount { Notation }
 import ./bitmap { LineMask, Span, line_room, low_bits }
-import ./columns { Grid, is_sign }
+import ./cells { is_far_sign }
+import ./grid { Grid }
 import ./layout { Layout }
 import ./misplaced
 import ./money { Marks }
@@ -199,7 +200,7 @@ inline fn Copier.copy_entry(
 
   row = page.row(line)
   (first, last) = try @find_description(row)
-  if is_sign(row[last - 1]) and @middle.is_before_amounts { return none }
+  if is_far_sign(row[last - 1]) and @middle.is_before_amounts { return none }
 
   keys = ink.left & @all_keys
   description = Span { start: line.origin + first, end: line.origin + last }
@@ -374,7 +375,8 @@ inline fn Copier.is_wrapped(self, page: Page, line: Line) -> Bool {
     return false
   }
 
-  not (@middle.is_before_amounts and is_sign(page.bytes[line.end - 1])) and not page.is_rule(line)
+  not (@middle.is_before_amounts and is_far_sign(page.bytes[line.end - 1]))
+    and not page.is_rule(line)
 }
 
 fn Copier.rewrite_keys(edit self, page: Page, origin: Size, keys: u64, start: Size) -> Size {
@@ -393,11 +395,11 @@ fn Copier.rewrite_keys(edit self, page: Page, origin: Size, keys: u64, start: Si
 fn Copier.copy_other_cell(edit self, page: Page, cell: Span, column: Column, at: Size) -> Size? {
   slot = @slots[column]
   if not slot.holds_amounts {
-    if slot.is_before_amounts and is_sign(page.bytes[cell.end - 1]) { return none }
+    if slot.is_before_amounts and is_far_sign(page.bytes[cell.end - 1]) { return none }
     return @write_field(page, cell, [], at)
   }
 
-  match columns.figure_at(page, cell, @notation) {
+  match cells.figure_at(page, cell, @notation) {
     :amount(amount) => {
       var field = List<u8>()
       records.write_amount(amount, page.at(cell), edit field)

@@ -1,7 +1,7 @@
 // The messages for what's wrong with a line by itself, whatever the books say. A line's role
 // chooses one function here, and each figure gets at most one message.
 
-import ./columns { Cell }
+import ./cells { Cell }
 import ./cut_line { CutLine }
 import ./misplaced
 import ./shapes { Shape }

@@ -1,6 +1,6 @@
 // Walks through a report's pages a line at a time, and gives each line its row and its role.
 
-import ./columns { Cell }
+import ./cells { Cell }
 import ./cut_line { CutLine }
 import ./layout { Layout }
 import ./roles { Context, Role, has_figures }

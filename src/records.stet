@@ -1,7 +1,7 @@
 // Gathers each entry's lines into one record, and writes the records as CSV.
 
 import ./amount { Amount, is_plain, spells }
-import ./columns { Cell }
+import ./cells { Cell }
 import ./fill { Filler }
 import ./layout { Layout }
 import ./page { Page }

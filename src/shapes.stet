@@ -2,7 +2,7 @@
 
 import ./bitmap { Span }
 import ./carry
-import ./columns { Cell }
+import ./cells { Cell }
 import ./cut_line { CutLine, begins_with_key, keyed_wording }
 import ./layout { Layout }
 import ./loose

@@ -1,9 +1,10 @@
 // One page, with the places of its columns, its titles and its foot.
 
-import ./columns { Cell, Grid }
+import ./cells { Cell }
 import ./cut_line { CutLine }
 import ./footer { Foot }
-import ./layout { Layout, TitlePlaces }
+import ./grid { Grid, TitlePlaces }
+import ./layout { Layout }
 import ./page { Line, Page }
 
 pub type Sheet {
@@ -25,8 +26,8 @@ pub fn Sheet.load(edit self, source: [u8], layout: Layout) {
 }
 
 // Appends one cell for each column.
-pub fn Sheet.cut(self, index: Size, layout: Layout, edit cells: List<Cell>) {
-  @grid.cut(@page, @page.lines[index], layout.holds_amounts, layout.notation, edit cells)
+pub fn Sheet.cut(self, index: Size, layout: Layout, edit found: List<Cell>) {
+  cells.cut(@page, @page.lines[index], @grid, layout.holds_amounts, layout.notation, edit found)
 }
 
 pub fn Sheet.with_cells(self, index: Size, cells: [Cell], layout: Layout) -> CutLine {

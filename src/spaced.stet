@@ -2,7 +2,8 @@
 
 import ./amount { Notation }
 
-const signs = ascii_set("-+($*")
+// What may come straight before the digits of an amount's first group.
+const prefixes = ascii_set("-+($*")
 
 // Whether a text begins with groups of three digits that lead up to an amount's places.
 fn has_later_groups(text: [u8], notation: Notation) -> Bool {
@@ -24,7 +25,7 @@ pub fn amount_start(text: [u8], word_start: Size, limit: Size, notation: Notatio
   while text[..at] is [.., '0'..='9', ' '] {
     end = at - 1
     at = (text[..end].find_last(' ') else -1) + 1
-    digits = text[at..end].trim_start_chars(signs)
+    digits = text[at..end].trim_start_chars(prefixes)
     if digits.size > 3 or end - digits.size < limit { break }
 
     // An amount doesn't begin with a group of zeros, and only its first may be short or signed.

@@ -1,7 +1,8 @@
 // The lines above a page's first titles. They're read together, since they're the page's heading
 // only if none of them is an entry or a total.
 
-import ./columns { Cell, Grid }
+import ./cells { Cell }
+import ./grid { Grid }
 import ./heading
 import ./layout { Layout }
 import ./shapes { Row }

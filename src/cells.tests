@@ -4,13 +4,13 @@ import ./outputs
 import ./printer
 
 // Cuts the lines under the titles on the first line. Columns from first_amount on hold amounts.
-fn cut(first_amount: Int, lines: [Str]) -> List<Text> {
+fn cells_in(first_amount: Int, lines: [Str]) -> List<Text> {
   page = Page.scan(lines.join("\n"))
   grid = Grid.discover(page, page.lines[1..], page.phrases_of(page.lines[0].span()))
   holds_amounts = List.filled_by(grid.edges.size, column => column >= first_amount)
   page.lines[1..].map(line => {
     var cells = List<Cell>()
-    grid.cut(page, line, holds_amounts, :decimal_point, edit cells)
+    cut(page, line, grid, holds_amounts, :decimal_point, edit cells)
     cells.map(cell => describe(page, cell)).join("|")
   })
 }
@@ -25,12 +25,14 @@ fn describe(page: Page, cell: Cell) -> Text {
 }
 
 test "the spaces in a lone description aren't gutters" {
-  expect cut(2, ["DATE      ITEM                 AMOUNT", "03/01/94  Oil for unit 2     1,200.00"])
-    == ["03/01/94|Oil for unit 2|<120000>"]
+  expect cells_in(2, [
+    "DATE      ITEM                 AMOUNT",
+    "03/01/94  Oil for unit 2     1,200.00",
+  ]) == ["03/01/94|Oil for unit 2|<120000>"]
 }
 
 test "a gutter of one space is found by looking down the page" {
-  expect cut(2, [
+  expect cells_in(2, [
     "DATE     ITEM               SUM",
     "03/01/94 Oil for no 2 11,200.00",
     "04/01/94 Bearings, 12      5.00-",
@@ -38,7 +40,7 @@ test "a gutter of one space is found by looking down the page" {
 }
 
 test "amounts may lie to the right of their titles" {
-  expect cut(1, [
+  expect cells_in(1, [
     "ITEM  DEBIT          CREDIT",
     "Oil            5.00",
     "Sale                          7.00",
@@ -46,7 +48,7 @@ test "amounts may lie to the right of their titles" {
 }
 
 test "a total may be wider than its details, and its label may run on" {
-  expect cut(1, [
+  expect cells_in(1, [
     "ITEM         KWH       AMOUNT",
     "Oil          900       900.00",
     "TOTAL      1,800     1,800.00 **",
@@ -62,12 +64,15 @@ test "a total may be wider than its details, and its label may run on" {
 }
 
 test "a sign may stand far from its digits" {
-  expect cut(1, ["ITEM             AMOUNT", "Refund  -          5.00", "Oil -              5.00"])
-    == ["Refund|<-500>", "Oil -|<500>"]
+  expect cells_in(1, [
+    "ITEM             AMOUNT",
+    "Refund  -          5.00",
+    "Oil -              5.00",
+  ]) == ["Refund|<-500>", "Oil -|<500>"]
 }
 
 test "what isn't an amount is text, nothing, or garbled" {
-  expect cut(1, [
+  expect cells_in(1, [
     "ITEM      THE AMOUNT",
     "a               VOID",
     "b                  -",
@@ -136,7 +141,7 @@ test "a random report has the same records and problems with spaces for its grou
 }
 
 test "digits stay out of an amount if they end the words before it, or are under another title" {
-  expect cut(1, [
+  expect cells_in(1, [
     "ITEM AND KIND        AMOUNT",
     "Seals of the unit 12 450.00",
     "Seals for unit 2 250 450.00",
