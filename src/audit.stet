@@ -4,13 +4,10 @@ import ./accounts { Account, Accounts }
 import ./amount { Amount }
 import ./balances { BalanceCheck, BalanceColumns, Running }
 import ./books { Books, Check, Run, Total, are_latest }
-import ./journal {
-  Desk, Event, Handover, Journal, Printed, late_count, postings_in, problem_count, totals_in,
-}
+import ./journal { Event, Journal, Printed, late_count, postings_in, problem_count, totals_in }
 import ./layout { Layout }
 import ./records { Group }
 import ./scope { Disagreement, Posting, Scope, wrong_columns }
-import ./wording
 
 pub type Audit {
   titles: List<Text>,
@@ -94,52 +91,24 @@ pub type Summary {
   // wrong balance.
   claim @problems.size >= wrong_count(@compared) + wrong_balance_count(@balances)
 
-// Whether any subtotal on a report's first pages has an amount in each column. A grand total may
-// have one that the subtotals don't, so it doesn't count.
-pub fn totaled_columns(pages: [[u8]], layout: Layout) -> List<Bool> {
-  var desk = Desk.new(layout), handover = Handover.first()
-  var is_totaled = layout.titles.map(_ => false)
-  for page in pages {
-    if is_totaled == layout.holds_amounts { break }
-    for event in desk.read([page], layout, edit handover).events {
-      :total(printed) = event else continue
-      if printed.role is not :total or wording.of_line(printed.label) is :grand_total { continue }
-      for column, figure in printed.figures {
-        if figure is not :absent { is_totaled[column] = true }
-      }
-    }
-  }
-
-  is_totaled
-}
-
 // Totals aren't summed in the unsummed columns, or in that of the balances.
-pub fn Audit.new(
-  layout: Layout,
-  unsummed: [Text],
-  columns: BalanceColumns?,
-  take is_totaled: List<Bool>,
-) -> Audit {
+pub fn Audit.new(layout: Layout, columns: BalanceColumns?, take is_totaled: List<Bool>) -> Audit {
   // Every other column of amounts is checked.
-  claim if succeeds {
-    every column, title in layout.titles {
-      if layout.holds_amounts.get(column) == true
-          and columns?.balance != column
-          and not unsummed.any(name => title.name.equals_no_case_ascii(name)) {
-        result.is_summed.get(column) == true
-      }
+  claim every at, column in layout.columns {
+    if column.holds_amounts and not column.is_unsummed and columns?.balance != at {
+      result.is_summed.get(at) == true
     }
   }
 
-  claim if succeeds { result.problems.is_empty() and result.compared.size == 0 }
-  claim if succeeds { (result.accounts is none) == (columns is none) }
+  claim result.problems.is_empty() and result.compared.size == 0
+  claim (result.accounts is none) == (columns is none)
 
-  is_unsummed = layout.named_columns(unsummed)
-  is_summed = List.filled_by(layout.holds_amounts.size, column => {
-    layout.holds_amounts[column] and not is_unsummed[column] and columns?.balance != column
+  is_summed = List.filled_by(layout.columns.size, at => {
+    column = layout.columns[at]
+    column.holds_amounts and not column.is_unsummed and columns?.balance != at
   })
 
-  titles = layout.titles.map(title => title.name)
+  titles = layout.columns.map(column => column.title.name)
   accounts = columns.map(found => Accounts.new(found))
   Audit { titles, is_summed, is_totaled, books: Books.new(titles.size), accounts }
 }

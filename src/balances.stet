@@ -31,8 +31,9 @@ pub fn BalanceColumns.has(self, column: Size) -> Bool {
 }
 
 fn take_column(title: Str, layout: Layout, edit taken: List<Size>) -> Size {
-  found = List<Size>.filled_by(layout.titles.size, column => column).filter(column => {
-    layout.holds_amounts[column] and layout.titles[column].name.equals_no_case_ascii(title)
+  found = List<Size>.filled_by(layout.columns.size, column => column).filter(column => {
+    layout.columns[column].holds_amounts
+      and layout.columns[column].title.name.equals_no_case_ascii(title)
   })
 
   column = found.first() else fail BadTitle { title, fault: :unknown }

@@ -2,6 +2,7 @@
 
 import ./amount { Amount, Notation, spells }
 import ./bitmap { Span }
+import ./columns { Column }
 import ./grid { Grid }
 import ./money { Marks }
 import ./page { Line, Page, is_letter }
@@ -39,13 +40,14 @@ pub fn cut(
   page: Page,
   line: Line,
   grid: Grid,
-  holds_amounts: [Bool],
+  columns: [Column],
   notation: Notation,
   edit cells: List<Cell>,
 ) {
   var start = line.start, text_before = Span { start: 0, end: 0 }
-  for column, is_amount in holds_amounts {
-    border = border_between(is_amount, holds_amounts.get(column + 1) == true)
+  for column in 0..columns.size {
+    is_amount = columns[column].holds_amounts
+    border = border_between(is_amount, columns.get(column + 1) is some(next) and next.holds_amounts)
     (span, end) = next_span(page, line, grid, column, start, border, notation)
     cell = if is_amount and not span.is_empty() {
       amount_cell(page, span, text_before, line.origin + grid.titles[column].end, notation)

@@ -2,15 +2,22 @@ import csv
 import random
 import ./outputs
 import ./printer
+import ./titles { Title }
 
 // Cuts the lines under the titles on the first line. Columns from first_amount on hold amounts.
 fn cells_in(first_amount: Int, lines: [Str]) -> List<Text> {
   page = Page.scan(lines.join("\n"))
   grid = Grid.discover(page, page.lines[1..], page.phrases_of(page.lines[0].span()))
-  holds_amounts = List.filled_by(grid.edges.size, column => column >= first_amount)
+  title = Title { name: "", says_date: false }
+  all = List.filled_by(grid.edges.size, at => Column {
+    title,
+    holds_amounts: at >= first_amount,
+    is_unsummed: false,
+  })
+
   page.lines[1..].map(line => {
     var cells = List<Cell>()
-    cut(page, line, grid, holds_amounts, :decimal_point, edit cells)
+    cut(page, line, grid, all, :decimal_point, edit cells)
     cells.map(cell => describe(page, cell)).join("|")
   })
 }

@@ -6,7 +6,7 @@ import ./reader { Reader }
 // Takes a report's first pages. A column of codes has no other numbers on its entries, and either
 // is unsummed, or there are totals and none has a figure in it.
 pub fn find_columns(pages: [[u8]], layout: Layout) -> List<Bool> {
-  var is_possible = copy layout.holds_amounts, has_totals = false
+  var is_possible = layout.columns.map(column => column.holds_amounts), has_totals = false
   var reader = Reader.new()
   for page in pages {
     reader.start_page(page, layout)
@@ -20,7 +20,7 @@ pub fn find_columns(pages: [[u8]], layout: Layout) -> List<Bool> {
         :total | :page_total | :carried => {
           has_totals = true
           for column, cell in reader.cells {
-            if cell.figure is not :absent and not layout.is_unsummed[column] {
+            if cell.figure is not :absent and not layout.columns[column].is_unsummed {
               is_possible[column] = false
             }
           }
@@ -33,6 +33,6 @@ pub fn find_columns(pages: [[u8]], layout: Layout) -> List<Bool> {
   }
 
   List.filled_by(is_possible.size, column => {
-    is_possible[column] and (has_totals or layout.is_unsummed[column])
+    is_possible[column] and (has_totals or layout.columns[column].is_unsummed)
   })
 }

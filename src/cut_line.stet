@@ -77,7 +77,7 @@ pub fn CutLine.keyed_wording(self) -> Wording { keyed_wording(@page, @line, @des
 pub fn CutLine.is_dated(self) -> Bool {
   if @description().is_empty() or not @starts_in_keys() { return false }
   wording.is_date(@page.at(@page.first_word(@line))) or any column in 0..@layout.description {
-    @layout.titles[column].says_date and wording.is_date_cell(@page.at(@cells[column].text))
+    @layout.columns[column].title.says_date and wording.is_date_cell(@page.at(@cells[column].text))
   }
 }
 
@@ -93,7 +93,7 @@ pub fn CutLine.has_only_reference(self) -> Bool {
     key = @cells[column].text
 
     // A section's name may run through both columns.
-    not @layout.holds_amounts[column]
+    not @layout.columns[column].holds_amounts
       and @page.has_digit(key)
       and (@page.ink.is_after_gap(description.start) or not @page.at(key).has(' '))
   }

@@ -27,11 +27,11 @@ pub fn Filler.new(take is_named: List<Bool>) -> Filler {
 // Whether it leaves alone each column whose amounts count in a total or a balance.
 pub spec fn Filler.spares_money(self, layout: Layout, columns: BalanceColumns?) -> Bool {
   every column, is_named in @is_named {
-    is_checked = layout.is_unsummed.get(column) != true
+    is_checked = layout.columns.get(column)?.is_unsummed != true
       or columns?.debit == column
       or columns?.credit == column
       or columns?.balance == column
-    not (is_named and layout.holds_amounts.get(column) == true and is_checked)
+    not (is_named and layout.columns.get(column)?.holds_amounts == true and is_checked)
   }
 }
 
@@ -43,10 +43,10 @@ pub fn Filler.for_titles(names: [Text], layout: Layout, columns: BalanceColumns?
   claim if succeeds and result is some(filler) { filler.spares_money(layout, columns) }
 
   is_named = layout.named_columns(names)
-  for column, title in layout.titles {
-    is_checked = not layout.is_unsummed[column] or (columns is some(own) and own.has(column))
-    if is_named[column] and layout.holds_amounts[column] and is_checked {
-      fail CheckedColumn { title: title.name }
+  for at, column in layout.columns {
+    is_checked = not column.is_unsummed or (columns is some(own) and own.has(at))
+    if is_named[at] and column.holds_amounts and is_checked {
+      fail CheckedColumn { title: column.title.name }
     }
   }
 

@@ -1,9 +1,9 @@
 import csv
 import random
 import ./amount { Notation }
-import ./layout { NoTable }
 import ./outputs
 import ./printer
+import ./survey { NoTable }
 
 // Returns each record's section and fields. It tries every page in a batch of its own, too.
 fn filled(pages: [Text], names: [Text]) -> List<Text> {

@@ -13,15 +13,13 @@ import ./wording
 const usual_top_size = 1024
 
 pub type Heading {
-  lines: List<HeadingLine> = [],
-  pub readonly doubtful: List<Text> = [],  // the lines that name sections if any page lacks them
+  lines: List<HeadingLine>,
+  pub readonly doubtful: List<Text>,  // the lines that name sections if any page lacks them
 }
 
 // A line as it's laid out on its page, with one space between its words, and without its times and
 // sheet numbers.
 data HeadingLine { printed: List<u8>, text: Text, unstamped: List<u8> }
-
-pub fn Heading.empty() -> Heading { Heading {} }
 
 // Takes the table's first page, and the index of the description's column.
 pub fn Heading.find(

@@ -391,7 +391,7 @@ fn Journal.report(edit self, number: Int, take messages: List<Text>) {
 }
 
 fn latest(edit entries: Scope?, layout: Layout) -> edit Scope {
-  if entries is none { entries = Scope.new(layout.titles.size) }
+  if entries is none { entries = Scope.new(layout.columns.size) }
   entries else panic("it was just set")
 }
 

@@ -5,12 +5,13 @@ import ./accounts
 import ./amount { Notation }
 import ./audit { Summary, wrong_balance_count, wrong_count }
 import ./balances { BadTitle, BalanceColumns, BalanceTitles }
+import ./columns { UnknownTitle }
 import ./fill { CheckedColumn, Filler }
-import ./layout { NoTable, UnknownTitle }
 import ./listing
 import ./recovery
 import ./report { Report, usual_batch_size }
 import ./source { Unreadable }
+import ./survey { NoTable }
 
 // Turns a printed accounting report into CSV records, and lists the totals that don't agree with
 // them on standard error.
@@ -103,6 +104,7 @@ fn run(options: Options) -> u8 {
     return 0
   }
 
+  if report.unknown_unsummed is some(unknown) { fail unknown }
   summary = recovery.recover(report, columns, filler, csv => {
     if not options.accounts { io.write_stdout(csv) }
   })

@@ -87,13 +87,13 @@ pub data InTextColumn { column: Size, word: Span }
 pub fn in_text_columns(cut: CutLine) -> List<InTextColumn> {
   CutLine { page, layout, line, cells, .. } = cut
   var found = List<InTextColumn>()
-  if not layout.holds_amounts[layout.description + 1..].has(false) { return found }
+  if layout.columns[layout.description + 1..].all(column => column.holds_amounts) { return found }
 
   for phrase in page.phrases_of(line.span()) {
     if not page.has_point(phrase) { continue }
     for word in page.words_of(phrase) {
       column = text_column_of(word, cut) else continue
-      if layout.is_unsummed[column] or not could_be_money(page, phrase, word) { continue }
+      if layout.columns[column].is_unsummed or not could_be_money(page, phrase, word) { continue }
 
       // A label ends at an amount, even if only single spaces follow.
       before = Span { start: phrase.start, end: word.start }
@@ -120,7 +120,7 @@ pub fn beside_label(cut: CutLine) -> List<Span> {
       else panic("a loose amount has a point")
     starts_in_text = any column in 0..cells.size {
       text = cells[column].text
-      not layout.holds_amounts[column] and text.start <= phrase.start < text.end
+      not layout.columns[column].holds_amounts and text.start <= phrase.start < text.end
     }
 
     starts_in_text and text_column_of(word, cut) is none and not is_two_numbers(phrase, cut)
@@ -141,7 +141,7 @@ fn is_two_numbers(phrase: Span, cut: CutLine) -> Bool {
 // may be wider than its entries, and so begin in the column before.
 fn text_column_of(word: Span, cut: CutLine) -> Size? {
   column = try cut.grid.edges.find_last_where(edge => cut.line.origin + edge < word.end)
-  is_text = not cut.layout.holds_amounts[column]
+  is_text = not cut.layout.columns[column].holds_amounts
   if column > cut.layout.description and is_text { column } else { none }
 }
 

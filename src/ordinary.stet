@@ -92,8 +92,8 @@ pub fn Copier.start_page(edit self, grid: Grid, layout: Layout) {
     @slots[column] = Slot {
       start,
       end,
-      holds_amounts: layout.holds_amounts[column],
-      is_before_amounts: layout.holds_amounts.get(column + 1) == true,
+      holds_amounts: layout.columns[column].holds_amounts,
+      is_before_amounts: layout.columns.get(column + 1)?.holds_amounts == true,
     }
   }
 
@@ -114,7 +114,7 @@ pub fn Copier.start_page(edit self, grid: Grid, layout: Layout) {
 fn suits(edges: [Int], layout: Layout) -> Bool {
   layout.description > 0
     and edges[layout.description] <= 64
-    and not layout.holds_amounts[..layout.description].has(true)
+    and not layout.columns[..layout.description].any(column => column.holds_amounts)
     and edges.size <= max_columns
     and every column in 1..edges.size { edges[column - 1] < edges[column] < line_room }
 }

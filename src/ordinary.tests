@@ -1,9 +1,9 @@
 import random { Rng }
 import ./journal { Desk, Handover }
-import ./layout { NoTable }
 import ./outputs
 import ./printer
 import ./roles { Context, Role }
+import ./survey { NoTable }
 
 // The first of a column's cells is the usual one.
 data Kind { title: Text, width: Int, is_flush_right: Bool = false, cells: List<Text> }
@@ -171,7 +171,8 @@ test "a table with any columns has the plain version's balances" (
 // So this gives it every line, and expects the roles and the context that the journal has.
 fn expect_same_without_shortcut(text: [u8], notation: Notation) {
   pages = text.split(12).list()
-  layout = Layout.survey(pages, notation) catch NoTable(_) { return }
+  report = outputs.open(text, notation) catch NoTable(_) { return }
+  layout = report.layout
   var desk = Desk.new(layout), handover = Handover.first()
   var reader = Reader.new(), context = Context.new()
   for page in pages {
@@ -220,7 +221,7 @@ test "ordinary entries are copied as far as the first line that isn't" {
                    Total        1,200.00     5.00-
     """
 
-  layout = Layout.survey([page.bytes], :decimal_point)
+  layout = outputs.layout_of([page])
   var reader = Reader.new(), copier = Copier.new(:decimal_point), copies = Records.new(none, 0)
   reader.start_page(page, layout)
   copier.start_page(reader.sheet.grid, layout)
@@ -260,7 +261,7 @@ const near_misses: List<Text> = [
 test "the shortcut leaves a line that's only nearly ordinary to the general code" {
   entry = "12    Oil                      1.00\n"
   text = "{full_top}{entry}{each(near_misses)}\n{entry}      Total                    9.00"
-  expect outputs.open(text).layout.holds_amounts == [false, false, true, false, true]
+  expect outputs.holds_amounts(outputs.open(text).layout) == [false, false, true, false, true]
   outputs.expect_same_as_plain(text, :decimal_point, 2000)
   expect_same_without_shortcut(text, :decimal_point)
 }

@@ -5,13 +5,14 @@ import ./amount { Notation }
 import ./audit { Summary }
 import ./balances { BalanceColumns }
 import ./fill { Filler }
-import ./layout { NoTable }
+import ./layout { Layout }
 import ./listing
 import ./plain_accounts { Options }
 import ./plain_records
 import ./plain_roles
 import ./recovery
 import ./report { Report }
+import ./survey { NoTable }
 
 locked type Pieces { bytes: List<u8> = [] }
 locked port Output = Pieces { add, all }
@@ -54,17 +55,29 @@ pub fn expect_same_as_plain(text: [u8], notation: Notation, batch_size: Size, un
     return
   }
 
-  compare(text, report, none)
+  compare(text, report, [], none)
   if unsummed != 0 {
-    compare(text, open(text, notation, batch_size, titles_by(unsummed, report)), none)
+    names = titles_by(unsummed, report)
+    compare(text, open(text, notation, batch_size, names), names, none)
   }
+}
+
+// Returns the layout of some pages that have form feeds between them.
+pub fn layout_of(pages: [Text]) -> Layout { open(pages.join("\u{c}")).layout }
+
+pub fn titles_of(report: Report) -> List<Text> {
+  report.layout.columns.map(column => column.title.name)
+}
+
+pub fn holds_amounts(layout: Layout) -> List<Bool> {
+  layout.columns.map(column => column.holds_amounts)
 }
 
 // Returns the titles that the bits choose, in lower case.
 pub fn titles_by(bits: u8, report: Report) -> List<Text> {
   var names = List<Text>()
-  for column, title in report.layout.titles {
-    if (bits >> (column % 8)) & 1 == 1 { names.push(title.name.lower_ascii()) }
+  for column, title in titles_of(report) {
+    if (bits >> (column % 8)) & 1 == 1 { names.push(title.lower_ascii()) }
   }
 
   names
@@ -73,7 +86,7 @@ pub fn titles_by(bits: u8, report: Report) -> List<Text> {
 // The same with the columns filled in that the bits of fill choose.
 pub fn expect_same_filled_as_plain(text: [u8], notation: Notation, batch_size: Size, fill: u8) {
   report = open(text, notation, batch_size) catch NoTable(_) { return }
-  compare(text, report, none, titles_by(fill, report).reversed())
+  compare(text, report, [], none, titles_by(fill, report).reversed())
 }
 
 // The same with balances checked, in the columns of amounts that choice picks.
@@ -84,16 +97,20 @@ pub fn expect_same_balances_as_plain(
   choice: u8 = 0,
 ) {
   report = open(text, notation, batch_size) catch NoTable(_) { return }
-  all = List<Size>.filled_by(report.layout.titles.size, column => column)
-  [debit, ..] = all.filter(column => report.layout.holds_amounts[column]) else return
-  rest = all.filter(column => column > debit and report.layout.holds_amounts[column])
+  all = List<Size>.filled_by(report.layout.columns.size, column => column)
+  [debit, ..] = all.filter(column => report.layout.columns[column].holds_amounts) else return
+  rest = all.filter(column => column > debit and report.layout.columns[column].holds_amounts)
   credit = if choice & 1 == 0 { rest.first() } else { none }
   balance = if choice & 2 == 0 { rest.first_where(column => column != credit) } else { none }
-  unsummed = if choice >= 224 { [report.layout.titles[debit].name] } else { List<Text>() }
-  compare(text, open(text, notation, batch_size, unsummed), Options { debit, credit, balance })
+  unsummed = if choice >= 224 { [report.layout.columns[debit].title.name] } else { List<Text>() }
+  compare(text, open(text, notation, batch_size, unsummed), unsummed, Options {
+    debit,
+    credit,
+    balance,
+  })
 }
 
-fn compare(text: [u8], report: Report, options: Options?, fill: [Text] = []) {
+fn compare(text: [u8], report: Report, unsummed: [Text], options: Options?, fill: [Text] = []) {
   columns = options.map(each => BalanceColumns {
     debit: each.debit,
     credit: each.credit,
@@ -102,10 +119,8 @@ fn compare(text: [u8], report: Report, options: Options?, fill: [Text] = []) {
 
   filler = if fill.is_empty() { none } else { Filler.new(report.layout.named_columns(fill)) }
   (out, summary) = csv(report, columns, filler)
-  titles = report.layout.titles.map(title => title.name)
-  expect plain_records.recover(
-    text, report.layout.notation.point, titles, report.unsummed, options, fill,
-  )
+  titles = titles_of(report)
+  expect plain_records.recover(text, report.layout.notation.point, titles, unsummed, options, fill)
     == plain_records.Recovered {
       csv: without_header(out),
       accounts: without_header(accounts.csv(summary.accounts).utf8_lossy()),

@@ -45,7 +45,7 @@ pub fn of_unknown(cut: CutLine, shape: Shape, is_in_table: Bool) -> List<Text> {
 
 fn add_unchecked(cut: CutLine, edit found: List<Text>) {
   for each in misplaced.in_text_columns(cut) {
-    (title, text) = (cut.layout.titles[each.column].name, cut.page.text(each.word))
+    (title, text) = (cut.layout.columns[each.column].title.name, cut.page.text(each.word))
     found.push("{title} can't be checked: {text} isn't under a column of amounts")
   }
 }
@@ -57,7 +57,7 @@ fn add_garbled(cut: CutLine, edit found: List<Text>) {
     invariant found.size == old found.size + garbled_count(cut.cells[..column])
 
     if cell.figure is not :garbled { continue }
-    title = cut.layout.titles[column].name
+    title = cut.layout.columns[column].title.name
     found.push("{title} can't be read as an amount: {cut.page.text(cell.printed)}")
   }
 }

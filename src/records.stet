@@ -42,9 +42,9 @@ pub fn Records.new(take last: Record?, printed_size: Size) -> Records {
 
 pub fn header(layout: Layout) -> List<u8> {
   var out = concat(["page,line,section"])
-  for title in layout.titles {
+  for column in layout.columns {
     out.push(',')
-    write_field(title.name, edit out)
+    write_field(column.title.name, edit out)
   }
 
   out.push('\n')
@@ -54,7 +54,7 @@ pub fn header(layout: Layout) -> List<u8> {
 pub fn Records.start(edit self, line: Int, layout: Layout) {
   @finish()
   @starts.push(Start { at: @text.size, line })
-  @last = List.filled(layout.titles.size, List<u8>())
+  @last = List.filled(layout.columns.size, List<u8>())
 }
 
 // Adds a line to the last record. Text that lies under the amounts goes to the description.
@@ -63,7 +63,8 @@ pub fn Records.add_line(edit self, page: Page, cells: [Cell], layout: Layout) {
   edit fields = @last else panic("it was just reopened")
   for column, cell in cells {
     if not cell.text.is_empty() {
-      edit field = fields[if layout.holds_amounts[column] { layout.description } else { column }]
+      edit field =
+        fields[if layout.columns[column].holds_amounts { layout.description } else { column }]
       if not field.is_empty() { field.push(' ') }
       page.write(cell.text, edit field)
     }

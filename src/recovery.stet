@@ -5,13 +5,14 @@
 
 import cores
 import tasks
-import ./audit { Audit, Summary, totaled_columns }
+import ./audit { Audit, Summary }
 import ./balances { BalanceColumns }
 import ./fill { Filler }
 import ./journal { Desk, Handover }
 import ./layout { Layout }
 import ./records { Records }
 import ./report { Report }
+import ./survey
 
 // What the batches have to use one at a time, and in order.
 data Baton { audit: Audit, handover: Handover, filler: Filler? }
@@ -45,9 +46,9 @@ pub fn recover<E: Copy>(
   }
 
   layout = report.layout
-  is_totaled = report.pages.read_first(pages => totaled_columns(pages, layout))
+  is_totaled = survey.totaled_columns(report.pages, layout)
   first = Baton {
-    audit: Audit.new(layout, report.unsummed, columns, is_totaled),
+    audit: Audit.new(layout, columns, is_totaled),
     handover: Handover.first(),
     filler,
   }

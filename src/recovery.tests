@@ -1,10 +1,10 @@
 import csv
 import random
 import ./amount { Notation }
-import ./layout { NoTable }
 import ./outputs
 import ./plain_roles
 import ./printer
+import ./survey { NoTable }
 
 data Recovered { records: List<Text>, problems: List<Text> }
 
@@ -459,8 +459,9 @@ test "a section above the titles is indented from its own page's titles" {
 test "what a column holds is decided from the first 100 pages" {
   page = "ITEM          JOB     AMOUNT\nGuide vanes             1.00\n\u{c}"
   worded = page.replace("vanes      ", "vanes   ABC")
-  expect outputs.open(page.repeat(99) + worded).layout.holds_amounts == [false, false, true]
-  expect outputs.open(page.repeat(100) + worded, batch_size: 100_000).layout.holds_amounts
+  expect outputs.holds_amounts(outputs.open(page.repeat(99) + worded).layout)
+    == [false, false, true]
+  expect outputs.holds_amounts(outputs.open(page.repeat(100) + worded, batch_size: 100_000).layout)
     == [false, true, true]
 }
 
@@ -538,7 +539,7 @@ test "a damaged report is recovered as well-formed CSV" (seed: u32, notation: No
   expect rows.size == summary.record_count + 1
   for row in rows[1..] {
     expect row.size == rows[0].size
-    for column, holds_amounts in report.layout.holds_amounts {
+    for column, holds_amounts in outputs.holds_amounts(report.layout) {
       field = row[3 + column]
       expect not holds_amounts or field == "" or field.to_float() is not none
     }
@@ -738,7 +739,7 @@ test "the table's titles have the most lines of figures, or are the earlier" (se
 
   trace(text)
   most = try counts.values().max()
-  expect outputs.open(text).layout.titles[0].name
+  expect outputs.open(text).layout.columns[0].title.name
     == try counts.keys().first_where(name => counts[name] == most)
   outputs.expect_same_as_plain(text, :decimal_point, 1)
 }
@@ -748,7 +749,7 @@ test "only the first 100 pages that aren't blank have a say in the titles" {
   entry = "Oil             1.00\n"
   text = "ITEM          AMOUNT\n{entry}\u{c}\n\u{c}".repeat(count)
     + "PART          AMOUNT\n{entry.repeat(101)}"
-  expect outputs.open(text).layout.titles[0].name == title
+  expect outputs.open(text).layout.columns[0].title.name == title
   outputs.expect_same_as_plain(text, :decimal_point, 100_000)
 }
 
@@ -763,7 +764,7 @@ test "titles that are printed once don't lose to a line at the top of a fuller p
   )
 
   text = "{heading}{wide_titles}{wide_entry}\u{c}{heading}{top}{wide_entry.repeat(3)}"
-  expect outputs.open(text).layout.titles[0].name.ends_with("DATE")
+  expect outputs.open(text).layout.columns[0].title.name.ends_with("DATE")
   outputs.expect_same_as_plain(text, :decimal_point, 1)
 }
 

@@ -1,14 +1,11 @@
 // A whole report, which is read in batches of pages.
 
-import cores
 import ./amount { Notation }
-import ./codes
-import ./cover
-import ./layout { Layout, pages_to_survey }
-import ./page { Page, is_blank }
+import ./columns { UnknownTitle }
+import ./layout { Layout }
 import ./pagination { Pagination }
 import ./source { Source }
-import ./titles
+import ./survey { Findings }
 
 // A batch and its CSV stay in a core's cache.
 pub const usual_batch_size = 256 * 1024
@@ -18,7 +15,7 @@ const byte_order_mark = "\u{feff}"
 pub type Report {
   pub readonly pages: Pages,
   pub readonly layout: Layout,
-  pub readonly unsummed: List<Text>,
+  pub readonly unknown_unsummed: UnknownTitle?,  // which only --roles allows
 }
 
 pub type Pages { source: Source, start: Size, pagination: Pagination, batch_size: Size }
@@ -35,12 +32,12 @@ pub fn Report.open(
   unsummed: [Text],
   batch_size: Size = usual_batch_size,
 ) -> Report {
+  // No column goes unchecked unless it was named.
+  claim if succeeds { survey.obeys(result.layout, unsummed) }
+
   pages = Pages.new(source, batch_size)
-  var layout = pages.survey(notation)
-  layout.mark_unsummed(unsummed)
-  holds_codes = pages.read_first(first => codes.find_columns(first, layout))
-  layout.mark_codes(holds_codes)
-  Report { pages, layout, unsummed }
+  Findings { layout, unknown_unsummed } = survey.find_layout(pages, notation, unsummed)
+  Report { pages, layout, unknown_unsummed }
 }
 
 fn Pages.new(take source: Source, batch_size: Size) -> Pages {
@@ -106,60 +103,18 @@ pub fn Pages.read<T: Owned, E>(self, batch: Batch, use: fn([[u8]], [[u8]]) -> T 
   use(@pagination.split(text[..start]), @pagination.split(text[start..]))
 }
 
-// Calls use with the first pages_to_survey pages that aren't blank.
-pub fn Pages.read_first<T: Owned>(self, use: fn([[u8]]) -> T) -> T {
-  var rest = @batches(), first = List<List<u8>>()
-  while first.size < pages_to_survey and @next_batch(edit rest) is some(batch) {
+// Copies the pages that are wanted, from the start and a whole batch at a time, until it has at
+// least count of them. Returns the batches that are left too.
+pub fn Pages.gather(self, count: Size, is_wanted: fn([u8]) -> Bool) -> (List<List<u8>>, Batches) {
+  var rest = @batches(), found = List<List<u8>>()
+  while found.size < count and @next_batch(edit rest) is some(batch) {
     @read(
       batch,
       (_, pages) => for page in pages {
-        if not is_blank(page) { first.push(copy page) }
+        if is_wanted(page) { found.push(copy page) }
       },
     )
   }
 
-  use(first.first_items(pages_to_survey).map(page => page[..]))
-}
-
-// No line of the heading is in doubt any longer.
-data Settled {}
-
-// Finds the layout from the first pages of the table. A line above their titles may name a section,
-// so the rest are read too until each such line has been missed.
-fn Pages.survey(self, notation: Notation) -> Layout {
-  var covers_left = @read_first(pages => cover.page_count(pages, notation))
-  var rest = @batches(), first = List<List<u8>>()
-  while first.size < pages_to_survey and @next_batch(edit rest) is some(batch) {
-    @read(
-      batch,
-      (_, pages) => for page in pages {
-        if covers_left > 0 {
-          covers_left -= Int(not is_blank(page))
-        } else if first.size > 0 or titles.find(Page.scan(page), notation) is not none {
-          first.push(copy page)
-        }
-      },
-    )
-  }
-
-  var layout = Layout.survey(first.map(page => page[..]), notation)
-  first = []
-  if not layout.heading.doubtful.is_empty() { layout.keep_doubtful(@never_missing(rest, layout)) }
-  layout
-}
-
-fn Pages.never_missing(self, rest: Batches, layout: Layout) -> List<Text> {
-  cores.fold_stream(
-    rest,
-    (edit batches) => @next_batch(edit batches),
-    :any_order,
-    copy layout.heading.doubtful,
-    batch => @read(batch, (_, pages) => layout.heading.doubtful_on_all(pages, layout.title_line)),
-    (edit kept, take found) => {
-      kept.retain(text => found.has(text))
-      if kept.is_empty() { fail Settled {} }
-    },
-  ).0 catch Settled(_) {
-    []
-  }
+  (found, rest)
 }

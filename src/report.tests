@@ -1,7 +1,7 @@
-import ./layout { NoTable }
 import ./outputs
 import ./plain_roles
 import ./printer
+import ./survey { NoTable }
 
 const ledger: [u8] = embed "../samples/ledger.txt"
 

@@ -160,7 +160,7 @@ fn shape_with_figures(cut: CutLine, rule: Line?) -> Shape {
 fn has_code_and_amount(cut: CutLine) -> Bool {
   var has_code = false, has_amount = false
   for column, cell in cut.cells {
-    if cut.layout.holds_codes[column] and cell.is_code(cut.page) {
+    if cut.layout.columns[column].holds_codes and cell.is_code(cut.page) {
       has_code = true
     } else if cell.figure is :amount(_) {
       has_amount = true
@@ -183,7 +183,7 @@ fn says_only_carried(cut: CutLine) -> Bool {
   var end = own_cell.end
   for column in cut.layout.description + 1..cut.cells.size {
     text = cut.cells[column].text
-    if cut.layout.holds_amounts[column] and not text.is_empty() { end = text.end }
+    if cut.layout.columns[column].holds_amounts and not text.is_empty() { end = text.end }
   }
 
   description = cut.page.trimmed(own_cell.start, end)
@@ -234,7 +234,7 @@ fn shape_without_figures(cut: CutLine) -> Shape {
   if is_total_label { return :total_label }
 
   has_text_under_amounts = any column in 0..cells.size {
-    layout.holds_amounts[column] and not cells[column].text.is_empty()
+    layout.columns[column].holds_amounts and not cells[column].text.is_empty()
   }
 
   if has_text_under_amounts

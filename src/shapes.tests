@@ -18,9 +18,7 @@ fn shapes_with(layout: Layout, page: Str) -> List<Shape> {
   List.filled_by(reader.sheet.page.lines.size, _ => reader.next_line(layout).row.shape)
 }
 
-fn shapes_of(page: Str) -> List<Shape> {
-  shapes_with(Layout.survey([first_page.bytes], :decimal_point), page)
-}
+fn shapes_of(page: Str) -> List<Shape> { shapes_with(outputs.layout_of([first_page]), page) }
 
 // Returns the shape of the last of some lines at the end of the first page.
 fn shape_of(lines: Str) -> Shape? { shapes_of(first_page + lines).last() }
@@ -91,7 +89,7 @@ test "a balance isn't taken for a heading or a footer, though each page has one"
                      Ending balance                100
     """
 
-  layout = Layout.survey([page.bytes, page.bytes], :decimal_point)
+  layout = outputs.layout_of([page, page])
   expect shapes_with(layout, page) == [:heading, :carried, :titles, :entry, :blank, :carried]
 }
 
@@ -118,7 +116,7 @@ test "entries above a page's first titles aren't taken for its heading" {
 
 test "a rule that ends every page is a rule, and not a footer" {
   page = first_page + "\n==========\n"
-  layout = Layout.survey([page.bytes, page.bytes], :decimal_point)
+  layout = outputs.layout_of([page, page])
   expect shapes_with(layout, page).last() == :rule
 }
 

@@ -21,13 +21,13 @@ pub fn Sheet.new() -> Sheet { Sheet {} }
 pub fn Sheet.load(edit self, source: [u8], layout: Layout) {
   @page.load(source)
   @titles_at = layout.title_line.find_on(@page)
-  @grid = layout.grid(@page, @titles_at, edit @title_places)
+  @grid = Grid.of_page(@page, layout.title_line, @titles_at, layout.overhang, edit @title_places)
   @foot = layout.footer.foot_of(@page)
 }
 
 // Appends one cell for each column.
 pub fn Sheet.cut(self, index: Size, layout: Layout, edit found: List<Cell>) {
-  cells.cut(@page, @page.lines[index], @grid, layout.holds_amounts, layout.notation, edit found)
+  cells.cut(@page, @page.lines[index], @grid, layout.columns, layout.notation, edit found)
 }
 
 pub fn Sheet.with_cells(self, index: Size, cells: [Cell], layout: Layout) -> CutLine {
