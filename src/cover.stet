@@ -3,8 +3,8 @@
 import ./amount { Notation }
 import ./loose
 import ./page { Line, Page }
+import ./repeats
 import ./titles
-import ./wording
 
 // Titles that come first on a page, and the lines above them there.
 data Candidate {
@@ -44,7 +44,7 @@ fn find_candidates(pages: [[u8]], notation: Notation) -> List<Candidate> {
 }
 
 fn Candidate.is_on(self, page: Page, line: Line) -> Bool {
-  wording.same_words(page.at(line.span()), @line)
+  repeats.same_words(page.at(line.span()), @line)
 }
 
 // Whether a line on a later page only looks like titles. Where these aren't repeated, the nearest
@@ -53,7 +53,7 @@ fn Candidate.accounts_for(self, page: Page, index: Size, notation: Notation) -> 
   span = page.lines[index].span()
   count = titles.count_on(page, index)
   if count > @title_count and not page.has_digit(span) { return false }
-  if @heading.any(above => wording.same_but_for_numbers(page.at(span), above)) { return true }
+  if @heading.any(above => repeats.same_ignoring_digits(page.at(span), above)) { return true }
   if page.lines[..index].any(above => @is_on(page, above)) { return true }
   if count > @title_count or titles.is_underlined(page, index) { return false }
 

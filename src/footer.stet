@@ -3,6 +3,7 @@
 import ./amount { Notation }
 import ./loose
 import ./page { Line, Page, is_letter }
+import ./repeats
 import ./titles { TitleLine }
 import ./wording
 
@@ -27,12 +28,12 @@ pub fn Footer.find(page: Page, later: [[u8]], title_line: TitleLine, notation: N
   for at in 0..min(own.size, others.size) {
     (line, other) = (page.lines[own[at]], next.lines[others[at]])
     (text, other_text) = (page.at(line.span()), next.at(other.span()))
-    if not wording.same_but_for_numbers(text, other_text) { break }
+    if not repeats.same_ignoring_digits(text, other_text) { break }
 
     // Above a blank line, "4200 Insurance" and "4300 Insurance" are the table's last lines.
     is_past_blank = page.lines[own[at]..own[0]].any(below => below.is_blank())
       or next.lines[others[at]..others[0]].any(below => below.is_blank())
-    if is_past_blank and not wording.same_but_for_page_number(text, other_text) { break }
+    if is_past_blank and not repeats.same_ignoring_page_number(text, other_text) { break }
     if is_like_line_in_table(page, own[at], title_line) { break }
     if stands_apart(page, own[at]) and stands_apart(next, others[at]) { count = at + 1 }
   }
@@ -49,7 +50,7 @@ fn is_like_line_in_table(page: Page, index: Size, title_line: TitleLine) -> Bool
     line = page.lines[earlier]
     not line.is_blank()
       and line.start - line.origin == last.start - last.origin
-      and wording.same_but_for_numbers(page.at(line.span()), page.at(last.span()))
+      and repeats.same_ignoring_digits(page.at(line.span()), page.at(last.span()))
   }
 }
 
@@ -95,7 +96,7 @@ fn Footer.first_line_on(self, page: Page) -> Size? {
     if line.is_blank() or page.is_rule(line) { continue }
     text = page.at(line.span())
     skipped =
-      @lines[matched..].find_where(own => wording.same_but_for_numbers(text, own)) else break
+      @lines[matched..].find_where(own => repeats.same_ignoring_digits(text, own)) else break
     if not could_be_footer(page, line, @notation) { break }
     (first, matched) = (index, matched + skipped + 1)
   }

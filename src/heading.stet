@@ -5,7 +5,7 @@ import ./bitmap { Span }
 import ./loose
 import ./page { Line, Page }
 import ./pagination
-import ./stamps
+import ./repeats
 import ./titles { TitleLine }
 import ./wording
 
@@ -45,7 +45,11 @@ pub fn Heading.find(
 
   lines = above.map(line => {
     printed = page.at(line.span())
-    HeadingLine { printed, text: page.text(line.span()), unstamped: stamps.left_out_of(printed) }
+    HeadingLine {
+      printed,
+      text: page.text(line.span()),
+      unstamped: repeats.without_stamps(printed),
+    }
   })
 
   doubtful = above
@@ -62,11 +66,11 @@ pub fn could_name_section(page: Page, line: Line, title_spans: [Span], descripti
 }
 
 pub fn Heading.has(self, text: [u8]) -> Bool {
-  if @lines.any(line => wording.same_but_for_numbers(text, line.printed)) { return true }
+  if @lines.any(line => repeats.same_ignoring_digits(text, line.printed)) { return true }
 
   // A time's AM may have turned into PM. Looking for a colon first is only for speed.
   if not text.has(':') and not @lines.any(line => line.printed.has(':')) { return false }
-  unstamped = stamps.left_out_of(text)
+  unstamped = repeats.without_stamps(text)
   @lines.any(line => line.unstamped == unstamped)
 }
 
@@ -83,8 +87,8 @@ pub fn Heading.doubtful_on_all(self, pages: [[u8]], title_line: TitleLine) -> Li
 
     unstamped = above
       .filter(line => not line.is_blank())
-      .map(line => stamps.left_out_of(page.text(line.span())))
-    kept.retain(text => unstamped.has(stamps.left_out_of(text)))
+      .map(line => repeats.without_stamps(page.text(line.span())))
+    kept.retain(text => unstamped.has(repeats.without_stamps(text)))
   }
 
   kept

@@ -1,6 +1,7 @@
 // The sections that are open at some point in a report, from the outermost to the innermost.
 
 import unicode
+import ./repeats
 import ./scope { Scope }
 import ./wording
 
@@ -38,7 +39,7 @@ fn is_replaced_by(open: Section, name: Str) -> Bool {
   if open.name.has(':') and name.has(':') {
     // "4200: Gates" follows "4100: Turbines", but may be inside "10: Upper Dam".
     (open_kind, kind) = (kind_by_colon(open.name), kind_by_colon(name))
-    return wording.same_but_for_numbers(open_kind, kind)
+    return repeats.same_ignoring_digits(open_kind, kind)
       and (open.has_own_entries
         or (open_kind.size == kind.size and not are_levels(open_kind, kind)))
   }

@@ -3,7 +3,7 @@
 
 import masks
 import ./page { block_at }
-import ./wording
+import ./repeats
 
 const form_feed: u8 = 12
 const line_breaks = ascii_set("\n\u{c}")
@@ -49,7 +49,7 @@ pub fn Pagination.some_page(self, text: [u8]) -> Size? {
 // heading stays with it, unless it has words.
 simd fn Pagination.next_page(self, text: [u8]) -> Size? {
   heading = @heading else return try text.find(form_feed) + 1
-  first = heading[heading.skip(0, wording.spaces_and_digits)]
+  first = heading[heading.skip(0, repeats.spaces_and_digits)]
   var carry: u64 = 0
   for at in 0..text.size by 64 {
     row = block_at(text, at)
@@ -74,7 +74,7 @@ simd fn Pagination.next_page(self, text: [u8]) -> Size? {
 // Takes the place of a form feed, or of a line's first byte that isn't a space or a digit.
 fn page_at(text: [u8], at: Size, heading: [u8]) -> Size? {
   if (try text.get(at)) == form_feed { return at + 1 }
-  if not wording.same_but_for_numbers(line_at(text, at), heading) { return none }
+  if not repeats.same_ignoring_digits(line_at(text, at), heading) { return none }
   start = whole_lines(text[..at]).size
   if text[..start].any(byte => byte.is_letter()) { start } else { none }
 }

@@ -4,6 +4,7 @@ import ./amount { Notation }
 import ./bitmap { Span }
 import ./loose
 import ./page { Line, Page, is_letter }
+import ./repeats
 import ./wording
 
 // How far left of a figure its title may end, as a centered one does.
@@ -165,7 +166,7 @@ pub inline fn TitleLine.matches(self, page: Page, line: Line) -> Bool {
 }
 
 fn TitleLine.has_words(self, text: [u8]) -> Bool {
-  text == @text or wording.same_words(text, @text)
+  text == @text or repeats.same_words(text, @text)
 }
 
 // Returns the index of a page's first titles.

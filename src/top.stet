@@ -5,6 +5,7 @@ import ./cells { Cell }
 import ./grid { Grid }
 import ./heading
 import ./layout { Layout }
+import ./repeats
 import ./shapes { Row }
 import ./sheet { Sheet }
 import ./wording
@@ -45,7 +46,7 @@ pub fn Top.cells_of(self, index: Size) -> [Cell] {
 fn Top.is_repeated_on(self, sheet: Sheet) -> Bool {
   Original { lines, grid } = @original else return false
   sheet.titles_at == lines.size and sheet.grid == grid and every index, line in lines {
-    wording.same_but_for_a_number(sheet.page.from_left_edge(sheet.page.lines[index]), line)
+    repeats.is_renumbered_copy(sheet.page.from_left_edge(sheet.page.lines[index]), line)
   }
 }
 

@@ -1,6 +1,7 @@
 // What the words on a line say that it is.
 
 import ./page { is_letter }
+import ./repeats
 import ./vocabulary { Kind, kind_of, months, punctuation, words }
 
 pub type Wording =
@@ -68,7 +69,7 @@ fn ends_with_page_number(line: [u8], is_nameless: Bool) -> Bool {
   }
 }
 
-fn last_word(text: [u8]) -> [u8] { text[(text.find_last(' ') else -1) + 1..] }
+pub fn last_word(text: [u8]) -> [u8] { text[(text.find_last(' ') else -1) + 1..] }
 
 // Reads an entry's description, of which only the words before the first name count. So "Leave
 // carried forward" and "Total station hire" are ordinary.
@@ -138,7 +139,7 @@ pub fn has_name(text: Str, name: Str) -> Bool {
   })
 }
 
-const decoration = ascii_set(" *=-")
+pub const decoration = ascii_set(" *=-")
 
 // Whether a line says "Continued on next page" and no more. Most are told by their first byte.
 pub inline fn is_page_turn(line: [u8]) -> Bool {
@@ -150,7 +151,7 @@ const around_words = ascii_set_where(byte => byte == ' ' or punctuation.has(byte
 fn says_page_turn(line: [u8]) -> Bool {
   bare = line.trim_chars(around_words)
   bare.last_items(4).equals_no_case_ascii("page")
-    and same_words(bare.lower_ascii(), "continued on next page")
+    and repeats.same_words(bare.lower_ascii(), "continued on next page")
 }
 
 // Whether a line says "Page" and a number, and no more.
@@ -214,64 +215,3 @@ pub fn is_date_cell(cell: [u8]) -> Bool {
     else => false
   }
 }
-
-pub fn same_words(a: [u8], b: [u8]) -> Bool {
-  var others = b.words()
-  a.words().all(word => others.next() == word) and others.next() is none
-}
-
-pub const spaces_and_digits = ascii_set(" 0123456789")
-
-// A heading is repeated with another page number, date or time, which may change its spacing.
-pub fn same_but_for_numbers(a: [u8], b: [u8]) -> Bool {
-  same = a.common_prefix(b).size
-  var i = a.skip(same, spaces_and_digits), j = b.skip(same, spaces_and_digits)
-  while i < a.size and j < b.size and a[i] == b[j] {
-    i = a.skip(i + 1, spaces_and_digits)
-    j = b.skip(j + 1, spaces_and_digits)
-  }
-
-  i == a.size and j == b.size
-}
-
-pub fn same_but_for_page_number(a: [u8], b: [u8]) -> Bool {
-  same_words(without_page_number(a), without_page_number(b))
-}
-
-const before_page_number = ascii_set(" .:#")
-
-// Takes the text before a number, and returns what it's the number of, in lower case. That's "page"
-// after "Form 7, PAGE NO. ".
-pub fn numbered_word(before: [u8]) -> List<u8> {
-  label = before.trim_chars(before_page_number).lower_ascii()
-  last_word(label.strip_suffix(" no") else label).trim_chars(punctuation)
-}
-
-// A page's number comes after "Page" or the like, or is alone and too short for an account's code.
-fn without_page_number(line: [u8]) -> List<u8> {
-  if line.trim_chars(decoration) is ['0'..='9'] | ['0'..='9', '0'..='9'] { return [] }
-
-  var kept = List<u8>(), rest = line
-  while rest.find_where(byte => byte.is_digit()) is some(start) {
-    end = start + (rest[start..].find_where(byte => not byte.is_digit()) else rest.size - start)
-    word = numbered_word(rest[..start])
-    kept.extend(rest[..if word == "page" or word == "sheet" { start } else { end }])
-    rest = rest[end..]
-  }
-
-  concat([kept, rest])
-}
-
-// Whether two lines differ at most in the digits of one short whole number, such as a page's. No
-// rule can then tell them apart, except that for the titles.
-pub fn same_but_for_a_number(a: [u8], b: [u8]) -> Bool {
-  if a.size != b.size { return false }
-  at = a.common_prefix(b).size
-  if at == a.size { return true }
-
-  start = at - last_word(a[..at]).size
-  end = at + a[at..].find_or_end(' ')
-  is_short_number(a[start..end]) and is_short_number(b[start..end]) and a[end..] == b[end..]
-}
-
-fn is_short_number(word: [u8]) -> Bool { 1 <= word.size <= 9 and word.all(byte => byte.is_digit()) }

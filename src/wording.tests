@@ -46,14 +46,6 @@ test section_name {
 
 expect names("** Total for ACCOUNT: 4100 carried forward") == ["account", "4100"]
 
-test "a repeated heading may differ in its numbers and spacing" {
-  expect same_but_for_numbers("LEDGER    PAGE  9", " LEDGER   PAGE 10 ")
-  expect not same_but_for_numbers("LEDGER 1", "LEDGERS 1")
-  expect same_words("DATE  1994", "DATE     1994")
-  expect not same_words("DATE  1994", "DATE  1995")
-  expect not same_words("DATE  1994", "DATE1994") and not same_words("DATE", "DATE  1994")
-}
-
 const telling_words: List<Text> = [
   "Total", "sub-total:", "GRAND", "report", "Page", " Page", "end", "carried", "fwd.", "over",
   "b/f", "Balance", "opening", "(cont'd)", "of", "**", "3", "5.00", "Oil",
@@ -81,13 +73,4 @@ test "the plain version reads any three words in the same way" {
       }
     }
   }
-}
-
-test same_but_for_a_number {
-  "PAGE 19 OF 30", "PAGE 19 OF 30" => true
-  "PAGE 19 OF 30", "PAGE 20 OF 30" => true
-  "PAGE 19 OF 30", "PAGE 20 OF 31" => false
-  "PAGE  9", "PAGE 10"             => false
-  "PAGE 1 ", "PAGE 10"             => false
-  "SUM 1,000", "SUM 0,000"         => false
 }

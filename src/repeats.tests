@@ -2,6 +2,23 @@ import random
 import ./outputs
 import ./printer { pick }
 
+test "a repeated heading may differ in its numbers and spacing" {
+  expect same_ignoring_digits("LEDGER    PAGE  9", " LEDGER   PAGE 10 ")
+  expect not same_ignoring_digits("LEDGER 1", "LEDGERS 1")
+  expect same_words("DATE  1994", "DATE     1994")
+  expect not same_words("DATE  1994", "DATE  1995")
+  expect not same_words("DATE  1994", "DATE1994") and not same_words("DATE", "DATE  1994")
+}
+
+test is_renumbered_copy {
+  "PAGE 19 OF 30", "PAGE 19 OF 30" => true
+  "PAGE 19 OF 30", "PAGE 20 OF 30" => true
+  "PAGE 19 OF 30", "PAGE 20 OF 31" => false
+  "PAGE  9", "PAGE 10"             => false
+  "PAGE 1 ", "PAGE 10"             => false
+  "SUM 1,000", "SUM 0,000"         => false
+}
+
 // Returns each record's section, in pages that each have one of these lines above their titles.
 fn sections_under(lines: [Text]) -> List<Text> {
   var text = ""
