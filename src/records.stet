@@ -181,21 +181,6 @@ fn Records.write_filled(
   out.push('\n')
 }
 
-// Finds the fields that write_record wrote, with their quotes.
-fn split_record(text: [u8], edit fields: List<[u8]>) {
-  from text
-
-  fields.clear()
-  var start: Size = 1, is_quoted = false
-  for at in 1..text.size {
-    if text[at] == '"' { is_quoted = not is_quoted }
-    if text[at] is ',' | '\n' and not is_quoted {
-      fields.push(text[start..at])
-      start = at + 1
-    }
-  }
-}
-
 // Returns the CSV, given the groups that the records are in and the number of the batch's first
 // line.
 pub simd fn Records.csv(self, groups: [Group], first_line: Int) -> List<u8> {
@@ -270,19 +255,24 @@ pub fn write_record(record: Record, edit out: List<u8>) {
 
 // Undoes write_record.
 fn read_record(text: [u8]) -> Record {
-  var record = List<List<u8>>(), is_quoted = false, previous: u8 = 0
-  for byte in text[..text.size - 1] {
-    if byte == '"' { is_quoted = not is_quoted }
-    if byte == ',' and not is_quoted {
-      record.push([])
-    } else if byte != '"' or (is_quoted and previous == '"') {
-      record[record.size - 1].push(byte)
+  var fields = List<[u8]>()
+  split_record(text, edit fields)
+  fields.map(field => read_field(field))
+}
+
+// Finds the fields that write_record wrote, with their quotes.
+fn split_record(text: [u8], edit fields: List<[u8]>) {
+  from text
+
+  fields.clear()
+  var start: Size = 1, is_quoted = false
+  for at in 1..text.size {
+    if text[at] == '"' { is_quoted = not is_quoted }
+    if text[at] is ',' | '\n' and not is_quoted {
+      fields.push(text[start..at])
+      start = at + 1
     }
-
-    previous = byte
   }
-
-  record
 }
 
 // A page has no control characters, so a field can't have a line break.
@@ -297,4 +287,10 @@ pub fn write_field(field: [u8], edit out: List<u8>) {
   }
 
   out.push('"')
+}
+
+// Undoes write_field.
+fn read_field(written: [u8]) -> List<u8> {
+  if written is not ['"', .., '"'] { return copy written }
+  written[1..written.size - 1].replace("\"\"", "\"")
 }
