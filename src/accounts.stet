@@ -25,17 +25,19 @@ pub type Account {
 fn Account.balance(self) -> i128 { @opening + @debit - @credit }
 
 // An account's opening balance, plus its entries' debits less their credits.
-spec fn exact_balance(account: Account, columns: BalanceColumns) -> Int {
-  account.opening + sum_of(account.postings, columns.debit) - credits_in(account.postings, columns)
+spec fn exact_balance(account: Account, balance_columns: BalanceColumns) -> Int {
+  account.opening
+    + sum_of(account.postings, balance_columns.debit)
+    - credits_in(account.postings, balance_columns)
 }
 
-spec fn credits_in(postings: [Posting], columns: BalanceColumns) -> Int {
-  if columns.credit is some(column) { sum_of(postings, column) } else { 0 }
+spec fn credits_in(postings: [Posting], balance_columns: BalanceColumns) -> Int {
+  if balance_columns.credit is some(column) { sum_of(postings, column) } else { 0 }
 }
 
-fn Account.add(edit self, entries: Scope, columns: BalanceColumns) {
-  @debit += entries.sum(columns.debit)
-  if columns.credit is some(column) { @credit += entries.sum(column) }
+fn Account.add(edit self, entries: Scope, balance_columns: BalanceColumns) {
+  @debit += entries.sum(balance_columns.debit)
+  if balance_columns.credit is some(column) { @credit += entries.sum(column) }
   @postings = proof_only(@postings + entries.postings)
 }
 
@@ -65,7 +67,7 @@ data Subtotal {
 }
 
 pub type Accounts {
-  pub readonly columns: BalanceColumns,
+  pub readonly balance_columns: BalanceColumns,
   pub readonly all: List<Account> = [],  // in the report's order
   item_count: Int = 0,                   // of entries and opening lines
 
@@ -82,11 +84,11 @@ pub type Accounts {
 }
   // An account's sums are those of its entries alone, with nothing rounded.
   claim every account in @all {
-    account.debit == sum_of(account.postings, @columns.debit)
-      and account.credit == credits_in(account.postings, @columns)
+    account.debit == sum_of(account.postings, @balance_columns.debit)
+      and account.credit == credits_in(account.postings, @balance_columns)
   }
   claim if @subtotal is some(subtotal) {
-    subtotal.balance == exact_sum(@all, @recent, subtotal.first, @columns)
+    subtotal.balance == exact_sum(@all, @recent, subtotal.first, @balance_columns)
   }
   // No balance is added up twice, or is missing from the recent ones.
   claim every index: Int {
@@ -94,7 +96,7 @@ pub type Accounts {
   }
   // No later line changes an account's opening balance, and only entries change its sums.
   claim every method {
-    @columns == old @columns
+    @balance_columns == old @balance_columns
       and old @all.size <= @all.size
       and every index, account in old @all { @all[index].opening == account.opening }
   }
@@ -103,9 +105,14 @@ pub type Accounts {
   }
 
 // The balances of the recent accounts from first on.
-spec fn exact_sum(all: [Account], recent: [Size], first: Int, columns: BalanceColumns) -> Int {
+spec fn exact_sum(
+  all: [Account],
+  recent: [Size],
+  first: Int,
+  balance_columns: BalanceColumns,
+) -> Int {
   recent[first.clamp(0, recent.size)..].sum(index => {
-    if all.get(index) is some(account) { exact_balance(account, columns) } else { 0 }
+    if all.get(index) is some(account) { exact_balance(account, balance_columns) } else { 0 }
   })
 }
 
@@ -116,11 +123,11 @@ pub spec fn Accounts.closing_balance(self) -> Int {
     @all,
     @recent,
     if @subtotal is some(subtotal) { subtotal.first } else { @recent.size - 1 },
-    @columns,
+    @balance_columns,
   )
 }
 
-pub fn Accounts.new(columns: BalanceColumns) -> Accounts { Accounts { columns } }
+pub fn Accounts.new(balance_columns: BalanceColumns) -> Accounts { Accounts { balance_columns } }
 
 pub fn Accounts.start_page(edit self) {
   (@is_after_carry, @ends_with_carried) = (@ends_with_carried, false)
@@ -179,7 +186,7 @@ pub fn Accounts.add_entries(
   if entries.entry_count > 0 { @of_last_entry = @enter(books, entries.entry_count, 0) }
   edit account = @all[@of_last_entry else panic("late amounts have an entry")]
   wrong = account.wrong_among(running)
-  account.add(entries, @columns)
+  account.add(entries, @balance_columns)
   wrong
 }
 
@@ -214,8 +221,8 @@ pub fn Accounts.check_total(edit self, figures: [Figure], item_count: Int) -> Ba
   first = @recent.partition_point(index => @all[index].last_item <= @item_count - item_count)
   recovered = @recent[first..].sum(index => @all[index].balance())
   @subtotal = Subtotal { figures, first, balance: recovered }
-  if not @columns.has_balance(figures) { return none }
-  BalanceCheck { printed: try @columns.printed_balance(figures), recovered }
+  if not @balance_columns.has_balance(figures) { return none }
+  BalanceCheck { printed: try @balance_columns.printed_balance(figures), recovered }
 }
 
 // Takes a carried total that isn't an opening line, and compares any balance that it prints. Leaves
@@ -228,7 +235,7 @@ pub fn Accounts.check_carried(
 ) -> BalanceCheck? {
   claim if printed.says_closing and not printed.figures.has(:garbled) {
     result is some(check)
-      and check.printed.value == @columns.balance_in(printed.figures)
+      and check.printed.value == @balance_columns.balance_in(printed.figures)
       and check.recovered == (old self).closing_balance()
   }
 
@@ -238,15 +245,15 @@ pub fn Accounts.check_carried(
   if printed.says_closing { return @check_closing(figures, edit amounts, books) }
 
   check = BalanceCheck {
-    printed: try @columns.printed_balance(figures),
+    printed: try @balance_columns.printed_balance(figures),
     recovered: @latest_balance(),
   }
 
-  if @columns.has_balance(figures) { return check }
-  if not @columns.has_debit_or_credit(figures) { return none }
+  if @balance_columns.has_balance(figures) { return check }
+  if not @balance_columns.has_debit_or_credit(figures) { return none }
 
   var rest = copy amounts
-  @columns.leave_out_debit_and_credit(edit rest)
+  @balance_columns.leave_out_debit_and_credit(edit rest)
   @leave_out_repeats(figures, edit rest)
   total = Total { label: printed.label, amounts }
   if books.carries_balance(total, Total { ..total, amounts: rest }, check.difference().abs()) {
@@ -264,11 +271,14 @@ fn Accounts.check_closing(
   books: Books,
 ) -> BalanceCheck? {
   recovered = @subtotal?.balance else @latest_balance()
-  printed = @columns.printed_balance(figures)
+  printed = @balance_columns.printed_balance(figures)
 
   // Beside a balance, the debit and the credit may be totals instead.
-  net = @columns.net(figures)?.value
-  if net == printed?.value or net == recovered { @columns.leave_out_debit_and_credit(edit amounts) }
+  net = @balance_columns.net(figures)?.value
+  if net == printed?.value or net == recovered {
+    @balance_columns.leave_out_debit_and_credit(edit amounts)
+  }
+
   @leave_out_repeats(figures, edit amounts)
   @close(books.entry_count)
   BalanceCheck { printed: try printed, recovered }

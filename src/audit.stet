@@ -92,24 +92,28 @@ pub type Summary {
   claim @problems.size >= wrong_count(@compared) + wrong_balance_count(@balances)
 
 // Totals aren't summed in the unsummed columns, or in that of the balances.
-pub fn Audit.new(layout: Layout, columns: BalanceColumns?, take is_totaled: List<Bool>) -> Audit {
+pub fn Audit.new(
+  layout: Layout,
+  balance_columns: BalanceColumns?,
+  take is_totaled: List<Bool>,
+) -> Audit {
   // Every other column of amounts is checked.
   claim every at, column in layout.columns {
-    if column.holds_amounts and not column.is_unsummed and columns?.balance != at {
+    if column.holds_amounts and not column.is_unsummed and balance_columns?.balance != at {
       result.is_summed.get(at) == true
     }
   }
 
   claim result.problems.is_empty() and result.compared.size == 0
-  claim (result.accounts is none) == (columns is none)
+  claim (result.accounts is none) == (balance_columns is none)
 
   is_summed = List.filled_by(layout.columns.size, at => {
     column = layout.columns[at]
-    column.holds_amounts and not column.is_unsummed and columns?.balance != at
+    column.holds_amounts and not column.is_unsummed and balance_columns?.balance != at
   })
 
   titles = layout.columns.map(column => column.title.name)
-  accounts = columns.map(found => Accounts.new(found))
+  accounts = balance_columns.map(found => Accounts.new(found))
   Audit { titles, is_summed, is_totaled, books: Books.new(titles.size), accounts }
 }
 
@@ -215,7 +219,7 @@ fn Audit.add_opening(edit self, printed: Printed) {
     and (old self).accounts is some(before)
     and now.all.size == before.all.size + 1
     and (printed.figures.has(:garbled)
-      or now.all[before.all.size].opening == now.columns.balance_in(printed.figures))
+      or now.all[before.all.size].opening == now.balance_columns.balance_in(printed.figures))
   claim @compared
     == old @compared + [Comparison { printed, amounts: [], postings: [], is_opening: true }]
   claim @problems == old @problems and @other_problems() == (old self).other_problems()
@@ -229,7 +233,10 @@ fn Audit.add_opening(edit self, printed: Printed) {
 
   // A figure that can't be read has been reported, and adds nothing, as an entry's doesn't.
   @books.add_entries(opening, @first_line)
-  accounts.add_opening(accounts.columns.printed_balance(printed.figures)?.value else 0, @books)
+  accounts.add_opening(
+    accounts.balance_columns.printed_balance(printed.figures)?.value else 0,
+    @books,
+  )
   @added = proof_only(@added + [Addition { postings: opening.postings, is_opening: true }])
   @compared =
     proof_only(@compared + [Comparison { printed, amounts: [], postings: [], is_opening: true }])
@@ -301,7 +308,7 @@ fn Audit.check(edit self, printed: Printed, edit amounts: List<Amount?>) {
       and not printed.figures.has(:garbled)
       and (old self).accounts is some(before) {
     wrong_balance_count(@balances) - wrong_balance_count(old @balances)
-      == Int(before.columns.balance_in(printed.figures) != before.closing_balance())
+      == Int(before.balance_columns.balance_in(printed.figures) != before.closing_balance())
   }
 
   amounts.clear()

@@ -25,12 +25,12 @@ pub fn Filler.new(take is_named: List<Bool>) -> Filler {
 }
 
 // Whether it leaves alone each column whose amounts count in a total or a balance.
-pub spec fn Filler.spares_money(self, layout: Layout, columns: BalanceColumns?) -> Bool {
+pub spec fn Filler.spares_money(self, layout: Layout, balance_columns: BalanceColumns?) -> Bool {
   every column, is_named in @is_named {
     is_checked = layout.columns.get(column)?.is_unsummed != true
-      or columns?.debit == column
-      or columns?.credit == column
-      or columns?.balance == column
+      or balance_columns?.debit == column
+      or balance_columns?.credit == column
+      or balance_columns?.balance == column
     not (is_named and layout.columns.get(column)?.holds_amounts == true and is_checked)
   }
 }
@@ -39,12 +39,16 @@ pub spec fn Filler.spares_money(self, layout: Layout, columns: BalanceColumns?) 
 pub data CheckedColumn { title: Text }
 
 // Returns none if no column is named.
-pub fn Filler.for_titles(names: [Text], layout: Layout, columns: BalanceColumns?) -> Filler? {
-  claim if succeeds and result is some(filler) { filler.spares_money(layout, columns) }
+pub fn Filler.for_titles(
+  names: [Text],
+  layout: Layout,
+  balance_columns: BalanceColumns?,
+) -> Filler? {
+  claim if succeeds and result is some(filler) { filler.spares_money(layout, balance_columns) }
 
   is_named = layout.named_columns(names)
   for at, column in layout.columns {
-    is_checked = not column.is_unsummed or (columns is some(own) and own.has(at))
+    is_checked = not column.is_unsummed or (balance_columns is some(own) and own.has(at))
     if is_named[at] and column.holds_amounts and is_checked {
       fail CheckedColumn { title: column.title.name }
     }

@@ -61,7 +61,7 @@ pub type Journal {
   pub readonly records: Records,
   pub readonly roles: List<Role> = [],  // one for each line
   pub readonly line_count: Int = 0,
-  columns: BalanceColumns?,
+  balance_columns: BalanceColumns?,
   entries: Scope? = none,       // since the last event
   running: List<Running> = [],  // of those entries
 }
@@ -121,10 +121,10 @@ spec fn postings_of(cells: [Cell]) -> [Posting] {
 }
 
 // The memory that pages are read in, which is used again for each.
-pub type Desk { reader: Reader, copier: Copier, columns: BalanceColumns? }
+pub type Desk { reader: Reader, copier: Copier, balance_columns: BalanceColumns? }
 
-pub fn Desk.new(layout: Layout, columns: BalanceColumns? = none) -> Desk {
-  Desk { reader: Reader.new(), copier: Copier.new(layout.notation), columns }
+pub fn Desk.new(layout: Layout, balance_columns: BalanceColumns? = none) -> Desk {
+  Desk { reader: Reader.new(), copier: Copier.new(layout.notation), balance_columns }
 }
 
 // What the earlier batches will hand over can nearly always be told from their last page.
@@ -144,7 +144,7 @@ pub fn Desk.read(edit self, pages: [[u8]], layout: Layout, edit handover: Handov
   claim result.follows_roles() and result.entries is none
 
   records = Records.new(handover.record.take(), pages.sum(page => page.size))
-  var journal = Journal { records, columns: @columns }
+  var journal = Journal { records, balance_columns: @balance_columns }
   journal.events.reserve(8 * pages.size)
   journal.roles.reserve(64 * pages.size)
   @reader.resume(handover.context)
@@ -212,8 +212,14 @@ fn Journal.add_ordinary_entries(
 
   edit entries = latest(edit @entries, layout)
   entries.count_entries(@line_count + first, count)
-  if @columns is some(columns) and columns.balance is not none {
-    add_running_of_run(edit @running, copier, columns, columns.change_in(entries), @line_count)
+  if @balance_columns is some(balance_columns) and balance_columns.balance is not none {
+    add_running_of_run(
+      edit @running,
+      copier,
+      balance_columns,
+      balance_columns.change_in(entries),
+      @line_count,
+    )
   }
 
   spec before = entries
@@ -229,7 +235,7 @@ fn Journal.add_ordinary_entries(
 fn add_running_of_run(
   edit running: List<Running>,
   copier: Copier,
-  columns: BalanceColumns,
+  balance_columns: BalanceColumns,
   earlier: i128,
   first_line: Int,
 ) {
@@ -238,8 +244,8 @@ fn add_running_of_run(
   for at, end in copier.posting_ends {
     postings = copier.postings[done..end]
     done = end
-    change += postings.sum(posting => columns.change_by(posting))
-    if postings.first_where(posting => posting.column == columns.balance) is some(own) {
+    change += postings.sum(posting => balance_columns.change_by(posting))
+    if postings.first_where(posting => posting.column == balance_columns.balance) is some(own) {
       running.push(Running {
         line: first_line + copier.starts[at].line,
         printed: own.amount,
@@ -351,10 +357,10 @@ fn Journal.add_to_entry(edit self, cut: CutLine, number: Int) {
     }
   }
 
-  if @columns is some(columns)
-      and columns.balance is some(column)
+  if @balance_columns is some(balance_columns)
+      and balance_columns.balance is some(column)
       and cells[column].figure is :amount(printed) {
-    change = columns.change_in(@entries else panic("that amount was just added"))
+    change = balance_columns.change_in(@entries else panic("that amount was just added"))
     @running.push(Running { line: number, printed, change })
   }
 
@@ -372,7 +378,7 @@ fn Journal.add_total(edit self, cut: CutLine, number: Int, role: Role) {
   @report(number, problems.of_total(cut))
   figures = cut.cells.map(cell => cell.figure)
   var printed = Printed { line: number, role, label: cut.label(), figures }
-  if role is :carried and @columns is not none {
+  if role is :carried and @balance_columns is not none {
     printed.says_opening = carry.says_opening(printed.label, cut.own_description())
     printed.says_closing = carry.says_closing(printed.label)
   }

@@ -83,8 +83,8 @@ fn run(options: Options) -> u8 {
   }
 
   // Filling can't change what a checked column adds up to.
-  claim before recovery.recover(opened, balance_columns, given, _) {
-    if given is some(own) { own.spares_money(opened.layout, balance_columns) }
+  claim before recovery.recover(opened, named, given, _) {
+    if given is some(own) { own.spares_money(opened.layout, named) }
   }
 
   notation: Notation = if options.decimal_comma { :decimal_comma } else { :decimal_point }
@@ -93,19 +93,19 @@ fn run(options: Options) -> u8 {
   // One batch can't be shared, and starting the other cores would take longer than reading it.
   if input.size() <= usual_batch_size { cores.at_most(1) }
   report = Report.open(input, notation, options.unsummed)
-  columns = options.debit.map(debit => {
+  balance_columns = options.debit.map(debit => {
     titles = BalanceTitles { debit, credit: options.credit, balance: options.balance }
     BalanceColumns.find(titles, report.layout)
   })
 
-  filler = Filler.for_titles(options.fill, report.layout, columns)
+  filler = Filler.for_titles(options.fill, report.layout, balance_columns)
   if options.roles {
     listing.write_roles(report, text => io.write_stdout(text))
     return 0
   }
 
   if report.unknown_unsummed is some(unknown) { fail unknown }
-  summary = recovery.recover(report, columns, filler, csv => {
+  summary = recovery.recover(report, balance_columns, filler, csv => {
     if not options.accounts { io.write_stdout(csv) }
   })
 

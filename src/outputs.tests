@@ -32,11 +32,11 @@ pub fn open(
 
 pub fn csv(
   report: Report,
-  columns: BalanceColumns? = none,
+  balance_columns: BalanceColumns? = none,
   filler: Filler? = none,
 ) -> (Text, Summary) {
   with Output = Pieces {} {
-    summary = recovery.recover(report, columns, filler, piece => Output.add(piece))
+    summary = recovery.recover(report, balance_columns, filler, piece => Output.add(piece))
     (Output.all(), summary)
   }
 }
@@ -111,14 +111,14 @@ pub fn expect_same_balances_as_plain(
 }
 
 fn compare(text: [u8], report: Report, unsummed: [Text], options: Options?, fill: [Text] = []) {
-  columns = options.map(each => BalanceColumns {
+  balance_columns = options.map(each => BalanceColumns {
     debit: each.debit,
     credit: each.credit,
     balance: each.balance,
   })
 
   filler = if fill.is_empty() { none } else { Filler.new(report.layout.named_columns(fill)) }
-  (out, summary) = csv(report, columns, filler)
+  (out, summary) = csv(report, balance_columns, filler)
   titles = titles_of(report)
   expect plain_records.recover(text, report.layout.notation.point, titles, unsummed, options, fill)
     == plain_records.Recovered {

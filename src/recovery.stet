@@ -36,7 +36,7 @@ fn Turns.pass_baton(edit self, take baton: Baton) {
 // their columns, and fields are filled in if it's given a filler.
 pub fn recover<E: Copy>(
   report: Report,
-  columns: BalanceColumns?,
+  balance_columns: BalanceColumns?,
   take filler: Filler?,
   write: concurrent fn([u8]) fails E,
 ) -> Summary {
@@ -48,7 +48,7 @@ pub fn recover<E: Copy>(
   layout = report.layout
   is_totaled = survey.totaled_columns(report.pages, layout)
   first = Baton {
-    audit: Audit.new(layout, columns, is_totaled),
+    audit: Audit.new(layout, balance_columns, is_totaled),
     handover: Handover.first(),
     filler,
   }
@@ -62,7 +62,7 @@ pub fn recover<E: Copy>(
       (),
       batch => report.pages.read(
         batch,
-        (lead_in, pages) => recover_batch(batch.number, lead_in, pages, layout, columns),
+        (lead_in, pages) => recover_batch(batch.number, lead_in, pages, layout, balance_columns),
       ),
       (edit _, take csv) => write(csv),
     )
@@ -86,7 +86,7 @@ fn recover_batch(
   lead_in: [[u8]],
   pages: [[u8]],
   layout: Layout,
-  columns: BalanceColumns?,
+  balance_columns: BalanceColumns?,
 ) -> List<u8> {
   // In its turn the audit takes in the batch's own pages once, even if they were read twice.
   claim before Relay.pass_baton(_) { Audit.follow.calls.size == 1 }
@@ -96,7 +96,7 @@ fn recover_batch(
       and identical(journal, followed)
   }
 
-  var desk = Desk.new(layout, columns)
+  var desk = Desk.new(layout, balance_columns)
   guess = desk.guess_handover(number, lead_in, layout)
   var handover = copy guess
   var journal = desk.read(pages, layout, edit handover)
