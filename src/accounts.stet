@@ -66,6 +66,14 @@ data Subtotal {
   is_closed: Bool = false,  // a closing line has checked those accounts since
 }
 
+// Where the last carried total was, unless that's before the page before. It only tells whether a
+// page goes on with an account, or opens one. What that total was equal to is in the books'
+// CarriedSums, which says what the next page may bring forward.
+//
+// The same lines make both forget, but for one. A name that only continues the latest account may
+// start a section in the books, and changes nothing here.
+type LastCarried = nowhere | on_this_page(is_closing: Bool) | on_page_before(is_closing: Bool)
+
 pub type Accounts {
   pub readonly balance_columns: BalanceColumns,
   pub readonly all: List<Account> = [],  // in the report's order
@@ -78,9 +86,7 @@ pub type Accounts {
 
   // No entry, opening line, subtotal or new section has come since the totals that these are about.
   subtotal: Subtotal? = none,
-  ends_with_carried: Bool = false,  // this page has had a carried total
-  is_after_carry: Bool = false,     // the page before had one, and this one hasn't yet
-  was_closing: Bool = false,        // the last of them was a closing line
+  last_carried: LastCarried = :nowhere,
 }
   // An account's sums are those of its entries alone, with nothing rounded.
   claim every account in @all {
@@ -130,7 +136,10 @@ pub spec fn Accounts.closing_balance(self) -> Int {
 pub fn Accounts.new(balance_columns: BalanceColumns) -> Accounts { Accounts { balance_columns } }
 
 pub fn Accounts.start_page(edit self) {
-  (@is_after_carry, @ends_with_carried) = (@ends_with_carried, false)
+  @last_carried = match @last_carried {
+    :on_this_page(is_closing) => :on_page_before(is_closing)
+    :on_page_before(_) | :nowhere => :nowhere
+  }
 }
 
 // Follows a section that the books have just started. A page that breaks between an account's total
@@ -139,7 +148,7 @@ pub fn Accounts.start_page(edit self) {
 pub fn Accounts.start_section(edit self, line: Str, books: Books) {
   @open.truncate(books.depth())
   @open.push(none)
-  goes_on = wording.is_continuation(line) or (@is_after_carry and not @was_closing)
+  goes_on = wording.is_continuation(line) or @last_carried is :on_page_before(false)
   if goes_on
       and @recent.last() is some(latest)
       and outline.is_within(@all[latest].name, books.section_path()) {
@@ -151,7 +160,7 @@ pub fn Accounts.start_section(edit self, line: Str, books: Books) {
 
 // Whether the next carried total is an opening line, if it's worded as one.
 pub fn Accounts.can_open(self, books: Books) -> Bool {
-  @open[books.depth()] is none and not @is_after_carry
+  @open[books.depth()] is none and @last_carried is not :on_page_before(_)
 }
 
 // Takes the balance of an opening line, which starts the innermost section's account.
@@ -209,9 +218,7 @@ fn Accounts.enter(edit self, books: Books, item_count: Int, opening: i128) -> Si
 }
 
 // Forgets the totals that came just before an entry, an opening line, a subtotal or a new section.
-fn Accounts.move_on(edit self) {
-  (@subtotal, @is_after_carry, @ends_with_carried) = (none, false, false)
-}
+fn Accounts.move_on(edit self) { (@subtotal, @last_carried) = (none, :nowhere) }
 
 // Takes a subtotal or a grand total, and how many of the latest items it covers.
 pub fn Accounts.check_total(edit self, figures: [Figure], item_count: Int) -> BalanceCheck? {
@@ -239,8 +246,7 @@ pub fn Accounts.check_carried(
       and check.recovered == (old self).closing_balance()
   }
 
-  (@is_after_carry, @ends_with_carried) = (false, true)
-  @was_closing = printed.says_closing
+  @last_carried = :on_this_page(printed.says_closing)
   figures = printed.figures
   if printed.says_closing { return @check_closing(figures, edit amounts, books) }
 

@@ -41,8 +41,10 @@ const carried_since: [Since; 3] = [:any_total, :outer_total, :grand_total]
 
 type Cover = section(Size) | since(Since)
 
-// What the carried totals since the last entry, subtotal or new section have shown.
-data Carried {
+// Which sums the carried totals since the last entry, subtotal or new section were equal to, and so
+// which the next page may bring forward. Whether a line there is brought forward at all, or opens
+// an account, is told by LastCarried in accounts.stet.
+data CarriedSums {
   on_page: List<Cover> = [],   // the running totals that those on this page equal
   has_wrong: Bool = false,     // on this page
   expected: List<Cover> = [],  // what the page before passed on, until this one has a carried total
@@ -52,13 +54,13 @@ data Carried {
   expects_balance: Bool = false,
 }
 
-fn Carried.clear(edit self) {
+fn CarriedSums.clear(edit self) {
   @on_page.clear()
   @expected.clear()
   (@has_wrong, @has_balance, @expects_balance) = (false, false, false)
 }
 
-fn Carried.turn_page(edit self) {
+fn CarriedSums.turn_page(edit self) {
   @expected.clear()
   if not @has_wrong { @expected.extend(@on_page) }
   @expects_balance = @has_balance and not @has_wrong
@@ -74,7 +76,7 @@ pub type Books {
   column_count: Size,
   scopes: List<Scope>,  // one for each Since
   sections: List<Section> = [],
-  carried: Carried = Carried {},
+  carried: CarriedSums = CarriedSums {},
   pub readonly entry_count: Int = 0,
   pub readonly unchecked: List<Run> = [],      // the entries that no total has covered yet
   pub readonly has_new_section: Bool = false,  // since the last entry began
