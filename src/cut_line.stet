@@ -53,12 +53,13 @@ pub fn CutLine.starts_in_keys(self) -> Bool {
 
 // Whether it has a description, with a key to the left of it.
 pub fn CutLine.is_keyed(self) -> Bool {
-  (@starts_in_keys() and begins_with_key(@page, @line, @description()))
+  if not @starts_in_keys() { return false }
+  begins_with_key(@page, @line, @description())
     or (@page.has_digit(@page.first_word(@line)) and @is_dated())
 }
 
 // The same, as far as can be told without cells, for a line that starts left of the description.
-pub fn begins_with_key(page: Page, line: Line, description: Span) -> Bool {
+pub inline fn begins_with_key(page: Page, line: Line, description: Span) -> Bool {
   key = page.first_word(line)
   not description.is_empty()
     and page.has_digit(key)

@@ -209,7 +209,6 @@ fn Journal.add_ordinary_entries(
   count = copier.copy_entries(edit reader, layout, @line_count, edit @records) else return
 
   add_roles_of_run(edit @roles, copier.starts, first, reader.next)
-
   edit entries = latest(edit @entries, layout)
   entries.count_entries(@line_count + first, count)
   if @balance_columns is some(balance_columns) and balance_columns.balance is not none {

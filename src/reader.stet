@@ -69,8 +69,11 @@ pub fn Reader.cut_line(self, layout: Layout) -> CutLine {
 
 // Returns none for a line in the body of the table.
 fn Reader.shape_by_place(self, index: Size, layout: Layout) -> Shape? {
-  if @top.rows.get(index)?.shape == :heading { return :heading }
-  if shapes.of_frame(@sheet, index, layout) is some(shape) { return shape }
+  if @top.rows.get(index) is some(row) {
+    if row.shape is :blank | :rule | :heading | :page_foot { return row.shape }
+  } else if shapes.of_frame(@sheet, index, layout) is some(shape) {
+    return shape
+  }
 
   // The heading's lines may also start the page, or come just before later titles.
   may_be_heading = @is_at_top or @sheet.is_titles(index + 1, layout)

@@ -86,7 +86,7 @@ pub fn read_row(
 }
 
 // Returns a row that has just a shape and a place.
-fn placed_row(shape: Shape, cut: CutLine) -> Row {
+inline fn placed_row(shape: Shape, cut: CutLine) -> Row {
   left_edge = cut.line.origin
   Row {
     shape,
