@@ -1,18 +1,17 @@
 import random { Rng }
 import ./amount { Notation }
+import ./forms { Form }
 import ./outputs
 import ./printer { pick }
 
 data Followed { rows: List<Text>, problems: List<Text> }
 
-fn row(label: Str, cells: [Str]) -> Text {
-  "{label.pad_end(44)}{cells.map(cell => cell.pad_start(10)).join("")}\n"
-}
+const form = Form { text_widths: [15, 44], amount_width: 10 }
 
 // Takes lines with semicolons between them, in which "/" is a page break and "=" comes before a
 // debit, a credit, a balance and a quantity, with commas between them. "Oil" and "Gas" are entries.
 fn ledger(script: Str) -> Text {
-  titles = "DATE      REF  {row("ITEM", ["DEBIT", "CREDIT", "BALANCE", "KWH"])}"
+  titles = form.line(["DATE      REF", "ITEM"], ["DEBIT", "CREDIT", "BALANCE", "KWH"])
   lines = script.split(';').map(line => {
     if line == "/" { return "\u{c}{titles}" }
     (label, figures) = line.cut('=')
@@ -22,8 +21,7 @@ fn ledger(script: Str) -> Text {
       if cell == "" or cell.has('.') { copy cell } else { "{cell}.00" }
     })
 
-    (if is_entry { "01/03/94  V-1  " } else { " ".repeat(15) })
-      + row(label, cells.map(cell => cell[..]))
+    form.line([if is_entry { "01/03/94  V-1" } else { "" }, label], cells)
   })
 
   titles + lines.join("")
@@ -88,7 +86,8 @@ test "a reference may come before \"Balance forward\", but not the start of a lo
     ("         Total ", "A,0,1,0,1"),
   )
 
-  expect rows_of("A;{keys}{row("Balance forward", ["5.00"]).trim_end()};Oil=1") == [expected]
+  expect rows_of("A;{form.line([keys, "Balance forward"], ["5.00"]).trim_end()};Oil=1")
+    == [expected]
 }
 
 test "an account has one opening line, which comes before its entries" {
@@ -315,8 +314,6 @@ test "a name that comes again after its closing line starts another account" {
     == Followed { rows: ["A,5,1,0,6", "A,6,1,0,7"], problems: [] }
 }
 
-const batch_sizes = [1, 700, 3000, 100_000]
-
 test "a random report has the plain version's balances" (
   seed: u32,
   notation: Notation,
@@ -324,7 +321,7 @@ test "a random report has the plain version's balances" (
 ) {
   text = printer.print(seed, notation).text
   for each in [copy text.bytes, printer.damaged(text, seed)] {
-    outputs.expect_same_balances_as_plain(each, notation, batch_sizes[seed % 4], choice)
+    outputs.expect_same_balances_as_plain(each, notation, outputs.batch_size_for(seed), choice)
   }
 }
 

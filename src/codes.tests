@@ -1,12 +1,11 @@
 import random
+import ./forms { Form }
 import ./outputs
 import ./printer { pick }
 
-fn row(name: Str, invoice: Str, amount: Str) -> Text {
-  "{name.pad_end(20)}{invoice.pad_end(9)}{amount.pad_start(10)}\n"
-}
+const register = Form { text_widths: [20, 9], amount_width: 10 }
 
-const top = row("NAME", "INVOICE", "AMOUNT")
+const top = register.line(["NAME", "INVOICE"], ["AMOUNT"])
 
 test "a register gives back every invoice, however it's numbered" (seed: u32) {
   var rng = random.new(seed), text = copy top, expected = List<Text>()
@@ -18,25 +17,26 @@ test "a register gives back every invoice, however it's numbered" (seed: u32) {
       if expected.size > 0 and rng.chance(0.3) { text.add("\u{c}{top}") }
       name = if at == 0 { "Allis Turbine" } else { "" }
       invoice = form.replace("#", "{rng.below(10_000)}")
-      text.add(row(name, invoice, "10.00"))
+      text.add(register.line([name, invoice], ["10.00"]))
       expected.push("{name},{invoice},10.00")
     }
 
-    text.add(row("Vendor total", if has_counts { "{count}" } else { "" }, "{count}0.00"))
+    text.add(
+      register.line(["Vendor total", if has_counts { "{count}" } else { "" }], ["{count}0.00"])
+    )
   }
 
   trace(text)
-  (out, summary) =
-    outputs.csv(outputs.open(text, unsummed: if has_counts { ["invoice"] } else { [] }))
-  expect out.lines()[1..].map(line => line.split(',').list()[3..].join(",")) == expected
-  expect summary.problems == []
+  found = outputs.recovered(text, if has_counts { ["invoice"] } else { [] })
+  expect found.fields_from(3) == expected
+  expect found.problems == []
   outputs.expect_same_as_plain(text, :decimal_point, 1, 0b10)
   outputs.expect_same_as_plain(printer.damaged(text, seed), :decimal_point, 1, u8.wrap(seed))
 }
 
-const first = row("Allis Turbine", "5521", "100.00")
-const bare = row("", "5530", "200.00")
-const total = row("Total", "", "300.00")
+const first = register.line(["Allis Turbine", "5521"], ["100.00"])
+const bare = register.line(["", "5530"], ["200.00"])
+const total = register.line(["Total"], ["300.00"])
 
 // Returns the role of a line, which the plain version has to agree with.
 fn role_of(line: Str, before: Str = first, after: Str = total, is_unsummed: Bool = false) -> Text {
@@ -57,29 +57,34 @@ test "a line of bare figures needs a code and an amount" {
     ("55.30", "200.00"),
   )
 
-  expect role_of(row("", invoice, amount)) == "unknown"
+  expect role_of(register.line(["", invoice], [amount])) == "unknown"
 }
 
 test "a column of codes has no other numbers on its entries" {
-  before = first + row("Nordic Oil", each("1.50", "1,000", "-7"), "1.00")
+  before = first + register.line(["Nordic Oil", each("1.50", "1,000", "-7")], ["1.00"])
   expect role_of(bare, before, is_unsummed: each(false, true)) == "unknown"
-  expect role_of(bare, first + row("Nordic Oil", each("CASH", "A-1"), "1.00")) == "detail"
+  expect role_of(bare, first + register.line(["Nordic Oil", each("CASH", "A-1")], ["1.00"]))
+    == "detail"
 }
 
 test "a column of codes is unsummed, or is left blank by the totals" {
-  after = each("", row("Total", "2", "300.00"), total + row("Carried forward", "2", "300.00"))
+  after = each(
+    "",
+    register.line(["Total", "2"], ["300.00"]),
+    total + register.line(["Carried forward", "2"], ["300.00"]),
+  )
   expect role_of(bare, after: after) == "unknown"
   expect role_of(bare, after: after, is_unsummed: true) == "detail"
 }
 
 test "only the first 100 pages say which columns have codes" {
   (page, role) = each((100, "unknown"), (101, "detail"))
-  after = total + "\u{c}{top}".repeat(page - 1) + row("Nordic Oil", "1.50", "1.00")
+  after = total + "\u{c}{top}".repeat(page - 1) + register.line(["Nordic Oil", "1.50"], ["1.00"])
   expect role_of(bare, after: after) == role
 }
 
 test "a code doesn't make an entry of a total, or of the last line of another entry" {
-  expect role_of(bare, first + row("", "", "------"), is_unsummed: true) == "total"
+  expect role_of(bare, first + register.line([], ["------"]), is_unsummed: true) == "total"
   text = """
     DATE      ITEM           QTY    AMOUNT
     01/03/94  Shaft seals      3    100.00

@@ -1,17 +1,21 @@
 import csv
 import random
 import ./amount { Notation }
-import ./outputs
+import ./outputs { Recovered }
 import ./printer
 import ./survey { NoTable }
 
-// Returns each record's section and fields. It tries every page in a batch of its own, too.
-fn filled(pages: [Text], names: [Text]) -> List<Text> {
+// It tries every page in a batch of its own, too.
+fn recover_filled(pages: [Text], names: [Text]) -> Recovered {
   titles = "DATE      REF  ITEM                    RATE    AMOUNT  BY\n"
   text = pages.map(page => "{titles}{page}\n").join("\u{c}")
   report = outputs.open(text, batch_size: each(1, 100_000))
-  (out, _) = outputs.csv(report, filler: Filler.new(report.layout.named_columns(names)))
-  out.lines()[1..].map(line => line.split(',').list()[2..].join(","))
+  outputs.recovered_from(report, Filler.new(report.layout.named_columns(names)))
+}
+
+// Returns each record's section and fields.
+fn filled(pages: [Text], names: [Text]) -> List<Text> {
+  recover_filled(pages, names).fields_from(2)
 }
 
 test "a field is filled over a page break, but not into the next section" {
@@ -103,11 +107,8 @@ test "a rate is filled in only where nothing was printed for it" (seed: u32) {
     expected.push(rate)
   }
 
-  records = filled(pages.map(page => copy page.trim_end()), ["RATE"])
-  expect records.map(record => copy record.split(',').list()[4]) == expected
+  expect recover_filled(pages.map(page => copy page.trim_end()), ["RATE"]).field(6) == expected
 }
-
-const batch_sizes = [1, 700, 3000, 100_000]
 
 test "a random report is filled in as the plain version's is" (
   seed: u32,
@@ -117,7 +118,7 @@ test "a random report is filled in as the plain version's is" (
 ) {
   whole = printer.print(seed, notation).text
   text = if is_damaged { printer.damaged(whole, seed) } else { copy whole.bytes }
-  outputs.expect_same_filled_as_plain(text, notation, batch_sizes[seed % 4], fill)
+  outputs.expect_same_filled_as_plain(text, notation, outputs.batch_size_for(seed), fill)
 }
 
 test "filling changes only empty fields, to what was printed earlier in their section" (
@@ -126,7 +127,7 @@ test "filling changes only empty fields, to what was printed earlier in their se
   fill: u8,
 ) {
   text = printer.damaged_report(seed, :decimal_point, is_sample)
-  report = outputs.open(text, batch_size: batch_sizes[seed % 4]) catch NoTable(_) { return }
+  report = outputs.open(text, batch_size: outputs.batch_size_for(seed)) catch NoTable(_) { return }
   is_named = report.layout.named_columns(outputs.titles_by(fill, report))
   (plain_out, plain_summary) = outputs.csv(report)
   (out, summary) = outputs.csv(report, filler: Filler.new(is_named))

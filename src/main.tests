@@ -1,13 +1,10 @@
 // These tests run the real main on a simulated machine.
 import sim
 import server/scenarios { CommandResult, main_host, run_command, start_command, write_file }
-
-const ledger: [u8] = embed "../samples/ledger.txt"
-const ledger_csv: [u8] = embed "../samples/ledger.csv"
-const ledger_roles: [u8] = embed "../samples/ledger.roles"
+import ./sample
 
 fn with_tool(scene: fn()) {
-  scenarios.run(main, autostart: false, files: [("ledger.txt", ledger.utf8_lossy())], scene)
+  scenarios.run(main, autostart: false, files: [("ledger.txt", sample.ledger)], scene)
 }
 
 // Runs the command once, with the sample in ledger.txt.
@@ -31,21 +28,21 @@ pub fn refused(message: Str) -> CommandResult {
 }
 
 test "each line of the sample gets its role" with scenarios {
-  expected = CommandResult { stdout: ledger_roles.utf8_lossy() }
+  expected = CommandResult { stdout: sample.roles }
   expect unprint("ledger.txt --roles") == expected
-  expect unprint("- --roles", ledger.utf8_lossy()) == expected
+  expect unprint("- --roles", sample.ledger) == expected
 }
 
 test "the sample's records are recovered, and its wrong subtotal is reported" with scenarios {
   expect unprint("ledger.txt")
-    == finished(ledger_csv.utf8_lossy(), "8 records, 8 totals checked, 1 problem", [
+    == finished(sample.records, "8 records, 8 totals checked, 1 problem", [
       "page 2, line 38: Total 3000: CREDIT is printed as 977645.10, but the sum of 2 entries from line 35 on is 977654.10 (difference -9.00)",
     ])
 }
 
 test "a report that adds up exits with 0" with scenarios {
-  expect unprint("", ledger.utf8_lossy().replace("977,645.10", "977,654.10"))
-    == finished(ledger_csv.utf8_lossy(), "8 records, 8 totals checked, 0 problems")
+  expect unprint("", sample.ledger.replace("977,645.10", "977,654.10"))
+    == finished(sample.records, "8 records, 8 totals checked, 0 problems")
 }
 
 test "a report may have decimal commas, and several columns that aren't summed" with scenarios {
@@ -1153,8 +1150,7 @@ test "an unknown title can't be filled, whatever is to be printed" with scenario
 }
 
 test "filling makes no difference to the roles" with scenarios {
-  expect unprint("ledger.txt --roles --fill DATE")
-    == CommandResult { stdout: ledger_roles.utf8_lossy() }
+  expect unprint("ledger.txt --roles --fill DATE") == CommandResult { stdout: sample.roles }
 }
 
 test "an amount keeps the thousands that are left of its title" with scenarios {

@@ -2,6 +2,7 @@
 
 import random
 import ./amount { Notation }
+import ./forms { Form }
 import ./outputs
 import ./printer
 
@@ -15,9 +16,7 @@ const not_figures: List<Text> = [
   "", "£999", "100.0%", "12.5 %", "31.03.94", "(1994.03.31)", "Mar 31,1994", "1.3.94-2.3.94",
 ]
 
-fn row(date: Str, description: Str, cells: [Text]) -> Text {
-  "{date.pad_end(10)}{description.pad_end(24)}{cells.map(cell => cell.pad_start(16)).join("")}\n"
-}
+const costs = Form { text_widths: [10, 24], amount_width: 16 }
 
 test "each figure that a total has in a column of text is one problem" (
   seed: u32,
@@ -28,10 +27,10 @@ test "each figure that a total has in a column of text is one problem" (
   currency = printer.pick(edit rng, currencies)
   entry = titles.map(title => if title == "HOURS" { "4.50" } else { currency.replace("#", "5.00") })
 
-  var text = row("DATE", "DESCRIPTION", titles), expected = List<Text>()
-  text.add(row("--------", "-".repeat(24), titles.map(_ => "-".repeat(14))))
+  var text = costs.line(["DATE", "DESCRIPTION"], titles), expected = List<Text>()
+  text.add(costs.line(["--------", "-".repeat(24)], titles.map(_ => "-".repeat(14))))
   for _ in 0..rng.between(1, 4) {
-    text.add(row("01/03/94", "Guide vane bearings", entry).repeat(2))
+    text.add(costs.line(["01/03/94", "Guide vane bearings"], entry).repeat(2))
     var cells = List<Text>()
     for title in titles {
       if title == "HOURS" {
@@ -48,7 +47,10 @@ test "each figure that a total has in a column of text is one problem" (
     // With both a date and a name, it would be an entry.
     label = printer.pick(edit rng, total_labels)
     text.add(
-      row(if label != "Dam total" and rng.chance(0.5) { "31/03/94" } else { "" }, label, cells)
+      costs.line(
+        [if label != "Dam total" and rng.chance(0.5) { "31/03/94" } else { "" }, label],
+        cells,
+      )
     )
   }
 

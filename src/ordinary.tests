@@ -1,7 +1,7 @@
 import random { Rng }
 import ./journal { Desk, Handover }
 import ./outputs
-import ./printer
+import ./printer { pick }
 import ./roles { Context, Role }
 import ./survey { NoTable }
 
@@ -65,8 +65,6 @@ const later_words: List<Text> = [
   " bearings", " and", "  seals", ", vanes", " 3\"", " Blåsjø", " €5", " 12.5", " -", "  (", " $",
   " continued", "\t", "  9.00",
 ]
-
-fn pick<T: Copy>(edit rng: Rng, items: [T]) -> T { items[rng.below(items.size)] }
 
 fn usually_first(edit rng: Rng, items: [Text]) -> Text {
   if rng.chance(0.8) { items[0] } else { pick(edit rng, items) }
@@ -139,7 +137,11 @@ test "a table with any columns has the plain version's records and problems" (
   outputs.expect_same_as_plain(text, notation, 1 + 1000 * (seed % 5), unsummed)
 }
 
-test "so has one that's damaged" (seed: u32, notation: Notation, unsummed: u8) {
+test "a damaged table has the plain version's records and problems" (
+  seed: u32,
+  notation: Notation,
+  unsummed: u8,
+) {
   text = printer.damaged(random_table(seed, notation), seed)
   trace(text.utf8_lossy())
   outputs.expect_same_as_plain(text, notation, 1 + 1000 * (seed % 5), unsummed)

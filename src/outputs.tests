@@ -1,5 +1,6 @@
 // Collects what the program writes for a report.
 
+import csv as csv_format
 import ./accounts
 import ./amount { Notation }
 import ./audit { Summary }
@@ -20,6 +21,10 @@ locked port Output = Pieces { add, all }
 fn Pieces.add(edit self, piece: [u8]) { @bytes.extend(piece) }
 fn Pieces.all(self) -> Text { copy @bytes.utf8() else panic("the output is UTF-8") }
 
+pub const batch_sizes = [1, 700, 3000, 100_000]
+
+pub fn batch_size_for(seed: u32) -> Size { batch_sizes[seed % 4] }
+
 // The batches are small, so that a small report has several.
 pub fn open(
   text: [u8],
@@ -39,6 +44,34 @@ pub fn csv(
     summary = recovery.recover(report, balance_columns, filler, piece => Output.add(piece))
     (Output.all(), summary)
   }
+}
+
+// The CSV's lines, without its header.
+pub data Recovered { records: List<Text>, problems: List<Text> }
+
+pub fn recovered(
+  text: Str,
+  unsummed: [Text] = [],
+  notation: Notation = :decimal_point,
+) -> Recovered {
+  recovered_from(open(text, notation, unsummed: unsummed))
+}
+
+pub fn recovered_from(report: Report, filler: Filler? = none) -> Recovered {
+  (out, summary) = csv(report, filler: filler)
+  Recovered { records: out.lines()[1..].map(line => copy line), problems: summary.problems }
+}
+
+pub fn Recovered.rows(self) -> List<List<Text>> { csv_format.rows(@records.join("\n"), ',') }
+
+// Returns one field of each record. The report's own columns begin at 3.
+pub fn Recovered.field(self, index: Size) -> List<Text> { @rows().map(row => copy row[index]) }
+
+pub fn Recovered.sections(self) -> List<Text> { @field(2) }
+
+// Returns each record from one of its fields on, without quotes.
+pub fn Recovered.fields_from(self, index: Size) -> List<Text> {
+  @rows().map(row => row[index..].join(","))
 }
 
 pub fn roles(report: Report) -> List<Text> {

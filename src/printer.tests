@@ -2,6 +2,7 @@
 
 import random { Rng }
 import ./amount { Notation }
+import ./sample
 
 pub data Printout {
   text: Text = "",
@@ -532,12 +533,10 @@ const scraps: List<Text> = [
   "01/02/94  ",
 ]
 
-const ledger: [u8] = embed "../samples/ledger.txt"
-
 // Damages the sample, or else a random report.
 pub fn damaged_report(seed: u32, notation: Notation, is_sample: Bool) -> List<u8> {
   damaged(
-    if is_sample { in_notation(ledger.utf8_lossy(), notation) } else { print(seed, notation).text },
+    if is_sample { in_notation(sample.ledger, notation) } else { print(seed, notation).text },
     seed,
   )
 }

@@ -1,17 +1,12 @@
 import csv
 import random
 import ./amount { Notation }
-import ./outputs
+import ./forms { Form, grand_total, wide_entry, wide_line, wide_titles }
+import ./outputs { Recovered, recovered }
 import ./plain_roles
 import ./printer
+import ./sample
 import ./survey { NoTable }
-
-data Recovered { records: List<Text>, problems: List<Text> }
-
-fn recovered(text: Str, unsummed: [Text] = [], notation: Notation = :decimal_point) -> Recovered {
-  (out, summary) = outputs.csv(outputs.open(text, notation, unsummed: unsummed))
-  Recovered { records: out.lines()[1..].map(line => copy line), problems: summary.problems }
-}
 
 const start = """
   DATE      ITEM             RATE      DEBIT     CREDIT
@@ -58,7 +53,7 @@ test "a total that can't be read is reported" {
 test "a total whose figure is among the descriptions isn't taken for part of one" {
   entry = "{each("01/03/94  V-1", "").pad_end(15)}Oil and bearings for the intake      1.00\n"
   top = "DATE      REF  ITEM                               AMOUNT\n{entry}{" ".repeat(15)}"
-  end = "\n{entry}Grand total{"2.00".pad_start(45)}"
+  end = "\n{entry}{grand_total("2.00").trim_end()}"
   for label in ["Subtotal", "Account total:", "Carried forward", "Ending balance", "BAL.FWD"] {
     found = recovered("{top}{label}  9.00{end}")
     expect found.problems == ["page 1, line 3: can't tell what this line is: {label} 9.00"]
@@ -68,11 +63,6 @@ test "a total whose figure is among the descriptions isn't taken for part of one
   found = recovered("{top}gate, at  9.00{end}")
   expect found.problems == [] and found.records[0].contains("intake gate, at  9.00")
 }
-
-const wide_titles = "DATE      REF  ITEM                               AMOUNT\n"
-const wide_entry = "01/03/94  V-1  Oil and bearings for the intake      1.00\n"
-
-fn grand_total(amount: Str) -> Text { "Grand total{amount.pad_start(45)}\n" }
 
 test "a total whose figure isn't under the amounts is reported, whatever is around it" {
   (line, after) = each(
@@ -390,7 +380,7 @@ fn with_item_moved(distance: Int, pages: [Text]) -> Text {
 test "a description under a centered title stays in its column on a nearly empty page" {
   (page, ending) = each(
     ("               at unit 2\n", ",V-1,Oil and bearings for the intake at unit 2,1.00"),
-    ("02/03/94  V-2  Gas{"2.00".pad_start(38)}\n", ",V-2,Gas,2.00"),
+    (wide_line(["02/03/94", "V-2", "Gas"], "2.00"), ",V-2,Gas,2.00"),
   )
 
   expect (try recovered(with_item_moved(13, [wide_entry, page])).records.last()).ends_with(ending)
@@ -404,7 +394,7 @@ test "where the description's title is over its column makes no difference" (see
       words = List.filled_by(rng.between(1, 4), _ => printer.pick(edit rng, ["a", "Oil", "seals"]))
       keys = if rng.chance(0.5) { "02/03/94  V-2" } else { "" }
       amount = if rng.chance(0.5) { "2.00" } else { "" }
-      page.add("{keys.pad_end(15)}{words.join(" ").pad_end(31)}{amount.pad_start(10)}\n")
+      page.add(wide_line([keys, "", words.join(" ")], amount))
     }
 
     pages.push(page)
@@ -452,8 +442,7 @@ test "a section above the titles is indented from its own page's titles" {
     "LEDGER                 PAGE 1\n{name}\n{margin}{table.join(margin)}"
   })
 
-  expect recovered(pages.join("")).records.map(record => record.split(',').get(2) else "")
-    == ["Dam", "Dam > Gates", "Gates"]
+  expect recovered(pages.join("")).sections() == ["Dam", "Dam > Gates", "Gates"]
 }
 
 test "what a column holds is decided from the first 100 pages" {
@@ -474,7 +463,7 @@ test "a random report gives back its entries, and just its misprinted totals" (
   expect outputs.roles(outputs.open(printout.text, notation)) == printout.roles
 
   found = recovered(printout.text, [], notation)
-  expect csv.rows(found.records.join("\n"), ',') == printout.records
+  expect found.rows() == printout.records
   expect found.problems.size == printout.wrong_lines.size
   for index, line in printout.wrong_lines {
     expect found.problems[index].contains(", line {line}: ")
@@ -546,16 +535,13 @@ test "a damaged report is recovered as well-formed CSV" (seed: u32, notation: No
   }
 }
 
-const batch_sizes = [1, 700, 3000, 100_000]
-const ledger: [u8] = embed "../samples/ledger.txt"
-
 test "the sample has the plain version's records and problems" {
   notation = each(Notation.all)
-  text = printer.in_notation(ledger.utf8_lossy(), notation)
+  text = printer.in_notation(sample.ledger, notation)
   outputs.expect_same_as_plain(
     text,
     notation,
-    each(batch_sizes),
+    each(outputs.batch_sizes),
     unsummed: each(0, 0b1000, 0b10000),
   )
 }
@@ -568,7 +554,7 @@ test "a random report has the plain version's records and problems" (
   outputs.expect_same_as_plain(
     printer.print(seed, notation).text,
     notation,
-    batch_sizes[seed % 4],
+    outputs.batch_size_for(seed),
     unsummed,
   )
 }
@@ -580,7 +566,7 @@ test "a damaged report has the plain version's records and problems" (
   unsummed: u8,
 ) {
   text = printer.damaged_report(seed, notation, is_sample)
-  outputs.expect_same_as_plain(text, notation, batch_sizes[seed % 4], unsummed)
+  outputs.expect_same_as_plain(text, notation, outputs.batch_size_for(seed), unsummed)
 }
 
 test "a description is joined across batches of pages" {
@@ -714,14 +700,13 @@ test "a cover's figures are reported, and it makes no other difference" (seed: u
   trace(text)
 
   found = recovered(text)
-  expect csv.rows(found.records.join("\n"), ',').map(row => copy row[2..])
-    == printout.records.map(row => copy row[2..])
+  expect found.rows().map(row => copy row[2..]) == printout.records.map(row => copy row[2..])
   expect found.problems.size == figures.size
   for index, problem in found.problems {
     expect problem.starts_with("page 1, line {top.count("\n") + index + 1}: ")
   }
 
-  outputs.expect_same_as_plain(text, :decimal_point, batch_sizes[seed % 4])
+  outputs.expect_same_as_plain(text, :decimal_point, outputs.batch_size_for(seed))
 }
 
 test "the table's titles have the most lines of figures, or are the earlier" (seed: u32) {
@@ -813,14 +798,12 @@ test "in a table without dates, a code and a name are a section" {
 
 const summed_titles: List<Text> = ["RATE", "DEBIT", "CREDIT"]
 
-fn summed_row(label: Str, cells: [Text]) -> Text {
-  "{label.pad_end(20)}{cells.map(cell => cell.pad_start(10)).join("")}\n"
-}
+const summed = Form { text_widths: [20], amount_width: 10 }
 
-const summed_entry = summed_row("Oil", ["1.00", "1.00", "1.00"])
+const summed_entry = summed.line(["Oil"], ["1.00", "1.00", "1.00"])
 
 test "each blank is reported in a column that any subtotal has, whatever their order" (seed: u32) {
-  var rng = random.new(seed), text = summed_row("ITEM", summed_titles)
+  var rng = random.new(seed), text = summed.line(["ITEM"], summed_titles)
   subtotals = List.filled_by(rng.between(1, 4), _ => {
     var cells: List<Text> = summed_titles.map(_ => if rng.chance(0.2) { "1.00" } else { "" })
     cells[rng.below(cells.size)] = "1.00"
@@ -830,7 +813,7 @@ test "each blank is reported in a column that any subtotal has, whatever their o
   unsummed = summed_titles.filter(_ => rng.chance(0.2))
   var expected = List<Text>()
   for at, cells in subtotals {
-    text.add("{summed_entry}{summed_row("Subtotal", cells)}")
+    text.add("{summed_entry}{summed.line(["Subtotal"], cells)}")
     if rng.chance(0.5) { text.add("\u{c}") }
     for column, title in summed_titles {
       is_totaled = subtotals.any(other => other[column] != "") and not unsummed.has(title)
@@ -856,10 +839,10 @@ test "only a subtotal in the first 100 pages makes a zero of an earlier blank" {
     (2, "Carried forward", "2.00", 0),
   )
 
-  titles = summed_row("ITEM", summed_titles)
-  text = "{titles}{summed_entry}{summed_row("Subtotal", ["", "1.00", ""])}"
+  titles = summed.line(["ITEM"], summed_titles)
+  text = "{titles}{summed_entry}{summed.line(["Subtotal"], ["", "1.00", ""])}"
     + "\u{c}\n\u{c}{titles}".repeat(page - 1)
-    + "{summed_entry}{summed_row(label, ["", "", credit])}"
+    + "{summed_entry}{summed.line([label], ["", "", credit])}"
   expect recovered(text).problems.count(each => each.contains(", line 3: ")) == problem_count
   outputs.expect_same_as_plain(text, :decimal_point, 100_000)
 }
@@ -943,7 +926,7 @@ test "a footer under a blank line makes no difference to the sections above it" 
     if page < 3 { expected.push(name.replace("\n  ", " > ")) }
   }
 
-  expect recovered(text).records.map(record => copy (record.split(',').get(2) else "")) == expected
+  expect recovered(text).sections() == expected
   outputs.expect_same_as_plain(text, :decimal_point, 1)
 }
 

@@ -29,7 +29,7 @@ fn sections_under(lines: [Text]) -> List<Text> {
   }
 
   outputs.expect_same_as_plain(text, :decimal_point, 1)
-  outputs.csv(outputs.open(text)).0.lines()[1..].map(record => copy record.split(',').list()[2])
+  outputs.recovered(text).sections()
 }
 
 // Each @ is a time, and each # a sheet's number.

@@ -1,16 +1,16 @@
 import ./outputs
 import ./plain_roles
 import ./printer
+import ./sample
 import ./survey { NoTable }
-
-const ledger: [u8] = embed "../samples/ledger.txt"
 
 fn roles_in(text: [u8], notation: Notation = :decimal_point) -> List<Text>? {
   outputs.roles(outputs.open(text, notation) catch NoTable(_) { return none })
 }
 
 test "the sample's lines get the plain version's roles" {
-  expect roles_in(ledger) is not none and roles_in(ledger) == plain_roles.roles(ledger, '.')
+  expect roles_in(sample.ledger) is not none
+    and roles_in(sample.ledger) == plain_roles.roles(sample.ledger, '.')
 }
 
 test "the plain version gives a random report the roles that it was printed with" (

@@ -1,4 +1,5 @@
 import random
+import ./forms { Form }
 import ./outputs
 import ./printer { pick }
 import ./reader { Reader }
@@ -120,22 +121,25 @@ test "a rule that ends every page is a rule, and not a footer" {
   expect shapes_with(layout, page).last() == :rule
 }
 
-fn register_row(name: Str, invoice: Str, amount: Str) -> Text {
-  "{name.pad_end(15)}{invoice.pad_end(9)}".pad_end(24)[..24] + amount.pad_start(10)
-}
+const register = Form { text_widths: [15, 9], amount_width: 10 }
 
 test "the rules around a register's totals cost it no entry" (seed: u32) {
   var rng = random.new(seed)
-  titles = register_row("NAME", "INVOICE", "AMOUNT")
-  rule =
-    pick(edit rng, [register_row("", "", "======"), register_row("", "", "---"), "=".repeat(34)])
+  titles = register.line(["NAME", "INVOICE"], ["AMOUNT"])
+  rule = pick(edit rng, [
+    register.line([], ["======"]),
+    register.line([], ["---"]),
+    "=".repeat(34) + "\n",
+  ])
   var lines: List<(Text, Text)> = [("heading", titles)]
   for _ in 0..rng.between(2, 5) {
     // So some lines are above their page's first titles.
-    if lines.size > 1 and rng.chance(0.2) { lines.push(("blank", "\u{c}")) }
+    if lines.size > 1 and rng.chance(0.2) { lines.push(("blank", "\u{c}\n")) }
     name = pick(edit rng, ["Nordic Oil", "Berg and Sons"])
-    lines.push(("detail", register_row(name, pick(edit rng, ["B-7120", "CASH"]), "70.00")))
-    if rng.chance(0.5) { lines.push(("detail", register_row("", "B-7121", "10.00"))) }
+    lines.push(("detail", register.line([name, pick(edit rng, ["B-7120", "CASH"])], ["70.00"])))
+    if rng.chance(0.5) {
+      lines.push(("detail", register.line(["", "B-7121"], ["10.00"])))
+    }
 
     (role, label, amount) = pick(edit rng, [
       ("total", "Vendor total", "80.00"),
@@ -148,22 +152,22 @@ test "the rules around a register's totals cost it no entry" (seed: u32) {
       ("carried", "Ending bal.", "80.00"),
     ])
 
-    if role == "total" or rng.chance(0.5) { lines.push(("rule", register_row("", "", "------"))) }
+    if role == "total" or rng.chance(0.5) { lines.push(("rule", register.line([], ["------"]))) }
 
     // On a page without titles, a total with only a dash may be taken for some.
     is_first_page = not lines.any(line => line.0 == "blank")
-    lines.push((role, register_row(label, "", if is_first_page { amount } else { "80.00" })))
+    lines.push((role, register.line([label], [if is_first_page { amount } else { "80.00" }])))
     if rng.chance(0.3) {
       outer = pick(edit rng, ["All vendors", "All vendors of the dam", "All vendors     **", ""])
-      lines.push(("rule", register_row("", "", "======")))
-      lines.push(("total", register_row(outer, "", "230.00")))
+      lines.push(("rule", register.line([], ["======"])))
+      lines.push(("total", register.line([outer], ["230.00"])))
     }
 
     if rng.chance(0.8) { lines.push(("rule", rule)) }
     if rng.chance(0.2) { lines.push(("heading", titles)) }
   }
 
-  text = "REGISTER{" ".repeat(20)}PAGE 1\n{lines.map(line => line.1).join("\n")}"
+  text = "REGISTER{" ".repeat(20)}PAGE 1\n{lines.map(line => line.1).join("").trim_suffix("\n")}"
   trace(text)
   expect outputs.roles(outputs.open(text))[1..] == lines.map(line => line.0)
   outputs.expect_same_as_plain(text, :decimal_point, 1)
