@@ -1,31 +1,10 @@
 import random { Rng }
 import ./amount { Notation }
-import ./forms { Form }
 import ./outputs
 import ./printer { pick }
+import ./scripts { form, ledger }
 
 data Followed { rows: List<Text>, problems: List<Text> }
-
-const form = Form { text_widths: [15, 44], amount_width: 10 }
-
-// Takes lines with semicolons between them, in which "/" is a page break and "=" comes before a
-// debit, a credit, a balance and a quantity, with commas between them. "Oil" and "Gas" are entries.
-fn ledger(script: Str) -> Text {
-  titles = form.line(["DATE      REF", "ITEM"], ["DEBIT", "CREDIT", "BALANCE", "KWH"])
-  lines = script.split(';').map(line => {
-    if line == "/" { return "\u{c}{titles}" }
-    (label, figures) = line.cut('=')
-    is_entry = label is "Oil" | "Gas"
-    if figures is none and not is_entry { return "{line}\n" }
-    cells = (figures else "").split(',').map(cell => {
-      if cell == "" or cell.has('.') { copy cell } else { "{cell}.00" }
-    })
-
-    form.line([if is_entry { "01/03/94  V-1" } else { "" }, label], cells)
-  })
-
-  titles + lines.join("")
-}
 
 // The plain version has to agree.
 fn follow(script: Str) -> Followed {
@@ -145,7 +124,7 @@ test "sections nest as if an opening line were an entry" {
 // Returns the label of each line that's reported, and any difference.
 fn wrong_in(script: Str) -> List<Text> {
   problems_of(script).map(problem => {
-    label = (problem.split(':').get(1) else problem).trim()
+    label = outputs.label_of(problem)
     (_, some(difference)) = problem.cut_text("(difference") else return copy label
     "{label}{difference.trim_suffix(")").trim_suffix(".00")}"
   })

@@ -1,122 +1,124 @@
+import ./labels
 import ./scope { Posting }
+import ./scripts
 
-// Follows a script in which a number is an entry, "LABEL = N" a total, "LABEL ~ N" a carried total,
-// "/" a page break and anything else a section. Returns each entry's path, and each disagreement.
+// Each entry's path, each disagreement, and the lines of the entries that no total covers.
 data Outcome { paths: List<Text> = [], wrong: List<Text> = [], unchecked: List<Int> = [] }
 
-fn follow(script: [Str]) -> Outcome {
+// Gives a script's lines straight to the books. Each entry or total has one whole number.
+fn follow(script: Str) -> Outcome {
   var books = Books.new(1), outcome = Outcome {}
-  for line, text in script {
-    if text.to_int() is some(units) {
-      var entry = Scope.new(1)
-      entry.count_entries(line, 1)
-      entry.add(Posting { column: 0, amount: Amount { units, places: 0 } })
-      books.add_entries(entry, 0)
-      outcome.paths.push(books.section_path())
-    } else if text.cut_in(marks) is (label, some(printed)) {
-      units = printed.trim().to_int() else panic("a total has a number")
-      amounts: List<Amount?> = [Amount { units, places: 0 }]
-      total = Total { label: label.trim(), amounts }
-      check = if text.has('~') {
-        books.check_carried(total)
-      } else if label.starts_with("Page") {
-        books.check_page_total(total)
-      } else {
-        books.check_total(total)
+  for number, line in scripts.parse(script) {
+    match line {
+      :page_break => books.start_page()
+      :name(text) => _ = books.start_section(text.trim(), text.size - text.trim_start().size)
+      :entry(_, figures) => {
+        var entry = Scope.new(1)
+        entry.count_entries(number, 1)
+        entry.add(Posting { column: 0, amount: whole_amount(figures[0]) })
+        books.add_entries(entry, 0)
+        outcome.paths.push(books.section_path())
       }
+      :labeled(label, figures) => {
+        amounts: List<Amount?> = [whole_amount(figures[0])]
+        total = Total { label, amounts }
+        check = match labels.of_line(label) {
+          :carried => books.check_carried(total)
+          :page_total => books.check_page_total(total)
+          else => books.check_total(total)
+        }
 
-      for each in check.disagreements {
-        outcome.wrong.push("{total.label}: {each.recovered / 1_000_000_000}")
+        for each in check.disagreements {
+          outcome.wrong.push("{label}: {each.recovered / 1_000_000_000}")
+        }
       }
-    } else if text == "/" {
-      books.start_page()
-    } else {
-      _ = books.start_section(text.trim(), text.size - text.trim_start().size)
     }
   }
 
   Outcome { ..outcome, unchecked: books.unchecked.map(run => run.first_line) }
 }
 
-const marks = ascii_set("=~")
+fn whole_amount(figure: Str) -> Amount {
+  Amount { units: figure.to_int() else panic("it's a whole number"), places: 0 }
+}
 
-// Takes a script with semicolons between its lines.
-fn wrong_in(script: Str) -> List<Text> { follow(script.split(';').list()).wrong }
-fn paths_in(script: Str) -> List<Text> { follow(script.split(';').list()).paths }
+fn wrong_in(script: Str) -> List<Text> { follow(script).wrong }
+fn paths_in(script: Str) -> List<Text> { follow(script).paths }
 
 test "sections nest by indentation, or by kind" {
-  expect paths_in("A; B;1; C;1;D;1") == ["A > B", "A > C", "D"]
-  expect paths_in("Dam: A;Job: B;1;Job: C;1;Dam: D;1")
+  expect paths_in("A; B;Oil=1; C;Oil=1;D;Oil=1") == ["A > B", "A > C", "D"]
+  expect paths_in("Dam: A;Job: B;Oil=1;Job: C;Oil=1;Dam: D;Oil=1")
     == ["Dam: A > Job: B", "Dam: A > Job: C", "Dam: D"]
-  expect paths_in("A; B;1;Total B = 1;1") == ["A > B", "A"]
+  expect paths_in("A; B;Oil=1;Total B=1;Oil=1") == ["A > B", "A"]
 }
 
 test paths_in {
-  "Dam;Job 1;1;Job 2;1;Weir;Job 1;1"    => ["Dam > Job 1", "Dam > Job 2", "Weir > Job 1"]
-  "Dam 1;Oil;1;Gas;1;Dam 2;1"           => ["Dam 1 > Oil", "Dam 1 > Gas", "Dam 2"]
-  "Område 1;Oil;1"                      => ["Område 1 > Oil"]
-  "Job 1;JOB 2;1"                       => ["JOB 2"]
-  "Dam;Job no 1;Job. 2;§ 3;Job A4;1"    => ["Job A4"]
-  "Dam;1;Job 1;1"                       => ["Dam", "Job 1"]
-  "Dam;Job 1;1;Total Job = 1;1;Job 2;1" => ["Dam > Job 1", "Dam", "Job 2"]
-  "Dam;b/f ~ 0;Job 1;1"                 => ["Dam > Job 1"]
-  "Dam;Total = 0;Job 1;1"               => ["Job 1"]
-  "Dam;1;Job: 1;1"                      => ["Dam", "Dam > Job: 1"]
-  "Job 1;Job: 2;1"                      => ["Job 1 > Job: 2"]
+  "Dam;Job 1;Oil=1;Job 2;Oil=1;Weir;Job 1;Oil=1"  => ["Dam > Job 1", "Dam > Job 2", "Weir > Job 1"]
+  "Dam 1;Road;Oil=1;Gate;Oil=1;Dam 2;Oil=1"       => ["Dam 1 > Road", "Dam 1 > Gate", "Dam 2"]
+  "Område 1;Road;Oil=1"                           => ["Område 1 > Road"]
+  "Job 1;JOB 2;Oil=1"                             => ["JOB 2"]
+  "Dam;Job no 1;Job. 2;§ 3;Job A4;Oil=1"          => ["Job A4"]
+  "Dam;Oil=1;Job 1;Oil=1"                         => ["Dam", "Job 1"]
+  "Dam;Job 1;Oil=1;Total Job=1;Oil=1;Job 2;Oil=1" => ["Dam > Job 1", "Dam", "Job 2"]
+  "Dam;b/f=0;Job 1;Oil=1"                         => ["Dam > Job 1"]
+  "Dam;Total=0;Job 1;Oil=1"                       => ["Job 1"]
+  "Dam;Oil=1;Job: 1;Oil=1"                        => ["Dam", "Dam > Job: 1"]
+  "Job 1;Job: 2;Oil=1"                            => ["Job 1 > Job: 2"]
 }
 
 test "a number before the colon doesn't make another kind of section" {
-  expect paths_in("Account 4100: Dam;1;Account 4200: Weir;1")
+  expect paths_in("Account 4100: Dam;Oil=1;Account 4200: Weir;Oil=1")
     == ["Account 4100: Dam", "Account 4200: Weir"]
-  expect paths_in("Job 9: Dam;1;Job 10: Weir;Job 11: Road;1") == ["Job 9: Dam", "Job 11: Road"]
+  expect paths_in("Job 9: Dam;Oil=1;Job 10: Weir;Job 11: Road;Oil=1")
+    == ["Job 9: Dam", "Job 11: Road"]
 }
 
 test "a section goes on over a page break" {
-  script = "A; B;1;/;{each("A", "A; B", "B (continued)")};2;Total B = 3;Total A = 3"
+  script = "A; B;Oil=1;/;{each("A", "A; B", "B (continued)")};Oil=2;Total B=3;Total A=3"
   expect paths_in(script) == ["A > B", "A > B"] and wrong_in(script) == []
 }
 
 test "right totals agree, however they're labeled" {
   script = each(
-    "A; B;1;Total B = 1; C;2;Total C = 2;Total A = 3;D;4;Total D = 4;Grand total = 7",
-    "A; B;1;Total = 1; C;2;Total = 2;Total = 3;D; E;4;Total = 4;Total = 4;Total = 7",
-    "A; B;1; C;2;Total A = 3",
-    "A;1;B;2;Total = 3",
-    "A;1;B;2;4;Account total = 6;Grand total = 7",
-    "A;1;Total January = 1;2;Total February = 2;Total A = 3",
-    "A;1;Subtotal = 1;2;Subtotal = 2;Total = 3",
-    "A;Total = 0;B;1;Total = 1",
-    "1;Job total = 1;2;Job total = 2;Dam total = 3;4;Job total = 4;Dam total = 4;Total = 7",
-    "Repairs; Gate repairs;1; Road repairs;2;Total repairs = 3",
-    "Dam: A; Dam safety;1; Dam road;2;Dam total = 3",
-    "Dam 1;Dam safety;1;Dam road;2;Dam total = 3",
-    "Dam 1; Dam safety;1;Dam total = 1; Road;2;Total Dam 1 = 3",
-    "1;Page total = 1;/;2;Page total = 2;Total = 3",
-    "1;Grand total = 1;2;Grand total = 2",
+    "A; B;Oil=1;Total B=1; C;Oil=2;Total C=2;Total A=3;D;Oil=4;Total D=4;Grand total=7",
+    "A; B;Oil=1;Total=1; C;Oil=2;Total=2;Total=3;D; E;Oil=4;Total=4;Total=4;Total=7",
+    "A; B;Oil=1; C;Oil=2;Total A=3",
+    "A;Oil=1;B;Oil=2;Total=3",
+    "A;Oil=1;B;Oil=2;Oil=4;Account total=6;Grand total=7",
+    "A;Oil=1;Total January=1;Oil=2;Total February=2;Total A=3",
+    "A;Oil=1;Subtotal=1;Oil=2;Subtotal=2;Total=3",
+    "A;Total=0;B;Oil=1;Total=1",
+    "Oil=1;Job total=1;Oil=2;Job total=2;Dam total=3;Oil=4;Job total=4;Dam total=4;Total=7",
+    "Repairs; Gate repairs;Oil=1; Road repairs;Oil=2;Total repairs=3",
+    "Dam: A; Dam safety;Oil=1; Dam road;Oil=2;Dam total=3",
+    "Dam 1;Dam safety;Oil=1;Dam road;Oil=2;Dam total=3",
+    "Dam 1; Dam safety;Oil=1;Dam total=1; Road;Oil=2;Total Dam 1=3",
+    "Oil=1;Page total=1;/;Oil=2;Page total=2;Total=3",
+    "Oil=1;Grand total=1;Oil=2;Grand total=2",
   )
 
-  outcome = follow(script.split(';').list())
+  outcome = follow(script)
   expect outcome.wrong == [] and outcome.unchecked == []
 }
 
 test "a wrong subtotal is reported once, even if it equals another sum" {
-  expect wrong_in("A; B;1;Total = 1; C;2;Total = 3;Total = 3;Grand total = 3") == ["Total: 2"]
+  expect wrong_in("A; B;Oil=1;Total=1; C;Oil=2;Total=3;Total=3;Grand total=3") == ["Total: 2"]
 }
 
 test "a carried total is checked, and never added" {
-  expect wrong_in("A;1;Total = 1;B;2;c/f ~ 2;c/f ~ 3;/;b/f ~ 3;4;Total = 6;Grand total = 7") == []
-  expect wrong_in("A;1;Total = 1;B;2;c/f ~ 2;/;b/f ~ 3;4;Total = 6;Grand total = 7") == ["b/f: 2"]
-  expect wrong_in("A;1;Total = 1;B;2;B c/f ~ 3;/;b/f ~ 5;Total = 2") == ["B c/f: 2", "b/f: 3"]
+  expect wrong_in("A;Oil=1;Total=1;B;Oil=2;c/f=2;c/f=3;/;b/f=3;Oil=4;Total=6;Grand total=7") == []
+  expect wrong_in("A;Oil=1;Total=1;B;Oil=2;c/f=2;/;b/f=3;Oil=4;Total=6;Grand total=7") == ["b/f: 2"]
+  expect wrong_in("A;Oil=1;Total=1;B;Oil=2;B c/f=3;/;b/f=5;Total=2") == ["B c/f: 2", "b/f: 3"]
 }
 
 test "a carried total's own words don't name a section" {
-  expect wrong_in("A;1;Prior year;2;Prior balance ~ 3") == []
-  expect wrong_in("A;1;Prior year;2;Prior year c/f ~ 3") == ["Prior year c/f: 2"]
-  expect wrong_in("A;1;4100 Gates;2;{each("Ending balance", "BAL.FWD")} 4100 ~ 3").size == 1
+  expect wrong_in("A;Oil=1;Prior year;Oil=2;Prior balance=3") == []
+  expect wrong_in("A;Oil=1;Prior year;Oil=2;Prior year c/f=3") == ["Prior year c/f: 2"]
+  expect wrong_in("A;Oil=1;4100 Gates;Oil=2;{each("Ending balance", "BAL.FWD")} 4100=3").size == 1
 }
 
 test "entries that no total covers are remembered" {
-  expect follow(["A", "1", "B", "2", "Total B = 2", "4", "c/f ~ 7"]).unchecked == [1, 5]
+  expect follow("A;Oil=1;B;Oil=2;Total B=2;Oil=4;c/f=7").unchecked == [1, 5]
 }
 
 test "an entry is in the latest section of each numbered level" (steps: List<u8>) {
@@ -129,7 +131,7 @@ test "an entry is in the latest section of each numbered level" (steps: List<u8>
       script.push(open[depth])
     }
 
-    script.push("1")
+    script.push("Oil=1")
     expected.push(open.join(" > "))
   }
 
@@ -137,6 +139,6 @@ test "an entry is in the latest section of each numbered level" (steps: List<u8>
 }
 
 test "a level takes the place of one with its own number, or with entries" {
-  expect paths_in("Level 1: A;Level 1: B;1;Level 2: C;1") == ["Level 1: B", "Level 2: C"]
-  expect paths_in("Leveller 1: A;Leveller 2: B;1") == ["Leveller 2: B"]
+  expect paths_in("Level 1: A;Level 1: B;Oil=1;Level 2: C;Oil=1") == ["Level 1: B", "Level 2: C"]
+  expect paths_in("Leveller 1: A;Leveller 2: B;Oil=1") == ["Leveller 2: B"]
 }

@@ -74,6 +74,9 @@ pub fn Recovered.fields_from(self, index: Size) -> List<Text> {
   @rows().map(row => row[index..].join(","))
 }
 
+// Returns the label of the line that a problem is about, or else the whole problem.
+pub fn label_of(problem: Str) -> Text { (problem.split(':').get(1) else problem).trim() }
+
 pub fn roles(report: Report) -> List<Text> {
   with Output = Pieces {} {
     listing.write_roles(report, piece => Output.add(piece))

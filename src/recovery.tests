@@ -6,6 +6,7 @@ import ./outputs { Recovered, recovered }
 import ./plain_roles
 import ./printer
 import ./sample
+import ./scripts
 import ./survey { NoTable }
 
 const start = """
@@ -847,21 +848,13 @@ test "only a subtotal in the first 100 pages makes a zero of an earlier blank" {
   outputs.expect_same_as_plain(text, :decimal_point, 100_000)
 }
 
-// Takes lines with semicolons between them, in which "=" comes before an amount and "/" is a page
-// break. They follow a start whose running totals are 0, 4, 6 and 7. Returns the reported labels.
+// Takes lines that follow a start whose running totals are 0, 4, 6 and 7. Returns the labels of
+// those that are reported.
 fn reported_after_totals(script: Str) -> List<Text> {
-  titles = "ITEM                        AMOUNT\n"
-  var text = copy titles
-  opening = "Weir;   Oil=1;Subtotal=1;Dam; Roads;   Oil=2;Subtotal=2; Gates;   Oil=4;Subtotal=4"
-  for line in "{opening};{script}".split(';') {
-    text.add(match line.cut('=') {
-      (label, some(amount)) => "{label.pad_end(30)}{amount}.00\n"
-      else => if line == "/" { "\u{c}{titles}" } else { "{line}\n" }
-    })
-  }
-
+  opening = "Weir;Oil=1;Subtotal=1;Dam; Roads;Oil=2;Subtotal=2; Gates;Oil=4;Subtotal=4"
+  text = scripts.ledger("{opening};{script}")
   outputs.expect_same_as_plain(text, :decimal_point, 1)
-  recovered(text).problems.map(problem => copy (problem.split(':').get(1) else problem).trim())
+  recovered(text).problems.map(problem => outputs.label_of(problem))
 }
 
 test "a page has to begin with one of the totals that the last one carried" {
