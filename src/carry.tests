@@ -1,3 +1,5 @@
+import server/scenarios { CommandResult }
+import ./main { finished, unprint }
 import ./plain_text
 
 test is_whole_line {
@@ -92,4 +94,178 @@ test "the plain version reads any date of three words in the same way" {
       expect not is_whole_line(line) or not has_other_words("{second} {third}")
     }
   }
+}
+
+test "beginning and ending balances aren't records" with scenarios {
+  input = """
+    GL410                        NORTH FORK HYDRO POWER CO.                         PAGE    1
+    RUN 04/05/94 14:22            GENERAL LEDGER DETAIL
+                               PERIOD 03/01/94 THRU 03/31/94
+
+    DATE      JRNL  REF      DESCRIPTION                      DEBIT        CREDIT         BALANCE
+    --------  ----  -------  -------------------------  -----------  ------------  --------------
+    ACCOUNT 131-000  CASH IN BANK
+                             BEGINNING BALANCE                                          50,000.00
+    03/02/94  CR    R-1001   POWER SALES FEBRUARY         20,000.00                     70,000.00
+    03/09/94  CD    C-2210   PAYROLL                                     8,000.00       62,000.00
+    03/15/94  CD    C-2211   TURBINE OIL                                   450.25       61,549.75
+                                                        -----------  ------------
+                             ACCOUNT TOTAL                20,000.00      8,450.25
+                             ENDING BALANCE                                             61,549.75
+
+    ACCOUNT 541-000  MAINTENANCE OF STRUCTURES
+                             BEGINNING BALANCE                                           1,200.00
+    03/15/94  CD    C-2211   TURBINE OIL                     450.25                      1,650.25
+                                                        -----------  ------------
+                             ACCOUNT TOTAL                   450.25          0.00
+                             ENDING BALANCE                                              1,650.25
+
+                             REPORT TOTAL                 20,450.25      8,450.25
+
+    """
+
+  stdout = """
+    page,line,section,DATE,JRNL,REF,DESCRIPTION,DEBIT,CREDIT,BALANCE
+    1,9,ACCOUNT 131-000 CASH IN BANK,03/02/94,CR,R-1001,POWER SALES FEBRUARY,20000.00,,70000.00
+    1,10,ACCOUNT 131-000 CASH IN BANK,03/09/94,CD,C-2210,PAYROLL,,8000.00,62000.00
+    1,11,ACCOUNT 131-000 CASH IN BANK,03/15/94,CD,C-2211,TURBINE OIL,,450.25,61549.75
+    1,18,ACCOUNT 541-000 MAINTENANCE OF STRUCTURES,03/15/94,CD,C-2211,TURBINE OIL,450.25,,1650.25
+
+    """
+
+  expect unprint("--unsummed BALANCE", input)
+    == finished(stdout, "4 records, 7 totals checked, 0 problems")
+}
+
+test "a total from the previous page is a carried total" with scenarios {
+  input = """
+    FJELLVANN KRAFT         OPERATING LEDGER                  PAGE   1
+
+    DATE      VOUCHER  DESCRIPTION                         AMOUNT
+    --------  -------  ---------------------------  -------------
+    4100 Turbines
+    01/03/94  V-1      Seals                               100.00
+    02/03/94  V-2      Oil                                  50.00
+                       Total to next page                  150.00
+    \u{c}FJELLVANN KRAFT         OPERATING LEDGER                  PAGE   2
+
+    DATE      VOUCHER  DESCRIPTION                         AMOUNT
+    --------  -------  ---------------------------  -------------
+                       Total from previous page            150.00
+    03/03/94  V-3      Crane                                25.00
+                       Total 4100                          175.00
+
+    """
+
+  stdout = """
+    page,line,section,DATE,VOUCHER,DESCRIPTION,AMOUNT
+    1,6,4100 Turbines,01/03/94,V-1,Seals,100.00
+    1,7,4100 Turbines,02/03/94,V-2,Oil,50.00
+    2,14,4100 Turbines,03/03/94,V-3,Crane,25.00
+
+    """
+
+  expect unprint("", input) == finished(stdout, "3 records, 3 totals checked, 0 problems")
+}
+
+test "a wrong carried total is reported, however it's spelled" with scenarios {
+  input = """
+    FJELLVANN KRAFT         OPERATING LEDGER                  PAGE   1
+
+    DATE      VOUCHER  DESCRIPTION                         AMOUNT
+    --------  -------  ---------------------------  -------------
+    4100 Turbines
+    01/03/94  V-1      Seals                               100.00
+    02/03/94  V-2      Oil                                  50.00
+                       Balance forwarded                   150.00
+    \u{c}FJELLVANN KRAFT         OPERATING LEDGER                  PAGE   2
+
+    DATE      VOUCHER  DESCRIPTION                         AMOUNT
+    --------  -------  ---------------------------  -------------
+                       BAL.FWD                             105.00
+    03/03/94  V-3      Crane                                25.00
+                       Total 4100                          175.00
+
+    """
+
+  stdout = """
+    page,line,section,DATE,VOUCHER,DESCRIPTION,AMOUNT
+    1,6,4100 Turbines,01/03/94,V-1,Seals,100.00
+    1,7,4100 Turbines,02/03/94,V-2,Oil,50.00
+    2,14,4100 Turbines,03/03/94,V-3,Crane,25.00
+
+    """
+
+  expect unprint("", input) == finished(stdout, "3 records, 3 totals checked, 1 problem", [
+    "page 2, line 13: BAL.FWD: AMOUNT is printed as 105.00, but the sum of 2 entries from line 6 on is 150.00 (difference -45.00)",
+  ])
+}
+
+test "a balance is carried unless its description says more" with scenarios {
+  input = """
+    FJELLVANN KRAFT         OPERATING LEDGER                  PAGE   1
+
+    DATE      VOUCHER  DESCRIPTION                         AMOUNT
+    --------  -------  ---------------------------  -------------
+    4100 Turbines
+    01/03/94           ** Beg. bal. **                       0.00
+    02/03/94  V-1      Seals                               100.00
+                       Carried-forward                     100.00
+    \u{c}FJELLVANN KRAFT         OPERATING LEDGER                  PAGE   2
+
+    DATE      VOUCHER  DESCRIPTION                         AMOUNT
+    --------  -------  ---------------------------  -------------
+                       Previous balance:                   100.00
+    03/03/94  V-2      Prior balance written off            25.00
+                       Ending balance 31/03/94             125.00
+                       Total 4100                          125.00
+
+    """
+
+  stdout = """
+    heading    |FJELLVANN KRAFT         OPERATING LEDGER                  PAGE   1
+    blank      |
+    heading    |DATE      VOUCHER  DESCRIPTION                         AMOUNT
+    rule       |--------  -------  ---------------------------  -------------
+    section    |4100 Turbines
+    carried    |01/03/94           ** Beg. bal. **                       0.00
+    detail     |02/03/94  V-1      Seals                               100.00
+    carried    |                   Carried-forward                     100.00
+    heading    |FJELLVANN KRAFT         OPERATING LEDGER                  PAGE   2
+    blank      |
+    heading    |DATE      VOUCHER  DESCRIPTION                         AMOUNT
+    rule       |--------  -------  ---------------------------  -------------
+    carried    |                   Previous balance:                   100.00
+    detail     |03/03/94  V-2      Prior balance written off            25.00
+    carried    |                   Ending balance 31/03/94             125.00
+    total      |                   Total 4100                          125.00
+
+    """
+
+  expect unprint("--roles", input) == CommandResult { stdout }
+}
+
+test "a balance's date may be spelled out" with scenarios {
+  input = """
+    FJELLVANN KRAFT         GENERAL LEDGER                    PAGE   1
+
+    DATE      VOUCHER  DESCRIPTION                                 AMOUNT
+    --------  -------  ------------------------------------  ------------
+    4100 Turbines
+                       Beg. balance as at March 1, 1994              0.00
+    02/03/94  V-1      Seals                                       100.00
+    03/03/94  V-2      Prior balance on May invoice                 25.00
+                       Ending balance 31 March 1994                125.00
+                       Total 4100                                  125.00
+
+    """
+
+  stdout = """
+    page,line,section,DATE,VOUCHER,DESCRIPTION,AMOUNT
+    1,7,4100 Turbines,02/03/94,V-1,Seals,100.00
+    1,8,4100 Turbines,03/03/94,V-2,Prior balance on May invoice,25.00
+
+    """
+
+  expect unprint("", input) == finished(stdout, "2 records, 3 totals checked, 0 problems")
 }

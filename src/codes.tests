@@ -1,5 +1,7 @@
 import random
+import server/scenarios
 import ./forms { Form }
+import ./main { finished, unprint }
 import ./outputs
 import ./printer { pick }
 
@@ -94,4 +96,54 @@ test "a code doesn't make an entry of a total, or of the last line of another en
     """
 
   expect outputs.roles(outputs.open(text))[3] == "wrapped"
+}
+
+test "a vendor's later invoices may have plain numbers" with scenarios {
+  input = """
+    VENDOR  NAME           INVOICE      AMOUNT
+    ------  -------------  -------  ----------
+    10010   Allis Turbine  5521         100.00
+                           5530         200.00
+            Vendor total                300.00
+    10240   Nordic Oil     007120        10.00
+                           007188        20.00
+            Vendor total                 30.00
+            Grand total                 330.00
+
+    """
+
+  stdout = """
+    page,line,section,VENDOR,NAME,INVOICE,AMOUNT
+    1,3,,10010,Allis Turbine,5521,100.00
+    1,4,,10010,Allis Turbine,5530,200.00
+    1,6,,10240,Nordic Oil,007120,10.00
+    1,7,,10240,Nordic Oil,007188,20.00
+
+    """
+
+  expect unprint("--fill VENDOR --fill NAME", input)
+    == finished(stdout, "4 records, 3 totals checked, 0 problems")
+}
+
+test "a line with a code and an amount completes the entry above it, or else is one"
+    with scenarios {
+  input = """
+    DATE      DESCRIPTION          JOB    AMOUNT
+    01/03/94  Shaft seals          310    100.00
+    02/03/94  Guide bearings
+                                   412    200.00
+                                   007     50.00
+              Total                       350.00
+
+    """
+
+  stdout = """
+    page,line,section,DATE,DESCRIPTION,JOB,AMOUNT
+    1,2,,01/03/94,Shaft seals,310,100.00
+    1,3,,02/03/94,Guide bearings,412,200.00
+    1,5,,,,007,50.00
+
+    """
+
+  expect unprint("", input) == finished(stdout, "3 records, 1 total checked, 0 problems")
 }

@@ -170,554 +170,6 @@ test "a large file that fails at any call gives exit code 2" with scenarios {
   })
 }
 
-test "beginning and ending balances aren't records" with scenarios {
-  input = """
-    GL410                        NORTH FORK HYDRO POWER CO.                         PAGE    1
-    RUN 04/05/94 14:22            GENERAL LEDGER DETAIL
-                               PERIOD 03/01/94 THRU 03/31/94
-
-    DATE      JRNL  REF      DESCRIPTION                      DEBIT        CREDIT         BALANCE
-    --------  ----  -------  -------------------------  -----------  ------------  --------------
-    ACCOUNT 131-000  CASH IN BANK
-                             BEGINNING BALANCE                                          50,000.00
-    03/02/94  CR    R-1001   POWER SALES FEBRUARY         20,000.00                     70,000.00
-    03/09/94  CD    C-2210   PAYROLL                                     8,000.00       62,000.00
-    03/15/94  CD    C-2211   TURBINE OIL                                   450.25       61,549.75
-                                                        -----------  ------------
-                             ACCOUNT TOTAL                20,000.00      8,450.25
-                             ENDING BALANCE                                             61,549.75
-
-    ACCOUNT 541-000  MAINTENANCE OF STRUCTURES
-                             BEGINNING BALANCE                                           1,200.00
-    03/15/94  CD    C-2211   TURBINE OIL                     450.25                      1,650.25
-                                                        -----------  ------------
-                             ACCOUNT TOTAL                   450.25          0.00
-                             ENDING BALANCE                                              1,650.25
-
-                             REPORT TOTAL                 20,450.25      8,450.25
-
-    """
-
-  stdout = """
-    page,line,section,DATE,JRNL,REF,DESCRIPTION,DEBIT,CREDIT,BALANCE
-    1,9,ACCOUNT 131-000 CASH IN BANK,03/02/94,CR,R-1001,POWER SALES FEBRUARY,20000.00,,70000.00
-    1,10,ACCOUNT 131-000 CASH IN BANK,03/09/94,CD,C-2210,PAYROLL,,8000.00,62000.00
-    1,11,ACCOUNT 131-000 CASH IN BANK,03/15/94,CD,C-2211,TURBINE OIL,,450.25,61549.75
-    1,18,ACCOUNT 541-000 MAINTENANCE OF STRUCTURES,03/15/94,CD,C-2211,TURBINE OIL,450.25,,1650.25
-
-    """
-
-  expect unprint("--unsummed BALANCE", input)
-    == finished(stdout, "4 records, 7 totals checked, 0 problems")
-}
-
-test "a total from the previous page is a carried total" with scenarios {
-  input = """
-    FJELLVANN KRAFT         OPERATING LEDGER                  PAGE   1
-
-    DATE      VOUCHER  DESCRIPTION                         AMOUNT
-    --------  -------  ---------------------------  -------------
-    4100 Turbines
-    01/03/94  V-1      Seals                               100.00
-    02/03/94  V-2      Oil                                  50.00
-                       Total to next page                  150.00
-    \u{c}FJELLVANN KRAFT         OPERATING LEDGER                  PAGE   2
-
-    DATE      VOUCHER  DESCRIPTION                         AMOUNT
-    --------  -------  ---------------------------  -------------
-                       Total from previous page            150.00
-    03/03/94  V-3      Crane                                25.00
-                       Total 4100                          175.00
-
-    """
-
-  stdout = """
-    page,line,section,DATE,VOUCHER,DESCRIPTION,AMOUNT
-    1,6,4100 Turbines,01/03/94,V-1,Seals,100.00
-    1,7,4100 Turbines,02/03/94,V-2,Oil,50.00
-    2,14,4100 Turbines,03/03/94,V-3,Crane,25.00
-
-    """
-
-  expect unprint("", input) == finished(stdout, "3 records, 3 totals checked, 0 problems")
-}
-
-test "a wrong carried total is reported, however it's spelled" with scenarios {
-  input = """
-    FJELLVANN KRAFT         OPERATING LEDGER                  PAGE   1
-
-    DATE      VOUCHER  DESCRIPTION                         AMOUNT
-    --------  -------  ---------------------------  -------------
-    4100 Turbines
-    01/03/94  V-1      Seals                               100.00
-    02/03/94  V-2      Oil                                  50.00
-                       Balance forwarded                   150.00
-    \u{c}FJELLVANN KRAFT         OPERATING LEDGER                  PAGE   2
-
-    DATE      VOUCHER  DESCRIPTION                         AMOUNT
-    --------  -------  ---------------------------  -------------
-                       BAL.FWD                             105.00
-    03/03/94  V-3      Crane                                25.00
-                       Total 4100                          175.00
-
-    """
-
-  stdout = """
-    page,line,section,DATE,VOUCHER,DESCRIPTION,AMOUNT
-    1,6,4100 Turbines,01/03/94,V-1,Seals,100.00
-    1,7,4100 Turbines,02/03/94,V-2,Oil,50.00
-    2,14,4100 Turbines,03/03/94,V-3,Crane,25.00
-
-    """
-
-  expect unprint("", input) == finished(stdout, "3 records, 3 totals checked, 1 problem", [
-    "page 2, line 13: BAL.FWD: AMOUNT is printed as 105.00, but the sum of 2 entries from line 6 on is 150.00 (difference -45.00)",
-  ])
-}
-
-test "a balance is carried unless its description says more" with scenarios {
-  input = """
-    FJELLVANN KRAFT         OPERATING LEDGER                  PAGE   1
-
-    DATE      VOUCHER  DESCRIPTION                         AMOUNT
-    --------  -------  ---------------------------  -------------
-    4100 Turbines
-    01/03/94           ** Beg. bal. **                       0.00
-    02/03/94  V-1      Seals                               100.00
-                       Carried-forward                     100.00
-    \u{c}FJELLVANN KRAFT         OPERATING LEDGER                  PAGE   2
-
-    DATE      VOUCHER  DESCRIPTION                         AMOUNT
-    --------  -------  ---------------------------  -------------
-                       Previous balance:                   100.00
-    03/03/94  V-2      Prior balance written off            25.00
-                       Ending balance 31/03/94             125.00
-                       Total 4100                          125.00
-
-    """
-
-  stdout = """
-    heading    |FJELLVANN KRAFT         OPERATING LEDGER                  PAGE   1
-    blank      |
-    heading    |DATE      VOUCHER  DESCRIPTION                         AMOUNT
-    rule       |--------  -------  ---------------------------  -------------
-    section    |4100 Turbines
-    carried    |01/03/94           ** Beg. bal. **                       0.00
-    detail     |02/03/94  V-1      Seals                               100.00
-    carried    |                   Carried-forward                     100.00
-    heading    |FJELLVANN KRAFT         OPERATING LEDGER                  PAGE   2
-    blank      |
-    heading    |DATE      VOUCHER  DESCRIPTION                         AMOUNT
-    rule       |--------  -------  ---------------------------  -------------
-    carried    |                   Previous balance:                   100.00
-    detail     |03/03/94  V-2      Prior balance written off            25.00
-    carried    |                   Ending balance 31/03/94             125.00
-    total      |                   Total 4100                          125.00
-
-    """
-
-  expect unprint("--roles", input) == CommandResult { stdout }
-}
-
-test "an account is inside the station above it, at the same indent" with scenarios {
-  input = """
-    FJELLVANN KRAFT         OPERATING LEDGER                  PAGE   1
-
-    DATE      VOUCHER  DESCRIPTION                         AMOUNT
-    --------  -------  ---------------------------  -------------
-    STATION UPPER DAM
-    ACCOUNT 4100 TURBINES
-    01/03/94  V-1      Seals                               100.00
-                       ACCOUNT TOTAL                       100.00
-    ACCOUNT 4200 DAM
-    02/03/94  V-2      Divers                               10.00
-                       ACCOUNT TOTAL                        10.00
-                       STATION TOTAL                       110.00
-    STATION LOWER FALLS
-    ACCOUNT 4100 TURBINES
-    03/03/94  V-3      Oil                                   1.00
-                       ACCOUNT TOTAL                         1.00
-                       STATION TOTAL                         1.00
-                       GRAND TOTAL                         111.00
-
-    """
-
-  stdout = """
-    page,line,section,DATE,VOUCHER,DESCRIPTION,AMOUNT
-    1,7,STATION UPPER DAM > ACCOUNT 4100 TURBINES,01/03/94,V-1,Seals,100.00
-    1,10,STATION UPPER DAM > ACCOUNT 4200 DAM,02/03/94,V-2,Divers,10.00
-    1,15,STATION LOWER FALLS > ACCOUNT 4100 TURBINES,03/03/94,V-3,Oil,1.00
-
-    """
-
-  expect unprint("", input) == finished(stdout, "3 records, 6 totals checked, 0 problems")
-}
-
-test "three kinds of section nest over a page break" with scenarios {
-  input = """
-    FJELLVANN KRAFT         OPERATING LEDGER                  PAGE   1
-
-    DATE      VOUCHER  DESCRIPTION                         AMOUNT
-    --------  -------  ---------------------------  -------------
-    DIVISION 01 GENERATION
-    DEPT 100 UPPER DAM
-    ACCOUNT 4100
-    01/03/94  V-1      Seals                               100.00
-    \u{c}FJELLVANN KRAFT         OPERATING LEDGER                  PAGE   2
-
-    DATE      VOUCHER  DESCRIPTION                         AMOUNT
-    --------  -------  ---------------------------  -------------
-    DIVISION 01 GENERATION (continued)
-    DEPT 100 UPPER DAM (continued)
-    ACCOUNT 4200
-    02/03/94  V-2      Divers                               10.00
-                       DEPT TOTAL                          110.00
-    DEPT 200 LOWER FALLS
-    ACCOUNT 4100
-    03/03/94  V-3      Oil                                   1.00
-                       DEPT TOTAL                            1.00
-                       DIVISION TOTAL                      112.00
-
-    """
-
-  stdout = """
-    page,line,section,DATE,VOUCHER,DESCRIPTION,AMOUNT
-    1,8,DIVISION 01 GENERATION > DEPT 100 UPPER DAM > ACCOUNT 4100,01/03/94,V-1,Seals,100.00
-    2,16,DIVISION 01 GENERATION > DEPT 100 UPPER DAM > ACCOUNT 4200,02/03/94,V-2,Divers,10.00
-    2,20,DIVISION 01 GENERATION > DEPT 200 LOWER FALLS > ACCOUNT 4100,03/03/94,V-3,Oil,1.00
-
-    """
-
-  expect unprint("", input) == finished(stdout, "3 records, 3 totals checked, 1 problem", [
-    "page 2, line 22: DIVISION TOTAL: AMOUNT is printed as 112.00, but the sum of 3 entries from line 8 on is 111.00 (difference 1.00)",
-  ])
-}
-
-test "a section with entries of its own is replaced by one of another kind" with scenarios {
-  input = """
-    FJELLVANN KRAFT         OPERATING LEDGER                  PAGE   1
-
-    DATE      VOUCHER  DESCRIPTION                         AMOUNT
-    --------  -------  ---------------------------  -------------
-    Unit 1
-    01/03/94  V-1      Seals                               100.00
-    Common plant
-    02/03/94  V-2      Prior balance written off            10.00
-    Unit 2
-    03/03/94  V-3      Oil                                   1.00
-                       Grand total                         111.00
-
-    """
-
-  stdout = """
-    page,line,section,DATE,VOUCHER,DESCRIPTION,AMOUNT
-    1,6,Unit 1,01/03/94,V-1,Seals,100.00
-    1,8,Common plant,02/03/94,V-2,Prior balance written off,10.00
-    1,10,Unit 2,03/03/94,V-3,Oil,1.00
-
-    """
-
-  expect unprint("", input) == finished(stdout, "3 records, 1 total checked, 0 problems")
-}
-
-test "a cover page with titles of its own isn't taken for the table" with scenarios {
-  input = """
-    FJELLVANN KRAFT         REPORT OPTIONS
-
-    PARAMETER            VALUE
-    Minimum amount        0.00
-    Period               March
-    \u{c}FJELLVANN KRAFT         OPERATING LEDGER                  PAGE   1
-
-    DATE      VOUCHER  DESCRIPTION                           AMOUNT
-    --------  -------  ------------------------------  ------------
-    4100 Turbines
-    01/03/94  V-1      Seals                                 100.00
-    02/03/94  V-2      Oil                                    50.00
-                       Total 4100                            150.00
-
-    """
-
-  stdout = """
-    page,line,section,DATE,VOUCHER,DESCRIPTION,AMOUNT
-    2,11,4100 Turbines,01/03/94,V-1,Seals,100.00
-    2,12,4100 Turbines,02/03/94,V-2,Oil,50.00
-
-    """
-
-  expect unprint("", input) == finished(stdout, "2 records, 1 total checked, 1 problem", [
-    "page 1, line 4: can't tell what this line is: Minimum amount 0.00",
-  ])
-}
-
-test "a section's name may have more words under the amounts" with scenarios {
-  input = """
-    FJELLVANN KRAFT         OPERATING LEDGER                  PAGE   1
-
-    DATE      VOUCHER  DESCRIPTION                           AMOUNT
-    --------  -------  ------------------------------  ------------
-    STATION: DAM                                     REGION: INLAND
-    01/03/94  V-1      Seals                                 100.00
-                       Station total                         100.00
-
-    STATION: FALLS                                   REGION: INLAND
-    03/03/94  V-2      Crane                                   5.00
-                       Station total                           5.00
-                       Grand total                           105.00
-
-    """
-
-  stdout = """
-    page,line,section,DATE,VOUCHER,DESCRIPTION,AMOUNT
-    1,6,STATION: DAM REGION: INLAND,01/03/94,V-1,Seals,100.00
-    1,10,STATION: FALLS REGION: INLAND,03/03/94,V-2,Crane,5.00
-
-    """
-
-  expect unprint("", input) == finished(stdout, "2 records, 3 totals checked, 0 problems")
-}
-
-test "an entry needn't repeat the day's date, even if its amount comes later" with scenarios {
-  input = """
-    FJELLVANN KRAFT         OPERATING LEDGER                  PAGE   1
-
-    DATE      VOUCHER  DESCRIPTION                           AMOUNT
-    --------  -------  ------------------------------  ------------
-    4100 Turbines
-    01/03/94  V-1      Seals                                 100.00
-    02/03/94  V-2      Oil                                    50.00
-              V-3      Bearings for
-                       unit 2                                 25.00
-    \u{c}FJELLVANN KRAFT         OPERATING LEDGER                  PAGE   2
-
-    DATE      VOUCHER  DESCRIPTION                           AMOUNT
-    --------  -------  ------------------------------  ------------
-              V-4      Void
-              V-5      Crane                                   5.00
-                       Total 4100                            180.00
-
-    """
-
-  stdout = """
-    page,line,section,DATE,VOUCHER,DESCRIPTION,AMOUNT
-    1,6,4100 Turbines,01/03/94,V-1,Seals,100.00
-    1,7,4100 Turbines,02/03/94,V-2,Oil,50.00
-    1,8,4100 Turbines,,V-3,Bearings for unit 2,25.00
-    2,14,4100 Turbines,,V-4,Void,
-    2,15,4100 Turbines,,V-5,Crane,5.00
-
-    """
-
-  expect unprint("", input) == finished(stdout, "5 records, 1 total checked, 0 problems")
-}
-
-test "the first subtotal can't leave out its credits" with scenarios {
-  input = """
-    FJELLVANN KRAFT         OPERATING LEDGER                  PAGE   1
-
-    DATE      VOUCHER  DESCRIPTION                            DEBIT        CREDIT
-    --------  -------  ------------------------------  ------------  ------------
-    4100 Turbines
-    01/03/94  V-1      Seals                                 100.00
-    02/03/94  V-2      Refund                                               50.00
-                       Total 4100                            100.00
-    4200 Dam
-    03/03/94  V-3      Refund                                                5.00
-                       Total 4200                                            5.00
-
-    """
-
-  stdout = """
-    page,line,section,DATE,VOUCHER,DESCRIPTION,DEBIT,CREDIT
-    1,6,4100 Turbines,01/03/94,V-1,Seals,100.00,
-    1,7,4100 Turbines,02/03/94,V-2,Refund,,50.00
-    1,10,4200 Dam,03/03/94,V-3,Refund,,5.00
-
-    """
-
-  expect unprint("", input) == finished(stdout, "3 records, 2 totals checked, 1 problem", [
-    "page 1, line 8: Total 4100: CREDIT is printed as 0, but the sum of 2 entries from line 6 on is 50 (difference -50)",
-  ])
-}
-
-test "a total that's brought forward is the one that was carried forward" with scenarios {
-  input = """
-    FJELLVANN KRAFT         OPERATING LEDGER                  PAGE   1
-
-    DATE      VOUCHER  DESCRIPTION                           AMOUNT
-    --------  -------  ------------------------------  ------------
-    4100 Turbines
-    01/03/94  V-1      Seals                                 100.00
-    02/03/94  V-2      Oil                                    50.00
-                       Total 4100                            150.00
-                       Carried forward                       150.00
-    \u{c}FJELLVANN KRAFT         OPERATING LEDGER                  PAGE   2
-
-    DATE      VOUCHER  DESCRIPTION                           AMOUNT
-    --------  -------  ------------------------------  ------------
-                       Brought forward                         0.00
-    4200 Dam
-    03/03/94  V-3      Crane                                   5.00
-                       Total 4200                              5.00
-                       Grand total                           155.00
-
-    """
-
-  stdout = """
-    page,line,section,DATE,VOUCHER,DESCRIPTION,AMOUNT
-    1,6,4100 Turbines,01/03/94,V-1,Seals,100.00
-    1,7,4100 Turbines,02/03/94,V-2,Oil,50.00
-    2,16,4200 Dam,03/03/94,V-3,Crane,5.00
-
-    """
-
-  expect unprint("", input) == finished(stdout, "3 records, 5 totals checked, 1 problem", [
-    "page 2, line 14: Brought forward: AMOUNT is printed as 0.00, but the sum of 2 entries from line 6 on is 150.00 (difference -150.00)",
-  ])
-}
-
-test "a page's foot isn't part of its last description" with scenarios {
-  input = """
-    FJELLVANN KRAFT         OPERATING LEDGER                  PAGE   1
-
-    DATE      VOUCHER  DESCRIPTION                           AMOUNT
-    --------  -------  ------------------------------  ------------
-    4100 Turbines
-    01/03/94  V-1      Seals                                 100.00
-    02/03/94  V-2      Oil                                    50.00
-                          Continued on next page
-    \u{c}FJELLVANN KRAFT         OPERATING LEDGER                  PAGE   2
-
-    DATE      VOUCHER  DESCRIPTION                           AMOUNT
-    --------  -------  ------------------------------  ------------
-    03/03/94  V-3      Crane for the                           5.00
-                                 PAGE 2
-    \u{c}FJELLVANN KRAFT         OPERATING LEDGER                  PAGE   3
-
-    DATE      VOUCHER  DESCRIPTION                           AMOUNT
-    --------  -------  ------------------------------  ------------
-                       intake gate
-    03/03/94  V-4      Crane                                   5.00
-                       Total 4100                            160.00
-
-    """
-
-  stdout = """
-    page,line,section,DATE,VOUCHER,DESCRIPTION,AMOUNT
-    1,6,4100 Turbines,01/03/94,V-1,Seals,100.00
-    1,7,4100 Turbines,02/03/94,V-2,Oil,50.00
-    2,13,4100 Turbines,03/03/94,V-3,Crane for the intake gate,5.00
-    3,20,4100 Turbines,03/03/94,V-4,Crane,5.00
-
-    """
-
-  expect unprint("", input) == finished(stdout, "4 records, 1 total checked, 0 problems")
-}
-
-test "an account's name isn't part of the footer below it" with scenarios {
-  input = """
-    FJELLVANN KRAFT         OPERATING LEDGER                  PAGE   1
-
-    DATE      VOUCHER  DESCRIPTION                           AMOUNT
-    --------  -------  ------------------------------  ------------
-    4100 Turbines
-    01/03/94  V-1      Seals                                 100.00
-    02/03/94  V-2      Oil                                    50.00
-                       Subtotal                              150.00
-
-    4200 Insurance
-
-    Company confidential
-    \u{c}FJELLVANN KRAFT         OPERATING LEDGER                  PAGE   2
-
-    DATE      VOUCHER  DESCRIPTION                           AMOUNT
-    --------  -------  ------------------------------  ------------
-    03/03/94  V-3      Crane                                   5.00
-                       Subtotal                                5.00
-
-    4300 Insurance
-
-    Company confidential
-    \u{c}FJELLVANN KRAFT         OPERATING LEDGER                  PAGE   3
-
-    DATE      VOUCHER  DESCRIPTION                           AMOUNT
-    --------  -------  ------------------------------  ------------
-    03/03/94  V-4      Crane                                   5.00
-                       Subtotal                                5.00
-
-    Company confidential
-
-    """
-
-  stdout = """
-    page,line,section,DATE,VOUCHER,DESCRIPTION,AMOUNT
-    1,6,4100 Turbines,01/03/94,V-1,Seals,100.00
-    1,7,4100 Turbines,02/03/94,V-2,Oil,50.00
-    2,17,4200 Insurance,03/03/94,V-3,Crane,5.00
-    3,27,4300 Insurance,03/03/94,V-4,Crane,5.00
-
-    """
-
-  expect unprint("", input) == finished(stdout, "4 records, 3 totals checked, 0 problems")
-}
-
-test "numbered levels nest at one indent" with scenarios {
-  input = """
-    FJELLVANN KRAFT         OPERATING LEDGER                  PAGE   1
-
-    DATE      VOUCHER  DESCRIPTION                           AMOUNT
-    --------  -------  ------------------------------  ------------
-    Level 1: A
-    Level 2: B
-    03/03/94  V-1      Crane                                   5.00
-                       Subtotal                                5.00
-    Level 2: C
-    03/03/94  V-2      Crane                                   5.00
-                       Subtotal                                5.00
-    Level 1: D
-    Level 2: B
-    03/03/94  V-3      Crane                                   5.00
-                       Subtotal                                5.00
-                       Grand total                            15.00
-
-    """
-
-  stdout = """
-    page,line,section,DATE,VOUCHER,DESCRIPTION,AMOUNT
-    1,7,Level 1: A > Level 2: B,03/03/94,V-1,Crane,5.00
-    1,10,Level 1: A > Level 2: C,03/03/94,V-2,Crane,5.00
-    1,14,Level 1: D > Level 2: B,03/03/94,V-3,Crane,5.00
-
-    """
-
-  expect unprint("", input) == finished(stdout, "3 records, 4 totals checked, 0 problems")
-}
-
-test "a balance's date may be spelled out" with scenarios {
-  input = """
-    FJELLVANN KRAFT         GENERAL LEDGER                    PAGE   1
-
-    DATE      VOUCHER  DESCRIPTION                                 AMOUNT
-    --------  -------  ------------------------------------  ------------
-    4100 Turbines
-                       Beg. balance as at March 1, 1994              0.00
-    02/03/94  V-1      Seals                                       100.00
-    03/03/94  V-2      Prior balance on May invoice                 25.00
-                       Ending balance 31 March 1994                125.00
-                       Total 4100                                  125.00
-
-    """
-
-  stdout = """
-    page,line,section,DATE,VOUCHER,DESCRIPTION,AMOUNT
-    1,7,4100 Turbines,02/03/94,V-1,Seals,100.00
-    1,8,4100 Turbines,03/03/94,V-2,Prior balance on May invoice,25.00
-
-    """
-
-  expect unprint("", input) == finished(stdout, "2 records, 3 totals checked, 0 problems")
-}
-
 test "the accounts may be printed in place of the records" with scenarios {
   expect unprint("ledger.txt --debit debit --credit CREDIT --accounts") == CommandResult {
     ..unprint("ledger.txt"),
@@ -1153,180 +605,6 @@ test "filling makes no difference to the roles" with scenarios {
   expect unprint("ledger.txt --roles --fill DATE") == CommandResult { stdout: sample.roles }
 }
 
-test "an amount keeps the thousands that are left of its title" with scenarios {
-  input = """
-    DATE      DESCRIPTION       AMOUNT
-    01/03/94  Guide bearing  12 450,00
-    02/03/94  Shaft seal, new   300,00
-              Total          92 750,00
-
-    """
-
-  stdout = """
-    page,line,section,DATE,DESCRIPTION,AMOUNT
-    1,2,,01/03/94,Guide bearing,12450.00
-    1,3,,02/03/94,"Shaft seal, new",300.00
-
-    """
-
-  expect unprint("--decimal-comma", input)
-    == finished(stdout, "2 records, 1 total checked, 1 problem", [
-      "page 1, line 4: Total: AMOUNT is printed as 92750.00, but the sum of 2 entries from line 2 on is 12750.00 (difference 80000.00)",
-    ])
-}
-
-test "a quantity under its own title isn't the thousands of a price" with scenarios {
-  input = """
-    FJELLVANN KRAFT        PURCHASE JOURNAL           PAGE   1
-
-    DATE      DESCRIPTION           QTY  PRICE          AMOUNT
-    --------  --------------------  --- ------  --------------
-    4100 Turbines
-    01/03/94  Guide vane bearings    12 450.00        5 400.00
-    02/03/94  Runner for unit 2                   1 250 000.00
-    03/03/94  Shaft seals             3 100.00          300.00
-    04/03/94  Returned bearings       4 450.00       -1 800.00
-              Total 4100                          1 253 900.00
-
-    """
-
-  stdout = """
-    page,line,section,DATE,DESCRIPTION,QTY,PRICE,AMOUNT
-    1,6,4100 Turbines,01/03/94,Guide vane bearings,12,450.00,5400.00
-    1,7,4100 Turbines,02/03/94,Runner for unit 2,,,1250000.00
-    1,8,4100 Turbines,03/03/94,Shaft seals,3,100.00,300.00
-    1,9,4100 Turbines,04/03/94,Returned bearings,4,450.00,-1800.00
-
-    """
-
-  expect unprint("", input) == finished(stdout, "4 records, 1 total checked, 0 problems")
-}
-
-test "a total in a column that can't be read is reported" with scenarios {
-  input = """
-    DATE      DESCRIPTION            HOURS    SHARE        COST
-    --------  -------------------  -------  -------  ----------
-    01/03/94  Guide vane bearings     4.50    60.0%     £450.00
-    02/03/94  Shaft seals             3.00    40.0%     £300.00
-              Total                   7.50   100.0%     £999.00
-
-    """
-
-  stdout = """
-    page,line,section,DATE,DESCRIPTION,HOURS,SHARE,COST
-    1,3,,01/03/94,Guide vane bearings,4.50,60.0%,£450.00
-    1,4,,02/03/94,Shaft seals,3.00,40.0%,£300.00
-
-    """
-
-  expect unprint("", input) == finished(stdout, "2 records, 1 total checked, 1 problem", [
-    "page 1, line 5: COST can't be checked: £999.00 isn't under a column of amounts",
-  ])
-
-  expect unprint("--unsummed cost", input)
-    == finished(stdout, "2 records, 1 total checked, 0 problems")
-}
-
-test "the entry under a subtotal's double rule is a record" with scenarios {
-  input = """
-    NAME           INVOICE      AMOUNT
-    -------------  -------  ----------
-    Allis Turbine  A-5521       100.00
-                   A-5522        50.00
-                            ----------
-    Vendor total                150.00
-                            ==========
-    Nordic Oil     B-7120        70.00
-                   B-7121        10.00
-                            ----------
-    Vendor total                 80.00
-                            ==========
-    All vendors                 230.00
-
-    """
-
-  stdout = """
-    page,line,section,NAME,INVOICE,AMOUNT
-    1,3,,Allis Turbine,A-5521,100.00
-    1,4,,Allis Turbine,A-5522,50.00
-    1,8,,Nordic Oil,B-7120,70.00
-    1,9,,Nordic Oil,B-7121,10.00
-
-    """
-
-  expect unprint("--fill NAME", input)
-    == finished(stdout, "4 records, 3 totals checked, 0 problems")
-}
-
-test "a time or a sheet's number in the heading names no section" with scenarios {
-  input = """
-    FJELLVANN KRAFT     GENERAL LEDGER          PAGE 1
-    RUN 04/05/94 14:22
-    Sheet 1
-    STATION: UPPER DAM
-    DATE      DESCRIPTION                       AMOUNT
-    --------  ----------------------------  ----------
-    4100 Turbines
-    01/03/94  Seals                             100.00
-    \u{c}FJELLVANN KRAFT     GENERAL LEDGER          PAGE 2
-    RUN 04/05/94 14:23
-    Sheet 2
-    STATION: UPPER DAM
-    DATE      DESCRIPTION                       AMOUNT
-    --------  ----------------------------  ----------
-    02/03/94  Oil                                50.00
-              Total 4100                        150.00
-    \u{c}FJELLVANN KRAFT     GENERAL LEDGER          PAGE 3
-    RUN 04/05/94 14:23
-    Sheet 3
-    STATION: LOWER DAM
-    DATE      DESCRIPTION                       AMOUNT
-    --------  ----------------------------  ----------
-    4200 Gates
-    03/03/94  Divers                             10.00
-              Total 4200                         10.00
-              Grand total                       160.00
-
-    """
-
-  stdout = """
-    page,line,section,DATE,DESCRIPTION,AMOUNT
-    1,8,STATION: UPPER DAM > 4100 Turbines,01/03/94,Seals,100.00
-    2,15,STATION: UPPER DAM > 4100 Turbines,02/03/94,Oil,50.00
-    3,24,STATION: LOWER DAM > 4200 Gates,03/03/94,Divers,10.00
-
-    """
-
-  expect unprint("", input) == finished(stdout, "3 records, 3 totals checked, 0 problems")
-}
-
-test "a vendor's later invoices may have plain numbers" with scenarios {
-  input = """
-    VENDOR  NAME           INVOICE      AMOUNT
-    ------  -------------  -------  ----------
-    10010   Allis Turbine  5521         100.00
-                           5530         200.00
-            Vendor total                300.00
-    10240   Nordic Oil     007120        10.00
-                           007188        20.00
-            Vendor total                 30.00
-            Grand total                 330.00
-
-    """
-
-  stdout = """
-    page,line,section,VENDOR,NAME,INVOICE,AMOUNT
-    1,3,,10010,Allis Turbine,5521,100.00
-    1,4,,10010,Allis Turbine,5530,200.00
-    1,6,,10240,Nordic Oil,007120,10.00
-    1,7,,10240,Nordic Oil,007188,20.00
-
-    """
-
-  expect unprint("--fill VENDOR --fill NAME", input)
-    == finished(stdout, "4 records, 3 totals checked, 0 problems")
-}
-
 test "the roles allow for an unsummed column, and for an unknown one" with scenarios {
   input = """
     NAME           INVOICE   AMOUNT
@@ -1399,117 +677,6 @@ test "a rate isn't filled in where a dash or a word was printed" with scenarios 
     == finished(stdout, "8 records, 1 total checked, 0 problems")
 }
 
-test "a cash book, with CR LF, page totals and several kinds of sign" with scenarios {
-  input = """
-    FJELLVANN KRAFT      CASH BOOK           PAGE 1
-    DATE      DESCRIPTION                    AMOUNT
-    --------  ------------------------  -----------
-    01/03/94  Power sales               $1,200.00
-    02/03/94  Refund on seals              (50.00)
-              Page total                 1,150.00
-    FJELLVANN KRAFT      CASH BOOK           PAGE 2
-    DATE      DESCRIPTION                    AMOUNT
-    --------  ------------------------  -----------
-    03/03/94  Bank charge                    5.25-
-    04/03/94  Grid credit                   10.00CR
-              Page total                   -15.25
-              Grand total                1,134.75
-
-    """
-
-  stdout = """
-    page,line,section,DATE,DESCRIPTION,AMOUNT
-    1,4,,01/03/94,Power sales,1200.00
-    1,5,,02/03/94,Refund on seals,-50.00
-    2,10,,03/03/94,Bank charge,-5.25
-    2,11,,04/03/94,Grid credit,-10.00
-
-    """
-
-  expect unprint("", input.replace("\n", "\r\n"))
-    == finished(stdout, "4 records, 3 totals checked, 0 problems")
-}
-
-test "a report may have both an amount that can't be read and no total" with scenarios {
-  input = """
-    DATE      DESCRIPTION          AMOUNT
-    4100 Turbines
-    01/03/94  Seals                100.00
-    02/03/94  Oil                   5O.00
-    03/03/94  Crane                 25.00
-
-    """
-
-  stdout = """
-    page,line,section,DATE,DESCRIPTION,AMOUNT
-    1,3,4100 Turbines,01/03/94,Seals,100.00
-    1,4,4100 Turbines,02/03/94,Oil,
-    1,5,4100 Turbines,03/03/94,Crane,25.00
-
-    """
-
-  expect unprint("", input) == finished(stdout, "3 records, 0 totals checked, 2 problems", [
-    "page 1, line 4: AMOUNT can't be read as an amount: 5O.00",
-    "no total covers 3 entries from line 3 on",
-  ])
-}
-
-test "a total's figure gets one message, by where it is and what else the line has" with scenarios {
-  input = """
-    DATE      DESCRIPTION                      HOURS        COST
-    --------  -----------------------------  -------  ----------
-    01/03/94  Guide vane bearings and seals     4.50     £450.00
-              Subtotal  4.50
-    02/03/94  Shaft seals and packing           3.00     £300.00
-              Subtotal  3.00                    7.50
-    03/03/94  Turbine oil in drums              1.00     £100.00
-              Subtotal                          1.00     £100.00
-
-    """
-
-  stdout = """
-    page,line,section,DATE,DESCRIPTION,HOURS,COST
-    1,3,,01/03/94,Guide vane bearings and seals,4.50,£450.00
-    1,5,,02/03/94,Shaft seals and packing,3.00,£300.00
-    1,7,,03/03/94,Turbine oil in drums,1.00,£100.00
-
-    """
-
-  expect unprint("", input) == finished(stdout, "3 records, 2 totals checked, 3 problems", [
-    "page 1, line 4: can't tell what this line is: Subtotal 4.50",
-    "page 1, line 6: 3.00 isn't under a column of amounts",
-    "page 1, line 8: COST can't be checked: £100.00 isn't under a column of amounts",
-  ])
-}
-
-test "an amount that comes after the next section's name is reported, and stays with its entry"
-    with scenarios {
-  input = """
-    DATE      DESCRIPTION          AMOUNT
-    4100 Turbines
-    01/03/94  Oil                    1.00
-    02/03/94  Seals and
-    \u{c}DATE      DESCRIPTION          AMOUNT
-    4200 Gates
-              bearings               5.00
-    03/03/94  Divers                10.00
-              Grand total           16.00
-
-    """
-
-  stdout = """
-    page,line,section,DATE,DESCRIPTION,AMOUNT
-    1,3,4100 Turbines,01/03/94,Oil,1.00
-    1,4,4100 Turbines,02/03/94,Seals and bearings,5.00
-    2,8,4200 Gates,03/03/94,Divers,10.00
-
-    """
-
-  expect unprint("", input) == finished(stdout, "3 records, 1 total checked, 1 problem", [
-    "page 2, line 7: these amounts were added to the last entry, which is in another section",
-  ])
-}
-
 test "an unknown title can't be unsummed, though --roles allows it" with scenarios {
   input = """
     NAME           INVOICE   AMOUNT
@@ -1527,51 +694,4 @@ test "an unknown title can't be unsummed, though --roles allows it" with scenari
 
   expect unprint("--unsummed RATE", input) == refused("no column is titled RATE")
   expect unprint("--roles --unsummed RATE", input) == CommandResult { stdout }
-}
-
-test "a line with a code and an amount completes the entry above it, or else is one"
-    with scenarios {
-  input = """
-    DATE      DESCRIPTION          JOB    AMOUNT
-    01/03/94  Shaft seals          310    100.00
-    02/03/94  Guide bearings
-                                   412    200.00
-                                   007     50.00
-              Total                       350.00
-
-    """
-
-  stdout = """
-    page,line,section,DATE,DESCRIPTION,JOB,AMOUNT
-    1,2,,01/03/94,Shaft seals,310,100.00
-    1,3,,02/03/94,Guide bearings,412,200.00
-    1,5,,,,007,50.00
-
-    """
-
-  expect unprint("", input) == finished(stdout, "3 records, 1 total checked, 0 problems")
-}
-
-test "spaced groups and a far minus are read under titles on two lines" with scenarios {
-  input = """
-    FJELLVANN KRAFT      STORES ISSUED
-
-                        ISSUED        RETURNED
-    ITEM                 VALUE           VALUE
-    Seals for unit 2    450.00
-    Vanes for unit 12 3 450.00
-    Oil, drum          -  5.00        1 000.00
-    Total             3 895.00        1 000.00
-
-    """
-
-  stdout = """
-    page,line,section,ITEM,ISSUED VALUE,RETURNED VALUE
-    1,5,,Seals for unit 2,450.00,
-    1,6,,Vanes for unit 12,3450.00,
-    1,7,,"Oil, drum",-5.00,1000.00
-
-    """
-
-  expect unprint("", input) == finished(stdout, "3 records, 1 total checked, 0 problems")
 }

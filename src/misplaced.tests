@@ -1,8 +1,10 @@
 // Totals whose figures are in a column that counts as text, since most of it can't be read.
 
 import random
+import server/scenarios
 import ./amount { Notation }
 import ./forms { Form }
+import ./main { finished, unprint }
 import ./outputs
 import ./printer
 
@@ -84,4 +86,57 @@ test unchecked_in {
   "          Total of the spill gates 9.00 £9.00" => ["£9.00"]
   "                         -------\n                         £999.00   9.00" => ["£999.00"]
   "          and seals, at    £9.00"              => []
+}
+
+test "a total in a column that can't be read is reported" with scenarios {
+  input = """
+    DATE      DESCRIPTION            HOURS    SHARE        COST
+    --------  -------------------  -------  -------  ----------
+    01/03/94  Guide vane bearings     4.50    60.0%     £450.00
+    02/03/94  Shaft seals             3.00    40.0%     £300.00
+              Total                   7.50   100.0%     £999.00
+
+    """
+
+  stdout = """
+    page,line,section,DATE,DESCRIPTION,HOURS,SHARE,COST
+    1,3,,01/03/94,Guide vane bearings,4.50,60.0%,£450.00
+    1,4,,02/03/94,Shaft seals,3.00,40.0%,£300.00
+
+    """
+
+  expect unprint("", input) == finished(stdout, "2 records, 1 total checked, 1 problem", [
+    "page 1, line 5: COST can't be checked: £999.00 isn't under a column of amounts",
+  ])
+
+  expect unprint("--unsummed cost", input)
+    == finished(stdout, "2 records, 1 total checked, 0 problems")
+}
+
+test "a total's figure gets one message, by where it is and what else the line has" with scenarios {
+  input = """
+    DATE      DESCRIPTION                      HOURS        COST
+    --------  -----------------------------  -------  ----------
+    01/03/94  Guide vane bearings and seals     4.50     £450.00
+              Subtotal  4.50
+    02/03/94  Shaft seals and packing           3.00     £300.00
+              Subtotal  3.00                    7.50
+    03/03/94  Turbine oil in drums              1.00     £100.00
+              Subtotal                          1.00     £100.00
+
+    """
+
+  stdout = """
+    page,line,section,DATE,DESCRIPTION,HOURS,COST
+    1,3,,01/03/94,Guide vane bearings and seals,4.50,£450.00
+    1,5,,02/03/94,Shaft seals and packing,3.00,£300.00
+    1,7,,03/03/94,Turbine oil in drums,1.00,£100.00
+
+    """
+
+  expect unprint("", input) == finished(stdout, "3 records, 2 totals checked, 3 problems", [
+    "page 1, line 4: can't tell what this line is: Subtotal 4.50",
+    "page 1, line 6: 3.00 isn't under a column of amounts",
+    "page 1, line 8: COST can't be checked: £100.00 isn't under a column of amounts",
+  ])
 }

@@ -1,4 +1,6 @@
 import random
+import server/scenarios
+import ./main { finished, unprint }
 import ./outputs
 import ./printer { pick }
 
@@ -93,4 +95,46 @@ test "the time may first change after the pages that are surveyed" {
 
 test "a time in the heading doesn't hide a section that's only a number" {
   expect sections_under(["14:22\n4100", "14:23\n4200"]) == ["4100 > Dam", "4200"]
+}
+
+test "a time or a sheet's number in the heading names no section" with scenarios {
+  input = """
+    FJELLVANN KRAFT     GENERAL LEDGER          PAGE 1
+    RUN 04/05/94 14:22
+    Sheet 1
+    STATION: UPPER DAM
+    DATE      DESCRIPTION                       AMOUNT
+    --------  ----------------------------  ----------
+    4100 Turbines
+    01/03/94  Seals                             100.00
+    \u{c}FJELLVANN KRAFT     GENERAL LEDGER          PAGE 2
+    RUN 04/05/94 14:23
+    Sheet 2
+    STATION: UPPER DAM
+    DATE      DESCRIPTION                       AMOUNT
+    --------  ----------------------------  ----------
+    02/03/94  Oil                                50.00
+              Total 4100                        150.00
+    \u{c}FJELLVANN KRAFT     GENERAL LEDGER          PAGE 3
+    RUN 04/05/94 14:23
+    Sheet 3
+    STATION: LOWER DAM
+    DATE      DESCRIPTION                       AMOUNT
+    --------  ----------------------------  ----------
+    4200 Gates
+    03/03/94  Divers                             10.00
+              Total 4200                         10.00
+              Grand total                       160.00
+
+    """
+
+  stdout = """
+    page,line,section,DATE,DESCRIPTION,AMOUNT
+    1,8,STATION: UPPER DAM > 4100 Turbines,01/03/94,Seals,100.00
+    2,15,STATION: UPPER DAM > 4100 Turbines,02/03/94,Oil,50.00
+    3,24,STATION: LOWER DAM > 4200 Gates,03/03/94,Divers,10.00
+
+    """
+
+  expect unprint("", input) == finished(stdout, "3 records, 3 totals checked, 0 problems")
 }

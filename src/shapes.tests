@@ -1,5 +1,7 @@
 import random
+import server/scenarios
 import ./forms { Form }
+import ./main { finished, unprint }
 import ./outputs
 import ./printer { pick }
 import ./reader { Reader }
@@ -172,4 +174,35 @@ test "the rules around a register's totals cost it no entry" (seed: u32) {
   expect outputs.roles(outputs.open(text))[1..] == lines.map(line => line.0)
   outputs.expect_same_as_plain(text, :decimal_point, 1)
   outputs.expect_same_as_plain(printer.damaged(text, seed), :decimal_point, 1)
+}
+
+test "the entry under a subtotal's double rule is a record" with scenarios {
+  input = """
+    NAME           INVOICE      AMOUNT
+    -------------  -------  ----------
+    Allis Turbine  A-5521       100.00
+                   A-5522        50.00
+                            ----------
+    Vendor total                150.00
+                            ==========
+    Nordic Oil     B-7120        70.00
+                   B-7121        10.00
+                            ----------
+    Vendor total                 80.00
+                            ==========
+    All vendors                 230.00
+
+    """
+
+  stdout = """
+    page,line,section,NAME,INVOICE,AMOUNT
+    1,3,,Allis Turbine,A-5521,100.00
+    1,4,,Allis Turbine,A-5522,50.00
+    1,8,,Nordic Oil,B-7120,70.00
+    1,9,,Nordic Oil,B-7121,10.00
+
+    """
+
+  expect unprint("--fill NAME", input)
+    == finished(stdout, "4 records, 3 totals checked, 0 problems")
 }
