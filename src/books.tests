@@ -1,4 +1,5 @@
 import ./labels
+import ./outputs { recovered }
 import ./scope { Posting }
 import ./scripts
 
@@ -141,4 +142,38 @@ test "an entry is in the latest section of each numbered level" (steps: List<u8>
 test "a level takes the place of one with its own number, or with entries" {
   expect paths_in("Level 1: A;Level 1: B;Oil=1;Level 2: C;Oil=1") == ["Level 1: B", "Level 2: C"]
   expect paths_in("Leveller 1: A;Leveller 2: B;Oil=1") == ["Leveller 2: B"]
+}
+
+// Takes lines that follow a start whose running totals are 0, 4, 6 and 7. Returns the labels of
+// those that are reported.
+fn reported_after_totals(script: Str) -> List<Text> {
+  opening = "Weir;Oil=1;Subtotal=1;Dam; Roads;Oil=2;Subtotal=2; Gates;Oil=4;Subtotal=4"
+  text = scripts.ledger("{opening};{script}")
+  outputs.expect_same_as_plain(text, :decimal_point, 1)
+  recovered(text).problems.map(problem => outputs.label_of(problem))
+}
+
+test "a page has to begin with one of the totals that the last one carried" {
+  (first, second) = (each(0, 4, 6, 7), each(0, 4, 6, 7))
+  between = each("/", "Page total=7;/", "\u{c};/", "/;Dam; Gates (continued)")
+  for brought in 0..=8 {
+    expect reported_after_totals("c/f={first};c/f={second};{between};b/f={brought}")
+      == if brought == first or brought == second { [] } else { ["b/f"] }
+  }
+}
+
+test reported_after_totals {
+  "Dam c/f=6;/;b/f=7"                    => ["b/f"]
+  "c/f=7;/;b/f=7;/;b/f=6"                => ["b/f"]
+  "c/f=9;Oil=0;Subtotal=0;c/f=7;/;b/f=6" => ["c/f", "b/f"]
+  "c/f=6;Oil=0;Subtotal=0;c/f=7;/;b/f=6" => ["b/f"]
+  "c/f=7;/;Dam b/f=7"                    => ["Dam b/f"]
+  "c/f=7;/;Dam b/f=6;b/f=4"              => []
+  "c/f=7;/;b/f=7;b/f=6"                  => []
+  "c/f=7;/; Pumps;b/f=0"                 => []
+  "c/f=7; Pumps;/;b/f=0"                 => []
+  "c/f=6;/;Total Dam=6;b/f=7"            => []
+  "c/f=7;/;Oil=1;c/f=1;Subtotal=1"       => []
+  "c/f=7;/;/;b/f=6"                      => []
+  "c/f=9;c/f=7;/;b/f=6"                  => ["c/f"]
 }

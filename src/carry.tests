@@ -1,6 +1,10 @@
 import server/scenarios { CommandResult }
+import ./forms { wide_entry, wide_titles }
 import ./main { finished, unprint }
+import ./outputs { recovered }
+import ./plain_roles
 import ./plain_text
+import ./printer
 
 test is_whole_line {
   "BEGINNING BALANCE   50,000.00"      => true
@@ -268,4 +272,51 @@ test "a balance's date may be spelled out" with scenarios {
     """
 
   expect unprint("", input) == finished(stdout, "2 records, 3 totals checked, 0 problems")
+}
+
+test "a beginning balance whose zero is left blank is neither a section nor a record" {
+  line = "{each("", "01/03/94").pad_end(15)}Beginning balance"
+  expect recovered("{wide_titles}Dam\n{line}\n{wide_entry}").records
+    == ["1,4,Dam,01/03/94,V-1,Oil and bearings for the intake,1.00"]
+}
+
+test "a carried total with no amounts is a note, in any wording and at any indent" {
+  before = each("", "    ", " ".repeat(15), "31/03/94       ")
+  for wording in printer.carried_wordings {
+    text = "{wide_titles}Dam\n{before}{wording}\n{wide_entry}"
+    expected: List<Text> = ["heading", "section", "note", "detail"]
+    expect (wording, outputs.roles(outputs.open(text))) == (wording, expected)
+    expect plain_roles.roles(text, '.') == expected
+  }
+}
+
+test "an account's name may have a carried total's words in it" {
+  name = each("2050 Losses carried forward", "ACCOUNT 3900 OPENING BALANCE EQUITY")
+  expect recovered("{wide_titles}Dam\n{wide_entry}{name}\n{wide_entry}").records[1]
+    == "1,5,{name},01/03/94,V-1,Oil and bearings for the intake,1.00"
+}
+
+test "a code and a name start a section whatever words follow, unless it's open" {
+  (name, is_new) = each(("2050 Losses", true), ("Account 2050", true), ("Account 4100", false))
+  for wording in ["carried forward", "b/f", "OPENING BALANCE", "bal fwd", "brought down"] {
+    line = "{name} {wording}"
+    text = "{wide_titles}Account 4100 Dam\n{wide_entry}{line}\n{wide_entry}"
+    expect (line, recovered(text).records[1].contains(",{line},")) == (line, is_new)
+    outputs.expect_same_as_plain(text, :decimal_point, 2000)
+  }
+}
+
+test "a total brought from a missing page is reported, and isn't an entry" {
+  found = recovered("""
+    DATE      ITEM                   AMOUNT
+    01/01/94  Balance b/f            500.00
+    03/01/94  Oil                     10.00
+              Total                  510.00
+    """)
+
+  expect found.records == ["1,3,,03/01/94,Oil,10.00"]
+  expect found.problems == [
+    "page 1, line 2: 01/01/94 Balance b/f: AMOUNT is printed as 500.00, but has no entries",
+    "page 1, line 4: Total: AMOUNT is printed as 510.00, but the sum of the entry on line 3 is 10.00 (difference 500.00)",
+  ]
 }

@@ -3,9 +3,9 @@
 import random
 import server/scenarios
 import ./amount { Notation }
-import ./forms { Form }
+import ./forms { Form, grand_total, wide_entry, wide_titles }
 import ./main { finished, unprint }
-import ./outputs
+import ./outputs { recovered }
 import ./printer
 
 const currencies: List<Text> = ["£#", "#€", "NOK #", "#kr", "# kr", "(£#)", "#/h"]
@@ -139,4 +139,59 @@ test "a total's figure gets one message, by where it is and what else the line h
     "page 1, line 6: 3.00 isn't under a column of amounts",
     "page 1, line 8: COST can't be checked: £100.00 isn't under a column of amounts",
   ])
+}
+
+test "a total whose figure is among the descriptions isn't taken for part of one" {
+  entry = "{each("01/03/94  V-1", "").pad_end(15)}Oil and bearings for the intake      1.00\n"
+  top = "DATE      REF  ITEM                               AMOUNT\n{entry}{" ".repeat(15)}"
+  end = "\n{entry}{grand_total("2.00").trim_end()}"
+  for label in ["Subtotal", "Account total:", "Carried forward", "Ending balance", "BAL.FWD"] {
+    found = recovered("{top}{label}  9.00{end}")
+    expect found.problems == ["page 1, line 3: can't tell what this line is: {label} 9.00"]
+    expect found.records[0].ends_with(",Oil and bearings for the intake,1.00")
+  }
+
+  found = recovered("{top}gate, at  9.00{end}")
+  expect found.problems == [] and found.records[0].contains("intake gate, at  9.00")
+}
+
+test "a total whose figure isn't under the amounts is reported, whatever is around it" {
+  (line, after) = each(
+    ("31/03/94       Carried forward  9.00", ""),
+    ("31/03/94       Total  9.00", ""),
+    ("               Subtotal  9.00  (1 item)", ""),
+    ("               Subtotal  (9 000.00)", ""),
+    ("Carried forward 9.00", ""),
+    ("ACCOUNT TOTAL: 9.00", ""),
+    ("\u{c}Brought forward  9.00", wide_titles),
+  )
+
+  found = recovered("{wide_titles}{wide_entry}{line}\n{after}{wide_entry}{grand_total("2.00")}")
+  expect found.records.size == 2 and found.problems.size == 1
+  expect found.problems[0].contains(", line 3: can't tell what this line is: ")
+}
+
+// Its figure is wrong for any random report, and may or may not reach the amounts.
+fn misplaced_total(seed: u32) -> Text {
+  var rng = random.stream(seed, 2)
+  label = printer.pick(edit rng, ["Subtotal", "TOTAL:", "Carried forward", "b/f", "Ending bal."])
+  (indent, gap) = (" ".repeat(rng.below(16)), " ".repeat(rng.between(1, 4)))
+  figure = "9.001{printer.pick(edit rng, ["", " CR", " *", "  (3 items)"])}"
+  if rng.chance(0.5) { return "31/03/94 {indent}{label}{gap}{figure}" }
+
+  // With one space, a subtotal could be wrapped text that ends in an amount, as NOTES.md says.
+  "{indent}{label}{gap}{if label is "Subtotal" | "TOTAL:" { " " } else { "" }}{figure}"
+}
+
+test "a wrong total is reported, wherever it's put and however it's laid out" (
+  seed: u32,
+  notation: Notation,
+) {
+  printout = printer.print(seed, notation, chance_of_misprint: 0.0)
+  var lines = printout.text.split('\n').map(line => copy line), rng = random.new(seed)
+  at = rng.between((try printout.roles.find("detail")) + 1, printout.roles.size)
+  lines.insert(at, printer.in_notation(misplaced_total(seed), notation))
+  trace(lines.join("\n"))
+  found = recovered(lines.join("\n"), [], notation)
+  expect found.problems.any(problem => problem.contains(", line {at + 1}: "))
 }

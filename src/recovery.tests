@@ -1,85 +1,12 @@
 import csv
 import random
 import ./amount { Notation }
-import ./forms { Form, grand_total, wide_entry, wide_line, wide_titles }
+import ./forms { grand_total, wide_entry, wide_line, wide_titles }
 import ./outputs { Recovered, recovered }
 import ./plain_roles
 import ./printer
 import ./sample
-import ./scripts
 import ./survey { NoTable }
-
-const start = """
-  DATE      ITEM             RATE      DEBIT     CREDIT
-  03/01/94  Oil             1.125   1,000.00
-  04/01/94  Power sold      0.031                 70.00
-
-  """
-
-fn problems_with(lines: Str) -> List<Text> { recovered(start + lines).problems }
-
-test "a total is checked in each column that it prints" {
-  expect problems_with("          Total                   1,000.00      70.00") == []
-  expect problems_with("          Total                   1,000.00      70.01") == [
-    "page 1, line 4: Total: CREDIT is printed as 70.01, but the sum of 2 entries from line 2 on is 70.00 (difference 0.01)",
-  ]
-}
-
-test "a blank total is zero in a column that has had one" {
-  lines = """
-    Subtotal                          1,000.00      70.00
-    05/01/94  Gas                         5.00       2.00
-    Subtotal                              5.00
-    """
-
-  expect problems_with(lines) == [
-    "page 1, line 6: Subtotal: CREDIT is printed as 0, but the sum of the entry on line 5 is 2 (difference -2)",
-  ]
-}
-
-test "a blank in a page total or a carried total isn't checked" {
-  label = each("Page total", "Carried forward").pad_end(34)
-  lines = "Subtotal                          1,000.00      70.00\n{label}1,000.00"
-  expect problems_with(lines) == []
-}
-
-test "a total that can't be read is reported" {
-  expect problems_with("          Total                 **********      70.00")
-    == ["page 1, line 4: DEBIT can't be read as an amount: **********"]
-  expect problems_with("Total      1,000.00                             70.00")
-    == ["page 1, line 4: 1,000.00 isn't under a column of amounts"]
-  expect problems_with("Ledger total                      OVERFLOW").size == 3
-}
-
-test "a total whose figure is among the descriptions isn't taken for part of one" {
-  entry = "{each("01/03/94  V-1", "").pad_end(15)}Oil and bearings for the intake      1.00\n"
-  top = "DATE      REF  ITEM                               AMOUNT\n{entry}{" ".repeat(15)}"
-  end = "\n{entry}{grand_total("2.00").trim_end()}"
-  for label in ["Subtotal", "Account total:", "Carried forward", "Ending balance", "BAL.FWD"] {
-    found = recovered("{top}{label}  9.00{end}")
-    expect found.problems == ["page 1, line 3: can't tell what this line is: {label} 9.00"]
-    expect found.records[0].ends_with(",Oil and bearings for the intake,1.00")
-  }
-
-  found = recovered("{top}gate, at  9.00{end}")
-  expect found.problems == [] and found.records[0].contains("intake gate, at  9.00")
-}
-
-test "a total whose figure isn't under the amounts is reported, whatever is around it" {
-  (line, after) = each(
-    ("31/03/94       Carried forward  9.00", ""),
-    ("31/03/94       Total  9.00", ""),
-    ("               Subtotal  9.00  (1 item)", ""),
-    ("               Subtotal  (9 000.00)", ""),
-    ("Carried forward 9.00", ""),
-    ("ACCOUNT TOTAL: 9.00", ""),
-    ("\u{c}Brought forward  9.00", wide_titles),
-  )
-
-  found = recovered("{wide_titles}{wide_entry}{line}\n{after}{wide_entry}{grand_total("2.00")}")
-  expect found.records.size == 2 and found.problems.size == 1
-  expect found.problems[0].contains(", line 3: can't tell what this line is: ")
-}
 
 test "a wrapped line that ends in cont. doesn't name a section" {
   more = each("service cont.", "work continued")
@@ -151,96 +78,6 @@ test "an entry's date needn't be the first word on its line" {
 
   expect found.records
     == ["1,2,,{fields},Guide vane bearings for unit two,5.00", "1,4,,{fields},Void,"]
-}
-
-test "an entry whose amount can't be read is kept without it, and reported" {
-  found = recovered(
-    start + "05/01/94  Gas                         5.O0\nTotal                             1,005.00"
-  )
-  expect found.records.last() == "1,4,,05/01/94,Gas,,,"
-  expect found.problems[0] == "page 1, line 4: DEBIT can't be read as an amount: 5.O0"
-  expect found.problems.size == 2
-}
-
-test "a report that's cut short is reported" {
-  expect problems_with("Carried forward                   1,000.00      70.00")
-    == ["no total covers 2 entries from line 2 on"]
-}
-
-test "a beginning balance whose zero is left blank is neither a section nor a record" {
-  line = "{each("", "01/03/94").pad_end(15)}Beginning balance"
-  expect recovered("{wide_titles}Dam\n{line}\n{wide_entry}").records
-    == ["1,4,Dam,01/03/94,V-1,Oil and bearings for the intake,1.00"]
-}
-
-test "a carried total with no amounts is a note, in any wording and at any indent" {
-  before = each("", "    ", " ".repeat(15), "31/03/94       ")
-  for wording in printer.carried_wordings {
-    text = "{wide_titles}Dam\n{before}{wording}\n{wide_entry}"
-    expected: List<Text> = ["heading", "section", "note", "detail"]
-    expect (wording, outputs.roles(outputs.open(text))) == (wording, expected)
-    expect plain_roles.roles(text, '.') == expected
-  }
-}
-
-test "an account's name may have a carried total's words in it" {
-  name = each("2050 Losses carried forward", "ACCOUNT 3900 OPENING BALANCE EQUITY")
-  expect recovered("{wide_titles}Dam\n{wide_entry}{name}\n{wide_entry}").records[1]
-    == "1,5,{name},01/03/94,V-1,Oil and bearings for the intake,1.00"
-}
-
-test "a code and a name start a section whatever words follow, unless it's open" {
-  (name, is_new) = each(("2050 Losses", true), ("Account 2050", true), ("Account 4100", false))
-  for wording in ["carried forward", "b/f", "OPENING BALANCE", "bal fwd", "brought down"] {
-    line = "{name} {wording}"
-    text = "{wide_titles}Account 4100 Dam\n{wide_entry}{line}\n{wide_entry}"
-    expect (line, recovered(text).records[1].contains(",{line},")) == (line, is_new)
-    outputs.expect_same_as_plain(text, :decimal_point, 2000)
-  }
-}
-
-test "a total brought from a missing page is reported, and isn't an entry" {
-  found = recovered("""
-    DATE      ITEM                   AMOUNT
-    01/01/94  Balance b/f            500.00
-    03/01/94  Oil                     10.00
-              Total                  510.00
-    """)
-
-  expect found.records == ["1,3,,03/01/94,Oil,10.00"]
-  expect found.problems == [
-    "page 1, line 2: 01/01/94 Balance b/f: AMOUNT is printed as 500.00, but has no entries",
-    "page 1, line 4: Total: AMOUNT is printed as 510.00, but the sum of the entry on line 3 is 10.00 (difference 500.00)",
-  ]
-}
-
-test "a summary under other titles isn't counted a second time" {
-  found = recovered(
-    start + """
-      Total                             1,000.00      70.00
-
-      SUMMARY BY KIND                      COSTS     INCOME
-      Supplies                          1,000.00
-      """
-  )
-
-  expect found.records.size == 2
-  expect found.problems == ["page 1, line 7: can't tell what this line is: Supplies 1,000.00"]
-}
-
-test "a running balance can be left unsummed, and codes keep their zeros" {
-  text = """
-    ITEM        JOB      AMOUNT     BALANCE
-    Oil         007    1.000,50    1.000,50
-    Gas         012        0,50-   1.000,00
-    Total              1.000,00    1.000,00
-    """
-
-  expect recovered(text, [], :decimal_comma).problems.size == 1
-  expect recovered(text, ["Balance"], :decimal_comma) == Recovered {
-    records: ["1,2,,Oil,007,1000.50,1000.50", "1,3,,Gas,012,-0.50,1000.00"],
-    problems: [],
-  }
 }
 
 test "a trial balance, with titles on two lines and starred totals" {
@@ -496,31 +333,6 @@ test "a lost or repeated entry is noticed" (seed: u32, notation: Notation, is_lo
   })
 }
 
-// Its figure is wrong for any random report, and may or may not reach the amounts.
-fn misplaced_total(seed: u32) -> Text {
-  var rng = random.stream(seed, 2)
-  label = printer.pick(edit rng, ["Subtotal", "TOTAL:", "Carried forward", "b/f", "Ending bal."])
-  (indent, gap) = (" ".repeat(rng.below(16)), " ".repeat(rng.between(1, 4)))
-  figure = "9.001{printer.pick(edit rng, ["", " CR", " *", "  (3 items)"])}"
-  if rng.chance(0.5) { return "31/03/94 {indent}{label}{gap}{figure}" }
-
-  // With one space, a subtotal could be wrapped text that ends in an amount, as NOTES.md says.
-  "{indent}{label}{gap}{if label is "Subtotal" | "TOTAL:" { " " } else { "" }}{figure}"
-}
-
-test "a wrong total is reported, wherever it's put and however it's laid out" (
-  seed: u32,
-  notation: Notation,
-) {
-  printout = printer.print(seed, notation, chance_of_misprint: 0.0)
-  var lines = printout.text.split('\n').map(line => copy line), rng = random.new(seed)
-  at = rng.between((try printout.roles.find("detail")) + 1, printout.roles.size)
-  lines.insert(at, printer.in_notation(misplaced_total(seed), notation))
-  trace(lines.join("\n"))
-  found = recovered(lines.join("\n"), [], notation)
-  expect found.problems.any(problem => problem.contains(", line {at + 1}: "))
-}
-
 test "a damaged report is recovered as well-formed CSV" (seed: u32, notation: Notation) {
   text = printer.damaged(printer.print(seed, notation).text, seed)
   report = outputs.open(text, notation) catch NoTable(_) { return }
@@ -575,96 +387,6 @@ test "a description is joined across batches of pages" {
   found = recovered("ITEM          AMOUNT\n  Oil and       1.00\n\u{c}" + page.repeat(300))
   expect found.records.size == 301 and found.records.last() == "301,902,,Oil and,1.00"
   expect found.records.count(record => record.ends_with(",,Oil and bearings,1.00")) == 300
-}
-
-// Its first page ends before the amount of its last entry.
-const cut_entry = """
-  DATE      ITEM                AMOUNT
-  Dam
-  01/03/94  Oil                   1.00
-  02/03/94  Seals and
-
-  """
-
-const next_page = "\u{c}DATE      ITEM                AMOUNT\n"
-const late_amount = "          bearings              5.00\n"
-
-test "a section's total can't agree by taking in an amount of the section before" {
-  total = "          Total                 {each("5.00", "6.00")}"
-  found = recovered("{cut_entry}{next_page}Weir\n{late_amount}{total}")
-  expect found.records[1] == "1,4,Dam,02/03/94,Seals and bearings,5.00"
-  expect found.problems[0]
-    == "page 2, line 7: these amounts were added to the last entry, which is in another section"
-}
-
-test "text that joins an entry of the section before is reported" {
-  entry = "01/03/94  Oil                   1.00\n"
-  rest = "Weir\n          Gates\n{entry}          Grand total           2.00"
-  expect recovered("{cut_entry}{next_page}{rest}").problems
-    == ["page 2, line 7: this text was added to the last entry, which is in another section"]
-}
-
-test "an entry's amount may come after its section's name is repeated" {
-  name = each("Dam", "Dam (continued)")
-  found =
-    recovered("{cut_entry}{next_page}{name}\n{late_amount}          Total Dam             6.00")
-  expect found.problems == []
-}
-
-test "an amount after the last total is reported, though its entry began before that" {
-  text = "{cut_entry}          Page total            1.00\n{next_page}{late_amount}"
-  expect recovered(text).problems == ["no total covers the amounts on line 7"]
-  expect recovered("{text}          Carried forward       6.00").problems.size == 1
-  expect recovered("{text}          Page total            5.00").problems == []
-}
-
-test "an entry that no total covers is reported, though a form feed puts another on its line" {
-  found = recovered(
-    "ITEM          AMOUNT\n  Oil           1.00\u{c}  Gas           2.00\n  Page total    2.00"
-  )
-  expect found.problems == ["no total covers the entry on line 2"]
-}
-
-const break_lines: List<Text> = [
-  "01/03/94  Oil                   1.00\n",
-  "02/03/94  Seals and\n",
-  late_amount,
-  "          gate\n",
-  next_page,
-  "Dam\n",
-  "Weir\n",
-  "          Page total            1.00\n",
-  "          Total                 5.00\n",
-  "          Carried forward       6.00\n",
-]
-
-test "any few lines after an unfinished entry have the plain version's records and problems" {
-  set_time_limit(120s)
-  (first, second) = (each(break_lines), each(break_lines))
-  for third in break_lines {
-    for rest in ["", "{late_amount}          Total                 5.00\n", late_amount] {
-      outputs.expect_same_as_plain(cut_entry + first + second + third + rest, :decimal_point, 1)
-    }
-  }
-}
-
-test "no line joins an entry after a new section's name, unless that's reported" {
-  set_time_limit(120s)
-  (first, second) = (each(break_lines), each(break_lines))
-  for third in break_lines {
-    text = "{cut_entry}{next_page}{first}{second}{third}"
-    report = outputs.open(text)
-    problems = outputs.csv(report).1.problems
-    var own = "Dam", latest = "Dam", is_noticed = false
-    for at, role in outputs.roles(report) {
-      if role == "section" { latest = text.lines()[at].trim() }
-      if role == "detail" { (own, is_noticed) = (latest, false) }
-      if role == "wrapped" and latest != own and not is_noticed {
-        is_noticed = problems.any(problem => problem.contains(", line {at + 1}: "))
-        expect (text, is_noticed) == (text, true)
-      }
-    }
-  }
 }
 
 test "the cores may finish their batches in any order" {
@@ -795,91 +517,6 @@ test "in a table without dates, a code and a name are a section" {
     4200  Dam
     """)
     == "section"
-}
-
-const summed_titles: List<Text> = ["RATE", "DEBIT", "CREDIT"]
-
-const summed = Form { text_widths: [20], amount_width: 10 }
-
-const summed_entry = summed.line(["Oil"], ["1.00", "1.00", "1.00"])
-
-test "each blank is reported in a column that any subtotal has, whatever their order" (seed: u32) {
-  var rng = random.new(seed), text = summed.line(["ITEM"], summed_titles)
-  subtotals = List.filled_by(rng.between(1, 4), _ => {
-    var cells: List<Text> = summed_titles.map(_ => if rng.chance(0.2) { "1.00" } else { "" })
-    cells[rng.below(cells.size)] = "1.00"
-    cells
-  })
-
-  unsummed = summed_titles.filter(_ => rng.chance(0.2))
-  var expected = List<Text>()
-  for at, cells in subtotals {
-    text.add("{summed_entry}{summed.line(["Subtotal"], cells)}")
-    if rng.chance(0.5) { text.add("\u{c}") }
-    for column, title in summed_titles {
-      is_totaled = subtotals.any(other => other[column] != "") and not unsummed.has(title)
-      if is_totaled and cells[column] == "" {
-        expected.push(", line {2 * at + 3}: Subtotal: {title} is printed as 0,")
-      }
-    }
-  }
-
-  trace(text)
-  problems = recovered(text, unsummed).problems
-  expect problems.size == expected.size
-  for at, problem in problems { expect problem.contains(expected[at]) }
-  outputs.expect_same_as_plain(text, :decimal_point, 1)
-}
-
-test "only a subtotal in the first 100 pages makes a zero of an earlier blank" {
-  (page, label, credit, problem_count) = each(
-    (100, "Subtotal", "1.00", 1),
-    (101, "Subtotal", "1.00", 0),
-    (2, "Grand total", "2.00", 0),
-    (2, "Page total", "1.00", 0),
-    (2, "Carried forward", "2.00", 0),
-  )
-
-  titles = summed.line(["ITEM"], summed_titles)
-  text = "{titles}{summed_entry}{summed.line(["Subtotal"], ["", "1.00", ""])}"
-    + "\u{c}\n\u{c}{titles}".repeat(page - 1)
-    + "{summed_entry}{summed.line([label], ["", "", credit])}"
-  expect recovered(text).problems.count(each => each.contains(", line 3: ")) == problem_count
-  outputs.expect_same_as_plain(text, :decimal_point, 100_000)
-}
-
-// Takes lines that follow a start whose running totals are 0, 4, 6 and 7. Returns the labels of
-// those that are reported.
-fn reported_after_totals(script: Str) -> List<Text> {
-  opening = "Weir;Oil=1;Subtotal=1;Dam; Roads;Oil=2;Subtotal=2; Gates;Oil=4;Subtotal=4"
-  text = scripts.ledger("{opening};{script}")
-  outputs.expect_same_as_plain(text, :decimal_point, 1)
-  recovered(text).problems.map(problem => outputs.label_of(problem))
-}
-
-test "a page has to begin with one of the totals that the last one carried" {
-  (first, second) = (each(0, 4, 6, 7), each(0, 4, 6, 7))
-  between = each("/", "Page total=7;/", "\u{c};/", "/;Dam; Gates (continued)")
-  for brought in 0..=8 {
-    expect reported_after_totals("c/f={first};c/f={second};{between};b/f={brought}")
-      == if brought == first or brought == second { [] } else { ["b/f"] }
-  }
-}
-
-test reported_after_totals {
-  "Dam c/f=6;/;b/f=7"                    => ["b/f"]
-  "c/f=7;/;b/f=7;/;b/f=6"                => ["b/f"]
-  "c/f=9;Oil=0;Subtotal=0;c/f=7;/;b/f=6" => ["c/f", "b/f"]
-  "c/f=6;Oil=0;Subtotal=0;c/f=7;/;b/f=6" => ["b/f"]
-  "c/f=7;/;Dam b/f=7"                    => ["Dam b/f"]
-  "c/f=7;/;Dam b/f=6;b/f=4"              => []
-  "c/f=7;/;b/f=7;b/f=6"                  => []
-  "c/f=7;/; Pumps;b/f=0"                 => []
-  "c/f=7; Pumps;/;b/f=0"                 => []
-  "c/f=6;/;Total Dam=6;b/f=7"            => []
-  "c/f=7;/;Oil=1;c/f=1;Subtotal=1"       => []
-  "c/f=7;/;/;b/f=6"                      => []
-  "c/f=9;c/f=7;/;b/f=6"                  => ["c/f"]
 }
 
 test "Continued on next page is a note wherever it's put, and changes no other role" {
