@@ -1,5 +1,8 @@
 import server/scenarios
+import ./forms { grand_total, wide_entry, wide_titles }
 import ./main { finished, unprint }
+import ./outputs { Recovered, recovered }
+import ./plain_roles
 
 type Step = page | line(Shape) | outdented(Shape) | centered(Shape)
 
@@ -93,4 +96,79 @@ test "an entry needn't repeat the day's date, even if its amount comes later" wi
     """
 
   expect unprint("", input) == finished(stdout, "5 records, 1 total checked, 0 problems")
+}
+
+// Returns the role of a report's last line, which the plain version has to agree with.
+fn last_role(text: Str) -> Text? {
+  roles = outputs.roles(outputs.open(text, batch_size: 1))
+  expect plain_roles.roles(text, '.') == roles
+  copy roles.last()
+}
+
+test "a reference and a description are an entry just where wrapped text could be" {
+  between = each("", "\n", "Dam\n", grand_total("1.00"), "{" ".repeat(15)}and seals\n")
+  top = each("", "\u{c}{wide_titles}", "\u{c}{wide_titles}Dam\n\n")
+  before = "{wide_titles}{wide_entry}{between}{top}".replace("DATE", each("DATE", "DAY "))
+  could_wrap = last_role("{before}{" ".repeat(15)}gate") == "wrapped"
+  for words in ["Void", "Total station hire", "Leave carried forward", "Oil at  9.00"] {
+    expect (words, last_role("{before}          V-2  {words}") == "detail") == (words, could_wrap)
+  }
+}
+
+test "a line that's only nearly laid out like the entry above it isn't one" {
+  (line, role) = each(
+    ("          4200  Dam", "section"),
+    ("          42  Dam", "section"),
+    ("4200           Dam", "section"),
+    ("ACCOUNT   420  Dam", "section"),
+    ("          No 2 Dam", "section"),
+    ("          The  Dam", "section"),
+    ("          4200 Total", "total"),
+    ("          420  Carried forward", "note"),
+    ("          420  Ending balance", "note"),
+    ("          420  Dam total  9.00", "unknown"),
+  )
+
+  expect last_role("{wide_titles}{wide_entry}{line}") == role
+}
+
+test "in a table without dates, a code and a name are a section" {
+  expect last_role("""
+    CODE  NAME          YEAR TO DATE
+    4110  Seals                 1.00
+    4200  Dam
+    """)
+    == "section"
+}
+
+test "a wrapped line that ends in cont. doesn't name a section" {
+  more = each("service cont.", "work continued")
+  found =
+    recovered("{wide_titles}{wide_entry}{" ".repeat(15)}{more}\n{wide_entry}{grand_total("2.00")}")
+  expect found.records == [
+    "1,2,,01/03/94,V-1,Oil and bearings for the intake {more},1.00",
+    "1,4,,01/03/94,V-1,Oil and bearings for the intake,1.00",
+  ]
+}
+
+const telling_words: List<Text> = [
+  "gate", "12", "total", "grand", "report", "page", "end", "carried", "forward", "b/f", "balance",
+  "opening", "prior", "continued", "(cont'd)", "contd.", "for", "01/03/94", "-",
+]
+
+test "any words that are straight under a description are more of it" {
+  first = each(telling_words)
+  for second in telling_words {
+    more = "{first} {second}"
+    text = "{wide_titles}{wide_entry}{" ".repeat(15)}{more}\n{wide_entry}{grand_total("2.00")}"
+    expect recovered(text) == Recovered {
+      records: [
+        "1,2,,01/03/94,V-1,Oil and bearings for the intake {more},1.00",
+        "1,4,,01/03/94,V-1,Oil and bearings for the intake,1.00",
+      ],
+      problems: [],
+    }
+
+    expect plain_roles.roles(text, '.') == ["heading", "detail", "wrapped", "detail", "total"]
+  }
 }

@@ -1,5 +1,9 @@
+import csv
+import random
 import server/scenarios
 import ./main { finished, unprint }
+import ./outputs
+import ./printer
 
 test "an amount keeps the thousands that are left of its title" with scenarios {
   input = """
@@ -72,4 +76,62 @@ test "spaced groups and a far minus are read under titles on two lines" with sce
     """
 
   expect unprint("", input) == finished(stdout, "3 records, 1 total checked, 0 problems")
+}
+
+// Prints cents with spaces between their groups. negative has a # where the digits go.
+fn printed(cents: Int, negative: Str) -> Text {
+  digits = "{(cents.abs() / 100).with_commas().replace(",", " ")}.{(cents.abs() % 100).zero_pad(2)}"
+  if cents < 0 { negative.replace("#", digits) } else { digits }
+}
+
+test "spaces between an amount's groups never change its value" (seed: u32, notation: Notation) {
+  var rng = random.new(seed)
+  negative = printer.pick(edit rng, ["-#", "#-", "(#)", "$-#"])
+  titles = ["DEBIT", "CREDIT", "TAX", "NET SUM"][..rng.between(1, 4)]
+  var rows = List.filled_by(rng.between(1, 4), _ => {
+    titles.map(_ => rng.between(-30_000, 99_999) * 10.pow(rng.below(7)) + rng.below(100))
+  })
+
+  var labels: List<Text> =
+    rows.map(_ => copy printer.pick(edit rng, ["Guide bearing", "Seals, unit 2", "Oil, drum 250"]))
+  rows.push(List.filled_by(titles.size, column => rows.sum(row => row[column])))
+  labels.push("Total")
+
+  // Each column is just wide enough, so its amounts often begin left of its title. The last stands
+  // apart, since a table is only found by a figure that does.
+  widths = List.filled_by(titles.size, column => {
+    widest = rows.map(row => printed(row[column], negative).size).max() else 0
+    gutter = if 0 < column < titles.size - 1 { rng.between(1, 2) } else { 2 }
+    max(widest + gutter, titles[column].size + 2)
+  })
+
+  var text = "DESCRIPTION  ", expected = ""
+  for column, title in titles { text.add(title.pad_start(widths[column])) }
+  for at, row in rows {
+    text.add("\n{labels[at].pad_end(13)}")
+    for column, cents in row { text.add(printed(cents, negative).pad_start(widths[column])) }
+    if at == rows.size - 1 { break }
+    label = if labels[at].has(',') { "\"{labels[at]}\"" } else { labels[at] }
+    fields = row.map(cents => amount.sum_text(i128(cents) * 10_000_000, 2))
+    expected.add("1,{at + 2},,{label},{fields.join(",")}\n")
+  }
+
+  text = printer.in_notation(text, notation)
+  trace(text)
+  (out, summary) = outputs.csv(outputs.open(text, notation))
+  expect outputs.without_header(out) == expected
+  expect summary.problems == [] and summary.total_count == 1
+  outputs.expect_same_as_plain(text, notation, 2000)
+}
+
+test "a random report has the same records and problems with spaces for its group marks" (
+  seed: u32,
+  notation: Notation,
+) {
+  text = printer.print(seed, notation).text
+  (expected_out, expected) = outputs.csv(outputs.open(text, notation))
+  (out, summary) = outputs.csv(outputs.open(printer.with_spaced_groups(text, notation), notation))
+  expect summary.problems == expected.problems
+  expect csv.rows(out, ',').map(row => copy row.last_items(2))
+    == csv.rows(expected_out, ',').map(row => copy row.last_items(2))
 }
