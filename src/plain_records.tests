@@ -281,7 +281,7 @@ fn Clerk.report_unchecked(edit self, line: Line, cells: [Cell], columns: Columns
   found.size
 }
 
-fn Clerk.check(edit self, line: Line, cells: [Cell], role: Str, columns: Columns) {
+fn Clerk.report_misplaced(edit self, line: Line, cells: [Cell], columns: Columns) {
   for figure in figures(line.text, @table.point) {
     is_on_right = plain.words(line.text[..figure.end]).any(word => {
       word.start >= figure.start
@@ -304,11 +304,13 @@ fn Clerk.check(edit self, line: Line, cells: [Cell], role: Str, columns: Columns
       @report(line, "{figure.text} isn't under a column of amounts")
     }
   }
+}
 
+fn Clerk.check(edit self, line: Line, cells: [Cell], role: Str, columns: Columns) {
+  @report_misplaced(line, cells, columns)
   _ = @report_unchecked(line, cells, columns)
   @report_garbled(line, cells)
-  label = label_of(line, cells)
-  var printed = cells.map(cell => cell.figure.text)
+  printed = cells.map(cell => cell.figure.text)
   if role == "carried" and @options is some(options) and @is_opening(line, cells) {
     opening = @balance(options.balance_columns(printed), printed, 0)?.value else 0
     (amounts, account) = (@amounts(cells), @books.account_here())
@@ -317,69 +319,91 @@ fn Clerk.check(edit self, line: Line, cells: [Cell], role: Str, columns: Columns
     return
   }
 
-  if role == "total" {
-    is_all_blank = printed.all(figure => figure == "")
-    for column, edit figure in printed {
-      if figure != "" {
-        @is_totaled[column] = true
-      } else if @table.holds_amounts[column]
-          and @options?.balance != column
-          and (is_all_blank or @is_totaled[column]) {
-        figure = "0"
-      }
+  @total_count += 1
+  label = label_of(line, cells)
+  match role {
+    "total" => @check_subtotal(line, label, printed)
+    "page_total" => @settle(line, label, printed, @books.page_top)
+    else => @check_carried(line, label, printed)
+  }
+}
+
+fn Clerk.check_subtotal(edit self, line: Line, label: Str, printed: [Text]) {
+  figures_or_zeros = @with_zeros(printed)
+  start = @books.close(label)
+  @books.forget_totals()
+  @books.subtotal = Subtotal { start, printed }
+  @settle(line, label, figures_or_zeros, start)
+  if @options is some(options) and options.balance is some(column) and printed[column] != "" {
+    recovered = options.balance_from(@books.postings, start)
+    @check_balance(line, label, @balance([column], printed, recovered))
+  }
+}
+
+// Notes which columns a subtotal prints, and returns its figures with the blanks that are zeros.
+fn Clerk.with_zeros(edit self, printed: [Text]) -> List<Text> {
+  is_all_blank = printed.all(figure => figure == "")
+  var filled = copy printed
+  for column, edit figure in filled {
+    if figure != "" {
+      @is_totaled[column] = true
+    } else if @table.holds_amounts[column]
+        and @options?.balance != column
+        and (is_all_blank or @is_totaled[column]) {
+      figure = "0"
     }
   }
 
-  var checked = List<Size>.filled_by(cells.size, column => column).filter(column => {
-    @is_amount(printed[column]) and not @table.is_unsummed[column] and @options?.balance != column
-  })
+  filled
+}
 
-  var balance: Balance? = none
-  if role == "carried" and @options is some(options) {
-    balance = if plain_accounts.says_closing(label) {
+// Checks a total that accounts for the postings from start on.
+fn Clerk.settle(edit self, line: Line, label: Str, printed: [Text], start: Int) {
+  @last_amounts = none
+  for edit posting in @books.postings[start..] { posting.is_checked = true }
+  @report_differences(line, label, printed, @checked_columns(printed), start)
+}
+
+fn Clerk.check_carried(edit self, line: Line, label: Str, printed: [Text]) {
+  is_closing = plain_accounts.says_closing(label)
+  var checked = @checked_columns(printed), balance: Balance? = none
+  if @options is some(options) {
+    balance = if is_closing {
       @closing_balance(options, printed, edit checked)
     } else {
       @carried_balance(options, label, printed, edit checked)
     }
   }
 
-  start = match role {
-    "total" => @books.close(label)
-    "page_total" => @books.page_top
-    else => @nearest(label, printed, checked).0
-  }
+  start = @nearest(label, printed, checked).0
+  amounts = checked.map(column => (Int(column), @value(printed[column])))
+  is_right =
+    @books.adds_up_to(start, amounts) and (balance is not some(own) or own.value == own.recovered)
+  @books.carried.push(Carried { page: @page, amounts, is_right, is_balance: balance is not none })
+  @books.last_carried = (@page, is_closing)
+  @report_differences(line, label, printed, checked, start)
+  @check_balance(line, label, balance)
+}
 
-  if role == "total" {
-    @books.forget_totals()
-    @books.subtotal = Subtotal { start, printed: cells.map(cell => cell.figure.text) }
-  }
+fn Clerk.checked_columns(self, printed: [Text]) -> List<Size> {
+  List<Size>.filled_by(printed.size, column => column).filter(column => {
+    @is_amount(printed[column]) and not @table.is_unsummed[column] and @options?.balance != column
+  })
+}
 
-  if role == "carried" {
-    amounts = checked.map(column => (Int(column), @value(printed[column])))
-    is_right =
-      @books.adds_up_to(start, amounts) and (balance is not some(own) or own.value == own.recovered)
-    @books.carried.push(Carried { page: @page, amounts, is_right, is_balance: balance is not none })
-    @books.last_carried = (@page, plain_accounts.says_closing(label))
-  } else {
-    @last_amounts = none
-    for edit posting in @books.postings[start..] { posting.is_checked = true }
-  }
-
-  @total_count += 1
+fn Clerk.report_differences(
+  edit self,
+  line: Line,
+  label: Str,
+  printed: [Text],
+  checked: [Size],
+  start: Int,
+) {
   for column in checked {
     if @difference(printed[column], start, column) is some(problem) {
       @report(line, "{if label == "" { "total" } else { label }}: {@titles[column]} {problem}")
     }
   }
-
-  if role == "total"
-      and @options is some(options)
-      and options.balance is some(column)
-      and printed[column] != "" {
-    balance = @balance([column], printed, options.balance_from(@books.postings, start))
-  }
-
-  @check_balance(line, label, balance)
 }
 
 // Returns the balance that a carried total is taken to have, and leaves the other columns checked.

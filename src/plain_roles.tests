@@ -377,18 +377,43 @@ fn Reader.read_line(self, page: [Line], at: Int, columns: Columns) -> Seen {
   if @table.is_titles(page[at]) { return Seen { role: "heading", is_in_table_after: true } }
   if plain.is_page_foot(page, at) { return Seen { role: "note", is_page_foot: true } }
 
+  parts = @parts_of(text, columns)
+  has_figures = parts.under_amounts.any(each => each.has_amount or each.is_garbled)
+  line = Seen {
+    role: "",
+    offset: indent(text) - parts.title.start,
+    has_figures,
+    says_carried: has_figures and @says_carried(parts),
+    is_dated_and_numbered: parts.keys().count(word => has_digit(word.text)) >= 2,
+  }
+
+  if not has_figures {
+    return @total_out_of_place(parts, line, columns) else @read_words(parts, line)
+  }
+
+  is_under_rule =
+    at > 0 and is_rule(page[at - 1].text) and not (at > 1 and @table.is_titles(page[at - 2]))
+  @read_figures(parts, line, if is_under_rule { indent(page[at - 1].text) } else { none })
+}
+
+// What a line in the table's body is made of.
+data Parts {
+  text: Text,
+  cells: List<Run>,
+  under_amounts: List<Content>,
+  description: Run,
+  title: Run,  // the description's
+  starts_in_keys: Bool,
+  is_keyed: Bool,
+  is_dated: Bool,
+}
+
+fn Reader.parts_of(self, text: Str, columns: Columns) -> Parts {
   cells = columns.cells(text, @table.holds_amounts)
   under_amounts = List
     .filled_by(cells.size, column => column)
     .filter(column => @table.holds_amounts[column])
     .map(column => content(cells[column].text, @table.point))
-  has_figures = under_amounts.any(each => each.has_amount or each.is_garbled)
-  has_words_there = under_amounts.any(each => each.has_text)
-  has_text = has_words_there or any column in 0..cells.size {
-    not @table.holds_amounts[column] and cells[column].text != ""
-  }
-
-  title = columns.titles[@table.description]
   description = cells[@table.description]
   key = plain.words(text)[0].text
   starts_in_keys = indent(text) < columns.edges[@table.description]
@@ -402,12 +427,31 @@ fn Reader.read_line(self, page: [Line], at: Int, columns: Columns) -> Seen {
     and (plain.is_date(key)
       or has_date_cell
       or not plain.phrases(text).any(each => each.start < description.start < each.end))
-  keyed_says = if plain.description_says(text) is :carried {
-    plain.Says.carried
-  } else {
-    plain.description_says(description.text)
-  }
+  is_dated = (is_keyed and plain.is_date(key)) or (has_date_cell and description.text != "")
+  title = columns.titles[@table.description]
+  Parts { text, cells, under_amounts, description, title, starts_in_keys, is_keyed, is_dated }
+}
 
+fn Parts.keys(self) -> List<Run> {
+  plain.words(@text).filter(word => word.start < @description.start)
+}
+
+fn Parts.keyed_says(self) -> plain.Says {
+  if plain.description_says(@text) is :carried {
+    :carried
+  } else {
+    plain.description_says(@description.text)
+  }
+}
+
+fn Parts.as_entry(self, line: Seen) -> Seen {
+  offset = if @description.text == "" { 0 } else { @description.start - @title.start }
+  Seen { ..line, role: "detail", offset }
+}
+
+// Whether the whole line, or its whole description, is worded as a carried total.
+fn Reader.says_carried(self, parts: Parts) -> Bool {
+  Parts { text, cells, description, .. } = parts
   var text_end = description.start + description.text.size
   for column in @table.description + 1..cells.size {
     size = content(cells[column].text, @table.point).text_size
@@ -415,129 +459,124 @@ fn Reader.read_line(self, page: [Line], at: Int, columns: Columns) -> Seen {
   }
 
   own_words = plain.words(text).filter(word => description.start <= word.start < text_end)
-  keys = plain.words(text).filter(word => word.start < description.start)
-  is_run_on = not is_keyed
+  is_run_on = not parts.is_keyed
     and own_words.first() is some(first)
-    and keys.last() is some(last)
+    and parts.keys().last() is some(last)
     and last.end + 1 == first.start
     and not has_digit(last.text)
-  says_carried = plain.says_only_carried(text, says)
+  plain.says_only_carried(text, says)
     or not is_run_on
       and plain.says_only_carried(
         own_words.map(word => word.text).join(" "),
         plain.description_says,
       )
+}
 
-  line = Seen {
-    role: "",
-    offset: indent(text) - title.start,
-    has_figures,
-    says_carried: has_figures and says_carried,
-    is_dated_and_numbered: keys.count(word => has_digit(word.text)) >= 2,
+// Takes a line with nothing under the amounts.
+fn Reader.total_out_of_place(self, parts: Parts, line: Seen, columns: Columns) -> Seen? {
+  Parts { text, description, is_keyed, .. } = parts
+  if plain.before_figure(text, @table.point) is some(before)
+      and is_stray_total(text, before, parts.is_dated, description.start, @table.point) {
+    return Seen { ..line, role: "unknown", is_stray_total: true }
   }
 
-  entry = Seen {
-    ..line,
-    role: "detail",
-    offset: if description.text == "" { 0 } else { description.start - title.start },
+  (_, figure) = try @table.text_figures(text, columns, []).first()
+  own = if is_keyed { description } else { plain.phrases(text)[0] }
+  words = own.text.first_bytes(max(figure.start - own.start, 0))
+  said = if plain.says_only_carried(words, plain.description_says) {
+    plain.Says.carried
+  } else if not is_keyed and plain.is_total_label(words) {
+    says(words)
+  } else {
+    plain.description_says(words)
   }
 
-  if not has_figures {
-    before = plain.before_figure(text, @table.point)
-    is_dated = (is_keyed and plain.is_date(key)) or (has_date_cell and description.text != "")
-    if before is some(words)
-        and is_stray_total(text, words, is_dated, description.start, @table.point) {
-      return Seen { ..line, role: "unknown", is_stray_total: true }
-    }
+  if said is :nothing { none } else { Seen { ..line, role: said.name, has_figures: true } }
+}
 
-    if @table.text_figures(text, columns, []).first() is some((_, figure)) {
-      own = if is_keyed { description } else { plain.phrases(text)[0] }
-      words = own.text.first_bytes(max(figure.start - own.start, 0))
-      said = if plain.says_only_carried(words, plain.description_says) {
-        plain.Says.carried
-      } else if not is_keyed and plain.is_total_label(words) {
-        says(words)
-      } else {
-        plain.description_says(words)
-      }
+// Takes any other line with nothing under the amounts.
+fn Reader.read_words(self, parts: Parts, line: Seen) -> Seen {
+  text = parts.text
+  if parts.is_dated {
+    is_carried = parts.keyed_says() is :carried
+      or (plain.says_only_carried(parts.description.text, plain.description_says)
+        and not line.is_dated_and_numbered)
+    return if is_carried { Seen { role: "note" } } else { parts.as_entry(line) }
+  }
 
-      if said is not :nothing { return Seen { ..line, role: said.name, has_figures: true } }
-    }
+  says_total = plain.before_figure(text, @table.point) is some(words)
+    and (says(words) is :carried | :total | :page_total or plain.says_only_carried(words, says))
+  undated_offset: Int? = if not says_total and @is_like_undated_entry(parts) {
+    parts.as_entry(line).offset
+  } else {
+    none
+  }
 
-    if is_dated {
-      is_carried = keyed_says is :carried
-        or (plain.says_only_carried(description.text, plain.description_says)
-          and not line.is_dated_and_numbered)
-      return if is_carried { Seen { role: "note" } } else { entry }
-    }
+  loose = Seen { ..line, can_wrap: true, undated_offset }
+  is_total_label = plain.is_total_label(plain.phrases(text)[0].text)
+  if figures(text, @table.point).last()?.end == text.size or (says_total and not is_total_label) {
+    return Seen { ..loose, role: "unknown" }
+  }
 
-    says_total = before is some(words)
-      and (says(words) is :carried | :total | :page_total or plain.says_only_carried(words, says))
-    is_like_total = says_total
-      or keyed_says is :carried
+  if (says(text) is :carried and not plain.names_account(text))
+      or says(text) is :page_number | :the_end
       or plain.says_only_carried(text, says)
-      or (before is some(words) and says_only_total(words[min(description.start, words.size)..]))
-    has_reference = description.text != "" and any column in 0..@table.description {
-      is_apart =
-        text[..description.start].ends_with("  ") or cells[column].text.words().count() == 1
-      is_apart and has_digit(cells[column].text) and not @table.holds_amounts[column]
-    }
-
-    lacks_date = @table.date_column is some(column) and cells[column].text == ""
-    undated_offset: Int? = if lacks_date and has_reference and not is_like_total {
-      entry.offset
-    } else {
-      none
-    }
-
-    loose = Seen { ..line, can_wrap: true, undated_offset }
-    if figures(text, @table.point).last()?.end == text.size
-        or (says_total and not plain.is_total_label(plain.phrases(text)[0].text)) {
-      return Seen { ..loose, role: "unknown" }
-    }
-
-    if (says(text) is :carried and not plain.names_account(text))
-        or says(text) is :page_number | :the_end
-        or plain.says_only_carried(text, says)
-        or not has_digit(text) and plain.letters(text) == 0 {
-      return Seen { ..line, role: "note", is_remark: true, undated_offset }
-    }
-
-    if plain.is_continuation(text) {
-      return Seen { ..loose, role: "section", is_continuation: true }
-    }
-
-    if plain.is_total_label(plain.phrases(text)[0].text) {
-      return Seen { ..loose, role: "total", undated_offset: none }
-    }
-
-    if has_words_there
-        and not has_digit(text)
-        and plain.phrases(text) is [first, _, ..]
-        and not first.text.has(':') {
-      return Seen { ..loose, role: "note", is_in_table_after: false }
-    }
-
-    return Seen { ..loose, role: "section" }
+      or not has_digit(text) and plain.letters(text) == 0 {
+    return Seen { ..line, role: "note", is_remark: true, undated_offset }
   }
 
-  label = if is_keyed { keyed_says } else { says(text) }
+  if plain.is_continuation(text) {
+    return Seen { ..loose, role: "section", is_continuation: true }
+  }
+
+  if is_total_label { return Seen { ..loose, role: "total", undated_offset: none } }
+  if parts.under_amounts.any(each => each.has_text)
+      and not has_digit(text)
+      and plain.phrases(text) is [first, _, ..]
+      and not first.text.has(':') {
+    return Seen { ..loose, role: "note", is_in_table_after: false }
+  }
+
+  Seen { ..loose, role: "section" }
+}
+
+fn Reader.is_like_undated_entry(self, parts: Parts) -> Bool {
+  Parts { text, cells, description, .. } = parts
+  is_like_total = parts.keyed_says() is :carried
+    or plain.says_only_carried(text, says)
+    or (plain.before_figure(text, @table.point) is some(words)
+      and says_only_total(words[min(description.start, words.size)..]))
+  has_reference = description.text != "" and any column in 0..@table.description {
+    is_apart = text[..description.start].ends_with("  ") or cells[column].text.words().count() == 1
+    is_apart and has_digit(cells[column].text) and not @table.holds_amounts[column]
+  }
+
+  lacks_date = @table.date_column is some(column) and cells[column].text == ""
+  lacks_date and has_reference and not is_like_total
+}
+
+// Takes the indent of any rule above the line, unless that underlines the titles.
+fn Reader.read_figures(self, parts: Parts, line: Seen, rule_indent: Int?) -> Seen {
+  Parts { text, cells, under_amounts, is_keyed, .. } = parts
+  label = if is_keyed { parts.keyed_says() } else { says(text) }
   if label is :carried | :total | :page_total { return Seen { ..line, role: label.name } }
   if label is :page_number and figures(text, @table.point) == [] {
-    return Seen { role: "note", says_carried }
+    return Seen { role: "note", says_carried: line.says_carried }
   }
 
-  is_under_rule =
-    at > 0 and is_rule(page[at - 1].text) and not (at > 1 and @table.is_titles(page[at - 2]))
-  is_under_sum_rule = is_under_rule and indent(page[at - 1].text) >= title.end
-  total = Seen { ..line, role: "total" }
+  is_under_sum_rule = rule_indent is some(start) and start >= parts.title.end
+  (total, entry) = (Seen { ..line, role: "total" }, parts.as_entry(line))
   if is_keyed {
     return if is_under_sum_rule and says(text) is :total | :page_total { total } else { entry }
   }
 
-  if is_under_sum_rule or (is_under_rule and not has_text) { return total }
+  has_text = under_amounts.any(each => each.has_text) or any column in 0..cells.size {
+    not @table.holds_amounts[column] and cells[column].text != ""
+  }
+
+  if is_under_sum_rule or (rule_indent is not none and not has_text) { return total }
   if not under_amounts.any(each => each.has_amount) { return Seen { ..line, role: "unknown" } }
-  if has_text and starts_in_keys { return entry }
+  if has_text and parts.starts_in_keys { return entry }
   codes = @code_columns.filter(column => is_code(cells[column].text))
   is_coded = codes.size > 0 and any column in 0..cells.size {
     not codes.has(column) and is_amount(cells[column].text, @table.point)
