@@ -27,6 +27,14 @@ expect_text err 'line 38: Total 3000: CREDIT is printed as 977645.10'
 expect_exit 0 "$PROGRAM" --roles < "$samples/ledger.txt"
 diff "$samples/ledger.roles" out
 
+# README.md's other two examples.
+expect_exit 0 "$PROGRAM" "$samples/register.txt" --fill VENDOR --fill NAME
+diff "$samples/register.csv" out
+
+expect_exit 1 "$PROGRAM" "$samples/balances.txt" --debit DEBIT --credit CREDIT --balance BALANCE --accounts
+diff "$samples/balances.csv" out
+expect_text err 'line 8: entry: the balance is printed as 602.00, but comes to 620.00'
+
 expect_exit 2 "$PROGRAM" missing
 expect_text err 'no such file or folder'
 
