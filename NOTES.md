@@ -11,7 +11,7 @@
 8. `--fill` changes only fields where nothing was printed, and never takes a value from another section. It never adds, drops or moves a record, or changes what the records add up to in a column whose totals are checked.
 
 ## Other rules
-README.md lists the limits that these leave.
+These are the ones that README.md doesn't give. LIMITS.md lists the reports that are still read wrongly.
 
 ### Text and pages
 - Text is UTF-8, and a byte that isn't is Latin-1. Each character takes one position, tabs stop at every eighth, and the other control characters below code 32 are spaces. Overprinting and carriage-control columns aren't interpreted.
@@ -32,7 +32,6 @@ README.md lists the limits that these leave.
 - An amount may have a `$`, asterisks, and groups of three digits. A leading or trailing `-`, brackets or `CR` make it negative. It may have 18 digits, of which 9 are places, and a longer one is reported. A lone dash is a blank.
 - In an amount with decimals, single spaces may separate all of the groups, even if it begins left of its title. But leading digits in the column before stay there if they're under its title or underline, or one space after its words. Words have a letter and aren't an amount, so a date or a quantity there doesn't hold them back.
 - Amounts are written as plain decimals, with the places that were printed. One that can't be read is left empty in its record, and reported. Words under the amounts are added to the description.
-- Text is written as it was printed, so a spreadsheet may take a description that begins with `=` for a formula.
 
 ### Entries and sections
 - A line with words and amounts is an entry unless it's a total. A line with a date and a description is one even without amounts, which may follow on its last wrapped line. The date has to begin the line, or be left of the description under a title that says "date". A year of four digits has to be from 1900 to 2099, so 01-10-4100 is a code.
@@ -42,17 +41,15 @@ README.md lists the limits that these leave.
 - A table has dates if a column of text left of the description has "date" in its title, or else if most cells of one are dates. A reference is in any other column of text left of the description, and has a digit. It's one word, or has two spaces before the description.
 - Text is wrapped if it comes straight after an entry, or first on the next page, and starts no further left than that entry's description. Other text names a section, and so does text at the top of a page that ends in "continued" or the like.
 - A line with no digits, a gap of two spaces and words under the amounts is other titles, unless it has a colon before its first gap. So "STATION: DAM    REGION: INLAND" names a section, with one space between its words.
-- A line that begins with a total's label, carried or not, and has a figure that isn't under the amounts is reported, even after a date or above the titles. But an undated subtotal with just one space before its figure may be taken for wrapped text, or for part of a page's top.
 - If an entry's amounts, or more of its description, are on the next page after the name of a new section, they stay with that entry and are reported.
 - A section is inside those that are indented less, and inside one of another kind, as "Account: 4100" is in "Station: Upper Dam". Kinds that differ only in their numbers, as "Account 4100:" and "Account 4200:" do, are the same if they're equally long or the earlier has entries directly under it. But if they have the word "level", in capitals or not, only such entries make them the same. A section ends at the next name if a subtotal has covered all of its entries. Repeating an open section's name, with or without "(continued)", doesn't start a new one.
 - Between two names at the same indent with no colon, the later is inside the earlier, open one if their kinds differ and the earlier has no entries directly under it. Otherwise it takes the earlier one's place. Such a name's kind is its first word, in capitals or not, if that's all letters and the next word begins with a digit, as in "DEPT 100". All other such names are of one kind.
 
 ### Filling
 These rules need `--fill`.
-- A title names every column that has it, in capitals or not. An unknown one gives exit code 2, even with `--roles` or `--accounts`.
-- So does a column of amounts, with no output and a message that has its title and mentions `--unsummed`. But an `--unsummed` one may be filled, unless `--debit`, `--credit` or `--balance` names it.
-- An empty field in a named column takes that field, printed or filled, from the record before it, if the two have the same `section`. Only that field's text counts, so totals, page breaks and a section that's named again make no difference.
-- A field stays empty if a named column further left in the report has something printed in that record, on any of its lines. The order of the options doesn't matter.
+- A title names every column that has it. One that's unknown or can't be filled is refused even with `--roles` or `--accounts`, with exit code 2 and no output. For a column of amounts, the message has its title and mentions `--unsummed`.
+- A filled field is passed on like a printed one. Only the text of `section` counts, so a section that's named again makes no difference.
+- What a record prints on any of its lines counts as printed.
 - In a column of amounts, a lone dash, a word such as N/A or an amount that can't be read leaves nothing for the next record to take. Text that runs on from the column before with single spaces doesn't count as printed there, unless it ends just where the title or its underline does.
 
 ### Totals
@@ -70,24 +67,27 @@ These rules need `--fill`.
 - A total that names an open section covers and closes it. Another covers the entries since the last total, within its section unless it says only "Total". If there are none, it covers the next section out, or else the entries outside all sections.
 - A carried total has to equal the running total of the section that it names. If it names none, that of any open section will do, or that since the last total or grand total.
 - If a page ends with carried totals that are all right, the next page's first has to be a running total that one of them equals, unless it names a section. An entry or its amounts, a subtotal or a new section between them lifts that. A page total, wrapped text or a repeated name doesn't. If any of them is wrong, the next page may bring any running total forward.
-- A blank in a subtotal is zero if an earlier one had an amount in that column, if any in the first 100 pages but a grand total has, or if the whole line is blank. Otherwise that column isn't checked, and nor is one that's `--unsummed`.
-- Each figure that a total, carried or not, prints in a column of text right of the description is one problem, saying `COST can't be checked` with that column's title, unless it's `--unsummed`. Such a figure is a word that ends in that column and has a point or comma between digits. It isn't a date, a percentage, or part of a label that runs on with single spaces. A label says that it's a total, or begins before the end of the description's title or underline.
-- A line that begins with a total's label, carried or not, is that total if it has such a figure, even with no amounts and straight under a description. If the figure can be read, the line is only reported. A figure in an `--unsummed` column doesn't count here.
+- A blank in a subtotal is zero if an earlier one had an amount in that column, if any in the first 100 pages but a grand total has, or if the whole line is blank. Otherwise that column isn't checked.
+- A total, carried or not, gets one problem for each figure that isn't under the amounts. In a column of text right of the description, that says `COST can't be checked` with the column's title, and isn't listed if the column is `--unsummed`. Anywhere else, only an amount that can be read counts.
+- A figure in such a column of text is a word that ends there and has a point or comma between digits. It isn't a date, a percentage, or part of a label that runs on with single spaces. A label says that it's a total, or begins before the end of the description's title or underline.
+- A line that begins with a total's label and has nothing under the amounts is only reported if its figure can be read, even after a date or above the titles. It's quoted whole, unless the figure is in such a column. But an undated subtotal with just one space before its figure may be taken for wrapped text, or for part of a page's top.
+- If that figure can't be read, and is in such a column that isn't `--unsummed`, the line is that total, even straight under a description.
+- An `--unsummed` title that no column has gives exit code 2, except with `--roles`.
 - Entries that no total covers are a problem, since the report may have been cut short. So are an entry's amounts that come after the last total.
 
 ### Balances
 These rules need `--debit`.
-- `--credit`, `--balance` and `--accounts` need `--debit`, and `--accounts` can't go with `--roles`. Each title has to name just one column of amounts, and no two the same one, even with `--roles`. Otherwise the exit code is 2. `--unsummed` doesn't stop a balance from being checked.
-- An account is a section with entries or an opening line directly under it. Those outside all sections make one with no name. Its balance is its opening balance, or zero, plus its debits less its credits so far. The latest account is that of the last entry or opening line, and with none the balance is zero. A balance under a section that isn't an account is compared with the latest account's, so a right "Closing balance 0.00" there may be reported.
+- Each title that `--debit`, `--credit` or `--balance` gives has to name just one column of amounts, and no two the same one, even with `--roles`. Otherwise the exit code is 2. `--unsummed` doesn't stop a balance from being checked.
+- Entries outside all sections make one account with no name. An account's balance is its opening balance plus its debits less its credits so far. The latest account is that of the last entry or opening line, and with none the balance is zero.
 - A name that comes again after its section has ended starts another account. But a name of the latest account, or of a section around it, isn't a new section here if it ends in "continued" or the like, or comes straight after a page that ended with a carried total other than a closing line. The account goes on under it.
 - An entry's amounts count for its own account, even if they come after a new section's name.
 - A line's printed balance is its figure in the balance column, or else its debit less its credit. If that can't be read it's reported and not compared, and an opening balance is zero.
 - An account's opening line is the first carried total before its entries that says opening, beginning, beg, starting, previous, prior, brought, b/f or b/fwd. Or it says just "balance forward" in any spelling, such as "BAL.FWD", apart from dates, numbers and what's left of the description. A page's first carried total isn't one if the page before ended with a carried total, and no entry, subtotal or new section is between them.
 - An opening line prints its account's opening balance. It's never a record, and needs no total. Its figures outside the balance column count in every total that would cover an entry in its place, and sections nest as if it were an entry.
-- An entry's figure in the balance column has to be its account's balance after it. A wrong one is reported, unless that account's previous running balance was off by just as much. Blanks aren't checked.
-- The balance column is never summed. A subtotal's or grand total's figure there has to equal the whole balances of the accounts whose entries or opening lines it covers, added up. A blank there, or a page total's figure, isn't checked.
+- An entry's figure in the balance column has to be its account's balance after it. Blanks aren't checked.
+- A subtotal's or grand total's figure in the balance column has to equal the whole balances of the accounts whose entries or opening lines it covers, added up. A blank there, or a page total's figure, isn't checked.
 - Any other carried total that says closing, ending or end is a closing line. Its printed balance has to equal the latest account's. After a subtotal or grand total, with no entry, opening line or new section between, it has to equal that total's sum of balances instead. The entries so far of the accounts that it checks need no subtotal.
 - On any other carried total, a figure in the balance column has to be the latest account's balance, and the rest are checked as usual. With no figure there, its debit less its credit may be that balance, which is one more running total to carry over a page. A wrong one is compared with the balance only if that's the nearest.
 - The remaining figures of a closing line, or of a balance that's carried as a debit or a credit, are checked as a carried total's. That leaves out a debit and a credit that come to the line's balance, and a figure that repeats the subtotal just before it.
 - A wrong balance is one problem, with both figures and the difference, printed less recovered. Opening lines and running balances aren't counted among the totals checked.
-- `--accounts` lists the accounts in the order of their first entries or opening lines. Debit and credit are the sums of the entries alone, and closing is the balance, whatever was printed. Amounts have two places, or more where needed to be exact.
+- `--accounts` lists the accounts in the order of their first entries or opening lines. Debit and credit are the sums of the entries alone. Amounts have two places, or more where needed to be exact.
