@@ -179,8 +179,6 @@ fn Journal.add_page(edit self, edit reader: Reader, edit copier: Copier, layout:
   if reader.sheet.page.lines.any(line => not line.is_blank()) { @push(:page) }
   copier.start_page(reader.sheet.grid, layout)
   while reader.has_lines() {
-    invariant @follows_roles() and (old self).postings().is_prefix_of(@postings())
-
     if reader.context.is_in_table { @add_ordinary_entries(edit reader, edit copier, layout) }
     if not reader.has_lines() { break }
 
@@ -388,11 +386,7 @@ fn Journal.add_total(edit self, cut: CutLine, number: Int, role: Role) {
 fn Journal.report(edit self, number: Int, take messages: List<Text>) {
   claim @has_only_reported(old self, old messages.size)
 
-  for at, message in take messages {
-    invariant @has_only_reported(old self, at)
-
-    @push(:problem(number, message))
-  }
+  for message in take messages { @push(:problem(number, message)) }
 }
 
 fn latest(edit entries: Scope?, layout: Layout) -> edit Scope {

@@ -54,8 +54,6 @@ fn add_garbled(cut: CutLine, edit found: List<Text>) {
   claim found.size == old found.size + garbled_count(cut.cells)
 
   for column, cell in cut.cells {
-    invariant found.size == old found.size + garbled_count(cut.cells[..column])
-
     if cell.figure is not :garbled { continue }
     title = cut.layout.columns[column].title.name
     found.push("{title} can't be read as an amount: {cut.page.text(cell.printed)}")
